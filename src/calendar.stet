@@ -1,0 +1,71 @@
+// Counts procedural periods. A date that is none here lies beyond the year 9999, so it never comes.
+import json { Json }
+import time { Date }
+
+pub type Count = Int where it >= 0
+
+pub type Period = days(Count) | months(Count)
+
+pub Period is Json
+
+pub type Weekday = monday | tuesday | wednesday | thursday | friday | saturday | sunday
+
+// The days on which the registry is closed.
+pub data Calendar { closed_weekdays: List<Weekday> = [], holidays: Set<Date> = Set() }
+  where Weekday.all.any(day => not closed_weekdays.has(day)), "the registry is never open"
+
+pub Calendar is Json
+
+// The day of the event isn't counted. A period of months ends on the day with the same number, or
+// on the last day of a month that is too short.
+pub fn Period.end(self, event: Date) -> Date? {
+  claim if result is some(end) { event.day_number() <= end.day_number() }
+
+  match self {
+    :days(count) => event.plus_days(count)
+    :months(count) => event.plus_months(count)
+  }
+}
+
+pub fn Calendar.is_closed(self, day: Date) -> Bool {
+  @holidays.has(day) or @closed_weekdays.any(closed => Int(closed) + 1 == day.weekday())
+}
+
+// Returns the last day for an act that is due within `period` of `event`.
+pub fn Calendar.deadline(self, event: Date, period: Period) -> Date? {
+  // The deadline is the first open day on or after the end of the period.
+  claim if result is some(last) {
+    not @is_closed(last)
+      and period.end(event) is some(end)
+      and end.day_number() <= last.day_number()
+      and @is_closed_between(end.day_number(), last.day_number())
+  }
+
+  claim if result is none and period.end(event) is some(end) {
+    @is_closed_between(end.day_number(), last_day_number + 1)
+  }
+
+  end = try period.end(event)
+  for number in end.day_number()..last_day_number + 1 {
+    invariant @is_closed_between(end.day_number(), number)
+
+    day = Date.from_day_number(number)
+    if not @is_closed(day) { return day }
+  }
+
+  none
+}
+
+const last_day_number = 2_932_896  // 9999-12-31
+
+spec fn Calendar.is_closed_between(self, first: Int, end: Int) -> Bool {
+  every number: time.DayNumber {
+    if first <= number < end { @is_closed(Date.from_day_number(number)) }
+  }
+}
+
+// An act on the last day is in time.
+pub fn meets(deadline: Date?, acted_on: Date) -> Bool {
+  last = deadline else return true
+  acted_on <= last
+}
