@@ -1,4 +1,18 @@
 // Values that several tests share.
 import time { Date }
+import ./filing { Notice, Record }
 
 pub fn day(text: Str) -> Date { Date.parse(text) else panic("a test names a real date") }
+
+// A penalty that the appellant can still challenge.
+pub fn penalty() -> Notice { Notice { kind: "penalty", issued_on: day("2026-02-10") } }
+
+// A filing made on Monday 2026-03-09.
+pub fn record_of(notices: [(Text, Notice)]) -> Record {
+  Record {
+    reference: "TA-1",
+    filed_on: day("2026-03-09"),
+    screened_on: day("2026-03-12"),
+    notices: Map.of_pairs(notices),
+  }
+}

@@ -1,0 +1,32 @@
+// What the registry knows about one filing.
+import json { Json }
+import time { Date }
+
+pub type Name = Text where not it.is_blank(), "can't be blank"
+
+// The challenges are kept apart from the record, so that a check that is given the record and one
+// challenge can't see the others.
+pub data Filing { record: Record, challenges: Challenges }
+
+pub type Challenges = List<Challenge> where it.size > 0, "a filing has at least one challenge"
+
+pub data Record {
+  reference: Name,
+  filed_on: Date,
+  screened_on: Date,
+  notices: Map<Text, Notice>,  // by id
+} where filed_on <= screened_on, "screened_on is before filed_on"
+
+pub data Notice {
+  kind: Name,
+  years: List<Int> = [],
+  issued_on: Date,
+  replaced_by: List<Name> = [],  // the amendment or review decision that took its place
+  restates: Name? = none,        // for a reminder or a demand, the decision that it only repeats
+}
+
+pub data Challenge {
+  notice: Text? = none,  // the id that the appellant cites, if any
+}
+
+pub Filing is Json

@@ -1,0 +1,50 @@
+import ./samples { day, penalty, record_of }
+
+fn issued(on: Str, take replaced_by: List<filing.Name> = []) -> Notice {
+  Notice { ..penalty(), issued_on: day(on), replaced_by }
+}
+
+test "every notice in a chain links to the one in force" {
+  record = record_of([
+    ("original", issued("2025-01-10", ["amended"])),
+    ("other year", issued("2025-01-10", ["review", "review"])),
+    ("amended", issued("2025-06-10", ["review"])),
+    ("review", issued("2026-03-09")),
+    ("reminder", Notice { ..issued("2025-03-01"), restates: "original" }),
+  ])
+
+  expect link(record, each("original", "other year", "amended", "review", "reminder"))
+    == :decision("review")
+}
+
+test "a replacement that came after the filing isn't followed" {
+  original = issued("2026-02-10", ["amended"])
+  record = record_of([("original", original), ("amended", issued("2026-03-10"))])
+  expect link(record, "original") == :decision("original")
+  expect later_replacements("original", original)
+    == [:replaced_after_filing(Link { from: "original", to: "amended" })]
+  expect link(record, "amended")
+    == :unlinked(:issued_after_filing(Dated { notice: "amended", on: day("2026-03-10") }))
+}
+
+test "a broken chain is reported and never guessed at" {
+  record = record_of([
+    ("dangling", issued("2026-01-10", ["lost"])),
+    ("reminder", Notice { ..penalty(), restates: "lost" }),
+    ("loop 1", issued("2026-01-10", ["loop 2"])),
+    ("loop 2", issued("2026-01-10", ["loop 1"])),
+    ("backward", issued("2026-02-11", ["sound"])),
+    ("split", issued("2026-01-10", ["sound", "sound too"])),
+    ("sound", penalty()),
+    ("sound too", penalty()),
+  ])
+
+  expect link(record, "lost") == :unlinked(:unknown_notice("lost"))
+  expect link(record, "dangling") == :unlinked(:missing_link(Link { from: "dangling", to: "lost" }))
+  expect link(record, "reminder") == :unlinked(:missing_link(Link { from: "reminder", to: "lost" }))
+  expect link(record, "loop 1") == :unlinked(:circular_links("loop 1"))
+  expect link(record, "backward")
+    == :unlinked(:replaced_by_earlier(Link { from: "backward", to: "sound" }))
+  expect link(record, "split") == :unlinked(:split_decision("split"))
+  expect link(record, "sound") == :decision("sound")
+}
