@@ -26,3 +26,41 @@ pub fn Defect.is_curable(self) -> Bool {
     :issued_after_filing(_) | :replaced_after_filing(_) => false
   }
 }
+
+// One item of the combined list, with the numbers of the challenges that it affects.
+pub data Listed { defect: Defect, is_curable: Bool, challenges: List<Int> }
+
+// Merges the defects of challenges 1, 2 and so on, in the order in which they first appear.
+pub fn combine(by_challenge: [List<Defect>]) -> List<Listed> {
+  claim every i in 0..result.size {
+    every j in 0..i { result[i].defect != result[j].defect }
+  }
+
+  claim every at, found in by_challenge {
+    every defect in found {
+      any item in result { item.defect == defect and item.challenges.has(at + 1) }
+    }
+  }
+
+  claim every item in result {
+    item.is_curable == item.defect.is_curable()
+      and item.challenges.size > 0
+      and every number in item.challenges {
+        1 <= number <= by_challenge.size and by_challenge[number - 1].has(item.defect)
+      }
+  }
+
+  var affected = Map<Defect, List<Int>>()
+  for at, found in by_challenge {
+    for defect in found {
+      edit numbers = affected.get_or_insert(defect, [])
+      if numbers.last() != at + 1 { numbers.push(at + 1) }
+    }
+  }
+
+  affected.map((defect, challenges) => Listed {
+    defect,
+    is_curable: defect.is_curable(),
+    challenges,
+  })
+}

@@ -1,8 +1,14 @@
 // Values that several tests share.
 import time { Date }
+import ./calendar { Calendar }
 import ./filing { Notice, Record }
+import ./rules { Rules }
 
 pub fn day(text: Str) -> Date { Date.parse(text) else panic("a test names a real date") }
+
+pub fn sample_rules() -> Rules {
+  Rules { calendar: Calendar { closed_weekdays: [:saturday, :sunday] }, correct_within: :days(16) }
+}
 
 // A penalty that the appellant can still challenge.
 pub fn penalty() -> Notice { Notice { kind: "penalty", issued_on: day("2026-02-10") } }

@@ -1,0 +1,35 @@
+import ./filing { Notice }
+import ./samples { day, penalty, record_of, sample_rules }
+
+test "defective challenges leave a valid one alone, and share one list" {
+  record = record_of([("P", penalty()), ("loop", Notice { ..penalty(), replaced_by: ["loop"] })])
+  challenges: filing.Challenges = [
+    Challenge { notice: "lost" },
+    Challenge { notice: "P" },
+    Challenge { notice: "loop" },
+    Challenge {},
+    Challenge { notice: "lost" },
+  ]
+
+  result = screen(sample_rules(), Filing { record, challenges })
+  expect result.outcomes.map(outcome => outcome.recommendation)
+    == [:correct, :register, :refer, :correct, :correct]
+  expect result.defects == [
+    Listed { defect: :unknown_notice("lost"), is_curable: true, challenges: [1, 5] },
+    Listed { defect: :circular_links("loop"), is_curable: false, challenges: [3] },
+    Listed { defect: :no_notice_cited, is_curable: true, challenges: [4] },
+  ]
+
+  expect result.correct_by == day("2026-03-30")
+}
+
+test "a filing with nothing to correct has no time limit for corrections" {
+  record = record_of([("P", penalty())])
+  result = screen(sample_rules(), Filing { record, challenges: [Challenge { notice: "P" }] })
+  expect result.defects.is_empty() and result.correct_by is none
+}
+
+test "a challenge is listed once under a defect that it has twice" {
+  expect defects.combine([[:no_notice_cited, :no_notice_cited]])
+    == [Listed { defect: :no_notice_cited, is_curable: true, challenges: [1] }]
+}
