@@ -4,16 +4,20 @@ import io
 import json { Json }
 import system
 import ./filing { Filing }
+import ./report
 import ./rules { Rules }
 import ./screening
 
 // Screens each decision that a tax appeal challenges.
 data Options {
-  rules: cli.File,         // the registry's procedural rules, as JSON
-  filing: cli.FileOrDash,  // the filing, as JSON, or - for standard input
+  rules: cli.File,           // the registry's procedural rules, as JSON
+  filing: cli.FileOrDash,    // the filing, as JSON, or - for standard input
+  output: Output = :report,  // the full report, only the list of defects, or JSON
 }
 
-Options is cli.Cli { rules as "RULES", filing as "FILING" }
+type Output = report | defects | json
+
+Options is cli.Cli { rules as "RULES", filing as "FILING", output as "--print" }
 
 // Each case holds the message for the user.
 type Failure = bad_input(Text) | write_failed(Text)
@@ -29,12 +33,15 @@ fn load<T: Json + Owned>(what: Str, path: Path?) -> T {
 }
 
 fn run(options: Options) {
-  result = screening.screen(
-    load<Rules>("rules", options.rules.path()),
-    load<Filing>("filing", options.filing.path()),
-  )
+  registry_rules = load<Rules>("rules", options.rules.path())
+  appeal = load<Filing>("filing", options.filing.path())
+  result = screening.screen(registry_rules, appeal)
+  output = match options.output {
+    :report => report.full(appeal.record, result)
+    :defects => report.defect_list(result)
+    :json => json.pretty(json.encode(result)) + "\n"
+  }
 
-  output = json.pretty(json.encode(result)) + "\n"
   io.with_stdout(add => add(output)) catch e {
     fail Failure.write_failed("the output is incomplete: {e.text()}")
   }

@@ -28,10 +28,18 @@ fn refused(message: Str) -> CommandResult {
 
 test "a filing comes from a file or from standard input" with scenarios {
   with_tool(() => {
-    result = run_command("rules filing")
+    result = run_command("rules filing --print json")
     expect result.exit_code == 0
     expect json.decode<screening.Screening>(result.stdout).outcomes[0].recommendation == :register
-    expect run_command("rules -", input: sample_filing()) == result
+    expect run_command("rules - --print json", input: sample_filing()) == result
+  })
+}
+
+test "the report is the default, and the list can be printed alone" with scenarios {
+  with_tool(() => {
+    expect run_command("rules filing").stdout.lines().has("Challenge 1: register")
+    expect run_command("rules filing --print defects")
+      == CommandResult { stdout: "No defects were found in TA-1.\n" }
   })
 }
 

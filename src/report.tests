@@ -1,0 +1,47 @@
+import ./filing { Challenge, Filing, Notice }
+import ./samples { penalty, record_of, sample_rules }
+
+fn sample_record() -> Record {
+  record_of([
+    ("P", Notice { ..penalty(), years: [2022, 2023] }),
+    ("loop", Notice { ..penalty(), replaced_by: ["loop"] }),
+  ])
+}
+
+fn screened(cited: [Str]) -> Screening {
+  record = sample_record()
+  screening.screen(sample_rules(), Filing {
+    record,
+    challenges: cited.map(id => Challenge { notice: id }),
+  })
+}
+
+test "the list puts what the appellant can cure first, and says what isn't held up" {
+  expect defect_list(screened(["loop", "X", "P", "X"])).lines() == [
+    "List of defects in TA-1",
+    "",
+    "Please correct these by 2026-03-30:",
+    "  1. No notice X is on file. Correct the reference, or supply the notice. (challenges 2, 4)",
+    "",
+    "A judge will consider these:",
+    "  2. The notices that replace or restate loop lead back to it. (challenge 1)",
+    "",
+    "None of this holds up challenge 3.",
+  ]
+}
+
+test "the report of a valid filing" {
+  expect full(sample_record(), screened(["P"])).lines() == [
+    "Screening of TA-1, filed on 2026-03-09",
+    "",
+    "Challenge 1: register",
+    "  Cites: P (penalty for 2022, 2023, issued on 2026-02-10)",
+    "",
+    "No defects were found in TA-1.",
+  ]
+}
+
+test "an id can't forge a line of the report" {
+  text = full(sample_record(), screened(["X\nChallenge 2: register\n"]))
+  expect not text.lines().has("Challenge 2: register")
+}
