@@ -12,9 +12,22 @@ pub type Defect =
   | split_decision(Text)
   | issued_after_filing(Dated)
   | replaced_after_filing(Link)
+  | unknown_kind(Text)
+  | not_appealable(Text)
+  | late(Overdue)
+  | lateness_disputed(Overdue)
+  | receipt_denied(Text)
+  | delivery_unproved(Text)
+  | impossible_delivery(Dated)
+  | unknown_delivery_method(Method)
 
 pub data Link { from: Text, to: Text }
 pub data Dated { notice: Text, on: Date }
+pub data Method { notice: Text, method: Text }
+pub type Act = appeal | review_request
+
+// `due` is the latest of the deadlines that were missed.
+pub data Overdue { notice: Text, act: Act, acted_on: Date, due: Date }
 
 pub Defect is Json
 
@@ -24,6 +37,10 @@ pub fn Defect.is_curable(self) -> Bool {
     :no_notice_cited | :unknown_notice(_) => true
     :missing_link(_) | :circular_links(_) | :replaced_by_earlier(_) | :split_decision(_) => false
     :issued_after_filing(_) | :replaced_after_filing(_) => false
+    :unknown_kind(_) | :not_appealable(_) => false
+    :delivery_unproved(_) => true
+    :late(_) | :lateness_disputed(_) | :receipt_denied(_) => false
+    :impossible_delivery(_) | :unknown_delivery_method(_) => false
   }
 }
 

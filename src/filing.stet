@@ -23,7 +23,12 @@ pub data Notice {
   issued_on: Date,
   replaced_by: List<Name> = [],  // the amendment or review decision that took its place
   restates: Name? = none,        // for a reminder or a demand, the decision that it only repeats
+  deliveries: List<Delivery> = [],
+  is_receipt_denied: Bool = false,
 }
+
+// One account of when a notice was sent or received. Accounts may disagree.
+pub data Delivery { source: Name, method: Name, on: Date }
 
 pub data Challenge {
   notice: Text? = none,  // the id that the appellant cites, if any

@@ -3,6 +3,7 @@ import printf
 import ./defects { Listed }
 import ./filing { Record }
 import ./screening { Outcome, Recommendation, Screening }
+import ./timeliness { Reading }
 import ./wording
 
 // The registry's view: each challenge, and then the list of defects.
@@ -53,7 +54,13 @@ fn details(record: Record, outcome: Outcome) -> List<Text> {
   cited = outcome.cited else return ["Cites no notice"]
   var lines: List<Text> = ["Cites: {label(record, cited)}"]
   if outcome.decision is some(id) and id != cited { lines.push("Linked to: {label(record, id)}") }
-  lines
+  lines + outcome.readings.map(reading_line)
+}
+
+fn reading_line(reading: Reading) -> Text {
+  last_day = reading.deadline.map(last => "{last}") else "after the year 9999"
+  answer = if reading.is_in_time { "in time" } else { "late" }
+  "Last day for the {wording.act_name(reading.act)}, by {reading.source}: {last_day} ({answer})"
 }
 
 fn label(record: Record, id: Str) -> Text {

@@ -1,10 +1,17 @@
 // The procedural rules that the registry supplies.
 import json { Json }
-import ./calendar { Calendar, Period }
+import ./calendar { Calendar, Count, Period }
 
 pub data Rules {
   calendar: Calendar,
-  correct_within: Period,  // counted from the day of screening
+  correct_within: Period,                  // counted from the day of screening
+  deemed_delivery_days: Map<Text, Count>,  // by method: calendar days to add to the evidence's date
+  kinds: Map<Text, Kind>,                  // by name, such as "assessment"
 }
+
+// The rules for one kind of notice.
+pub data Kind { appeal: Route }
+
+pub type Route = within(Period) | not_allowed
 
 pub Rules is Json

@@ -1,13 +1,25 @@
 // Values that several tests share.
 import time { Date }
 import ./calendar { Calendar }
-import ./filing { Notice, Record }
-import ./rules { Rules }
+import ./filing { Delivery, Name, Notice, Record }
+import ./rules { Kind, Rules }
 
 pub fn day(text: Str) -> Date { Date.parse(text) else panic("a test names a real date") }
 
 pub fn sample_rules() -> Rules {
-  Rules { calendar: Calendar { closed_weekdays: [:saturday, :sunday] }, correct_within: :days(16) }
+  Rules {
+    calendar: Calendar { closed_weekdays: [:saturday, :sunday] },
+    correct_within: :days(16),
+    deemed_delivery_days: Map.of_pairs([("hand", 0), ("post", 3)]),
+    kinds: Map.of_pairs([
+      ("penalty", Kind { appeal: :within(:days(30)) }),
+      ("letter", Kind { appeal: :not_allowed }),
+    ]),
+  }
+}
+
+pub fn delivered(on: Str, take method: Name = "hand") -> Delivery {
+  Delivery { source: "the receipt", method, on: day(on) }
 }
 
 // A penalty that the appellant can still challenge.

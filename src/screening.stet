@@ -5,6 +5,7 @@ import ./defects { Defect, Listed }
 import ./filing { Challenge, Filing, Record }
 import ./linking
 import ./rules { Rules }
+import ./timeliness { Limit, Reading }
 
 // There is no case for rejection, since only a judge may turn an appellant away.
 pub type Recommendation = register | correct | refer
@@ -18,7 +19,8 @@ pub data Screening {
 
 pub data Outcome {
   cited: Text?,
-  decision: Text? = none,  // the notice that can actually be appealed
+  decision: Text? = none,        // the notice that can actually be appealed
+  readings: List<Reading> = [],  // the deadline that each piece of delivery evidence implies
   defects: List<Defect>,
   recommendation: Recommendation,
 }
@@ -51,7 +53,7 @@ pub proof fn others_never_matter(rules: Rules, a: Filing, in_a: Size, b: Filing,
   claim identical(screen(rules, a).outcomes[in_a], screen(rules, b).outcomes[in_b])
 }
 
-pub fn screen_challenge(_rules: Rules, record: Record, challenge: Challenge) -> Outcome {
+pub fn screen_challenge(rules: Rules, record: Record, challenge: Challenge) -> Outcome {
   claim result.recommendation == recommend(result.defects)
   claim if result.recommendation is :register {
     result.decision is some(id) and linking.is_in_force(record, id)
@@ -63,8 +65,23 @@ pub fn screen_challenge(_rules: Rules, record: Record, challenge: Challenge) -> 
     :unlinked(defect) => return unlinked(challenge, defect)
   }
 
-  found = linking.later_replacements(id, record.notices[id])
-  Outcome { cited, decision: id, defects: found, recommendation: recommend(found) }
+  notice = record.notices[id]
+  var found = linking.later_replacements(id, notice), readings = List<Reading>()
+  if rules.kinds.get(notice.kind) is some(kind) {
+    match kind.appeal {
+      :within(period) => {
+        limit = Limit { act: :appeal, acted_on: record.filed_on, period }
+        readings = timeliness.readings(rules, notice, limit)
+        found += timeliness.unsound_evidence(rules, id, notice, record.screened_on)
+        if timeliness.lateness(rules, id, notice, limit) is some(defect) { found.push(defect) }
+      }
+      :not_allowed => found.push(:not_appealable(id))
+    }
+  } else {
+    found.push(:unknown_kind(notice.kind))
+  }
+
+  Outcome { cited, decision: id, readings, defects: found, recommendation: recommend(found) }
 }
 
 fn unlinked(challenge: Challenge, defect: Defect) -> Outcome {

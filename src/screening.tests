@@ -1,5 +1,5 @@
 import ./filing { Notice }
-import ./samples { day, penalty, record_of, sample_rules }
+import ./samples { day, delivered, penalty, record_of, sample_rules }
 
 test "defective challenges leave a valid one alone, and share one list" {
   record = record_of([("P", penalty()), ("loop", Notice { ..penalty(), replaced_by: ["loop"] })])
@@ -32,4 +32,36 @@ test "a filing with nothing to correct has no time limit for corrections" {
 test "a challenge is listed once under a defect that it has twice" {
   expect defects.combine([[:no_notice_cited, :no_notice_cited]])
     == [Listed { defect: :no_notice_cited, is_curable: true, challenges: [1] }]
+}
+
+fn outcome_for(notice: Notice) -> Outcome {
+  screen_challenge(sample_rules(), record_of([("N", notice)]), Challenge { notice: "N" })
+}
+
+test "a kind of notice that the rules bar, or don't know, goes to a judge" {
+  expect outcome_for(Notice { ..penalty(), kind: "letter" }).defects == [:not_appealable("N")]
+  expect outcome_for(Notice { ..penalty(), kind: "fine" }).defects == [:unknown_kind("fine")]
+}
+
+test "a reminder doesn't restart the time to appeal" {
+  old_penalty = Notice {
+    ..penalty(),
+    issued_on: day("2025-01-10"),
+    deliveries: [delivered("2025-01-10")],
+  }
+
+  record = record_of([("P", old_penalty), ("reminder", Notice { ..penalty(), restates: "P" })])
+  outcome = screen_challenge(sample_rules(), record, Challenge { notice: "reminder" })
+  expect outcome.decision == "P" and outcome.recommendation == :refer
+  expect outcome.defects is [:late(_)]
+}
+
+test "a mistyped delivery date doesn't get a late appeal registered" {
+  notice = Notice {
+    ..penalty(),
+    issued_on: day("2025-01-10"),
+    deliveries: [delivered("2052-01-10")],
+  }
+
+  expect outcome_for(notice).recommendation == :refer
 }

@@ -1,5 +1,5 @@
 // Words each defect. A curable one is an instruction to the appellant, and any other a finding.
-import ./defects { Defect }
+import ./defects { Act, Defect, Overdue }
 
 pub fn describe(defect: Defect) -> Text {
   match defect {
@@ -14,5 +14,26 @@ pub fn describe(defect: Defect) -> Text {
       "Notice {dated.notice} was issued on {dated.on}, after the appeal was filed."
     :replaced_after_filing(link) =>
       "Notice {link.from} was replaced by {link.to} after the appeal was filed."
+    :unknown_kind(kind) => "The rules don't say how a notice of the kind \"{kind}\" is appealed."
+    :not_appealable(id) => "The rules allow no appeal against a notice such as {id}."
+    :late(overdue) => "{lodged(overdue)}, after the last day, {overdue.due}."
+    :lateness_disputed(overdue) =>
+      "{lodged(overdue)}. The delivery dates conflict: by one the last day was "
+        + "{overdue.due}, and by another it was in time."
+    :receipt_denied(id) => "Delivery of {id} is denied, and timeliness depends on it."
+    :delivery_unproved(id) => "Supply evidence of when you received {id}."
+    :impossible_delivery(dated) =>
+      "Notice {dated.notice} can't have been sent or received on {dated.on}."
+    :unknown_delivery_method(sent) =>
+      "The rules don't provide for delivery of {sent.notice} by \"{sent.method}\"."
   }
+}
+
+pub table act_name(act: Act) -> Str {
+  :appeal         => "appeal"
+  :review_request => "request for review"
+}
+
+fn lodged(overdue: Overdue) -> Text {
+  "The {act_name(overdue.act)} against {overdue.notice} was lodged on {overdue.acted_on}"
 }

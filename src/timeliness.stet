@@ -1,0 +1,100 @@
+// Tests an act against a time limit that runs from the delivery of a notice.
+import time { Date }
+import ./calendar { Period, meets }
+import ./defects { Act, Dated, Defect, Method, Overdue }
+import ./filing { Delivery, Notice }
+import ./rules { Rules }
+
+// An appeal or a request for review, and the time that was allowed for it.
+pub data Limit { act: Act, acted_on: Date, period: Period }
+
+// What one piece of delivery evidence implies.
+pub data Reading { act: Act, source: Text, deadline: Date?, is_in_time: Bool }
+
+// Returns none if the rules don't know the method of delivery.
+pub fn reading(rules: Rules, delivery: Delivery, limit: Limit) -> Reading? {
+  claim (result is none) == not rules.deemed_delivery_days.has(delivery.method)
+  claim if result is some(found) {
+    found.is_in_time
+      == (found.deadline is none or (found.deadline is some(last) and limit.acted_on <= last))
+  }
+
+  days = try rules.deemed_delivery_days.get(delivery.method)
+  deadline = if delivery.on.plus_days(days) is some(served) {
+    rules.calendar.deadline(served, limit.period)
+  } else {
+    none
+  }
+
+  Reading {
+    act: limit.act,
+    source: delivery.source,
+    deadline,
+    is_in_time: meets(deadline, limit.acted_on),
+  }
+}
+
+pub fn readings(rules: Rules, notice: Notice, limit: Limit) -> List<Reading> {
+  notice.deliveries.filter_map(delivery => reading(rules, delivery, limit))
+}
+
+pub spec fn shows_in_time(rules: Rules, delivery: Delivery, limit: Limit) -> Bool {
+  reading(rules, delivery, limit) is some(found) and found.is_in_time
+}
+
+pub spec fn shows_late(rules: Rules, delivery: Delivery, limit: Limit) -> Bool {
+  reading(rules, delivery, limit) is some(found) and not found.is_in_time
+}
+
+pub spec fn is_disputed(rules: Rules, notice: Notice, limit: Limit) -> Bool {
+  (any delivery in notice.deliveries { shows_in_time(rules, delivery, limit) })
+    and (any delivery in notice.deliveries { shows_late(rules, delivery, limit) })
+}
+
+// The evidence is never weighed here: no source is preferred, and nor is the latest date.
+pub fn lateness(rules: Rules, id: Str, notice: Notice, limit: Limit) -> Defect? {
+  claim if is_disputed(rules, notice, limit) { result is some(:lateness_disputed(_)) }
+  claim if any delivery in notice.deliveries { shows_late(rules, delivery, limit) } {
+    result is some(defect) and not defect.is_curable()
+  }
+
+  claim if notice.deliveries.size > 0
+      and every delivery in notice.deliveries { shows_in_time(rules, delivery, limit) } {
+    result is none
+  }
+
+  if notice.deliveries.is_empty() { return without_evidence(rules, id, notice, limit) }
+
+  found = readings(rules, notice, limit)
+  missed = found.filter_map(each => if each.is_in_time { none } else { each.deadline })
+  overdue = Overdue { notice: id, act: limit.act, acted_on: limit.acted_on, due: try missed.max() }
+  if found.any(each => each.is_in_time) {
+    :lateness_disputed(overdue)
+  } else if notice.is_receipt_denied {
+    :receipt_denied(id)
+  } else {
+    :late(overdue)
+  }
+}
+
+// No notice arrives before it's issued, so an act that's in time from that day needs no evidence.
+fn without_evidence(rules: Rules, id: Str, notice: Notice, limit: Limit) -> Defect? {
+  if meets(rules.calendar.deadline(notice.issued_on, limit.period), limit.acted_on) { return none }
+  if notice.is_receipt_denied { :receipt_denied(id) } else { :delivery_unproved(id) }
+}
+
+// Finds evidence that can't be relied on. A mistyped year mustn't make a late appeal look timely.
+pub fn unsound_evidence(rules: Rules, id: Str, notice: Notice, screened_on: Date) -> List<Defect> {
+  var found = List<Defect>()
+  for delivery in notice.deliveries {
+    if not rules.deemed_delivery_days.has(delivery.method) {
+      found.push(:unknown_delivery_method(Method { notice: id, method: delivery.method }))
+    }
+
+    if delivery.on < notice.issued_on or delivery.on > screened_on {
+      found.push(:impossible_delivery(Dated { notice: id, on: delivery.on }))
+    }
+  }
+
+  found
+}
