@@ -20,6 +20,9 @@ pub type Defect =
   | delivery_unproved(Text)
   | impossible_delivery(Dated)
   | unknown_delivery_method(Method)
+  | review_not_requested(Text)
+  | review_pending(Text)
+  | review_before_notice(Dated)
 
 pub data Link { from: Text, to: Text }
 pub data Dated { notice: Text, on: Date }
@@ -41,6 +44,7 @@ pub fn Defect.is_curable(self) -> Bool {
     :delivery_unproved(_) => true
     :late(_) | :lateness_disputed(_) | :receipt_denied(_) => false
     :impossible_delivery(_) | :unknown_delivery_method(_) => false
+    :review_not_requested(_) | :review_pending(_) | :review_before_notice(_) => false
   }
 }
 

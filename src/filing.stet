@@ -25,6 +25,7 @@ pub data Notice {
   restates: Name? = none,        // for a reminder or a demand, the decision that it only repeats
   deliveries: List<Delivery> = [],
   is_receipt_denied: Bool = false,
+  review_requested_on: Date? = none,
 }
 
 // One account of when a notice was sent or received. Accounts may disagree.

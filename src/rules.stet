@@ -12,6 +12,12 @@ pub data Rules {
 // The rules for one kind of notice.
 pub data Kind { appeal: Route }
 
-pub type Route = within(Period) | not_allowed
+pub type Route = within(Period) | after_review(Review) | not_allowed
+
+// The taxpayer first has to ask the authority to review the decision.
+pub data Review { request_within: Period, silence: Silence? = none }
+
+// If the authority doesn't answer the request, the decision itself may be appealed.
+pub data Silence { after: Period, appeal_within: Period? = none }
 
 pub Rules is Json

@@ -2,17 +2,20 @@
 import time { Date }
 import ./calendar { Calendar }
 import ./filing { Delivery, Name, Notice, Record }
-import ./rules { Kind, Rules }
+import ./rules { Kind, Review, Rules, Silence }
 
 pub fn day(text: Str) -> Date { Date.parse(text) else panic("a test names a real date") }
 
 pub fn sample_rules() -> Rules {
+  review = Review { request_within: :days(30), silence: Silence { after: :months(6) } }
   Rules {
     calendar: Calendar { closed_weekdays: [:saturday, :sunday] },
     correct_within: :days(16),
     deemed_delivery_days: Map.of_pairs([("hand", 0), ("post", 3)]),
     kinds: Map.of_pairs([
       ("penalty", Kind { appeal: :within(:days(30)) }),
+      ("assessment", Kind { appeal: :after_review(review) }),
+      ("review decision", Kind { appeal: :within(:days(30)) }),
       ("letter", Kind { appeal: :not_allowed }),
     ]),
   }
@@ -24,6 +27,16 @@ pub fn delivered(on: Str, take method: Name = "hand") -> Delivery {
 
 // A penalty that the appellant can still challenge.
 pub fn penalty() -> Notice { Notice { kind: "penalty", issued_on: day("2026-02-10") } }
+
+// An assessment from a year before the filing, which has to be reviewed first.
+pub fn assessment() -> Notice {
+  Notice {
+    ..penalty(),
+    kind: "assessment",
+    issued_on: day("2025-02-10"),
+    deliveries: [delivered("2025-02-10")],
+  }
+}
 
 // A filing made on Monday 2026-03-09.
 pub fn record_of(notices: [(Text, Notice)]) -> Record {

@@ -2,10 +2,11 @@
 import json { Json }
 import time { Date }
 import ./defects { Defect, Listed }
-import ./filing { Challenge, Filing, Record }
+import ./filing { Challenge, Filing, Notice, Record }
 import ./linking
-import ./rules { Rules }
-import ./timeliness { Limit, Reading }
+import ./review
+import ./rules { Route, Rules }
+import ./timeliness { Reading }
 
 // There is no case for rejection, since only a judge may turn an appellant away.
 pub type Recommendation = register | correct | refer
@@ -68,20 +69,29 @@ pub fn screen_challenge(rules: Rules, record: Record, challenge: Challenge) -> O
   notice = record.notices[id]
   var found = linking.later_replacements(id, notice), readings = List<Reading>()
   if rules.kinds.get(notice.kind) is some(kind) {
-    match kind.appeal {
-      :within(period) => {
-        limit = Limit { act: :appeal, acted_on: record.filed_on, period }
-        readings = timeliness.readings(rules, notice, limit)
-        found += timeliness.unsound_evidence(rules, id, notice, record.screened_on)
-        if timeliness.lateness(rules, id, notice, limit) is some(defect) { found.push(defect) }
-      }
-      :not_allowed => found.push(:not_appealable(id))
+    if barrier(rules, kind.appeal, id, notice, record.filed_on) is some(defect) {
+      found.push(defect)
+    }
+
+    if timeliness.limit_for(kind.appeal, notice, record.filed_on) is some(limit) {
+      readings = timeliness.readings(rules, notice, limit)
+      found += timeliness.unsound_evidence(rules, id, notice, record.screened_on)
+      if timeliness.lateness(rules, id, notice, limit) is some(defect) { found.push(defect) }
     }
   } else {
     found.push(:unknown_kind(notice.kind))
   }
 
   Outcome { cited, decision: id, readings, defects: found, recommendation: recommend(found) }
+}
+
+// Returns what closes the route to the tribunal, if anything does.
+fn barrier(rules: Rules, route: Route, id: Str, notice: Notice, filed_on: Date) -> Defect? {
+  match route {
+    :within(_) => none
+    :after_review(required) => review.check(rules.calendar, required, id, notice, filed_on)
+    :not_allowed => :not_appealable(id)
+  }
 }
 
 fn unlinked(challenge: Challenge, defect: Defect) -> Outcome {

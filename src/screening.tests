@@ -1,5 +1,4 @@
-import ./filing { Notice }
-import ./samples { day, delivered, penalty, record_of, sample_rules }
+import ./samples { assessment, day, delivered, penalty, record_of, sample_rules }
 
 test "defective challenges leave a valid one alone, and share one list" {
   record = record_of([("P", penalty()), ("loop", Notice { ..penalty(), replaced_by: ["loop"] })])
@@ -64,4 +63,25 @@ test "a mistyped delivery date doesn't get a late appeal registered" {
   }
 
   expect outcome_for(notice).recommendation == :refer
+}
+
+test "a challenge to a reviewed assessment is timed from the review decision" {
+  record = record_of([
+    ("A", Notice { ..assessment(), replaced_by: ["R"] }),
+    ("R", Notice { ..penalty(), kind: "review decision" }),
+  ])
+
+  outcome = screen_challenge(sample_rules(), record, Challenge { notice: "A" })
+  expect outcome.decision == "R" and outcome.recommendation == :register
+  expect outcome_for(assessment()).defects == [:review_not_requested("N")]
+}
+
+test "an appeal against silence needs a request for review that was in time" {
+  expect outcome_for(Notice { ..assessment(), review_requested_on: day("2025-03-12") }).defects
+    .is_empty()
+
+  var notice = Notice { ..assessment(), review_requested_on: day("2025-03-13") }
+  expect outcome_for(notice).defects is [:late(overdue)] and overdue.act == :review_request
+  notice.deliveries.push(delivered("2025-02-11"))
+  expect outcome_for(notice).defects is [:lateness_disputed(_)]
 }

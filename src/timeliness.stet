@@ -3,10 +3,23 @@ import time { Date }
 import ./calendar { Period, meets }
 import ./defects { Act, Dated, Defect, Method, Overdue }
 import ./filing { Delivery, Notice }
-import ./rules { Rules }
+import ./rules { Route, Rules }
 
 // An appeal or a request for review, and the time that was allowed for it.
 pub data Limit { act: Act, acted_on: Date, period: Period }
+
+// Returns the limit that the delivery of this notice set running, if there's an act to test by it.
+pub fn limit_for(route: Route, notice: Notice, filed_on: Date) -> Limit? {
+  match route {
+    :within(period) => Limit { act: :appeal, acted_on: filed_on, period }
+    :after_review(review) => Limit {
+      act: :review_request,
+      acted_on: try notice.review_requested_on,
+      period: review.request_within,
+    }
+    :not_allowed => none
+  }
+}
 
 // What one piece of delivery evidence implies.
 pub data Reading { act: Act, source: Text, deadline: Date?, is_in_time: Bool }

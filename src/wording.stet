@@ -26,6 +26,11 @@ pub fn describe(defect: Defect) -> Text {
       "Notice {dated.notice} can't have been sent or received on {dated.on}."
     :unknown_delivery_method(sent) =>
       "The rules don't provide for delivery of {sent.notice} by \"{sent.method}\"."
+    :review_not_requested(id) =>
+      "Notice {id} has to be reviewed first, and no review was requested."
+    :review_pending(id) => "The appeal came before the review of {id} had run its course."
+    :review_before_notice(dated) =>
+      "The request for review of {dated.notice} is dated {dated.on}, before the notice."
   }
 }
 

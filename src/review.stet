@@ -1,0 +1,30 @@
+// Tests a challenge to a decision that the tax authority has to review first, but hasn't. Once it
+// has, the challenge is linked to the review decision instead.
+import time { Date }
+import ./calendar { Calendar, meets }
+import ./defects { Dated, Defect, Overdue }
+import ./filing { Notice }
+import ./rules { Review }
+
+// The only way past a missing review is that the authority stayed silent for too long.
+pub fn check(days: Calendar, review: Review, id: Str, notice: Notice, filed_on: Date) -> Defect? {
+  claim if result is none {
+    notice.review_requested_on is some(requested)
+      and review.silence is some(silence)
+      and days.deadline(requested, silence.after) is some(answer_by)
+      and answer_by < filed_on
+  }
+
+  requested = notice.review_requested_on else return :review_not_requested(id)
+  if requested < notice.issued_on {
+    return :review_before_notice(Dated { notice: id, on: requested })
+  }
+
+  silence = review.silence else return :review_pending(id)
+  answer_by = days.deadline(requested, silence.after) else return :review_pending(id)
+  if meets(answer_by, filed_on) { return :review_pending(id) }
+
+  due = try days.deadline(answer_by, try silence.appeal_within)
+  if meets(due, filed_on) { return none }
+  :late(Overdue { notice: id, act: :appeal, acted_on: filed_on, due })
+}
