@@ -23,6 +23,8 @@ pub type Defect =
   | review_not_requested(Text)
   | review_pending(Text)
   | review_before_notice(Dated)
+  | missing_paper(Wanted)
+  | unsigned_paper(Wanted)
 
 pub data Link { from: Text, to: Text }
 pub data Dated { notice: Text, on: Date }
@@ -31,6 +33,10 @@ pub type Act = appeal | review_request
 
 // `due` is the latest of the deadlines that were missed.
 pub data Overdue { notice: Text, act: Act, acted_on: Date, due: Date }
+pub data Wanted { paper: Text, subject: Subject, is_curable: Bool }
+
+// What a paper is needed for.
+pub type Subject = filing | challenge | notice(Text)
 
 pub Defect is Json
 
@@ -45,6 +51,7 @@ pub fn Defect.is_curable(self) -> Bool {
     :late(_) | :lateness_disputed(_) | :receipt_denied(_) => false
     :impossible_delivery(_) | :unknown_delivery_method(_) => false
     :review_not_requested(_) | :review_pending(_) | :review_before_notice(_) => false
+    :missing_paper(wanted) | :unsigned_paper(wanted) => wanted.is_curable
   }
 }
 

@@ -15,6 +15,8 @@ pub data Record {
   filed_on: Date,
   screened_on: Date,
   notices: Map<Text, Notice>,  // by id
+  representative: Name? = none,
+  papers: List<Paper> = [],  // those lodged for the filing as a whole
 } where filed_on <= screened_on, "screened_on is before filed_on"
 
 pub data Notice {
@@ -26,6 +28,7 @@ pub data Notice {
   deliveries: List<Delivery> = [],
   is_receipt_denied: Bool = false,
   review_requested_on: Date? = none,
+  papers: List<Paper> = [],  // those lodged about this notice, such as a copy of it
 }
 
 // One account of when a notice was sent or received. Accounts may disagree.
@@ -33,6 +36,13 @@ pub data Delivery { source: Name, method: Name, on: Date }
 
 pub data Challenge {
   notice: Text? = none,  // the id that the appellant cites, if any
+  papers: List<Paper> = [],
+}
+
+pub data Paper {
+  name: Name,
+  is_signed: Bool = false,
+  lodged_on: Date? = none,  // none if it came with the filing
 }
 
 pub Filing is Json

@@ -1,16 +1,21 @@
 // The procedural rules that the registry supplies.
 import json { Json }
 import ./calendar { Calendar, Count, Period }
+import ./filing { Name }
 
 pub data Rules {
   calendar: Calendar,
   correct_within: Period,                  // counted from the day of screening
   deemed_delivery_days: Map<Text, Count>,  // by method: calendar days to add to the evidence's date
   kinds: Map<Text, Kind>,                  // by name, such as "assessment"
+  filing_papers: List<Requirement> = [],
+  // needed too if the appellant has a representative
+  representative_papers: List<Requirement> = [],
+  challenge_papers: List<Requirement> = [],
 }
 
 // The rules for one kind of notice.
-pub data Kind { appeal: Route }
+pub data Kind { appeal: Route, papers: List<Requirement> = [] }
 
 pub type Route = within(Period) | after_review(Review) | not_allowed
 
@@ -19,5 +24,7 @@ pub data Review { request_within: Period, silence: Silence? = none }
 
 // If the authority doesn't answer the request, the decision itself may be appealed.
 pub data Silence { after: Period, appeal_within: Period? = none }
+
+pub data Requirement { name: Name, needs_signature: Bool = false, is_curable: Bool = true }
 
 pub Rules is Json

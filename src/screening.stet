@@ -4,6 +4,7 @@ import time { Date }
 import ./defects { Defect, Listed }
 import ./filing { Challenge, Filing, Notice, Record }
 import ./linking
+import ./papers
 import ./review
 import ./rules { Route, Rules }
 import ./timeliness { Reading }
@@ -60,29 +61,62 @@ pub fn screen_challenge(rules: Rules, record: Record, challenge: Challenge) -> O
     result.decision is some(id) and linking.is_in_force(record, id)
   }
 
-  cited = challenge.notice else return unlinked(challenge, :no_notice_cited)
-  id = match linking.link(record, cited) {
-    :decision(id) => id
-    :unlinked(defect) => return unlinked(challenge, defect)
+  var found = filing_defects(rules, record)
+    + papers.check(record, rules.challenge_papers, challenge.papers, :challenge)
+  var decision: Text? = none, readings = List<Reading>()
+  match linking.target(record, challenge) {
+    :unlinked(defect) => found.push(defect)
+    :decision(id) => {
+      notice = record.notices[id]
+      decision = id
+      found += linking.later_replacements(id, notice)
+      if rules.kinds.get(notice.kind) is some(kind) {
+        found += route_defects(rules, record, kind.appeal, id, notice)
+        found += papers.check(record, kind.papers, notice.papers, :notice(id))
+        if timeliness.limit_for(kind.appeal, notice, record.filed_on) is some(limit) {
+          readings = timeliness.readings(rules, notice, limit)
+        }
+      } else {
+        found.push(:unknown_kind(notice.kind))
+      }
+    }
   }
 
-  notice = record.notices[id]
-  var found = linking.later_replacements(id, notice), readings = List<Reading>()
-  if rules.kinds.get(notice.kind) is some(kind) {
-    if barrier(rules, kind.appeal, id, notice, record.filed_on) is some(defect) {
-      found.push(defect)
-    }
+  Outcome {
+    cited: challenge.notice,
+    decision,
+    readings,
+    defects: found,
+    recommendation: recommend(found),
+  }
+}
 
-    if timeliness.limit_for(kind.appeal, notice, record.filed_on) is some(limit) {
-      readings = timeliness.readings(rules, notice, limit)
-      found += timeliness.unsound_evidence(rules, id, notice, record.screened_on)
-      if timeliness.lateness(rules, id, notice, limit) is some(defect) { found.push(defect) }
-    }
-  } else {
-    found.push(:unknown_kind(notice.kind))
+// These are defects of the filing itself, so every challenge has them.
+fn filing_defects(rules: Rules, record: Record) -> List<Defect> {
+  var found = papers.check(record, rules.filing_papers, record.papers, :filing)
+  if record.representative is not none {
+    found += papers.check(record, rules.representative_papers, record.papers, :filing)
   }
 
-  Outcome { cited, decision: id, readings, defects: found, recommendation: recommend(found) }
+  found
+}
+
+// Tests prior review and timeliness.
+fn route_defects(
+  rules: Rules,
+  record: Record,
+  route: Route,
+  id: Str,
+  notice: Notice,
+) -> List<Defect> {
+  var found = List<Defect>()
+  if barrier(rules, route, id, notice, record.filed_on) is some(defect) { found.push(defect) }
+  if timeliness.limit_for(route, notice, record.filed_on) is some(limit) {
+    found += timeliness.unsound_evidence(rules, id, notice, record.screened_on)
+    if timeliness.lateness(rules, id, notice, limit) is some(defect) { found.push(defect) }
+  }
+
+  found
 }
 
 // Returns what closes the route to the tribunal, if anything does.
@@ -92,11 +126,6 @@ fn barrier(rules: Rules, route: Route, id: Str, notice: Notice, filed_on: Date) 
     :after_review(required) => review.check(rules.calendar, required, id, notice, filed_on)
     :not_allowed => :not_appealable(id)
   }
-}
-
-fn unlinked(challenge: Challenge, defect: Defect) -> Outcome {
-  found: List<Defect> = [defect]
-  Outcome { cited: challenge.notice, defects: found, recommendation: recommend(found) }
 }
 
 pub fn recommend(found: [Defect]) -> Recommendation {

@@ -1,3 +1,6 @@
+import ./defects { Wanted }
+import ./filing { Paper }
+import ./rules { Requirement }
 import ./samples { assessment, day, delivered, penalty, record_of, sample_rules }
 
 test "defective challenges leave a valid one alone, and share one list" {
@@ -84,4 +87,40 @@ test "an appeal against silence needs a request for review that was in time" {
   expect outcome_for(notice).defects is [:late(overdue)] and overdue.act == :review_request
   notice.deliveries.push(delivered("2025-02-11"))
   expect outcome_for(notice).defects is [:lateness_disputed(_)]
+}
+
+fn missing(paper: Str, subject: defects.Subject) -> Defect {
+  :missing_paper(Wanted { paper, subject, is_curable: true })
+}
+
+test "papers are needed for the filing, a representative, each challenge and the linked decision" {
+  var strict = sample_rules()
+  strict.filing_papers = [Requirement { name: "form" }]
+  strict.representative_papers = [Requirement { name: "mandate" }]
+  strict.challenge_papers = [Requirement { name: "grounds" }]
+  strict.kinds["penalty"].papers = [Requirement { name: "copy" }]
+
+  var record = record_of([
+    ("old", Notice { ..penalty(), replaced_by: ["P"], papers: [Paper { name: "copy" }] }),
+    ("P", penalty()),
+  ])
+
+  record.representative = "Ada Counsel"
+  expect screen_challenge(strict, record, Challenge { notice: "old" }).defects == [
+    missing("form", :filing),
+    missing("mandate", :filing),
+    missing("grounds", :challenge),
+    missing("copy", :notice("P")),
+  ]
+
+  record.representative = none
+  record.papers = [Paper { name: "form" }]
+  record.notices["P"].papers = [Paper { name: "copy" }]
+  expect screen_challenge(strict, record, Challenge {
+    notice: "old",
+    papers: [Paper { name: "grounds" }],
+  }).defects.is_empty()
+
+  expect screen_challenge(strict, record, Challenge {}).defects
+    == [missing("grounds", :challenge), :no_notice_cited]
 }

@@ -1,5 +1,5 @@
 // Words each defect. A curable one is an instruction to the appellant, and any other a finding.
-import ./defects { Act, Defect, Overdue }
+import ./defects { Act, Defect, Overdue, Wanted }
 
 pub fn describe(defect: Defect) -> Text {
   match defect {
@@ -31,6 +31,10 @@ pub fn describe(defect: Defect) -> Text {
     :review_pending(id) => "The appeal came before the review of {id} had run its course."
     :review_before_notice(dated) =>
       "The request for review of {dated.notice} is dated {dated.on}, before the notice."
+    :missing_paper(wanted) if wanted.is_curable => "Supply {paper(wanted)}."
+    :missing_paper(wanted) => "The appeal lacks {paper(wanted)}, which can't be supplied later."
+    :unsigned_paper(wanted) if wanted.is_curable => "Sign {paper(wanted)}."
+    :unsigned_paper(wanted) => "Nobody signed {paper(wanted)}, which can't be signed later."
   }
 }
 
@@ -41,4 +45,11 @@ pub table act_name(act: Act) -> Str {
 
 fn lodged(overdue: Overdue) -> Text {
   "The {act_name(overdue.act)} against {overdue.notice} was lodged on {overdue.acted_on}"
+}
+
+fn paper(wanted: Wanted) -> Text {
+  match wanted.subject {
+    :filing | :challenge => "the {wanted.paper}"
+    :notice(id) => "the {wanted.paper} for {id}"
+  }
 }
