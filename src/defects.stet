@@ -25,6 +25,7 @@ pub type Defect =
   | review_before_notice(Dated)
   | missing_paper(Wanted)
   | unsigned_paper(Wanted)
+  | no_standing(Text)
 
 pub data Link { from: Text, to: Text }
 pub data Dated { notice: Text, on: Date }
@@ -36,7 +37,7 @@ pub data Overdue { notice: Text, act: Act, acted_on: Date, due: Date }
 pub data Wanted { paper: Text, subject: Subject, is_curable: Bool }
 
 // What a paper is needed for.
-pub type Subject = filing | challenge | notice(Text)
+pub type Subject = filing | challenge | notice(Text) | person(Text)
 
 pub Defect is Json
 
@@ -52,6 +53,7 @@ pub fn Defect.is_curable(self) -> Bool {
     :impossible_delivery(_) | :unknown_delivery_method(_) => false
     :review_not_requested(_) | :review_pending(_) | :review_before_notice(_) => false
     :missing_paper(wanted) | :unsigned_paper(wanted) => wanted.is_curable
+    :no_standing(_) => false
   }
 }
 

@@ -15,14 +15,20 @@ pub data Record {
   filed_on: Date,
   screened_on: Date,
   notices: Map<Text, Notice>,  // by id
+  appellant: Name,
+  capacities: List<Capacity> = [],
   representative: Name? = none,
   papers: List<Paper> = [],  // those lodged for the filing as a whole
 } where filed_on <= screened_on, "screened_on is before filed_on"
+
+// The appellant claims to stand in for this person, as their heir or liquidator for example.
+pub data Capacity { name: Name, person: Name, papers: List<Paper> = [] }
 
 pub data Notice {
   kind: Name,
   years: List<Int> = [],
   issued_on: Date,
+  addressees: List<Name>,
   replaced_by: List<Name> = [],  // the amendment or review decision that took its place
   restates: Name? = none,        // for a reminder or a demand, the decision that it only repeats
   deliveries: List<Delivery> = [],

@@ -58,8 +58,10 @@ test "input that can't be read is refused, with the place and the reason" with s
       "in the filing, at record.notices.P.replacedby: line 1: replacedby isn't allowed here. "
         + "Did you mean replaced_by?"
     )
-    expect run_with_change(`"notices":{`, `"notices":{"P":{"kind":"x","issued_on":"2026-01-01"},`)
-      == refused("in the filing, at record.notices.P: appears twice")
+    expect run_with_change(
+      `"notices":{`,
+      `"notices":{"P":{"kind":"x","addressees":[],"issued_on":"2026-01-01"},`,
+    ) == refused("in the filing, at record.notices.P: appears twice")
   })
 }
 

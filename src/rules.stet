@@ -8,6 +8,8 @@ pub data Rules {
   correct_within: Period,                  // counted from the day of screening
   deemed_delivery_days: Map<Text, Count>,  // by method: calendar days to add to the evidence's date
   kinds: Map<Text, Kind>,                  // by name, such as "assessment"
+  // The capacities in which one may appeal for another, each with the papers that show it.
+  capacities: Map<Text, List<Requirement>> = Map(),
   filing_papers: List<Requirement> = [],
   // needed too if the appellant has a representative
   representative_papers: List<Requirement> = [],

@@ -26,7 +26,9 @@ pub fn delivered(on: Str, take method: Name = "hand") -> Delivery {
 }
 
 // A penalty that the appellant can still challenge.
-pub fn penalty() -> Notice { Notice { kind: "penalty", issued_on: day("2026-02-10") } }
+pub fn penalty() -> Notice {
+  Notice { kind: "penalty", issued_on: day("2026-02-10"), addressees: ["Ann"] }
+}
 
 // An assessment from a year before the filing, which has to be reviewed first.
 pub fn assessment() -> Notice {
@@ -44,6 +46,7 @@ pub fn record_of(notices: [(Text, Notice)]) -> Record {
     reference: "TA-1",
     filed_on: day("2026-03-09"),
     screened_on: day("2026-03-12"),
+    appellant: "Ann",
     notices: Map.of_pairs(notices),
   }
 }

@@ -7,6 +7,7 @@ import ./linking
 import ./papers
 import ./review
 import ./rules { Route, Rules }
+import ./standing
 import ./timeliness { Reading }
 
 // There is no case for rejection, since only a judge may turn an appellant away.
@@ -70,6 +71,7 @@ pub fn screen_challenge(rules: Rules, record: Record, challenge: Challenge) -> O
       notice = record.notices[id]
       decision = id
       found += linking.later_replacements(id, notice)
+      found += standing.check(rules, record, id, notice)
       if rules.kinds.get(notice.kind) is some(kind) {
         found += route_defects(rules, record, kind.appeal, id, notice)
         found += papers.check(record, kind.papers, notice.papers, :notice(id))

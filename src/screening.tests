@@ -124,3 +124,13 @@ test "papers are needed for the filing, a representative, each challenge and the
   expect screen_challenge(strict, record, Challenge {}).defects
     == [missing("grounds", :challenge), :no_notice_cited]
 }
+
+test "standing is tested against the linked decision" {
+  record = record_of([
+    ("old", Notice { ..penalty(), replaced_by: ["P"] }),
+    ("P", Notice { ..penalty(), addressees: ["Bob"] }),
+  ])
+
+  expect screen_challenge(sample_rules(), record, Challenge { notice: "old" }).defects
+    == [:no_standing("P")]
+}

@@ -35,6 +35,8 @@ pub fn describe(defect: Defect) -> Text {
     :missing_paper(wanted) => "The appeal lacks {paper(wanted)}, which can't be supplied later."
     :unsigned_paper(wanted) if wanted.is_curable => "Sign {paper(wanted)}."
     :unsigned_paper(wanted) => "Nobody signed {paper(wanted)}, which can't be signed later."
+    :no_standing(id) =>
+      "Notice {id} isn't addressed to the appellant, or to anyone they may act for."
   }
 }
 
@@ -51,5 +53,6 @@ fn paper(wanted: Wanted) -> Text {
   match wanted.subject {
     :filing | :challenge => "the {wanted.paper}"
     :notice(id) => "the {wanted.paper} for {id}"
+    :person(name) => "the {wanted.paper} to act for {name}"
   }
 }

@@ -1,0 +1,36 @@
+// Tests whether this appellant may challenge a decision.
+import ./defects { Defect }
+import ./filing { Capacity, Notice, Record }
+import ./papers
+import ./rules { Rules }
+
+pub spec fn has_standing(rules: Rules, record: Record, notice: Notice) -> Bool {
+  notice.addressees.has(record.appellant) or any claimed in record.capacities {
+    notice.addressees.has(claimed.person)
+      and rules.capacities.get(claimed.name) is some(required)
+      and papers.are_complete(record, required, claimed.papers)
+  }
+}
+
+pub fn check(rules: Rules, record: Record, id: Str, notice: Notice) -> List<Defect> {
+  claim result.is_empty() == has_standing(rules, record, notice)
+
+  if notice.addressees.has(record.appellant) { return [] }
+
+  // One capacity is enough, so the appellant is held to the one that's nearest to being shown.
+  options = record.capacities.filter_map(claimed => lacking(rules, record, notice, claimed))
+  if options.any(found => found.is_empty()) { return [] }
+  options.min_by(found => (found.any(defect => not defect.is_curable()), found.size))
+    else [:no_standing(id)]
+}
+
+// Returns none if the capacity gives no right to challenge this notice.
+fn lacking(rules: Rules, record: Record, notice: Notice, claimed: Capacity) -> List<Defect>? {
+  if not notice.addressees.has(claimed.person) { return none }
+  papers.check(
+    record,
+    try rules.capacities.get(claimed.name),
+    claimed.papers,
+    :person(claimed.person),
+  )
+}
