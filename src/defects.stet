@@ -26,6 +26,8 @@ pub type Defect =
   | missing_paper(Wanted)
   | unsigned_paper(Wanted)
   | no_standing(Text)
+  | unknown_charge(NamedCharge)
+  | nothing_in_dispute(Text)
 
 pub data Link { from: Text, to: Text }
 pub data Dated { notice: Text, on: Date }
@@ -38,6 +40,7 @@ pub data Wanted { paper: Text, subject: Subject, is_curable: Bool }
 
 // What a paper is needed for.
 pub type Subject = filing | challenge | notice(Text) | person(Text)
+pub data NamedCharge { notice: Text, charge: Text }
 
 pub Defect is Json
 
@@ -54,6 +57,8 @@ pub fn Defect.is_curable(self) -> Bool {
     :review_not_requested(_) | :review_pending(_) | :review_before_notice(_) => false
     :missing_paper(wanted) | :unsigned_paper(wanted) => wanted.is_curable
     :no_standing(_) => false
+    :unknown_charge(_) => true
+    :nothing_in_dispute(_) => false
   }
 }
 

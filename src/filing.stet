@@ -3,6 +3,11 @@ import json { Json }
 import time { Date }
 
 pub type Name = Text where not it.is_blank(), "can't be blank"
+pub type Money = Decimal(2)
+pub type Amount = Money where it >= 0
+
+// Sums by the id of the debt. Every notice that deals with a debt uses the same id for it.
+pub type Charges = Map<Text, Amount>
 
 // The challenges are kept apart from the record, so that a check that is given the record and one
 // challenge can't see the others.
@@ -29,6 +34,7 @@ pub data Notice {
   years: List<Int> = [],
   issued_on: Date,
   addressees: List<Name>,
+  charges: Charges,
   replaced_by: List<Name> = [],  // the amendment or review decision that took its place
   restates: Name? = none,        // for a reminder or a demand, the decision that it only repeats
   deliveries: List<Delivery> = [],
@@ -41,7 +47,8 @@ pub data Notice {
 pub data Delivery { source: Name, method: Name, on: Date }
 
 pub data Challenge {
-  notice: Text? = none,  // the id that the appellant cites, if any
+  notice: Text? = none,       // the id that the appellant cites, if any
+  disputes: Charges = Map(),  // if empty, all that the cited notice charges
   papers: List<Paper> = [],
 }
 

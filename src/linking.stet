@@ -1,6 +1,6 @@
 // Finds the decision that a challenge is really against.
 import ./defects { Dated, Defect, Link }
-import ./filing { Challenge, Notice, Record }
+import ./filing { Notice, Record }
 
 pub type Target = decision(Text) | unlinked(Defect)
 
@@ -13,10 +13,6 @@ pub spec fn is_in_force(record: Record, id: Str) -> Bool {
     and every later in notice.replaced_by {
       record.notices.get(later) is some(replacement) and replacement.issued_on > record.filed_on
     }
-}
-
-pub fn target(record: Record, challenge: Challenge) -> Target {
-  link(record, challenge.notice else return :unlinked(:no_notice_cited))
 }
 
 // Follows a reminder back to its decision, and a decision on to whatever had replaced it.

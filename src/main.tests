@@ -60,7 +60,7 @@ test "input that can't be read is refused, with the place and the reason" with s
     )
     expect run_with_change(
       `"notices":{`,
-      `"notices":{"P":{"kind":"x","addressees":[],"issued_on":"2026-01-01"},`,
+      `"notices":{"P":{"kind":"x","addressees":[],"charges":{},"issued_on":"2026-01-01"},`,
     ) == refused("in the filing, at record.notices.P: appears twice")
   })
 }

@@ -1,7 +1,7 @@
 // Writes a screening for people to read.
 import printf
 import ./defects { Listed }
-import ./filing { Record }
+import ./filing { Charges, Record }
 import ./screening { Outcome, Recommendation, Screening }
 import ./timeliness { Reading }
 import ./wording
@@ -54,7 +54,11 @@ fn details(record: Record, outcome: Outcome) -> List<Text> {
   cited = outcome.cited else return ["Cites no notice"]
   var lines: List<Text> = ["Cites: {label(record, cited)}"]
   if outcome.decision is some(id) and id != cited { lines.push("Linked to: {label(record, id)}") }
-  lines + outcome.readings.map(reading_line)
+  lines + outcome.readings.map(reading_line) + dispute_lines(outcome.disputed)
+}
+
+fn dispute_lines(disputed: Charges) -> List<Text> {
+  disputed.map((charge, amount) => "Disputes {amount.text().with_commas()} of {charge}")
 }
 
 fn reading_line(reading: Reading) -> Text {

@@ -36,6 +36,7 @@ test "the report of a valid filing" {
     "",
     "Challenge 1: register",
     "  Cites: P (penalty for 2022, 2023, issued on 2026-02-10)",
+    "  Disputes 500.00 of penalty 23",
     "",
     "No defects were found in TA-1.",
   ]

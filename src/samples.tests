@@ -1,7 +1,7 @@
 // Values that several tests share.
 import time { Date }
 import ./calendar { Calendar }
-import ./filing { Delivery, Name, Notice, Record }
+import ./filing { Amount, Charges, Delivery, Name, Notice, Record }
 import ./rules { Kind, Review, Rules, Silence }
 
 pub fn day(text: Str) -> Date { Date.parse(text) else panic("a test names a real date") }
@@ -25,9 +25,16 @@ pub fn delivered(on: Str, take method: Name = "hand") -> Delivery {
   Delivery { source: "the receipt", method, on: day(on) }
 }
 
+pub fn charges(pairs: [(Text, Amount)]) -> Charges { Map.of_pairs(pairs) }
+
 // A penalty that the appellant can still challenge.
 pub fn penalty() -> Notice {
-  Notice { kind: "penalty", issued_on: day("2026-02-10"), addressees: ["Ann"] }
+  Notice {
+    kind: "penalty",
+    issued_on: day("2026-02-10"),
+    addressees: ["Ann"],
+    charges: charges([("penalty 23", 500)]),
+  }
 }
 
 // An assessment from a year before the filing, which has to be reviewed first.

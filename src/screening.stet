@@ -1,8 +1,9 @@
 // The library's entry point. `screen` uses no files and no clock.
 import json { Json }
 import time { Date }
+import ./amounts
 import ./defects { Defect, Listed }
-import ./filing { Challenge, Filing, Notice, Record }
+import ./filing { Challenge, Charges, Filing, Notice, Record }
 import ./linking
 import ./papers
 import ./review
@@ -24,6 +25,7 @@ pub data Outcome {
   cited: Text?,
   decision: Text? = none,        // the notice that can actually be appealed
   readings: List<Reading> = [],  // the deadline that each piece of delivery evidence implies
+  disputed: Charges = Map(),
   defects: List<Defect>,
   recommendation: Recommendation,
 }
@@ -62,35 +64,47 @@ pub fn screen_challenge(rules: Rules, record: Record, challenge: Challenge) -> O
     result.decision is some(id) and linking.is_in_force(record, id)
   }
 
-  var found = filing_defects(rules, record)
+  common = filing_defects(rules, record)
     + papers.check(record, rules.challenge_papers, challenge.papers, :challenge)
-  var decision: Text? = none, readings = List<Reading>()
-  match linking.target(record, challenge) {
-    :unlinked(defect) => found.push(defect)
-    :decision(id) => {
-      notice = record.notices[id]
-      decision = id
-      found += linking.later_replacements(id, notice)
-      found += standing.check(rules, record, id, notice)
-      if rules.kinds.get(notice.kind) is some(kind) {
-        found += route_defects(rules, record, kind.appeal, id, notice)
-        found += papers.check(record, kind.papers, notice.papers, :notice(id))
-        if timeliness.limit_for(kind.appeal, notice, record.filed_on) is some(limit) {
-          readings = timeliness.readings(rules, notice, limit)
-        }
-      } else {
-        found.push(:unknown_kind(notice.kind))
-      }
-    }
+  cited = challenge.notice else return unlinked(none, common + [:no_notice_cited])
+  id = match linking.link(record, cited) {
+    :decision(id) => id
+    :unlinked(defect) => return unlinked(cited, common + [defect])
   }
 
+  notice = record.notices[id]
+  cited_notice = record.notices.get(cited) else panic("a notice that was linked is on file")
+  found = common
+    + decision_defects(rules, record, id, notice)
+    + amounts.check(challenge.disputes, cited_notice, id, notice)
+
   Outcome {
-    cited: challenge.notice,
-    decision,
-    readings,
+    cited,
+    decision: id,
+    readings: readings(rules, record, notice),
+    disputed: amounts.disputed(challenge.disputes, cited_notice, notice),
     defects: found,
     recommendation: recommend(found),
   }
+}
+
+fn unlinked(cited: Text?, found: List<Defect>) -> Outcome {
+  Outcome { cited, defects: found, recommendation: recommend(found) }
+}
+
+fn readings(rules: Rules, record: Record, notice: Notice) -> List<Reading> {
+  kind = rules.kinds.get(notice.kind) else return []
+  limit = timeliness.limit_for(kind.appeal, notice, record.filed_on) else return []
+  timeliness.readings(rules, notice, limit)
+}
+
+// These are the defects that any challenge to this decision has.
+fn decision_defects(rules: Rules, record: Record, id: Str, notice: Notice) -> List<Defect> {
+  found = linking.later_replacements(id, notice) + standing.check(rules, record, id, notice)
+  kind = rules.kinds.get(notice.kind) else return found + [:unknown_kind(notice.kind)]
+  found
+    + route_defects(rules, record, kind.appeal, id, notice)
+    + papers.check(record, kind.papers, notice.papers, :notice(id))
 }
 
 // These are defects of the filing itself, so every challenge has them.

@@ -37,6 +37,9 @@ pub fn describe(defect: Defect) -> Text {
     :unsigned_paper(wanted) => "Nobody signed {paper(wanted)}, which can't be signed later."
     :no_standing(id) =>
       "Notice {id} isn't addressed to the appellant, or to anyone they may act for."
+    :unknown_charge(named) =>
+      "Notice {named.notice} has no charge \"{named.charge}\". Say which one you dispute."
+    :nothing_in_dispute(id) => "Notice {id} charges nothing that the appellant disputes."
   }
 }
 
