@@ -14,7 +14,7 @@ pub fn full(record: Record, result: Screening) -> Text {
     lines += details(record, outcome).map(line => "  {line}")
   }
 
-  page(lines + [""]) + defect_list(result)
+  page(lines + [""] + track_lines(result) + [""]) + defect_list(result)
 }
 
 // The draft that goes to the appellant.
@@ -65,6 +65,25 @@ fn reading_line(reading: Reading) -> Text {
   last_day = reading.deadline.map(last => "{last}") else "after the year 9999"
   answer = if reading.is_in_time { "in time" } else { "late" }
   "Last day for the {wording.act_name(reading.act)}, by {reading.source}: {last_day} ({answer})"
+}
+
+fn track_lines(result: Screening) -> List<Text> {
+  assigned = result.assignment
+  total = assigned.total.map(sum => sum.text().with_commas()) else "more than any threshold"
+  var lines: List<Text> = ["Track: {assigned.track}, with {total} in dispute"]
+  if result.track_of_registered is some(other) and other != assigned.track {
+    lines.push("  It would be {other} if only the registered challenges go ahead.")
+  }
+
+  if result.outcomes.any(is_amount_unknown) {
+    lines.push("  It may change, since not every disputed amount is known yet.")
+  }
+
+  lines
+}
+
+fn is_amount_unknown(outcome: Outcome) -> Bool {
+  outcome.decision is none or outcome.defects.any(defect => defect is :unknown_charge(_))
 }
 
 fn label(record: Record, id: Str) -> Text {

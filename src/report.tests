@@ -1,9 +1,10 @@
 import ./filing { Challenge, Filing, Notice }
-import ./samples { penalty, record_of, sample_rules }
+import ./samples { charges, penalty, record_of, sample_rules }
 
 fn sample_record() -> Record {
   record_of([
     ("P", Notice { ..penalty(), years: [2022, 2023] }),
+    ("letter", Notice { ..penalty(), kind: "letter", charges: charges([("tax", 900)]) }),
     ("loop", Notice { ..penalty(), replaced_by: ["loop"] }),
   ])
 }
@@ -38,6 +39,8 @@ test "the report of a valid filing" {
     "  Cites: P (penalty for 2022, 2023, issued on 2026-02-10)",
     "  Disputes 500.00 of penalty 23",
     "",
+    "Track: small, with 500.00 in dispute",
+    "",
     "No defects were found in TA-1.",
   ]
 }
@@ -45,4 +48,12 @@ test "the report of a valid filing" {
 test "an id can't forge a line of the report" {
   text = full(sample_record(), screened(["X\nChallenge 2: register\n"]))
   expect not text.lines().has("Challenge 2: register")
+}
+
+test "the report says when the track depends on defective challenges" {
+  expect track_lines(screened(["P", "P", "letter", "X"])) == [
+    "Track: standard, with 1,400.00 in dispute",
+    "  It would be small if only the registered challenges go ahead.",
+    "  It may change, since not every disputed amount is known yet.",
+  ]
 }

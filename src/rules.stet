@@ -1,7 +1,7 @@
 // The procedural rules that the registry supplies.
 import json { Json }
 import ./calendar { Calendar, Count, Period }
-import ./filing { Name }
+import ./filing { Amount, Name }
 
 pub data Rules {
   calendar: Calendar,
@@ -14,6 +14,7 @@ pub data Rules {
   // needed too if the appellant has a representative
   representative_papers: List<Requirement> = [],
   challenge_papers: List<Requirement> = [],
+  tracks: Tracks,
 }
 
 // The rules for one kind of notice.
@@ -28,5 +29,8 @@ pub data Review { request_within: Period, silence: Silence? = none }
 pub data Silence { after: Period, appeal_within: Period? = none }
 
 pub data Requirement { name: Name, needs_signature: Bool = false, is_curable: Bool = true }
+
+pub data Tracks { limited: List<Track>, otherwise: Name }
+pub data Track { name: Name, up_to: Amount }
 
 pub Rules is Json

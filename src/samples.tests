@@ -2,7 +2,7 @@
 import time { Date }
 import ./calendar { Calendar }
 import ./filing { Amount, Charges, Delivery, Name, Notice, Record }
-import ./rules { Kind, Review, Rules, Silence }
+import ./rules { Kind, Review, Rules, Silence, Track, Tracks }
 
 pub fn day(text: Str) -> Date { Date.parse(text) else panic("a test names a real date") }
 
@@ -12,6 +12,10 @@ pub fn sample_rules() -> Rules {
     calendar: Calendar { closed_weekdays: [:saturday, :sunday] },
     correct_within: :days(16),
     deemed_delivery_days: Map.of_pairs([("hand", 0), ("post", 3)]),
+    tracks: Tracks {
+      limited: [Track { name: "small", up_to: 1000 }, Track { name: "standard", up_to: 5000 }],
+      otherwise: "complex",
+    },
     kinds: Map.of_pairs([
       ("penalty", Kind { appeal: :within(:days(30)) }),
       ("assessment", Kind { appeal: :after_review(review) }),

@@ -10,13 +10,16 @@ import ./review
 import ./rules { Route, Rules }
 import ./standing
 import ./timeliness { Reading }
+import ./track { Assignment }
 
 // There is no case for rejection, since only a judge may turn an appellant away.
 pub type Recommendation = register | correct | refer
 
 pub data Screening {
   reference: Text,
-  outcomes: List<Outcome>,  // one for each challenge, in the filing's order
+  outcomes: List<Outcome>,     // one for each challenge, in the filing's order
+  assignment: Assignment,      // counts every challenge whose amount is known, defective or not
+  track_of_registered: Text?,  // the track if only the registered ones go ahead, if there are any
   defects: List<Listed>,
   correct_by: Date?,  // the last day for corrections, if there are any to make
 }
@@ -47,7 +50,22 @@ pub fn screen(rules: Rules, filing: Filing) -> Screening {
     none
   }
 
-  Screening { reference: record.reference, outcomes, defects: listed, correct_by }
+  assignment = track.assign(rules.tracks, outcomes.map(outcome => outcome.disputed))
+  track_of_registered = registered_track(rules, outcomes)
+  Screening {
+    reference: record.reference,
+    outcomes,
+    assignment,
+    track_of_registered,
+    defects: listed,
+    correct_by,
+  }
+}
+
+fn registered_track(rules: Rules, outcomes: [Outcome]) -> Text? {
+  registered = outcomes.filter(outcome => outcome.recommendation is :register)
+  if registered.is_empty() { return none }
+  track.assign(rules.tracks, registered.map(outcome => outcome.disputed)).track
 }
 
 // A challenge has the same outcome whatever other challenges are filed with it.
@@ -55,7 +73,9 @@ pub proof fn others_never_matter(rules: Rules, a: Filing, in_a: Size, b: Filing,
   require identical(a.record, b.record), in_a < a.challenges.size, in_b < b.challenges.size
   require identical(a.challenges[in_a], b.challenges[in_b])
 
-  claim identical(screen(rules, a).outcomes[in_a], screen(rules, b).outcomes[in_b])
+  claim if screen(rules, a) returns of_a {
+    if screen(rules, b) returns of_b { identical(of_a.outcomes[in_a], of_b.outcomes[in_b]) }
+  }
 }
 
 pub fn screen_challenge(rules: Rules, record: Record, challenge: Challenge) -> Outcome {
