@@ -1,6 +1,7 @@
 // Everything that can be wrong with a challenge, and who can put it right.
 import json { Json }
 import time { Date }
+import ./filing { Amount }
 
 // A defect names what it concerns, so two are equal only if they are the same defect.
 pub type Defect =
@@ -28,6 +29,8 @@ pub type Defect =
   | no_standing(Text)
   | unknown_charge(NamedCharge)
   | nothing_in_dispute(Text)
+  | unpaid(Owed)
+  | waiver_requested(Owed)
 
 pub data Link { from: Text, to: Text }
 pub data Dated { notice: Text, on: Date }
@@ -41,6 +44,9 @@ pub data Wanted { paper: Text, subject: Subject, is_curable: Bool }
 // What a paper is needed for.
 pub type Subject = filing | challenge | notice(Text) | person(Text)
 pub data NamedCharge { notice: Text, charge: Text }
+
+// With no charge, it's the filing fee.
+pub data Owed { charge: Text?, amount: Amount }
 
 pub Defect is Json
 
@@ -59,6 +65,8 @@ pub fn Defect.is_curable(self) -> Bool {
     :no_standing(_) => false
     :unknown_charge(_) => true
     :nothing_in_dispute(_) => false
+    :unpaid(_) => true
+    :waiver_requested(_) => false
   }
 }
 

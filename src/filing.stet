@@ -24,6 +24,8 @@ pub data Record {
   capacities: List<Capacity> = [],
   representative: Name? = none,
   papers: List<Paper> = [],  // those lodged for the filing as a whole
+  fee_payments: List<Payment> = [],
+  payments: Map<Text, List<Payment>> = Map(),  // by the id of the charge
 } where filed_on <= screened_on, "screened_on is before filed_on"
 
 // The appellant claims to stand in for this person, as their heir or liquidator for example.
@@ -57,5 +59,7 @@ pub data Paper {
   is_signed: Bool = false,
   lodged_on: Date? = none,  // none if it came with the filing
 }
+
+pub data Payment { amount: Amount, on: Date }
 
 pub Filing is Json

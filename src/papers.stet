@@ -1,4 +1,5 @@
 // Compares the papers that were lodged with those that the rules require.
+import time { Date }
 import ./defects { Defect, Subject, Wanted }
 import ./filing { Paper, Record }
 import ./rules { Requirement }
@@ -32,14 +33,17 @@ fn check_one(
   subject: Subject,
 ) -> Defect? {
   cutoff = if requirement.is_curable { record.screened_on } else { record.filed_on }
-  copies = lodged.filter(
-    paper => paper.name == requirement.name and (paper.lodged_on else record.filed_on) <= cutoff
-  )
+  found = copies(record, lodged, requirement.name, cutoff)
   wanted = Wanted { paper: requirement.name, subject, is_curable: requirement.is_curable }
-  if copies.is_empty() { return :missing_paper(wanted) }
-  if requirement.needs_signature and not copies.any(paper => paper.is_signed) {
+  if found.is_empty() { return :missing_paper(wanted) }
+  if requirement.needs_signature and not found.any(paper => paper.is_signed) {
     return :unsigned_paper(wanted)
   }
 
   none
+}
+
+// Returns the papers of this name that had been lodged by the cutoff.
+pub fn copies(record: Record, lodged: [Paper], name: Str, cutoff: Date) -> List<Paper> {
+  lodged.filter(paper => paper.name == name and (paper.lodged_on else record.filed_on) <= cutoff)
 }

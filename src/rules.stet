@@ -14,11 +14,12 @@ pub data Rules {
   // needed too if the appellant has a representative
   representative_papers: List<Requirement> = [],
   challenge_papers: List<Requirement> = [],
+  fee: Fee = Fee { amount: 0 },
   tracks: Tracks,
 }
 
 // The rules for one kind of notice.
-pub data Kind { appeal: Route, papers: List<Requirement> = [] }
+pub data Kind { appeal: Route, papers: List<Requirement> = [], prepayment: Prepayment? = none }
 
 pub type Route = within(Period) | after_review(Review) | not_allowed
 
@@ -29,6 +30,11 @@ pub data Review { request_within: Period, silence: Silence? = none }
 pub data Silence { after: Period, appeal_within: Period? = none }
 
 pub data Requirement { name: Name, needs_signature: Bool = false, is_curable: Bool = true }
+
+// An appellant who lodges the `waiver_paper` asks a judge to excuse the payment.
+pub data Fee { amount: Amount, waiver_paper: Name? = none }
+pub data Prepayment { percent: Percent, waiver_paper: Name? = none }
+pub type Percent = Int where 0 <= it <= 100
 
 pub data Tracks { limited: List<Track>, otherwise: Name }
 pub data Track { name: Name, up_to: Amount }

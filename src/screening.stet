@@ -6,6 +6,7 @@ import ./defects { Defect, Listed }
 import ./filing { Challenge, Charges, Filing, Notice, Record }
 import ./linking
 import ./papers
+import ./payments
 import ./review
 import ./rules { Route, Rules }
 import ./standing
@@ -94,15 +95,17 @@ pub fn screen_challenge(rules: Rules, record: Record, challenge: Challenge) -> O
 
   notice = record.notices[id]
   cited_notice = record.notices.get(cited) else panic("a notice that was linked is on file")
+  disputed = amounts.disputed(challenge.disputes, cited_notice, notice)
   found = common
     + decision_defects(rules, record, id, notice)
     + amounts.check(challenge.disputes, cited_notice, id, notice)
+    + prepayment_defects(rules, record, notice, disputed)
 
   Outcome {
     cited,
     decision: id,
     readings: readings(rules, record, notice),
-    disputed: amounts.disputed(challenge.disputes, cited_notice, notice),
+    disputed,
     defects: found,
     recommendation: recommend(found),
   }
@@ -127,6 +130,16 @@ fn decision_defects(rules: Rules, record: Record, id: Str, notice: Notice) -> Li
     + papers.check(record, kind.papers, notice.papers, :notice(id))
 }
 
+fn prepayment_defects(
+  rules: Rules,
+  record: Record,
+  notice: Notice,
+  disputed: Charges,
+) -> List<Defect> {
+  kind = rules.kinds.get(notice.kind) else return []
+  payments.check_prepayment(kind.prepayment else return [], record, notice, disputed)
+}
+
 // These are defects of the filing itself, so every challenge has them.
 fn filing_defects(rules: Rules, record: Record) -> List<Defect> {
   var found = papers.check(record, rules.filing_papers, record.papers, :filing)
@@ -134,6 +147,7 @@ fn filing_defects(rules: Rules, record: Record) -> List<Defect> {
     found += papers.check(record, rules.representative_papers, record.papers, :filing)
   }
 
+  if payments.check_fee(rules.fee, record) is some(defect) { found.push(defect) }
   found
 }
 

@@ -1,6 +1,6 @@
-import ./defects { Wanted }
+import ./defects { Owed, Wanted }
 import ./filing { Paper }
-import ./rules { Requirement }
+import ./rules { Fee, Prepayment, Requirement }
 import ./samples { assessment, day, delivered, penalty, record_of, sample_rules }
 
 test "defective challenges leave a valid one alone, and share one list" {
@@ -133,4 +133,22 @@ test "standing is tested against the linked decision" {
 
   expect screen_challenge(sample_rules(), record, Challenge { notice: "old" }).defects
     == [:no_standing("P")]
+}
+
+test "the fee is asked for once, and so is a prepayment that two challenges share" {
+  var costly = sample_rules()
+  costly.fee = Fee { amount: 50 }
+  costly.kinds["penalty"].prepayment = Prepayment { percent: 10 }
+  record = record_of([("P", penalty()), ("reminder", Notice { ..penalty(), restates: "P" })])
+  result = screen(costly, Filing {
+    record,
+    challenges: [Challenge { notice: "P" }, Challenge { notice: "reminder" }],
+  })
+
+  expect result.defects.map(item => item.defect) == [
+    :unpaid(Owed { charge: none, amount: 50 }),
+    :unpaid(Owed { charge: "penalty 23", amount: 50 }),
+  ]
+
+  expect result.defects.all(item => item.challenges == [1, 2])
 }

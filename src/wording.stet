@@ -1,5 +1,5 @@
 // Words each defect. A curable one is an instruction to the appellant, and any other a finding.
-import ./defects { Act, Defect, Overdue, Wanted }
+import ./defects { Act, Defect, Overdue, Owed, Wanted }
 
 pub fn describe(defect: Defect) -> Text {
   match defect {
@@ -40,6 +40,8 @@ pub fn describe(defect: Defect) -> Text {
     :unknown_charge(named) =>
       "Notice {named.notice} has no charge \"{named.charge}\". Say which one you dispute."
     :nothing_in_dispute(id) => "Notice {id} charges nothing that the appellant disputes."
+    :unpaid(owed) => "Pay {debt(owed)}."
+    :waiver_requested(owed) => "The appellant asks to be excused from paying {debt(owed)}."
   }
 }
 
@@ -58,4 +60,9 @@ fn paper(wanted: Wanted) -> Text {
     :notice(id) => "the {wanted.paper} for {id}"
     :person(name) => "the {wanted.paper} to act for {name}"
   }
+}
+
+fn debt(owed: Owed) -> Text {
+  purpose = owed.charge.map(charge => "the prepayment on {charge}") else "the filing fee"
+  "the {owed.amount.text().with_commas()} that is outstanding of {purpose}"
 }

@@ -1,0 +1,72 @@
+// Tests the filing fee, and the share of a charge that has to be paid before it can be appealed.
+import time { Date }
+import ./defects { Defect, Owed }
+import ./filing { Amount, Charges, Money, Name, Notice, Paper, Payment, Record }
+import ./papers
+import ./rules { Fee, Percent, Prepayment }
+
+pub fn check_fee(fee: Fee, record: Record) -> Defect? {
+  claim (result is none) == (paid_by(record.fee_payments, record.screened_on) >= fee.amount.units)
+
+  amount = shortfall(fee.amount, record.fee_payments, record.screened_on)
+  unpaid(Owed { charge: none, amount }, asks_waiver(record, fee.waiver_paper, record.papers))
+}
+
+// Only the charges that this challenge disputes matter, so arrears on another never hold it up.
+pub fn check_prepayment(
+  rule: Prepayment,
+  record: Record,
+  notice: Notice,
+  disputed: Charges,
+) -> List<Defect> {
+  is_waiver_asked = asks_waiver(record, rule.waiver_paper, notice.papers)
+  disputed.keys().filter_map(charge => {
+    charged = notice.charges.get(charge) else panic("only what a decision charges is disputed")
+    amount = shortfall(
+      share(charged, rule.percent),
+      record.payments.get(charge) else [],
+      record.screened_on,
+    )
+    unpaid(Owed { charge, amount }, is_waiver_asked)
+  })
+}
+
+// Rounds up, since a payment of less than the percentage wouldn't meet the rule.
+fn share(charged: Amount, percent: Percent) -> Amount {
+  claim 0 <= result.units * 100 - charged.units * percent < 100
+
+  whole: Money = charged
+  whole.mul_div(percent, 100, :up) else panic("a share is no more than the whole")
+}
+
+spec fn paid_by(payments: [Payment], day: Date) -> Int {
+  payments.sum(payment => if payment.on <= day { payment.amount.units } else { 0 })
+}
+
+fn shortfall(due: Amount, payments: [Payment], day: Date) -> Amount {
+  claim result.units == max(due.units - paid_by(payments, day), 0)
+
+  var left = due
+  for at, payment in payments {
+    invariant left.units == max(due.units - paid_by(payments[..at], day), 0)
+
+    if payment.on <= day { left -= min(payment.amount, left) }
+  }
+
+  left
+}
+
+fn asks_waiver(record: Record, waiver_paper: Name?, lodged: [Paper]) -> Bool {
+  name = waiver_paper else return false
+  papers.copies(record, lodged, name, record.screened_on).size > 0
+}
+
+fn unpaid(owed: Owed, is_waiver_asked: Bool) -> Defect? {
+  if owed.amount == 0 {
+    none
+  } else if is_waiver_asked {
+    :waiver_requested(owed)
+  } else {
+    :unpaid(owed)
+  }
+}
