@@ -20,6 +20,18 @@ pub Calendar is Json
 // on the last day of a month that is too short.
 pub fn Period.end(self, event: Date) -> Date? {
   claim if result is some(end) { event.day_number() <= end.day_number() }
+  claim if result is some(end) {
+    match self {
+      :days(count) => time.days_between(event, end) == count
+      :months(count) => end.year * 12 + end.month == event.year * 12 + event.month + count
+        and end.day == min(event.day, time.days_in_month(end.year, end.month))
+    }
+  }
+
+  claim (result is none) == match self {
+    :days(count) => event.day_number() + count > last_day_number
+    :months(count) => event.year * 12 + event.month + count > 9999 * 12 + 12
+  }
 
   match self {
     :days(count) => event.plus_days(count)

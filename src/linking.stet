@@ -17,20 +17,23 @@ pub spec fn is_in_force(record: Record, id: Str) -> Bool {
 
 // Follows a reminder back to its decision, and a decision on to whatever had replaced it.
 pub fn link(record: Record, cited: Str) -> Target {
-  claim if result is :decision(found) { is_in_force(record, found) }
+  claim if result is :decision(found) { is_in_force(record, found) and record.notices.has(cited) }
   claim if is_in_force(record, cited) { result is :decision(found) and found == cited }
 
-  var id: Text = cited, visited = Set<Text>()
-  loop {
-    invariant if is_in_force(record, cited) { id == cited and not visited.has(id) }
+  // A chain with more steps than there are notices has come back to one of them.
+  var id: Text = cited
+  for steps in 0..record.notices.size + 1 {
+    invariant if is_in_force(record, cited) { id == cited and steps == 0 }
+    invariant id == cited or record.notices.has(cited)
 
-    if not visited.add(id) { return :unlinked(:circular_links(id)) }
     match step(record, id) {
       :follow(next) => id = next
       :arrived => return :decision(id)
       :stuck(defect) => return :unlinked(defect)
     }
   }
+
+  :unlinked(:circular_links(cited))
 }
 
 type Step = follow(Text) | arrived | stuck(Defect)

@@ -25,7 +25,7 @@ test "the list puts what the appellant can cure first, and says what isn't held 
     "  1. No notice X is on file. Correct the reference, or supply the notice. (challenges 2, 4)",
     "",
     "A judge will consider these:",
-    "  2. The notices that replace or restate loop lead back to it. (challenge 1)",
+    "  2. The links from notice loop run in a circle. (challenge 1)",
     "",
     "None of this holds up challenge 3.",
   ]

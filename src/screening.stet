@@ -10,7 +10,7 @@ import ./payments
 import ./review
 import ./rules { Route, Rules }
 import ./standing
-import ./timeliness { Reading }
+import ./timeliness { Limit, Reading }
 import ./track { Assignment }
 
 // There is no case for rejection, since only a judge may turn an appellant away.
@@ -37,10 +37,17 @@ pub data Outcome {
 pub Screening is Json
 
 pub fn screen(rules: Rules, filing: Filing) -> Screening {
+  claim terminates
+  claim never panics
   claim result.outcomes.size == filing.challenges.size
   claim every at, challenge in filing.challenges {
     identical(result.outcomes[at], screen_challenge(rules, filing.record, challenge))
   }
+
+  // The track and the list take in every challenge.
+  claim result.assignment
+    == track.assign(rules.tracks, result.outcomes.map(outcome => outcome.disputed))
+  claim result.defects == defects.combine(result.outcomes.map(outcome => outcome.defects))
 
   record = filing.record
   outcomes = filing.challenges.map(challenge => screen_challenge(rules, record, challenge))
@@ -81,8 +88,34 @@ pub proof fn others_never_matter(rules: Rules, a: Filing, in_a: Size, b: Filing,
 
 pub fn screen_challenge(rules: Rules, record: Record, challenge: Challenge) -> Outcome {
   claim result.recommendation == recommend(result.defects)
+  claim if challenge.notice is some(cited) and linking.is_in_force(record, cited) {
+    result.decision == cited
+  }
+
+  // Conflicting delivery dates go to a judge, whatever else is right or wrong.
+  claim if result.decision is some(id)
+      and record.notices.get(id) is some(notice)
+      and limit_of(rules, record, notice) is some(limit)
+      and timeliness.is_disputed(rules, notice, limit) {
+    result.recommendation is :refer
+      and any defect in result.defects { defect is :lateness_disputed(_) }
+  }
+
+  // Nothing is registered that the tribunal would have to throw out.
   claim if result.recommendation is :register {
-    result.decision is some(id) and linking.is_in_force(record, id)
+    result.decision is some(id)
+      and linking.is_in_force(record, id)
+      and record.notices.get(id) is some(notice)
+      and rules.kinds.get(notice.kind) is some(kind)
+      and kind.appeal is not :not_allowed
+      and standing.has_standing(rules, record, notice)
+      and papers.are_complete(record, rules.filing_papers, record.papers)
+      and (record.representative is none
+        or papers.are_complete(record, rules.representative_papers, record.papers))
+      and papers.are_complete(record, rules.challenge_papers, challenge.papers)
+      and papers.are_complete(record, kind.papers, notice.papers)
+      and limit_of(rules, record, notice) is some(limit)
+      and every delivery in notice.deliveries { not timeliness.shows_late(rules, delivery, limit) }
   }
 
   common = filing_defects(rules, record)
@@ -115,14 +148,22 @@ fn unlinked(cited: Text?, found: List<Defect>) -> Outcome {
   Outcome { cited, defects: found, recommendation: recommend(found) }
 }
 
+fn limit_of(rules: Rules, record: Record, notice: Notice) -> Limit? {
+  kind = try rules.kinds.get(notice.kind)
+  timeliness.limit_for(kind.appeal, notice, record.filed_on)
+}
+
 fn readings(rules: Rules, record: Record, notice: Notice) -> List<Reading> {
-  kind = rules.kinds.get(notice.kind) else return []
-  limit = timeliness.limit_for(kind.appeal, notice, record.filed_on) else return []
-  timeliness.readings(rules, notice, limit)
+  timeliness.readings(rules, notice, limit_of(rules, record, notice) else return [])
 }
 
 // These are the defects that any challenge to this decision has.
 fn decision_defects(rules: Rules, record: Record, id: Str, notice: Notice) -> List<Defect> {
+  claim if limit_of(rules, record, notice) is some(limit)
+      and timeliness.is_disputed(rules, notice, limit) {
+    any defect in result { defect is :lateness_disputed(_) }
+  }
+
   found = linking.later_replacements(id, notice) + standing.check(rules, record, id, notice)
   kind = rules.kinds.get(notice.kind) else return found + [:unknown_kind(notice.kind)]
   found

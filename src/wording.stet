@@ -6,7 +6,7 @@ pub fn describe(defect: Defect) -> Text {
     :no_notice_cited => "Identify the decision that you challenge."
     :unknown_notice(id) => "No notice {id} is on file. Correct the reference, or supply the notice."
     :missing_link(link) => "Notice {link.from} refers to {link.to}, which isn't on file."
-    :circular_links(id) => "The notices that replace or restate {id} lead back to it."
+    :circular_links(id) => "The links from notice {id} run in a circle."
     :replaced_by_earlier(link) =>
       "Notice {link.from} is said to be replaced by the earlier {link.to}."
     :split_decision(id) => "Several notices replace {id}, and it's unclear which is challenged."
