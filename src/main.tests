@@ -72,3 +72,25 @@ test "a reader that goes away ends the tool with 141" with scenarios {
     expect process.wait_for_exit(1m) == 141
   })
 }
+
+const example_rules: [u8] = embed "../example/rules.json"
+const example_filing: [u8] = embed "../example/filing.json"
+
+test "the library screens the example as README.md shows" {
+  registry = json.decode_strict<Rules>(example_rules)
+  appeal = json.decode_strict<Filing>(example_filing)
+  result = screening.screen(registry, appeal)
+  expect result.outcomes.map(outcome => outcome.recommendation)
+    == [:register, :register, :refer, :correct]
+  expect result.assignment.track == "standard"
+  expect report.defect_list(result).starts_with("List of defects in TA-2026-014")
+}
+
+test "a damaged filing is either refused or reported in full" (position: u16, new_byte: u8) {
+  var damaged = copy example_filing
+  damaged[Int(position) % damaged.size] = new_byte
+  appeal = json.decode_strict<Filing>(damaged) catch json.Error(_) { return }
+  result = screening.screen(json.decode_strict<Rules>(example_rules), appeal)
+  expect report.full(appeal.record, result).lines().count(line => line.starts_with("Challenge "))
+    == appeal.challenges.size
+}

@@ -18,6 +18,32 @@ expect_text() {
   grep -qF -- "$2" "$1" || { echo "expected '$2' in $1, but got: $(cat "$1")"; exit 1; }
 }
 
+example=$(dirname "$0")/../example
+expect_exit 0 "$PROGRAM" "$example/rules.json" "$example/filing.json"
+diff "$example/report.txt" out
+
+expect_exit 0 "$PROGRAM" "$example/rules.json" - --print json < "$example/filing.json"
+expect_text out '"total": 10700.00'
+
+expect_exit 2 "$PROGRAM" "$example/filing.json" "$example/rules.json"
+expect_text err 'in the rules'
+
+# A filing far beyond any real one: 20,000 penalties of 100.00, each challenged twice.
+awk 'BEGIN {
+  count = 20000
+  printf "{\"record\":{\"reference\":\"large\",\"appellant\":\"Ann\","
+  printf "\"filed_on\":\"2026-03-09\",\"screened_on\":\"2026-03-09\",\"notices\":{"
+  for (i = 0; i < count; i++) {
+    printf "%s\"P%d\":{\"kind\":\"penalty\",\"issued_on\":\"2026-03-02\",", i ? "," : "", i
+    printf "\"addressees\":[\"Ann\"],\"charges\":{\"penalty %d\":100}}", i
+  }
+  printf "}},\"challenges\":["
+  for (i = 0; i < 2 * count; i++) printf "%s{\"notice\":\"P%d\"}", i ? "," : "", i % count
+  print "]}"
+}' > large.json
+expect_exit 0 "$PROGRAM" "$example/rules.json" large.json
+expect_text out 'Track: complex, with 2,000,000.00 in dispute'
+
 expect_exit 2 "$PROGRAM" missing missing
 expect_text err 'no such file or folder'
 
