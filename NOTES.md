@@ -16,3 +16,23 @@ SPEC.md names no jurisdiction, so every period, paper, fee and threshold comes f
 5. A challenge is registered only against the decision that was in force on the day of filing.
 6. Nobody loses a day of their time limit, and no limit ends on a day when the registry is closed.
 7. The appellant gets one list, with every defect on it once.
+
+## Other rules
+- A file that's malformed is refused whole: an unknown field, a repeated id, an impossible date, a negative amount or no challenge. That's a mistake in data entry. A reference that leads nowhere only affects the challenges that depend on it.
+- A defect of the filing itself, such as an unsigned form or an unpaid fee, is a defect of every challenge.
+- Citing a replaced notice or a reminder isn't a defect. Standing, time and papers are tested against the linked decision, and a reminder doesn't restart the time.
+- Citing no notice, an unknown notice or an unknown charge is curable.
+- A judge gets a chain of notices that's broken, circular, out of order or split, and a decision that was issued or replaced after the filing.
+- A judge gets a kind of notice or a method of delivery that the rules don't know, and delivery evidence dated before the notice or after the screening.
+- An appeal that's late by every date goes to a judge too. A denial of receipt matters only if the appeal may be late.
+- A period leaves out the day of the event. One in months ends on the same day number, or on the last day of a shorter month. A deemed day of delivery isn't moved off a closed day.
+- A missing or unfinished review needs a judge. A request for review doesn't carry over to an amended notice, and is ignored for a kind that needs no review.
+- An appeal against silence is open from the day after the authority's time ends. It needs a request for review that was in time, under the same rules of delivery. Once there's a review decision, the request's date isn't tested.
+- Standing belongs to an addressee, or to someone who acts for one in a capacity that the rules list. Anyone else goes to a judge.
+- A challenge with no `disputes` covers only the cited notice's charges, at the linked decision's amounts. If the cited notice lists none, it covers all of the decision's.
+- A disputed sum is cut to what the linked decision charges. If nothing is left, the challenge goes to a judge.
+- A prepayment is a percentage of the whole of each disputed charge, rounded up to a cent. Money paid on one charge doesn't count for another.
+- A shortfall is curable, unless a waiver was asked for, which needs a judge. The request goes in the record's papers for the fee, and in the linked notice's for a prepayment.
+- Papers and payments count until the day of screening, but a paper that isn't curable only until the day of filing.
+- A screening has no memory. The registry screens again after corrections, and itself refers an appellant who missed the day for them.
+- A deadline after the year 9999 is never missed, and a total too large to state takes the top track. Neither appears in the JSON.
