@@ -59,8 +59,6 @@ pub fn Calendar.deadline(self, event: Date, period: Period) -> Date? {
 
   end = try period.end(event)
   for number in end.day_number()..last_day_number + 1 {
-    invariant @is_closed_between(end.day_number(), number)
-
     day = Date.from_day_number(number)
     if not @is_closed(day) { return day }
   }

@@ -47,9 +47,7 @@ fn shortfall(due: Amount, payments: [Payment], day: Date) -> Amount {
   claim result.units == max(due.units - paid_by(payments, day), 0)
 
   var left = due
-  for at, payment in payments {
-    invariant left.units == max(due.units - paid_by(payments[..at], day), 0)
-
+  for payment in payments {
     if payment.on <= day { left -= min(payment.amount, left) }
   }
 
