@@ -15,9 +15,18 @@ The first run prints [example/report.txt](example/report.txt). The exit code is 
 
 `screening.screen` takes plain values, and uses no files and no clock. In a module in src/:
 
-    registry = json.decode_strict<Rules>(example_rules)
-    appeal = json.decode_strict<Filing>(example_filing)
-    result = screening.screen(registry, appeal)
+    import json
+    import ./filing { Filing }
+    import ./report
+    import ./rules { Rules }
+    import ./screening
+
+    pub fn draft_letter(rules_json: Str, filing_json: Str) -> Text {
+      registry = json.decode_strict<Rules>(rules_json)
+      appeal = json.decode_strict<Filing>(filing_json)
+      result = screening.screen(registry, appeal)
+      report.defect_list(result)
+    }
 
 `result.outcomes` has each challenge's decision, deadlines, defects and recommendation, `result.assignment` has the track, and `report.defect_list(result)` is the draft for the appellant. The types are in [rules](src/rules.stet), [filing](src/filing.stet), [screening](src/screening.stet) and [defects](src/defects.stet).
 
@@ -51,7 +60,7 @@ Start from the files in [example/](example). Dates are YYYY-MM-DD, amounts have 
 
 Proved, for all rules and filings:
 - Screening always gives an answer, and a challenge's outcome is the same whatever other challenges are filed with it.
-- If one delivery date meets the time limit and another misses it, the challenge goes to a judge with that defect. Choosing the limit and adding the days for deemed delivery are only tested.
+- If the time limit is met by one of the linked decision's delivery dates and missed by another, the challenge goes to a judge with that defect. Choosing the limit and working out each date's deadline are only tested.
 - The total has each disputed charge once, at the largest sum that any challenge disputes, and the track is the lowest that fits it. Working out what a challenge disputes is only tested.
 - A challenge is registered exactly when no defect was found, and referred exactly when one of its defects isn't curable. Which defects are curable is only tested.
 - A registered challenge is against a decision in force on the day of filing, by someone with standing, with all the required papers. That a replaced notice leads to the right decision is only tested.
