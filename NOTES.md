@@ -22,7 +22,7 @@ SPEC.md names no jurisdiction, so every period, paper, fee and threshold comes f
 - A defect of the filing itself, such as an unsigned form or an unpaid fee, is a defect of every challenge.
 - Citing a replaced notice or a reminder isn't a defect. Standing, time and papers are tested against the linked decision, and a reminder doesn't restart the time.
 - Citing no notice, an unknown notice or an unknown charge is curable.
-- A judge gets a chain of notices that's broken, circular, out of order or split, and a decision that was issued or replaced after the filing.
+- A judge gets a chain of notices that's broken, circular, out of order or split, and a decision that was issued or replaced after the filing. A chain is out of order if a replacement is older than what it replaces, or a reminder is older than what it repeats.
 - A judge gets a kind of notice or a method of delivery that the rules don't know, and delivery evidence dated before the notice or after the screening.
 - An appeal that's late by every date goes to a judge too. A denial of receipt matters only if the appeal may be late.
 - A period leaves out the day of the event. One in months ends on the same day number, or on the last day of a shorter month. A deemed day of delivery isn't moved off a closed day.

@@ -10,6 +10,7 @@ pub type Defect =
   | missing_link(Link)
   | circular_links(Text)
   | replaced_by_earlier(Link)
+  | restates_later(Link)
   | split_decision(Text)
   | issued_after_filing(Dated)
   | replaced_after_filing(Link)
@@ -54,7 +55,8 @@ pub Defect is Json
 pub fn Defect.is_curable(self) -> Bool {
   match self {
     :no_notice_cited | :unknown_notice(_) => true
-    :missing_link(_) | :circular_links(_) | :replaced_by_earlier(_) | :split_decision(_) => false
+    :missing_link(_) | :circular_links(_) | :split_decision(_) => false
+    :replaced_by_earlier(_) | :restates_later(_) => false
     :issued_after_filing(_) | :replaced_after_filing(_) => false
     :unknown_kind(_) | :not_appealable(_) => false
     :delivery_unproved(_) => true

@@ -60,8 +60,10 @@ fn step(record: Record, id: Str) -> Step {
   }
 
   original = notice.restates else return :arrived
-  if not record.notices.has(original) {
-    return :stuck(:missing_link(Link { from: id, to: original }))
+  restated =
+    record.notices.get(original) else return :stuck(:missing_link(Link { from: id, to: original }))
+  if restated.issued_on > notice.issued_on {
+    return :stuck(:restates_later(Link { from: id, to: original }))
   }
 
   :follow(original)

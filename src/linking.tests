@@ -48,3 +48,14 @@ test "a broken chain is reported and never guessed at" {
   expect link(record, "split") == :unlinked(:split_decision("split"))
   expect link(record, "sound") == :decision("sound")
 }
+
+test "a reminder can't be older than the decision that it repeats" {
+  record = record_of([
+    ("P", issued("2026-02-10")),
+    ("same day", Notice { ..issued("2026-02-10"), restates: "P" }),
+    ("older", Notice { ..issued("2026-02-09"), restates: "P" }),
+  ])
+
+  expect link(record, "same day") == :decision("P")
+  expect link(record, "older") == :unlinked(:restates_later(Link { from: "older", to: "P" }))
+}

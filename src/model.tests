@@ -129,7 +129,9 @@ fn decision_for(record: Record, cited: Notice) -> Notice? {
       if notice.replaced_by.size > 1 or next.issued_on < notice.issued_on { return none }
       notice = next
     } else {
-      notice = try record.notices.get(notice.restates else return notice)
+      original = try record.notices.get(notice.restates else return notice)
+      if original.issued_on > notice.issued_on { return none }
+      notice = original
     }
   }
 

@@ -68,6 +68,13 @@ test "a mistyped delivery date doesn't get a late appeal registered" {
   expect outcome_for(notice).recommendation == :refer
 }
 
+test "a decision that's dated after its own reminder doesn't get a late appeal registered" {
+  reminder = Notice { ..penalty(), issued_on: day("2025-04-01"), restates: "P" }
+  record = record_of([("P", penalty()), ("reminder", reminder)])
+  outcome = screen_challenge(sample_rules(), record, Challenge { notice: "reminder" })
+  expect outcome.recommendation == :refer
+}
+
 test "a challenge to a reviewed assessment is timed from the review decision" {
   record = record_of([
     ("A", Notice { ..assessment(), replaced_by: ["R"] }),

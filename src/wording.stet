@@ -9,6 +9,7 @@ pub fn describe(defect: Defect) -> Text {
     :circular_links(id) => "The links from notice {id} run in a circle."
     :replaced_by_earlier(link) =>
       "Notice {link.from} is said to be replaced by the earlier {link.to}."
+    :restates_later(link) => "Notice {link.from} is said to repeat the later {link.to}."
     :split_decision(id) => "Several notices replace {id}, and it's unclear which is challenged."
     :issued_after_filing(dated) =>
       "Notice {dated.notice} was issued on {dated.on}, after the appeal was filed."
