@@ -1,4 +1,5 @@
 import ./filing { Challenge, Filing, Notice }
+import ./rules { Requirement }
 import ./samples { charges, penalty, record_of, sample_rules }
 
 fn sample_record() -> Record {
@@ -55,5 +56,20 @@ test "the report says when the track depends on defective challenges" {
     "Track: standard, with 1,400.00 in dispute",
     "  It would be small if only the registered challenges go ahead.",
     "  It may change, since not every disputed amount is known yet.",
+  ]
+}
+
+test "a paper that both the filing and each challenge need isn't asked for in the same words" {
+  var strict = sample_rules()
+  strict.filing_papers = [Requirement { name: "statement" }]
+  strict.challenge_papers = [Requirement { name: "statement" }]
+  result = screening.screen(strict, Filing {
+    record: sample_record(),
+    challenges: [Challenge { notice: "P" }],
+  })
+
+  expect defect_list(result).lines()[3..] == [
+    "  1. Supply the statement for the filing as a whole. (challenge 1)",
+    "  2. Supply the statement. (challenge 1)",
   ]
 }

@@ -57,7 +57,8 @@ fn lodged(overdue: Overdue) -> Text {
 
 fn paper(wanted: Wanted) -> Text {
   match wanted.subject {
-    :filing | :challenge => "the {wanted.paper}"
+    :filing => "the {wanted.paper} for the filing as a whole"
+    :challenge => "the {wanted.paper}"
     :notice(id) => "the {wanted.paper} for {id}"
     :person(name) => "the {wanted.paper} to act for {name}"
   }
