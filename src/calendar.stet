@@ -40,7 +40,22 @@ pub fn Period.end(self, event: Date) -> Date? {
 }
 
 pub fn Calendar.is_closed(self, day: Date) -> Bool {
+  claim result == (@holidays.has(day) or @closed_weekdays.has(weekday_of(day)))
+
   @holidays.has(day) or @closed_weekdays.any(closed => Int(closed) + 1 == day.weekday())
+}
+
+// Day 0, 1970-01-01, was a Thursday.
+spec fn weekday_of(day: Date) -> Weekday {
+  match day.day_number().floor_mod(7) {
+    0 => :thursday
+    1 => :friday
+    2 => :saturday
+    3 => :sunday
+    4 => :monday
+    5 => :tuesday
+    else => :wednesday
+  }
 }
 
 // Returns the last day for an act that is due within `period` of `event`.
@@ -76,6 +91,38 @@ spec fn Calendar.is_closed_between(self, first: Int, end: Int) -> Bool {
 
 // An act on the last day is in time.
 pub fn meets(deadline: Date?, acted_on: Date) -> Bool {
+  claim result == not (deadline is some(last) and last.day_number() < acted_on.day_number())
+
   last = deadline else return true
   acted_on <= last
+}
+
+// Nobody loses a day: an act is late exactly if the period had run out, and the registry had been
+// open on its last day or on one since.
+pub proof fn no_day_is_lost(days: Calendar, event: Date, period: Period, acted_on: Date) {
+  claim meets(days.deadline(event, period), acted_on)
+    == (period.end(event) is none
+      or (period.end(event) is some(end)
+        and days.is_closed_between(end.day_number(), acted_on.day_number())))
+
+  // The deadline is the open day that a late act missed.
+  prove if days.deadline(event, period) is some(last) {
+    not days.is_closed(Date.from_day_number(last.day_number()))
+  }
+}
+
+// An act that's in time stays so if the period turns out to have begun later.
+pub proof fn a_later_start_never_hurts(
+  days: Calendar,
+  early: Date,
+  later: Date,
+  period: Period,
+  acted_on: Date,
+) {
+  require early <= later, meets(days.deadline(early, period), acted_on)
+
+  claim meets(days.deadline(later, period), acted_on)
+
+  no_day_is_lost(days, early, period, acted_on)
+  no_day_is_lost(days, later, period, acted_on)
 }

@@ -6,14 +6,28 @@ import ./defects { Dated, Defect, Overdue }
 import ./filing { Notice }
 import ./rules { Review }
 
+// Review was requested, the authority's time to answer ended before the filing, and any time to
+// appeal against its silence hadn't.
+pub spec fn is_open_by_silence(
+  days: Calendar,
+  review: Review,
+  notice: Notice,
+  filed_on: Date,
+) -> Bool {
+  notice.review_requested_on is some(requested)
+    and notice.issued_on <= requested
+    and review.silence is some(silence)
+    and days.deadline(requested, silence.after) is some(answer_by)
+    and answer_by < filed_on
+    and if silence.appeal_within is some(period) {
+      meets(days.deadline(answer_by, period), filed_on)
+    }
+}
+
 // The only way past a missing review is that the authority stayed silent for too long.
 pub fn check(days: Calendar, review: Review, id: Str, notice: Notice, filed_on: Date) -> Defect? {
-  claim if result is none {
-    notice.review_requested_on is some(requested)
-      and review.silence is some(silence)
-      and days.deadline(requested, silence.after) is some(answer_by)
-      and answer_by < filed_on
-  }
+  claim (result is none) == is_open_by_silence(days, review, notice, filed_on)
+  claim if result is some(defect) { not defect.is_curable() }
 
   requested = notice.review_requested_on else return :review_not_requested(id)
   if requested < notice.issued_on {

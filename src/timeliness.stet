@@ -10,6 +10,21 @@ pub data Limit { act: Act, acted_on: Date, period: Period }
 
 // Returns the limit that the delivery of this notice set running, if there's an act to test by it.
 pub fn limit_for(route: Route, notice: Notice, filed_on: Date) -> Limit? {
+  claim match route {
+    :within(period) => result is some(limit)
+      and limit.act is :appeal
+      and limit.acted_on == filed_on
+      and limit.period == period
+    :after_review(review) => if result is some(limit) {
+      limit.act is :review_request
+        and notice.review_requested_on == limit.acted_on
+        and limit.period == review.request_within
+    } else {
+      notice.review_requested_on is none
+    }
+    :not_allowed => result is none
+  }
+
   match route {
     :within(period) => Limit { act: :appeal, acted_on: filed_on, period }
     :after_review(review) => Limit {
@@ -30,6 +45,17 @@ pub fn reading(rules: Rules, delivery: Delivery, limit: Limit) -> Reading? {
   claim if result is some(found) {
     found.is_in_time
       == (found.deadline is none or (found.deadline is some(last) and limit.acted_on <= last))
+  }
+
+  // The period runs from the deemed day of delivery, even if the registry was closed on that day.
+  claim if result is some(found) and rules.deemed_delivery_days.get(delivery.method) is some(days) {
+    found.act == limit.act
+      and found.source == delivery.source
+      and if delivery.on.plus_days(days) is some(served) {
+        found.deadline == rules.calendar.deadline(served, limit.period)
+      } else {
+        found.deadline is none
+      }
   }
 
   days = try rules.deemed_delivery_days.get(delivery.method)
@@ -64,9 +90,19 @@ pub spec fn is_disputed(rules: Rules, notice: Notice, limit: Limit) -> Bool {
     and (any delivery in notice.deliveries { shows_late(rules, delivery, limit) })
 }
 
+// The act is in time by every account of delivery, or if there's none, from the day of issue.
+pub spec fn is_timely(rules: Rules, notice: Notice, limit: Limit) -> Bool {
+  if notice.deliveries.size == 0 {
+    meets(rules.calendar.deadline(notice.issued_on, limit.period), limit.acted_on)
+  } else {
+    every delivery in notice.deliveries { not shows_late(rules, delivery, limit) }
+  }
+}
+
 // The evidence is never weighed here: no source is preferred, and nor is the latest date.
 pub fn lateness(rules: Rules, id: Str, notice: Notice, limit: Limit) -> Defect? {
-  claim if is_disputed(rules, notice, limit) { result is some(:lateness_disputed(_)) }
+  claim (result is none) == is_timely(rules, notice, limit)
+  claim (result is some(:lateness_disputed(_))) == is_disputed(rules, notice, limit)
   claim if any delivery in notice.deliveries { shows_late(rules, delivery, limit) } {
     result is some(defect) and not defect.is_curable()
   }
@@ -96,8 +132,18 @@ fn without_evidence(rules: Rules, id: Str, notice: Notice, limit: Limit) -> Defe
   if notice.is_receipt_denied { :receipt_denied(id) } else { :delivery_unproved(id) }
 }
 
+pub spec fn has_sound_evidence(rules: Rules, notice: Notice, screened_on: Date) -> Bool {
+  every delivery in notice.deliveries {
+    rules.deemed_delivery_days.has(delivery.method)
+      and notice.issued_on <= delivery.on <= screened_on
+  }
+}
+
 // Finds evidence that can't be relied on. A mistyped year mustn't make a late appeal look timely.
 pub fn unsound_evidence(rules: Rules, id: Str, notice: Notice, screened_on: Date) -> List<Defect> {
+  claim result.is_empty() == has_sound_evidence(rules, notice, screened_on)
+  claim every defect in result { not defect.is_curable() }
+
   var found = List<Defect>()
   for delivery in notice.deliveries {
     if not rules.deemed_delivery_days.has(delivery.method) {
@@ -110,4 +156,24 @@ pub fn unsound_evidence(rules: Rules, id: Str, notice: Notice, screened_on: Date
   }
 
   found
+}
+
+// Going without evidence never lets in an act that sound evidence could show to be late.
+pub proof fn missing_evidence_hides_nothing(
+  rules: Rules,
+  notice: Notice,
+  limit: Limit,
+  delivery: Delivery,
+) {
+  require notice.deliveries.size == 0, is_timely(rules, notice, limit)
+  require notice.issued_on <= delivery.on
+
+  claim not shows_late(rules, delivery, limit)
+
+  if rules.deemed_delivery_days.get(delivery.method) is some(days)
+      and delivery.on.plus_days(days) is some(served) {
+    calendar.a_later_start_never_hurts(
+      rules.calendar, notice.issued_on, served, limit.period, limit.acted_on,
+    )
+  }
 }
