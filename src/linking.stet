@@ -10,9 +10,43 @@ pub spec fn is_in_force(record: Record, id: Str) -> Bool {
   record.notices.get(id) is some(notice)
     and notice.issued_on <= record.filed_on
     and notice.restates is none
-    and every later in notice.replaced_by {
-      record.notices.get(later) is some(replacement) and replacement.issued_on > record.filed_on
+    and is_unreplaced(record, notice)
+}
+
+pub spec fn is_unreplaced(record: Record, notice: Notice) -> Bool {
+  every later in notice.replaced_by {
+    record.notices.get(later) is some(replacement) and replacement.issued_on > record.filed_on
+  }
+}
+
+// By the day of filing, `from` had been replaced by `to` and by nothing else, or else it was a
+// reminder of `to`. Both are on file, and their dates are in order.
+pub spec fn leads_to(record: Record, from: Str, to: Str) -> Bool {
+  record.notices.get(from) is some(notice)
+    and record.notices.get(to) is some(next)
+    and if is_unreplaced(record, notice) {
+      notice.restates is some(original)
+        and original == to
+        and next.issued_on <= notice.issued_on <= record.filed_on
+    } else {
+      notice.issued_on <= next.issued_on <= record.filed_on
+        and every later in notice.replaced_by { later == to }
     }
+}
+
+pub spec data Chain { ids: List<Text> }
+
+pub spec fn Chain.end(self) -> Text { @ids.last() else "" }
+
+// The chain starts at `cited`, and each of its notices leads to the next.
+pub spec fn Chain.runs_from(self, record: Record, cited: Str) -> Bool {
+  @ids.size > 0
+    and @ids[0] == cited
+    and every at in 1..@ids.size { leads_to(record, @ids[at - 1], @ids[at]) }
+}
+
+pub spec fn Chain.reaches_decision(self, record: Record, cited: Str) -> Bool {
+  @runs_from(record, cited) and is_in_force(record, @end())
 }
 
 // Follows a reminder back to its decision, and a decision on to whatever had replaced it.
@@ -20,14 +54,39 @@ pub fn link(record: Record, cited: Str) -> Target {
   claim if result is :decision(found) { is_in_force(record, found) and record.notices.has(cited) }
   claim if is_in_force(record, cited) { result is :decision(found) and found == cited }
 
+  // It's a decision that the cited notice leads to, and one is found whenever there is one.
+  claim if result is :decision(found) {
+    any chain: Chain {
+      chain.reaches_decision(record, cited) and chain.end() == found
+    }
+  }
+
+  claim every chain: Chain {
+    if chain.reaches_decision(record, cited) { result is :decision(found) and found == chain.end() }
+  }
+
+  prove every chain: Chain {
+    if chain.reaches_decision(record, cited) { chain.ids.size <= record.notices.size }
+  } by {
+    chains_are_short(record, cited, chain)
+  }
+
   // A chain with more steps than there are notices has come back to one of them.
   var id: Text = cited
+  spec var walked = Chain { ids: [id] }
   for steps in 0..record.notices.size + 1 {
     invariant if is_in_force(record, cited) { id == cited and steps == 0 }
     invariant id == cited or record.notices.has(cited)
+    invariant walked.runs_from(record, cited) and walked.end() == id
+    invariant every chain: Chain {
+      if chain.reaches_decision(record, cited) { steps < chain.ids.size and chain.ids[steps] == id }
+    }
 
     match step(record, id) {
-      :follow(next) => id = next
+      :follow(next) => {
+        spec walked = Chain { ids: walked.ids + [next] }
+        id = next
+      }
       :arrived => return :decision(id)
       :stuck(defect) => return :unlinked(defect)
     }
@@ -40,6 +99,10 @@ type Step = follow(Text) | arrived | stuck(Defect)
 
 fn step(record: Record, id: Str) -> Step {
   claim (result is :arrived) == is_in_force(record, id)
+  claim if result is :follow(next) { leads_to(record, id, next) }
+  claim every next: Text {
+    if leads_to(record, id, next) { result is :follow(found) and found == next }
+  }
 
   notice = record.notices.get(id) else return :stuck(:unknown_notice(id))
   if notice.issued_on > record.filed_on {
@@ -72,4 +135,36 @@ fn step(record: Record, id: Str) -> Step {
 // Whether an appeal carries over to a replacement that came after it is a question of law.
 pub fn later_replacements(id: Str, in_force: Notice) -> List<Defect> {
   in_force.replaced_by.map(later => Defect.replaced_after_filing(Link { from: id, to: later }))
+}
+
+// A chain that reaches a decision passes no notice twice, so `link` takes enough steps for it.
+proof fn chains_are_short(record: Record, cited: Str, chain: Chain) {
+  require chain.reaches_decision(record, cited)
+
+  claim chain.ids.size <= record.notices.size
+  prove every j in 0..chain.ids.size {
+    every i in 0..j { chain.ids[i] != chain.ids[j] }
+  } by {
+    never_returns(record, cited, chain, i, j)
+  }
+
+  prove every at in 0..chain.ids.size { record.notices.has(chain.ids[at]) } by {
+    if at + 1 < chain.ids.size { prove leads_to(record, chain.ids[at], chain.ids[at + 1]) }
+  }
+
+  pigeonhole(chain.ids, id => id, record.notices.keys())
+}
+
+// Equal notices would lead to equal ones all the way to the end, but the last leads to none.
+proof fn never_returns(record: Record, cited: Str, chain: Chain, i: Int, j: Int) {
+  require chain.reaches_decision(record, cited), 0 <= i < j < chain.ids.size
+  decreases chain.ids.size - j
+
+  claim chain.ids[i] != chain.ids[j]
+  prove leads_to(record, chain.ids[i], chain.ids[i + 1])
+
+  if j + 1 < chain.ids.size {
+    never_returns(record, cited, chain, i + 1, j + 1)
+    prove leads_to(record, chain.ids[j], chain.ids[j + 1])
+  }
 }
