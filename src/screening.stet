@@ -37,6 +37,8 @@ pub data Outcome {
 pub Screening is Json
 
 pub fn screen(rules: Rules, filing: Filing) -> Screening {
+  spec registered = result.outcomes.filter(outcome => outcome.recommendation is :register)
+
   claim terminates
   claim never panics
   claim result.outcomes.size == filing.challenges.size
@@ -48,10 +50,31 @@ pub fn screen(rules: Rules, filing: Filing) -> Screening {
   claim result.assignment
     == track.assign(rules.tracks, result.outcomes.map(outcome => outcome.disputed))
   claim result.defects == defects.combine(result.outcomes.map(outcome => outcome.defects))
+  claim if result.track_of_registered is some(name) {
+    registered.size > 0
+      and name == track.assign(rules.tracks, registered.map(outcome => outcome.disputed)).track
+  } else {
+    registered.size == 0
+  }
+
+  // Whoever is asked to correct something gets the whole period for it, from the day of screening.
+  claim if any outcome in result.outcomes {
+    any defect in outcome.defects { defect.is_curable() }
+  } {
+    result.correct_by == rules.calendar.deadline(filing.record.screened_on, rules.correct_within)
+  } else {
+    result.correct_by is none
+  }
 
   record = filing.record
   outcomes = filing.challenges.map(challenge => screen_challenge(rules, record, challenge))
   listed = defects.combine(outcomes.map(outcome => outcome.defects))
+  prove every item in listed {
+    any outcome in outcomes { outcome.defects.has(item.defect) }
+  } by {
+    prove outcomes[item.challenges[0] - 1].defects.has(item.defect)
+  }
+
   correct_by = if listed.any(item => item.is_curable) {
     rules.calendar.deadline(record.screened_on, rules.correct_within)
   } else {
@@ -90,6 +113,22 @@ pub fn screen_challenge(rules: Rules, record: Record, challenge: Challenge) -> O
   claim result.recommendation == recommend(result.defects)
   claim if challenge.notice is some(cited) and linking.is_in_force(record, cited) {
     result.decision == cited
+  }
+
+  // The decision is the one that the cited notice leads to, and gives the deadlines and the sums.
+  claim result.cited == challenge.notice
+  claim if challenge.notice is some(cited) and linking.link(record, cited) is :decision(id) {
+    result.decision == id
+      and record.notices.get(cited) is some(cited_notice)
+      and record.notices.get(id) is some(notice)
+      and identical(result.disputed, amounts.disputed(challenge.disputes, cited_notice, notice))
+      and if limit_of(rules, record, notice) is some(limit) {
+        result.readings == timeliness.readings(rules, notice, limit)
+      } else {
+        result.readings.size == 0
+      }
+  } else {
+    result.decision is none and result.disputed.size == 0 and result.readings.size == 0
   }
 
   // Conflicting delivery dates go to a judge, whatever else is right or wrong.

@@ -74,6 +74,14 @@ pub fn reading(rules: Rules, delivery: Delivery, limit: Limit) -> Reading? {
 }
 
 pub fn readings(rules: Rules, notice: Notice, limit: Limit) -> List<Reading> {
+  claim every delivery in notice.deliveries {
+    if reading(rules, delivery, limit) is some(found) { result.has(found) }
+  }
+
+  claim every found in result {
+    any delivery in notice.deliveries { reading(rules, delivery, limit) == found }
+  }
+
   notice.deliveries.filter_map(delivery => reading(rules, delivery, limit))
 }
 
