@@ -1,12 +1,28 @@
 // Tests the filing fee, and the share of a charge that has to be paid before it can be appealed.
 import time { Date }
+import ./amounts
 import ./defects { Defect, Owed }
 import ./filing { Amount, Charges, Money, Name, Notice, Paper, Payment, Record }
 import ./papers
 import ./rules { Fee, Percent, Prepayment }
 
+pub spec fn is_fee_paid(fee: Fee, record: Record) -> Bool {
+  paid_by(record.fee_payments, record.screened_on) >= fee.amount.units
+}
+
+// The percentage is of the whole charge, however little of it is disputed.
+pub spec fn is_share_paid(rule: Prepayment, record: Record, notice: Notice, charge: Str) -> Bool {
+  paid = if record.payments.get(charge) is some(made) {
+    paid_by(made, record.screened_on)
+  } else {
+    0
+  }
+
+  paid * 100 >= amounts.cents(notice.charges, charge) * rule.percent
+}
+
 pub fn check_fee(fee: Fee, record: Record) -> Defect? {
-  claim (result is none) == (paid_by(record.fee_payments, record.screened_on) >= fee.amount.units)
+  claim (result is none) == is_fee_paid(fee, record)
 
   amount = shortfall(fee.amount, record.fee_payments, record.screened_on)
   unpaid(Owed { charge: none, amount }, asks_waiver(record, fee.waiver_paper, record.papers))
@@ -19,6 +35,9 @@ pub fn check_prepayment(
   notice: Notice,
   disputed: Charges,
 ) -> List<Defect> {
+  claim result.is_empty()
+    == every charge, _ in disputed { is_share_paid(rule, record, notice, charge) }
+
   is_waiver_asked = asks_waiver(record, rule.waiver_paper, notice.papers)
   disputed.keys().filter_map(charge => {
     charged = notice.charges.get(charge) else panic("only what a decision charges is disputed")

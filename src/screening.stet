@@ -9,6 +9,7 @@ import ./papers
 import ./payments
 import ./review
 import ./rules { Route, Rules }
+import ./soundness
 import ./standing
 import ./timeliness { Limit, Reading }
 import ./track { Assignment }
@@ -140,6 +141,9 @@ pub fn screen_challenge(rules: Rules, record: Record, challenge: Challenge) -> O
       and any defect in result.defects { defect is :lateness_disputed(_) }
   }
 
+  // Every sound challenge is registered, and no other is.
+  claim (result.recommendation is :register) == soundness.is_sound(rules, record, challenge)
+
   // Nothing is registered that the tribunal would have to throw out.
   claim if result.recommendation is :register {
     result.decision is some(id)
@@ -198,6 +202,7 @@ fn readings(rules: Rules, record: Record, notice: Notice) -> List<Reading> {
 
 // These are the defects that any challenge to this decision has.
 fn decision_defects(rules: Rules, record: Record, id: Str, notice: Notice) -> List<Defect> {
+  claim result.is_empty() == soundness.is_open_to_appeal(rules, record, notice)
   claim if limit_of(rules, record, notice) is some(limit)
       and timeliness.is_disputed(rules, notice, limit) {
     any defect in result { defect is :lateness_disputed(_) }
@@ -222,6 +227,8 @@ fn prepayment_defects(
 
 // These are defects of the filing itself, so every challenge has them.
 fn filing_defects(rules: Rules, record: Record) -> List<Defect> {
+  claim result.is_empty() == soundness.is_filing_sound(rules, record)
+
   var found = papers.check(record, rules.filing_papers, record.papers, :filing)
   if record.representative is not none {
     found += papers.check(record, rules.representative_papers, record.papers, :filing)
@@ -239,6 +246,8 @@ fn route_defects(
   id: Str,
   notice: Notice,
 ) -> List<Defect> {
+  claim result.is_empty() == soundness.is_route_open(rules, record, route, notice)
+
   var found = List<Defect>()
   if barrier(rules, route, id, notice, record.filed_on) is some(defect) { found.push(defect) }
   if timeliness.limit_for(route, notice, record.filed_on) is some(limit) {

@@ -1,0 +1,77 @@
+// Says what a sound challenge is, for proofs only. It never looks at the defects that were found,
+// so a check that's dropped from the screening, or one that finds too much, can't agree with it.
+import ./amounts
+import ./filing { Challenge, Notice, Record }
+import ./linking
+import ./papers
+import ./payments
+import ./review
+import ./rules { Route, Rules }
+import ./standing
+import ./timeliness { Limit }
+
+pub spec fn is_sound(rules: Rules, record: Record, challenge: Challenge) -> Bool {
+  is_filing_sound(rules, record)
+    and papers.are_complete(record, rules.challenge_papers, challenge.papers)
+    and challenge.notice is some(cited_id)
+    and linking.link(record, cited_id) is :decision(id)
+    and record.notices.get(cited_id) is some(cited)
+    and record.notices.get(id) is some(decision)
+    and is_open_to_appeal(rules, record, decision)
+    and amounts.is_clear(challenge.disputes, cited, decision)
+    and is_prepaid(rules, record, challenge, cited, decision)
+}
+
+pub spec fn is_filing_sound(rules: Rules, record: Record) -> Bool {
+  papers.are_complete(record, rules.filing_papers, record.papers)
+    and (record.representative is none
+      or papers.are_complete(record, rules.representative_papers, record.papers))
+    and payments.is_fee_paid(rules.fee, record)
+}
+
+// Nothing has replaced the decision, even since the filing.
+pub spec fn is_open_to_appeal(rules: Rules, record: Record, decision: Notice) -> Bool {
+  decision.replaced_by.size == 0
+    and standing.has_standing(rules, record, decision)
+    and rules.kinds.get(decision.kind) is some(kind)
+    and is_route_open(rules, record, kind.appeal, decision)
+    and papers.are_complete(record, kind.papers, decision.papers)
+}
+
+pub spec fn is_route_open(rules: Rules, record: Record, route: Route, decision: Notice) -> Bool {
+  timeliness.has_sound_evidence(rules, decision, record.screened_on) and match route {
+    :within(period) => timeliness.is_timely(rules, decision, Limit {
+      act: :appeal,
+      acted_on: record.filed_on,
+      period,
+    })
+    :after_review(required) => review.is_open_by_silence(
+      rules.calendar, required, decision, record.filed_on,
+    )
+      and decision.review_requested_on is some(acted_on)
+      and timeliness.is_timely(rules, decision, Limit {
+        act: :review_request,
+        acted_on,
+        period: required.request_within,
+      })
+    :not_allowed => false
+  }
+}
+
+pub spec fn is_prepaid(
+  rules: Rules,
+  record: Record,
+  challenge: Challenge,
+  cited: Notice,
+  decision: Notice,
+) -> Bool {
+  if rules.kinds.get(decision.kind) is some(kind) and kind.prepayment is some(rule) {
+    every charge, _ in decision.charges {
+      if amounts.disputed_cents(challenge.disputes, cited, decision, charge) > 0 {
+        payments.is_share_paid(rule, record, decision, charge)
+      }
+    }
+  } else {
+    true
+  }
+}
