@@ -122,9 +122,11 @@ pub fn screen_challenge(rules: Rules, record: Record, challenge: Challenge) -> O
     result.decision == id
       and record.notices.get(cited) is some(cited_notice)
       and record.notices.get(id) is some(notice)
+      and amounts.disputed(challenge.disputes, cited_notice, notice) returns _
       and identical(result.disputed, amounts.disputed(challenge.disputes, cited_notice, notice))
       and if limit_of(rules, record, notice) is some(limit) {
-        result.readings == timeliness.readings(rules, notice, limit)
+        timeliness.readings(rules, notice, limit) returns _
+          and result.readings == timeliness.readings(rules, notice, limit)
       } else {
         result.readings.size == 0
       }

@@ -1,7 +1,7 @@
 import ./defects { Owed, Wanted }
-import ./filing { Paper }
+import ./filing { Paper, Payment }
 import ./rules { Fee, Prepayment, Requirement }
-import ./samples { assessment, day, delivered, penalty, record_of, sample_rules }
+import ./samples { assessment, charges, day, delivered, penalty, record_of, sample_rules }
 
 test "defective challenges leave a valid one alone, and share one list" {
   record = record_of([("P", penalty()), ("loop", Notice { ..penalty(), replaced_by: ["loop"] })])
@@ -23,6 +23,26 @@ test "defective challenges leave a valid one alone, and share one list" {
   ]
 
   expect result.correct_by == day("2026-03-30")
+}
+
+test "another challenge's notice and payments leave a valid one alone" {
+  var costly = sample_rules()
+  costly.kinds["penalty"].prepayment = Prepayment { percent: 10 }
+  valid = Challenge { notice: "P" }
+  var record = record_of([("P", penalty())])
+  record.payments["penalty 23"] = [Payment { amount: 50, on: day("2026-03-09") }]
+  alone = screen(costly, Filing { record, challenges: [valid] }).outcomes[0]
+  expect alone.recommendation == :register
+
+  // Each of these is about the same debt, or names the valid notice, or is unpaid.
+  record.notices["other"] = each(
+    Notice { ..penalty(), charges: charges([("penalty 23", 9000)]) },
+    Notice { ..penalty(), charges: charges([("penalty 24", 9000)]) },
+    Notice { ..penalty(), replaced_by: ["P", "lost"] },
+    Notice { ..penalty(), issued_on: day("2020-01-01"), restates: "P" },
+  )
+  result = screen(costly, Filing { record, challenges: [Challenge { notice: "other" }, valid] })
+  expect result.outcomes[0].recommendation != :register and result.outcomes[1] == alone
 }
 
 test "a filing with nothing to correct has no time limit for corrections" {

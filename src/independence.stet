@@ -1,0 +1,111 @@
+// Proves that one defective challenge never blocks a valid one, even through the record that they
+// share. This module has no code.
+import ./amounts
+import ./filing { Challenge, Filing, Record }
+import ./linking { Chain }
+import ./rules { Rules }
+import ./screening { Outcome, screen, screen_challenge }
+import ./soundness
+import ./standing
+
+// `b` still has all that a challenge with this chain and outcome in `a` relies on. Any other
+// notice, payment or capacity may have been added, spoiled or removed.
+pub spec fn keeps_own_evidence(a: Record, b: Record, chain: Chain, outcome: Outcome) -> Bool {
+  is_same_filing(a, b)
+    and keeps_notices(a, b, chain)
+    and (every charge, _ in outcome.disputed { a.payments.get(charge) == b.payments.get(charge) })
+    and a.notices.get(chain.end()) is some(decision)
+    and every claimed in a.capacities {
+      if decision.addressees.has(claimed.person) { b.capacities.has(claimed) }
+    }
+}
+
+// These belong to the filing as a whole, and so to every challenge.
+pub spec fn is_same_filing(a: Record, b: Record) -> Bool {
+  a.filed_on == b.filed_on
+    and a.screened_on == b.screened_on
+    and a.appellant == b.appellant
+    and a.representative == b.representative
+    and a.papers == b.papers
+    and a.fee_payments == b.fee_payments
+}
+
+// The chain's notices are unchanged, and so is any that one of them names as its replacement.
+pub spec fn keeps_notices(a: Record, b: Record, chain: Chain) -> Bool {
+  every id in chain.ids {
+    a.notices.get(id) is some(notice)
+      and identical(b.notices.get(id), a.notices.get(id))
+      and every later in notice.replaced_by {
+        identical(b.notices.get(later), a.notices.get(later))
+      }
+  }
+}
+
+// A registered challenge keeps its whole outcome in any filing that keeps its own evidence,
+// whatever the other challenges are. `linking.link` claims that it has such a `chain`.
+pub proof fn a_valid_challenge_is_never_blocked(
+  rules: Rules,
+  a: Filing,
+  in_a: Size,
+  b: Filing,
+  in_b: Size,
+  chain: Chain,
+) {
+  require in_a < a.challenges.size, in_b < b.challenges.size
+  require identical(a.challenges[in_a], b.challenges[in_b])
+  require a.challenges[in_a].notice is some(cited) and chain.reaches_decision(a.record, cited)
+
+  claim if screen(rules, a) returns of_a {
+    if screen(rules, b) returns of_b {
+      if of_a.outcomes[in_a].recommendation is :register
+          and keeps_own_evidence(a.record, b.record, chain, of_a.outcomes[in_a]) {
+        identical(of_a.outcomes[in_a], of_b.outcomes[in_b])
+      }
+    }
+  }
+
+  keeps_outcome(rules, a.record, b.record, a.challenges[in_a], chain)
+}
+
+proof fn keeps_outcome(rules: Rules, a: Record, b: Record, challenge: Challenge, chain: Chain) {
+  require challenge.notice is some(cited) and chain.reaches_decision(a, cited)
+
+  claim if screen_challenge(rules, a, challenge) returns before {
+    if screen_challenge(rules, b, challenge) returns after {
+      if before.recommendation is :register and keeps_own_evidence(a, b, chain, before) {
+        identical(before, after)
+      }
+    }
+  }
+
+  if screen_challenge(rules, a, challenge) returns before {
+    if before.recommendation is :register
+        and keeps_own_evidence(a, b, chain, before)
+        and challenge.notice is some(cited_id) {
+      keeps_link(a, b, cited_id, chain)
+      prove before.decision == chain.end()
+      cited = a.notices[cited_id]
+      decision = a.notices[chain.end()]
+      prove identical(b.notices.get(cited_id), a.notices.get(cited_id))
+      prove identical(b.notices.get(chain.end()), a.notices.get(chain.end()))
+      prove soundness.is_filing_sound(rules, b)
+      prove standing.has_standing(rules, b, decision)
+      prove soundness.is_open_to_appeal(rules, b, decision)
+      prove every charge, _ in decision.charges {
+        if amounts.disputed_cents(challenge.disputes, cited, decision, charge) > 0 {
+          before.disputed.has(charge)
+        }
+      }
+
+      prove soundness.is_prepaid(rules, b, challenge, cited, decision)
+      prove soundness.is_sound(rules, b, challenge)
+    }
+  }
+}
+
+proof fn keeps_link(a: Record, b: Record, cited: Str, chain: Chain) {
+  require chain.reaches_decision(a, cited), is_same_filing(a, b), keeps_notices(a, b, chain)
+
+  claim chain.reaches_decision(b, cited)
+  claim linking.link(a, cited) == linking.link(b, cited)
+}
