@@ -1,5 +1,5 @@
 // Works out what one challenge puts in dispute.
-import ./defects { Defect, NamedCharge }
+import ./defects { Defect, NamedCharge, any_needs_judge }
 import ./filing { Amount, Charges, Notice }
 
 // `wanted` is what the challenge says it disputes. If that's empty, it disputes in full each charge
@@ -12,10 +12,21 @@ pub spec fn disputed_cents(wanted: Charges, cited: Notice, decision: Notice, cha
 
 pub spec fn cents(charges: Charges, charge: Str) -> Int { charges.get(charge)?.units else 0 }
 
-// The challenge disputes something, and names no charge that's in neither notice.
+pub spec fn names_known_charges(wanted: Charges, cited: Notice, decision: Notice) -> Bool {
+  every charge, _ in wanted { decision.charges.has(charge) or cited.charges.has(charge) }
+}
+
+pub spec fn disputes_something(wanted: Charges, cited: Notice, decision: Notice) -> Bool {
+  any charge, _ in decision.charges { disputed_cents(wanted, cited, decision, charge) > 0 }
+}
+
 pub spec fn is_clear(wanted: Charges, cited: Notice, decision: Notice) -> Bool {
-  (every charge, _ in wanted { decision.charges.has(charge) or cited.charges.has(charge) })
-    and any charge, _ in decision.charges { disputed_cents(wanted, cited, decision, charge) > 0 }
+  names_known_charges(wanted, cited, decision) and disputes_something(wanted, cited, decision)
+}
+
+// No correction of a charge's name could put anything in dispute.
+pub spec fn is_moot(wanted: Charges, cited: Notice, decision: Notice) -> Bool {
+  names_known_charges(wanted, cited, decision) and not disputes_something(wanted, cited, decision)
 }
 
 pub fn disputed(wanted: Charges, cited: Notice, decision: Notice) -> Charges {
@@ -46,6 +57,7 @@ pub fn disputed(wanted: Charges, cited: Notice, decision: Notice) -> Charges {
 
 pub fn check(wanted: Charges, cited: Notice, id: Str, decision: Notice) -> List<Defect> {
   claim result.is_empty() == is_clear(wanted, cited, decision)
+  claim any_needs_judge(result) == is_moot(wanted, cited, decision)
 
   unknown = wanted.keys()
     .filter(charge => not decision.charges.has(charge) and not cited.charges.has(charge))

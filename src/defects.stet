@@ -72,6 +72,16 @@ pub fn Defect.is_curable(self) -> Bool {
   }
 }
 
+pub spec fn any_needs_judge(found: [Defect]) -> Bool {
+  opaque
+  any defect in found { not defect.is_curable() }
+}
+
+proof fn needs_judge_in_either(a: [Defect], b: [Defect]) {
+  about any_needs_judge(a + b)
+  claim any_needs_judge(a + b) == (any_needs_judge(a) or any_needs_judge(b))
+}
+
 // One item of the combined list, with the numbers of the challenges that it affects.
 pub data Listed { defect: Defect, is_curable: Bool, challenges: List<Int> }
 

@@ -1,7 +1,7 @@
 // Proves that one defective challenge never blocks a valid one, even through the record that they
 // share. This module has no code.
 import ./amounts
-import ./filing { Challenge, Filing, Record }
+import ./filing { Challenge, Filing, Notice, Record }
 import ./linking { Chain }
 import ./rules { Rules }
 import ./screening { Outcome, screen, screen_challenge }
@@ -15,9 +15,7 @@ pub spec fn keeps_own_evidence(a: Record, b: Record, chain: Chain, outcome: Outc
     and keeps_notices(a, b, chain)
     and (every charge, _ in outcome.disputed { a.payments.get(charge) == b.payments.get(charge) })
     and a.notices.get(chain.end()) is some(decision)
-    and every claimed in a.capacities {
-      if decision.addressees.has(claimed.person) { b.capacities.has(claimed) }
-    }
+    and keeps_capacities(a, b, decision)
 }
 
 // These belong to the filing as a whole, and so to every challenge.
@@ -38,6 +36,12 @@ pub spec fn keeps_notices(a: Record, b: Record, chain: Chain) -> Bool {
       and every later in notice.replaced_by {
         identical(b.notices.get(later), a.notices.get(later))
       }
+  }
+}
+
+pub spec fn keeps_capacities(a: Record, b: Record, decision: Notice) -> Bool {
+  every claimed in a.capacities {
+    if decision.addressees.has(claimed.person) { b.capacities.has(claimed) }
   }
 }
 
@@ -89,7 +93,8 @@ proof fn keeps_outcome(rules: Rules, a: Record, b: Record, challenge: Challenge,
       prove identical(b.notices.get(cited_id), a.notices.get(cited_id))
       prove identical(b.notices.get(chain.end()), a.notices.get(chain.end()))
       prove soundness.is_filing_sound(rules, b)
-      prove standing.has_standing(rules, b, decision)
+      prove soundness.is_open_to_appeal(rules, a, decision)
+      keeps_standing(rules, a, b, decision)
       prove soundness.is_open_to_appeal(rules, b, decision)
       prove every charge, _ in decision.charges {
         if amounts.disputed_cents(challenge.disputes, cited, decision, charge) > 0 {
@@ -108,4 +113,10 @@ proof fn keeps_link(a: Record, b: Record, cited: Str, chain: Chain) {
 
   claim chain.reaches_decision(b, cited)
   claim linking.link(a, cited) == linking.link(b, cited)
+}
+
+proof fn keeps_standing(rules: Rules, a: Record, b: Record, decision: Notice) {
+  require is_same_filing(a, b), keeps_capacities(a, b, decision)
+
+  claim if standing.has_standing(rules, a, decision) { standing.has_standing(rules, b, decision) }
 }

@@ -53,6 +53,7 @@ pub spec fn Chain.reaches_decision(self, record: Record, cited: Str) -> Bool {
 pub fn link(record: Record, cited: Str) -> Target {
   claim if result is :decision(found) { is_in_force(record, found) and record.notices.has(cited) }
   claim if is_in_force(record, cited) { result is :decision(found) and found == cited }
+  claim if result is :unlinked(defect) { defect.is_curable() == not record.notices.has(cited) }
 
   // It's a decision that the cited notice leads to, and one is found whenever there is one.
   claim if result is :decision(found) {
@@ -99,6 +100,7 @@ type Step = follow(Text) | arrived | stuck(Defect)
 
 fn step(record: Record, id: Str) -> Step {
   claim (result is :arrived) == is_in_force(record, id)
+  claim if result is :stuck(defect) { defect.is_curable() == not record.notices.has(id) }
   claim if result is :follow(next) { leads_to(record, id, next) }
   claim every next: Text {
     if leads_to(record, id, next) { result is :follow(found) and found == next }

@@ -1,17 +1,26 @@
 // Compares the papers that were lodged with those that the rules require.
 import time { Date }
-import ./defects { Defect, Subject, Wanted }
+import ./defects { Defect, Subject, Wanted, any_needs_judge }
 import ./filing { Paper, Record }
 import ./rules { Requirement }
 
 pub spec fn are_complete(record: Record, required: [Requirement], lodged: [Paper]) -> Bool {
-  every requirement in required {
-    any paper in lodged {
-      paper.name == requirement.name
-        and (paper.is_signed or not requirement.needs_signature)
-        and (paper.lodged_on else record.filed_on)
-          <= (if requirement.is_curable { record.screened_on } else { record.filed_on })
-    }
+  every requirement in required { is_met(record, requirement, lodged) }
+}
+
+// A paper that had to come with the filing didn't, or wasn't signed.
+pub spec fn are_beyond_cure(record: Record, required: [Requirement], lodged: [Paper]) -> Bool {
+  any requirement in required {
+    not requirement.is_curable and not is_met(record, requirement, lodged)
+  }
+}
+
+pub spec fn is_met(record: Record, requirement: Requirement, lodged: [Paper]) -> Bool {
+  any paper in lodged {
+    paper.name == requirement.name
+      and (paper.is_signed or not requirement.needs_signature)
+      and (paper.lodged_on else record.filed_on)
+        <= (if requirement.is_curable { record.screened_on } else { record.filed_on })
   }
 }
 
@@ -22,6 +31,7 @@ pub fn check(
   subject: Subject,
 ) -> List<Defect> {
   claim result.is_empty() == are_complete(record, required, lodged)
+  claim any_needs_judge(result) == are_beyond_cure(record, required, lodged)
 
   required.filter_map(requirement => check_one(record, requirement, lodged, subject))
 }
@@ -32,6 +42,9 @@ fn check_one(
   lodged: [Paper],
   subject: Subject,
 ) -> Defect? {
+  claim (result is none) == is_met(record, requirement, lodged)
+  claim if result is some(defect) { defect.is_curable() == requirement.is_curable }
+
   cutoff = if requirement.is_curable { record.screened_on } else { record.filed_on }
   found = copies(record, lodged, requirement.name, cutoff)
   wanted = Wanted { paper: requirement.name, subject, is_curable: requirement.is_curable }

@@ -1,7 +1,7 @@
 // Tests the filing fee, and the share of a charge that has to be paid before it can be appealed.
 import time { Date }
 import ./amounts
-import ./defects { Defect, Owed }
+import ./defects { Defect, Owed, any_needs_judge }
 import ./filing { Amount, Charges, Money, Name, Notice, Paper, Payment, Record }
 import ./papers
 import ./rules { Fee, Percent, Prepayment }
@@ -21,8 +21,17 @@ pub spec fn is_share_paid(rule: Prepayment, record: Record, notice: Notice, char
   paid * 100 >= amounts.cents(notice.charges, charge) * rule.percent
 }
 
+pub spec fn is_waiver_lodged(record: Record, waiver_paper: Name?, lodged: [Paper]) -> Bool {
+  waiver_paper is some(name) and any paper in lodged {
+    paper.name == name and (paper.lodged_on else record.filed_on) <= record.screened_on
+  }
+}
+
 pub fn check_fee(fee: Fee, record: Record) -> Defect? {
   claim (result is none) == is_fee_paid(fee, record)
+  claim if result is some(defect) {
+    defect.is_curable() == not is_waiver_lodged(record, fee.waiver_paper, record.papers)
+  }
 
   amount = shortfall(fee.amount, record.fee_payments, record.screened_on)
   unpaid(Owed { charge: none, amount }, asks_waiver(record, fee.waiver_paper, record.papers))
@@ -37,6 +46,8 @@ pub fn check_prepayment(
 ) -> List<Defect> {
   claim result.is_empty()
     == every charge, _ in disputed { is_share_paid(rule, record, notice, charge) }
+  claim any_needs_judge(result)
+    == (result.size > 0 and is_waiver_lodged(record, rule.waiver_paper, notice.papers))
 
   is_waiver_asked = asks_waiver(record, rule.waiver_paper, notice.papers)
   disputed.keys().filter_map(charge => {
@@ -74,6 +85,8 @@ fn shortfall(due: Amount, payments: [Payment], day: Date) -> Amount {
 }
 
 fn asks_waiver(record: Record, waiver_paper: Name?, lodged: [Paper]) -> Bool {
+  claim result == is_waiver_lodged(record, waiver_paper, lodged)
+
   name = waiver_paper else return false
   papers.copies(record, lodged, name, record.screened_on).size > 0
 }

@@ -2,11 +2,12 @@
 import json { Json }
 import time { Date }
 import ./amounts
-import ./defects { Defect, Listed }
+import ./defects { Defect, Listed, any_needs_judge }
 import ./filing { Challenge, Charges, Filing, Notice, Record }
 import ./linking
 import ./papers
 import ./payments
+import ./referral
 import ./review
 import ./rules { Route, Rules }
 import ./soundness
@@ -146,6 +147,9 @@ pub fn screen_challenge(rules: Rules, record: Record, challenge: Challenge) -> O
   // Every sound challenge is registered, and no other is.
   claim (result.recommendation is :register) == soundness.is_sound(rules, record, challenge)
 
+  // A judge gets every challenge that the appellant can't put right, and no other.
+  claim (result.recommendation is :refer) == referral.needs_judge(rules, record, challenge)
+
   // Nothing is registered that the tribunal would have to throw out.
   claim if result.recommendation is :register {
     result.decision is some(id)
@@ -165,6 +169,10 @@ pub fn screen_challenge(rules: Rules, record: Record, challenge: Challenge) -> O
 
   common = filing_defects(rules, record)
     + papers.check(record, rules.challenge_papers, challenge.papers, :challenge)
+  spec is_common_for_judge = any_needs_judge(common)
+  prove is_common_for_judge
+    == (referral.filing_needs_judge(rules, record)
+      or papers.are_beyond_cure(record, rules.challenge_papers, challenge.papers))
   cited = challenge.notice else return unlinked(none, common + [:no_notice_cited])
   id = match linking.link(record, cited) {
     :decision(id) => id
@@ -178,6 +186,18 @@ pub fn screen_challenge(rules: Rules, record: Record, challenge: Challenge) -> O
     + decision_defects(rules, record, id, notice)
     + amounts.check(challenge.disputes, cited_notice, id, notice)
     + prepayment_defects(rules, record, notice, disputed)
+
+  // These steps keep the proofs of the two exact claims short.
+  spec prepayment = prepayment_defects(rules, record, notice, disputed)
+  spec is_prepaid = soundness.is_prepaid(rules, record, challenge, cited_notice, notice)
+  prove prepayment.is_empty() == is_prepaid
+  prove any_needs_judge(prepayment)
+    == (not is_prepaid and referral.asks_to_waive_prepayment(rules, record, notice))
+  prove any_needs_judge(found)
+    == (is_common_for_judge
+      or any_needs_judge(decision_defects(rules, record, id, notice))
+      or any_needs_judge(amounts.check(challenge.disputes, cited_notice, id, notice))
+      or any_needs_judge(prepayment))
 
   Outcome {
     cited,
@@ -205,6 +225,11 @@ fn readings(rules: Rules, record: Record, notice: Notice) -> List<Reading> {
 // These are the defects that any challenge to this decision has.
 fn decision_defects(rules: Rules, record: Record, id: Str, notice: Notice) -> List<Defect> {
   claim result.is_empty() == soundness.is_open_to_appeal(rules, record, notice)
+  claim any_needs_judge(result) == referral.decision_needs_judge(rules, record, notice)
+  claim if result.is_empty() {
+    limit_of(rules, record, notice) is some(limit) and timeliness.is_timely(rules, notice, limit)
+  }
+
   claim if limit_of(rules, record, notice) is some(limit)
       and timeliness.is_disputed(rules, notice, limit) {
     any defect in result { defect is :lateness_disputed(_) }
@@ -230,6 +255,7 @@ fn prepayment_defects(
 // These are defects of the filing itself, so every challenge has them.
 fn filing_defects(rules: Rules, record: Record) -> List<Defect> {
   claim result.is_empty() == soundness.is_filing_sound(rules, record)
+  claim any_needs_judge(result) == referral.filing_needs_judge(rules, record)
 
   var found = papers.check(record, rules.filing_papers, record.papers, :filing)
   if record.representative is not none {
@@ -249,6 +275,11 @@ fn route_defects(
   notice: Notice,
 ) -> List<Defect> {
   claim result.is_empty() == soundness.is_route_open(rules, record, route, notice)
+  claim any_needs_judge(result) == referral.route_needs_judge(rules, record, route, notice)
+  claim if timeliness.limit_for(route, notice, record.filed_on) is some(limit)
+      and timeliness.is_disputed(rules, notice, limit) {
+    any defect in result { defect is :lateness_disputed(_) }
+  }
 
   var found = List<Defect>()
   if barrier(rules, route, id, notice, record.filed_on) is some(defect) { found.push(defect) }

@@ -1,5 +1,5 @@
 // Tests whether this appellant may challenge a decision.
-import ./defects { Defect }
+import ./defects { Defect, any_needs_judge }
 import ./filing { Capacity, Notice, Record }
 import ./papers
 import ./rules { Rules }
@@ -12,8 +12,18 @@ pub spec fn has_standing(rules: Rules, record: Record, notice: Notice) -> Bool {
   }
 }
 
+// The appellant has standing, or lacks only papers for it that can still be supplied.
+pub spec fn can_show_standing(rules: Rules, record: Record, notice: Notice) -> Bool {
+  notice.addressees.has(record.appellant) or any claimed in record.capacities {
+    notice.addressees.has(claimed.person)
+      and rules.capacities.get(claimed.name) is some(required)
+      and not papers.are_beyond_cure(record, required, claimed.papers)
+  }
+}
+
 pub fn check(rules: Rules, record: Record, id: Str, notice: Notice) -> List<Defect> {
   claim result.is_empty() == has_standing(rules, record, notice)
+  claim any_needs_judge(result) == not can_show_standing(rules, record, notice)
 
   if notice.addressees.has(record.appellant) { return [] }
 

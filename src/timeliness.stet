@@ -107,9 +107,15 @@ pub spec fn is_timely(rules: Rules, notice: Notice, limit: Limit) -> Bool {
   }
 }
 
+// The appellant can be asked when the notice arrived.
+pub spec fn awaits_evidence(notice: Notice) -> Bool {
+  notice.deliveries.size == 0 and not notice.is_receipt_denied
+}
+
 // The evidence is never weighed here: no source is preferred, and nor is the latest date.
 pub fn lateness(rules: Rules, id: Str, notice: Notice, limit: Limit) -> Defect? {
   claim (result is none) == is_timely(rules, notice, limit)
+  claim if result is some(defect) { defect.is_curable() == awaits_evidence(notice) }
   claim (result is some(:lateness_disputed(_))) == is_disputed(rules, notice, limit)
   claim if any delivery in notice.deliveries { shows_late(rules, delivery, limit) } {
     result is some(defect) and not defect.is_curable()

@@ -1,0 +1,70 @@
+// Says which challenges need a judge, for proofs only. A challenge that's neither sound nor one of
+// these is the appellant's to correct.
+import ./amounts
+import ./filing { Challenge, Notice, Record }
+import ./linking
+import ./papers
+import ./payments
+import ./review
+import ./rules { Route, Rules }
+import ./soundness
+import ./standing
+import ./timeliness
+
+pub spec fn needs_judge(rules: Rules, record: Record, challenge: Challenge) -> Bool {
+  if filing_needs_judge(rules, record) { return true }
+  if papers.are_beyond_cure(record, rules.challenge_papers, challenge.papers) { return true }
+
+  // The appellant can correct a citation, but not the links between the notices on file.
+  cited_id = challenge.notice else return false
+  cited = record.notices.get(cited_id) else return false
+  :decision(id) = linking.link(record, cited_id) else return true
+  decision = record.notices.get(id) else return true
+  decision_needs_judge(rules, record, decision)
+    or amounts.is_moot(challenge.disputes, cited, decision)
+    or (asks_to_waive_prepayment(rules, record, decision)
+      and not soundness.is_prepaid(rules, record, challenge, cited, decision))
+}
+
+pub spec fn filing_needs_judge(rules: Rules, record: Record) -> Bool {
+  opaque
+  papers.are_beyond_cure(record, rules.filing_papers, record.papers)
+    or (record.representative is not none
+      and papers.are_beyond_cure(record, rules.representative_papers, record.papers))
+    or (payments.is_waiver_lodged(record, rules.fee.waiver_paper, record.papers)
+      and not payments.is_fee_paid(rules.fee, record))
+}
+
+pub spec fn decision_needs_judge(rules: Rules, record: Record, decision: Notice) -> Bool {
+  opaque
+  kind = rules.kinds.get(decision.kind) else return true
+  decision.replaced_by.size > 0
+    or not standing.can_show_standing(rules, record, decision)
+    or route_needs_judge(rules, record, kind.appeal, decision)
+    or papers.are_beyond_cure(record, kind.papers, decision.papers)
+}
+
+// Of all that can close a route, only a lack of delivery evidence is left to the appellant.
+pub spec fn route_needs_judge(
+  rules: Rules,
+  record: Record,
+  route: Route,
+  decision: Notice,
+) -> Bool {
+  if not timeliness.awaits_evidence(decision) {
+    return not soundness.is_route_open(rules, record, route, decision)
+  }
+
+  match route {
+    :within(_) => false
+    :after_review(required) =>
+      not review.is_open_by_silence(rules.calendar, required, decision, record.filed_on)
+    :not_allowed => true
+  }
+}
+
+pub spec fn asks_to_waive_prepayment(rules: Rules, record: Record, decision: Notice) -> Bool {
+  rules.kinds.get(decision.kind) is some(kind)
+    and kind.prepayment is some(rule)
+    and payments.is_waiver_lodged(record, rule.waiver_paper, decision.papers)
+}
