@@ -85,6 +85,11 @@ proof fn needs_judge_in_either(a: [Defect], b: [Defect]) {
 // One item of the combined list, with the numbers of the challenges that it affects.
 pub data Listed { defect: Defect, is_curable: Bool, challenges: List<Int> }
 
+// No number is repeated or above the limit.
+pub spec fn rises_to(numbers: [Int], limit: Int) -> Bool {
+  every at, number in numbers { number <= limit and (at == 0 or numbers[at - 1] < number) }
+}
+
 // Merges the defects of challenges 1, 2 and so on, in the order in which they first appear.
 pub fn combine(by_challenge: [List<Defect>]) -> List<Listed> {
   claim every i in 0..result.size {
@@ -105,9 +110,15 @@ pub fn combine(by_challenge: [List<Defect>]) -> List<Listed> {
       }
   }
 
+  claim every item in result { rises_to(item.challenges, by_challenge.size) }
+
   var affected = Map<Defect, List<Int>>()
   for at, found in by_challenge {
+    invariant every _, numbers in affected { rises_to(numbers, at) }
+
     for defect in found {
+      invariant every _, numbers in affected { rises_to(numbers, at + 1) }
+
       edit numbers = affected.get_or_insert(defect, [])
       if numbers.last() != at + 1 { numbers.push(at + 1) }
     }

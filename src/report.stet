@@ -1,5 +1,6 @@
 // Writes a screening for people to read.
 import printf
+import time { Date }
 import ./defects { Listed }
 import ./filing { Charges, Record }
 import ./screening { Outcome, Recommendation, Screening }
@@ -18,30 +19,74 @@ pub fn full(record: Record, result: Screening) -> Text {
 }
 
 // The draft that goes to the appellant.
-pub fn defect_list(result: Screening) -> Text {
-  if result.defects.is_empty() {
-    return page(["No defects were found in {result.reference}."])
+pub fn defect_list(screened: Screening) -> Text {
+  claim if list_lines(screened) returns lines { result == page(lines) }
+
+  page(list_lines(screened))
+}
+
+const judge_heading = "A judge will consider these:"
+
+// After its title, the draft has up to three parts, each after a blank line.
+fn list_lines(screened: Screening) -> List<Text> {
+  spec to_correct = screened.defects.filter(item => item.is_curable)
+  spec to_refer = screened.defects.filter(item => not item.is_curable)
+  spec second_part = if to_correct.size == 0 { 1 } else { to_correct.size + 3 }
+  spec third_part = if to_refer.size == 0 { second_part } else { second_part + to_refer.size + 2 }
+  spec has_third_part = screened.defects.size > 0
+    and any outcome in screened.outcomes { outcome.recommendation is :register }
+
+  // Each defect has one line under its own heading, and the count leaves no room for another.
+  claim result.size == if has_third_part { third_part + 2 } else { third_part }
+  claim if to_correct.size > 0 {
+    result[2] == correction_heading(screened.correct_by)
+      and every at, item in to_correct { result[3 + at] == entry(at + 1, item) }
   }
 
-  var lines: List<Text> = ["List of defects in {result.reference}"]
-  curable = result.defects.filter(item => item.is_curable)
+  claim if to_refer.size > 0 {
+    result[second_part + 1] == judge_heading and every at, item in to_refer {
+      result[second_part + 2 + at] == entry(to_correct.size + at + 1, item)
+    }
+  }
+
+  if screened.defects.is_empty() { return ["No defects were found in {screened.reference}."] }
+
+  var lines: List<Text> = ["List of defects in {screened.reference}"]
+  curable = screened.defects.filter(item => item.is_curable)
   if not curable.is_empty() {
-    time_limit = result.correct_by.map(last => " by {last}") else ""
-    lines += ["", "Please correct these{time_limit}:"] + numbered(curable, 1)
+    lines += ["", correction_heading(screened.correct_by)] + numbered(curable, 1)
   }
 
-  for_judge = result.defects.filter(item => not item.is_curable)
+  for_judge = screened.defects.filter(item => not item.is_curable)
   if not for_judge.is_empty() {
-    lines += ["", "A judge will consider these:"] + numbered(for_judge, curable.size + 1)
+    lines += ["", judge_heading] + numbered(for_judge, curable.size + 1)
   }
 
-  var valid = List<Int>()
-  for at, outcome in result.outcomes {
-    if outcome.recommendation is :register { valid.push(at + 1) }
-  }
-
+  valid = registered_numbers(screened.outcomes)
   if not valid.is_empty() { lines += ["", "None of this holds up {challenges(valid)}."] }
-  page(lines)
+  lines
+}
+
+fn correction_heading(correct_by: Date?) -> Text {
+  time_limit = correct_by.map(last => " by {last}") else ""
+  "Please correct these{time_limit}:"
+}
+
+fn registered_numbers(outcomes: [Outcome]) -> List<Int> {
+  claim every number in result {
+    1 <= number <= outcomes.size and outcomes[number - 1].recommendation is :register
+  }
+
+  claim every at, outcome in outcomes {
+    if outcome.recommendation is :register { result.has(at + 1) }
+  }
+
+  var numbers = List<Int>()
+  for at, outcome in outcomes {
+    if outcome.recommendation is :register { numbers.push(at + 1) }
+  }
+
+  numbers
 }
 
 table advice(recommendation: Recommendation) -> Str {
@@ -93,12 +138,16 @@ fn label(record: Record, id: Str) -> Text {
 }
 
 fn numbered(items: [Listed], first: Int) -> List<Text> {
-  var lines = List<Text>()
-  for at, item in items {
-    lines.push("  {first + at}. {wording.describe(item.defect)} ({challenges(item.challenges)})")
-  }
+  claim result.size == items.size
+  claim every at, item in items { result[at] == entry(first + at, item) }
 
+  var lines = List<Text>()
+  for at, item in items { lines.push(entry(first + at, item)) }
   lines
+}
+
+fn entry(number: Int, item: Listed) -> Text {
+  "  {number}. {wording.describe(item.defect)} ({challenges(item.challenges)})"
 }
 
 fn challenges(numbers: [Int]) -> Text {
@@ -109,6 +158,8 @@ fn comma_list(numbers: [Int]) -> Text { numbers.map(number => "{number}").join("
 
 // Ids come from the appellant's papers, so a line break in one mustn't start a line of its own.
 fn page(lines: [Text]) -> Text {
+  claim result.bytes == lines.flat_map(line => printf.replace_control_chars(line).bytes + ['\n'])
+
   var text = ""
   for line in lines { text.add("{printf.replace_control_chars(line)}\n") }
   text
