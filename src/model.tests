@@ -1,229 +1,331 @@
-// Compares the library with a slow, plain account of the rules in SPEC.md and NOTES.md. It starts
-// from a valid filing, and makes a few generated changes to it.
+// Compares the library with a slow, plain account of the rules in SPEC.md and NOTES.md. It shares
+// only types with the library.
 import time { Date }
-import ./filing { Amount, Challenge, Filing, Notice, Paper, Payment, Record }
-import ./rules { Fee, Prepayment, Requirement, Rules }
-import ./samples { assessment, charges, day, delivered, penalty, record_of, sample_rules }
-import ./screening { Recommendation, screen }
+import ./calendar { Period }
+import ./cases { Change, build, model_rules }
+import ./defects { Act, Dated, Defect, Link, Method, NamedCharge, Overdue, Owed, Subject, Wanted }
+import ./filing { Amount, Challenge, Charges, Filing, Money, Name, Notice, Paper, Payment, Record }
+import ./linking { Target }
+import ./rules { Requirement, Review, Rules }
+import ./screening { Outcome, Recommendation, screen }
+import ./timeliness { Reading }
 
-type Id = a | b | c | lost
-type KindName = penalty | assessment | letter | fine
-type Way = hand | post | pigeon
-type Hundreds = Int where 0 <= it <= 9
+// Collects what's found about one challenge.
+data Model { rules: Rules, record: Record, found: List<Defect> = [], readings: List<Reading> = [] }
 
-// Each lies near a boundary, counted from the day of filing.
-table When      | days: Int {
-  long_ago      | -400
-  half_year_ago | -182
-  just_late     | -33
-  just_in_time  | -32
-  recently      | -10
-  today         | 0
-  tomorrow      | 1
-  future        | 9
-}
-
-type Change =
-  | cite(Id)
-  | cite_part(Id, Id, Hundreds)
-  | cite_without_grounds(Id)
-  | issue(Id, When)
-  | deliver(Id, When, Way)
-  | deny(Id)
-  | set_kind(Id, KindName)
-  | request_review(Id, When)
-  | supersede(Id, Id)
-  | restate(Id, Id)
-  | readdress(Id)
-  | charge(Id, Id, Hundreds)
-  | withhold_fee
-
-fn model_rules() -> Rules {
-  var registry = sample_rules()
-  registry.challenge_papers = [Requirement { name: "grounds" }]
-  registry.fee = Fee { amount: 50 }
-  registry.kinds["penalty"].prepayment = Prepayment { percent: 10 }
-  registry
-}
+const weekdays: List<Text> = [
+  "monday", "tuesday", "wednesday", "thursday", "friday", "saturday", "sunday",
+]
 
 fn plus(date: Date, days: Int) -> Date { date.plus_days(days) else panic("it's near 2026") }
-fn When.date(self) -> Date { plus(day("2026-03-09"), @days) }
-fn money(hundreds: Hundreds) -> Amount { filing.Money(hundreds * 100) }
 
-fn citing(id: Id) -> Challenge {
-  Challenge { notice: id.name, papers: [Paper { name: "grounds" }] }
-}
-
-fn change_notice(edit record: Record, id: Id, change: fn(edit Notice)) {
-  if edit record.notices.get(id.name) is some(notice) { change(edit notice) }
-}
-
-fn build(changes: [Change]) -> Filing {
-  paid: List<Payment> = [Payment { amount: 50, on: day("2026-03-09") }]
-  var challenges: List<Challenge> = [citing(:a), citing(:b), citing(:c)]
-  var record = record_of([
-    ("a", Notice { ..penalty(), charges: charges([("a", 500)]) }),
-    (
-      "b",
-      Notice {
-        ..penalty(),
-        charges: charges([("b", 500)]),
-        issued_on: When.long_ago.date(),
-        deliveries: [delivered("2026-02-10")],
-      },
-    ),
-    (
-      "c",
-      Notice {
-        ..assessment(),
-        charges: charges([("c", 500)]),
-        review_requested_on: day("2025-03-12"),
-      },
-    ),
-  ])
-
-  record.fee_payments = paid
-  record.payments = Map.of_pairs([("a", paid), ("b", paid)])
-  for change in changes {
-    match change {
-      :cite(id) => challenges.push(citing(id))
-      :cite_part(id, debt, sum) =>
-        challenges.push(Challenge { ..citing(id), disputes: charges([(debt.name, money(sum))]) })
-      :cite_without_grounds(id) => challenges.push(Challenge { notice: id.name })
-      :issue(id, when) => change_notice(edit record, id, notice => notice.issued_on = when.date())
-      :deliver(id, when, way) => change_notice(
-        edit record,
-        id,
-        notice => notice.deliveries.push(delivered("{when.date()}", way.name)),
-      )
-      :deny(id) => change_notice(edit record, id, notice => notice.is_receipt_denied = true)
-      :set_kind(id, kind) => change_notice(edit record, id, notice => notice.kind = kind.name)
-      :request_review(id, when) =>
-        change_notice(edit record, id, notice => notice.review_requested_on = when.date())
-      :supersede(id, later) =>
-        change_notice(edit record, id, notice => notice.replaced_by.push_unique(later.name))
-      :restate(id, original) =>
-        change_notice(edit record, id, notice => notice.restates = original.name)
-      :readdress(id) => change_notice(edit record, id, notice => notice.addressees = ["Bob"])
-      :charge(id, debt, sum) =>
-        change_notice(edit record, id, notice => notice.charges[debt.name] = money(sum))
-      :withhold_fee => record.fee_payments = []
-    }
+fn last_day(registry: Rules, event: Date, period: Period) -> Date {
+  var last = match period {
+    :days(count) => plus(event, count)
+    :months(count) => event.plus_months(count) else panic("it's near 2026")
   }
 
-  Filing { record, challenges }
+  while registry.calendar.holidays.has(last)
+      or registry.calendar.closed_weekdays.any(day => day.name == weekdays[last.weekday() - 1]) {
+    last = plus(last, 1)
+  }
+
+  last
 }
 
-fn past_weekend(date: Date) -> Date {
-  if date.weekday() >= 6 { plus(date, 8 - date.weekday()) } else { date }
+fn is_for_appellant(defect: Defect) -> Bool {
+  match defect {
+    :missing_paper(wanted) | :unsigned_paper(wanted) => wanted.is_curable
+    :no_notice_cited | :unknown_notice(_) | :unknown_charge(_) => true
+    :delivery_unproved(_) | :unpaid(_) => true
+    else => false
+  }
 }
 
-// Returns none if the links can't be followed.
-fn decision_for(record: Record, cited: Notice) -> Notice? {
-  var notice = cited
-  for _ in 0..10 {
-    if notice.issued_on > record.filed_on { return none }
-    if not notice.replaced_by.all(id => record.notices.has(id)) { return none }
-    if notice.replaced_by.any(id => record.notices[id].issued_on <= record.filed_on) {
-      next = record.notices[notice.replaced_by[0]]
-      if notice.replaced_by.size > 1 or next.issued_on < notice.issued_on { return none }
-      notice = next
+fn target_of(record: Record, cited: Str) -> Target {
+  if not record.notices.has(cited) { return :unlinked(:unknown_notice(cited)) }
+
+  var id: Text = cited, seen = Set<Text>()
+  while not seen.has(id) {
+    seen.add(id)
+    notice = record.notices[id]
+    if notice.issued_on > record.filed_on {
+      return :unlinked(:issued_after_filing(Dated { notice: id, on: notice.issued_on }))
+    }
+
+    replacements = notice.replaced_by.filter(
+      later => not record.notices.has(later) or record.notices[later].issued_on <= record.filed_on
+    )
+    to: Text = replacements.first() else (notice.restates else return :decision(id))
+    link = Link { from: id, to }
+    next = record.notices.get(to) else return :unlinked(:missing_link(link))
+    if replacements.is_empty() {
+      if next.issued_on > notice.issued_on { return :unlinked(:restates_later(link)) }
     } else {
-      original = try record.notices.get(notice.restates else return notice)
-      if original.issued_on > notice.issued_on { return none }
-      notice = original
+      if next.issued_on < notice.issued_on { return :unlinked(:replaced_by_earlier(link)) }
+      if Set.of(notice.replaced_by).size > 1 { return :unlinked(:split_decision(id)) }
+    }
+
+    id = to
+  }
+
+  :unlinked(:circular_links(cited))
+}
+
+fn lacks(
+  record: Record,
+  required: [Requirement],
+  lodged: [Paper],
+  subject: Subject,
+) -> List<Defect> {
+  var found = List<Defect>()
+  for needed in required {
+    var is_lodged = false, is_signed = false
+    for paper in lodged {
+      if paper.name != needed.name { continue }
+      if paper.lodged_on is some(on) {
+        if on > record.screened_on or (on > record.filed_on and not needed.is_curable) { continue }
+      }
+
+      is_lodged = true
+      is_signed = is_signed or paper.is_signed
+    }
+
+    wanted = Wanted { paper: needed.name, subject, is_curable: needed.is_curable }
+    if not is_lodged { found.push(:missing_paper(wanted)) }
+    if is_lodged and needed.needs_signature and not is_signed {
+      found.push(:unsigned_paper(wanted))
     }
   }
 
-  none
+  found
 }
 
-fn disputed_sum(challenge: Challenge, cited: Notice, decision: Notice, debt: Str) -> Amount {
-  charged = decision.charges.get(debt) else return 0
-  if challenge.disputes.is_empty() {
-    return if cited.charges.has(debt) { charged } else { 0 }
-  }
-
-  min(challenge.disputes.get(debt) else 0, charged)
+fn Model.need_papers(edit self, required: [Requirement], lodged: [Paper], subject: Subject) {
+  @found += lacks(@record, required, lodged, subject)
 }
 
-// Tests the route to the tribunal and the time limits.
-fn timing(record: Record, notice: Notice) -> Recommendation {
-  var acted_on = record.filed_on
-  if notice.kind == "assessment" {
-    acted_on = notice.review_requested_on else return :refer
-    answer_by = past_weekend(acted_on.plus_months(6) else panic("it's near 2026"))
-    if acted_on < notice.issued_on or record.filed_on <= answer_by { return :refer }
-  } else if notice.kind != "penalty" {
-    return :refer
+fn Model.need_money(
+  edit self,
+  charge: Text?,
+  cents: Int,
+  made: [Payment],
+  waiver: Name?,
+  lodged: [Paper],
+) {
+  paid =
+    made.filter(payment => payment.on <= @record.screened_on).sum(payment => payment.amount.units)
+  if paid >= cents { return }
+
+  owed = Owed { charge, amount: Money.units(cents - paid) }
+  is_asked =
+    waiver is some(name) and lacks(@record, [Requirement { name }], lodged, :filing).is_empty()
+  @found.push(if is_asked { :waiver_requested(owed) } else { :unpaid(owed) })
+}
+
+fn Model.need_standing(edit self, id: Str, decision: Notice) {
+  if decision.addressees.has(@record.appellant) { return }
+
+  var options = List<List<Defect>>()
+  for claimed in @record.capacities {
+    required = @rules.capacities.get(claimed.name) else continue
+    if decision.addressees.has(claimed.person) {
+      options.push(lacks(@record, required, claimed.papers, :person(claimed.person)))
+    }
   }
 
-  for delivery in notice.deliveries {
-    if delivery.method == "pigeon" or not notice.issued_on <= delivery.on <= record.screened_on {
-      return :refer
+  options.sort_by(option => option.size)
+  curable = options.filter(option => option.all(defect => is_for_appellant(defect)))
+  @found += (curable + options).first() else [:no_standing(id)]
+}
+
+fn Model.need_in_time(
+  edit self,
+  id: Str,
+  decision: Notice,
+  act: Act,
+  acted_on: Date,
+  period: Period,
+) {
+  var missed = List<Date>()
+  for delivery in decision.deliveries {
+    if not decision.issued_on <= delivery.on <= @record.screened_on {
+      @found.push(:impossible_delivery(Dated { notice: id, on: delivery.on }))
     }
 
-    if acted_on > past_weekend(plus(delivery.on, if delivery.method == "post" { 33 } else { 30 })) {
-      return :refer
+    if @rules.deemed_delivery_days.get(delivery.method) is some(days) {
+      deadline = last_day(@rules, plus(delivery.on, days), period)
+      @readings.push(Reading {
+        act,
+        source: delivery.source,
+        deadline,
+        is_in_time: acted_on <= deadline,
+      })
+
+      if acted_on > deadline { missed.push(deadline) }
+    } else {
+      @found.push(:unknown_delivery_method(Method { notice: id, method: delivery.method }))
     }
   }
 
-  if notice.deliveries.size > 0 or acted_on <= past_weekend(plus(notice.issued_on, 30)) {
-    return :register
+  if missed.sorted().last() is some(due) {
+    overdue = Overdue { notice: id, act, acted_on, due }
+    if missed.size < @readings.size {
+      @found.push(:lateness_disputed(overdue))
+    } else {
+      @found.push(if decision.is_receipt_denied { :receipt_denied(id) } else { :late(overdue) })
+    }
   }
 
-  if notice.is_receipt_denied { :refer } else { :correct }
+  if decision.deliveries.is_empty() and acted_on > last_day(@rules, decision.issued_on, period) {
+    @found.push(
+      if decision.is_receipt_denied { :receipt_denied(id) } else { :delivery_unproved(id) }
+    )
+  }
 }
 
-fn expected(record: Record, challenge: Challenge) -> Recommendation {
-  cited = record.notices.get(challenge.notice else return :correct) else return :correct
-  decision = decision_for(record, cited) else return :refer
-  debts =
-    Id.all.map(id => id.name).filter(debt => disputed_sum(challenge, cited, decision, debt) > 0)
-  is_misnamed = challenge.disputes.any(
-    (debt, _) => not cited.charges.has(debt) and not decision.charges.has(debt)
-  )
-  if decision.replaced_by.size > 0 or decision.addressees != ["Ann"] { return :refer }
-  if timing(record, decision) is :refer or (debts.is_empty() and not is_misnamed) { return :refer }
+fn Model.need_review(edit self, id: Str, decision: Notice, review: Review) {
+  requested = decision.review_requested_on else return @found.push(:review_not_requested(id))
+  @need_in_time(id, decision, :review_request, requested, review.request_within)
+  if requested < decision.issued_on {
+    return @found.push(:review_before_notice(Dated { notice: id, on: requested }))
+  }
 
-  is_unpaid = record.fee_payments.is_empty()
-    or (decision.kind == "penalty"
-      and debts.any(debt => not record.payments.has(debt) or decision.charges[debt] > 500))
-  if is_unpaid or is_misnamed or challenge.papers.is_empty() {
-    :correct
+  silence = review.silence else return @found.push(:review_pending(id))
+  answer_by = last_day(@rules, requested, silence.after)
+  if @record.filed_on <= answer_by { return @found.push(:review_pending(id)) }
+
+  due = last_day(@rules, answer_by, silence.appeal_within else return)
+  if @record.filed_on > due {
+    @found.push(:late(Overdue { notice: id, act: :appeal, acted_on: @record.filed_on, due }))
+  }
+}
+
+// Returns what the challenge disputes.
+fn Model.test_decision(edit self, challenge: Challenge, cited: Notice, id: Str) -> Charges {
+  decision = @record.notices[id]
+  for to in decision.replaced_by { @found.push(:replaced_after_filing(Link { from: id, to })) }
+  @need_standing(id, decision)
+
+  var wanted = challenge.disputes
+  if wanted.is_empty() {
+    for debt, _ in if cited.charges.is_empty() { decision.charges } else { cited.charges } {
+      wanted[debt] = decision.charges.get(debt) else 0
+    }
+  }
+
+  var disputed: Charges = Map(), is_misnamed = false
+  for charge, sum in wanted {
+    amount: Amount = min(sum, decision.charges.get(charge) else 0)
+    if amount > 0 { disputed[charge] = amount }
+    if not cited.charges.has(charge) and not decision.charges.has(charge) {
+      is_misnamed = true
+      @found.push(:unknown_charge(NamedCharge { notice: id, charge }))
+    }
+  }
+
+  if disputed.is_empty() and not is_misnamed { @found.push(:nothing_in_dispute(id)) }
+
+  kind = @rules.kinds.get(decision.kind) else {
+    @found.push(:unknown_kind(decision.kind))
+    return disputed
+  }
+
+  match kind.appeal {
+    :within(period) => @need_in_time(id, decision, :appeal, @record.filed_on, period)
+    :after_review(review) => @need_review(id, decision, review)
+    :not_allowed => @found.push(:not_appealable(id))
+  }
+
+  @need_papers(kind.papers, decision.papers, :notice(id))
+  rule = kind.prepayment else return disputed
+  for debt, _ in disputed {
+    cents = (decision.charges[debt].units * rule.percent).ceil_div(100)
+    @need_money(debt, cents, @record.payments.get(debt) else [], rule.waiver_paper, decision.papers)
+  }
+
+  disputed
+}
+
+fn expected_outcome(registry: Rules, record: Record, challenge: Challenge) -> Outcome {
+  var model = Model { rules: registry, record }
+  model.need_papers(registry.filing_papers, record.papers, :filing)
+  if record.representative is not none {
+    model.need_papers(registry.representative_papers, record.papers, :filing)
+  }
+
+  model.need_papers(registry.challenge_papers, challenge.papers, :challenge)
+  fee = registry.fee
+  model.need_money(none, fee.amount.units, record.fee_payments, fee.waiver_paper, record.papers)
+
+  var decision: Text? = none, disputed: Charges = Map()
+  if challenge.notice is some(cited) {
+    match target_of(record, cited) {
+      :unlinked(defect) => model.found.push(defect)
+      :decision(id) => {
+        decision = id
+        disputed = model.test_decision(challenge, record.notices[cited], id)
+      }
+    }
   } else {
-    timing(record, decision)
+    model.found.push(:no_notice_cited)
+  }
+
+  var recommendation = Recommendation.register
+  if model.found.size > 0 { recommendation = :correct }
+  if not model.found.all(defect => is_for_appellant(defect)) { recommendation = :refer }
+  Outcome {
+    cited: challenge.notice,
+    decision,
+    readings: model.readings,
+    disputed,
+    defects: model.found,
+    recommendation,
   }
 }
 
-fn expected_total(appeal: Filing) -> filing.Money {
-  var total: filing.Money = 0
-  for debt in Id.all {
-    sums = appeal.challenges.filter_map(challenge => {
-      cited = try appeal.record.notices.get(try challenge.notice)
-      disputed_sum(challenge, cited, try decision_for(appeal.record, cited), debt.name)
-    })
-
-    total += sums.max() else 0
+fn expected_total(outcomes: [Outcome]) -> Money {
+  var total: Money = 0
+  for debt in Set.of(outcomes.flat_map(outcome => outcome.disputed.keys())) {
+    total += outcomes.filter_map(outcome => outcome.disputed.get(debt)).max() else 0
   }
 
   total
 }
 
-fn expect_agreement(appeal: Filing) {
-  result = screen(model_rules(), appeal)
-  expect result.outcomes.map(outcome => outcome.recommendation)
-    == appeal.challenges.map(challenge => expected(appeal.record, challenge))
+fn expected_track(registry: Rules, outcomes: [Outcome]) -> Text {
+  for track in registry.tracks.limited.sorted_by(track => track.up_to) {
+    if expected_total(outcomes) <= track.up_to { return track.name }
+  }
 
-  total = expected_total(appeal)
-  expect result.assignment.total == total
-  expect result.assignment.track == if total <= 1000 { "small" } else { "standard" }
+  registry.tracks.otherwise
+}
+
+// Nothing says in which order a challenge has its defects.
+fn in_any_order(outcome: Outcome) -> Outcome {
+  Outcome { ..outcome, defects: outcome.defects.sorted_by(defect => "{defect}") }
+}
+
+fn expect_agreement(registry: Rules, appeal: Filing) {
+  result = screen(registry, appeal)
+  outcomes = appeal.challenges.map(each => expected_outcome(registry, appeal.record, each))
+  expect result.outcomes.map(in_any_order) == outcomes.map(in_any_order)
+
+  expect result.assignment.total == expected_total(outcomes)
+  expect result.assignment.track == expected_track(registry, outcomes)
+  registered = outcomes.filter(outcome => outcome.defects.is_empty())
+  expect result.track_of_registered
+    == if registered.is_empty() { none } else { expected_track(registry, registered) }
+
+  found = outcomes.flat_map(outcome => outcome.defects)
+  correct_by = last_day(registry, appeal.record.screened_on, registry.correct_within)
+  expect result.correct_by == if found.any(is_for_appellant) { correct_by } else { none }
 }
 
 test "the unchanged filing is valid" { expect screen(model_rules(), build([])).defects.is_empty() }
 
 test "every stage of a changing filing agrees with the model" (changes: List<Change>) {
-  for count in 0..=changes.size { expect_agreement(build(changes[..count])) }
+  for count in 0..=changes.size { expect_agreement(model_rules(), build(changes[..count])) }
 }
 
 test "challenging everything twice changes neither the track nor the defects" (
