@@ -1,7 +1,8 @@
 // Builds cases for generated tests. Each starts from a valid filing, and makes a few changes to it.
 import time { Date }
-import ./filing { Amount, Challenge, Filing, Notice, Paper, Payment, Record }
-import ./rules { Fee, Prepayment, Requirement, Rules }
+import ./calendar { Period, Weekday }
+import ./filing { Amount, Capacity, Challenge, Filing, Notice, Paper, Payment, Record }
+import ./rules { Fee, Prepayment, Requirement, Review, Route, Rules, Silence, Track }
 import ./samples { assessment, charges, day, delivered, penalty, record_of, sample_rules }
 
 pub type Id = a | b | c | lost
@@ -18,6 +19,8 @@ pub table When  | days: Int {
   recently      | -10
   today         | 0
   tomorrow      | 1
+  screening_day | 3
+  day_after     | 4
   future        | 9
 }
 
@@ -110,4 +113,146 @@ pub fn build(changes: [Change]) -> Filing {
   }
 
   Filing { record, challenges }
+}
+
+pub type PaperName = form | grounds | waiver
+pub type Role = heir | guardian | friend
+pub type Person = bob | cy
+pub type Place = filing | representative | challenge | penalty | assessment | heir | guardian
+pub type Offset = Int where 0 <= it <= 4
+
+pub table Length | period: Period {
+  no_time        | :days(0)
+  nine_days      | :days(9)
+  thirty_days    | :days(30)
+  one_month      | :months(1)
+  six_months     | :months(6)
+}
+
+pub data Lodged { name: PaperName, is_signed: Bool, on: When? }
+
+// These vary the rules, and the parts of a filing that only matter under some rules.
+pub type Variation =
+  | close_on(Weekday)
+  | open_all_week
+  | holidays(When, Offset)
+  | deem(Way, Offset)
+  | appeal_within(Length)
+  | need_review(KindName, Length, silence: (Length, Length?)?)
+  | correct_within(Length)
+  | add_track(Hundreds)
+  | set_fee(Hundreds)
+  | prepay(KindName, rules.Percent)
+  | allow_waivers
+  | need(Place, PaperName, needs_signature: Bool, is_curable: Bool)
+  | lodge(Lodged)
+  | lodge_for_challenge(Id, Lodged)
+  | lodge_for_notice(Id, Lodged)
+  | represent
+  | act_for(Id, Role, Person, Lodged?)
+  | pay(Id?, Hundreds, When)
+  | clear_charges(Id)
+  | cite_nothing
+
+pub data Case { rules: Rules, filing: Filing }
+
+pub fn varied(changes: [Change], variations: [Variation]) -> Case {
+  var case = Case { rules: model_rules(), filing: build(changes) }
+  for variation in variations {
+    vary_rules(edit case.rules, variation)
+    vary_filing(edit case.filing, variation)
+  }
+
+  case
+}
+
+fn vary_rules(edit registry: Rules, variation: Variation) {
+  match variation {
+    :close_on(weekday) => if weekday is not :thursday {
+      registry.calendar = calendar.Calendar {
+        ..registry.calendar,
+        closed_weekdays: registry.calendar.closed_weekdays + [weekday],
+      }
+    }
+    :open_all_week => registry.calendar = calendar.Calendar {
+      ..registry.calendar,
+      closed_weekdays: [],
+    }
+    // A run of them, that ends on or just before the day.
+    :holidays(when, count) => for back in 0..=count {
+      registry.calendar.holidays.add(plus(when.date(), -back))
+    }
+    :deem(way, days) => registry.deemed_delivery_days[way.name] = days
+    :appeal_within(length) => registry.kinds["penalty"].appeal = :within(length.period)
+    :need_review(name, length, limits) => if edit registry.kinds.get(name.name) is some(kind) {
+      silence = limits.map(((after, within)) => Silence {
+        after: after.period,
+        appeal_within: within?.period,
+      })
+
+      kind.appeal = :after_review(Review { request_within: length.period, silence })
+    }
+    :correct_within(length) => registry.correct_within = length.period
+    :add_track(limit) => registry.tracks.limited.push(Track {
+      name: "up to {limit * 300}",
+      up_to: filing.Money(limit * 300),
+    })
+    :set_fee(sum) => registry.fee.amount = money(sum)
+    :prepay(name, percent) => if edit registry.kinds.get(name.name) is some(kind) {
+      kind.prepayment = Prepayment { percent, waiver_paper: registry.fee.waiver_paper }
+    }
+    :allow_waivers => {
+      registry.fee.waiver_paper = "waiver"
+      if edit registry.kinds["penalty"].prepayment is some(rule) { rule.waiver_paper = "waiver" }
+    }
+    :need(place, paper, needs_signature, is_curable) => {
+      needed = Requirement { name: paper.name, needs_signature, is_curable }
+      match place {
+        :filing => registry.filing_papers.push(needed)
+        :representative => registry.representative_papers.push(needed)
+        :challenge => registry.challenge_papers.push(needed)
+        :penalty | :assessment => registry.kinds[place.name].papers.push(needed)
+        :heir | :guardian => registry.capacities.get_or_insert(place.name, []).push(needed)
+      }
+    }
+    // The rules know an heir and a guardian, but not a friend.
+    :act_for(_, role, _, _) => if role is not :friend {
+      _ = registry.capacities.get_or_insert(role.name, [
+        Requirement { name: "form", is_curable: role is :heir },
+      ])
+    }
+    else => {}
+  }
+}
+
+fn Lodged.paper(self) -> Paper {
+  Paper { name: @name.name, is_signed: @is_signed, lodged_on: @on.map(when => when.date()) }
+}
+
+fn vary_filing(edit appeal: Filing, variation: Variation) {
+  edit record = appeal.record
+  match variation {
+    :lodge(lodged) => record.papers.push(lodged.paper())
+    :lodge_for_challenge(id, lodged) =>
+      appeal.challenges[Int(id) % appeal.challenges.size].papers.push(lodged.paper())
+    :lodge_for_notice(id, lodged) =>
+      change_notice(edit record, id, notice => notice.papers.push(lodged.paper()))
+    :represent => record.representative = "Ada Counsel"
+    :act_for(id, role, person, lodged) => {
+      change_notice(edit record, id, notice => notice.addressees = ["bob"])
+      papers: List<Paper> = if lodged is some(one) { [one.paper()] } else { [] }
+      record.capacities.push(Capacity { name: role.name, person: person.name, papers })
+    }
+    :pay(debt, sum, when) => {
+      payment = Payment { amount: money(sum), on: when.date() }
+      if debt is some(id) {
+        record.payments.get_or_insert(id.name, []).push(payment)
+      } else {
+        record.fee_payments.push(payment)
+      }
+    }
+    :clear_charges(id) => change_notice(edit record, id, notice => notice.charges = Map())
+    :cite_nothing => appeal.challenges.push(Challenge {})
+    else => {}
+  }
 }

@@ -2,7 +2,7 @@
 // only types with the library.
 import time { Date }
 import ./calendar { Period }
-import ./cases { Change, build, model_rules }
+import ./cases { Change, Variation, build, model_rules, varied }
 import ./defects { Act, Dated, Defect, Link, Method, NamedCharge, Overdue, Owed, Subject, Wanted }
 import ./filing { Amount, Challenge, Charges, Filing, Money, Name, Notice, Paper, Payment, Record }
 import ./linking { Target }
@@ -326,6 +326,18 @@ test "the unchanged filing is valid" { expect screen(model_rules(), build([])).d
 
 test "every stage of a changing filing agrees with the model" (changes: List<Change>) {
   for count in 0..=changes.size { expect_agreement(model_rules(), build(changes[..count])) }
+}
+
+test "the model agrees under other rules, and with other papers and payments" (
+  changes: List<Change>,
+  variations: List<Variation>,
+) {
+  for count in 0..=variations.size {
+    for base in [changes[..0], changes] {
+      case = varied(base, variations[..count])
+      expect_agreement(case.rules, case.filing)
+    }
+  }
 }
 
 test "challenging everything twice changes neither the track nor the defects" (
