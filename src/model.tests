@@ -1,14 +1,16 @@
 // Compares the library with a slow, plain account of the rules in SPEC.md and NOTES.md. It shares
-// only types with the library.
+// only types and the wording of each defect with the library.
 import time { Date }
 import ./calendar { Period }
 import ./cases { Change, Variation, build, model_rules, varied }
 import ./defects { Act, Dated, Defect, Link, Method, NamedCharge, Overdue, Owed, Subject, Wanted }
 import ./filing { Amount, Challenge, Charges, Filing, Money, Name, Notice, Paper, Payment, Record }
 import ./linking { Target }
+import ./report
 import ./rules { Requirement, Review, Rules }
 import ./screening { Outcome, Recommendation, screen }
 import ./timeliness { Reading }
+import ./wording
 
 // Collects what's found about one challenge.
 data Model { rules: Rules, record: Record, found: List<Defect> = [], readings: List<Reading> = [] }
@@ -306,6 +308,56 @@ fn in_any_order(outcome: Outcome) -> Outcome {
   Outcome { ..outcome, defects: outcome.defects.sorted_by(defect => "{defect}") }
 }
 
+// Reads the printed draft back, as the heading and the words of each numbered line.
+fn entries_of(draft: Str) -> List<(Text, Text)> {
+  var entries = List<(Text, Text)>(), heading = ""
+  for line in draft.lines() {
+    if line.starts_with(" ") {
+      words = line.strip_prefix("  {entries.size + 1}. ") else panic("lines are numbered in order")
+      entries.push((heading, words))
+    } else {
+      heading = line
+    }
+  }
+
+  entries
+}
+
+fn naming(outcomes: [Outcome], is_named: fn(Outcome) -> Bool) -> Text {
+  var numbers = List<Text>()
+  for at, outcome in outcomes {
+    if is_named(outcome) { numbers.push("{at + 1}") }
+  }
+
+  (if numbers.size == 1 { "challenge " } else { "challenges " }) + numbers.join(", ")
+}
+
+fn expect_draft(draft: Str, outcomes: [Outcome], correct_by: Date) {
+  found = Set.of(outcomes.flat_map(outcome => outcome.defects)).keys()
+  entries: List<(Text, Text)> = found.map(defect => {
+    heading: Text = if is_for_appellant(defect) {
+      "Please correct these by {correct_by}:"
+    } else {
+      "A judge will consider these:"
+    }
+
+    (heading, "{wording.describe(defect)} ({naming(outcomes, each => each.defects.has(defect))})")
+  })
+
+  expect entries_of(draft).sorted() == entries.sorted()
+
+  // To its reader, two defects in the same words would be one defect listed twice.
+  expect Set.of(found.map(defect => wording.describe(defect))).size == found.size
+
+  is_mixed = found.size > 0 and outcomes.any(each => each.defects.is_empty())
+  expect draft.lines().filter(line => line.starts_with("None of")).join("\n")
+    == if is_mixed {
+      "None of this holds up {naming(outcomes, each => each.defects.is_empty())}."
+    } else {
+      ""
+    }
+}
+
 fn expect_agreement(registry: Rules, appeal: Filing) {
   result = screen(registry, appeal)
   outcomes = appeal.challenges.map(each => expected_outcome(registry, appeal.record, each))
@@ -320,6 +372,10 @@ fn expect_agreement(registry: Rules, appeal: Filing) {
   found = outcomes.flat_map(outcome => outcome.defects)
   correct_by = last_day(registry, appeal.record.screened_on, registry.correct_within)
   expect result.correct_by == if found.any(is_for_appellant) { correct_by } else { none }
+
+  draft = report.defect_list(result)
+  expect_draft(draft, outcomes, correct_by)
+  expect report.full(appeal.record, result).ends_with("\n\n{draft}")
 }
 
 test "the unchanged filing is valid" { expect screen(model_rules(), build([])).defects.is_empty() }
