@@ -1,6 +1,6 @@
 import ./filing { Challenge, Filing, Notice }
 import ./rules { Requirement }
-import ./samples { charges, penalty, record_of, sample_rules }
+import ./samples { charges, day, delivered, penalty, record_of, sample_rules }
 
 fn sample_record() -> Record {
   record_of([
@@ -72,4 +72,30 @@ test "a paper that both the filing and each challenge need isn't asked for in th
     "  1. Supply the statement for the filing as a whole. (challenge 1)",
     "  2. Supply the statement. (challenge 1)",
   ]
+}
+
+test "a deadline after the year 9999 and a total that's too large are put in words" {
+  most: filing.Amount = filing.Money.units(Int.max_value())
+  notice = Notice {
+    ..penalty(),
+    charges: charges([("a", most), ("b", 0.01)]),
+    deliveries: [delivered("9999-12-30")],
+  }
+
+  record = Record {
+    ..record_of([("P", notice)]),
+    filed_on: day("9999-12-31"),
+    screened_on: day("9999-12-31"),
+  }
+
+  result = screening.screen(sample_rules(), Filing {
+    record,
+    challenges: [Challenge { notice: "P" }, Challenge {}],
+  })
+
+  text = full(record, result)
+  lines = text.lines()
+  expect lines.has("  Last day for the appeal, by the receipt: after the year 9999 (in time)")
+  expect lines.has("Track: complex, with more than any threshold in dispute")
+  expect lines.has("Please correct these:")
 }

@@ -47,5 +47,13 @@ expect_text out 'Track: complex, with 2,000,000.00 in dispute'
 expect_exit 2 "$PROGRAM" missing missing
 expect_text err 'no such file or folder'
 
+expect_exit 2 "$PROGRAM" "$example/rules.json" "$example/filing.json" --print nothing
+
+# A draft that couldn't be written mustn't pass for a finished one.
+if [ -c /dev/full ]; then
+  expect_exit 3 sh -c '"$@" > /dev/full' sh "$PROGRAM" "$example/rules.json" "$example/filing.json"
+  expect_text err 'the output is incomplete'
+fi
+
 expect_exit 0 "$PROGRAM" --help
 expect_text out usage
