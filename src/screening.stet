@@ -125,12 +125,13 @@ pub fn screen_challenge(rules: Rules, record: Record, challenge: Challenge) -> O
       and record.notices.get(id) is some(notice)
       and amounts.disputed(challenge.disputes, cited_notice, notice) returns _
       and identical(result.disputed, amounts.disputed(challenge.disputes, cited_notice, notice))
-      and if limit_of(rules, record, notice) is some(limit) {
-        timeliness.readings(rules, notice, limit) returns _
-          and result.readings == timeliness.readings(rules, notice, limit)
-      } else {
-        result.readings.size == 0
-      }
+      and if rules.kinds.get(notice.kind) is some(kind)
+          and timeliness.limit_for(kind.appeal, notice, record.filed_on) is some(limit) {
+            timeliness.readings(rules, notice, limit) returns _
+              and result.readings == timeliness.readings(rules, notice, limit)
+          } else {
+            result.readings.size == 0
+          }
   } else {
     result.decision is none and result.disputed.size == 0 and result.readings.size == 0
   }
@@ -138,7 +139,8 @@ pub fn screen_challenge(rules: Rules, record: Record, challenge: Challenge) -> O
   // Conflicting delivery dates go to a judge, whatever else is right or wrong.
   claim if result.decision is some(id)
       and record.notices.get(id) is some(notice)
-      and limit_of(rules, record, notice) is some(limit)
+      and rules.kinds.get(notice.kind) is some(kind)
+      and timeliness.limit_for(kind.appeal, notice, record.filed_on) is some(limit)
       and timeliness.is_disputed(rules, notice, limit) {
     result.recommendation is :refer
       and any defect in result.defects { defect is :lateness_disputed(_) }
