@@ -123,6 +123,7 @@ pub proof fn a_later_start_never_hurts(
 
   claim meets(days.deadline(later, period), acted_on)
 
+  // Every day that counts against the later start also counts against the early one.
   no_day_is_lost(days, early, period, acted_on)
   no_day_is_lost(days, later, period, acted_on)
 }

@@ -90,10 +90,8 @@ proof fn keeps_outcome(rules: Rules, a: Record, b: Record, challenge: Challenge,
       prove before.decision == chain.end()
       cited = a.notices[cited_id]
       decision = a.notices[chain.end()]
-      prove identical(b.notices.get(cited_id), a.notices.get(cited_id))
       prove identical(b.notices.get(chain.end()), a.notices.get(chain.end()))
       prove soundness.is_filing_sound(rules, b)
-      prove soundness.is_open_to_appeal(rules, a, decision)
       keeps_standing(rules, a, b, decision)
       prove soundness.is_open_to_appeal(rules, b, decision)
       prove every charge, _ in decision.charges {
@@ -103,6 +101,8 @@ proof fn keeps_outcome(rules: Rules, a: Record, b: Record, challenge: Challenge,
       }
 
       prove soundness.is_prepaid(rules, b, challenge, cited, decision)
+
+      // So it's registered in `b` too, and the rest of its outcome comes from the same notices.
       prove soundness.is_sound(rules, b, challenge)
     }
   }

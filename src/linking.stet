@@ -77,7 +77,6 @@ pub fn link(record: Record, cited: Str) -> Target {
   spec var walked = Chain { ids: [id] }
   for steps in 0..record.notices.size + 1 {
     invariant if is_in_force(record, cited) { id == cited and steps == 0 }
-    invariant id == cited or record.notices.has(cited)
     invariant walked.runs_from(record, cited) and walked.end() == id
     invariant every chain: Chain {
       if chain.reaches_decision(record, cited) { steps < chain.ids.size and chain.ids[steps] == id }
@@ -150,9 +149,7 @@ proof fn chains_are_short(record: Record, cited: Str, chain: Chain) {
     never_returns(record, cited, chain, i, j)
   }
 
-  prove every at in 0..chain.ids.size { record.notices.has(chain.ids[at]) } by {
-    if at + 1 < chain.ids.size { prove leads_to(record, chain.ids[at], chain.ids[at + 1]) }
-  }
+  prove every at in 0..chain.ids.size { record.notices.has(chain.ids[at]) }
 
   pigeonhole(chain.ids, id => id, record.notices.keys())
 }
@@ -163,10 +160,6 @@ proof fn never_returns(record: Record, cited: Str, chain: Chain, i: Int, j: Int)
   decreases chain.ids.size - j
 
   claim chain.ids[i] != chain.ids[j]
-  prove leads_to(record, chain.ids[i], chain.ids[i + 1])
 
-  if j + 1 < chain.ids.size {
-    never_returns(record, cited, chain, i + 1, j + 1)
-    prove leads_to(record, chain.ids[j], chain.ids[j + 1])
-  }
+  if j + 1 < chain.ids.size { never_returns(record, cited, chain, i + 1, j + 1) }
 }
