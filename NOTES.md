@@ -7,6 +7,7 @@ SPEC.md names no jurisdiction, so every period, paper, fee and threshold comes f
 - **What if two challenges dispute different sums of one charge?** They are taken to overlap, and the larger counts. To have two parts add up, the registry lists them as two charges.
 - **What if nothing shows when a decision was delivered?** The challenge is in time if it would be with delivery on the day of issue. Otherwise the appellant is asked for evidence.
 - **What are the payments for?** A flat filing fee, and a share of each challenged charge that the rules may demand in advance. The fee doesn't depend on the track, or a defective challenge could raise it and hold up a valid one.
+- **What if two decisions in force ask for different prepayments on one debt?** The list has a line for each shortfall, beside its own challenges, and paying the larger cures both. One line with the larger sum would ask too much for the other challenge.
 
 ## Rules that must always hold
 1. One defective challenge never blocks a valid one in the same filing.

@@ -162,6 +162,24 @@ test "standing is tested against the linked decision" {
     == [:no_standing("P")]
 }
 
+test "two decisions on one debt each ask for their own prepayment, and the larger cures both" {
+  var costly = sample_rules()
+  costly.kinds["penalty"].prepayment = Prepayment { percent: 10 }
+  larger = Notice { ..penalty(), charges: charges([("penalty 23", 800)]) }
+  var appeal = Filing {
+    record: record_of([("P", penalty()), ("Q", larger)]),
+    challenges: [Challenge { notice: "P" }, Challenge { notice: "Q" }],
+  }
+
+  expect screen(costly, appeal).defects.map(item => item.defect) == [
+    :unpaid(Owed { charge: "penalty 23", amount: 50 }),
+    :unpaid(Owed { charge: "penalty 23", amount: 80 }),
+  ]
+
+  appeal.record.payments["penalty 23"] = [Payment { amount: 80, on: day("2026-03-09") }]
+  expect screen(costly, appeal).defects.is_empty()
+}
+
 test "the fee is asked for once, and so is a prepayment that two challenges share" {
   var costly = sample_rules()
   costly.fee = Fee { amount: 50 }
