@@ -58,15 +58,19 @@ Start from the files in [example/](example). Dates are YYYY-MM-DD, amounts have 
 
 ## What's proved, and what's tested
 
-Proved, for all rules and filings:
-- Screening always gives an answer, and a challenge's outcome is the same whatever other challenges are filed with it.
-- If the time limit is met by one of the linked decision's delivery dates and missed by another, the challenge goes to a judge with that defect. Choosing the limit and working out each date's deadline are only tested.
-- The total has each disputed charge once, at the largest sum that any challenge disputes, and the track is the lowest that fits it. Working out what a challenge disputes is only tested.
-- A challenge is registered exactly when no defect was found, and referred exactly when one of its defects isn't curable. Which defects are curable is only tested.
-- A registered challenge is against a decision in force on the day of filing, by someone with standing, with all the required papers. That a replaced notice leads to the right decision is only tested.
-- A period ends on the right day, and moves to the first open day from there. Telling which days are closed is only tested.
-- The combined list has every challenge's defects, each once, with just the challenges that it affects.
+Proved of the library, for all rules and filings:
+- **An answer.** Screening always gives one, unless memory runs out.
+- **Who is registered.** A challenge is registered exactly when it's sound, as [soundness](src/soundness.stet) spells out: its notice leads to a decision that nothing has replaced, even since the filing; the appellant has standing; prior review isn't needed, or the authority's silence opened the way; it's in time by all the delivery evidence, and that evidence is sound; the papers are complete; it disputes something, and names no unknown charge; and the fee and prepayments are paid. That's also exactly when it has no defect.
+- **Who goes to a judge.** A challenge is referred exactly when it has something wrong that the appellant can't put right, as [referral](src/referral.stet) spells out. The rest are asked for a correction. *Which defects a challenge is given, and the names, dates and sums in them, are only tested,* apart from the one for conflicting dates.
+- **One challenge never blocks another.** Any outcome is the same whatever other challenges are filed on the same record. A registered challenge also keeps its whole outcome when other notices, payments and capacities are added, spoiled or removed. It relies only on the notices in its own chain and the replacements that they name, the payments on the charges that it disputes, the capacities held for its decision's addressees, and the filing's dates, appellant, representative, papers and fee. *Nothing is claimed of a defective challenge's outcome when the record changes.*
+- **The decision.** A challenge is linked exactly when its notice leads, by amendments, reviews and reminders whose dates are in order, to a decision that was in force on the day of filing. It's linked to that one, however long the chain.
+- **Conflicting delivery dates.** If the time to appeal, or to ask for review, is met by one of the linked decision's delivery dates and missed by another, the challenge goes to a judge with that defect. A method of delivery that the rules don't know gives no date.
+- **Deadlines.** Each runs for the rules' period from the deemed day of delivery, and moves to the first day that's neither a holiday nor a closed weekday. An act is late only once that day has passed. An act that's accepted without evidence would be in time by any delivery on or after the day of issue. The last day for corrections is counted in the same way from the day of screening, whenever something is curable.
+- **The track.** A linked challenge disputes just the sums that [NOTES.md](NOTES.md) gives it. The total has each such charge once, at the largest sum that any challenge disputes, and the track is the lowest that fits it. The track of the registered challenges is worked out in the same way. *It takes the ids on trust: a debt with two ids counts twice.*
+- **The list.** It has every challenge's defects, each once, with just the challenges that it affects. The draft has one numbered line for each, under the heading for corrections if it's curable and the one for a judge if not, and no name can break a line in two. *The words of each line, and which challenges the draft says aren't held up, are only tested.*
 
-Only tested: prior review, payments, missing or unsound delivery evidence, that a sound challenge has no defect found, the wording and the command. Whole screenings are compared with a plain model on generated filings.
+Also only tested: the rest of the printed report, the JSON and the command.
+
+On generated rules and filings, a [plain model](src/model.tests) checks each challenge's decision, deadlines, sums, defects and recommendation, the total, both tracks and the day for corrections. It also reads the printed draft back. [The cases](src/cases.tests) have three notices, dates near 2026, and varied holidays, periods, capacities, representatives, waivers and papers. Fixed examples cover each defect's words, the year 9999, the largest sums and a filing with 40,000 challenges.
 
 Checked as the input is read: its form, that dates are real, and that amounts and periods aren't negative.
