@@ -95,6 +95,15 @@ test "a decision that's dated after its own reminder doesn't get a late appeal r
   expect outcome.recommendation == :refer
 }
 
+test "a sum that only a reminder demands isn't dropped from the appeal without a judge" {
+  demanded =
+    each(charges([("penalty 23", 500), ("surcharge", 20000)]), charges([("penalty 23", 20500)]))
+  reminder = Notice { ..penalty(), restates: "P", charges: demanded }
+  record = record_of([("P", penalty()), ("reminder", reminder)])
+  challenge = Challenge { notice: "reminder", disputes: each(demanded, charges([])) }
+  expect screen_challenge(sample_rules(), record, challenge).recommendation == :refer
+}
+
 test "a challenge to a reviewed assessment is timed from the review decision" {
   record = record_of([
     ("A", Notice { ..assessment(), replaced_by: ["R"] }),
