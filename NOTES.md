@@ -32,6 +32,7 @@ SPEC.md names no jurisdiction, so every period, paper, fee and threshold comes f
 - Standing belongs to an addressee, or to someone who acts for one in a capacity that the rules list. Anyone else goes to a judge.
 - A challenge with no `disputes` covers only the cited notice's charges, at the linked decision's amounts. If the cited notice lists none, it covers all of the decision's.
 - A disputed sum is cut to what the linked decision charges. If nothing is left, the challenge goes to a judge.
+- A challenge also goes to a judge if it disputes a sum that only reminders demand: more than any decision or replaced notice in its chain charges. That part doesn't count toward the track.
 - A prepayment is a percentage of the whole of each disputed charge, rounded up to a cent. Money paid on one charge doesn't count for another.
 - A shortfall is curable, unless a waiver was asked for, which needs a judge. The request goes in the record's papers for the fee, and in the linked notice's for a prepayment.
 - Papers and payments count until the day of screening, but a paper that isn't curable only until the day of filing.

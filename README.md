@@ -60,12 +60,13 @@ Start from the files in [example/](example). Dates are YYYY-MM-DD, amounts have 
 
 Proved of the library, for all rules and filings:
 - **An answer.** Screening always gives one, unless memory runs out.
-- **Who is registered.** A challenge is registered exactly when it's sound, as [soundness](src/soundness.stet) spells out: its notice leads to a decision that nothing has replaced, even since the filing; the appellant has standing; prior review isn't needed, or the authority's silence opened the way; it's in time by all the delivery evidence, and that evidence is sound; the papers are complete; it disputes something, and names no unknown charge; and the fee and prepayments are paid. That's also exactly when it has no defect.
+- **Who is registered.** A challenge is registered exactly when it's sound, as [soundness](src/soundness.stet) spells out: its notice leads to a decision that nothing has replaced, even since the filing; the appellant has standing; prior review isn't needed, or the authority's silence opened the way; it's in time by all the delivery evidence, and that evidence is sound; the papers are complete; it disputes something, but no unknown charge and no sum that only reminders demand; and the fee and prepayments are paid. That's also exactly when it has no defect.
 - **Who goes to a judge.** A challenge is referred exactly when it has something wrong that the appellant can't put right, as [referral](src/referral.stet) spells out. The rest are asked for a correction. *Which defects a challenge is given, and the names, dates and sums in them, are only tested,* apart from the one for conflicting dates.
 - **One challenge never blocks another.** Any outcome is the same whatever other challenges are filed on the same record. A registered challenge also keeps its whole outcome when other notices, payments and capacities are added, spoiled or removed. It relies only on the notices in its own chain and the replacements that they name, the payments on the charges that it disputes, the capacities held for its decision's addressees, and the filing's dates, appellant, representative, papers and fee. *Nothing is claimed of a defective challenge's outcome when the record changes.*
 - **The decision.** A challenge is linked exactly when its notice leads, by amendments, reviews and reminders whose dates are in order, to a decision that was in force on the day of filing. It's linked to that one, however long the chain.
 - **Conflicting delivery dates.** If the time to appeal, or to ask for review, is met by one of the linked decision's delivery dates and missed by another, the challenge goes to a judge with that defect. A method of delivery that the rules don't know gives no date.
 - **Deadlines.** Each runs for the rules' period from the deemed day of delivery, and moves to the first day that's neither a holiday nor a closed weekday. An act is late only once that day has passed. An act that's accepted without evidence would be in time by any delivery on or after the day of issue. The last day for corrections is counted in the same way from the day of screening, whenever something is curable.
+- **No disputed money is lost.** What the cited notice asks for and a registered challenge disputes stays in dispute, unless a notice that asked for it was replaced.
 - **The track.** A linked challenge disputes just the sums that [NOTES.md](NOTES.md) gives it. The total has each such charge once, at the largest sum that any challenge disputes, and the track is the lowest that fits it. The track of the registered challenges is worked out in the same way. *It takes the ids on trust: a debt with two ids counts twice.*
 - **The list.** It has every challenge's defects, each once, with just the challenges that it affects. The draft has one numbered line for each, under the heading for corrections if it's curable and the one for a judge if not, and no name can break a line in two. *The words, numbers and dates in each line and heading, and which challenges the draft says aren't held up, are only tested.*
 

@@ -30,6 +30,7 @@ pub type Defect =
   | no_standing(Text)
   | unknown_charge(NamedCharge)
   | nothing_in_dispute(Text)
+  | undecided_demand(NamedCharge)
   | unpaid(Owed)
   | waiver_requested(Owed)
 
@@ -66,7 +67,7 @@ pub fn Defect.is_curable(self) -> Bool {
     :missing_paper(wanted) | :unsigned_paper(wanted) => wanted.is_curable
     :no_standing(_) => false
     :unknown_charge(_) => true
-    :nothing_in_dispute(_) => false
+    :nothing_in_dispute(_) | :undecided_demand(_) => false
     :unpaid(_) => true
     :waiver_requested(_) => false
   }

@@ -101,6 +101,9 @@ proof fn keeps_outcome(rules: Rules, a: Record, b: Record, challenge: Challenge,
       }
 
       prove soundness.is_prepaid(rules, b, challenge, cited, decision)
+      prove soundness.is_all_decided(a, challenge, cited_id, cited)
+      keeps_decided(a, b, cited_id, chain)
+      prove soundness.is_all_decided(b, challenge, cited_id, cited)
 
       // So it's registered in `b` too, and the rest of its outcome comes from the same notices.
       prove soundness.is_sound(rules, b, challenge)
@@ -113,6 +116,17 @@ proof fn keeps_link(a: Record, b: Record, cited: Str, chain: Chain) {
 
   claim chain.reaches_decision(b, cited)
   claim linking.link(a, cited) == linking.link(b, cited)
+}
+
+proof fn keeps_decided(a: Record, b: Record, cited: Str, chain: Chain) {
+  require chain.reaches_decision(a, cited), chain.reaches_decision(b, cited)
+  require is_same_filing(a, b), keeps_notices(a, b, chain)
+
+  claim every charge: Text {
+    every cents: Int {
+      if linking.is_decided(a, cited, charge, cents) { linking.is_decided(b, cited, charge, cents) }
+    }
+  }
 }
 
 proof fn keeps_standing(rules: Rules, a: Record, b: Record, decision: Notice) {

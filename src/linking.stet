@@ -138,6 +138,54 @@ pub fn later_replacements(id: Str, in_force: Notice) -> List<Defect> {
   in_force.replaced_by.map(later => Defect.replaced_after_filing(Link { from: id, to: later }))
 }
 
+// On the way from the cited notice, this much is charged by a decision or by a replaced notice.
+pub fn is_decided(record: Record, cited: Str, charge: Str, cents: Int) -> Bool {
+  claim every chain: Chain {
+    if chain.reaches_decision(record, cited) {
+      result == any id in chain.ids { decides(record, id, charge, cents) }
+    }
+  }
+
+  prove every chain: Chain {
+    if chain.reaches_decision(record, cited) { chain.ids.size <= record.notices.size }
+  } by {
+    chains_are_short(record, cited, chain)
+  }
+
+  var id: Text = cited
+  for steps in 0..record.notices.size {
+    invariant every chain: Chain {
+      if chain.reaches_decision(record, cited) {
+        steps < chain.ids.size
+          and chain.ids[steps] == id
+          and every at in 0..steps { not decides(record, chain.ids[at], charge, cents) }
+      }
+    }
+
+    if decides(record, id, charge, cents) { return true }
+    :follow(next) = step(record, id) else return false
+    id = next
+  }
+
+  false
+}
+
+fn decides(record: Record, id: Str, charge: Str, cents: Int) -> Bool {
+  claim result
+    == (record.notices.get(id) is some(notice)
+      and (notice.restates is none or not is_unreplaced(record, notice))
+      and notice.charges.get(charge) is some(charged)
+      and cents <= charged.units)
+
+  notice = record.notices.get(id) else return false
+  charged = notice.charges.get(charge) else return false
+  is_replaced = notice.replaced_by.any(later => {
+    (record.notices.get(later) else return true).issued_on <= record.filed_on
+  })
+
+  cents <= charged.units and (notice.restates is none or is_replaced)
+}
+
 // A chain that reaches a decision passes no notice twice, so `link` takes enough steps for it.
 proof fn chains_are_short(record: Record, cited: Str, chain: Chain) {
   require chain.reaches_decision(record, cited)

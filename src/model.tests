@@ -203,6 +203,30 @@ fn Model.need_review(edit self, id: Str, decision: Notice, review: Review) {
   }
 }
 
+// The cited notice leads to a decision, so each notice on the way has one successor.
+fn Model.need_decided(edit self, challenge: Challenge, cited: Str) {
+  var deciding = List<Notice>(), notice = @record.notices[cited]
+  loop {
+    later = notice.replaced_by.first_where(id => @record.notices[id].issued_on <= @record.filed_on)
+    if later is not none or notice.restates is none { deciding.push(notice) }
+    next: Text = later else (notice.restates else break)
+    notice = @record.notices[next]
+  }
+
+  for charge, demanded in @record.notices[cited].charges {
+    decided = deciding.filter_map(each => each.charges.get(charge)).max() else 0
+    wanted = if challenge.disputes.is_empty() {
+      demanded
+    } else {
+      challenge.disputes.get(charge) else 0
+    }
+
+    if demanded > decided and wanted > decided {
+      @found.push(:undecided_demand(NamedCharge { notice: cited, charge }))
+    }
+  }
+}
+
 // Returns what the challenge disputes.
 fn Model.test_decision(edit self, challenge: Challenge, cited: Notice, id: Str) -> Charges {
   decision = @record.notices[id]
@@ -267,6 +291,7 @@ fn expected_outcome(registry: Rules, record: Record, challenge: Challenge) -> Ou
       :decision(id) => {
         decision = id
         disputed = model.test_decision(challenge, record.notices[cited], id)
+        model.need_decided(challenge, cited)
       }
     }
   } else {

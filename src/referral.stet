@@ -22,6 +22,7 @@ pub spec fn needs_judge(rules: Rules, record: Record, challenge: Challenge) -> B
   decision = record.notices.get(id) else return true
   decision_needs_judge(rules, record, decision)
     or amounts.is_moot(challenge.disputes, cited, decision)
+    or not soundness.is_all_decided(record, challenge, cited_id, cited)
     or (asks_to_waive_prepayment(rules, record, decision)
       and not soundness.is_prepaid(rules, record, challenge, cited, decision))
 }

@@ -128,7 +128,8 @@ fn track_lines(result: Screening) -> List<Text> {
 }
 
 fn is_amount_unknown(outcome: Outcome) -> Bool {
-  outcome.decision is none or outcome.defects.any(defect => defect is :unknown_charge(_))
+  outcome.decision is none
+    or outcome.defects.any(defect => defect is :unknown_charge(_) | :undecided_demand(_))
 }
 
 fn label(record: Record, id: Str) -> Text {

@@ -59,6 +59,19 @@ test "the report says when the track depends on defective challenges" {
   ]
 }
 
+test "the report says that the track may change if only a reminder demands a disputed sum" {
+  reminder = Notice { ..penalty(), restates: "P", charges: charges([("penalty 23", 9000)]) }
+  result = screening.screen(sample_rules(), Filing {
+    record: record_of([("P", penalty()), ("reminder", reminder)]),
+    challenges: [Challenge { notice: "reminder" }],
+  })
+
+  expect track_lines(result) == [
+    "Track: small, with 500.00 in dispute",
+    "  It may change, since not every disputed amount is known yet.",
+  ]
+}
+
 test "a paper that both the filing and each challenge need isn't asked for in the same words" {
   var strict = sample_rules()
   strict.filing_papers = [Requirement { name: "statement" }]

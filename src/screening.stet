@@ -2,7 +2,7 @@
 import json { Json }
 import time { Date }
 import ./amounts
-import ./defects { Defect, Listed, any_needs_judge }
+import ./defects { Defect, Listed, NamedCharge, any_needs_judge }
 import ./filing { Challenge, Charges, Filing, Notice, Record }
 import ./linking { Chain }
 import ./papers
@@ -134,6 +134,20 @@ pub proof fn no_disputed_sum_is_lost(
       }
     }
   }
+
+  if screen_challenge(rules, record, challenge) returns outcome {
+    if outcome.recommendation is :register and challenge.notice is some(cited_id) {
+      cited = record.notices[cited_id]
+      prove outcome.decision == chain.end()
+      prove soundness.is_all_decided(record, challenge, cited_id, cited)
+      demanded = amounts.disputed_cents(challenge.disputes, cited, cited, charge)
+      prove cents <= demanded
+      prove linking.is_decided(record, cited_id, charge, demanded)
+      prove every at in 0..chain.ids.size - 1 {
+        linking.leads_to(record, chain.ids[at], chain.ids[at + 1])
+      }
+    }
+  }
 }
 
 pub fn screen_challenge(rules: Rules, record: Record, challenge: Challenge) -> Outcome {
@@ -212,9 +226,11 @@ pub fn screen_challenge(rules: Rules, record: Record, challenge: Challenge) -> O
   found = common
     + decision_defects(rules, record, id, notice)
     + amounts.check(challenge.disputes, cited_notice, id, notice)
+    + demand_defects(record, challenge, cited, cited_notice)
     + prepayment_defects(rules, record, notice, disputed)
 
-  // These steps keep the proofs of the two exact claims short.
+  // These steps keep the proofs of the claims short.
+  prove every defect in decision_defects(rules, record, id, notice) { found.has(defect) }
   spec prepayment = prepayment_defects(rules, record, notice, disputed)
   spec is_prepaid = soundness.is_prepaid(rules, record, challenge, cited_notice, notice)
   prove prepayment.is_empty() == is_prepaid
@@ -224,6 +240,7 @@ pub fn screen_challenge(rules: Rules, record: Record, challenge: Challenge) -> O
     == (is_common_for_judge
       or any_needs_judge(decision_defects(rules, record, id, notice))
       or any_needs_judge(amounts.check(challenge.disputes, cited_notice, id, notice))
+      or any_needs_judge(demand_defects(record, challenge, cited, cited_notice))
       or any_needs_judge(prepayment))
 
   Outcome {
@@ -267,6 +284,18 @@ fn decision_defects(rules: Rules, record: Record, id: Str, notice: Notice) -> Li
   found
     + route_defects(rules, record, kind.appeal, id, notice)
     + papers.check(record, kind.papers, notice.papers, :notice(id))
+}
+
+// A replacement may cancel a sum, but one that only reminders demand would drop out of the appeal
+// while the appellant is still being asked for it.
+fn demand_defects(record: Record, challenge: Challenge, id: Str, cited: Notice) -> List<Defect> {
+  claim result.is_empty() == soundness.is_all_decided(record, challenge, id, cited)
+  claim any_needs_judge(result) == not result.is_empty()
+
+  amounts.disputed(challenge.disputes, cited, cited).filter_map((charge, sum) => {
+    if linking.is_decided(record, id, charge, sum.units) { return none }
+    Defect.undecided_demand(NamedCharge { notice: id, charge })
+  })
 }
 
 fn prepayment_defects(

@@ -102,6 +102,30 @@ test "a sum that only a reminder demands isn't dropped from the appeal without a
   record = record_of([("P", penalty()), ("reminder", reminder)])
   challenge = Challenge { notice: "reminder", disputes: each(demanded, charges([])) }
   expect screen_challenge(sample_rules(), record, challenge).recommendation == :refer
+
+  // Whoever disputes only what was decided isn't held up.
+  modest = Challenge { notice: "reminder", disputes: penalty().charges }
+  expect screen_challenge(sample_rules(), record, modest).recommendation == :register
+}
+
+test "a reminder may demand what a later decision has since lowered or cancelled" {
+  original = Notice {
+    ..penalty(),
+    charges: charges([("penalty 23", 900), ("interest", 50)]),
+    replaced_by: ["P"],
+  }
+
+  reminder = Notice { ..original, restates: "old", replaced_by: each<List<filing.Name>>([], ["P"]) }
+  record = record_of([("old", original), ("reminder", reminder), ("P", penalty())])
+  outcome = screen_challenge(sample_rules(), record, Challenge { notice: "reminder" })
+  expect outcome.recommendation == :register and outcome.disputed == penalty().charges
+}
+
+test "a second reminder doesn't make a decision of the first one's surcharge" {
+  first = Notice { ..penalty(), restates: "P", charges: charges([("penalty 23", 500), ("fee", 5)]) }
+  record = record_of([("P", penalty()), ("1", first), ("2", Notice { ..first, restates: "1" })])
+  expect screen_challenge(sample_rules(), record, Challenge { notice: "2" }).defects
+    == [:undecided_demand(NamedCharge { notice: "2", charge: "fee" })]
 }
 
 test "a challenge to a reviewed assessment is timed from the review decision" {

@@ -19,6 +19,7 @@ pub spec fn is_sound(rules: Rules, record: Record, challenge: Challenge) -> Bool
     and record.notices.get(id) is some(decision)
     and is_open_to_appeal(rules, record, decision)
     and amounts.is_clear(challenge.disputes, cited, decision)
+    and is_all_decided(record, challenge, cited_id, cited)
     and is_prepaid(rules, record, challenge, cited, decision)
 }
 
@@ -55,6 +56,20 @@ pub spec fn is_route_open(rules: Rules, record: Record, route: Route, decision: 
         period: required.request_within,
       })
     :not_allowed => false
+  }
+}
+
+// The challenge disputes no sum that only reminders demand.
+pub spec fn is_all_decided(record: Record, challenge: Challenge, id: Str, cited: Notice) -> Bool {
+  every charge: Text {
+    if amounts.disputed_cents(challenge.disputes, cited, cited, charge) > 0 {
+      linking.is_decided(
+        record,
+        id,
+        charge,
+        amounts.disputed_cents(challenge.disputes, cited, cited, charge),
+      )
+    }
   }
 }
 

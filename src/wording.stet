@@ -41,6 +41,8 @@ pub fn describe(defect: Defect) -> Text {
     :unknown_charge(named) =>
       "Notice {named.notice} has no charge \"{named.charge}\". Say which one you dispute."
     :nothing_in_dispute(id) => "Notice {id} charges nothing that the appellant disputes."
+    :undecided_demand(named) =>
+      "Notice {named.notice} demands more for \"{named.charge}\" than the decision that it repeats."
     :unpaid(owed) => "Pay {debt(owed)}."
     :waiver_requested(owed) => "The appellant asks to be excused from paying {debt(owed)}."
   }

@@ -71,6 +71,8 @@ test "any other defect for a judge is a finding, and asks nothing of the appella
     == "Notice A isn't addressed to the appellant, or to anyone they may act for."
   expect describe(:nothing_in_dispute("A"))
     == "Notice A charges nothing that the appellant disputes."
+  expect describe(:undecided_demand(NamedCharge { notice: "A", charge: "tax" }))
+    == `Notice A demands more for "tax" than the decision that it repeats.`
   expect describe(:waiver_requested(Owed { charge: none, amount: 50 }))
     == "The appellant asks to be excused from paying the 50.00 that is outstanding of the filing fee."
 }
