@@ -88,6 +88,22 @@ test "a mistyped delivery date doesn't get a late appeal registered" {
   expect outcome_for(notice).recommendation == :refer
 }
 
+test "an appeal isn't called late while the delivery evidence is in doubt" {
+  // The first has a mistyped year. In the second, the courier's date would be in time.
+  notice = each(
+    Notice { ..penalty(), deliveries: [delivered("2025-02-10")] },
+    Notice {
+      ..penalty(),
+      issued_on: day("2026-01-02"),
+      deliveries: [delivered("2026-01-02"), delivered("2026-03-02", "courier")],
+    },
+  )
+
+  outcome = outcome_for(notice)
+  expect outcome.recommendation == :refer
+  expect not outcome.defects.any(defect => defect is :late(_))
+}
+
 test "a decision that's dated after its own reminder doesn't get a late appeal registered" {
   reminder = Notice { ..penalty(), issued_on: day("2025-04-01"), restates: "P" }
   record = record_of([("P", penalty()), ("reminder", reminder)])
