@@ -337,6 +337,17 @@ fn route_defects(
     any defect in result { defect is :lateness_disputed(_) }
   }
 
+  // An act is called late only if all the delivery evidence is sound, and all of it shows that.
+  claim every defect in result {
+    if defect is :late(overdue)
+        and timeliness.limit_for(route, notice, record.filed_on) is some(limit)
+        and overdue.act == limit.act {
+      notice.deliveries.size > 0
+        and timeliness.has_sound_evidence(rules, notice, record.screened_on)
+        and every delivery in notice.deliveries { timeliness.shows_late(rules, delivery, limit) }
+    }
+  }
+
   var found = List<Defect>()
   if barrier(rules, route, id, notice, record.filed_on) is some(defect) { found.push(defect) }
   if timeliness.limit_for(route, notice, record.filed_on) is some(limit) {
