@@ -25,7 +25,7 @@ SPEC.md names no jurisdiction, so every period, paper, fee and threshold comes f
 - Citing no notice, an unknown notice or an unknown charge is curable.
 - A judge gets a chain of notices that's broken, circular, out of order or split, and a decision that was issued or replaced after the filing. A chain is out of order if a replacement is older than what it replaces, or a reminder is older than what it repeats.
 - A judge gets a kind of notice or a method of delivery that the rules don't know, and delivery evidence dated before the notice or after the screening.
-- An appeal that's late by every date goes to a judge too. A denial of receipt matters only if the appeal may be late.
+- An appeal that's late by every date goes to a judge too. It's called late only if all the evidence is sound, and otherwise the judge is told that timeliness depends on that evidence. A denial of receipt matters only if the appeal may be late.
 - A period leaves out the day of the event. One in months ends on the same day number, or on the last day of a shorter month. A deemed day of delivery isn't moved off a closed day.
 - A missing or unfinished review needs a judge. A request for review doesn't carry over to an amended notice, and is ignored for a kind that needs no review.
 - An appeal against silence is open from the day after the authority's time ends. It needs a request for review that was in time, under the same rules of delivery. Once there's a review decision, the request's date isn't tested.

@@ -18,6 +18,7 @@ pub type Defect =
   | not_appealable(Text)
   | late(Overdue)
   | lateness_disputed(Overdue)
+  | lateness_unclear(Text)
   | receipt_denied(Text)
   | delivery_unproved(Text)
   | impossible_delivery(Dated)
@@ -61,7 +62,7 @@ pub fn Defect.is_curable(self) -> Bool {
     :issued_after_filing(_) | :replaced_after_filing(_) => false
     :unknown_kind(_) | :not_appealable(_) => false
     :delivery_unproved(_) => true
-    :late(_) | :lateness_disputed(_) | :receipt_denied(_) => false
+    :late(_) | :lateness_disputed(_) | :lateness_unclear(_) | :receipt_denied(_) => false
     :impossible_delivery(_) | :unknown_delivery_method(_) => false
     :review_not_requested(_) | :review_pending(_) | :review_before_notice(_) => false
     :missing_paper(wanted) | :unsigned_paper(wanted) => wanted.is_curable

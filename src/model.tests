@@ -150,6 +150,7 @@ fn Model.need_in_time(
   period: Period,
 ) {
   var missed = List<Date>()
+  found_before = @found.size
   for delivery in decision.deliveries {
     if not decision.issued_on <= delivery.on <= @record.screened_on {
       @found.push(:impossible_delivery(Dated { notice: id, on: delivery.on }))
@@ -174,8 +175,10 @@ fn Model.need_in_time(
     overdue = Overdue { notice: id, act, acted_on, due }
     if missed.size < @readings.size {
       @found.push(:lateness_disputed(overdue))
+    } else if decision.is_receipt_denied {
+      @found.push(:receipt_denied(id))
     } else {
-      @found.push(if decision.is_receipt_denied { :receipt_denied(id) } else { :late(overdue) })
+      @found.push(if @found.size > found_before { :lateness_unclear(id) } else { :late(overdue) })
     }
   }
 

@@ -28,6 +28,7 @@ pub spec fn is_open_by_silence(
 pub fn check(days: Calendar, review: Review, id: Str, notice: Notice, filed_on: Date) -> Defect? {
   claim (result is none) == is_open_by_silence(days, review, notice, filed_on)
   claim if result is some(defect) { not defect.is_curable() }
+  claim if result is some(:late(overdue)) { overdue.act is :appeal }
 
   requested = notice.review_requested_on else return :review_not_requested(id)
   if requested < notice.issued_on {

@@ -352,7 +352,9 @@ fn route_defects(
   if barrier(rules, route, id, notice, record.filed_on) is some(defect) { found.push(defect) }
   if timeliness.limit_for(route, notice, record.filed_on) is some(limit) {
     found += timeliness.unsound_evidence(rules, id, notice, record.screened_on)
-    if timeliness.lateness(rules, id, notice, limit) is some(defect) { found.push(defect) }
+    if timeliness.lateness(rules, id, notice, limit, record.screened_on) is some(defect) {
+      found.push(defect)
+    }
   }
 
   found

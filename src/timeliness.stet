@@ -113,7 +113,7 @@ pub spec fn awaits_evidence(notice: Notice) -> Bool {
 }
 
 // The evidence is never weighed here: no source is preferred, and nor is the latest date.
-pub fn lateness(rules: Rules, id: Str, notice: Notice, limit: Limit) -> Defect? {
+pub fn lateness(rules: Rules, id: Str, notice: Notice, limit: Limit, screened_on: Date) -> Defect? {
   claim (result is none) == is_timely(rules, notice, limit)
   claim if result is some(defect) { defect.is_curable() == awaits_evidence(notice) }
   claim (result is some(:lateness_disputed(_))) == is_disputed(rules, notice, limit)
@@ -126,6 +126,12 @@ pub fn lateness(rules: Rules, id: Str, notice: Notice, limit: Limit) -> Defect? 
     result is none
   }
 
+  claim if result is some(:late(_)) {
+    notice.deliveries.size > 0
+      and has_sound_evidence(rules, notice, screened_on)
+      and every delivery in notice.deliveries { shows_late(rules, delivery, limit) }
+  }
+
   if notice.deliveries.is_empty() { return without_evidence(rules, id, notice, limit) }
 
   found = readings(rules, notice, limit)
@@ -135,6 +141,8 @@ pub fn lateness(rules: Rules, id: Str, notice: Notice, limit: Limit) -> Defect? 
     :lateness_disputed(overdue)
   } else if notice.is_receipt_denied {
     :receipt_denied(id)
+  } else if not unsound_evidence(rules, id, notice, screened_on).is_empty() {
+    :lateness_unclear(id)
   } else {
     :late(overdue)
   }
@@ -156,6 +164,10 @@ pub spec fn has_sound_evidence(rules: Rules, notice: Notice, screened_on: Date) 
 // Finds evidence that can't be relied on. A mistyped year mustn't make a late appeal look timely.
 pub fn unsound_evidence(rules: Rules, id: Str, notice: Notice, screened_on: Date) -> List<Defect> {
   claim result.is_empty() == has_sound_evidence(rules, notice, screened_on)
+  claim every defect in result {
+    defect is :unknown_delivery_method(_) | :impossible_delivery(_)
+  }
+
   claim every defect in result { not defect.is_curable() }
 
   var found = List<Defect>()

@@ -14,6 +14,7 @@ fn lateness_of(
     "P",
     Notice { ..penalty(), deliveries, is_receipt_denied },
     appeal_on(filed),
+    day(filed),
   )
 }
 
@@ -37,6 +38,14 @@ test "disputed dates matter only if they give different answers" {
   expect lateness_of(evidence, "2026-03-19")
     == :lateness_disputed(overdue("2026-03-19", "2026-03-12"))
   expect lateness_of(evidence, "2026-03-20") == :late(overdue("2026-03-20", "2026-03-19"))
+}
+
+test "unsound evidence leaves lateness unclear, unless nothing shows the appeal to be late" {
+  sound = delivered("2026-02-10")
+  pigeon = delivered("2026-02-17", "pigeon")
+  expect lateness_of([sound, pigeon], "2026-03-12") is none
+  expect lateness_of([sound, pigeon], "2026-03-13") == :lateness_unclear("P")
+  expect lateness_of([delivered("2025-02-10")], "2026-03-12") == :lateness_unclear("P")
 }
 
 test "evidence is asked for only if the answer depends on it" {

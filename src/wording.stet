@@ -21,6 +21,8 @@ pub fn describe(defect: Defect) -> Text {
     :lateness_disputed(overdue) =>
       "{lodged(overdue)}. The delivery dates conflict: by one the last day was "
         + "{overdue.due}, and by another it was in time."
+    :lateness_unclear(id) =>
+      "The evidence of delivery of {id} can't all be relied on, and timeliness depends on it."
     :receipt_denied(id) => "Delivery of {id} is denied, and timeliness depends on it."
     :delivery_unproved(id) => "Supply evidence of when you received {id}."
     :impossible_delivery(dated) =>

@@ -46,6 +46,8 @@ test "a defect of time or review names each date in its place" {
   expect describe(:lateness_disputed(overdue(:review_request)))
     == "The request for review against A was lodged on 2026-03-09. The delivery dates conflict: "
       + "by one the last day was 2026-03-06, and by another it was in time."
+  expect describe(:lateness_unclear("A"))
+    == "The evidence of delivery of A can't all be relied on, and timeliness depends on it."
   expect describe(:receipt_denied("A")) == "Delivery of A is denied, and timeliness depends on it."
   expect describe(:impossible_delivery(dated()))
     == "Notice A can't have been sent or received on 2026-03-10."
