@@ -13,13 +13,13 @@ The first run prints [example/report.txt](example/report.txt). The exit code is 
 
 ## The library
 
-`screening.screen` takes plain values, and uses no files and no clock. In a module in src/:
+`screening.screen` takes plain values, and uses no files and no clock. To use it in another Stet project, run `stet add PATH/src tax/screening` there, where PATH is this folder. Then:
 
     import json
-    import ./filing { Filing }
-    import ./report
-    import ./rules { Rules }
-    import ./screening
+    import tax/screening
+    import tax/screening/filing { Filing }
+    import tax/screening/report
+    import tax/screening/rules { Rules }
 
     pub fn draft_letter(rules_json: Str, filing_json: Str) -> Text {
       registry = json.decode_strict<Rules>(rules_json)

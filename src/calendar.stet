@@ -1,4 +1,7 @@
 // Counts procedural periods. A date that is none here lies beyond the year 9999, so it never comes.
+
+pub module
+
 import json { Json }
 import time { Date }
 

@@ -1,4 +1,7 @@
 // Everything that can be wrong with a challenge, and who can put it right.
+
+pub module
+
 import json { Json }
 import time { Date }
 import ./filing { Amount }

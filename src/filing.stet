@@ -1,4 +1,7 @@
 // What the registry knows about one filing.
+
+pub module
+
 import json { Json }
 import time { Date }
 

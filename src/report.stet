@@ -1,4 +1,7 @@
 // Writes a screening for people to read.
+
+pub module
+
 import printf
 import time { Date }
 import ./defects { Listed }

@@ -1,4 +1,7 @@
 // The procedural rules that the registry supplies.
+
+pub module
+
 import json { Json }
 import ./calendar { Calendar, Count, Period }
 import ./filing { Amount, Name }

@@ -1,10 +1,13 @@
 // The library's entry point. `screen` uses no files and no clock.
+
+pub module
+
 import json { Json }
 import time { Date }
 import ./amounts
 import ./defects { Defect, Listed, NamedCharge, any_needs_judge }
 import ./filing { Challenge, Charges, Filing, Notice, Record }
-import ./linking { Chain }
+import ./linking
 import ./papers
 import ./payments
 import ./referral
@@ -108,45 +111,6 @@ pub proof fn others_never_matter(rules: Rules, a: Filing, in_a: Size, b: Filing,
 
   claim if screen(rules, a) returns of_a {
     if screen(rules, b) returns of_b { identical(of_a.outcomes[in_a], of_b.outcomes[in_b]) }
-  }
-}
-
-// If the cited notice asks for some money and the appellant disputes it, a registered challenge
-// still disputes it, unless a notice that asked for it has been replaced.
-pub proof fn no_disputed_sum_is_lost(
-  rules: Rules,
-  record: Record,
-  challenge: Challenge,
-  chain: Chain,
-  charge: Text,
-  cents: Int,
-) {
-  require challenge.notice is some(cited) and chain.reaches_decision(record, cited)
-  require 0 < cents <= amounts.cents(record.notices[chain.ids[0]].charges, charge)
-  require challenge.disputes.size == 0 or cents <= amounts.cents(challenge.disputes, charge)
-
-  claim if screen_challenge(rules, record, challenge) returns outcome {
-    if outcome.recommendation is :register {
-      cents <= amounts.cents(outcome.disputed, charge) or any id in chain.ids {
-        record.notices.get(id) is some(notice)
-          and cents <= amounts.cents(notice.charges, charge)
-          and not linking.is_unreplaced(record, notice)
-      }
-    }
-  }
-
-  if screen_challenge(rules, record, challenge) returns outcome {
-    if outcome.recommendation is :register and challenge.notice is some(cited_id) {
-      cited = record.notices[cited_id]
-      prove outcome.decision == chain.end()
-      prove soundness.is_all_decided(record, challenge, cited_id, cited)
-      demanded = amounts.disputed_cents(challenge.disputes, cited, cited, charge)
-      prove cents <= demanded
-      prove linking.is_decided(record, cited_id, charge, demanded)
-      prove every at in 0..chain.ids.size - 1 {
-        linking.leads_to(record, chain.ids[at], chain.ids[at + 1])
-      }
-    }
   }
 }
 

@@ -1,4 +1,7 @@
 // Tests an act against a time limit that runs from the delivery of a notice.
+
+pub module
+
 import time { Date }
 import ./calendar { Period, meets }
 import ./defects { Act, Dated, Defect, Method, Overdue }

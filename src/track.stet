@@ -1,4 +1,7 @@
 // Adds up what a filing disputes, and assigns its case track.
+
+pub module
+
 import json { Json }
 import ./filing { Amount, Charges }
 import ./rules { Tracks }
