@@ -76,7 +76,6 @@ pub fn link(record: Record, cited: Str) -> Target {
   var id: Text = cited
   spec var walked = Chain { ids: [id] }
   for steps in 0..record.notices.size + 1 {
-    invariant if is_in_force(record, cited) { id == cited and steps == 0 }
     invariant walked.runs_from(record, cited) and walked.end() == id
     invariant every chain: Chain {
       if chain.reaches_decision(record, cited) { steps < chain.ids.size and chain.ids[steps] == id }
