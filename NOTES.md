@@ -7,7 +7,14 @@ SPEC.md names no jurisdiction, so every period, paper, fee and threshold comes f
 - **What if two challenges dispute different sums of one charge?** They are taken to overlap, and the larger counts. To have two parts add up, the registry lists them as two charges.
 - **What if nothing shows when a decision was delivered?** The challenge is in time if it would be with delivery on the day of issue. Otherwise the appellant is asked for evidence.
 - **What are the payments for?** A flat filing fee, and a share of each challenged charge that the rules may demand in advance. The fee doesn't depend on the track, or a defective challenge could raise it and hold up a valid one.
-- **What if two decisions in force ask for different prepayments on one debt?** The list has a line for each shortfall, beside its own challenges, and paying the larger cures both. One line with the larger sum would ask too much for the other challenge.
+- **What if two decisions in force ask for different prepayments on one debt?** The list has a line for each shortfall, beside its own challenges, and paying the larger cures both. One line with the larger sum would ask too much for the other challenge. But the list doesn't say that they overlap, so an appellant may pay both.
+- **Does a replacement cancel a debt that it leaves out?** It's taken to, and the appeal goes on without that debt and without a warning. If an amendment can leave part of a notice standing, such a challenge should go to a judge instead.
+- **Is one account of delivery enough?** It's believed, whoever gives it. A notice from 2020 is registered on the appellant's word that it arrived in 2026, unless the registry enters another date. The alternative is a limit from the day of issue, beyond which a judge decides.
+- **Does a review decision cure a late request for review?** It's taken to, so the request's date isn't tested, even if the delivery dates conflict. The alternative is to refer such a challenge.
+- **Should a request to waive a prepayment count wherever it's filed?** It counts only among the linked notice's papers. Under a replaced notice or a challenge it's ignored, and the appellant is asked to pay.
+- **Should the list say that a missing paper has to be signed?** It only asks for the paper, so an unsigned one brings a second list.
+- **Who enforces the day for corrections?** A screening has no memory, so a later one registers a correction that came months late. The registry itself has to refer an appellant who missed the day. The alternative is to put that day in the record.
+- **Should a data-entry mistake in one challenge stop the whole screening?** It does, with a message that gives its place. The alternative is to screen the rest and report that challenge as defective.
 
 ## Rules that must always hold
 1. One defective challenge never blocks a valid one in the same filing.
@@ -19,16 +26,16 @@ SPEC.md names no jurisdiction, so every period, paper, fee and threshold comes f
 7. The appellant gets one list, with every defect on it once.
 
 ## Other rules
-- A file that's malformed is refused whole: an unknown field, a repeated id, an impossible date, a negative amount or no challenge. That's a mistake in data entry. A reference that leads nowhere only affects the challenges that depend on it.
+- A file that's malformed is refused whole: an unknown field, a repeated id, an impossible date, a negative amount or no challenge. A reference that leads nowhere only affects the challenges that depend on it.
 - A defect of the filing itself, such as an unsigned form or an unpaid fee, is a defect of every challenge.
-- Citing a replaced notice or a reminder isn't a defect. Standing, time and papers are tested against the linked decision, and a reminder doesn't restart the time.
+- Citing a replaced notice or a reminder isn't a defect in itself. Standing, time and papers are tested against the linked decision, and a reminder doesn't restart the time.
 - Citing no notice, an unknown notice or an unknown charge is curable.
 - A judge gets a chain of notices that's broken, circular, out of order or split, and a decision that was issued or replaced after the filing. A chain is out of order if a replacement is older than what it replaces, or a reminder is older than what it repeats.
 - A judge gets a kind of notice or a method of delivery that the rules don't know, and delivery evidence dated before the notice or after the screening.
 - An appeal that's late by every date goes to a judge too. It's called late only if all the evidence is sound, and otherwise the judge is told that timeliness depends on that evidence. A denial of receipt matters only if the appeal may be late.
 - A period leaves out the day of the event. One in months ends on the same day number, or on the last day of a shorter month. A deemed day of delivery isn't moved off a closed day.
 - A missing or unfinished review needs a judge. A request for review doesn't carry over to an amended notice, and is ignored for a kind that needs no review.
-- An appeal against silence is open from the day after the authority's time ends. It needs a request for review that was in time, under the same rules of delivery. Once there's a review decision, the request's date isn't tested.
+- An appeal against silence is open from the day after the authority's time ends. It needs a request for review that was in time, under the same rules of delivery.
 - Standing belongs to an addressee, or to someone who acts for one in a capacity that the rules list. Anyone else goes to a judge.
 - A challenge with no `disputes` covers only the cited notice's charges, at the linked decision's amounts. If the cited notice lists none, it covers all of the decision's.
 - A disputed sum is cut to what the linked decision charges. If nothing is left, the challenge goes to a judge.
@@ -36,5 +43,4 @@ SPEC.md names no jurisdiction, so every period, paper, fee and threshold comes f
 - A prepayment is a percentage of the whole of each disputed charge, rounded up to a cent. Money paid on one charge doesn't count for another.
 - A shortfall is curable, unless a waiver was asked for, which needs a judge. The request goes in the record's papers for the fee, and in the linked notice's for a prepayment.
 - Papers and payments count until the day of screening, but a paper that isn't curable only until the day of filing.
-- A screening has no memory. The registry screens again after corrections, and itself refers an appellant who missed the day for them.
 - A deadline after the year 9999 is never missed, and a total too large to state takes the top track. Neither appears in the JSON.

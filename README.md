@@ -36,7 +36,7 @@ Start from the files in [example/](example). Dates are YYYY-MM-DD, amounts have 
 
 | In the rules | |
 |-|-|
-| `calendar` | `closed_weekdays`? and `holidays`? |
+| `calendar` | `closed_weekdays`? and `holidays`?. List the holidays of every year in which a deadline may fall |
 | `correct_within` | The period for corrections, from the day of screening |
 | `deemed_delivery_days` | For each method of delivery, the calendar days to add to the date of the evidence |
 | `kinds` | For each kind of notice: `appeal`, `papers`? and `prepayment`? (`percent`, `waiver_paper`?) |
@@ -50,7 +50,8 @@ Start from the files in [example/](example). Dates are YYYY-MM-DD, amounts have 
 |-|-|
 | `record` | `reference`, `filed_on`, `screened_on`, `appellant`, `notices` by id, `representative`?, `capacities`? (`name`, `person`, `papers`?), `papers`?, `fee_payments`?, and `payments`? by charge |
 | a notice | `kind`, `issued_on`, `addressees`, `charges`, `years`?, `deliveries`? (`source`, `method`, `on`), `is_receipt_denied`?, `review_requested_on`?, `papers`?, `replaced_by`? (its amendment or review decision) and `restates`? (the decision that a reminder repeats) |
-| a notice's `charges` | Amounts by the id of the debt. **Use one id for a debt in every notice, and never for two debts**: that's how it's counted once |
+| a notice's `charges` | Amounts by the id of the debt. **Use one id for a debt in every notice, and never for two debts**: that's how it's counted once. A replacement lists all that's still charged, since a debt that it leaves out is taken as cancelled |
+| a notice's `papers` | Only those of the decision in force count, including a request to waive its prepayment |
 | `challenges` | One or more, each with `notice`?, `papers`? and `disputes`? (amounts by charge, or else all that the notice charges) |
 | a paper, a payment | `name`, `is_signed`? and `lodged_on`? (the day of filing); `amount` and `on` |
 
@@ -66,11 +67,11 @@ Proved of the library, for all rules and filings:
 - **The decision.** A challenge is linked exactly when its notice leads, by amendments, reviews and reminders whose dates are in order, to a decision that was in force on the day of filing. It's linked to that one, however long the chain.
 - **Conflicting delivery dates.** If the time to appeal, or to ask for review, is met by one of the linked decision's delivery dates and missed by another, the challenge goes to a judge with that defect. A method of delivery that the rules don't know gives no date.
 - **Deadlines.** Each runs for the rules' period from the deemed day of delivery, and moves to the first day that's neither a holiday nor a closed weekday. An act is late only once that day has passed. An act that's accepted without evidence would be in time by any delivery on or after the day of issue. The last day for corrections is counted in the same way from the day of screening, whenever something is curable.
-- **No disputed money is lost.** What the cited notice asks for and a registered challenge disputes stays in dispute, unless a notice that asked for it was replaced.
+- **Disputed money.** If the cited notice asks for a sum and the appellant disputes it, a registered challenge keeps it in dispute, unless a notice that asked for it was replaced. *A replacement is trusted to list all that's still charged.*
 - **The track.** A linked challenge disputes just the sums that [NOTES.md](NOTES.md) gives it. The total has each such charge once, at the largest sum that any challenge disputes, and the track is the lowest that fits it. The track of the registered challenges is worked out in the same way. *It takes the ids on trust: a debt with two ids counts twice.*
 - **The list.** It has every challenge's defects, each once, with just the challenges that it affects. The draft has one numbered line for each, under the heading for corrections if it's curable and the one for a judge if not, and no name can break a line in two. *The words, numbers and dates in each line and heading, and which challenges the draft says aren't held up, are only tested.*
 
-Also only tested: the rest of the printed report, the JSON and the command.
+Also only tested: the rest of the printed report, the JSON, the command and use from another project.
 
 On generated rules and filings, a [plain model](src/model.tests) checks each challenge's decision, deadlines, sums, defects and recommendation, the total, both tracks and the day for corrections. It also reads the printed draft back. [The cases](src/cases.tests) have three notices, dates near 2026, and varied holidays, periods, capacities, representatives, waivers and papers. Fixed examples cover each defect's words, the year 9999, the largest sums and a filing with 40,000 challenges.
 
