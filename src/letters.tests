@@ -1,0 +1,121 @@
+// Whole filings under the example's rules, and what the appellant reads about each.
+import json
+import ./filing { Amount, Challenge, Challenges, Filing, Name, Notice, Paper, Payment, Record }
+import ./report
+import ./rules { Rules }
+import ./samples { charges, day, delivered, record_of }
+import ./screening { Recommendation, Screening }
+
+const rules_json: [u8] = embed "../example/rules.json"
+
+fn example_rules() -> Rules {
+  json.decode_strict<Rules>(rules_json) catch _ { panic("the example's rules can be read") }
+}
+
+// A decision that's in time, and has its papers.
+fn recent(take kind: Name, sums: [(Text, Amount)]) -> Notice {
+  Notice {
+    kind,
+    issued_on: day("2026-02-20"),
+    addressees: ["Ann"],
+    charges: charges(sums),
+    deliveries: [delivered("2026-02-20", "post")],
+    papers: [Paper { name: "copy of the notice" }],
+  }
+}
+
+fn replaced(take kind: Name, issued_on: Str, sums: [(Text, Amount)], take by: Name) -> Notice {
+  Notice {
+    kind,
+    issued_on: day(issued_on),
+    addressees: ["Ann"],
+    charges: charges(sums),
+    replaced_by: [by],
+  }
+}
+
+fn citing(id: Text?, disputes: [(Text, Amount)] = []) -> Challenge {
+  Challenge {
+    notice: id,
+    disputes: charges(disputes),
+    papers: [Paper { name: "statement of grounds" }],
+  }
+}
+
+// The fee is paid, and the form is signed.
+fn filed(notices: [(Text, Notice)], take challenges: Challenges) -> Filing {
+  record = Record {
+    ..record_of(notices),
+    screened_on: day("2026-03-13"),
+    papers: [Paper { name: "appeal form", is_signed: true }],
+    fee_payments: [Payment { amount: 50, on: day("2026-03-09") }],
+  }
+
+  Filing { record, challenges }
+}
+
+fn screened(appeal: Filing) -> Screening { screening.screen(example_rules(), appeal) }
+
+fn advice(appeal: Filing) -> List<Recommendation> {
+  screened(appeal).outcomes.map(outcome => outcome.recommendation)
+}
+
+fn items(result: Screening) -> List<Text> {
+  report.defect_list(result).lines().filter_map(line => Text(try line.strip_prefix("  ")))
+}
+
+fn printed(appeal: Filing) -> Text { report.full(appeal.record, screened(appeal)) }
+
+const both_years: List<(Text, Amount)> = [("tax21", 8000), ("tax22", 7000)]
+const first_year: List<(Text, Amount)> = [("tax21", 8000)]
+
+fn reviewed(listed: [(Text, Amount)]) -> Filing {
+  filed(
+    [
+      ("A", replaced("assessment", "2025-06-02", both_years, "R")),
+      ("R", recent("review decision", listed)),
+    ],
+    [citing("A", both_years), citing("A"), citing("A", first_year), citing("R")],
+  )
+}
+
+test "a disputed debt that a replacement leaves out goes to a judge" {
+  appeal = reviewed(first_year)
+  expect advice(appeal) == [:refer, :refer, :register, :register]
+  expect items(screened(appeal))
+    == [`1. Notice R doesn't say what became of "tax22", which A charged. (challenges 1, 2)`]
+  expect printed(appeal).contains("Track: small claims, with 8,000.00 in dispute\n  It may change")
+  expect json.encode(screened(appeal).defects[0].defect)
+    == `{"debt_left_out":{"notice":"R","earlier":"A","charge":"tax22"}}`
+}
+
+test "a replacement cancels a debt by listing it at 0.00" {
+  appeal = reviewed(first_year + [("tax22", 0)])
+  expect advice(appeal) == [:register, :register, :register, :register]
+  expect printed(appeal).ends_with("with 8,000.00 in dispute\n\nNo defects were found in TA-1.\n")
+}
+
+fn amended_and_reviewed(amended: [(Text, Amount)]) -> Filing {
+  filed(
+    [
+      ("A", replaced("assessment", "2025-06-02", both_years, "B")),
+      ("B", replaced("assessment", "2025-09-01", amended, "R")),
+      ("R", recent("review decision", first_year)),
+    ],
+    [citing("A")],
+  )
+}
+
+test "the last replaced notice that lists a debt says whether it still stood" {
+  expect advice(amended_and_reviewed(first_year + [("tax22", 0)])) == [:register]
+
+  lowered = amended_and_reviewed(first_year + [("tax22", 3000)])
+  expect advice(lowered) == [:refer]
+  expect items(screened(lowered))
+    == [`1. Notice R doesn't say what became of "tax22", which B charged. (challenge 1)`]
+
+  silent = amended_and_reviewed(first_year)
+  expect advice(silent) == [:refer]
+  expect items(screened(silent))
+    == [`1. Notice R doesn't say what became of "tax22", which A charged. (challenge 1)`]
+}
