@@ -6,8 +6,24 @@ import ./rules { Rules }
 import ./screening { screen_challenge }
 import ./soundness
 
+// A notice that asked for this much was replaced, and one further on lists the debt at less. That
+// one is no mere reminder: it's the decision, or was itself replaced on the way there.
+pub spec fn is_lowered(record: Record, chain: Chain, charge: Str, cents: Int) -> Bool {
+  any later in 0..chain.ids.size {
+    record.notices.get(chain.ids[later]) is some(lowering)
+      and (later == chain.ids.size - 1 or not linking.is_unreplaced(record, lowering))
+      and lowering.charges.get(charge) is some(listed)
+      and listed.units < cents
+      and any earlier in 0..later {
+        record.notices.get(chain.ids[earlier]) is some(charging)
+          and not linking.is_unreplaced(record, charging)
+          and cents <= amounts.cents(charging.charges, charge)
+      }
+  }
+}
+
 // If the cited notice asks for some money and the appellant disputes it, a registered challenge
-// still disputes it, unless a notice that asked for it has been replaced.
+// still disputes it, unless a later notice has lowered or cancelled it in so many words.
 pub proof fn no_disputed_sum_is_lost(
   rules: Rules,
   record: Record,
@@ -22,11 +38,7 @@ pub proof fn no_disputed_sum_is_lost(
 
   claim if screen_challenge(rules, record, challenge) returns outcome {
     if outcome.recommendation is :register {
-      cents <= amounts.cents(outcome.disputed, charge) or any id in chain.ids {
-        record.notices.get(id) is some(notice)
-          and cents <= amounts.cents(notice.charges, charge)
-          and not linking.is_unreplaced(record, notice)
-      }
+      cents <= amounts.cents(outcome.disputed, charge) or is_lowered(record, chain, charge, cents)
     }
   }
 
