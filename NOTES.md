@@ -8,7 +8,7 @@ SPEC.md names no jurisdiction, so every period, paper, fee and threshold comes f
 - **What if nothing shows when a decision was delivered?** The challenge is in time if it would be with delivery on the day of issue. Otherwise the appellant is asked for evidence.
 - **What are the payments for?** A flat filing fee, and a share of each challenged charge that the rules may demand in advance. The fee doesn't depend on the track, or a defective challenge could raise it and hold up a valid one.
 - **What if two decisions in force ask for different prepayments on one debt?** The list has a line for each shortfall, beside its own challenges, and paying the larger cures both. One line with the larger sum would ask too much for the other challenge. But the list doesn't say that they overlap, so an appellant may pay both.
-- **Does a replacement cancel a debt that it leaves out?** It's taken to, and the appeal goes on without that debt and without a warning. If an amendment can leave part of a notice standing, such a challenge should go to a judge instead.
+- **What if the cited notice lists a debt at 0.00, an amendment charges it, and the decision leaves it out?** The cited notice doesn't charge it, so the challenge isn't referred for it, even if its `disputes` name that debt. One that cites the amendment is. The alternative is to refer whenever the cited notice lists the debt at all.
 - **Is one account of delivery enough?** It's believed, whoever gives it. A notice from 2020 is registered on the appellant's word that it arrived in 2026, unless the registry enters another date. The alternative is a limit from the day of issue, beyond which a judge decides.
 - **Does a review decision cure a late request for review?** It's taken to, so the request's date isn't tested, even if the delivery dates conflict. The alternative is to refer such a challenge.
 - **Should a request to waive a prepayment count wherever it's filed?** It counts only among the linked notice's papers. Under a replaced notice or a challenge it's ignored, and the appellant is asked to pay.
@@ -24,6 +24,7 @@ SPEC.md names no jurisdiction, so every period, paper, fee and threshold comes f
 5. A challenge is registered only against the decision that was in force on the day of filing.
 6. Nobody loses a day of their time limit, and no limit ends on a day when the registry is closed.
 7. The appellant gets one list, with every defect on it once.
+8. A registered challenge loses disputed money only if a notice that charged it was replaced, and another lists that debt at a lower sum, or at 0.00.
 
 ## Other rules
 - A file that's malformed is refused whole: an unknown field, a repeated id, an impossible date, a negative amount or no challenge. A reference that leads nowhere only affects the challenges that depend on it.
@@ -40,6 +41,7 @@ SPEC.md names no jurisdiction, so every period, paper, fee and threshold comes f
 - A challenge with no `disputes` covers only the cited notice's charges, at the linked decision's amounts. If the cited notice lists none, it covers all of the decision's.
 - A disputed sum is cut to what the linked decision charges. If nothing is left, the challenge goes to a judge.
 - A challenge also goes to a judge if it disputes a sum that only reminders demand: more than any decision or replaced notice in its chain charges. That part doesn't count toward the track.
+- A replacement cancels a debt only by listing it at 0.00. If a challenge disputes a debt that its cited notice charges, and the linked decision doesn't list it, the last replaced notice on the way that does list it settles the matter: above 0.00, the challenge goes to a judge, and keeps its other defects. The sum counts toward neither the track nor a prepayment, and the report says that the track may change.
 - A prepayment is a percentage of the whole of each disputed charge, rounded up to a cent. Money paid on one charge doesn't count for another.
 - A shortfall is curable, unless a waiver was asked for, which needs a judge. The request goes in the record's papers for the fee, and in the linked notice's for a prepayment.
 - Papers and payments count until the day of screening, but a paper that isn't curable only until the day of filing.

@@ -115,6 +115,25 @@ pub fn build(changes: [Change]) -> Filing {
   Filing { record, challenges }
 }
 
+pub type Tie = replaced | reminder
+
+// Notices 0, 1 and so on, each with a challenge, and each tied to the next. All charge the debt a.
+pub fn chain_of(ties: [Tie]) -> Filing {
+  valid = build([])
+  var record = Record { ..valid.record, notices: Map() }
+  for at in 0..=ties.size {
+    var notice = valid.record.notices["a"]
+    if ties.get(at) == :replaced { notice.replaced_by = ["{at + 1}"] }
+    if ties.get(at) == :reminder { notice.restates = "{at + 1}" }
+    record.notices["{at}"] = notice
+  }
+
+  Filing {
+    record,
+    challenges: record.notices.map((id, _) => Challenge { ..citing(:a), notice: id }),
+  }
+}
+
 pub type PaperName = form | grounds | waiver
 pub type Role = heir | guardian | friend
 pub type Person = bob | cy

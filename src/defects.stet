@@ -35,6 +35,7 @@ pub type Defect =
   | unknown_charge(NamedCharge)
   | nothing_in_dispute(Text)
   | undecided_demand(NamedCharge)
+  | debt_left_out(LeftOut)
   | unpaid(Owed)
   | waiver_requested(Owed)
 
@@ -50,6 +51,9 @@ pub data Wanted { paper: Text, subject: Subject, is_curable: Bool }
 // What a paper is needed for.
 pub type Subject = filing | challenge | notice(Text) | person(Text)
 pub data NamedCharge { notice: Text, charge: Text }
+
+// The decision `notice` doesn't list a debt that the replaced notice `earlier` charged.
+pub data LeftOut { notice: Text, earlier: Text, charge: Text }
 
 // With no charge, it's the filing fee.
 pub data Owed { charge: Text?, amount: Amount }
@@ -71,7 +75,7 @@ pub fn Defect.is_curable(self) -> Bool {
     :missing_paper(wanted) | :unsigned_paper(wanted) => wanted.is_curable
     :no_standing(_) => false
     :unknown_charge(_) => true
-    :nothing_in_dispute(_) | :undecided_demand(_) => false
+    :nothing_in_dispute(_) | :undecided_demand(_) | :debt_left_out(_) => false
     :unpaid(_) => true
     :waiver_requested(_) => false
   }

@@ -50,6 +50,15 @@ pub proof fn no_disputed_sum_is_lost(
       demanded = amounts.disputed_cents(challenge.disputes, cited, cited, charge)
       prove cents <= demanded
       prove linking.is_decided(record, cited_id, charge, demanded)
+      prove soundness.is_none_left_out(
+        record,
+        challenge,
+        cited_id,
+        cited,
+        record.notices[chain.end()],
+      )
+      prove record.notices[chain.end()].charges.has(charge)
+        or linking.last_to_charge(record, cited_id, charge) is none
       prove every at in 0..chain.ids.size - 1 {
         linking.leads_to(record, chain.ids[at], chain.ids[at + 1])
       }

@@ -104,6 +104,9 @@ proof fn keeps_outcome(rules: Rules, a: Record, b: Record, challenge: Challenge,
       prove soundness.is_all_decided(a, challenge, cited_id, cited)
       keeps_decided(a, b, cited_id, chain)
       prove soundness.is_all_decided(b, challenge, cited_id, cited)
+      prove soundness.is_none_left_out(a, challenge, cited_id, cited, decision)
+      keeps_cancelled(a, b, cited_id, chain)
+      prove soundness.is_none_left_out(b, challenge, cited_id, cited, decision)
 
       // So it's registered in `b` too, and the rest of its outcome comes from the same notices.
       prove soundness.is_sound(rules, b, challenge)
@@ -125,6 +128,23 @@ proof fn keeps_decided(a: Record, b: Record, cited: Str, chain: Chain) {
   claim every charge: Text {
     every cents: Int {
       if linking.is_decided(a, cited, charge, cents) { linking.is_decided(b, cited, charge, cents) }
+    }
+  }
+}
+
+proof fn keeps_cancelled(a: Record, b: Record, cited: Str, chain: Chain) {
+  require chain.reaches_decision(a, cited), chain.reaches_decision(b, cited)
+  require is_same_filing(a, b), keeps_notices(a, b, chain)
+
+  claim every charge: Text {
+    if linking.last_to_charge(a, cited, charge) is none {
+      linking.last_to_charge(b, cited, charge) is none
+    }
+  }
+
+  prove every charge: Text {
+    every id in chain.ids {
+      linking.replaced_listing(a, id, charge) == linking.replaced_listing(b, id, charge)
     }
   }
 }

@@ -119,3 +119,18 @@ test "the last replaced notice that lists a debt says whether it still stood" {
   expect items(screened(silent))
     == [`1. Notice R doesn't say what became of "tax22", which A charged. (challenge 1)`]
 }
+
+test "a debt that's left out needs no prepayment, and hides no other defect" {
+  appeal = filed(
+    [
+      ("P0", replaced("penalty", "2026-02-10", [("pen", 1000)], "P")),
+      ("P", recent("penalty", [("other", 200)])),
+    ],
+    [citing("P0")],
+  )
+
+  expect items(screened(appeal)) == [
+    "1. Notice P charges nothing that the appellant disputes. (challenge 1)",
+    `2. Notice P doesn't say what became of "pen", which P0 charged. (challenge 1)`,
+  ]
+}

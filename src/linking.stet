@@ -1,6 +1,6 @@
 // Finds the decision that a challenge is really against.
 import ./defects { Dated, Defect, Link }
-import ./filing { Notice, Record }
+import ./filing { Amount, Notice, Record }
 
 pub type Target = decision(Text) | unlinked(Defect)
 
@@ -137,6 +137,74 @@ pub fn later_replacements(id: Str, in_force: Notice) -> List<Defect> {
   in_force.replaced_by.map(later => Defect.replaced_after_filing(Link { from: id, to: later }))
 }
 
+// Returns the ids on the way from a linked notice to its decision, both included.
+pub fn way_from(record: Record, cited: Str) -> List<Text> {
+  claim every chain: Chain {
+    if chain.reaches_decision(record, cited) { result == chain.ids }
+  }
+
+  prove every chain: Chain {
+    if chain.reaches_decision(record, cited) { chain.ids.size <= record.notices.size }
+  } by {
+    chains_are_short(record, cited, chain)
+  }
+
+  var ids = List<Text>(), id: Text = cited
+  for steps in 0..record.notices.size {
+    invariant ids.size == steps
+    invariant every chain: Chain {
+      if chain.reaches_decision(record, cited) {
+        steps < chain.ids.size and chain.ids[steps] == id and ids == chain.ids[..steps]
+      }
+    }
+
+    ids.push(id)
+    :follow(next) = step(record, id) else return ids
+    id = next
+  }
+
+  ids
+}
+
+// What the notice lists for a debt, if it had been replaced by the day of filing.
+pub spec fn replaced_listing(record: Record, id: Str, charge: Str) -> Amount? {
+  notice = try record.notices.get(id)
+  if is_unreplaced(record, notice) { none } else { notice.charges.get(charge) }
+}
+
+// This is the chain's last replaced notice to list the debt.
+pub spec fn Chain.lists_last(self, record: Record, charge: Str, at: Int) -> Bool {
+  0 <= at < @ids.size
+    and replaced_listing(record, @ids[at], charge) is not none
+    and every later in at + 1..@ids.size { replaced_listing(record, @ids[later], charge) is none }
+}
+
+// Returns the last replaced notice on the way to list this debt, unless it cancelled it.
+pub fn last_to_charge(record: Record, cited: Str, charge: Str) -> Text? {
+  claim every chain: Chain {
+    if chain.reaches_decision(record, cited) {
+      (result is none and every id in chain.ids { replaced_listing(record, id, charge) is none })
+        or any at, id in chain.ids {
+          chain.lists_last(record, charge, at)
+            and replaced_listing(record, id, charge) is some(listed)
+            and if listed > 0 { result == id } else { result is none }
+        }
+    }
+  }
+
+  way = way_from(record, cited)
+  for at, id in reverse way {
+    invariant every later in at..way.size { replaced_listing(record, way[later], charge) is none }
+
+    notice = record.notices.get(id) else continue
+    if is_replaced(record, notice) and notice.charges.get(charge) is some(listed) {
+      return if listed > 0 { id } else { none }
+    }
+  }
+
+  none
+}
+
 // On the way from the cited notice, this much is charged by a decision or by a replaced notice.
 pub fn is_decided(record: Record, cited: Str, charge: Str, cents: Int) -> Bool {
   claim every chain: Chain {
@@ -178,11 +246,15 @@ fn decides(record: Record, id: Str, charge: Str, cents: Int) -> Bool {
 
   notice = record.notices.get(id) else return false
   charged = notice.charges.get(charge) else return false
-  is_replaced = notice.replaced_by.any(later => {
+  cents <= charged.units and (notice.restates is none or is_replaced(record, notice))
+}
+
+fn is_replaced(record: Record, notice: Notice) -> Bool {
+  claim result == not is_unreplaced(record, notice)
+
+  notice.replaced_by.any(later => {
     (record.notices.get(later) else return true).issued_on <= record.filed_on
   })
-
-  cents <= charged.units and (notice.restates is none or is_replaced)
 }
 
 // A chain that reaches a decision passes no notice twice, so `link` takes enough steps for it.

@@ -2,12 +2,15 @@
 // only types and the wording of each defect with the library.
 import time { Date }
 import ./calendar { Period }
-import ./cases { Change, Variation, build, model_rules, varied }
-import ./defects { Act, Dated, Defect, Link, Method, NamedCharge, Overdue, Owed, Subject, Wanted }
+import ./cases { Change, Tie, Variation, build, chain_of, model_rules, varied }
+import ./defects {
+  Act, Dated, Defect, LeftOut, Link, Method, NamedCharge, Overdue, Owed, Subject, Wanted,
+}
 import ./filing { Amount, Challenge, Charges, Filing, Money, Name, Notice, Paper, Payment, Record }
 import ./linking { Target }
 import ./report
 import ./rules { Requirement, Review, Rules }
+import ./samples { charges }
 import ./screening { Outcome, Recommendation, screen }
 import ./timeliness { Reading }
 import ./wording
@@ -207,17 +210,23 @@ fn Model.need_review(edit self, id: Str, decision: Notice, review: Review) {
 }
 
 // The cited notice leads to a decision, so each notice on the way has one successor.
-fn Model.need_decided(edit self, challenge: Challenge, cited: Str) {
-  var deciding = List<Notice>(), notice = @record.notices[cited]
+fn stops_from(record: Record, cited: Str) -> List<Stop> {
+  var stops = List<Stop>(), id: Text = cited
   loop {
-    later = notice.replaced_by.first_where(id => @record.notices[id].issued_on <= @record.filed_on)
-    if later is not none or notice.restates is none { deciding.push(notice) }
-    next: Text = later else (notice.restates else break)
-    notice = @record.notices[next]
+    notice = record.notices[id]
+    later = notice.replaced_by.first_where(to => record.notices[to].issued_on <= record.filed_on)
+    stops.push(Stop { id, notice, is_replaced: later is not none })
+    id = later else (notice.restates else return stops)
   }
+}
 
+data Stop { id: Text, notice: Notice, is_replaced: Bool }
+
+fn Model.need_decided(edit self, challenge: Challenge, cited: Str, decision: Str) {
+  stops = stops_from(@record, cited)
+  deciding = stops.filter(stop => stop.is_replaced or stop.id == decision)
   for charge, demanded in @record.notices[cited].charges {
-    decided = deciding.filter_map(each => each.charges.get(charge)).max() else 0
+    decided = deciding.filter_map(stop => stop.notice.charges.get(charge)).max() else 0
     wanted = if challenge.disputes.is_empty() {
       demanded
     } else {
@@ -226,6 +235,11 @@ fn Model.need_decided(edit self, challenge: Challenge, cited: Str) {
 
     if demanded > decided and wanted > decided {
       @found.push(:undecided_demand(NamedCharge { notice: cited, charge }))
+    }
+
+    last = deciding.last_where(stop => stop.notice.charges.has(charge)) else continue
+    if demanded > 0 and wanted > 0 and last.is_replaced and last.notice.charges[charge] > 0 {
+      @found.push(:debt_left_out(LeftOut { notice: decision, earlier: last.id, charge }))
     }
   }
 }
@@ -294,7 +308,7 @@ fn expected_outcome(registry: Rules, record: Record, challenge: Challenge) -> Ou
       :decision(id) => {
         decision = id
         disputed = model.test_decision(challenge, record.notices[cited], id)
-        model.need_decided(challenge, cited)
+        model.need_decided(challenge, cited, id)
       }
     }
   } else {
@@ -422,6 +436,23 @@ test "the model agrees under other rules, and with other papers and payments" (
       expect_agreement(case.rules, case.filing)
     }
   }
+}
+
+// Generated changes seldom build a long chain, so this tries every way to list one debt along one.
+test "the model agrees on every chain of four notices" {
+  var appeal = chain_of([each(Tie.all), each(Tie.all), each(Tie.all)])
+  for id in appeal.record.notices.keys() {
+    if each<Amount?>(none, 0, 300, 700) is some(sum) {
+      appeal.record.notices[id].charges["b"] = sum
+    }
+  }
+
+  for sum in [0, 500] {
+    disputes = charges([("a", 500), ("b", Money(sum))])
+    appeal.challenges.push(Challenge { ..appeal.challenges[0], disputes })
+  }
+
+  expect_agreement(model_rules(), appeal)
 }
 
 test "challenging everything twice changes neither the track nor the defects" (

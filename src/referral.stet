@@ -23,6 +23,7 @@ pub spec fn needs_judge(rules: Rules, record: Record, challenge: Challenge) -> B
   decision_needs_judge(rules, record, decision)
     or amounts.is_moot(challenge.disputes, cited, decision)
     or not soundness.is_all_decided(record, challenge, cited_id, cited)
+    or not soundness.is_none_left_out(record, challenge, cited_id, cited, decision)
     or (asks_to_waive_prepayment(rules, record, decision)
       and not soundness.is_prepaid(rules, record, challenge, cited, decision))
 }

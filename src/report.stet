@@ -131,8 +131,9 @@ fn track_lines(result: Screening) -> List<Text> {
 }
 
 fn is_amount_unknown(outcome: Outcome) -> Bool {
-  outcome.decision is none
-    or outcome.defects.any(defect => defect is :unknown_charge(_) | :undecided_demand(_))
+  outcome.decision is none or outcome.defects.any(defect => {
+    defect is :unknown_charge(_) | :undecided_demand(_) | :debt_left_out(_)
+  })
 }
 
 fn label(record: Record, id: Str) -> Text {

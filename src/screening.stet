@@ -5,7 +5,7 @@ pub module
 import json { Json }
 import time { Date }
 import ./amounts
-import ./defects { Defect, Listed, NamedCharge, any_needs_judge }
+import ./defects { Defect, LeftOut, Listed, NamedCharge, any_needs_judge }
 import ./filing { Challenge, Charges, Filing, Notice, Record }
 import ./linking
 import ./papers
@@ -191,6 +191,7 @@ pub fn screen_challenge(rules: Rules, record: Record, challenge: Challenge) -> O
     + decision_defects(rules, record, id, notice)
     + amounts.check(challenge.disputes, cited_notice, id, notice)
     + demand_defects(record, challenge, cited, cited_notice)
+    + left_out_defects(record, challenge, cited, cited_notice, id, notice)
     + prepayment_defects(rules, record, notice, disputed)
 
   // These steps keep the proofs of the claims short.
@@ -205,6 +206,7 @@ pub fn screen_challenge(rules: Rules, record: Record, challenge: Challenge) -> O
       or any_needs_judge(decision_defects(rules, record, id, notice))
       or any_needs_judge(amounts.check(challenge.disputes, cited_notice, id, notice))
       or any_needs_judge(demand_defects(record, challenge, cited, cited_notice))
+      or any_needs_judge(left_out_defects(record, challenge, cited, cited_notice, id, notice))
       or any_needs_judge(prepayment))
 
   Outcome {
@@ -259,6 +261,26 @@ fn demand_defects(record: Record, challenge: Challenge, id: Str, cited: Notice) 
   amounts.disputed(challenge.disputes, cited, cited).filter_map((charge, sum) => {
     if linking.is_decided(record, id, charge, sum.units) { return none }
     Defect.undecided_demand(NamedCharge { notice: id, charge })
+  })
+}
+
+// A replacement cancels a debt only by listing it at 0.00. One that it leaves out may still stand.
+fn left_out_defects(
+  record: Record,
+  challenge: Challenge,
+  cited_id: Str,
+  cited: Notice,
+  id: Str,
+  decision: Notice,
+) -> List<Defect> {
+  claim result.is_empty()
+    == soundness.is_none_left_out(record, challenge, cited_id, cited, decision)
+  claim any_needs_judge(result) == not result.is_empty()
+
+  amounts.disputed(challenge.disputes, cited, cited).filter_map((charge, _) => {
+    if decision.charges.has(charge) { return none }
+    earlier = try linking.last_to_charge(record, cited_id, charge)
+    Defect.debt_left_out(LeftOut { notice: id, earlier, charge })
   })
 }
 

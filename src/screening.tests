@@ -132,7 +132,8 @@ test "a reminder may demand what a later decision has since lowered or cancelled
   }
 
   reminder = Notice { ..original, restates: "old", replaced_by: each<List<filing.Name>>([], ["P"]) }
-  record = record_of([("old", original), ("reminder", reminder), ("P", penalty())])
+  lowered = Notice { ..penalty(), charges: charges([("penalty 23", 500), ("interest", 0)]) }
+  record = record_of([("old", original), ("reminder", reminder), ("P", lowered)])
   outcome = screen_challenge(sample_rules(), record, Challenge { notice: "reminder" })
   expect outcome.recommendation == :register and outcome.disputed == penalty().charges
 }

@@ -20,6 +20,7 @@ pub spec fn is_sound(rules: Rules, record: Record, challenge: Challenge) -> Bool
     and is_open_to_appeal(rules, record, decision)
     and amounts.is_clear(challenge.disputes, cited, decision)
     and is_all_decided(record, challenge, cited_id, cited)
+    and is_none_left_out(record, challenge, cited_id, cited, decision)
     and is_prepaid(rules, record, challenge, cited, decision)
 }
 
@@ -69,6 +70,22 @@ pub spec fn is_all_decided(record: Record, challenge: Challenge, id: Str, cited:
         charge,
         amounts.disputed_cents(challenge.disputes, cited, cited, charge),
       )
+    }
+  }
+}
+
+// The decision lists each of the cited notice's debts that's disputed, unless it had been
+// cancelled.
+pub spec fn is_none_left_out(
+  record: Record,
+  challenge: Challenge,
+  cited_id: Str,
+  cited: Notice,
+  decision: Notice,
+) -> Bool {
+  every charge: Text {
+    if amounts.disputed_cents(challenge.disputes, cited, cited, charge) > 0 {
+      decision.charges.has(charge) or linking.last_to_charge(record, cited_id, charge) is none
     }
   }
 }

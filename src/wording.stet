@@ -45,6 +45,8 @@ pub fn describe(defect: Defect) -> Text {
     :nothing_in_dispute(id) => "Notice {id} charges nothing that the appellant disputes."
     :undecided_demand(named) =>
       "Notice {named.notice} demands more for \"{named.charge}\" than the decision that it repeats."
+    :debt_left_out(left) => "Notice {left.notice} doesn't say what became of \"{left.charge}\", "
+      + "which {left.earlier} charged."
     :unpaid(owed) => "Pay {debt(owed)}."
     :waiver_requested(owed) => "The appellant asks to be excused from paying {debt(owed)}."
   }

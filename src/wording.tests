@@ -1,5 +1,5 @@
 // The other tests take these words as given, so each defect's are written out here.
-import ./defects { Dated, Link, Method, NamedCharge, Subject }
+import ./defects { Dated, LeftOut, Link, Method, NamedCharge, Subject }
 import ./samples { day }
 
 fn link() -> Link { Link { from: "A", to: "B" } }
@@ -75,6 +75,8 @@ test "any other defect for a judge is a finding, and asks nothing of the appella
     == "Notice A charges nothing that the appellant disputes."
   expect describe(:undecided_demand(NamedCharge { notice: "A", charge: "tax" }))
     == `Notice A demands more for "tax" than the decision that it repeats.`
+  expect describe(:debt_left_out(LeftOut { notice: "B", earlier: "A", charge: "tax" }))
+    == `Notice B doesn't say what became of "tax", which A charged.`
   expect describe(:waiver_requested(Owed { charge: none, amount: 50 }))
     == "The appellant asks to be excused from paying the 50.00 that is outstanding of the filing fee."
 }
