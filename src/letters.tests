@@ -134,3 +134,54 @@ test "a debt that's left out needs no prepayment, and hides no other defect" {
     `2. Notice P doesn't say what became of "pen", which P0 charged. (challenge 1)`,
   ]
 }
+
+// Challenge 1 cites a penalty that was replaced, and challenge 2 cites its replacement.
+fn unpaid_penalty() -> Filing {
+  filed(
+    [
+      ("P0", replaced("penalty", "2026-02-10", [("pen", 1000)], "P")),
+      ("P", recent("penalty", [("pen", 1000)])),
+    ],
+    [citing("P0"), citing("P")],
+  )
+}
+
+fn hardship() -> Paper { Paper { name: "hardship application" } }
+
+const outstanding: Str = "the 100.00 that is outstanding of the prepayment on pen."
+
+test "a hardship application counts under the cited notice or the challenge, and for no other" {
+  var appeal = unpaid_penalty()
+  if each(true, false) {
+    appeal.record.notices["P0"].papers.push(hardship())
+  } else {
+    appeal.challenges[0].papers.push(hardship())
+  }
+
+  expect advice(appeal) == [:refer, :correct]
+  expect items(screened(appeal)) == [
+    "1. Pay {outstanding} (challenge 2)",
+    "2. The appellant asks to be excused from paying {outstanding} (challenge 1)",
+  ]
+}
+
+test "a hardship application among the filing's papers counts for all, until the screening" {
+  var appeal = unpaid_penalty()
+  appeal.record.papers.push(hardship())
+  expect advice(appeal) == [:refer, :refer]
+
+  appeal.record.papers[1].lodged_on = day("2026-03-14")
+  expect items(screened(appeal)) == ["1. Pay {outstanding} (challenges 1, 2)"]
+}
+
+test "a request to waive the fee counts only among the filing's papers" {
+  var appeal = reviewed(both_years)
+  request = Paper { name: "fee waiver application" }
+  appeal.record.fee_payments = []
+  appeal.record.notices["R"].papers.push(request)
+  appeal.challenges[0].papers.push(request)
+  expect advice(appeal) == [:correct, :correct, :correct, :correct]
+
+  appeal.record.papers.push(request)
+  expect advice(appeal) == [:refer, :refer, :refer, :refer]
+}
