@@ -245,7 +245,8 @@ fn Model.need_decided(edit self, challenge: Challenge, cited: Str, decision: Str
 }
 
 // Returns what the challenge disputes.
-fn Model.test_decision(edit self, challenge: Challenge, cited: Notice, id: Str) -> Charges {
+fn Model.test_decision(edit self, challenge: Challenge, cited_id: Str, id: Str) -> Charges {
+  cited = @record.notices[cited_id]
   decision = @record.notices[id]
   for to in decision.replaced_by { @found.push(:replaced_after_filing(Link { from: id, to })) }
   @need_standing(id, decision)
@@ -282,9 +283,11 @@ fn Model.test_decision(edit self, challenge: Challenge, cited: Notice, id: Str) 
 
   @need_papers(kind.papers, decision.papers, :notice(id))
   rule = kind.prepayment else return disputed
+  on_the_way = stops_from(@record, cited_id).flat_map(stop => stop.notice.papers)
+  lodged = @record.papers + challenge.papers + on_the_way
   for debt, _ in disputed {
     cents = (decision.charges[debt].units * rule.percent).ceil_div(100)
-    @need_money(debt, cents, @record.payments.get(debt) else [], rule.waiver_paper, decision.papers)
+    @need_money(debt, cents, @record.payments.get(debt) else [], rule.waiver_paper, lodged)
   }
 
   disputed
@@ -307,7 +310,7 @@ fn expected_outcome(registry: Rules, record: Record, challenge: Challenge) -> Ou
       :unlinked(defect) => model.found.push(defect)
       :decision(id) => {
         decision = id
-        disputed = model.test_decision(challenge, record.notices[cited], id)
+        disputed = model.test_decision(challenge, cited, id)
         model.need_decided(challenge, cited, id)
       }
     }
@@ -453,6 +456,20 @@ test "the model agrees on every chain of four notices" {
   }
 
   expect_agreement(model_rules(), appeal)
+}
+
+test "the model agrees wherever along a chain a waiver is asked for" {
+  registry = varied([], [:allow_waivers]).rules
+  var appeal = chain_of([each(Tie.all), each(Tie.all), each(Tie.all)])
+  appeal.record.payments = Map()
+  request = Paper { name: "waiver", lodged_on: plus(appeal.record.screened_on, each(0, 1)) }
+  match each(0..9) {
+    at if at < 4 => appeal.record.notices["{at}"].papers.push(request)
+    at if at < 8 => appeal.challenges[at - 4].papers.push(request)
+    else => appeal.record.papers.push(request)
+  }
+
+  expect_agreement(registry, appeal)
 }
 
 test "challenging everything twice changes neither the track nor the defects" (

@@ -24,7 +24,7 @@ pub spec fn needs_judge(rules: Rules, record: Record, challenge: Challenge) -> B
     or amounts.is_moot(challenge.disputes, cited, decision)
     or not soundness.is_all_decided(record, challenge, cited_id, cited)
     or not soundness.is_none_left_out(record, challenge, cited_id, cited, decision)
-    or (asks_to_waive_prepayment(rules, record, decision)
+    or (asks_to_waive_prepayment(rules, record, challenge, cited_id, decision)
       and not soundness.is_prepaid(rules, record, challenge, cited, decision))
 }
 
@@ -65,8 +65,20 @@ pub spec fn route_needs_judge(
   }
 }
 
-pub spec fn asks_to_waive_prepayment(rules: Rules, record: Record, decision: Notice) -> Bool {
+// The request may be with the filing, this challenge or any notice on the way to the decision.
+pub spec fn asks_to_waive_prepayment(
+  rules: Rules,
+  record: Record,
+  challenge: Challenge,
+  cited_id: Str,
+  decision: Notice,
+) -> Bool {
   rules.kinds.get(decision.kind) is some(kind)
     and kind.prepayment is some(rule)
-    and payments.is_waiver_lodged(record, rule.waiver_paper, decision.papers)
+    and (payments.is_waiver_lodged(record, rule.waiver_paper, record.papers)
+      or payments.is_waiver_lodged(record, rule.waiver_paper, challenge.papers)
+      or any id in linking.way_from(record, cited_id) {
+        record.notices.get(id) is some(notice)
+          and payments.is_waiver_lodged(record, rule.waiver_paper, notice.papers)
+      })
 }

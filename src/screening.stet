@@ -200,7 +200,8 @@ pub fn screen_challenge(rules: Rules, record: Record, challenge: Challenge) -> O
   spec is_prepaid = soundness.is_prepaid(rules, record, challenge, cited_notice, notice)
   prove prepayment.is_empty() == is_prepaid
   prove any_needs_judge(prepayment)
-    == (not is_prepaid and referral.asks_to_waive_prepayment(rules, record, notice))
+    == (not is_prepaid
+      and referral.asks_to_waive_prepayment(rules, record, challenge, cited, notice))
   prove any_needs_judge(found)
     == (is_common_for_judge
       or any_needs_judge(decision_defects(rules, record, id, notice))
