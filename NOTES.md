@@ -11,7 +11,6 @@ SPEC.md names no jurisdiction, so every period, paper, fee and threshold comes f
 - **What if the cited notice lists a debt at 0.00, an amendment charges it, and the decision leaves it out?** The cited notice doesn't charge it, so the challenge isn't referred for it, even if its `disputes` name that debt. One that cites the amendment is. The alternative is to refer whenever the cited notice lists the debt at all.
 - **Is one account of delivery enough?** It's believed, whoever gives it. A notice from 2020 is registered on the appellant's word that it arrived in 2026, unless the registry enters another date. The alternative is a limit from the day of issue, beyond which a judge decides.
 - **Does a review decision cure a late request for review?** It's taken to, so the request's date isn't tested, even if the delivery dates conflict. The alternative is to refer such a challenge.
-- **Should a request to waive a prepayment count wherever it's filed?** It counts only among the linked notice's papers. Under a replaced notice or a challenge it's ignored, and the appellant is asked to pay.
 - **Should the list say that a missing paper has to be signed?** It only asks for the paper, so an unsigned one brings a second list.
 - **Who enforces the day for corrections?** A screening has no memory, so a later one registers a correction that came months late. The registry itself has to refer an appellant who missed the day. The alternative is to put that day in the record.
 - **Should a data-entry mistake in one challenge stop the whole screening?** It does, with a message that gives its place. The alternative is to screen the rest and report that challenge as defective.
@@ -43,6 +42,6 @@ SPEC.md names no jurisdiction, so every period, paper, fee and threshold comes f
 - A challenge also goes to a judge if it disputes a sum that only reminders demand: more than any decision or replaced notice in its chain charges. That part doesn't count toward the track.
 - A replacement cancels a debt only by listing it at 0.00. If a challenge disputes a debt that its cited notice charges, and the linked decision doesn't list it, the last replaced notice on the way that does list it settles the matter: above 0.00, the challenge goes to a judge, and keeps its other defects. The sum counts toward neither the track nor a prepayment, and the report says that the track may change.
 - A prepayment is a percentage of the whole of each disputed charge, rounded up to a cent. Money paid on one charge doesn't count for another.
-- A shortfall is curable, unless a waiver was asked for, which needs a judge. The request goes in the record's papers for the fee, and in the linked notice's for a prepayment.
+- A shortfall is curable, unless a waiver was asked for, which needs a judge. For the fee, the request counts only among the filing's papers. For a prepayment, it also counts among the challenge's own, or those of any notice on the way from the cited one to the linked decision, both included. Another challenge's papers never count.
 - Papers and payments count until the day of screening, but a paper that isn't curable only until the day of filing.
 - A deadline after the year 9999 is never missed, and a total too large to state takes the top track. Neither appears in the JSON.

@@ -51,7 +51,7 @@ Start from the files in [example/](example). Dates are YYYY-MM-DD, amounts have 
 | `record` | `reference`, `filed_on`, `screened_on`, `appellant`, `notices` by id, `representative`?, `capacities`? (`name`, `person`, `papers`?), `papers`?, `fee_payments`?, and `payments`? by charge |
 | a notice | `kind`, `issued_on`, `addressees`, `charges`, `years`?, `deliveries`? (`source`, `method`, `on`), `is_receipt_denied`?, `review_requested_on`?, `papers`?, `replaced_by`? (its amendment or review decision) and `restates`? (the decision that a reminder repeats) |
 | a notice's `charges` | Amounts by the id of the debt. **Use one id for a debt in every notice, and never for two debts**: that's how it's counted once. **Enter a debt that a replacement cancels at 0.00**, as in `{"tax21": 8000, "tax22": 0}`. If it's just left out, a challenge that disputes it goes to a judge |
-| a notice's `papers` | Only those of the decision in force count, including a request to waive its prepayment |
+| a notice's `papers` | The papers that a kind requires count only under the decision in force. A request to waive a prepayment counts under any notice on the way to it, and among the filing's papers or the challenge's own |
 | `challenges` | One or more, each with `notice`?, `papers`? and `disputes`? (amounts by charge, or else all that the notice charges) |
 | a paper, a payment | `name`, `is_signed`? and `lodged_on`? (the day of filing); `amount` and `on` |
 
@@ -62,7 +62,7 @@ Start from the files in [example/](example). Dates are YYYY-MM-DD, amounts have 
 Proved of the library, for all rules and filings:
 - **An answer.** Screening always gives one, unless memory runs out.
 - **Who is registered.** A challenge is registered exactly when it's sound, as [soundness](src/soundness.stet) spells out: its notice leads to a decision that nothing has replaced, even since the filing; the appellant has standing; prior review isn't needed, or the authority's silence opened the way; it's in time by all the delivery evidence, and that evidence is sound; the papers are complete; it disputes something, but no unknown charge, no sum that only reminders demand and no debt that the decision leaves out uncancelled; and the fee and prepayments are paid. That's also exactly when it has no defect.
-- **Who goes to a judge.** A challenge is referred exactly when it has something wrong that the appellant can't put right, as [referral](src/referral.stet) spells out. The rest are asked for a correction. *Which defects a challenge is given, and the names, dates and sums in them, are only tested,* apart from the one for conflicting dates.
+- **Who goes to a judge.** A challenge is referred exactly when it has something wrong that the appellant can't put right, as [referral](src/referral.stet) spells out. That includes an unpaid prepayment whose waiver was asked for with the filing, the challenge or a notice on its way, and never one that only another challenge's papers ask for. The rest are asked for a correction. *Which defects a challenge is given, and the names, dates and sums in them, are only tested,* apart from the one for conflicting dates.
 - **One challenge never blocks another.** Any outcome is the same whatever other challenges are filed on the same record. A registered challenge also keeps its whole outcome when other notices, payments and capacities are added, spoiled or removed. It relies only on the notices in its own chain and the replacements that they name, the payments on the charges that it disputes, the capacities held for its decision's addressees, and the filing's dates, appellant, representative, papers and fee. *Nothing is claimed of a defective challenge's outcome when the record changes.*
 - **The decision.** A challenge is linked exactly when its notice leads, by amendments, reviews and reminders whose dates are in order, to a decision that was in force on the day of filing. It's linked to that one, however long the chain.
 - **Conflicting delivery dates.** If the time to appeal, or to ask for review, is met by one of the linked decision's delivery dates and missed by another, the challenge goes to a judge with that defect. A method of delivery that the rules don't know gives no date.
@@ -73,6 +73,6 @@ Proved of the library, for all rules and filings:
 
 Also only tested: the rest of the printed report, the JSON, the command and use from another project.
 
-On generated rules and filings, a [plain model](src/model.tests) checks each challenge's decision, deadlines, sums, defects and recommendation, the total, both tracks and the day for corrections. It also reads the printed draft back. [The cases](src/cases.tests) have three notices, dates near 2026, and varied holidays, periods, capacities, representatives, waivers and papers. It's also tried on every way to tie four notices together and list a debt along them. Fixed examples cover each defect's words, the year 9999, the largest sums and a filing with 40,000 challenges.
+On generated rules and filings, a [plain model](src/model.tests) checks each challenge's decision, deadlines, sums, defects and recommendation, the total, both tracks and the day for corrections. It also reads the printed draft back. [The cases](src/cases.tests) have three notices, dates near 2026, and varied holidays, periods, capacities, representatives, waivers and papers. It's also tried on every way to tie four notices together, and to list a debt or ask for a waiver along them. Fixed examples cover each defect's words, the year 9999, the largest sums and a filing with 40,000 challenges.
 
 Checked as the input is read: its form, that dates are real, and that amounts and periods aren't negative.

@@ -43,13 +43,12 @@ pub fn check_prepayment(
   record: Record,
   notice: Notice,
   disputed: Charges,
+  is_waiver_asked: Bool,
 ) -> List<Defect> {
   claim result.is_empty()
     == every charge, _ in disputed { is_share_paid(rule, record, notice, charge) }
-  claim any_needs_judge(result)
-    == (result.size > 0 and is_waiver_lodged(record, rule.waiver_paper, notice.papers))
+  claim any_needs_judge(result) == (result.size > 0 and is_waiver_asked)
 
-  is_waiver_asked = asks_waiver(record, rule.waiver_paper, notice.papers)
   disputed.keys().filter_map(charge => {
     charged = notice.charges.get(charge) else panic("only what a decision charges is disputed")
     amount = shortfall(
@@ -84,7 +83,7 @@ fn shortfall(due: Amount, payments: [Payment], day: Date) -> Amount {
   left
 }
 
-fn asks_waiver(record: Record, waiver_paper: Name?, lodged: [Paper]) -> Bool {
+pub fn asks_waiver(record: Record, waiver_paper: Name?, lodged: [Paper]) -> Bool {
   claim result == is_waiver_lodged(record, waiver_paper, lodged)
 
   name = waiver_paper else return false

@@ -24,7 +24,7 @@ test "a request for a waiver needs a judge, unless the money has been paid" {
 
 test "a prepayment is a share of each disputed charge, and another charge's money doesn't count" {
   rule = Prepayment { percent: 10, waiver_paper: "hardship" }
-  var notice = Notice { ..penalty(), charges: charges([("a", 100.01), ("b", 200), ("c", 900)]) }
+  notice = Notice { ..penalty(), charges: charges([("a", 100.01), ("b", 200), ("c", 900)]) }
   record = Record {
     ..record_of([]),
     payments: Map.of_pairs([("a", [paid(10)]), ("b", [paid(200)])]),
@@ -32,10 +32,8 @@ test "a prepayment is a share of each disputed charge, and another charge's mone
 
   disputed = charges([("a", 5), ("b", 200)])
   owed = Owed { charge: "a", amount: 0.01 }
-  expect check_prepayment(rule, record, notice, disputed) == [:unpaid(owed)]
-
-  notice.papers = [Paper { name: "hardship" }]
-  expect check_prepayment(rule, record, notice, disputed) == [:waiver_requested(owed)]
+  expect check_prepayment(rule, record, notice, disputed, false) == [:unpaid(owed)]
+  expect check_prepayment(rule, record, notice, disputed, true) == [:waiver_requested(owed)]
 }
 
 test "the share of the largest charge doesn't overflow" {

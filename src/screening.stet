@@ -12,7 +12,7 @@ import ./papers
 import ./payments
 import ./referral
 import ./review
-import ./rules { Route, Rules }
+import ./rules { Prepayment, Route, Rules }
 import ./soundness
 import ./standing
 import ./timeliness { Limit, Reading }
@@ -192,11 +192,11 @@ pub fn screen_challenge(rules: Rules, record: Record, challenge: Challenge) -> O
     + amounts.check(challenge.disputes, cited_notice, id, notice)
     + demand_defects(record, challenge, cited, cited_notice)
     + left_out_defects(record, challenge, cited, cited_notice, id, notice)
-    + prepayment_defects(rules, record, notice, disputed)
+    + prepayment_defects(rules, record, challenge, cited, notice, disputed)
 
   // These steps keep the proofs of the claims short.
   prove every defect in decision_defects(rules, record, id, notice) { found.has(defect) }
-  spec prepayment = prepayment_defects(rules, record, notice, disputed)
+  spec prepayment = prepayment_defects(rules, record, challenge, cited, notice, disputed)
   spec is_prepaid = soundness.is_prepaid(rules, record, challenge, cited_notice, notice)
   prove prepayment.is_empty() == is_prepaid
   prove any_needs_judge(prepayment)
@@ -288,11 +288,24 @@ fn left_out_defects(
 fn prepayment_defects(
   rules: Rules,
   record: Record,
+  challenge: Challenge,
+  cited_id: Str,
   notice: Notice,
   disputed: Charges,
 ) -> List<Defect> {
   kind = rules.kinds.get(notice.kind) else return []
-  payments.check_prepayment(kind.prepayment else return [], record, notice, disputed)
+  rule = kind.prepayment else return []
+  is_waiver_asked = asks_to_waive(rule, record, challenge, cited_id)
+  payments.check_prepayment(rule, record, notice, disputed, is_waiver_asked)
+}
+
+fn asks_to_waive(rule: Prepayment, record: Record, challenge: Challenge, cited_id: Str) -> Bool {
+  payments.asks_waiver(record, rule.waiver_paper, record.papers)
+    or payments.asks_waiver(record, rule.waiver_paper, challenge.papers)
+    or linking.way_from(record, cited_id).any(id => {
+      record.notices.get(id) is some(notice)
+        and payments.asks_waiver(record, rule.waiver_paper, notice.papers)
+    })
 }
 
 // These are defects of the filing itself, so every challenge has them.
