@@ -185,3 +185,38 @@ test "a request to waive the fee counts only among the filing's papers" {
   appeal.record.papers.push(request)
   expect advice(appeal) == [:refer, :refer, :refer, :refer]
 }
+
+// Each of these penalties on the debt pen has its own challenge.
+fn penalties_of(sums: [Amount], paid: Amount) -> Filing {
+  notices: List<(Text, Notice)> = sums.map(sum => ("P{sum}", recent("penalty", [("pen", sum)])))
+  var appeal = filed(notices, notices.map(((id, _)) => citing(id)))
+  appeal.record.payments["pen"] = [Payment { amount: paid, on: day("2026-03-09") }]
+  appeal
+}
+
+test "two requests for a prepayment on one debt say that one payment meets both" {
+  expect items(screened(penalties_of([1000, 1600], 30))) == [
+    "1. Pay the 70.00 that is outstanding of the prepayment on pen. "
+      + "One payment of 130.00 meets every request for pen. (challenge 1)",
+    "2. Pay the 130.00 that is outstanding of the prepayment on pen. "
+      + "One payment of 130.00 meets every request for pen. (challenge 2)",
+  ]
+
+  appeal = penalties_of([1000, 1600], 100)
+  expect advice(appeal) == [:register, :correct]
+  expect items(screened(appeal))
+    == ["1. Pay the 60.00 that is outstanding of the prepayment on pen. (challenge 2)"]
+}
+
+test "a sum that a judge may waive is no request for payment" {
+  var appeal = penalties_of([20000, 90000, 10000], 0)
+  appeal.challenges[1].papers.push(hardship())
+  expect items(screened(appeal)) == [
+    "1. Pay the 2,000.00 that is outstanding of the prepayment on pen. "
+      + "One payment of 2,000.00 meets every request for pen. (challenge 1)",
+    "2. Pay the 1,000.00 that is outstanding of the prepayment on pen. "
+      + "One payment of 2,000.00 meets every request for pen. (challenge 3)",
+    "3. The appellant asks to be excused from paying the 9,000.00 that is outstanding of the "
+      + "prepayment on pen. (challenge 2)",
+  ]
+}
