@@ -7,7 +7,6 @@ SPEC.md names no jurisdiction, so every period, paper, fee and threshold comes f
 - **What if two challenges dispute different sums of one charge?** They are taken to overlap, and the larger counts. To have two parts add up, the registry lists them as two charges.
 - **What if nothing shows when a decision was delivered?** The challenge is in time if it would be with delivery on the day of issue. Otherwise the appellant is asked for evidence.
 - **What are the payments for?** A flat filing fee, and a share of each challenged charge that the rules may demand in advance. The fee doesn't depend on the track, or a defective challenge could raise it and hold up a valid one.
-- **What if two decisions in force ask for different prepayments on one debt?** The list has a line for each shortfall, beside its own challenges, and paying the larger cures both. One line with the larger sum would ask too much for the other challenge. But the list doesn't say that they overlap, so an appellant may pay both.
 - **What if the cited notice lists a debt at 0.00, an amendment charges it, and the decision leaves it out?** The cited notice doesn't charge it, so the challenge isn't referred for it, even if its `disputes` name that debt. One that cites the amendment is. The alternative is to refer whenever the cited notice lists the debt at all.
 - **Is one account of delivery enough?** It's believed, whoever gives it. A notice from 2020 is registered on the appellant's word that it arrived in 2026, unless the registry enters another date. The alternative is a limit from the day of issue, beyond which a judge decides.
 - **Does a review decision cure a late request for review?** It's taken to, so the request's date isn't tested, even if the delivery dates conflict. The alternative is to refer such a challenge.
@@ -24,6 +23,7 @@ SPEC.md names no jurisdiction, so every period, paper, fee and threshold comes f
 6. Nobody loses a day of their time limit, and no limit ends on a day when the registry is closed.
 7. The appellant gets one list, with every defect on it once.
 8. A registered challenge loses disputed money only if a notice that charged it was replaced, and another lists that debt at a lower sum, or at 0.00.
+9. An appellant who does just what the letter says pays nothing twice.
 
 ## Other rules
 - A file that's malformed is refused whole: an unknown field, a repeated id, an impossible date, a negative amount or no challenge. A reference that leads nowhere only affects the challenges that depend on it.
@@ -42,6 +42,7 @@ SPEC.md names no jurisdiction, so every period, paper, fee and threshold comes f
 - A challenge also goes to a judge if it disputes a sum that only reminders demand: more than any decision or replaced notice in its chain charges. That part doesn't count toward the track.
 - A replacement cancels a debt only by listing it at 0.00. If a challenge disputes a debt that its cited notice charges, and the linked decision doesn't list it, the last replaced notice on the way that does list it settles the matter: above 0.00, the challenge goes to a judge, and keeps its other defects. The sum counts toward neither the track nor a prepayment, and the report says that the track may change.
 - A prepayment is a percentage of the whole of each disputed charge, rounded up to a cent. Money paid on one charge doesn't count for another.
+- If decisions in force ask for different prepayments on one debt, the list has a line for each shortfall, beside its own challenges. Where the corrections have more than one, each adds that one payment of the largest meets them all. A sum that a judge is asked to waive isn't among them, and the JSON has no such sentence.
 - A shortfall is curable, unless a waiver was asked for, which needs a judge. For the fee, the request counts only among the filing's papers. For a prepayment, it also counts among the challenge's own, or those of any notice on the way from the cited one to the linked decision, both included. Another challenge's papers never count.
 - Papers and payments count until the day of screening, but a paper that isn't curable only until the day of filing.
 - A deadline after the year 9999 is never missed, and a total too large to state takes the top track. Neither appears in the JSON.

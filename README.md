@@ -69,10 +69,12 @@ Proved of the library, for all rules and filings:
 - **Deadlines.** Each runs for the rules' period from the deemed day of delivery, and moves to the first day that's neither a holiday nor a closed weekday. An act is late only once that day has passed. An act that's accepted without evidence would be in time by any delivery on or after the day of issue. The last day for corrections is counted in the same way from the day of screening, whenever something is curable.
 - **Disputed money.** If the cited notice asks for a sum and the appellant disputes it, a registered challenge keeps it in dispute, unless a notice that asked for it was replaced, and a later decision lists that debt at a lower sum or at 0.00.
 - **The track.** A linked challenge disputes just the sums that [NOTES.md](NOTES.md) gives it. The total has each such charge once, at the largest sum that any challenge disputes, and the track is the lowest that fits it. The track of the registered challenges is worked out in the same way. *It takes the ids on trust: a debt with two ids counts twice.*
-- **The list.** It has every challenge's defects, each once, with just the challenges that it affects. The draft has one numbered line for each, under the heading for corrections if it's curable and the one for a judge if not, and no name can break a line in two. *The words, numbers and dates in each line and heading, and which challenges the draft says aren't held up, are only tested.*
+- **The list.** It has every challenge's defects, each once, with just the challenges that it affects. The draft has one numbered line for each, under the heading for corrections if it's curable and the one for a judge if not, and no name can break a line in two. The sum that covers a debt is worked out exactly when the list asks for several prepayments on it, and is the largest of them. *The words, numbers and dates in each line and heading, and which challenges the draft says aren't held up, are only tested.*
 
 Also only tested: the rest of the printed report, the JSON, the command and use from another project.
 
 On generated rules and filings, a [plain model](src/model.tests) checks each challenge's decision, deadlines, sums, defects and recommendation, the total, both tracks and the day for corrections. It also reads the printed draft back. [The cases](src/cases.tests) have three notices, dates near 2026, and varied holidays, periods, capacities, representatives, waivers and papers. It's also tried on every way to tie four notices together, and to list a debt or ask for a waiver along them. Fixed examples cover each defect's words, the year 9999, the largest sums and a filing with 40,000 challenges.
+
+[Another test](src/corrections.tests) does just what the printed letter says, and screens again: the payments are enough, and a cent less never is.
 
 Checked as the input is read: its form, that dates are real, and that amounts and periods aren't negative.

@@ -377,6 +377,18 @@ fn naming(outcomes: [Outcome], is_named: fn(Outcome) -> Bool) -> Text {
   (if numbers.size == 1 { "challenge " } else { "challenges " }) + numbers.join(", ")
 }
 
+fn words_for(defect: Defect, found: [Defect]) -> Text {
+  words = wording.describe(defect)
+  :unpaid(owed) = defect else return words
+  debt = owed.charge else return words
+  sums = found.filter_map(each => {
+    if each is :unpaid(other) and other.charge == debt { other.amount } else { none }
+  })
+
+  [_, .., largest] = sums.sorted() else return words
+  "{words} One payment of {largest.text().with_commas()} meets every request for {debt}."
+}
+
 fn expect_draft(draft: Str, outcomes: [Outcome], correct_by: Date) {
   found = Set.of(outcomes.flat_map(outcome => outcome.defects)).keys()
   entries: List<(Text, Text)> = found.map(defect => {
@@ -386,7 +398,7 @@ fn expect_draft(draft: Str, outcomes: [Outcome], correct_by: Date) {
       "A judge will consider these:"
     }
 
-    (heading, "{wording.describe(defect)} ({naming(outcomes, each => each.defects.has(defect))})")
+    (heading, "{words_for(defect, found)} ({naming(outcomes, each => each.defects.has(defect))})")
   })
 
   expect entries_of(draft).sorted() == entries.sorted()

@@ -1,7 +1,7 @@
 // Tests the filing fee, and the share of a charge that has to be paid before it can be appealed.
 import time { Date }
 import ./amounts
-import ./defects { Defect, Owed, any_needs_judge }
+import ./defects { Defect, Listed, Owed, any_needs_judge }
 import ./filing { Amount, Charges, Money, Name, Notice, Paper, Payment, Record }
 import ./papers
 import ./rules { Fee, Percent, Prepayment }
@@ -58,6 +58,48 @@ pub fn check_prepayment(
     )
     unpaid(Owed { charge, amount }, is_waiver_asked)
   })
+}
+
+// What a line of the list tells the appellant to prepay on this debt, if anything.
+pub spec fn asked_for(item: Listed, debt: Str) -> Amount? {
+  if item.defect is :unpaid(owed) and owed.charge == debt { owed.amount } else { none }
+}
+
+// For each debt on which the list asks for several prepayments, returns the sum that meets them
+// all.
+pub fn covering_sums(items: [Listed]) -> Charges {
+  claim every debt: Text {
+    result.has(debt) == (items.count(item => asked_for(item, debt) is not none) > 1)
+  }
+
+  claim every debt, sum in result {
+    (any item in items { asked_for(item, debt) == sum }) and every item in items {
+      if asked_for(item, debt) is some(asked) { asked <= sum }
+    }
+  }
+
+  var largest: Charges = Map(), repeated = Set<Text>()
+  for at, item in items {
+    invariant every debt: Text {
+      largest.has(debt) == (items[..at].count(done => asked_for(done, debt) is not none) > 0)
+        and repeated.has(debt) == (items[..at].count(done => asked_for(done, debt) is not none) > 1)
+    }
+
+    invariant every debt, sum in largest {
+      (any done in items[..at] { asked_for(done, debt) == sum }) and every done in items[..at] {
+        if asked_for(done, debt) is some(asked) { asked <= sum }
+      }
+    }
+
+    :unpaid(owed) = item.defect else continue
+    debt = owed.charge else continue
+    if largest.has(debt) { repeated.add(debt) }
+    edit sum = largest.get_or_insert(debt, owed.amount)
+    if owed.amount > sum { sum = owed.amount }
+  }
+
+  largest.retain((debt, _) => repeated.has(debt))
+  largest
 }
 
 // Rounds up, since a payment of less than the percentage wouldn't meet the rule.

@@ -6,6 +6,7 @@ import printf
 import time { Date }
 import ./defects { Listed }
 import ./filing { Charges, Record }
+import ./payments
 import ./screening { Outcome, Recommendation, Screening }
 import ./timeliness { Reading }
 import ./wording
@@ -34,6 +35,7 @@ const judge_heading = "A judge will consider these:"
 fn list_lines(screened: Screening) -> List<Text> {
   spec to_correct = screened.defects.filter(item => item.is_curable)
   spec to_refer = screened.defects.filter(item => not item.is_curable)
+  spec sums = payments.covering_sums(screened.defects)
   spec second_part = if to_correct.size == 0 { 1 } else { to_correct.size + 3 }
   spec third_part = if to_refer.size == 0 { second_part } else { second_part + to_refer.size + 2 }
   spec has_third_part = screened.defects.size > 0
@@ -43,26 +45,27 @@ fn list_lines(screened: Screening) -> List<Text> {
   claim result.size == if has_third_part { third_part + 2 } else { third_part }
   claim if to_correct.size > 0 {
     result[2] == correction_heading(screened.correct_by)
-      and every at, item in to_correct { result[3 + at] == entry(at + 1, item) }
+      and every at, item in to_correct { result[3 + at] == entry(at + 1, item, sums) }
   }
 
   claim if to_refer.size > 0 {
     result[second_part + 1] == judge_heading and every at, item in to_refer {
-      result[second_part + 2 + at] == entry(to_correct.size + at + 1, item)
+      result[second_part + 2 + at] == entry(to_correct.size + at + 1, item, sums)
     }
   }
 
   if screened.defects.is_empty() { return ["No defects were found in {screened.reference}."] }
 
   var lines: List<Text> = ["List of defects in {screened.reference}"]
+  covering = payments.covering_sums(screened.defects)
   curable = screened.defects.filter(item => item.is_curable)
   if not curable.is_empty() {
-    lines += ["", correction_heading(screened.correct_by)] + numbered(curable, 1)
+    lines += ["", correction_heading(screened.correct_by)] + numbered(curable, 1, covering)
   }
 
   for_judge = screened.defects.filter(item => not item.is_curable)
   if not for_judge.is_empty() {
-    lines += ["", judge_heading] + numbered(for_judge, curable.size + 1)
+    lines += ["", judge_heading] + numbered(for_judge, curable.size + 1, covering)
   }
 
   valid = registered_numbers(screened.outcomes)
@@ -142,17 +145,24 @@ fn label(record: Record, id: Str) -> Text {
   "{id} ({notice.kind}{years}, issued on {notice.issued_on})"
 }
 
-fn numbered(items: [Listed], first: Int) -> List<Text> {
+fn numbered(items: [Listed], first: Int, covering: Charges) -> List<Text> {
   claim result.size == items.size
-  claim every at, item in items { result[at] == entry(first + at, item) }
+  claim every at, item in items { result[at] == entry(first + at, item, covering) }
 
   var lines = List<Text>()
-  for at, item in items { lines.push(entry(first + at, item)) }
+  for at, item in items { lines.push(entry(first + at, item, covering)) }
   lines
 }
 
-fn entry(number: Int, item: Listed) -> Text {
-  "  {number}. {wording.describe(item.defect)} ({challenges(item.challenges)})"
+fn entry(number: Int, item: Listed, covering: Charges) -> Text {
+  var words = wording.describe(item.defect)
+  if item.defect is :unpaid(owed)
+      and owed.charge is some(debt)
+      and covering.get(debt) is some(sum) {
+    words.add(" {wording.one_payment(debt, sum)}")
+  }
+
+  "  {number}. {words} ({challenges(item.challenges)})"
 }
 
 fn challenges(numbers: [Int]) -> Text {

@@ -1,5 +1,6 @@
 // Words each defect. A curable one is an instruction to the appellant, and any other a finding.
 import ./defects { Act, Defect, Overdue, Owed, Wanted }
+import ./filing { Amount }
 
 pub fn describe(defect: Defect) -> Text {
   match defect {
@@ -50,6 +51,11 @@ pub fn describe(defect: Defect) -> Text {
     :unpaid(owed) => "Pay {debt(owed)}."
     :waiver_requested(owed) => "The appellant asks to be excused from paying {debt(owed)}."
   }
+}
+
+// Follows a request for a prepayment, if the list has several for that debt.
+pub fn one_payment(charge: Str, sum: Amount) -> Text {
+  "One payment of {sum.text().with_commas()} meets every request for {charge}."
 }
 
 pub table act_name(act: Act) -> Str {
