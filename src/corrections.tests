@@ -1,6 +1,6 @@
 // Does just what the printed letter says, as an appellant would, and screens the filing again.
-import ./cases { Case, Change, Hundreds, Id, Variation, varied }
-import ./filing { Money, Payment }
+import ./cases { Case, Change, Hundreds, Id, PaperName, Place, Variation, varied }
+import ./filing { Money, Paper, Payment }
 import ./report
 import ./screening { screen }
 
@@ -54,4 +54,52 @@ test "the payments that the letter asks for are enough, and a cent less never is
     short = after_paying(case, Map.of_pairs([(debt, cents - 1)]))
     expect payments_asked(letter(short)).get(debt) == 1
   }
+}
+
+fn paper_requests(draft: Str) -> List<Text> {
+  draft.lines()
+    .filter(line => line.contains(". Supply the ") or line.contains(". Sign the "))
+    .map(line => Text(line))
+}
+
+// The appellant signs a paper only if told to.
+fn send_paper(edit case: Case, line: Str) {
+  words = between(line, " the ", ".") else panic("a request names a paper")
+  what = words.trim_suffix(", signed")
+  paper = Paper {
+    name: what.cut(' ').0,
+    is_signed: what != words or line.contains(". Sign "),
+    lodged_on: case.filing.record.screened_on,
+  }
+
+  edit record = case.filing.record
+  if what.ends_with(" for the filing as a whole") {
+    record.papers.push(paper)
+  } else if what.cut_text(" to act for ").1 is some(person) {
+    for edit claimed in record.capacities {
+      if claimed.person == person { claimed.papers.push(paper) }
+    }
+  } else if what.cut_text(" for ").1 is some(id) {
+    record.notices[id].papers.push(paper)
+  } else {
+    for word in line.replace(",", "").replace(")", "").words() {
+      if word.to_int() is some(number) { case.filing.challenges[number - 1].papers.push(paper) }
+    }
+  }
+}
+
+test "whoever sends the papers as the letter asks for them is never asked for a paper again" (
+  needed: List<(Place, PaperName, Bool)>,
+  variations: List<Variation>,
+) {
+  needs = needed.map(((place, name, is_signed)) => Variation.need(place, name, is_signed, true))
+  var case = varied([], needs + variations + [Variation.represent, :act_for(:a, :heir, :bob, none)])
+  requests = paper_requests(letter(case))
+  for line in requests { send_paper(edit case, line) }
+  expect paper_requests(letter(case)) == []
+
+  // No paper is asked for twice, once with a signature and once without.
+  expect Set.of(
+    requests.map(line => between(line.replace(", signed", ""), ". ", ".").map(Text))
+  ).size == requests.size
 }
