@@ -10,7 +10,6 @@ SPEC.md names no jurisdiction, so every period, paper, fee and threshold comes f
 - **What if the cited notice lists a debt at 0.00, an amendment charges it, and the decision leaves it out?** The cited notice doesn't charge it, so the challenge isn't referred for it, even if its `disputes` name that debt. One that cites the amendment is. The alternative is to refer whenever the cited notice lists the debt at all.
 - **Is one account of delivery enough?** It's believed, whoever gives it. A notice from 2020 is registered on the appellant's word that it arrived in 2026, unless the registry enters another date. The alternative is a limit from the day of issue, beyond which a judge decides.
 - **Does a review decision cure a late request for review?** It's taken to, so the request's date isn't tested, even if the delivery dates conflict. The alternative is to refer such a challenge.
-- **Should the list say that a missing paper has to be signed?** It only asks for the paper, so an unsigned one brings a second list.
 - **Who enforces the day for corrections?** A screening has no memory, so a later one registers a correction that came months late. The registry itself has to refer an appellant who missed the day. The alternative is to put that day in the record.
 - **Should a data-entry mistake in one challenge stop the whole screening?** It does, with a message that gives its place. The alternative is to screen the rest and report that challenge as defective.
 
@@ -23,7 +22,7 @@ SPEC.md names no jurisdiction, so every period, paper, fee and threshold comes f
 6. Nobody loses a day of their time limit, and no limit ends on a day when the registry is closed.
 7. The appellant gets one list, with every defect on it once.
 8. A registered challenge loses disputed money only if a notice that charged it was replaced, and another lists that debt at a lower sum, or at 0.00.
-9. An appellant who does just what the letter says pays nothing twice.
+9. An appellant who does just what the letter says pays nothing twice, and gets no second list for want of a signature.
 
 ## Other rules
 - A file that's malformed is refused whole: an unknown field, a repeated id, an impossible date, a negative amount or no challenge. A reference that leads nowhere only affects the challenges that depend on it.
@@ -44,5 +43,7 @@ SPEC.md names no jurisdiction, so every period, paper, fee and threshold comes f
 - A prepayment is a percentage of the whole of each disputed charge, rounded up to a cent. Money paid on one charge doesn't count for another.
 - If decisions in force ask for different prepayments on one debt, the list has a line for each shortfall, beside its own challenges. Where the corrections have more than one, each adds that one payment of the largest meets them all. A sum that a judge is asked to waive isn't among them, and the JSON has no such sentence.
 - A shortfall is curable, unless a waiver was asked for, which needs a judge. For the fee, the request counts only among the filing's papers. For a prepayment, it also counts among the challenge's own, or those of any notice on the way from the cited one to the linked decision, both included. Another challenge's papers never count.
+- The request for a missing paper that's curable and needs a signature ends in ", signed." In the JSON, every `missing_paper` has `needs_signature`.
+- A paper that the rules ask for twice for one purpose has one request, and needs a signature if either says so, even one that isn't curable. The filing's papers and a representative's serve one purpose.
 - Papers and payments count until the day of screening, but a paper that isn't curable only until the day of filing.
 - A deadline after the year 9999 is never missed, and a total too large to state takes the top track. Neither appears in the JSON.

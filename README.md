@@ -75,6 +75,6 @@ Also only tested: the rest of the printed report, the JSON, the command and use 
 
 On generated rules and filings, a [plain model](src/model.tests) checks each challenge's decision, deadlines, sums, defects and recommendation, the total, both tracks and the day for corrections. It also reads the printed draft back. [The cases](src/cases.tests) have three notices, dates near 2026, and varied holidays, periods, capacities, representatives, waivers and papers. It's also tried on every way to tie four notices together, and to list a debt or ask for a waiver along them. Fixed examples cover each defect's words, the year 9999, the largest sums and a filing with 40,000 challenges.
 
-[Another test](src/corrections.tests) does just what the printed letter says, and screens again: the payments are enough, and a cent less never is.
+[Another test](src/corrections.tests) does just what the printed letter says, and screens again: the payments are enough, a cent less never is, and no paper or signature is asked for again.
 
 Checked as the input is read: its form, that dates are real, and that amounts and periods aren't negative.

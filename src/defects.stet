@@ -29,7 +29,7 @@ pub type Defect =
   | review_not_requested(Text)
   | review_pending(Text)
   | review_before_notice(Dated)
-  | missing_paper(Wanted)
+  | missing_paper(Missing)
   | unsigned_paper(Wanted)
   | no_standing(Text)
   | unknown_charge(NamedCharge)
@@ -47,6 +47,7 @@ pub type Act = appeal | review_request
 // `due` is the latest of the deadlines that were missed.
 pub data Overdue { notice: Text, act: Act, acted_on: Date, due: Date }
 pub data Wanted { paper: Text, subject: Subject, is_curable: Bool }
+pub data Missing { paper: Text, subject: Subject, is_curable: Bool, needs_signature: Bool }
 
 // What a paper is needed for.
 pub type Subject = filing | challenge | notice(Text) | person(Text)
@@ -72,7 +73,8 @@ pub fn Defect.is_curable(self) -> Bool {
     :late(_) | :lateness_disputed(_) | :lateness_unclear(_) | :receipt_denied(_) => false
     :impossible_delivery(_) | :unknown_delivery_method(_) => false
     :review_not_requested(_) | :review_pending(_) | :review_before_notice(_) => false
-    :missing_paper(wanted) | :unsigned_paper(wanted) => wanted.is_curable
+    :missing_paper(missing) => missing.is_curable
+    :unsigned_paper(wanted) => wanted.is_curable
     :no_standing(_) => false
     :unknown_charge(_) => true
     :nothing_in_dispute(_) | :undecided_demand(_) | :debt_left_out(_) => false

@@ -4,7 +4,7 @@ import time { Date }
 import ./calendar { Period }
 import ./cases { Change, Tie, Variation, build, chain_of, model_rules, varied }
 import ./defects {
-  Act, Dated, Defect, LeftOut, Link, Method, NamedCharge, Overdue, Owed, Subject, Wanted,
+  Act, Dated, Defect, LeftOut, Link, Method, Missing, NamedCharge, Overdue, Owed, Subject, Wanted,
 }
 import ./filing { Amount, Challenge, Charges, Filing, Money, Name, Notice, Paper, Payment, Record }
 import ./linking { Target }
@@ -40,7 +40,8 @@ fn last_day(registry: Rules, event: Date, period: Period) -> Date {
 
 fn is_for_appellant(defect: Defect) -> Bool {
   match defect {
-    :missing_paper(wanted) | :unsigned_paper(wanted) => wanted.is_curable
+    :missing_paper(missing) => missing.is_curable
+    :unsigned_paper(wanted) => wanted.is_curable
     :no_notice_cited | :unknown_notice(_) | :unknown_charge(_) => true
     :delivery_unproved(_) | :unpaid(_) => true
     else => false
@@ -83,6 +84,7 @@ fn lacks(
   lodged: [Paper],
   subject: Subject,
 ) -> List<Defect> {
+  to_sign = required.filter(needed => needed.needs_signature).map(needed => needed.name)
   var found = List<Defect>()
   for needed in required {
     var is_lodged = false, is_signed = false
@@ -97,7 +99,14 @@ fn lacks(
     }
 
     wanted = Wanted { paper: needed.name, subject, is_curable: needed.is_curable }
-    if not is_lodged { found.push(:missing_paper(wanted)) }
+    missing = Missing {
+      paper: needed.name,
+      subject,
+      is_curable: needed.is_curable,
+      needs_signature: to_sign.has(needed.name),
+    }
+
+    if not is_lodged { found.push(:missing_paper(missing)) }
     if is_lodged and needed.needs_signature and not is_signed {
       found.push(:unsigned_paper(wanted))
     }
@@ -295,11 +304,8 @@ fn Model.test_decision(edit self, challenge: Challenge, cited_id: Str, id: Str) 
 
 fn expected_outcome(registry: Rules, record: Record, challenge: Challenge) -> Outcome {
   var model = Model { rules: registry, record }
-  model.need_papers(registry.filing_papers, record.papers, :filing)
-  if record.representative is not none {
-    model.need_papers(registry.representative_papers, record.papers, :filing)
-  }
-
+  extra = if record.representative is none { [] } else { registry.representative_papers }
+  model.need_papers(registry.filing_papers + extra, record.papers, :filing)
   model.need_papers(registry.challenge_papers, challenge.papers, :challenge)
   fee = registry.fee
   model.need_money(none, fee.amount.units, record.fee_payments, fee.waiver_paper, record.papers)

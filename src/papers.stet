@@ -1,6 +1,6 @@
 // Compares the papers that were lodged with those that the rules require.
 import time { Date }
-import ./defects { Defect, Subject, Wanted, any_needs_judge }
+import ./defects { Defect, Missing, Subject, Wanted, any_needs_judge }
 import ./filing { Paper, Record }
 import ./rules { Requirement }
 
@@ -24,6 +24,11 @@ pub spec fn is_met(record: Record, requirement: Requirement, lodged: [Paper]) ->
   }
 }
 
+pub spec fn must_be_signed(required: [Requirement], name: Str) -> Bool {
+  any requirement in required { requirement.name == name and requirement.needs_signature }
+}
+
+// `required` is all that the rules ask for this subject, and may name a paper more than once.
 pub fn check(
   record: Record,
   required: [Requirement],
@@ -32,25 +37,35 @@ pub fn check(
 ) -> List<Defect> {
   claim result.is_empty() == are_complete(record, required, lodged)
   claim any_needs_judge(result) == are_beyond_cure(record, required, lodged)
+  claim every defect in result {
+    if defect is :missing_paper(missing) {
+      missing.needs_signature == must_be_signed(required, missing.paper)
+    }
+  }
 
-  required.filter_map(requirement => check_one(record, requirement, lodged, subject))
+  required.filter_map(requirement => check_one(record, requirement, required, lodged, subject))
 }
 
 fn check_one(
   record: Record,
   requirement: Requirement,
+  required: [Requirement],
   lodged: [Paper],
   subject: Subject,
 ) -> Defect? {
   claim (result is none) == is_met(record, requirement, lodged)
   claim if result is some(defect) { defect.is_curable() == requirement.is_curable }
 
-  cutoff = if requirement.is_curable { record.screened_on } else { record.filed_on }
+  is_curable = requirement.is_curable
+  cutoff = if is_curable { record.screened_on } else { record.filed_on }
   found = copies(record, lodged, requirement.name, cutoff)
-  wanted = Wanted { paper: requirement.name, subject, is_curable: requirement.is_curable }
-  if found.is_empty() { return :missing_paper(wanted) }
+  if found.is_empty() {
+    needs_signature = required.any(each => each.name == requirement.name and each.needs_signature)
+    return :missing_paper(Missing { paper: requirement.name, subject, is_curable, needs_signature })
+  }
+
   if requirement.needs_signature and not found.any(paper => paper.is_signed) {
-    return :unsigned_paper(wanted)
+    return :unsigned_paper(Wanted { paper: requirement.name, subject, is_curable })
   }
 
   none

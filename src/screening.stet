@@ -312,12 +312,20 @@ fn asks_to_waive(rule: Prepayment, record: Record, challenge: Challenge, cited_i
 fn filing_defects(rules: Rules, record: Record) -> List<Defect> {
   claim result.is_empty() == soundness.is_filing_sound(rules, record)
   claim any_needs_judge(result) == referral.filing_needs_judge(rules, record)
-
-  var found = papers.check(record, rules.filing_papers, record.papers, :filing)
-  if record.representative is not none {
-    found += papers.check(record, rules.representative_papers, record.papers, :filing)
+  claim every defect in result {
+    if defect is :missing_paper(missing) {
+      missing.needs_signature
+        == (papers.must_be_signed(rules.filing_papers, missing.paper)
+          or (record.representative is not none
+            and papers.must_be_signed(rules.representative_papers, missing.paper)))
+    }
   }
 
+  // Both lists serve one purpose, so a paper that's on both gets one request.
+  var required = rules.filing_papers
+  if record.representative is not none { required += rules.representative_papers }
+
+  var found = papers.check(record, required, record.papers, :filing)
   if payments.check_fee(rules.fee, record) is some(defect) { found.push(defect) }
   found
 }

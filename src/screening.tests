@@ -1,4 +1,4 @@
-import ./defects { Owed, Wanted }
+import ./defects { Missing, Owed }
 import ./filing { Paper, Payment }
 import ./rules { Fee, Prepayment, Requirement }
 import ./samples { assessment, charges, day, delivered, penalty, record_of, sample_rules }
@@ -167,7 +167,7 @@ test "an appeal against silence needs a request for review that was in time" {
 }
 
 fn missing(paper: Str, subject: defects.Subject) -> Defect {
-  :missing_paper(Wanted { paper, subject, is_curable: true })
+  :missing_paper(Missing { paper, subject, is_curable: true, needs_signature: false })
 }
 
 test "papers are needed for the filing, a representative, each challenge and the linked decision" {

@@ -1,4 +1,4 @@
-import ./defects { Wanted }
+import ./defects { Missing }
 import ./filing { Paper }
 import ./rules { Requirement }
 import ./samples { penalty, record_of, sample_rules }
@@ -35,7 +35,13 @@ test "a capacity counts only if the rules know it and it's held for an addressee
 test "of several capacities, the appellant needs to show only the easiest" {
   guardian = Capacity { name: "guardian", person: "Cy" }
   heir = Capacity { name: "heir", person: "Bob" }
-  expect defects_with([guardian, heir])
-    == [:missing_paper(Wanted { paper: "probate", subject: :person("Bob"), is_curable: true })]
+  expect defects_with([guardian, heir]) == [
+    :missing_paper(Missing {
+      paper: "probate",
+      subject: :person("Bob"),
+      is_curable: true,
+      needs_signature: false,
+    }),
+  ]
   expect defects_with([heir, Capacity { ..guardian, papers: [Paper { name: "order" }] }]).is_empty()
 }

@@ -1,5 +1,5 @@
 // Words each defect. A curable one is an instruction to the appellant, and any other a finding.
-import ./defects { Act, Defect, Overdue, Owed, Wanted }
+import ./defects { Act, Defect, Overdue, Owed, Subject }
 import ./filing { Amount }
 
 pub fn describe(defect: Defect) -> Text {
@@ -35,10 +35,15 @@ pub fn describe(defect: Defect) -> Text {
     :review_pending(id) => "The appeal came before the review of {id} had run its course."
     :review_before_notice(dated) =>
       "The request for review of {dated.notice} is dated {dated.on}, before the notice."
-    :missing_paper(wanted) if wanted.is_curable => "Supply {paper(wanted)}."
-    :missing_paper(wanted) => "The appeal lacks {paper(wanted)}, which can't be supplied later."
-    :unsigned_paper(wanted) if wanted.is_curable => "Sign {paper(wanted)}."
-    :unsigned_paper(wanted) => "Nobody signed {paper(wanted)}, which can't be signed later."
+    :missing_paper(missing) if missing.is_curable and missing.needs_signature =>
+      "Supply {paper(missing.paper, missing.subject)}, signed."
+    :missing_paper(missing) if missing.is_curable =>
+      "Supply {paper(missing.paper, missing.subject)}."
+    :missing_paper(missing) =>
+      "The appeal lacks {paper(missing.paper, missing.subject)}, which can't be supplied later."
+    :unsigned_paper(wanted) if wanted.is_curable => "Sign {paper(wanted.paper, wanted.subject)}."
+    :unsigned_paper(wanted) =>
+      "Nobody signed {paper(wanted.paper, wanted.subject)}, which can't be signed later."
     :no_standing(id) =>
       "Notice {id} isn't addressed to the appellant, or to anyone they may act for."
     :unknown_charge(named) =>
@@ -67,12 +72,12 @@ fn lodged(overdue: Overdue) -> Text {
   "The {act_name(overdue.act)} against {overdue.notice} was lodged on {overdue.acted_on}"
 }
 
-fn paper(wanted: Wanted) -> Text {
-  match wanted.subject {
-    :filing => "the {wanted.paper} for the filing as a whole"
-    :challenge => "the {wanted.paper}"
-    :notice(id) => "the {wanted.paper} for {id}"
-    :person(name) => "the {wanted.paper} to act for {name}"
+fn paper(name: Str, subject: Subject) -> Text {
+  match subject {
+    :filing => "the {name} for the filing as a whole"
+    :challenge => "the {name}"
+    :notice(id) => "the {name} for {id}"
+    :person(person) => "the {name} to act for {person}"
   }
 }
 

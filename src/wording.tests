@@ -1,5 +1,5 @@
 // The other tests take these words as given, so each defect's are written out here.
-import ./defects { Dated, LeftOut, Link, Method, NamedCharge, Subject }
+import ./defects { Dated, LeftOut, Link, Method, Missing, NamedCharge, Wanted }
 import ./samples { day }
 
 fn link() -> Link { Link { from: "A", to: "B" } }
@@ -13,12 +13,17 @@ fn form(subject: Subject, is_curable: Bool) -> Wanted {
   Wanted { paper: "form", subject, is_curable }
 }
 
+fn missing_form(subject: Subject, is_curable: Bool, needs_signature: Bool) -> Defect {
+  :missing_paper(Missing { paper: "form", subject, is_curable, needs_signature })
+}
+
 test "a curable defect tells the appellant what to do" {
   expect describe(:no_notice_cited) == "Identify the decision that you challenge."
   expect describe(:unknown_notice("A"))
     == "No notice A is on file. Correct the reference, or supply the notice."
   expect describe(:delivery_unproved("A")) == "Supply evidence of when you received A."
-  expect describe(:missing_paper(form(:notice("A"), true))) == "Supply the form for A."
+  expect describe(missing_form(:notice("A"), true, false)) == "Supply the form for A."
+  expect describe(missing_form(:notice("A"), true, true)) == "Supply the form for A, signed."
   expect describe(:unsigned_paper(form(:person("Bob"), true))) == "Sign the form to act for Bob."
   expect describe(:unknown_charge(NamedCharge { notice: "A", charge: "tax" }))
     == `Notice A has no charge "tax". Say which one you dispute.`
@@ -65,7 +70,7 @@ test "any other defect for a judge is a finding, and asks nothing of the appella
   expect describe(:unknown_kind("fine"))
     == `The rules don't say how a notice of the kind "fine" is appealed.`
   expect describe(:not_appealable("A")) == "The rules allow no appeal against a notice such as A."
-  expect describe(:missing_paper(form(:challenge, false)))
+  expect describe(missing_form(:challenge, false, each(false, true)))
     == "The appeal lacks the form, which can't be supplied later."
   expect describe(:unsigned_paper(form(:filing, false)))
     == "Nobody signed the form for the filing as a whole, which can't be signed later."
