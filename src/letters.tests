@@ -266,3 +266,15 @@ test "only a missing paper says in the JSON whether it needs a signature" {
   expect screened(appeal).defects.map(item => json.encode(item.defect))
     == [`{"unsigned_paper":{"paper":"appeal form","subject":"filing","is_curable":true}}`]
 }
+
+test "a blank citation is the same as none" {
+  appeal = filed(
+    [("R", recent("review decision", [("tax", 900)]))],
+    [citing(""), citing("  "), citing(none), citing("R")],
+  )
+
+  expect advice(appeal) == [:correct, :correct, :correct, :register]
+  expect items(screened(appeal))
+    == ["1. Identify the decision that you challenge. (challenges 1, 2, 3)"]
+  expect printed(appeal).count("ask for correction\n  Cites no notice\n") == 3
+}
