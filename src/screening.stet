@@ -114,6 +114,15 @@ pub proof fn others_never_matter(rules: Rules, a: Filing, in_a: Size, b: Filing,
   }
 }
 
+// Empty text or white space is no citation, even if a notice is on file under it.
+pub proof fn a_blank_cites_nothing(rules: Rules, record: Record, challenge: Challenge) {
+  require challenge.notice is some(cited) and cited.is_blank()
+
+  claim if screen_challenge(rules, record, challenge) returns outcome {
+    outcome.cited is none and outcome.decision is none and outcome.defects.has(:no_notice_cited)
+  }
+}
+
 pub fn screen_challenge(rules: Rules, record: Record, challenge: Challenge) -> Outcome {
   claim result.recommendation == recommend(result.defects)
   claim if challenge.notice is some(cited) and linking.is_in_force(record, cited) {
