@@ -28,7 +28,7 @@ SPEC.md names no jurisdiction, so every period, paper, fee and threshold comes f
 - A file that's malformed is refused whole: an unknown field, a repeated id, an impossible date, a negative amount or no challenge. A reference that leads nowhere only affects the challenges that depend on it.
 - A defect of the filing itself, such as an unsigned form or an unpaid fee, is a defect of every challenge.
 - Citing a replaced notice or a reminder isn't a defect in itself. Standing, time and papers are tested against the linked decision, and a reminder doesn't restart the time.
-- Citing no notice, an unknown notice or an unknown charge is curable.
+- Citing no notice, an unknown notice or an unknown charge is curable. A citation that's empty or only white space is the same as none.
 - A judge gets a chain of notices that's broken, circular, out of order or split, and a decision that was issued or replaced after the filing. A chain is out of order if a replacement is older than what it replaces, or a reminder is older than what it repeats.
 - A judge gets a kind of notice or a method of delivery that the rules don't know, and delivery evidence dated before the notice or after the screening.
 - An appeal that's late by every date goes to a judge too. It's called late only if all the evidence is sound, and otherwise the judge is told that timeliness depends on that evidence. A denial of receipt matters only if the appeal may be late.

@@ -64,7 +64,7 @@ Proved of the library, for all rules and filings:
 - **Who is registered.** A challenge is registered exactly when it's sound, as [soundness](src/soundness.stet) spells out: its notice leads to a decision that nothing has replaced, even since the filing; the appellant has standing; prior review isn't needed, or the authority's silence opened the way; it's in time by all the delivery evidence, and that evidence is sound; the papers are complete; it disputes something, but no unknown charge, no sum that only reminders demand and no debt that the decision leaves out uncancelled; and the fee and prepayments are paid. That's also exactly when it has no defect.
 - **Who goes to a judge.** A challenge is referred exactly when it has something wrong that the appellant can't put right, as [referral](src/referral.stet) spells out. That includes an unpaid prepayment whose waiver was asked for with the filing, the challenge or a notice on its way, and never one that only another challenge's papers ask for. The rest are asked for a correction. *Which defects a challenge is given, and the names, dates and sums in them, are only tested,* apart from the one for conflicting dates.
 - **One challenge never blocks another.** Any outcome is the same whatever other challenges are filed on the same record. A registered challenge also keeps its whole outcome when other notices, payments and capacities are added, spoiled or removed. It relies only on the notices in its own chain and the replacements that they name, the payments on the charges that it disputes, the capacities held for its decision's addressees, and the filing's dates, appellant, representative, papers and fee. *Nothing is claimed of a defective challenge's outcome when the record changes.*
-- **The decision.** A challenge is linked exactly when its notice leads, by amendments, reviews and reminders whose dates are in order, to a decision that was in force on the day of filing. It's linked to that one, however long the chain.
+- **The decision.** A challenge is linked exactly when its notice leads, by amendments, reviews and reminders whose dates are in order, to a decision that was in force on the day of filing. It's linked to that one, however long the chain. A blank citation cites nothing.
 - **Conflicting delivery dates.** If the time to appeal, or to ask for review, is met by one of the linked decision's delivery dates and missed by another, the challenge goes to a judge with that defect. A method of delivery that the rules don't know gives no date.
 - **Deadlines.** Each runs for the rules' period from the deemed day of delivery, and moves to the first day that's neither a holiday nor a closed weekday. An act is late only once that day has passed. An act that's accepted without evidence would be in time by any delivery on or after the day of issue. The last day for corrections is counted in the same way from the day of screening, whenever something is curable.
 - **Disputed money.** If the cited notice asks for a sum and the appellant disputes it, a registered challenge keeps it in dispute, unless a notice that asked for it was replaced, and a later decision lists that debt at a lower sum or at 0.00.

@@ -172,6 +172,7 @@ pub type Variation =
   | pay(Id?, Hundreds, When)
   | clear_charges(Id)
   | cite_nothing
+  | cite_blank(Offset)
 
 pub data Case { rules: Rules, filing: Filing }
 
@@ -272,6 +273,7 @@ fn vary_filing(edit appeal: Filing, variation: Variation) {
     }
     :clear_charges(id) => change_notice(edit record, id, notice => notice.charges = Map())
     :cite_nothing => appeal.challenges.push(Challenge {})
+    :cite_blank(spaces) => appeal.challenges.push(Challenge { notice: " ".repeat(spaces) })
     else => {}
   }
 }

@@ -57,6 +57,14 @@ pub data Challenge {
   papers: List<Paper> = [],
 }
 
+// A citation that's empty or only white space is the same as none.
+pub fn Challenge.citation(self) -> Text? {
+  claim result == if @notice is some(id) and not id.is_blank() { @notice } else { none }
+
+  id = try @notice
+  if id.is_blank() { none } else { id }
+}
+
 pub data Paper {
   name: Name,
   is_signed: Bool = false,

@@ -311,7 +311,8 @@ fn expected_outcome(registry: Rules, record: Record, challenge: Challenge) -> Ou
   model.need_money(none, fee.amount.units, record.fee_payments, fee.waiver_paper, record.papers)
 
   var decision: Text? = none, disputed: Charges = Map()
-  if challenge.notice is some(cited) {
+  citation = if (challenge.notice else "").trim() == "" { none } else { challenge.notice }
+  if citation is some(cited) {
     match target_of(record, cited) {
       :unlinked(defect) => model.found.push(defect)
       :decision(id) => {
@@ -328,7 +329,7 @@ fn expected_outcome(registry: Rules, record: Record, challenge: Challenge) -> Ou
   if model.found.size > 0 { recommendation = :correct }
   if not model.found.all(defect => is_for_appellant(defect)) { recommendation = :refer }
   Outcome {
-    cited: challenge.notice,
+    cited: citation,
     decision,
     readings: model.readings,
     disputed,

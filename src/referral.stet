@@ -16,7 +16,7 @@ pub spec fn needs_judge(rules: Rules, record: Record, challenge: Challenge) -> B
   if papers.are_beyond_cure(record, rules.challenge_papers, challenge.papers) { return true }
 
   // The appellant can correct a citation, but not the links between the notices on file.
-  cited_id = challenge.notice else return false
+  cited_id = challenge.citation() else return false
   cited = record.notices.get(cited_id) else return false
   :decision(id) = linking.link(record, cited_id) else return true
   decision = record.notices.get(id) else return true

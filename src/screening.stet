@@ -125,13 +125,14 @@ pub proof fn a_blank_cites_nothing(rules: Rules, record: Record, challenge: Chal
 
 pub fn screen_challenge(rules: Rules, record: Record, challenge: Challenge) -> Outcome {
   claim result.recommendation == recommend(result.defects)
-  claim if challenge.notice is some(cited) and linking.is_in_force(record, cited) {
+  claim if challenge.citation() is some(cited) and linking.is_in_force(record, cited) {
     result.decision == cited
   }
 
   // The decision is the one that the cited notice leads to, and gives the deadlines and the sums.
-  claim result.cited == challenge.notice
-  claim if challenge.notice is some(cited) and linking.link(record, cited) is :decision(id) {
+  claim result.cited == challenge.citation()
+  claim if result.cited is none { result.defects.has(:no_notice_cited) }
+  claim if challenge.citation() is some(cited) and linking.link(record, cited) is :decision(id) {
     result.decision == id
       and record.notices.get(cited) is some(cited_notice)
       and record.notices.get(id) is some(notice)
@@ -187,7 +188,7 @@ pub fn screen_challenge(rules: Rules, record: Record, challenge: Challenge) -> O
   prove is_common_for_judge
     == (referral.filing_needs_judge(rules, record)
       or papers.are_beyond_cure(record, rules.challenge_papers, challenge.papers))
-  cited = challenge.notice else return unlinked(none, common + [:no_notice_cited])
+  cited = challenge.citation() else return unlinked(none, common + [:no_notice_cited])
   id = match linking.link(record, cited) {
     :decision(id) => id
     :unlinked(defect) => return unlinked(cited, common + [defect])

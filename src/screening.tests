@@ -247,3 +247,10 @@ test "the fee is asked for once, and so is a prepayment that two challenges shar
 
   expect result.defects.all(item => item.challenges == [1, 2])
 }
+
+test "white space cites nothing, even if a notice is on file under it" {
+  blank: Text = each("", " \t\r\n", "\u{a0}\u{3000}")
+  record = record_of([(blank, penalty())])
+  expect screen_challenge(sample_rules(), record, Challenge { notice: blank })
+    == screen_challenge(sample_rules(), record, Challenge {})
+}

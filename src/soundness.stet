@@ -13,7 +13,7 @@ import ./timeliness { Limit }
 pub spec fn is_sound(rules: Rules, record: Record, challenge: Challenge) -> Bool {
   is_filing_sound(rules, record)
     and papers.are_complete(record, rules.challenge_papers, challenge.papers)
-    and challenge.notice is some(cited_id)
+    and challenge.citation() is some(cited_id)
     and linking.link(record, cited_id) is :decision(id)
     and record.notices.get(cited_id) is some(cited)
     and record.notices.get(id) is some(decision)
