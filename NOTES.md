@@ -1,17 +1,8 @@
 # Notes
 
 ## Open questions
-SPEC.md names no jurisdiction, so every period, paper, fee and threshold comes from the registry's rules. These points were decided without the owner.
-
-- **Which challenges count toward the track?** All that link to a decision, even defective ones, since they may be cured or admitted. If the registered ones alone would give another track, the report names that one too.
-- **What if two challenges dispute different sums of one charge?** They are taken to overlap, and the larger counts. To have two parts add up, the registry lists them as two charges.
-- **What if nothing shows when a decision was delivered?** The challenge is in time if it would be with delivery on the day of issue. Otherwise the appellant is asked for evidence.
-- **What are the payments for?** A flat filing fee, and a share of each challenged charge that the rules may demand in advance. The fee doesn't depend on the track, or a defective challenge could raise it and hold up a valid one.
 - **What if the cited notice lists a debt at 0.00, an amendment charges it, and the decision leaves it out?** The cited notice doesn't charge it, so the challenge isn't referred for it, even if its `disputes` name that debt. One that cites the amendment is. The alternative is to refer whenever the cited notice lists the debt at all.
-- **Is one account of delivery enough?** It's believed, whoever gives it. A notice from 2020 is registered on the appellant's word that it arrived in 2026, unless the registry enters another date. The alternative is a limit from the day of issue, beyond which a judge decides.
-- **Does a review decision cure a late request for review?** It's taken to, so the request's date isn't tested, even if the delivery dates conflict. The alternative is to refer such a challenge.
-- **Who enforces the day for corrections?** A screening has no memory, so a later one registers a correction that came months late. The registry itself has to refer an appellant who missed the day. The alternative is to put that day in the record.
-- **Should a data-entry mistake in one challenge stop the whole screening?** It does, with a message that gives its place. The alternative is to screen the rest and report that challenge as defective.
+- **Can a challenge that isn't linked yet be spared a second list?** The papers for its decision can't be tested until it's known which that is. So if one of them is missing or unsigned, the appellant hears of it only after correcting the citation. Rule 9 is taken to be about the papers that the letter could name.
 
 ## Rules that must always hold
 1. One defective challenge never blocks a valid one in the same filing.
@@ -25,25 +16,33 @@ SPEC.md names no jurisdiction, so every period, paper, fee and threshold comes f
 9. An appellant who does just what the letter says pays nothing twice, and gets no second list for want of a signature.
 
 ## Other rules
-- A file that's malformed is refused whole: an unknown field, a repeated id, an impossible date, a negative amount or no challenge. A reference that leads nowhere only affects the challenges that depend on it.
+- SPEC.md names no jurisdiction, so every period, paper, fee and threshold comes from the registry's rules.
+- A file that's malformed is refused whole: an unknown field, a repeated id, an impossible date, a negative amount or no challenge. So a data-entry mistake in one challenge stops the whole screening, with a message that gives its place. A reference that leads nowhere only affects the challenges that depend on it.
 - A defect of the filing itself, such as an unsigned form or an unpaid fee, is a defect of every challenge.
 - Citing a replaced notice or a reminder isn't a defect in itself. Standing, time and papers are tested against the linked decision, and a reminder doesn't restart the time.
 - Citing no notice, an unknown notice or an unknown charge is curable. A citation that's empty or only white space is the same as none.
 - A judge gets a chain of notices that's broken, circular, out of order or split, and a decision that was issued or replaced after the filing. A chain is out of order if a replacement is older than what it replaces, or a reminder is older than what it repeats.
 - A judge gets a kind of notice or a method of delivery that the rules don't know, and delivery evidence dated before the notice or after the screening.
+- One account of delivery is enough, whoever gives it and however old the notice, unless the registry enters another.
+- If nothing shows when a decision was delivered, the challenge is in time if it would be with delivery on the day of issue. Otherwise the appellant is asked for evidence.
 - An appeal that's late by every date goes to a judge too. It's called late only if all the evidence is sound, and otherwise the judge is told that timeliness depends on that evidence. A denial of receipt matters only if the appeal may be late.
 - A period leaves out the day of the event. One in months ends on the same day number, or on the last day of a shorter month. A deemed day of delivery isn't moved off a closed day.
 - A missing or unfinished review needs a judge. A request for review doesn't carry over to an amended notice, and is ignored for a kind that needs no review.
+- A review decision cures a late request for review, so the request's date isn't tested, even if the delivery dates conflict.
 - An appeal against silence is open from the day after the authority's time ends. It needs a request for review that was in time, under the same rules of delivery.
 - Standing belongs to an addressee, or to someone who acts for one in a capacity that the rules list. Anyone else goes to a judge.
 - A challenge with no `disputes` covers only the cited notice's charges, at the linked decision's amounts. If the cited notice lists none, it covers all of the decision's.
 - A disputed sum is cut to what the linked decision charges. If nothing is left, the challenge goes to a judge.
-- A challenge also goes to a judge if it disputes a sum that only reminders demand: more than any decision or replaced notice in its chain charges. That part doesn't count toward the track.
+- A challenge also goes to a judge if it disputes a sum that only reminders demand: more than any decision or replaced notice in its chain charges. That part doesn't count toward the track. So a challenge to the whole of a reminder that adds a fee goes to a judge.
 - A replacement cancels a debt only by listing it at 0.00. If a challenge disputes a debt that its cited notice charges, and the linked decision doesn't list it, the last replaced notice on the way that does list it settles the matter: above 0.00, the challenge goes to a judge, and keeps its other defects. The sum counts toward neither the track nor a prepayment, and the report says that the track may change.
+- Every challenge that links to a decision counts toward the track, even a defective one. If the registered ones alone would give another track, the report names that one too.
+- The registry must use one id for each debt. If two challenges dispute different sums of one charge, they overlap, and the larger counts. To have two parts add up, the registry lists them as two charges.
+- The payments are a flat filing fee, which doesn't depend on the track, and any prepayments that the rules demand.
 - A prepayment is a percentage of the whole of each disputed charge, rounded up to a cent. Money paid on one charge doesn't count for another.
 - If decisions in force ask for different prepayments on one debt, the list has a line for each shortfall, beside its own challenges. Where the corrections have more than one, each adds that one payment of the largest meets them all. A sum that a judge is asked to waive isn't among them, and the JSON has no such sentence.
 - A shortfall is curable, unless a waiver was asked for, which needs a judge. For the fee, the request counts only among the filing's papers. For a prepayment, it also counts among the challenge's own, or those of any notice on the way from the cited one to the linked decision, both included. Another challenge's papers never count.
 - The request for a missing paper that's curable and needs a signature ends in ", signed." In the JSON, every `missing_paper` has `needs_signature`.
 - A paper that the rules ask for twice for one purpose has one request, and needs a signature if either says so, even one that isn't curable. The filing's papers and a representative's serve one purpose.
 - Papers and payments count until the day of screening, but a paper that isn't curable only until the day of filing.
+- A screening has no memory, so a later one registers a correction however late it came. The registry itself refers an appellant who missed the day for corrections.
 - A deadline after the year 9999 is never missed, and a total too large to state takes the top track. Neither appears in the JSON.
