@@ -46,17 +46,9 @@ pub proof fn no_disputed_sum_is_lost(
     if outcome.recommendation is :register and challenge.notice is some(cited_id) {
       cited = record.notices[cited_id]
       prove outcome.decision == chain.end()
-      prove soundness.is_all_decided(record, challenge, cited_id, cited)
       demanded = amounts.disputed_cents(challenge.disputes, cited, cited, charge)
       prove cents <= demanded
       prove linking.is_decided(record, cited_id, charge, demanded)
-      prove soundness.is_none_left_out(
-        record,
-        challenge,
-        cited_id,
-        cited,
-        record.notices[chain.end()],
-      )
       prove record.notices[chain.end()].charges.has(charge)
         or linking.last_to_charge(record, cited_id, charge) is none
       prove every at in 0..chain.ids.size - 1 {

@@ -101,12 +101,8 @@ proof fn keeps_outcome(rules: Rules, a: Record, b: Record, challenge: Challenge,
       }
 
       prove soundness.is_prepaid(rules, b, challenge, cited, decision)
-      prove soundness.is_all_decided(a, challenge, cited_id, cited)
       keeps_decided(a, b, cited_id, chain)
-      prove soundness.is_all_decided(b, challenge, cited_id, cited)
-      prove soundness.is_none_left_out(a, challenge, cited_id, cited, decision)
       keeps_cancelled(a, b, cited_id, chain)
-      prove soundness.is_none_left_out(b, challenge, cited_id, cited, decision)
 
       // So it's registered in `b` too, and the rest of its outcome comes from the same notices.
       prove soundness.is_sound(rules, b, challenge)

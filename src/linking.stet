@@ -151,7 +151,6 @@ pub fn way_from(record: Record, cited: Str) -> List<Text> {
 
   var ids = List<Text>(), id: Text = cited
   for steps in 0..record.notices.size {
-    invariant ids.size == steps
     invariant every chain: Chain {
       if chain.reaches_decision(record, cited) {
         steps < chain.ids.size and chain.ids[steps] == id and ids == chain.ids[..steps]
