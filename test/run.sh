@@ -44,6 +44,24 @@ awk 'BEGIN {
 expect_exit 0 "$PROGRAM" "$example/rules.json" large.json
 expect_text out 'Track: complex, with 2,000,000.00 in dispute'
 
+# 20,000 penalties on one debt. Each replaces a notice that charged another debt, and leaves it out.
+awk 'BEGIN {
+  count = 20000
+  common = "\"kind\":\"penalty\",\"issued_on\":\"2026-03-02\",\"addressees\":[\"Ann\"]"
+  printf "{\"record\":{\"reference\":\"large\",\"appellant\":\"Ann\","
+  printf "\"filed_on\":\"2026-03-09\",\"screened_on\":\"2026-03-09\",\"notices\":{"
+  for (i = 1; i <= count; i++) {
+    printf "%s\"P%d\":{%s,\"charges\":{\"pen\":%d}},", (i > 1 ? "," : ""), i, common, i
+    printf "\"O%d\":{%s,\"charges\":{\"pen\":1,\"tax\":1},\"replaced_by\":[\"P%d\"]}", i, common, i
+  }
+  printf "}},\"challenges\":["
+  for (i = 1; i <= count; i++) printf "%s{\"notice\":\"O%d\"}", (i > 1 ? "," : ""), i
+  print "]}"
+}' > overlapping.json
+expect_exit 0 "$PROGRAM" "$example/rules.json" overlapping.json --print defects
+expect_text out 'One payment of 2,000.00 meets every request for pen. (challenge 1)'
+expect_text out 'what became of "tax", which O20000 charged. (challenge 20000)'
+
 expect_exit 2 "$PROGRAM" missing missing
 expect_text err 'no such file or folder'
 
