@@ -67,9 +67,9 @@ Proved of the library, for all rules and filings:
 - **The decision.** A challenge is linked exactly when its notice leads, by amendments, reviews and reminders whose dates are in order, to a decision that was in force on the day of filing. It's linked to that one, however long the chain. A blank citation cites nothing.
 - **Conflicting delivery dates.** If the time to appeal, or to ask for review, is met by one of the linked decision's delivery dates and missed by another, the challenge goes to a judge with that defect. A method of delivery that the rules don't know gives no date.
 - **Deadlines.** Each runs for the rules' period from the deemed day of delivery, and moves to the first day that's neither a holiday nor a closed weekday. An act is late only once that day has passed. An act that's accepted without evidence would be in time by any delivery on or after the day of issue. The last day for corrections is counted in the same way from the day of screening, whenever something is curable.
-- **Disputed money.** If the cited notice asks for a sum and the appellant disputes it, a registered challenge keeps it in dispute, unless a notice that asked for it was replaced, and a later decision lists that debt at a lower sum or at 0.00.
+- **Disputed money.** If the cited notice asks for a sum and the appellant disputes it, a registered challenge keeps it in dispute, unless a notice that asked for it was replaced, and a later one that's no mere reminder lists that debt at a lower sum or at 0.00. *Nothing is claimed of a sum that the cited notice doesn't ask for.*
 - **The track.** A linked challenge disputes just the sums that [NOTES.md](NOTES.md) gives it. The total has each such charge once, at the largest sum that any challenge disputes, and the track is the lowest that fits it. The track of the registered challenges is worked out in the same way. *It takes the ids on trust: a debt with two ids counts twice.*
-- **The list.** It has every challenge's defects, each once, with just the challenges that it affects. The draft has one numbered line for each, under the heading for corrections if it's curable and the one for a judge if not, and no name can break a line in two. The sum that covers a debt is worked out exactly when the list asks for several prepayments on it, and is the largest of them. *The words, numbers and dates in each line and heading, and which challenges the draft says aren't held up, are only tested.*
+- **The list.** It has every challenge's defects, each once, with just the challenges that it affects. The draft has one numbered line for each, under the heading for corrections if it's curable and the one for a judge if not, and no name can break a line in two. Where it asks for several prepayments on one debt, the one payment that's worked out for them is the largest. *The words, numbers and dates in each line and heading, including that sentence and ", signed", and which challenges the draft says aren't held up, are only tested.*
 
 Also only tested: the rest of the printed report, the JSON, the command and use from another project.
 
