@@ -1,5 +1,5 @@
 // Does just what the printed letter says, as an appellant would, and screens the filing again.
-import ./cases { Case, Change, Hundreds, Id, PaperName, Place, Variation, varied }
+import ./cases { Case, Change, Hundreds, Id, Lodged, PaperName, Place, Variation, varied }
 import ./filing { Money, Paper, Payment }
 import ./report
 import ./screening { screen }
@@ -102,4 +102,22 @@ test "whoever sends the papers as the letter asks for them is never asked for a 
   expect Set.of(
     requests.map(line => between(line.replace(", signed", ""), ". ", ".").map(Text))
   ).size == requests.size
+}
+
+test "sending a paper that a capacity lists twice doesn't bring a request about another" {
+  var case = varied(
+    [],
+    [
+      :act_for(:a, :heir, :bob, Lodged { name: :grounds, is_signed: false, on: none }),
+      :act_for(:a, :guardian, :bob, none),
+      :need(:heir, :form, false, true),
+      :need(:heir, :grounds, true, true),
+      :need(:heir, :waiver, false, false),
+      :need(:guardian, :form, false, false),
+      :need(:guardian, :form, false, true),
+    ],
+  )
+
+  for line in paper_requests(letter(case)) { send_paper(edit case, line) }
+  expect paper_requests(letter(case)) == []
 }
