@@ -30,7 +30,7 @@
 - A missing or unfinished review needs a judge. A request for review doesn't carry over to an amended notice, and is ignored for a kind that needs no review.
 - A review decision cures a late request for review, so the request's date isn't tested, even if the delivery dates conflict.
 - An appeal against silence is open from the day after the authority's time ends. It needs a request for review that was in time, under the same rules of delivery.
-- Standing belongs to an addressee, or to someone who acts for one in a capacity that the rules list. Anyone else goes to a judge.
+- Standing belongs to an addressee, or to someone who acts for one in a capacity that the rules list. Anyone else goes to a judge. Of several capacities, the list asks for the one with the fewest different defects, and prefers one that needs no judge.
 - A challenge with no `disputes` covers only the cited notice's charges, at the linked decision's amounts. If the cited notice lists none, it covers all of the decision's.
 - A disputed sum is cut to what the linked decision charges. If nothing is left, the challenge goes to a judge.
 - A challenge also goes to a judge if it disputes a sum that only reminders demand: more than any decision or replaced notice in its chain charges. That part doesn't count toward the track. So a challenge to the whole of a reminder that adds a fee goes to a judge.

@@ -121,3 +121,22 @@ test "sending a paper that a capacity lists twice doesn't bring a request about 
   for line in paper_requests(letter(case)) { send_paper(edit case, line) }
   expect paper_requests(letter(case)) == []
 }
+
+test "sending a paper that two capacities each list twice doesn't bring a request for another" {
+  var case = varied(
+    [],
+    [
+      :act_for(:lost, :heir, :bob, none),
+      :act_for(:a, :guardian, :cy, none),
+      :need(:heir, :grounds, false, false),
+      :need(:guardian, :form, false, false),
+      :need(:heir, :grounds, false, true),
+      :need(:guardian, :form, false, true),
+      :act_for(:b, :guardian, :bob, none),
+      :need(:heir, :form, false, true),
+    ],
+  )
+
+  for line in paper_requests(letter(case)) { send_paper(edit case, line) }
+  expect paper_requests(letter(case)) == []
+}

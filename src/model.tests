@@ -148,7 +148,7 @@ fn Model.need_standing(edit self, id: Str, decision: Notice) {
     }
   }
 
-  options.sort_by(option => option.size)
+  options.sort_by(option => Set.of(option).size)
   curable = options.filter(option => option.all(defect => is_for_appellant(defect)))
   @found += (curable + options).first() else [:no_standing(id)]
 }

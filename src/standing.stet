@@ -27,10 +27,11 @@ pub fn check(rules: Rules, record: Record, id: Str, notice: Notice) -> List<Defe
 
   if notice.addressees.has(record.appellant) { return [] }
 
-  // One capacity is enough, so the appellant is held to the one that's nearest to being shown.
+  // One capacity is enough, so the appellant is held to the one that's nearest to being shown. A
+  // defect counts once, or sending a paper that's listed twice could make another one the nearest.
   options = record.capacities.filter_map(claimed => lacking(rules, record, notice, claimed))
   if options.any(found => found.is_empty()) { return [] }
-  options.min_by(found => (found.any(defect => not defect.is_curable()), found.size))
+  options.min_by(found => (found.any(defect => not defect.is_curable()), Set.of(found).size))
     else [:no_standing(id)]
 }
 
