@@ -1,11 +1,11 @@
 # Notes
 
 ## Open questions
-- **What if the cited notice lists a debt at 0.00, an amendment charges it, and the decision leaves it out?** The cited notice doesn't charge it, so the challenge isn't referred for it, even if its `disputes` name that debt. One that cites the amendment is. The alternative is to refer whenever the cited notice lists the debt at all.
-- **Can a challenge that isn't linked yet be spared a second list?** The papers for its decision can't be tested until it's known which that is. So if one of them is missing or unsigned, the appellant hears of it only after correcting the citation. Rule 9 is taken to be about the papers that the letter could name.
+- **Should a year that the appellant has won be dropped even if its delivery dates conflict?** Rule 2 sends that question to a judge, and the ticket on parts didn't name it, so the rule stands: such a part is kept and referred. If lateness is of no interest once nothing is in dispute, rule 2 needs that exception.
+- **If the cited notice lists nothing, should a sum that only a later reminder on its way demands go to a judge?** Only the cited notice's sums are tested for that, in a part as in a whole challenge. So if the debts are taken from a demand with `by_debt`, and one restates a decision that doesn't charge it, nothing of that debt is in dispute, and nobody is told.
 
 ## Rules that must always hold
-1. One defective challenge never blocks a valid one in the same filing.
+1. One defective challenge never blocks a valid one in the same filing, and a defective part never blocks a valid one, even in the same challenge.
 2. When disputed delivery dates give different answers on lateness, the question goes to a judge.
 3. Each disputed amount counts once toward the track threshold.
 4. A challenge is registered only if it has no defect, and nobody is turned away without a judge.
@@ -13,7 +13,8 @@
 6. Nobody loses a day of their time limit, and no limit ends on a day when the registry is closed.
 7. The appellant gets one list, with every defect on it once.
 8. A registered challenge loses disputed money only if a notice that charged it was replaced, and another lists that debt at a lower sum, or at 0.00.
-9. An appellant who does just what the letter says pays nothing twice, and gets no second list for want of a signature.
+9. An appellant who does just what the letter says pays nothing twice, and gets no second list for want of a signature. Only an unlinked challenge or part may get a second list, about its decision's papers.
+10. Each debt that a challenge disputes is in exactly one part, unless nothing of it is left to dispute, and is registered only against the decision in force for that debt.
 
 ## Other rules
 - SPEC.md names no jurisdiction, so every period, paper, fee and threshold comes from the registry's rules.
@@ -31,10 +32,11 @@
 - A review decision cures a late request for review, so the request's date isn't tested, even if the delivery dates conflict.
 - An appeal against silence is open from the day after the authority's time ends. It needs a request for review that was in time, under the same rules of delivery.
 - Standing belongs to an addressee, or to someone who acts for one in a capacity that the rules list. Anyone else goes to a judge. Of several capacities, the list asks for the one with the fewest different defects, and prefers one that needs no judge.
-- A challenge with no `disputes` covers only the cited notice's charges, at the linked decision's amounts. If the cited notice lists none, it covers all of the decision's.
+- A challenge's debts are those in its `disputes`, or else those that the cited notice lists. If that lists none, they're those of the first notice with `by_debt` on its way, or else the decision's. With no `disputes`, each is disputed at the linked decision's amount.
 - A disputed sum is cut to what the linked decision charges. If nothing is left, the challenge goes to a judge.
 - A challenge also goes to a judge if it disputes a sum that only reminders demand: more than any decision or replaced notice in its chain charges. That part doesn't count toward the track. So a challenge to the whole of a reminder that adds a fee goes to a judge.
-- A replacement cancels a debt only by listing it at 0.00. If a challenge disputes a debt that its cited notice charges, and the linked decision doesn't list it, the last replaced notice on the way that does list it settles the matter: above 0.00, the challenge goes to a judge, and keeps its other defects. The sum counts toward neither the track nor a prepayment, and the report says that the track may change.
+- A replacement cancels a debt only by listing it at 0.00. If the linked decision doesn't list one of a challenge's debts, the last replaced notice on the way that does list it settles the matter, whatever the cited notice lists: above 0.00, the debt is left out, and the challenge goes to a judge, and keeps its other defects. The sum counts toward neither the track nor a prepayment, and the report says that the track may change.
+- A debt that `disputes` names at 0.00 is never left out. A charge is unknown if neither the cited notice nor the decision lists it, and it isn't left out.
 - Every challenge that links to a decision counts toward the track, even a defective one. If the registered ones alone would give another track, the report names that one too.
 - The registry must use one id for each debt. If two challenges dispute different sums of one charge, they overlap, and the larger counts. To have two parts add up, the registry lists them as two charges.
 - The payments are a flat filing fee, which doesn't depend on the track, and any prepayments that the rules demand.
@@ -46,3 +48,13 @@
 - Papers and payments count until the day of screening, but a paper that isn't curable only until the day of filing.
 - A screening has no memory, so a later one registers a correction however late it came. The registry itself refers an appellant who missed the day for corrections.
 - A deadline after the year 9999 is never missed, and a total too large to state takes the top track. Neither appears in the JSON.
+
+## Parts
+- A debt's entry in a notice's `by_debt` is read as if it were the notice's own `replaced_by`, `restates` and `review_requested_on`. A debt with no entry has none of the three, and an empty `by_debt` is none.
+- A file is refused if `by_debt` names a debt that its notice doesn't list, or the notice also has one of the three itself. An empty `replaced_by` is none.
+- A challenge whose way reaches a notice with `by_debt` is screened in parts. Each debt is followed from the cited notice, and debts share a part if their entries say the same at every notice on the way. An empty entry says the same as none, and neither order nor repetition in `replaced_by` says anything.
+- Unknown charges whose way ends at a notice with `by_debt` form their own part there. It's unlinked, so that notice isn't tested for it, and the appellant is asked which charge is disputed.
+- Every rule above that speaks of a challenge holds of each part. A part has the challenge's citation and papers, but only its own debts.
+- A part that would be referred for having nothing in dispute is dropped with all its defects, unless it has a debt that's left out, a sum that only reminders demand or conflicting delivery dates. If every part has nothing in dispute, no debt left out and no such sum, all are kept.
+- If several parts remain, they're numbered 1.1, 1.2 and so on, by where their first debts stand among the challenge's. A lone part keeps the challenge's plain number.
+- A draft that has defects says which debts each numbered part concerns, in one block after its title, and in the challenge's order.
