@@ -1,37 +1,24 @@
-// Works out what one challenge puts in dispute.
+// Works out what one challenge puts in dispute. `wanted` is its `disputes`, and `debts` are the
+// debts that are being screened.
 import ./defects { Defect, NamedCharge, any_needs_judge }
 import ./filing { Amount, Charges, Notice }
 
-// `wanted` is what the challenge says it disputes. If that's empty, it disputes in full each charge
-// of the cited notice, which may be only one of those that the decision deals with.
-pub spec fn disputed_cents(wanted: Charges, cited: Notice, decision: Notice, charge: Str) -> Int {
+// If the challenge names no sums, it disputes each debt in full.
+pub spec fn disputed_cents(wanted: Charges, debts: [Text], decision: Notice, charge: Str) -> Int {
+  if not debts.has(charge) { return 0 }
   charged = cents(decision.charges, charge)
-  if wanted.size > 0 { return min(cents(wanted, charge), charged) }
-  if cited.charges.size > 0 and not cited.charges.has(charge) { 0 } else { charged }
+  if wanted.size > 0 { min(cents(wanted, charge), charged) } else { charged }
 }
 
 pub spec fn cents(charges: Charges, charge: Str) -> Int { charges.get(charge)?.units else 0 }
 
-pub spec fn names_known_charges(wanted: Charges, cited: Notice, decision: Notice) -> Bool {
-  every charge, _ in wanted { decision.charges.has(charge) or cited.charges.has(charge) }
+pub spec fn disputes_something(wanted: Charges, debts: [Text], decision: Notice) -> Bool {
+  any charge in debts { disputed_cents(wanted, debts, decision, charge) > 0 }
 }
 
-pub spec fn disputes_something(wanted: Charges, cited: Notice, decision: Notice) -> Bool {
-  any charge, _ in decision.charges { disputed_cents(wanted, cited, decision, charge) > 0 }
-}
-
-pub spec fn is_clear(wanted: Charges, cited: Notice, decision: Notice) -> Bool {
-  names_known_charges(wanted, cited, decision) and disputes_something(wanted, cited, decision)
-}
-
-// No correction of a charge's name could put anything in dispute.
-pub spec fn is_moot(wanted: Charges, cited: Notice, decision: Notice) -> Bool {
-  names_known_charges(wanted, cited, decision) and not disputes_something(wanted, cited, decision)
-}
-
-pub fn disputed(wanted: Charges, cited: Notice, decision: Notice) -> Charges {
+pub fn disputed(wanted: Charges, debts: [Text], decision: Notice) -> Charges {
   claim every charge: Text {
-    cents(result, charge) == disputed_cents(wanted, cited, decision, charge)
+    cents(result, charge) == disputed_cents(wanted, debts, decision, charge)
   }
 
   // Nobody can dispute more than the decision charges, and so talk their way onto another track.
@@ -40,13 +27,12 @@ pub fn disputed(wanted: Charges, cited: Notice, decision: Notice) -> Charges {
   }
 
   var found: Charges = Map()
-  for charge, charged in decision.charges {
-    amount: Amount = if not wanted.is_empty() {
-      min(wanted.get(charge) else continue, charged)
-    } else if cited.charges.is_empty() or cited.charges.has(charge) {
+  for charge in in_order_of(decision, debts) {
+    charged = decision.charges.get(charge) else continue
+    amount: Amount = if wanted.is_empty() {
       charged
     } else {
-      continue
+      min(wanted.get(charge) else continue, charged)
     }
 
     if amount > 0 { found[charge] = amount }
@@ -55,15 +41,18 @@ pub fn disputed(wanted: Charges, cited: Notice, decision: Notice) -> Charges {
   found
 }
 
-pub fn check(wanted: Charges, cited: Notice, id: Str, decision: Notice) -> List<Defect> {
-  claim result.is_empty() == is_clear(wanted, cited, decision)
-  claim any_needs_judge(result) == is_moot(wanted, cited, decision)
+// Puts the debts that the notice lists in its order, and any others after them.
+pub fn in_order_of(notice: Notice, debts: [Text]) -> List<Text> {
+  claim every debt: Text { result.has(debt) == debts.has(debt) }
 
-  unknown = wanted.keys()
-    .filter(charge => not decision.charges.has(charge) and not cited.charges.has(charge))
-  if unknown.is_empty() and disputed(wanted, cited, decision).is_empty() {
-    return [:nothing_in_dispute(id)]
-  }
+  debts.sorted_by(debt => notice.charges.position(debt) else notice.charges.size)
+}
 
+// While a charge is unknown, correcting its name could still put something in dispute.
+pub fn check(id: Str, unknown: [Text], in_dispute: Charges) -> List<Defect> {
+  claim result.is_empty() == (unknown.size == 0 and in_dispute.size > 0)
+  claim any_needs_judge(result) == (unknown.size == 0 and in_dispute.size == 0)
+
+  if unknown.is_empty() and in_dispute.is_empty() { return [:nothing_in_dispute(id)] }
   unknown.map(charge => Defect.unknown_charge(NamedCharge { notice: id, charge }))
 }

@@ -2,6 +2,7 @@
 import ./amounts
 import ./filing { Challenge, Record }
 import ./linking { Chain }
+import ./parts
 import ./rules { Rules }
 import ./screening { screen_challenge }
 import ./soundness
@@ -46,7 +47,8 @@ pub proof fn no_disputed_sum_is_lost(
     if outcome.recommendation is :register and challenge.notice is some(cited_id) {
       cited = record.notices[cited_id]
       prove outcome.decision == chain.end()
-      demanded = amounts.disputed_cents(challenge.disputes, cited, cited, charge)
+      demanded =
+        amounts.disputed_cents(challenge.disputes, parts.debts_of(record, challenge), cited, charge)
       prove cents <= demanded
       prove linking.is_decided(record, cited_id, charge, demanded)
       prove record.notices[chain.end()].charges.has(charge)

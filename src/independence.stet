@@ -3,6 +3,7 @@
 import ./amounts
 import ./filing { Challenge, Filing, Notice, Record }
 import ./linking { Chain }
+import ./parts
 import ./rules { Rules }
 import ./screening { Outcome, screen, screen_challenge }
 import ./soundness
@@ -88,24 +89,24 @@ proof fn keeps_outcome(rules: Rules, a: Record, b: Record, challenge: Challenge,
         and challenge.notice is some(cited_id) {
       keeps_link(a, b, cited_id, chain)
       prove before.decision == chain.end()
-      cited = a.notices[cited_id]
+      debts = parts.debts_of(a, challenge)
       decision = a.notices[chain.end()]
       prove identical(b.notices.get(chain.end()), a.notices.get(chain.end()))
       prove soundness.is_filing_sound(rules, b)
       keeps_standing(rules, a, b, decision)
       prove soundness.is_open_to_appeal(rules, b, decision)
       prove every charge, _ in decision.charges {
-        if amounts.disputed_cents(challenge.disputes, cited, decision, charge) > 0 {
+        if amounts.disputed_cents(challenge.disputes, debts, decision, charge) > 0 {
           before.disputed.has(charge)
         }
       }
 
-      prove soundness.is_prepaid(rules, b, challenge, cited, decision)
+      prove soundness.is_prepaid(rules, b, challenge, debts, decision)
       keeps_decided(a, b, cited_id, chain)
       keeps_cancelled(a, b, cited_id, chain)
 
       // So it's registered in `b` too, and the rest of its outcome comes from the same notices.
-      prove soundness.is_sound(rules, b, challenge)
+      prove soundness.is_sound(rules, b, challenge, debts)
     }
   }
 }

@@ -120,6 +120,44 @@ test "the last replaced notice that lists a debt says whether it still stood" {
     == [`1. Notice R doesn't say what became of "tax22", which A charged. (challenge 1)`]
 }
 
+// A lists these debts, and B adds 3,000 of tax22, which R leaves out.
+fn added_by_amendment(listed: [(Text, Amount)]) -> Filing {
+  amended = first_year + [("tax22", 3000)]
+  filed(
+    [
+      ("A", replaced("assessment", "2025-06-02", listed, "B")),
+      ("B", replaced("assessment", "2025-09-01", amended, "R")),
+      ("R", recent("review decision", first_year)),
+    ],
+    [citing("A", amended), citing("A")],
+  )
+}
+
+test "a debt that an amendment charged is left out, even if the cited notice lists it at 0.00" {
+  appeal = added_by_amendment(first_year + [("tax22", 0)])
+  expect advice(appeal) == [:refer, :refer]
+  expect items(screened(appeal))
+    == [`1. Notice R doesn't say what became of "tax22", which B charged. (challenges 1, 2)`]
+}
+
+test "a debt that's left out is no unknown charge, even if the cited notice doesn't list it" {
+  appeal = added_by_amendment(first_year)
+  expect advice(appeal) == [:refer, :register]
+  expect screened(appeal).outcomes[1].disputed == charges(first_year)
+  expect items(screened(appeal))
+    == [`1. Notice R doesn't say what became of "tax22", which B charged. (challenge 1)`]
+}
+
+test "a debt that a challenge names at 0.00 isn't left out" {
+  var appeal = added_by_amendment(first_year + [("tax22", 0)])
+  appeal.challenges = [citing("A", first_year + [("tax22", 0)])]
+  expect advice(appeal) == [:register]
+
+  appeal.record.notices["A"].charges = charges(first_year)
+  expect items(screened(appeal))
+    == [`1. Notice R has no charge "tax22". Say which one you dispute. (challenge 1)`]
+}
+
 test "a debt that's left out needs no prepayment, and hides no other defect" {
   appeal = filed(
     [

@@ -245,12 +245,21 @@ fn Model.need_decided(edit self, challenge: Challenge, cited: Str, decision: Str
     if demanded > decided and wanted > decided {
       @found.push(:undecided_demand(NamedCharge { notice: cited, charge }))
     }
-
-    last = deciding.last_where(stop => stop.notice.charges.has(charge)) else continue
-    if demanded > 0 and wanted > 0 and last.is_replaced and last.notice.charges[charge] > 0 {
-      @found.push(:debt_left_out(LeftOut { notice: decision, earlier: last.id, charge }))
-    }
   }
+}
+
+fn left_out(
+  record: Record,
+  challenge: Challenge,
+  cited: Str,
+  decision: Str,
+  charge: Str,
+) -> LeftOut? {
+  deciding = stops_from(record, cited).filter(stop => stop.is_replaced or stop.id == decision)
+  last = try deciding.last_where(stop => stop.notice.charges.has(charge))
+  if not last.is_replaced or last.notice.charges[charge] == 0 { return none }
+  if (challenge.disputes.get(charge) else 1) == 0 { return none }
+  LeftOut { notice: decision, earlier: last.id, charge }
 }
 
 // Returns what the challenge disputes.
@@ -271,7 +280,9 @@ fn Model.test_decision(edit self, challenge: Challenge, cited_id: Str, id: Str) 
   for charge, sum in wanted {
     amount: Amount = min(sum, decision.charges.get(charge) else 0)
     if amount > 0 { disputed[charge] = amount }
-    if not cited.charges.has(charge) and not decision.charges.has(charge) {
+    if left_out(@record, challenge, cited_id, id, charge) is some(left) {
+      @found.push(:debt_left_out(left))
+    } else if not cited.charges.has(charge) and not decision.charges.has(charge) {
       is_misnamed = true
       @found.push(:unknown_charge(NamedCharge { notice: id, charge }))
     }

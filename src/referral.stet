@@ -11,7 +11,7 @@ import ./soundness
 import ./standing
 import ./timeliness
 
-pub spec fn needs_judge(rules: Rules, record: Record, challenge: Challenge) -> Bool {
+pub spec fn needs_judge(rules: Rules, record: Record, challenge: Challenge, debts: [Text]) -> Bool {
   if filing_needs_judge(rules, record) { return true }
   if papers.are_beyond_cure(record, rules.challenge_papers, challenge.papers) { return true }
 
@@ -21,11 +21,12 @@ pub spec fn needs_judge(rules: Rules, record: Record, challenge: Challenge) -> B
   :decision(id) = linking.link(record, cited_id) else return true
   decision = record.notices.get(id) else return true
   decision_needs_judge(rules, record, decision)
-    or amounts.is_moot(challenge.disputes, cited, decision)
-    or not soundness.is_all_decided(record, challenge, cited_id, cited)
-    or not soundness.is_none_left_out(record, challenge, cited_id, cited, decision)
+    or (soundness.are_all_known(record, challenge, debts, cited_id, cited, decision)
+      and not amounts.disputes_something(challenge.disputes, debts, decision))
+    or not soundness.is_all_decided(record, challenge, debts, cited_id, cited)
+    or not soundness.is_none_left_out(record, challenge, debts, cited_id, decision)
     or (asks_to_waive_prepayment(rules, record, challenge, cited_id, decision)
-      and not soundness.is_prepaid(rules, record, challenge, cited, decision))
+      and not soundness.is_prepaid(rules, record, challenge, debts, decision))
 }
 
 pub spec fn filing_needs_judge(rules: Rules, record: Record) -> Bool {

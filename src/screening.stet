@@ -9,6 +9,7 @@ import ./defects { Defect, LeftOut, Listed, NamedCharge, any_needs_judge }
 import ./filing { Challenge, Charges, Filing, Notice, Record }
 import ./linking
 import ./papers
+import ./parts
 import ./payments
 import ./referral
 import ./review
@@ -124,6 +125,12 @@ pub proof fn a_blank_cites_nothing(rules: Rules, record: Record, challenge: Chal
 }
 
 pub fn screen_challenge(rules: Rules, record: Record, challenge: Challenge) -> Outcome {
+  claim identical(result, screen_debts(rules, record, challenge, parts.debts_of(record, challenge)))
+
+  screen_debts(rules, record, challenge, parts.debts_of(record, challenge))
+}
+
+pub fn screen_debts(rules: Rules, record: Record, challenge: Challenge, debts: [Text]) -> Outcome {
   claim result.recommendation == recommend(result.defects)
   claim if challenge.citation() is some(cited) and linking.is_in_force(record, cited) {
     result.decision == cited
@@ -134,10 +141,9 @@ pub fn screen_challenge(rules: Rules, record: Record, challenge: Challenge) -> O
   claim if result.cited is none { result.defects.has(:no_notice_cited) }
   claim if challenge.citation() is some(cited) and linking.link(record, cited) is :decision(id) {
     result.decision == id
-      and record.notices.get(cited) is some(cited_notice)
       and record.notices.get(id) is some(notice)
-      and amounts.disputed(challenge.disputes, cited_notice, notice) returns _
-      and identical(result.disputed, amounts.disputed(challenge.disputes, cited_notice, notice))
+      and amounts.disputed(challenge.disputes, debts, notice) returns _
+      and identical(result.disputed, amounts.disputed(challenge.disputes, debts, notice))
       and if rules.kinds.get(notice.kind) is some(kind)
           and timeliness.limit_for(kind.appeal, notice, record.filed_on) is some(limit) {
             timeliness.readings(rules, notice, limit) returns _
@@ -160,10 +166,10 @@ pub fn screen_challenge(rules: Rules, record: Record, challenge: Challenge) -> O
   }
 
   // Every sound challenge is registered, and no other is.
-  claim (result.recommendation is :register) == soundness.is_sound(rules, record, challenge)
+  claim (result.recommendation is :register) == soundness.is_sound(rules, record, challenge, debts)
 
   // A judge gets every challenge that the appellant can't put right, and no other.
-  claim (result.recommendation is :refer) == referral.needs_judge(rules, record, challenge)
+  claim (result.recommendation is :refer) == referral.needs_judge(rules, record, challenge, debts)
 
   // Nothing is registered that the tribunal would have to throw out.
   claim if result.recommendation is :register {
@@ -196,18 +202,19 @@ pub fn screen_challenge(rules: Rules, record: Record, challenge: Challenge) -> O
 
   notice = record.notices[id]
   cited_notice = record.notices.get(cited) else panic("a notice that was linked is on file")
-  disputed = amounts.disputed(challenge.disputes, cited_notice, notice)
+  disputed = amounts.disputed(challenge.disputes, debts, notice)
+  unknown = debts.filter(debt => parts.is_unknown(record, challenge, cited, notice, debt))
   found = common
     + decision_defects(rules, record, id, notice)
-    + amounts.check(challenge.disputes, cited_notice, id, notice)
-    + demand_defects(record, challenge, cited, cited_notice)
-    + left_out_defects(record, challenge, cited, cited_notice, id, notice)
+    + amounts.check(id, unknown, disputed)
+    + demand_defects(record, challenge, debts, cited, cited_notice)
+    + left_out_defects(record, challenge, debts, cited, cited_notice, id, notice)
     + prepayment_defects(rules, record, challenge, cited, notice, disputed)
 
   // These steps keep the proofs of the claims short.
   prove every defect in decision_defects(rules, record, id, notice) { found.has(defect) }
   spec prepayment = prepayment_defects(rules, record, challenge, cited, notice, disputed)
-  spec is_prepaid = soundness.is_prepaid(rules, record, challenge, cited_notice, notice)
+  spec is_prepaid = soundness.is_prepaid(rules, record, challenge, debts, notice)
   prove prepayment.is_empty() == is_prepaid
   prove any_needs_judge(prepayment)
     == (not is_prepaid
@@ -215,9 +222,11 @@ pub fn screen_challenge(rules: Rules, record: Record, challenge: Challenge) -> O
   prove any_needs_judge(found)
     == (is_common_for_judge
       or any_needs_judge(decision_defects(rules, record, id, notice))
-      or any_needs_judge(amounts.check(challenge.disputes, cited_notice, id, notice))
-      or any_needs_judge(demand_defects(record, challenge, cited, cited_notice))
-      or any_needs_judge(left_out_defects(record, challenge, cited, cited_notice, id, notice))
+      or any_needs_judge(amounts.check(id, unknown, disputed))
+      or any_needs_judge(demand_defects(record, challenge, debts, cited, cited_notice))
+      or any_needs_judge(
+        left_out_defects(record, challenge, debts, cited, cited_notice, id, notice)
+      )
       or any_needs_judge(prepayment))
 
   Outcome {
@@ -265,11 +274,17 @@ fn decision_defects(rules: Rules, record: Record, id: Str, notice: Notice) -> Li
 
 // A replacement may cancel a sum, but one that only reminders demand would drop out of the appeal
 // while the appellant is still being asked for it.
-fn demand_defects(record: Record, challenge: Challenge, id: Str, cited: Notice) -> List<Defect> {
-  claim result.is_empty() == soundness.is_all_decided(record, challenge, id, cited)
+fn demand_defects(
+  record: Record,
+  challenge: Challenge,
+  debts: [Text],
+  id: Str,
+  cited: Notice,
+) -> List<Defect> {
+  claim result.is_empty() == soundness.is_all_decided(record, challenge, debts, id, cited)
   claim any_needs_judge(result) == not result.is_empty()
 
-  amounts.disputed(challenge.disputes, cited, cited).filter_map((charge, sum) => {
+  amounts.disputed(challenge.disputes, debts, cited).filter_map((charge, sum) => {
     if linking.is_decided(record, id, charge, sum.units) { return none }
     Defect.undecided_demand(NamedCharge { notice: id, charge })
   })
@@ -279,18 +294,18 @@ fn demand_defects(record: Record, challenge: Challenge, id: Str, cited: Notice) 
 fn left_out_defects(
   record: Record,
   challenge: Challenge,
+  debts: [Text],
   cited_id: Str,
   cited: Notice,
   id: Str,
   decision: Notice,
 ) -> List<Defect> {
   claim result.is_empty()
-    == soundness.is_none_left_out(record, challenge, cited_id, cited, decision)
+    == soundness.is_none_left_out(record, challenge, debts, cited_id, decision)
   claim any_needs_judge(result) == not result.is_empty()
 
-  amounts.disputed(challenge.disputes, cited, cited).filter_map((charge, _) => {
-    if decision.charges.has(charge) { return none }
-    earlier = try linking.last_to_charge(record, cited_id, charge)
+  amounts.in_order_of(cited, debts).filter_map(charge => {
+    earlier = try parts.left_out_since(record, challenge, cited_id, decision, charge)
     Defect.debt_left_out(LeftOut { notice: id, earlier, charge })
   })
 }

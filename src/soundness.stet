@@ -10,7 +10,7 @@ import ./rules { Route, Rules }
 import ./standing
 import ./timeliness { Limit }
 
-pub spec fn is_sound(rules: Rules, record: Record, challenge: Challenge) -> Bool {
+pub spec fn is_sound(rules: Rules, record: Record, challenge: Challenge, debts: [Text]) -> Bool {
   is_filing_sound(rules, record)
     and papers.are_complete(record, rules.challenge_papers, challenge.papers)
     and challenge.citation() is some(cited_id)
@@ -18,10 +18,11 @@ pub spec fn is_sound(rules: Rules, record: Record, challenge: Challenge) -> Bool
     and record.notices.get(cited_id) is some(cited)
     and record.notices.get(id) is some(decision)
     and is_open_to_appeal(rules, record, decision)
-    and amounts.is_clear(challenge.disputes, cited, decision)
-    and is_all_decided(record, challenge, cited_id, cited)
-    and is_none_left_out(record, challenge, cited_id, cited, decision)
-    and is_prepaid(rules, record, challenge, cited, decision)
+    and are_all_known(record, challenge, debts, cited_id, cited, decision)
+    and amounts.disputes_something(challenge.disputes, debts, decision)
+    and is_all_decided(record, challenge, debts, cited_id, cited)
+    and is_none_left_out(record, challenge, debts, cited_id, decision)
+    and is_prepaid(rules, record, challenge, debts, decision)
 }
 
 pub spec fn is_filing_sound(rules: Rules, record: Record) -> Bool {
@@ -61,31 +62,63 @@ pub spec fn is_route_open(rules: Rules, record: Record, route: Route, decision: 
 }
 
 // The challenge disputes no sum that only reminders demand.
-pub spec fn is_all_decided(record: Record, challenge: Challenge, id: Str, cited: Notice) -> Bool {
-  every charge: Text {
-    if amounts.disputed_cents(challenge.disputes, cited, cited, charge) > 0 {
+pub spec fn is_all_decided(
+  record: Record,
+  challenge: Challenge,
+  debts: [Text],
+  id: Str,
+  cited: Notice,
+) -> Bool {
+  every charge in debts {
+    if amounts.disputed_cents(challenge.disputes, debts, cited, charge) > 0 {
       linking.is_decided(
         record,
         id,
         charge,
-        amounts.disputed_cents(challenge.disputes, cited, cited, charge),
+        amounts.disputed_cents(challenge.disputes, debts, cited, charge),
       )
     }
   }
 }
 
-// The decision lists each of the cited notice's debts that's disputed, unless it had been
-// cancelled.
+// The decision doesn't list the debt, which hadn't been cancelled, and which the challenge doesn't
+// name at 0.00.
+pub spec fn is_left_out(
+  record: Record,
+  challenge: Challenge,
+  cited_id: Str,
+  decision: Notice,
+  debt: Str,
+) -> Bool {
+  not decision.charges.has(debt)
+    and linking.last_to_charge(record, cited_id, debt) is not none
+    and (not challenge.disputes.has(debt) or amounts.cents(challenge.disputes, debt) > 0)
+}
+
 pub spec fn is_none_left_out(
   record: Record,
   challenge: Challenge,
+  debts: [Text],
+  cited_id: Str,
+  decision: Notice,
+) -> Bool {
+  every debt in debts { not is_left_out(record, challenge, cited_id, decision, debt) }
+}
+
+// Each debt that the challenge names is listed by the cited notice or the decision, or is left out.
+pub spec fn are_all_known(
+  record: Record,
+  challenge: Challenge,
+  debts: [Text],
   cited_id: Str,
   cited: Notice,
   decision: Notice,
 ) -> Bool {
-  every charge: Text {
-    if amounts.disputed_cents(challenge.disputes, cited, cited, charge) > 0 {
-      decision.charges.has(charge) or linking.last_to_charge(record, cited_id, charge) is none
+  every debt in debts {
+    if challenge.disputes.has(debt) {
+      cited.charges.has(debt)
+        or decision.charges.has(debt)
+        or is_left_out(record, challenge, cited_id, decision, debt)
     }
   }
 }
@@ -94,12 +127,12 @@ pub spec fn is_prepaid(
   rules: Rules,
   record: Record,
   challenge: Challenge,
-  cited: Notice,
+  debts: [Text],
   decision: Notice,
 ) -> Bool {
   if rules.kinds.get(decision.kind) is some(kind) and kind.prepayment is some(rule) {
-    every charge, _ in decision.charges {
-      if amounts.disputed_cents(challenge.disputes, cited, decision, charge) > 0 {
+    every charge in debts {
+      if amounts.disputed_cents(challenge.disputes, debts, decision, charge) > 0 {
         payments.is_share_paid(rule, record, decision, charge)
       }
     }
