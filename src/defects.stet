@@ -5,6 +5,7 @@ pub module
 import json { Json }
 import time { Date }
 import ./filing { Amount }
+import ./labels { Label }
 
 // A defect names what it concerns, so two are equal only if they are the same defect.
 pub type Defect =
@@ -93,51 +94,58 @@ proof fn needs_judge_in_either(a: [Defect], b: [Defect]) {
   claim any_needs_judge(a + b) == (any_needs_judge(a) or any_needs_judge(b))
 }
 
-// One item of the combined list, with the numbers of the challenges that it affects.
-pub data Listed { defect: Defect, is_curable: Bool, challenges: List<Int> }
+// One item of the combined list. `labels` names the challenges and parts that it affects, and
+// `challenges` has their whole numbers, each once.
+pub data Listed { defect: Defect, is_curable: Bool, challenges: List<Int>, labels: List<Label> }
 
-// No number is repeated or above the limit.
-pub spec fn rises_to(numbers: [Int], limit: Int) -> Bool {
-  every at, number in numbers { number <= limit and (at == 0 or numbers[at - 1] < number) }
+// The defects of one challenge or part.
+pub data Found { label: Label, defects: List<Defect> }
+
+pub spec fn affected_by(all: [Found], defect: Defect) -> [Label] {
+  all.filter(found => found.defects.has(defect)).map(found => found.label)
 }
 
-// Merges the defects of challenges 1, 2 and so on, in the order in which they first appear.
-pub fn combine(by_challenge: [List<Defect>]) -> List<Listed> {
+// Merges the defects, in the order in which they first appear.
+pub fn combine(all: [Found]) -> List<Listed> {
   claim every i in 0..result.size {
     every j in 0..i { result[i].defect != result[j].defect }
   }
 
-  claim every at, found in by_challenge {
-    every defect in found {
-      any item in result { item.defect == defect and item.challenges.has(at + 1) }
+  claim every found in all {
+    every defect in found.defects {
+      any item in result { item.defect == defect and item.labels.has(found.label) }
     }
   }
 
   claim every item in result {
     item.is_curable == item.defect.is_curable()
-      and item.challenges.size > 0
-      and every number in item.challenges {
-        1 <= number <= by_challenge.size and by_challenge[number - 1].has(item.defect)
-      }
+      and item.labels.size > 0
+      and item.labels == affected_by(all, item.defect)
+      and item.challenges == whole_numbers(item.labels)
   }
 
-  claim every item in result { rises_to(item.challenges, by_challenge.size) }
-
-  var affected = Map<Defect, List<Int>>()
-  for at, found in by_challenge {
-    invariant every _, numbers in affected { rises_to(numbers, at) }
-
-    for defect in found {
-      invariant every _, numbers in affected { rises_to(numbers, at + 1) }
-
-      edit numbers = affected.get_or_insert(defect, [])
-      if numbers.last() != at + 1 { numbers.push(at + 1) }
-    }
+  var affected = Map<Defect, List<Label>>()
+  for found in all {
+    for defect in Set.of(found.defects) { affected.get_or_insert(defect, []).push(found.label) }
   }
 
-  affected.map((defect, challenges) => Listed {
+  affected.map((defect, named) => Listed {
     defect,
     is_curable: defect.is_curable(),
-    challenges,
+    challenges: whole_numbers(named),
+    labels: named,
   })
+}
+
+pub fn whole_numbers(named: [Label]) -> List<Int> {
+  claim every number: Int {
+    result.has(number) == any label in named { label.challenge == number }
+  }
+
+  claim every at in 1..result.size { result[at - 1] < result[at] }
+
+  var numbers = named.map(label => label.challenge)
+  numbers.sort()
+  numbers.dedup()
+  numbers
 }

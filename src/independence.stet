@@ -64,7 +64,7 @@ pub proof fn a_valid_challenge_is_never_blocked(
     if screen(rules, b) returns of_b {
       if of_a.outcomes[in_a].recommendation is :register
           and keeps_own_evidence(a.record, b.record, chain, of_a.outcomes[in_a]) {
-        identical(of_a.outcomes[in_a], of_b.outcomes[in_b])
+        identical(of_a.outcomes[in_a].under(1), of_b.outcomes[in_b].under(1))
       }
     }
   }

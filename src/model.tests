@@ -7,6 +7,7 @@ import ./defects {
   Act, Dated, Defect, LeftOut, Link, Method, Missing, NamedCharge, Overdue, Owed, Subject, Wanted,
 }
 import ./filing { Amount, Challenge, Charges, Filing, Money, Name, Notice, Paper, Payment, Record }
+import ./labels { Label }
 import ./linking { Target }
 import ./report
 import ./rules { Requirement, Review, Rules }
@@ -435,7 +436,12 @@ fn expect_draft(draft: Str, outcomes: [Outcome], correct_by: Date) {
 
 fn expect_agreement(registry: Rules, appeal: Filing) {
   result = screen(registry, appeal)
-  outcomes = appeal.challenges.map(each => expected_outcome(registry, appeal.record, each))
+  var outcomes = List<Outcome>()
+  for at, challenge in appeal.challenges {
+    label = Label { challenge: at + 1 }
+    outcomes.push(Outcome { ..expected_outcome(registry, appeal.record, challenge), label })
+  }
+
   expect result.outcomes.map(in_any_order) == outcomes.map(in_any_order)
 
   expect result.assignment.total == expected_total(outcomes)

@@ -6,6 +6,7 @@ import printf
 import time { Date }
 import ./defects { Listed }
 import ./filing { Charges, Record }
+import ./labels { Label }
 import ./payments
 import ./screening { Outcome, Recommendation, Screening }
 import ./timeliness { Reading }
@@ -14,8 +15,8 @@ import ./wording
 // The registry's view: each challenge, and then the list of defects.
 pub fn full(record: Record, result: Screening) -> Text {
   var lines: List<Text> = ["Screening of {record.reference}, filed on {record.filed_on}"]
-  for at, outcome in result.outcomes {
-    lines += ["", "Challenge {at + 1}: {advice(outcome.recommendation)}"]
+  for outcome in result.outcomes {
+    lines += ["", "Challenge {outcome.label}: {advice(outcome.recommendation)}"]
     lines += details(record, outcome).map(line => "  {line}")
   }
 
@@ -68,7 +69,7 @@ fn list_lines(screened: Screening) -> List<Text> {
     lines += ["", judge_heading] + numbered(for_judge, curable.size + 1, covering)
   }
 
-  valid = registered_numbers(screened.outcomes)
+  valid = registered_labels(screened.outcomes)
   if not valid.is_empty() { lines += ["", "None of this holds up {challenges(valid)}."] }
   lines
 }
@@ -78,21 +79,18 @@ fn correction_heading(correct_by: Date?) -> Text {
   "Please correct these{time_limit}:"
 }
 
-fn registered_numbers(outcomes: [Outcome]) -> List<Int> {
-  claim every number in result {
-    1 <= number <= outcomes.size and outcomes[number - 1].recommendation is :register
+fn registered_labels(outcomes: [Outcome]) -> List<Label> {
+  claim every named: Label {
+    result.has(named) == any outcome in outcomes {
+      outcome.label == named and outcome.recommendation is :register
+    }
   }
 
-  claim every at, outcome in outcomes {
-    if outcome.recommendation is :register { result.has(at + 1) }
-  }
-
-  var numbers = List<Int>()
-  for at, outcome in outcomes {
-    if outcome.recommendation is :register { numbers.push(at + 1) }
-  }
-
-  numbers
+  outcomes.filter_map(outcome => if outcome.recommendation is :register {
+    outcome.label
+  } else {
+    none
+  })
 }
 
 table advice(recommendation: Recommendation) -> Str {
@@ -162,14 +160,14 @@ fn entry(number: Int, item: Listed, covering: Charges) -> Text {
     words.add(" {wording.one_payment(debt, sum)}")
   }
 
-  "  {number}. {words} ({challenges(item.challenges)})"
+  "  {number}. {words} ({challenges(item.labels)})"
 }
 
-fn challenges(numbers: [Int]) -> Text {
-  "{if numbers.size == 1 { "challenge" } else { "challenges" }} {comma_list(numbers)}"
+fn challenges(named: [Label]) -> Text {
+  "{if named.size == 1 { "challenge" } else { "challenges" }} {comma_list(named)}"
 }
 
-fn comma_list(numbers: [Int]) -> Text { numbers.map(number => "{number}").join(", ") }
+fn comma_list<T: Shown>(items: [T]) -> Text { items.map(item => "{item}").join(", ") }
 
 // Ids come from the appellant's papers, so a line break in one mustn't start a line of its own.
 fn page(lines: [Text]) -> Text {

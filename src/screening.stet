@@ -5,8 +5,9 @@ pub module
 import json { Json }
 import time { Date }
 import ./amounts
-import ./defects { Defect, LeftOut, Listed, NamedCharge, any_needs_judge }
+import ./defects { Defect, Found, LeftOut, Listed, NamedCharge, any_needs_judge }
 import ./filing { Challenge, Charges, Filing, Notice, Record }
+import ./labels { Label }
 import ./linking
 import ./papers
 import ./parts
@@ -32,6 +33,7 @@ pub data Screening {
 }
 
 pub data Outcome {
+  label: Label = Label { challenge: 1 },
   cited: Text?,
   decision: Text? = none,        // the notice that can actually be appealed
   readings: List<Reading> = [],  // the deadline that each piece of delivery evidence implies
@@ -42,6 +44,14 @@ pub data Outcome {
 
 pub Screening is Json
 
+// The outcome as it stands in a filing where its challenge has this number.
+pub fn Outcome.under(take self, number: Int) -> Outcome {
+  @label.challenge = number
+  self
+}
+
+fn Outcome.found(self) -> Found { Found { label: @label, defects: @defects } }
+
 pub fn screen(rules: Rules, filing: Filing) -> Screening {
   spec registered = result.outcomes.filter(outcome => outcome.recommendation is :register)
 
@@ -49,13 +59,13 @@ pub fn screen(rules: Rules, filing: Filing) -> Screening {
   claim never panics
   claim result.outcomes.size == filing.challenges.size
   claim every at, challenge in filing.challenges {
-    identical(result.outcomes[at], screen_challenge(rules, filing.record, challenge))
+    identical(result.outcomes[at], screen_challenge(rules, filing.record, challenge).under(at + 1))
   }
 
   // The track and the list take in every challenge.
   claim result.assignment
     == track.assign(rules.tracks, result.outcomes.map(outcome => outcome.disputed))
-  claim result.defects == defects.combine(result.outcomes.map(outcome => outcome.defects))
+  claim result.defects == defects.combine(result.outcomes.map(outcome => outcome.found()))
   claim if result.track_of_registered is some(name) {
     registered.size > 0
       and name == track.assign(rules.tracks, registered.map(outcome => outcome.disputed)).track
@@ -73,14 +83,12 @@ pub fn screen(rules: Rules, filing: Filing) -> Screening {
   }
 
   record = filing.record
-  outcomes = filing.challenges.map(challenge => screen_challenge(rules, record, challenge))
-  listed = defects.combine(outcomes.map(outcome => outcome.defects))
-  prove every item in listed {
-    any outcome in outcomes { outcome.defects.has(item.defect) }
-  } by {
-    prove outcomes[item.challenges[0] - 1].defects.has(item.defect)
+  var outcomes = List<Outcome>()
+  for at, challenge in filing.challenges {
+    outcomes.push(screen_challenge(rules, record, challenge).under(at + 1))
   }
 
+  listed = defects.combine(outcomes.map(outcome => outcome.found()))
   correct_by = if listed.any(item => item.is_curable) {
     rules.calendar.deadline(record.screened_on, rules.correct_within)
   } else {
@@ -111,7 +119,9 @@ pub proof fn others_never_matter(rules: Rules, a: Filing, in_a: Size, b: Filing,
   require identical(a.challenges[in_a], b.challenges[in_b])
 
   claim if screen(rules, a) returns of_a {
-    if screen(rules, b) returns of_b { identical(of_a.outcomes[in_a], of_b.outcomes[in_b]) }
+    if screen(rules, b) returns of_b {
+      identical(of_a.outcomes[in_a].under(1), of_b.outcomes[in_b].under(1))
+    }
   }
 }
 

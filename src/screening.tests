@@ -3,6 +3,15 @@ import ./filing { Paper, Payment }
 import ./rules { Fee, Prepayment, Requirement }
 import ./samples { assessment, charges, day, delivered, penalty, record_of, sample_rules }
 
+fn listed_for(defect: Defect, is_curable: Bool, take challenges: List<Int>) -> Listed {
+  Listed {
+    defect,
+    is_curable,
+    challenges,
+    labels: challenges.map(challenge => Label { challenge }),
+  }
+}
+
 test "defective challenges leave a valid one alone, and share one list" {
   record = record_of([("P", penalty()), ("loop", Notice { ..penalty(), replaced_by: ["loop"] })])
   challenges: filing.Challenges = [
@@ -17,9 +26,9 @@ test "defective challenges leave a valid one alone, and share one list" {
   expect result.outcomes.map(outcome => outcome.recommendation)
     == [:correct, :register, :refer, :correct, :correct]
   expect result.defects == [
-    Listed { defect: :unknown_notice("lost"), is_curable: true, challenges: [1, 5] },
-    Listed { defect: :circular_links("loop"), is_curable: false, challenges: [3] },
-    Listed { defect: :no_notice_cited, is_curable: true, challenges: [4] },
+    listed_for(:unknown_notice("lost"), true, [1, 5]),
+    listed_for(:circular_links("loop"), false, [3]),
+    listed_for(:no_notice_cited, true, [4]),
   ]
 
   expect result.correct_by == day("2026-03-30")
@@ -42,7 +51,7 @@ test "another challenge's notice and payments leave a valid one alone" {
     Notice { ..penalty(), issued_on: day("2020-01-01"), restates: "P" },
   )
   result = screen(costly, Filing { record, challenges: [Challenge { notice: "other" }, valid] })
-  expect result.outcomes[0].recommendation != :register and result.outcomes[1] == alone
+  expect result.outcomes[0].recommendation != :register and result.outcomes[1] == alone.under(2)
 }
 
 test "a filing with nothing to correct has no time limit for corrections" {
@@ -52,8 +61,19 @@ test "a filing with nothing to correct has no time limit for corrections" {
 }
 
 test "a challenge is listed once under a defect that it has twice" {
-  expect defects.combine([[:no_notice_cited, :no_notice_cited]])
-    == [Listed { defect: :no_notice_cited, is_curable: true, challenges: [1] }]
+  expect defects.combine([
+    Found { label: Label { challenge: 1 }, defects: [:no_notice_cited, :no_notice_cited] },
+  ]) == [listed_for(:no_notice_cited, true, [1])]
+}
+
+test "a defect that several parts have names each of them, and their challenge once" {
+  named: List<Label> = [
+    Label { challenge: 1, part: 1 },
+    Label { challenge: 1, part: 2 },
+    Label { challenge: 3 },
+  ]
+  expect defects.combine(named.map(label => Found { label, defects: [:no_notice_cited] }))
+    == [Listed { defect: :no_notice_cited, is_curable: true, challenges: [1, 3], labels: named }]
 }
 
 fn outcome_for(notice: Notice) -> Outcome {

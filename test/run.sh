@@ -24,6 +24,7 @@ diff "$example/report.txt" out
 
 expect_exit 0 "$PROGRAM" "$example/rules.json" - --print json < "$example/filing.json"
 expect_text out '"total": 10700.00'
+expect_text out '"label": "4"'
 
 expect_exit 2 "$PROGRAM" "$example/filing.json" "$example/rules.json"
 expect_text err 'in the rules'

@@ -1,0 +1,19 @@
+// The number by which a challenge, or a part of one, is named.
+
+pub module
+
+pub data Label { challenge: Int, part: Int? = none }
+
+pub Label is Shown {
+  fn text(self) -> Text {
+    if @part is some(part) { "{@challenge}.{part}" } else { "{@challenge}" }
+  }
+}
+
+pub Label is FromText {
+  fn read(text: Str) -> Label? {
+    (challenge, rest) = text.cut('.')
+    part: Int? = if rest is some(digits) { try digits.to_int() } else { none }
+    Label { challenge: try challenge.to_int(), part }
+  }
+}
