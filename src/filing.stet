@@ -45,7 +45,45 @@ pub data Notice {
   deliveries: List<Delivery> = [],
   is_receipt_denied: Bool = false,
   review_requested_on: Date? = none,
-  papers: List<Paper> = [],  // those lodged about this notice, such as a copy of it
+  papers: List<Paper> = [],             // those lodged about this notice, such as a copy of it
+  by_debt: Map<Text, History> = Map(),  // for debts that go their own ways
+}
+  where every debt, _ in by_debt { charges.has(debt) },
+    "by_debt names a debt that the notice doesn't list",
+    by_debt.size == 0
+      or (replaced_by.size == 0 and restates is none and review_requested_on is none),
+    "a notice with by_debt can't have its own replaced_by, restates or review_requested_on"
+
+// For one debt, this stands in for the notice's own three fields.
+pub data History {
+  replaced_by: List<Name> = [],
+  restates: Name? = none,
+  review_requested_on: Date? = none,
+}
+
+// The rules read those three fields only through these methods. A notice with `by_debt` has none of
+// its own, and so has none for a debt with no entry, or for no debt at all.
+pub fn Notice.replacements(self, debt: Str?) -> [Name] {
+  from self
+
+  if @entry(debt) is some(own) { own.replaced_by } else { @replaced_by }
+}
+
+pub fn Notice.original(self, debt: Str?) -> Str? {
+  from self
+
+  if @entry(debt) is some(own) { return try own.restates }
+  try @restates
+}
+
+pub fn Notice.review_request(self, debt: Str?) -> Date? {
+  if @entry(debt) is some(own) { own.review_requested_on } else { @review_requested_on }
+}
+
+fn Notice.entry(self, debt: Str?) -> read History? {
+  from self
+
+  @by_debt.get(try debt)
 }
 
 // One account of when a notice was sent or received. Accounts may disagree.

@@ -65,6 +65,30 @@ test "input that can't be read is refused, with the place and the reason" with s
   })
 }
 
+// Gives notice P these fields in place of its empty `replaced_by` and `by_debt`.
+fn run_with_fields(fields: Str) -> CommandResult {
+  changed = sample_filing().replace(`"replaced_by":[],`, "").replace(`"by_debt":{}`, fields)
+  run_command("rules -", input: changed)
+}
+
+test "by_debt is refused for a debt that isn't listed, or beside the notice's own history"
+    with scenarios {
+  with_tool(() => {
+    place = "in the filing, at record.notices.P"
+    expect run_with_fields(`"by_debt":{"tax23":{}}`)
+      == refused("{place}: by_debt names a debt that the notice doesn't list")
+    for own in [`"replaced_by":["R"]`, `"restates":"R"`, `"review_requested_on":"2026-03-01"`] {
+      expect run_with_fields(own + `,"by_debt":{"penalty 23":{}}`) == refused(
+        "{place}: a notice with by_debt can't have its own replaced_by, restates or "
+          + "review_requested_on"
+      )
+      expect run_with_fields(own + `,"by_debt":{}`).exit_code == 0
+    }
+
+    expect run_with_fields(`"replaced_by":[],"by_debt":{"penalty 23":{}}`).exit_code == 0
+  })
+}
+
 test "a reader that goes away ends the tool with 141" with scenarios {
   with_tool(() => {
     process = start_command("rules filing")
