@@ -12,12 +12,12 @@ import ./soundness
 pub spec fn is_lowered(record: Record, chain: Chain, charge: Str, cents: Int) -> Bool {
   any later in 0..chain.ids.size {
     record.notices.get(chain.ids[later]) is some(lowering)
-      and (later == chain.ids.size - 1 or not linking.is_unreplaced(record, lowering))
+      and (later == chain.ids.size - 1 or not linking.is_unreplaced(record, lowering, charge))
       and lowering.charges.get(charge) is some(listed)
       and listed.units < cents
       and any earlier in 0..later {
         record.notices.get(chain.ids[earlier]) is some(charging)
-          and not linking.is_unreplaced(record, charging)
+          and not linking.is_unreplaced(record, charging, charge)
           and cents <= amounts.cents(charging.charges, charge)
       }
   }
@@ -33,7 +33,7 @@ pub proof fn no_disputed_sum_is_lost(
   charge: Text,
   cents: Int,
 ) {
-  require challenge.notice is some(cited) and chain.reaches_decision(record, cited)
+  require challenge.notice is some(cited) and chain.reaches_decision(record, cited, charge)
   require 0 < cents <= amounts.cents(record.notices[chain.ids[0]].charges, charge)
   require challenge.disputes.size == 0 or cents <= amounts.cents(challenge.disputes, charge)
 
@@ -54,7 +54,7 @@ pub proof fn no_disputed_sum_is_lost(
       prove record.notices[chain.end()].charges.has(charge)
         or linking.last_to_charge(record, cited_id, charge) is none
       prove every at in 0..chain.ids.size - 1 {
-        linking.leads_to(record, chain.ids[at], chain.ids[at + 1])
+        linking.leads_to(record, chain.ids[at], chain.ids[at + 1], charge)
       }
     }
   }

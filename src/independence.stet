@@ -58,7 +58,7 @@ pub proof fn a_valid_challenge_is_never_blocked(
 ) {
   require in_a < a.challenges.size, in_b < b.challenges.size
   require identical(a.challenges[in_a], b.challenges[in_b])
-  require a.challenges[in_a].notice is some(cited) and chain.reaches_decision(a.record, cited)
+  require a.challenges[in_a].notice is some(cited) and chain.reaches_decision(a.record, cited, none)
 
   claim if screen(rules, a) returns of_a {
     if screen(rules, b) returns of_b {
@@ -73,7 +73,7 @@ pub proof fn a_valid_challenge_is_never_blocked(
 }
 
 proof fn keeps_outcome(rules: Rules, a: Record, b: Record, challenge: Challenge, chain: Chain) {
-  require challenge.notice is some(cited) and chain.reaches_decision(a, cited)
+  require challenge.notice is some(cited) and chain.reaches_decision(a, cited, none)
 
   claim if screen_challenge(rules, a, challenge) returns before {
     if screen_challenge(rules, b, challenge) returns after {
@@ -94,7 +94,7 @@ proof fn keeps_outcome(rules: Rules, a: Record, b: Record, challenge: Challenge,
       prove identical(b.notices.get(chain.end()), a.notices.get(chain.end()))
       prove soundness.is_filing_sound(rules, b)
       keeps_standing(rules, a, b, decision)
-      prove soundness.is_open_to_appeal(rules, b, decision)
+      prove soundness.is_open_to_appeal(rules, b, decision, none)
       prove every charge, _ in decision.charges {
         if amounts.disputed_cents(challenge.disputes, debts, decision, charge) > 0 {
           before.disputed.has(charge)
@@ -112,14 +112,14 @@ proof fn keeps_outcome(rules: Rules, a: Record, b: Record, challenge: Challenge,
 }
 
 proof fn keeps_link(a: Record, b: Record, cited: Str, chain: Chain) {
-  require chain.reaches_decision(a, cited), is_same_filing(a, b), keeps_notices(a, b, chain)
+  require chain.reaches_decision(a, cited, none), is_same_filing(a, b), keeps_notices(a, b, chain)
 
-  claim chain.reaches_decision(b, cited)
-  claim linking.link(a, cited) == linking.link(b, cited)
+  claim chain.reaches_decision(b, cited, none)
+  claim linking.link(a, cited, none) == linking.link(b, cited, none)
 }
 
 proof fn keeps_decided(a: Record, b: Record, cited: Str, chain: Chain) {
-  require chain.reaches_decision(a, cited), chain.reaches_decision(b, cited)
+  require chain.reaches_decision(a, cited, none), chain.reaches_decision(b, cited, none)
   require is_same_filing(a, b), keeps_notices(a, b, chain)
 
   claim every charge: Text {
@@ -130,7 +130,7 @@ proof fn keeps_decided(a: Record, b: Record, cited: Str, chain: Chain) {
 }
 
 proof fn keeps_cancelled(a: Record, b: Record, cited: Str, chain: Chain) {
-  require chain.reaches_decision(a, cited), chain.reaches_decision(b, cited)
+  require chain.reaches_decision(a, cited, none), chain.reaches_decision(b, cited, none)
   require is_same_filing(a, b), keeps_notices(a, b, chain)
 
   claim every charge: Text {

@@ -1,4 +1,5 @@
-// Finds the decision that a challenge is really against.
+// Finds the decision that a challenge is really against. A way is followed for one `debt`, whose
+// entries it reads. With none, it goes no further than the first notice that has `by_debt`.
 import ./defects { Dated, Defect, Link }
 import ./filing { Amount, Notice, Record }
 
@@ -6,31 +7,31 @@ pub type Target = decision(Text) | unlinked(Defect)
 
 // The notice is on file, had been issued by the day of filing, decides something itself, and hadn't
 // been replaced by that day.
-pub spec fn is_in_force(record: Record, id: Str) -> Bool {
+pub spec fn is_in_force(record: Record, id: Str, debt: Str?) -> Bool {
   record.notices.get(id) is some(notice)
     and notice.issued_on <= record.filed_on
-    and notice.restates is none
-    and is_unreplaced(record, notice)
+    and notice.original(debt) is none
+    and is_unreplaced(record, notice, debt)
 }
 
-pub spec fn is_unreplaced(record: Record, notice: Notice) -> Bool {
-  every later in notice.replaced_by {
+pub spec fn is_unreplaced(record: Record, notice: Notice, debt: Str?) -> Bool {
+  every later in notice.replacements(debt) {
     record.notices.get(later) is some(replacement) and replacement.issued_on > record.filed_on
   }
 }
 
 // By the day of filing, `from` had been replaced by `to` and by nothing else, or else it was a
 // reminder of `to`. Both are on file, and their dates are in order.
-pub spec fn leads_to(record: Record, from: Str, to: Str) -> Bool {
+pub spec fn leads_to(record: Record, from: Str, to: Str, debt: Str?) -> Bool {
   record.notices.get(from) is some(notice)
     and record.notices.get(to) is some(next)
-    and if is_unreplaced(record, notice) {
-      notice.restates is some(original)
+    and if is_unreplaced(record, notice, debt) {
+      notice.original(debt) is some(original)
         and original == to
         and next.issued_on <= notice.issued_on <= record.filed_on
     } else {
       notice.issued_on <= next.issued_on <= record.filed_on
-        and every later in notice.replaced_by { later == to }
+        and every later in notice.replacements(debt) { later == to }
     }
 }
 
@@ -39,49 +40,56 @@ pub spec data Chain { ids: List<Text> }
 pub spec fn Chain.end(self) -> Text { @ids.last() else "" }
 
 // The chain starts at `cited`, and each of its notices leads to the next.
-pub spec fn Chain.runs_from(self, record: Record, cited: Str) -> Bool {
+pub spec fn Chain.runs_from(self, record: Record, cited: Str, debt: Str?) -> Bool {
   @ids.size > 0
     and @ids[0] == cited
-    and every at in 1..@ids.size { leads_to(record, @ids[at - 1], @ids[at]) }
+    and every at in 1..@ids.size { leads_to(record, @ids[at - 1], @ids[at], debt) }
 }
 
-pub spec fn Chain.reaches_decision(self, record: Record, cited: Str) -> Bool {
-  @runs_from(record, cited) and is_in_force(record, @end())
+pub spec fn Chain.reaches_decision(self, record: Record, cited: Str, debt: Str?) -> Bool {
+  @runs_from(record, cited, debt) and is_in_force(record, @end(), debt)
 }
 
 // Follows a reminder back to its decision, and a decision on to whatever had replaced it.
-pub fn link(record: Record, cited: Str) -> Target {
-  claim if result is :decision(found) { is_in_force(record, found) and record.notices.has(cited) }
-  claim if is_in_force(record, cited) { result is :decision(found) and found == cited }
+pub fn link(record: Record, cited: Str, debt: Str?) -> Target {
+  claim if result is :decision(found) {
+    is_in_force(record, found, debt) and record.notices.has(cited)
+  }
+
+  claim if is_in_force(record, cited, debt) { result is :decision(found) and found == cited }
   claim if result is :unlinked(defect) { defect.is_curable() == not record.notices.has(cited) }
 
   // It's a decision that the cited notice leads to, and one is found whenever there is one.
   claim if result is :decision(found) {
     any chain: Chain {
-      chain.reaches_decision(record, cited) and chain.end() == found
+      chain.reaches_decision(record, cited, debt) and chain.end() == found
     }
   }
 
   claim every chain: Chain {
-    if chain.reaches_decision(record, cited) { result is :decision(found) and found == chain.end() }
+    if chain.reaches_decision(record, cited, debt) {
+      result is :decision(found) and found == chain.end()
+    }
   }
 
   prove every chain: Chain {
-    if chain.reaches_decision(record, cited) { chain.ids.size <= record.notices.size }
+    if chain.reaches_decision(record, cited, debt) { chain.ids.size <= record.notices.size }
   } by {
-    chains_are_short(record, cited, chain)
+    chains_are_short(record, cited, debt, chain)
   }
 
   // A chain with more steps than there are notices has come back to one of them.
   var id: Text = cited
   spec var walked = Chain { ids: [id] }
   for steps in 0..record.notices.size + 1 {
-    invariant walked.runs_from(record, cited) and walked.end() == id
+    invariant walked.runs_from(record, cited, debt) and walked.end() == id
     invariant every chain: Chain {
-      if chain.reaches_decision(record, cited) { steps < chain.ids.size and chain.ids[steps] == id }
+      if chain.reaches_decision(record, cited, debt) {
+        steps < chain.ids.size and chain.ids[steps] == id
+      }
     }
 
-    match step(record, id) {
+    match step(record, id, debt) {
       :follow(next) => {
         spec walked = Chain { ids: walked.ids + [next] }
         id = next
@@ -96,12 +104,12 @@ pub fn link(record: Record, cited: Str) -> Target {
 
 type Step = follow(Text) | arrived | stuck(Defect)
 
-fn step(record: Record, id: Str) -> Step {
-  claim (result is :arrived) == is_in_force(record, id)
+fn step(record: Record, id: Str, debt: Str?) -> Step {
+  claim (result is :arrived) == is_in_force(record, id, debt)
   claim if result is :stuck(defect) { defect.is_curable() == not record.notices.has(id) }
-  claim if result is :follow(next) { leads_to(record, id, next) }
+  claim if result is :follow(next) { leads_to(record, id, next, debt) }
   claim every next: Text {
-    if leads_to(record, id, next) { result is :follow(found) and found == next }
+    if leads_to(record, id, next, debt) { result is :follow(found) and found == next }
   }
 
   notice = record.notices.get(id) else return :stuck(:unknown_notice(id))
@@ -109,7 +117,7 @@ fn step(record: Record, id: Str) -> Step {
     return :stuck(:issued_after_filing(Dated { notice: id, on: notice.issued_on }))
   }
 
-  for later in notice.replaced_by {
+  for later in notice.replacements(debt) {
     replacement =
       record.notices.get(later) else return :stuck(:missing_link(Link { from: id, to: later }))
     if replacement.issued_on < notice.issued_on {
@@ -117,12 +125,15 @@ fn step(record: Record, id: Str) -> Step {
     }
 
     if replacement.issued_on <= record.filed_on {
-      if notice.replaced_by.any(other => other != later) { return :stuck(:split_decision(id)) }
+      if notice.replacements(debt).any(other => other != later) {
+        return :stuck(:split_decision(id))
+      }
+
       return :follow(later)
     }
   }
 
-  original = notice.restates else return :arrived
+  original = notice.original(debt) else return :arrived
   restated =
     record.notices.get(original) else return :stuck(:missing_link(Link { from: id, to: original }))
   if restated.issued_on > notice.issued_on {
@@ -133,32 +144,33 @@ fn step(record: Record, id: Str) -> Step {
 }
 
 // Whether an appeal carries over to a replacement that came after it is a question of law.
-pub fn later_replacements(id: Str, in_force: Notice) -> List<Defect> {
-  in_force.replaced_by.map(later => Defect.replaced_after_filing(Link { from: id, to: later }))
+pub fn later_replacements(id: Str, in_force: Notice, debt: Str?) -> List<Defect> {
+  in_force.replacements(debt)
+    .map(later => Defect.replaced_after_filing(Link { from: id, to: later }))
 }
 
 // Returns the ids on the way from a linked notice to its decision, both included.
-pub fn way_from(record: Record, cited: Str) -> List<Text> {
+pub fn way_from(record: Record, cited: Str, debt: Str?) -> List<Text> {
   claim every chain: Chain {
-    if chain.reaches_decision(record, cited) { result == chain.ids }
+    if chain.reaches_decision(record, cited, debt) { result == chain.ids }
   }
 
   prove every chain: Chain {
-    if chain.reaches_decision(record, cited) { chain.ids.size <= record.notices.size }
+    if chain.reaches_decision(record, cited, debt) { chain.ids.size <= record.notices.size }
   } by {
-    chains_are_short(record, cited, chain)
+    chains_are_short(record, cited, debt, chain)
   }
 
   var ids = List<Text>(), id: Text = cited
   for steps in 0..record.notices.size {
     invariant every chain: Chain {
-      if chain.reaches_decision(record, cited) {
+      if chain.reaches_decision(record, cited, debt) {
         steps < chain.ids.size and chain.ids[steps] == id and ids == chain.ids[..steps]
       }
     }
 
     ids.push(id)
-    :follow(next) = step(record, id) else return ids
+    :follow(next) = step(record, id, debt) else return ids
     id = next
   }
 
@@ -168,7 +180,7 @@ pub fn way_from(record: Record, cited: Str) -> List<Text> {
 // What the notice lists for a debt, if it had been replaced by the day of filing.
 pub spec fn replaced_listing(record: Record, id: Str, charge: Str) -> Amount? {
   notice = try record.notices.get(id)
-  if is_unreplaced(record, notice) { none } else { notice.charges.get(charge) }
+  if is_unreplaced(record, notice, charge) { none } else { notice.charges.get(charge) }
 }
 
 // This is the chain's last replaced notice to list the debt.
@@ -181,7 +193,7 @@ pub spec fn Chain.lists_last(self, record: Record, charge: Str, at: Int) -> Bool
 // Returns the last replaced notice on the way to list this debt, unless it cancelled it.
 pub fn last_to_charge(record: Record, cited: Str, charge: Str) -> Text? {
   claim every chain: Chain {
-    if chain.reaches_decision(record, cited) {
+    if chain.reaches_decision(record, cited, charge) {
       (result is none and every id in chain.ids { replaced_listing(record, id, charge) is none })
         or any at, id in chain.ids {
           chain.lists_last(record, charge, at)
@@ -191,12 +203,12 @@ pub fn last_to_charge(record: Record, cited: Str, charge: Str) -> Text? {
     }
   }
 
-  way = way_from(record, cited)
+  way = way_from(record, cited, charge)
   for at, id in reverse way {
     invariant every later in at..way.size { replaced_listing(record, way[later], charge) is none }
 
     notice = record.notices.get(id) else continue
-    if is_replaced(record, notice) and notice.charges.get(charge) is some(listed) {
+    if is_replaced(record, notice, charge) and notice.charges.get(charge) is some(listed) {
       return if listed > 0 { id } else { none }
     }
   }
@@ -207,21 +219,21 @@ pub fn last_to_charge(record: Record, cited: Str, charge: Str) -> Text? {
 // On the way from the cited notice, this much is charged by a decision or by a replaced notice.
 pub fn is_decided(record: Record, cited: Str, charge: Str, cents: Int) -> Bool {
   claim every chain: Chain {
-    if chain.reaches_decision(record, cited) {
+    if chain.reaches_decision(record, cited, charge) {
       result == any id in chain.ids { decides(record, id, charge, cents) }
     }
   }
 
   prove every chain: Chain {
-    if chain.reaches_decision(record, cited) { chain.ids.size <= record.notices.size }
+    if chain.reaches_decision(record, cited, charge) { chain.ids.size <= record.notices.size }
   } by {
-    chains_are_short(record, cited, chain)
+    chains_are_short(record, cited, charge, chain)
   }
 
   var id: Text = cited
   for steps in 0..record.notices.size {
     invariant every chain: Chain {
-      if chain.reaches_decision(record, cited) {
+      if chain.reaches_decision(record, cited, charge) {
         steps < chain.ids.size
           and chain.ids[steps] == id
           and every at in 0..steps { not decides(record, chain.ids[at], charge, cents) }
@@ -229,7 +241,7 @@ pub fn is_decided(record: Record, cited: Str, charge: Str, cents: Int) -> Bool {
     }
 
     if decides(record, id, charge, cents) { return true }
-    :follow(next) = step(record, id) else return false
+    :follow(next) = step(record, id, charge) else return false
     id = next
   }
 
@@ -239,32 +251,33 @@ pub fn is_decided(record: Record, cited: Str, charge: Str, cents: Int) -> Bool {
 fn decides(record: Record, id: Str, charge: Str, cents: Int) -> Bool {
   claim result
     == (record.notices.get(id) is some(notice)
-      and (notice.restates is none or not is_unreplaced(record, notice))
+      and (notice.original(charge) is none or not is_unreplaced(record, notice, charge))
       and notice.charges.get(charge) is some(charged)
       and cents <= charged.units)
 
   notice = record.notices.get(id) else return false
   charged = notice.charges.get(charge) else return false
-  cents <= charged.units and (notice.restates is none or is_replaced(record, notice))
+  cents <= charged.units
+    and (notice.original(charge) is none or is_replaced(record, notice, charge))
 }
 
-fn is_replaced(record: Record, notice: Notice) -> Bool {
-  claim result == not is_unreplaced(record, notice)
+fn is_replaced(record: Record, notice: Notice, debt: Str?) -> Bool {
+  claim result == not is_unreplaced(record, notice, debt)
 
-  notice.replaced_by.any(later => {
+  notice.replacements(debt).any(later => {
     (record.notices.get(later) else return true).issued_on <= record.filed_on
   })
 }
 
 // A chain that reaches a decision passes no notice twice, so `link` takes enough steps for it.
-proof fn chains_are_short(record: Record, cited: Str, chain: Chain) {
-  require chain.reaches_decision(record, cited)
+proof fn chains_are_short(record: Record, cited: Str, debt: Str?, chain: Chain) {
+  require chain.reaches_decision(record, cited, debt)
 
   claim chain.ids.size <= record.notices.size
   prove every j in 0..chain.ids.size {
     every i in 0..j { chain.ids[i] != chain.ids[j] }
   } by {
-    never_returns(record, cited, chain, i, j)
+    never_returns(record, cited, debt, chain, i, j)
   }
 
   prove every at in 0..chain.ids.size { record.notices.has(chain.ids[at]) }
@@ -273,11 +286,11 @@ proof fn chains_are_short(record: Record, cited: Str, chain: Chain) {
 }
 
 // Equal notices would lead to equal ones all the way to the end, but the last leads to none.
-proof fn never_returns(record: Record, cited: Str, chain: Chain, i: Int, j: Int) {
-  require chain.reaches_decision(record, cited), 0 <= i < j < chain.ids.size
+proof fn never_returns(record: Record, cited: Str, debt: Str?, chain: Chain, i: Int, j: Int) {
+  require chain.reaches_decision(record, cited, debt), 0 <= i < j < chain.ids.size
   decreases chain.ids.size - j
 
   claim chain.ids[i] != chain.ids[j]
 
-  if j + 1 < chain.ids.size { never_returns(record, cited, chain, i + 1, j + 1) }
+  if j + 1 < chain.ids.size { never_returns(record, cited, debt, chain, i + 1, j + 1) }
 }

@@ -1,4 +1,5 @@
-import ./samples { day, penalty, record_of }
+import ./filing { History }
+import ./samples { charges, day, penalty, record_of }
 
 fn issued(on: Str, take replaced_by: List<filing.Name> = []) -> Notice {
   Notice { ..penalty(), issued_on: day(on), replaced_by }
@@ -13,17 +14,17 @@ test "every notice in a chain links to the one in force" {
     ("reminder", Notice { ..issued("2025-03-01"), restates: "original" }),
   ])
 
-  expect link(record, each("original", "other year", "amended", "review", "reminder"))
+  expect link(record, each("original", "other year", "amended", "review", "reminder"), none)
     == :decision("review")
 }
 
 test "a replacement that came after the filing isn't followed" {
   original = issued("2026-02-10", ["amended"])
   record = record_of([("original", original), ("amended", issued("2026-03-10"))])
-  expect link(record, "original") == :decision("original")
-  expect later_replacements("original", original)
+  expect link(record, "original", none) == :decision("original")
+  expect later_replacements("original", original, none)
     == [:replaced_after_filing(Link { from: "original", to: "amended" })]
-  expect link(record, "amended")
+  expect link(record, "amended", none)
     == :unlinked(:issued_after_filing(Dated { notice: "amended", on: day("2026-03-10") }))
 }
 
@@ -39,14 +40,16 @@ test "a broken chain is reported and never guessed at" {
     ("sound too", penalty()),
   ])
 
-  expect link(record, "lost") == :unlinked(:unknown_notice("lost"))
-  expect link(record, "dangling") == :unlinked(:missing_link(Link { from: "dangling", to: "lost" }))
-  expect link(record, "reminder") == :unlinked(:missing_link(Link { from: "reminder", to: "lost" }))
-  expect link(record, "loop 1") == :unlinked(:circular_links("loop 1"))
-  expect link(record, "backward")
+  expect link(record, "lost", none) == :unlinked(:unknown_notice("lost"))
+  expect link(record, "dangling", none)
+    == :unlinked(:missing_link(Link { from: "dangling", to: "lost" }))
+  expect link(record, "reminder", none)
+    == :unlinked(:missing_link(Link { from: "reminder", to: "lost" }))
+  expect link(record, "loop 1", none) == :unlinked(:circular_links("loop 1"))
+  expect link(record, "backward", none)
     == :unlinked(:replaced_by_earlier(Link { from: "backward", to: "sound" }))
-  expect link(record, "split") == :unlinked(:split_decision("split"))
-  expect link(record, "sound") == :decision("sound")
+  expect link(record, "split", none) == :unlinked(:split_decision("split"))
+  expect link(record, "sound", none) == :decision("sound")
 }
 
 test "a reminder can't be older than the decision that it repeats" {
@@ -56,6 +59,33 @@ test "a reminder can't be older than the decision that it repeats" {
     ("older", Notice { ..issued("2026-02-09"), restates: "P" }),
   ])
 
-  expect link(record, "same day") == :decision("P")
-  expect link(record, "older") == :unlinked(:restates_later(Link { from: "older", to: "P" }))
+  expect link(record, "same day", none) == :decision("P")
+  expect link(record, "older", none) == :unlinked(:restates_later(Link { from: "older", to: "P" }))
+}
+
+test "each debt is followed by its own entries" {
+  entries: List<(Text, History)> = [
+    ("reviewed", History { replaced_by: ["R"] }),
+    ("repeated", History { restates: "O" }),
+    ("lost", History { replaced_by: ["X"] }),
+  ]
+
+  divided = Notice {
+    ..issued("2026-01-10"),
+    charges: charges([("reviewed", 1), ("repeated", 1), ("lost", 1), ("other", 1)]),
+    by_debt: Map.of_pairs(entries),
+  }
+
+  record = record_of([
+    ("first", issued("2025-01-10", ["A"])),
+    ("A", divided),
+    ("O", issued("2025-06-10")),
+    ("R", issued("2026-02-10")),
+  ])
+
+  expect way_from(record, "first", "reviewed") == ["first", "A", "R"]
+  expect link(record, "first", "reviewed") == :decision("R")
+  expect link(record, "first", "repeated") == :decision("O")
+  expect link(record, "first", "lost") == :unlinked(:missing_link(Link { from: "A", to: "X" }))
+  expect link(record, "first", each<Str?>("other", none)) == :decision("A")
 }

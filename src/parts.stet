@@ -9,7 +9,7 @@ pub spec fn is_debt_of(record: Record, challenge: Challenge, debt: Str) -> Bool 
   cited = record.notices.get(cited_id) else return false
   if cited.charges.size > 0 { return cited.charges.has(debt) }
 
-  linking.link(record, cited_id) is :decision(id)
+  linking.link(record, cited_id, none) is :decision(id)
     and record.notices.get(id) is some(notice)
     and notice.charges.has(debt)
 }
@@ -24,9 +24,12 @@ pub fn debts_of(record: Record, challenge: Challenge) -> List<Text> {
   cited = record.notices.get(cited_id) else return []
   if not cited.charges.is_empty() { return cited.charges.keys() }
 
-  :decision(id) = linking.link(record, cited_id) else return []
+  :decision(id) = linking.link(record, cited_id, none) else return []
   record.notices[id].charges.keys()
 }
+
+// Debts that are screened together have the same way, so the first is followed for all of them.
+pub fn lead(debts: [Text]) -> Str? { try debts.first() }
 
 // If the decision leaves this debt out, returns the replaced notice that last charged it.
 pub fn left_out_since(

@@ -12,9 +12,10 @@ pub spec fn is_open_by_silence(
   days: Calendar,
   review: Review,
   notice: Notice,
+  debt: Str?,
   filed_on: Date,
 ) -> Bool {
-  notice.review_requested_on is some(requested)
+  notice.review_request(debt) is some(requested)
     and notice.issued_on <= requested
     and review.silence is some(silence)
     and days.deadline(requested, silence.after) is some(answer_by)
@@ -25,12 +26,19 @@ pub spec fn is_open_by_silence(
 }
 
 // The only way past a missing review is that the authority stayed silent for too long.
-pub fn check(days: Calendar, review: Review, id: Str, notice: Notice, filed_on: Date) -> Defect? {
-  claim (result is none) == is_open_by_silence(days, review, notice, filed_on)
+pub fn check(
+  days: Calendar,
+  review: Review,
+  id: Str,
+  notice: Notice,
+  debt: Str?,
+  filed_on: Date,
+) -> Defect? {
+  claim (result is none) == is_open_by_silence(days, review, notice, debt, filed_on)
   claim if result is some(defect) { not defect.is_curable() }
   claim if result is some(:late(overdue)) { overdue.act is :appeal }
 
-  requested = notice.review_requested_on else return :review_not_requested(id)
+  requested = notice.review_request(debt) else return :review_not_requested(id)
   if requested < notice.issued_on {
     return :review_before_notice(Dated { notice: id, on: requested })
   }

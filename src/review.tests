@@ -3,7 +3,7 @@ import ./samples { assessment, day }
 
 fn check_on(filed: Str, silence: Silence?, requested: Str? = "2025-03-03") -> Defect? {
   notice = Notice { ..assessment(), review_requested_on: requested.map(text => day(text)) }
-  check(Calendar {}, Review { request_within: :days(30), silence }, "A", notice, day(filed))
+  check(Calendar {}, Review { request_within: :days(30), silence }, "A", notice, none, day(filed))
 }
 
 test "an appeal can't skip the review" {

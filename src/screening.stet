@@ -10,7 +10,7 @@ import ./filing { Challenge, Charges, Filing, Notice, Record }
 import ./labels { Label }
 import ./linking
 import ./papers
-import ./parts
+import ./parts { lead }
 import ./payments
 import ./referral
 import ./review
@@ -142,25 +142,27 @@ pub fn screen_challenge(rules: Rules, record: Record, challenge: Challenge) -> O
 
 pub fn screen_debts(rules: Rules, record: Record, challenge: Challenge, debts: [Text]) -> Outcome {
   claim result.recommendation == recommend(result.defects)
-  claim if challenge.citation() is some(cited) and linking.is_in_force(record, cited) {
+  claim if challenge.citation() is some(cited) and linking.is_in_force(record, cited, lead(debts)) {
     result.decision == cited
   }
 
   // The decision is the one that the cited notice leads to, and gives the deadlines and the sums.
   claim result.cited == challenge.citation()
   claim if result.cited is none { result.defects.has(:no_notice_cited) }
-  claim if challenge.citation() is some(cited) and linking.link(record, cited) is :decision(id) {
+  claim if challenge.citation() is some(cited)
+      and linking.link(record, cited, lead(debts)) is :decision(id) {
     result.decision == id
       and record.notices.get(id) is some(notice)
       and amounts.disputed(challenge.disputes, debts, notice) returns _
       and identical(result.disputed, amounts.disputed(challenge.disputes, debts, notice))
       and if rules.kinds.get(notice.kind) is some(kind)
-          and timeliness.limit_for(kind.appeal, notice, record.filed_on) is some(limit) {
-            timeliness.readings(rules, notice, limit) returns _
-              and result.readings == timeliness.readings(rules, notice, limit)
-          } else {
-            result.readings.size == 0
-          }
+          and timeliness.limit_for(kind.appeal, notice, lead(debts), record.filed_on)
+            is some(limit) {
+              timeliness.readings(rules, notice, limit) returns _
+                and result.readings == timeliness.readings(rules, notice, limit)
+            } else {
+              result.readings.size == 0
+            }
   } else {
     result.decision is none and result.disputed.size == 0 and result.readings.size == 0
   }
@@ -169,7 +171,7 @@ pub fn screen_debts(rules: Rules, record: Record, challenge: Challenge, debts: [
   claim if result.decision is some(id)
       and record.notices.get(id) is some(notice)
       and rules.kinds.get(notice.kind) is some(kind)
-      and timeliness.limit_for(kind.appeal, notice, record.filed_on) is some(limit)
+      and timeliness.limit_for(kind.appeal, notice, lead(debts), record.filed_on) is some(limit)
       and timeliness.is_disputed(rules, notice, limit) {
     result.recommendation is :refer
       and any defect in result.defects { defect is :lateness_disputed(_) }
@@ -184,7 +186,7 @@ pub fn screen_debts(rules: Rules, record: Record, challenge: Challenge, debts: [
   // Nothing is registered that the tribunal would have to throw out.
   claim if result.recommendation is :register {
     result.decision is some(id)
-      and linking.is_in_force(record, id)
+      and linking.is_in_force(record, id, lead(debts))
       and record.notices.get(id) is some(notice)
       and rules.kinds.get(notice.kind) is some(kind)
       and kind.appeal is not :not_allowed
@@ -194,7 +196,7 @@ pub fn screen_debts(rules: Rules, record: Record, challenge: Challenge, debts: [
         or papers.are_complete(record, rules.representative_papers, record.papers))
       and papers.are_complete(record, rules.challenge_papers, challenge.papers)
       and papers.are_complete(record, kind.papers, notice.papers)
-      and limit_of(rules, record, notice) is some(limit)
+      and limit_of(rules, record, notice, lead(debts)) is some(limit)
       and every delivery in notice.deliveries { not timeliness.shows_late(rules, delivery, limit) }
   }
 
@@ -205,7 +207,7 @@ pub fn screen_debts(rules: Rules, record: Record, challenge: Challenge, debts: [
     == (referral.filing_needs_judge(rules, record)
       or papers.are_beyond_cure(record, rules.challenge_papers, challenge.papers))
   cited = challenge.citation() else return unlinked(none, common + [:no_notice_cited])
-  id = match linking.link(record, cited) {
+  id = match linking.link(record, cited, lead(debts)) {
     :decision(id) => id
     :unlinked(defect) => return unlinked(cited, common + [defect])
   }
@@ -215,23 +217,27 @@ pub fn screen_debts(rules: Rules, record: Record, challenge: Challenge, debts: [
   disputed = amounts.disputed(challenge.disputes, debts, notice)
   unknown = debts.filter(debt => parts.is_unknown(record, challenge, cited, notice, debt))
   found = common
-    + decision_defects(rules, record, id, notice)
+    + decision_defects(rules, record, id, notice, lead(debts))
     + amounts.check(id, unknown, disputed)
     + demand_defects(record, challenge, debts, cited, cited_notice)
     + left_out_defects(record, challenge, debts, cited, cited_notice, id, notice)
-    + prepayment_defects(rules, record, challenge, cited, notice, disputed)
+    + prepayment_defects(rules, record, challenge, cited, notice, lead(debts), disputed)
 
   // These steps keep the proofs of the claims short.
-  prove every defect in decision_defects(rules, record, id, notice) { found.has(defect) }
-  spec prepayment = prepayment_defects(rules, record, challenge, cited, notice, disputed)
+  prove every defect in decision_defects(rules, record, id, notice, lead(debts)) {
+    found.has(defect)
+  }
+
+  spec prepayment =
+    prepayment_defects(rules, record, challenge, cited, notice, lead(debts), disputed)
   spec is_prepaid = soundness.is_prepaid(rules, record, challenge, debts, notice)
   prove prepayment.is_empty() == is_prepaid
   prove any_needs_judge(prepayment)
     == (not is_prepaid
-      and referral.asks_to_waive_prepayment(rules, record, challenge, cited, notice))
+      and referral.asks_to_waive_prepayment(rules, record, challenge, cited, notice, lead(debts)))
   prove any_needs_judge(found)
     == (is_common_for_judge
-      or any_needs_judge(decision_defects(rules, record, id, notice))
+      or any_needs_judge(decision_defects(rules, record, id, notice, lead(debts)))
       or any_needs_judge(amounts.check(id, unknown, disputed))
       or any_needs_judge(demand_defects(record, challenge, debts, cited, cited_notice))
       or any_needs_judge(
@@ -242,7 +248,7 @@ pub fn screen_debts(rules: Rules, record: Record, challenge: Challenge, debts: [
   Outcome {
     cited,
     decision: id,
-    readings: readings(rules, record, notice),
+    readings: readings(rules, record, notice, lead(debts)),
     disputed,
     defects: found,
     recommendation: recommend(found),
@@ -253,32 +259,39 @@ fn unlinked(cited: Text?, found: List<Defect>) -> Outcome {
   Outcome { cited, defects: found, recommendation: recommend(found) }
 }
 
-fn limit_of(rules: Rules, record: Record, notice: Notice) -> Limit? {
+fn limit_of(rules: Rules, record: Record, notice: Notice, debt: Str?) -> Limit? {
   kind = try rules.kinds.get(notice.kind)
-  timeliness.limit_for(kind.appeal, notice, record.filed_on)
+  timeliness.limit_for(kind.appeal, notice, debt, record.filed_on)
 }
 
-fn readings(rules: Rules, record: Record, notice: Notice) -> List<Reading> {
-  timeliness.readings(rules, notice, limit_of(rules, record, notice) else return [])
+fn readings(rules: Rules, record: Record, notice: Notice, debt: Str?) -> List<Reading> {
+  timeliness.readings(rules, notice, limit_of(rules, record, notice, debt) else return [])
 }
 
 // These are the defects that any challenge to this decision has.
-fn decision_defects(rules: Rules, record: Record, id: Str, notice: Notice) -> List<Defect> {
-  claim result.is_empty() == soundness.is_open_to_appeal(rules, record, notice)
-  claim any_needs_judge(result) == referral.decision_needs_judge(rules, record, notice)
+fn decision_defects(
+  rules: Rules,
+  record: Record,
+  id: Str,
+  notice: Notice,
+  debt: Str?,
+) -> List<Defect> {
+  claim result.is_empty() == soundness.is_open_to_appeal(rules, record, notice, debt)
+  claim any_needs_judge(result) == referral.decision_needs_judge(rules, record, notice, debt)
   claim if result.is_empty() {
-    limit_of(rules, record, notice) is some(limit) and timeliness.is_timely(rules, notice, limit)
+    limit_of(rules, record, notice, debt) is some(limit)
+      and timeliness.is_timely(rules, notice, limit)
   }
 
-  claim if limit_of(rules, record, notice) is some(limit)
+  claim if limit_of(rules, record, notice, debt) is some(limit)
       and timeliness.is_disputed(rules, notice, limit) {
     any defect in result { defect is :lateness_disputed(_) }
   }
 
-  found = linking.later_replacements(id, notice) + standing.check(rules, record, id, notice)
+  found = linking.later_replacements(id, notice, debt) + standing.check(rules, record, id, notice)
   kind = rules.kinds.get(notice.kind) else return found + [:unknown_kind(notice.kind)]
   found
-    + route_defects(rules, record, kind.appeal, id, notice)
+    + route_defects(rules, record, kind.appeal, id, notice, debt)
     + papers.check(record, kind.papers, notice.papers, :notice(id))
 }
 
@@ -326,18 +339,25 @@ fn prepayment_defects(
   challenge: Challenge,
   cited_id: Str,
   notice: Notice,
+  debt: Str?,
   disputed: Charges,
 ) -> List<Defect> {
   kind = rules.kinds.get(notice.kind) else return []
   rule = kind.prepayment else return []
-  is_waiver_asked = asks_to_waive(rule, record, challenge, cited_id)
+  is_waiver_asked = asks_to_waive(rule, record, challenge, cited_id, debt)
   payments.check_prepayment(rule, record, notice, disputed, is_waiver_asked)
 }
 
-fn asks_to_waive(rule: Prepayment, record: Record, challenge: Challenge, cited_id: Str) -> Bool {
+fn asks_to_waive(
+  rule: Prepayment,
+  record: Record,
+  challenge: Challenge,
+  cited_id: Str,
+  debt: Str?,
+) -> Bool {
   payments.asks_waiver(record, rule.waiver_paper, record.papers)
     or payments.asks_waiver(record, rule.waiver_paper, challenge.papers)
-    or linking.way_from(record, cited_id).any(id => {
+    or linking.way_from(record, cited_id, debt).any(id => {
       record.notices.get(id) is some(notice)
         and payments.asks_waiver(record, rule.waiver_paper, notice.papers)
     })
@@ -372,10 +392,11 @@ fn route_defects(
   route: Route,
   id: Str,
   notice: Notice,
+  debt: Str?,
 ) -> List<Defect> {
-  claim result.is_empty() == soundness.is_route_open(rules, record, route, notice)
-  claim any_needs_judge(result) == referral.route_needs_judge(rules, record, route, notice)
-  claim if timeliness.limit_for(route, notice, record.filed_on) is some(limit)
+  claim result.is_empty() == soundness.is_route_open(rules, record, route, notice, debt)
+  claim any_needs_judge(result) == referral.route_needs_judge(rules, record, route, notice, debt)
+  claim if timeliness.limit_for(route, notice, debt, record.filed_on) is some(limit)
       and timeliness.is_disputed(rules, notice, limit) {
     any defect in result { defect is :lateness_disputed(_) }
   }
@@ -383,7 +404,7 @@ fn route_defects(
   // An act is called late only if all the delivery evidence is sound, and all of it shows that.
   claim every defect in result {
     if defect is :late(overdue)
-        and timeliness.limit_for(route, notice, record.filed_on) is some(limit)
+        and timeliness.limit_for(route, notice, debt, record.filed_on) is some(limit)
         and overdue.act == limit.act {
       notice.deliveries.size > 0
         and timeliness.has_sound_evidence(rules, notice, record.screened_on)
@@ -392,8 +413,8 @@ fn route_defects(
   }
 
   var found = List<Defect>()
-  if barrier(rules, route, id, notice, record.filed_on) is some(defect) { found.push(defect) }
-  if timeliness.limit_for(route, notice, record.filed_on) is some(limit) {
+  if barrier(rules, route, id, notice, debt, record.filed_on) is some(defect) { found.push(defect) }
+  if timeliness.limit_for(route, notice, debt, record.filed_on) is some(limit) {
     found += timeliness.unsound_evidence(rules, id, notice, record.screened_on)
     if timeliness.lateness(rules, id, notice, limit, record.screened_on) is some(defect) {
       found.push(defect)
@@ -404,10 +425,17 @@ fn route_defects(
 }
 
 // Returns what closes the route to the tribunal, if anything does.
-fn barrier(rules: Rules, route: Route, id: Str, notice: Notice, filed_on: Date) -> Defect? {
+fn barrier(
+  rules: Rules,
+  route: Route,
+  id: Str,
+  notice: Notice,
+  debt: Str?,
+  filed_on: Date,
+) -> Defect? {
   match route {
     :within(_) => none
-    :after_review(required) => review.check(rules.calendar, required, id, notice, filed_on)
+    :after_review(required) => review.check(rules.calendar, required, id, notice, debt, filed_on)
     :not_allowed => :not_appealable(id)
   }
 }

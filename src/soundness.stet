@@ -4,6 +4,7 @@ import ./amounts
 import ./filing { Challenge, Notice, Record }
 import ./linking
 import ./papers
+import ./parts { lead }
 import ./payments
 import ./review
 import ./rules { Route, Rules }
@@ -14,10 +15,10 @@ pub spec fn is_sound(rules: Rules, record: Record, challenge: Challenge, debts: 
   is_filing_sound(rules, record)
     and papers.are_complete(record, rules.challenge_papers, challenge.papers)
     and challenge.citation() is some(cited_id)
-    and linking.link(record, cited_id) is :decision(id)
+    and linking.link(record, cited_id, lead(debts)) is :decision(id)
     and record.notices.get(cited_id) is some(cited)
     and record.notices.get(id) is some(decision)
-    and is_open_to_appeal(rules, record, decision)
+    and is_open_to_appeal(rules, record, decision, lead(debts))
     and are_all_known(record, challenge, debts, cited_id, cited, decision)
     and amounts.disputes_something(challenge.disputes, debts, decision)
     and is_all_decided(record, challenge, debts, cited_id, cited)
@@ -33,15 +34,21 @@ pub spec fn is_filing_sound(rules: Rules, record: Record) -> Bool {
 }
 
 // Nothing has replaced the decision, even since the filing.
-pub spec fn is_open_to_appeal(rules: Rules, record: Record, decision: Notice) -> Bool {
-  decision.replaced_by.size == 0
+pub spec fn is_open_to_appeal(rules: Rules, record: Record, decision: Notice, debt: Str?) -> Bool {
+  decision.replacements(debt).size == 0
     and standing.has_standing(rules, record, decision)
     and rules.kinds.get(decision.kind) is some(kind)
-    and is_route_open(rules, record, kind.appeal, decision)
+    and is_route_open(rules, record, kind.appeal, decision, debt)
     and papers.are_complete(record, kind.papers, decision.papers)
 }
 
-pub spec fn is_route_open(rules: Rules, record: Record, route: Route, decision: Notice) -> Bool {
+pub spec fn is_route_open(
+  rules: Rules,
+  record: Record,
+  route: Route,
+  decision: Notice,
+  debt: Str?,
+) -> Bool {
   timeliness.has_sound_evidence(rules, decision, record.screened_on) and match route {
     :within(period) => timeliness.is_timely(rules, decision, Limit {
       act: :appeal,
@@ -49,9 +56,9 @@ pub spec fn is_route_open(rules: Rules, record: Record, route: Route, decision: 
       period,
     })
     :after_review(required) => review.is_open_by_silence(
-      rules.calendar, required, decision, record.filed_on,
+      rules.calendar, required, decision, debt, record.filed_on,
     )
-      and decision.review_requested_on is some(acted_on)
+      and decision.review_request(debt) is some(acted_on)
       and timeliness.is_timely(rules, decision, Limit {
         act: :review_request,
         acted_on,

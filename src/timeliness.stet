@@ -12,7 +12,7 @@ import ./rules { Route, Rules }
 pub data Limit { act: Act, acted_on: Date, period: Period }
 
 // Returns the limit that the delivery of this notice set running, if there's an act to test by it.
-pub fn limit_for(route: Route, notice: Notice, filed_on: Date) -> Limit? {
+pub fn limit_for(route: Route, notice: Notice, debt: Str?, filed_on: Date) -> Limit? {
   claim match route {
     :within(period) => result is some(limit)
       and limit.act is :appeal
@@ -20,10 +20,10 @@ pub fn limit_for(route: Route, notice: Notice, filed_on: Date) -> Limit? {
       and limit.period == period
     :after_review(review) => if result is some(limit) {
       limit.act is :review_request
-        and notice.review_requested_on == limit.acted_on
+        and notice.review_request(debt) == limit.acted_on
         and limit.period == review.request_within
     } else {
-      notice.review_requested_on is none
+      notice.review_request(debt) is none
     }
     :not_allowed => result is none
   }
@@ -32,7 +32,7 @@ pub fn limit_for(route: Route, notice: Notice, filed_on: Date) -> Limit? {
     :within(period) => Limit { act: :appeal, acted_on: filed_on, period }
     :after_review(review) => Limit {
       act: :review_request,
-      acted_on: try notice.review_requested_on,
+      acted_on: try notice.review_request(debt),
       period: review.request_within,
     }
     :not_allowed => none
