@@ -1,6 +1,6 @@
 import ./filing { Challenge }
-import ./samples { charges, penalty, record_of, sample_rules }
-import ./screening { Outcome, screen_challenge }
+import ./samples { charges, penalty, record_of, sample_rules, screen_whole }
+import ./screening { Outcome }
 
 fn charging(pairs: [(Text, Amount)]) -> Notice { Notice { ..penalty(), charges: charges(pairs) } }
 
@@ -12,7 +12,7 @@ fn review() -> Notice { charging([("tax 21", 600), ("tax 22", 700)]) }
 // The challenge cites O, which R replaced.
 fn outcome_for(wanted: Charges, cited: Notice, decision: Notice) -> Outcome {
   record = record_of([("O", Notice { ..cited, replaced_by: ["R"] }), ("R", decision)])
-  screen_challenge(sample_rules(), record, Challenge { notice: "O", disputes: wanted })
+  screen_whole(sample_rules(), record, Challenge { notice: "O", disputes: wanted })
 }
 
 test "by default, a challenge disputes what is left of the notice that it cites" {

@@ -4,7 +4,7 @@ import ./filing { Challenge, Record }
 import ./linking { Chain }
 import ./parts
 import ./rules { Rules }
-import ./screening { screen_challenge }
+import ./screening { screen_part }
 import ./soundness
 
 // A notice that asked for this much was replaced, and one further on lists the debt at less. That
@@ -37,13 +37,18 @@ pub proof fn no_disputed_sum_is_lost(
   require 0 < cents <= amounts.cents(record.notices[chain.ids[0]].charges, charge)
   require challenge.disputes.size == 0 or cents <= amounts.cents(challenge.disputes, charge)
 
-  claim if screen_challenge(rules, record, challenge) returns outcome {
+  claim if screen_part(
+    rules,
+    record,
+    challenge,
+    parts.debts_of(record, challenge),
+  ) returns outcome {
     if outcome.recommendation is :register {
       cents <= amounts.cents(outcome.disputed, charge) or is_lowered(record, chain, charge, cents)
     }
   }
 
-  if screen_challenge(rules, record, challenge) returns outcome {
+  if screen_part(rules, record, challenge, parts.debts_of(record, challenge)) returns outcome {
     if outcome.recommendation is :register and challenge.notice is some(cited_id) {
       cited = record.notices[cited_id]
       prove outcome.decision == chain.end()

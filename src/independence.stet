@@ -5,7 +5,7 @@ import ./filing { Challenge, Filing, Notice, Record }
 import ./linking { Chain }
 import ./parts
 import ./rules { Rules }
-import ./screening { Outcome, screen, screen_challenge }
+import ./screening { Outcome, screen, screen_part }
 import ./soundness
 import ./standing
 
@@ -75,15 +75,15 @@ pub proof fn a_valid_challenge_is_never_blocked(
 proof fn keeps_outcome(rules: Rules, a: Record, b: Record, challenge: Challenge, chain: Chain) {
   require challenge.notice is some(cited) and chain.reaches_decision(a, cited, none)
 
-  claim if screen_challenge(rules, a, challenge) returns before {
-    if screen_challenge(rules, b, challenge) returns after {
+  claim if screen_part(rules, a, challenge, parts.debts_of(a, challenge)) returns before {
+    if screen_part(rules, b, challenge, parts.debts_of(a, challenge)) returns after {
       if before.recommendation is :register and keeps_own_evidence(a, b, chain, before) {
         identical(before, after)
       }
     }
   }
 
-  if screen_challenge(rules, a, challenge) returns before {
+  if screen_part(rules, a, challenge, parts.debts_of(a, challenge)) returns before {
     if before.recommendation is :register
         and keeps_own_evidence(a, b, chain, before)
         and challenge.notice is some(cited_id) {

@@ -13,7 +13,7 @@ fn example_rules() -> Rules {
 }
 
 // A decision that's in time, and has its papers.
-fn recent(take kind: Name, sums: [(Text, Amount)]) -> Notice {
+pub fn recent(take kind: Name, sums: [(Text, Amount)]) -> Notice {
   Notice {
     kind,
     issued_on: day("2026-02-20"),
@@ -24,7 +24,7 @@ fn recent(take kind: Name, sums: [(Text, Amount)]) -> Notice {
   }
 }
 
-fn replaced(take kind: Name, issued_on: Str, sums: [(Text, Amount)], take by: Name) -> Notice {
+pub fn replaced(take kind: Name, issued_on: Str, sums: [(Text, Amount)], take by: Name) -> Notice {
   Notice {
     kind,
     issued_on: day(issued_on),
@@ -34,7 +34,7 @@ fn replaced(take kind: Name, issued_on: Str, sums: [(Text, Amount)], take by: Na
   }
 }
 
-fn citing(id: Text?, disputes: [(Text, Amount)] = []) -> Challenge {
+pub fn citing(id: Text?, disputes: [(Text, Amount)] = []) -> Challenge {
   Challenge {
     notice: id,
     disputes: charges(disputes),
@@ -43,7 +43,7 @@ fn citing(id: Text?, disputes: [(Text, Amount)] = []) -> Challenge {
 }
 
 // The fee is paid, and the form is signed.
-fn filed(notices: [(Text, Notice)], take challenges: Challenges) -> Filing {
+pub fn filed(notices: [(Text, Notice)], take challenges: Challenges) -> Filing {
   record = Record {
     ..record_of(notices),
     screened_on: day("2026-03-13"),
@@ -54,17 +54,17 @@ fn filed(notices: [(Text, Notice)], take challenges: Challenges) -> Filing {
   Filing { record, challenges }
 }
 
-fn screened(appeal: Filing) -> Screening { screening.screen(example_rules(), appeal) }
+pub fn screened(appeal: Filing) -> Screening { screening.screen(example_rules(), appeal) }
 
 fn advice(appeal: Filing) -> List<Recommendation> {
   screened(appeal).outcomes.map(outcome => outcome.recommendation)
 }
 
-fn items(result: Screening) -> List<Text> {
+pub fn items(result: Screening) -> List<Text> {
   report.defect_list(result).lines().filter_map(line => Text(try line.strip_prefix("  ")))
 }
 
-fn printed(appeal: Filing) -> Text { report.full(appeal.record, screened(appeal)) }
+pub fn printed(appeal: Filing) -> Text { report.full(appeal.record, screened(appeal)) }
 
 const both_years: List<(Text, Amount)> = [("tax21", 8000), ("tax22", 7000)]
 const first_year: List<(Text, Amount)> = [("tax21", 8000)]

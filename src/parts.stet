@@ -1,5 +1,5 @@
-// Finds the debts that a challenge is about, and what became of each.
-import ./filing { Challenge, Notice, Record }
+// Finds the debts that a challenge is about, and divides them into the parts that are screened.
+import ./filing { Challenge, History, Notice, Record }
 import ./linking
 
 pub spec fn is_debt_of(record: Record, challenge: Challenge, debt: Str) -> Bool {
@@ -28,7 +28,41 @@ pub fn debts_of(record: Record, challenge: Challenge) -> List<Text> {
   record.notices[id].charges.keys()
 }
 
-// Debts that are screened together have the same way, so the first is followed for all of them.
+// Returns the debts of each part. A challenge that isn't divided has one part, even with no debts.
+pub fn split(record: Record, challenge: Challenge) -> List<List<Text>> {
+  debts = debts_of(record, challenge)
+  cited = challenge.citation() else return [debts]
+  if debts.size < 2 or not reaches_by_debt(record, cited) { return [debts] }
+  debts.group_by(debt => entries_on_way(record, cited, debt)).values()
+}
+
+fn reaches_by_debt(record: Record, cited: Str) -> Bool {
+  has_by_debt(record, cited)
+    or (linking.link(record, cited, none) is :decision(id) and has_by_debt(record, id))
+}
+
+fn has_by_debt(record: Record, id: Str) -> Bool {
+  record.notices.get(id) is some(notice) and not notice.by_debt.is_empty()
+}
+
+// What each notice with `by_debt` on this debt's way says of it. A way that runs in a circle passes
+// a notice many times.
+fn entries_on_way(record: Record, cited: Str, debt: Str) -> List<(Text, History)> {
+  Set.of(linking.way_from(record, cited, debt)).filter_map(id => {
+    notice = try record.notices.get(id)
+    if notice.by_debt.is_empty() { none } else { (id, what_it_says(notice, debt)) }
+  })
+}
+
+// Entries that say the same come out equal.
+fn what_it_says(notice: Notice, debt: Str) -> History {
+  var entry: History = notice.by_debt.get(debt) else History {}
+  entry.replaced_by.sort()
+  entry.replaced_by.dedup()
+  entry
+}
+
+// A part's debts have the same way, so the first is followed for all of them.
 pub fn lead(debts: [Text]) -> Str? { try debts.first() }
 
 // If the decision leaves this debt out, returns the replaced notice that last charged it.

@@ -1,8 +1,9 @@
 // Values that several tests share.
 import time { Date }
 import ./calendar { Calendar }
-import ./filing { Amount, Charges, Delivery, Name, Notice, Record }
+import ./filing { Amount, Challenge, Charges, Delivery, Name, Notice, Record }
 import ./rules { Kind, Review, Rules, Silence, Track, Tracks }
+import ./screening { Outcome, screen_challenge }
 
 pub fn day(text: Str) -> Date { Date.parse(text) else panic("a test names a real date") }
 
@@ -60,4 +61,9 @@ pub fn record_of(notices: [(Text, Notice)]) -> Record {
     appellant: "Ann",
     notices: Map.of_pairs(notices),
   }
+}
+
+pub fn screen_whole(registry: Rules, record: Record, challenge: Challenge) -> Outcome {
+  [only] = screen_challenge(registry, record, challenge) else panic("the challenge has one part")
+  only
 }

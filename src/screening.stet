@@ -25,7 +25,7 @@ pub type Recommendation = register | correct | refer
 
 pub data Screening {
   reference: Text,
-  outcomes: List<Outcome>,     // one for each challenge, in the filing's order
+  outcomes: List<Outcome>,     // one for each challenge or part, in the filing's order
   assignment: Assignment,      // counts every challenge whose amount is known, defective or not
   track_of_registered: Text?,  // the track if only the registered ones go ahead, if there are any
   defects: List<Listed>,
@@ -34,6 +34,7 @@ pub data Screening {
 
 pub data Outcome {
   label: Label = Label { challenge: 1 },
+  debts: List<Text>? = none,  // those of a numbered part, in the challenge's order
   cited: Text?,
   decision: Text? = none,        // the notice that can actually be appealed
   readings: List<Reading> = [],  // the deadline that each piece of delivery evidence implies
@@ -57,10 +58,7 @@ pub fn screen(rules: Rules, filing: Filing) -> Screening {
 
   claim terminates
   claim never panics
-  claim result.outcomes.size == filing.challenges.size
-  claim every at, challenge in filing.challenges {
-    identical(result.outcomes[at], screen_challenge(rules, filing.record, challenge).under(at + 1))
-  }
+  claim identical(result.outcomes, screen_all(rules, filing))
 
   // The track and the list take in every challenge.
   claim result.assignment
@@ -83,11 +81,7 @@ pub fn screen(rules: Rules, filing: Filing) -> Screening {
   }
 
   record = filing.record
-  var outcomes = List<Outcome>()
-  for at, challenge in filing.challenges {
-    outcomes.push(screen_challenge(rules, record, challenge).under(at + 1))
-  }
-
+  outcomes = screen_all(rules, filing)
   listed = defects.combine(outcomes.map(outcome => outcome.found()))
   correct_by = if listed.any(item => item.is_curable) {
     rules.calendar.deadline(record.screened_on, rules.correct_within)
@@ -105,6 +99,17 @@ pub fn screen(rules: Rules, filing: Filing) -> Screening {
     defects: listed,
     correct_by,
   }
+}
+
+pub fn screen_all(rules: Rules, filing: Filing) -> List<Outcome> {
+  var outcomes = List<Outcome>()
+  for at, challenge in filing.challenges {
+    for outcome in take screen_challenge(rules, filing.record, challenge) {
+      outcomes.push(outcome.under(at + 1))
+    }
+  }
+
+  outcomes
 }
 
 fn registered_track(rules: Rules, outcomes: [Outcome]) -> Text? {
@@ -129,18 +134,39 @@ pub proof fn others_never_matter(rules: Rules, a: Filing, in_a: Size, b: Filing,
 pub proof fn a_blank_cites_nothing(rules: Rules, record: Record, challenge: Challenge) {
   require challenge.notice is some(cited) and cited.is_blank()
 
-  claim if screen_challenge(rules, record, challenge) returns outcome {
-    outcome.cited is none and outcome.decision is none and outcome.defects.has(:no_notice_cited)
+  claim if screen_challenge(rules, record, challenge) returns outcomes {
+    outcomes is [outcome]
+      and outcome.cited is none
+      and outcome.decision is none
+      and outcome.defects.has(:no_notice_cited)
   }
 }
 
-pub fn screen_challenge(rules: Rules, record: Record, challenge: Challenge) -> Outcome {
-  claim identical(result, screen_debts(rules, record, challenge, parts.debts_of(record, challenge)))
+// Returns the outcome of each part that remains, labeled as if this were the first challenge.
+pub fn screen_challenge(rules: Rules, record: Record, challenge: Challenge) -> List<Outcome> {
+  remaining = remaining_parts(rules, record, challenge)
+  is_numbered = remaining.size > 1
+  var outcomes = List<Outcome>()
+  for at, each in take remaining {
+    outcomes.push(if is_numbered { each.numbered(at + 1) } else { take each.outcome })
+  }
 
-  screen_debts(rules, record, challenge, parts.debts_of(record, challenge))
+  outcomes
 }
 
-pub fn screen_debts(rules: Rules, record: Record, challenge: Challenge, debts: [Text]) -> Outcome {
+pub data Part { debts: List<Text>, outcome: Outcome }
+
+pub fn Part.numbered(self, number: Int) -> Outcome {
+  Outcome { ..@outcome, label: Label { challenge: 1, part: number }, debts: @debts }
+}
+
+pub fn remaining_parts(rules: Rules, record: Record, challenge: Challenge) -> List<Part> {
+  parts.split(record, challenge)
+    .map(debts => Part { debts, outcome: screen_part(rules, record, challenge, debts) })
+}
+
+// Screens a challenge for just these debts, which are one of its parts or all that it has.
+pub fn screen_part(rules: Rules, record: Record, challenge: Challenge, debts: [Text]) -> Outcome {
   claim result.recommendation == recommend(result.defects)
   claim if challenge.citation() is some(cited) and linking.is_in_force(record, cited, lead(debts)) {
     result.decision == cited

@@ -1,7 +1,9 @@
 import ./defects { Missing, Owed }
 import ./filing { Paper, Payment }
 import ./rules { Fee, Prepayment, Requirement }
-import ./samples { assessment, charges, day, delivered, penalty, record_of, sample_rules }
+import ./samples {
+  assessment, charges, day, delivered, penalty, record_of, sample_rules, screen_whole,
+}
 
 fn listed_for(defect: Defect, is_curable: Bool, take challenges: List<Int>) -> Listed {
   Listed {
@@ -77,7 +79,7 @@ test "a defect that several parts have names each of them, and their challenge o
 }
 
 fn outcome_for(notice: Notice) -> Outcome {
-  screen_challenge(sample_rules(), record_of([("N", notice)]), Challenge { notice: "N" })
+  screen_whole(sample_rules(), record_of([("N", notice)]), Challenge { notice: "N" })
 }
 
 test "a kind of notice that the rules bar, or don't know, goes to a judge" {
@@ -93,7 +95,7 @@ test "a reminder doesn't restart the time to appeal" {
   }
 
   record = record_of([("P", old_penalty), ("reminder", Notice { ..penalty(), restates: "P" })])
-  outcome = screen_challenge(sample_rules(), record, Challenge { notice: "reminder" })
+  outcome = screen_whole(sample_rules(), record, Challenge { notice: "reminder" })
   expect outcome.decision == "P" and outcome.recommendation == :refer
   expect outcome.defects is [:late(_)]
 }
@@ -127,7 +129,7 @@ test "an appeal isn't called late while the delivery evidence is in doubt" {
 test "a decision that's dated after its own reminder doesn't get a late appeal registered" {
   reminder = Notice { ..penalty(), issued_on: day("2025-04-01"), restates: "P" }
   record = record_of([("P", penalty()), ("reminder", reminder)])
-  outcome = screen_challenge(sample_rules(), record, Challenge { notice: "reminder" })
+  outcome = screen_whole(sample_rules(), record, Challenge { notice: "reminder" })
   expect outcome.recommendation == :refer
 }
 
@@ -137,11 +139,11 @@ test "a sum that only a reminder demands isn't dropped from the appeal without a
   reminder = Notice { ..penalty(), restates: "P", charges: demanded }
   record = record_of([("P", penalty()), ("reminder", reminder)])
   challenge = Challenge { notice: "reminder", disputes: each(demanded, charges([])) }
-  expect screen_challenge(sample_rules(), record, challenge).recommendation == :refer
+  expect screen_whole(sample_rules(), record, challenge).recommendation == :refer
 
   // Whoever disputes only what was decided isn't held up.
   modest = Challenge { notice: "reminder", disputes: penalty().charges }
-  expect screen_challenge(sample_rules(), record, modest).recommendation == :register
+  expect screen_whole(sample_rules(), record, modest).recommendation == :register
 }
 
 test "a reminder may demand what a later decision has since lowered or cancelled" {
@@ -154,14 +156,14 @@ test "a reminder may demand what a later decision has since lowered or cancelled
   reminder = Notice { ..original, restates: "old", replaced_by: each<List<filing.Name>>([], ["P"]) }
   lowered = Notice { ..penalty(), charges: charges([("penalty 23", 500), ("interest", 0)]) }
   record = record_of([("old", original), ("reminder", reminder), ("P", lowered)])
-  outcome = screen_challenge(sample_rules(), record, Challenge { notice: "reminder" })
+  outcome = screen_whole(sample_rules(), record, Challenge { notice: "reminder" })
   expect outcome.recommendation == :register and outcome.disputed == penalty().charges
 }
 
 test "a second reminder doesn't make a decision of the first one's surcharge" {
   first = Notice { ..penalty(), restates: "P", charges: charges([("penalty 23", 500), ("fee", 5)]) }
   record = record_of([("P", penalty()), ("1", first), ("2", Notice { ..first, restates: "1" })])
-  expect screen_challenge(sample_rules(), record, Challenge { notice: "2" }).defects
+  expect screen_whole(sample_rules(), record, Challenge { notice: "2" }).defects
     == [:undecided_demand(NamedCharge { notice: "2", charge: "fee" })]
 }
 
@@ -171,7 +173,7 @@ test "a challenge to a reviewed assessment is timed from the review decision" {
     ("R", Notice { ..penalty(), kind: "review decision" }),
   ])
 
-  outcome = screen_challenge(sample_rules(), record, Challenge { notice: "A" })
+  outcome = screen_whole(sample_rules(), record, Challenge { notice: "A" })
   expect outcome.decision == "R" and outcome.recommendation == :register
   expect outcome_for(assessment()).defects == [:review_not_requested("N")]
 }
@@ -203,7 +205,7 @@ test "papers are needed for the filing, a representative, each challenge and the
   ])
 
   record.representative = "Ada Counsel"
-  expect screen_challenge(strict, record, Challenge { notice: "old" }).defects == [
+  expect screen_whole(strict, record, Challenge { notice: "old" }).defects == [
     missing("form", :filing),
     missing("mandate", :filing),
     missing("grounds", :challenge),
@@ -213,12 +215,12 @@ test "papers are needed for the filing, a representative, each challenge and the
   record.representative = none
   record.papers = [Paper { name: "form" }]
   record.notices["P"].papers = [Paper { name: "copy" }]
-  expect screen_challenge(strict, record, Challenge {
+  expect screen_whole(strict, record, Challenge {
     notice: "old",
     papers: [Paper { name: "grounds" }],
   }).defects.is_empty()
 
-  expect screen_challenge(strict, record, Challenge {}).defects
+  expect screen_whole(strict, record, Challenge {}).defects
     == [missing("grounds", :challenge), :no_notice_cited]
 }
 
@@ -228,7 +230,7 @@ test "standing is tested against the linked decision" {
     ("P", Notice { ..penalty(), addressees: ["Bob"] }),
   ])
 
-  expect screen_challenge(sample_rules(), record, Challenge { notice: "old" }).defects
+  expect screen_whole(sample_rules(), record, Challenge { notice: "old" }).defects
     == [:no_standing("P")]
 }
 
@@ -271,6 +273,6 @@ test "the fee is asked for once, and so is a prepayment that two challenges shar
 test "white space cites nothing, even if a notice is on file under it" {
   blank: Text = each("", " \t\r\n", "\u{a0}\u{3000}")
   record = record_of([(blank, penalty())])
-  expect screen_challenge(sample_rules(), record, Challenge { notice: blank })
-    == screen_challenge(sample_rules(), record, Challenge {})
+  expect screen_whole(sample_rules(), record, Challenge { notice: blank })
+    == screen_whole(sample_rules(), record, Challenge {})
 }

@@ -1,0 +1,175 @@
+// Challenges that are screened in parts, under the example's rules.
+import json
+import ./filing { Amount, Filing, Name, Payment }
+import ./letters { citing, filed, items, printed, recent, replaced, screened }
+import ./report
+import ./samples { charges, day, delivered }
+
+fn posted(take kind: Name, on: Str, sums: [(Text, Amount)]) -> Notice {
+  Notice { ..recent(kind, sums), issued_on: day(on), deliveries: [delivered(on, "post")] }
+}
+
+fn by(take id: Name) -> History { History { replaced_by: [id] } }
+
+// A's two years are reviewed separately, and the one challenge cites A.
+fn year_by_year() -> Filing {
+  assessment = Notice {
+    ..posted("assessment", "2025-06-02", [("tax21", 8000), ("tax22", 7000)]),
+    by_debt: Map.of_pairs([("tax21", by("R21")), ("tax22", by("R22"))]),
+  }
+
+  var appeal = filed(
+    [
+      ("A", assessment),
+      ("R21", recent("review decision", [("tax21", 8000)])),
+      ("R22", recent("review decision", [("tax22", 6000)])),
+    ],
+    [citing("A")],
+  )
+
+  appeal.record.reference = "T"
+  appeal
+}
+
+fn set_entry(edit appeal: Filing, id: Str, debt: Str, entry: History?) {
+  var by_debt = appeal.record.notices[id].by_debt
+  if entry is some(own) { by_debt[debt] = own } else { by_debt.swap_remove(debt) }
+  appeal.record.notices[id] = Notice { ..appeal.record.notices[id], by_debt }
+}
+
+// Has a line for each outcome, such as "1.1 register R21 8000.00".
+fn summary(appeal: Filing) -> List<Text> {
+  screened(appeal).outcomes.map(outcome => {
+    sums = outcome.disputed.map((_, sum) => " {sum}").join("")
+    "{outcome.label} {outcome.recommendation.name} {outcome.decision else "unlinked"}{sums}"
+  })
+}
+
+fn draft(appeal: Filing) -> Text { report.defect_list(screened(appeal)) }
+
+const both_registered: List<Text> = ["1.1 register R21 8000.00", "1.2 register R22 6000.00"]
+
+test "each year is registered against its own review decision, and counts once" {
+  var appeal = year_by_year()
+  appeal.challenges += [citing("R22"), citing("A", [("tax22", 500)])]
+  expect summary(appeal) == both_registered + ["2 register R22 6000.00", "3 register R22 500.00"]
+  expect printed(appeal).contains("Challenge 1.2: register\n  Cites: A (")
+  expect printed(appeal).contains("\nTrack: standard, with 14,000.00 in dispute\n\n")
+  expect draft(appeal) == "No defects were found in T.\n"
+
+  encoded = json.encode(screened(appeal))
+  expect encoded.contains(`{"label":"1.2","debts":["tax22"],"cited":"A",`)
+  expect encoded.contains(`{"label":"3","cited":"A",`)
+}
+
+fn second_year_late() -> Filing {
+  var appeal = year_by_year()
+  appeal.record.notices["R22"] = posted("review decision", "2026-02-02", [("tax22", 6000)])
+  appeal
+}
+
+test "a late year counts toward the track, and doesn't hold up the other" {
+  expect summary(second_year_late()) == ["1.1 register R21 8000.00", "1.2 refer R22 6000.00"]
+  expect printed(second_year_late()).contains(
+    "Track: standard, with 14,000.00 in dispute\n"
+      + "  It would be small claims if only the registered challenges go ahead.\n\n"
+  )
+}
+
+test "the challenge's papers are asked for once, for all of its parts" {
+  var appeal = second_year_late()
+  appeal.challenges[0].papers = []
+  expect items(screened(appeal))[0] == "1. Supply the statement of grounds. (challenges 1.1, 1.2)"
+  expect json.encode(screened(appeal)).contains(`"challenges":[1],"labels":["1.1","1.2"]}`)
+}
+
+test "a year that hasn't been reviewed has its own request for review, or none" {
+  var appeal = year_by_year()
+  set_entry(edit appeal, "A", "tax22", History { review_requested_on: day("2025-06-20") })
+  expect summary(appeal) == ["1.1 register R21 8000.00", "1.2 register A 7000.00"]
+  expect screened(appeal).assignment.total == 15000
+
+  set_entry(edit appeal, "A", "tax22", each<History?>(none, History {}))
+  expect summary(appeal) == ["1.1 register R21 8000.00", "1.2 refer A 7000.00"]
+  expect screened(appeal).assignment.total == 15000
+  expect items(screened(appeal))
+    == ["1. Notice A has to be reviewed first, and no review was requested. (challenge 1.2)"]
+}
+
+test "a year whose review decision isn't on file doesn't hold up the other" {
+  var appeal = year_by_year()
+  set_entry(edit appeal, "A", "tax22", by("X"))
+  expect summary(appeal) == ["1.1 register R21 8000.00", "1.2 refer unlinked"]
+  expect items(screened(appeal))
+    == ["1. Notice A refers to X, which isn't on file. (challenge 1.2)"]
+  expect printed(appeal).contains("with 8,000.00 in dispute\n  It may change")
+}
+
+// The challenge cites D, which collects a penalty's two debts and one year of A.
+fn collected() -> Filing {
+  var appeal = year_by_year()
+  appeal.record.notices["P"] = recent("penalty", [("pen1", 1000), ("pen2", 500)])
+  appeal.record.payments["pen2"] = [Payment { amount: 50, on: day("2026-03-09") }]
+  appeal.record.notices["D"] = Notice {
+    ..posted("demand", "2026-03-02", [("pen1", 1000), ("tax21", 8000), ("pen2", 500)]),
+    by_debt: Map.of_pairs([
+      ("tax21", History { restates: "A" }),
+      ("pen2", History { restates: "P" }),
+      ("pen1", History { restates: "P" }),
+    ]),
+  }
+
+  appeal.challenges = [citing("D")]
+  appeal
+}
+
+test "a demand's debts go back to their own decisions" {
+  appeal = collected()
+  expect summary(appeal) == ["1.1 correct P 1000.00 500.00", "1.2 register R21 8000.00"]
+  expect screened(appeal).outcomes[0].debts == ["pen1", "pen2"]
+  expect items(screened(appeal))
+    == ["1. Pay the 100.00 that is outstanding of the prepayment on pen1. (challenge 1.1)"]
+  expect printed(appeal).contains("Track: small claims, with 9,500.00 in dispute\n\n")
+}
+
+test "parts and their debts come in the order of the challenge's disputes" {
+  var appeal = collected()
+  appeal.challenges = [citing("D", [("tax21", 1), ("pen2", 2), ("pen1", 3)])]
+  expect summary(appeal) == ["1.1 register R21 1.00", "1.2 correct P 3.00 2.00"]
+  expect screened(appeal).outcomes[1].debts == ["pen2", "pen1"]
+}
+
+// The challenge cites a demand that lists nothing, and restates this notice.
+fn through_bare_demand(take appeal: Filing, take original: Name) -> Filing {
+  appeal.record.notices["bare"] = Notice {
+    ..posted("demand", "2026-03-02", []),
+    restates: original,
+  }
+
+  appeal.challenges = [citing("bare")]
+  appeal
+}
+
+test "if the cited notice lists nothing, the debts are those of the first notice with by_debt" {
+  var appeal = through_bare_demand(year_by_year(), "A")
+  appeal.record.notices["R21"].charges["interest"] = 100
+  expect summary(appeal) == both_registered
+}
+
+test "debts share a part only if their entries say the same, however they're written" {
+  var appeal = year_by_year()
+  appeal.record.notices["R21"].charges["tax22"] = 6000
+  set_entry(edit appeal, "A", "tax22", History { replaced_by: ["R21", "R21"] })
+  expect summary(appeal) == ["1 register R21 8000.00 6000.00"]
+
+  set_entry(edit appeal, "A", "tax22", History {
+    ..by("R21"),
+    review_requested_on: day("2025-06-20"),
+  })
+
+  expect summary(appeal) == ["1.1 register R21 8000.00", "1.2 register R21 6000.00"]
+
+  set_entry(edit appeal, "A", "tax21", none)
+  set_entry(edit appeal, "A", "tax22", History {})
+  expect summary(appeal) == ["1 refer A 8000.00 7000.00"]
+}
