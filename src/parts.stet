@@ -33,7 +33,24 @@ pub fn split(record: Record, challenge: Challenge) -> List<List<Text>> {
   debts = debts_of(record, challenge)
   cited = challenge.citation() else return [debts]
   if debts.size < 2 or not reaches_by_debt(record, cited) { return [debts] }
-  debts.group_by(debt => entries_on_way(record, cited, debt)).values()
+  debts.group_by(debt => course_of(record, challenge, cited, debt)).values()
+}
+
+// Debts share a part if they have the same course.
+data Course { entries: List<(Text, History)>, is_stray: Bool }
+
+fn course_of(record: Record, challenge: Challenge, cited: Str, debt: Str) -> Course {
+  Course {
+    entries: entries_on_way(record, cited, debt),
+    is_stray: is_stray(record, challenge, cited, debt),
+  }
+}
+
+// It's an unknown charge whose way ends at a notice with `by_debt`.
+pub fn is_stray(record: Record, challenge: Challenge, cited: Str, debt: Str) -> Bool {
+  linking.link(record, cited, debt) is :decision(id)
+    and has_by_debt(record, id)
+    and is_unknown(record, challenge, cited, record.notices[id], debt)
 }
 
 fn reaches_by_debt(record: Record, cited: Str) -> Bool {

@@ -173,3 +173,33 @@ test "debts share a part only if their entries say the same, however they're wri
   set_entry(edit appeal, "A", "tax22", History {})
   expect summary(appeal) == ["1 refer A 8000.00 7000.00"]
 }
+
+test "an unknown charge is a part of its own, for which the notice isn't tested" {
+  var appeal = year_by_year()
+  appeal.challenges = [citing("A", [("tax12", 8000), ("tax22", 6000)])]
+  expect summary(appeal) == ["1.1 correct unlinked", "1.2 register R22 6000.00"]
+  expect items(screened(appeal))
+    == [`1. Notice A has no charge "tax12". Say which one you dispute. (challenge 1.1)`]
+  expect printed(appeal).contains("Track: small claims, with 6,000.00 in dispute\n  It may change")
+
+  appeal.challenges = [citing("A", [("tax12", 8000)])]
+  expect summary(appeal) == ["1 correct unlinked"]
+}
+
+test "unknown charges share a part with each other, and not with a debt that has no entry" {
+  var appeal = year_by_year()
+  set_entry(edit appeal, "A", "tax22", none)
+  appeal.challenges = [citing("A", [("tax12", 1), ("tax22", 2), ("tax13", 3)])]
+  expect summary(appeal) == ["1.1 correct unlinked", "1.2 refer A 2.00"]
+  expect screened(appeal).outcomes[0].debts == ["tax12", "tax13"]
+}
+
+test "a debt that a notice with by_debt leaves out is no unknown charge" {
+  var appeal = year_by_year()
+  appeal.record.notices["O"] = replaced("assessment", "2025-01-06", [("tax20", 900)], "A")
+  appeal.record.notices["first"] = replaced("assessment", "2025-01-02", [("tax21", 1)], "O")
+  appeal.challenges = [citing("first", [("tax21", 8000), ("tax20", 900)])]
+  expect summary(appeal) == ["1.1 register R21 8000.00", "1.2 refer A"]
+  expect items(screened(appeal))
+    .has(`3. Notice A doesn't say what became of "tax20", which O charged. (challenge 1.2)`)
+}

@@ -240,8 +240,14 @@ pub fn screen_part(rules: Rules, record: Record, challenge: Challenge, debts: [T
 
   notice = record.notices[id]
   cited_notice = record.notices.get(cited) else panic("a notice that was linked is on file")
-  disputed = amounts.disputed(challenge.disputes, debts, notice)
   unknown = debts.filter(debt => parts.is_unknown(record, challenge, cited, notice, debt))
+
+  // Each of this notice's debts may have its own decision, so an unknown one has none to test.
+  if not notice.by_debt.is_empty() and not unknown.is_empty() {
+    return unlinked(cited, common + amounts.check(id, unknown, Map()))
+  }
+
+  disputed = amounts.disputed(challenge.disputes, debts, notice)
   found = common
     + decision_defects(rules, record, id, notice, lead(debts))
     + amounts.check(id, unknown, disputed)
