@@ -2,7 +2,7 @@
 
 ## Open questions
 - **Should a year that the appellant has won be dropped even if its delivery dates conflict?** Rule 2 sends that question to a judge, and the ticket on parts didn't name it, so the rule stands: such a part is kept and referred. If lateness is of no interest once nothing is in dispute, rule 2 needs that exception.
-- **If the cited notice lists nothing, should a sum that only a later reminder on its way demands go to a judge?** Only the cited notice's sums are tested for that, in a part as in a whole challenge. So if the debts are taken from a demand with `by_debt`, and one restates a decision that doesn't charge it, nothing of that debt is in dispute, and nobody is told.
+- **If the cited notice lists nothing, should a sum that only a later reminder on its way demands go to a judge?** Only the cited notice's sums give that defect, in a part as in a whole challenge. If the debts are taken from a demand with `by_debt`, such a sum keeps its part from being dropped. But if that part disputes something else, it can be registered, and nobody is told of the sum.
 
 ## Rules that must always hold
 1. One defective challenge never blocks a valid one in the same filing, and a defective part never blocks a valid one, even in the same challenge.

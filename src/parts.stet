@@ -21,11 +21,20 @@ pub fn debts_of(record: Record, challenge: Challenge) -> List<Text> {
   if not challenge.disputes.is_empty() { return challenge.disputes.keys() }
 
   cited_id = challenge.citation() else return []
-  cited = record.notices.get(cited_id) else return []
-  if not cited.charges.is_empty() { return cited.charges.keys() }
+  notice = source_of_debts(record, cited_id) else return []
+  notice.charges.keys()
+}
 
-  :decision(id) = linking.link(record, cited_id, none) else return []
-  record.notices[id].charges.keys()
+// This is the cited notice. If that lists nothing, it's the first on the way to have `by_debt`, or
+// else the decision.
+pub fn source_of_debts(record: Record, cited_id: Str) -> read Notice? {
+  from record
+
+  cited = try record.notices.get(cited_id)
+  if not cited.charges.is_empty() { return cited }
+
+  :decision(id) = linking.link(record, cited_id, none) else return none
+  record.notices.get(id)
 }
 
 // Returns the debts of each part. A challenge that isn't divided has one part, even with no debts.

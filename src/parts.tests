@@ -203,3 +203,58 @@ test "a debt that a notice with by_debt leaves out is no unknown charge" {
   expect items(screened(appeal))
     .has(`3. Notice A doesn't say what became of "tax20", which O charged. (challenge 1.2)`)
 }
+
+test "a year that the appellant has won is dropped, with any other defect that it has" {
+  var appeal = each(year_by_year(), second_year_late())
+  appeal.record.notices["R22"].charges["tax22"] = 0
+  appeal.record.notices["R22"].papers = []
+  expect summary(appeal) == ["1 register R21 8000.00"]
+  expect screened(appeal).outcomes[0].debts is none
+  expect draft(appeal) == "No defects were found in T.\n"
+}
+
+test "the parts that remain are numbered without a gap" {
+  var appeal = collected()
+  appeal.challenges = [citing("D", [("tax21", 0), ("tax12", 1), ("pen2", 2)])]
+  expect summary(appeal) == ["1.1 correct unlinked", "1.2 register P 2.00"]
+}
+
+test "if every year is won, each goes to a judge" {
+  var appeal = year_by_year()
+  appeal.record.notices["R21"].charges["tax21"] = 0
+  appeal.record.notices["R22"].charges["tax22"] = 0
+  expect summary(appeal) == ["1.1 refer R21", "1.2 refer R22"]
+  expect items(screened(appeal)) == [
+    "1. Notice R21 charges nothing that the appellant disputes. (challenge 1.1)",
+    "2. Notice R22 charges nothing that the appellant disputes. (challenge 1.2)",
+  ]
+}
+
+test "a year that its review decision leaves out isn't won" {
+  var appeal = year_by_year()
+  appeal.record.notices["R22"].charges = Map()
+  if each(false, true) { appeal = through_bare_demand(appeal, "A") }
+  expect summary(appeal) == ["1.1 register R21 8000.00", "1.2 refer R22"]
+  expect items(screened(appeal)) == [
+    "1. Notice R22 charges nothing that the appellant disputes. (challenge 1.2)",
+    `2. Notice R22 doesn't say what became of "tax22", which A charged. (challenge 1.2)`,
+  ]
+}
+
+test "a sum that only reminders demand isn't won" {
+  var appeal = collected()
+  appeal.record.notices["P"].charges = charges([("pen1", 0), ("pen2", 0)])
+  if each(false, true) { appeal = through_bare_demand(appeal, "D") }
+  expect summary(appeal) == ["1.1 refer P", "1.2 register R21 8000.00"]
+}
+
+test "conflicting delivery dates go to a judge even for a year that's won" {
+  var appeal = second_year_late()
+  appeal.record.notices["R22"].charges["tax22"] = 0
+  appeal.record.notices["R22"].deliveries.push(delivered("2026-02-20", "receipt"))
+  expect summary(appeal) == ["1.1 register R21 8000.00", "1.2 refer R22"]
+  expect screened(appeal).outcomes[1].defects is [:lateness_disputed(_), :nothing_in_dispute(_)]
+
+  appeal.record.notices["R21"].charges["tax21"] = 0
+  expect summary(appeal) == ["1.1 refer R21", "1.2 refer R22"]
+}

@@ -124,17 +124,11 @@ fn track_lines(result: Screening) -> List<Text> {
     lines.push("  It would be {other} if only the registered challenges go ahead.")
   }
 
-  if result.outcomes.any(is_amount_unknown) {
+  if result.outcomes.any(outcome => outcome.is_amount_unknown()) {
     lines.push("  It may change, since not every disputed amount is known yet.")
   }
 
   lines
-}
-
-fn is_amount_unknown(outcome: Outcome) -> Bool {
-  outcome.decision is none or outcome.defects.any(defect => {
-    defect is :unknown_charge(_) | :undecided_demand(_) | :debt_left_out(_)
-  })
 }
 
 fn label(record: Record, id: Str) -> Text {

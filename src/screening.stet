@@ -51,6 +51,12 @@ pub fn Outcome.under(take self, number: Int) -> Outcome {
   self
 }
 
+pub fn Outcome.is_amount_unknown(self) -> Bool {
+  @decision is none or @defects.any(defect => {
+    defect is :unknown_charge(_) | :undecided_demand(_) | :debt_left_out(_)
+  })
+}
+
 fn Outcome.found(self) -> Found { Found { label: @label, defects: @defects } }
 
 pub fn screen(rules: Rules, filing: Filing) -> Screening {
@@ -160,9 +166,29 @@ pub fn Part.numbered(self, number: Int) -> Outcome {
   Outcome { ..@outcome, label: Label { challenge: 1, part: number }, debts: @debts }
 }
 
+// A year that the appellant has won is dropped, unless all of them are won.
 pub fn remaining_parts(rules: Rules, record: Record, challenge: Challenge) -> List<Part> {
-  parts.split(record, challenge)
+  var screened = parts.split(record, challenge)
     .map(debts => Part { debts, outcome: screen_part(rules, record, challenge, debts) })
+  if screened.any(each => not each.is_won(record, challenge)) {
+    screened.retain(each => not each.is_won(record, challenge) or each.has_conflicting_dates())
+  }
+
+  screened
+}
+
+// It's known that nothing is in dispute, and no reminder still asks for any of its debts.
+fn Part.is_won(self, record: Record, challenge: Challenge) -> Bool {
+  @outcome.disputed.is_empty()
+    and not @outcome.is_amount_unknown()
+    and @outcome.cited is some(cited)
+    and parts.source_of_debts(record, cited) is some(source)
+    and demand_defects(record, challenge, @debts, cited, source).is_empty()
+}
+
+// That question always goes to a judge, so the part is never dropped.
+fn Part.has_conflicting_dates(self) -> Bool {
+  @outcome.defects.any(defect => defect is :lateness_disputed(_))
 }
 
 // Screens a challenge for just these debts, which are one of its parts or all that it has.
