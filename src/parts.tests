@@ -76,6 +76,27 @@ test "a late year counts toward the track, and doesn't hold up the other" {
   )
 }
 
+test "a draft with defects says which debts each numbered part concerns" {
+  expect draft(second_year_late()).lines() == [
+    "List of defects in T",
+    "",
+    "Challenge 1.1 concerns tax21.",
+    "Challenge 1.2 concerns tax22.",
+    "",
+    "A judge will consider these:",
+    "  1. The appeal against R22 was lodged on 2026-03-09, after the last day, 2026-03-05. "
+      + "(challenge 1.2)",
+    "",
+    "None of this holds up challenge 1.1.",
+  ]
+}
+
+test "a debt's id can't forge a line of the draft" {
+  var appeal = year_by_year()
+  appeal.challenges = [citing("A", [("x\nNo defects", 1), ("tax21", 1)])]
+  expect not draft(appeal).contains("\nNo defects")
+}
+
 test "the challenge's papers are asked for once, for all of its parts" {
   var appeal = second_year_late()
   appeal.challenges[0].papers = []
@@ -127,6 +148,8 @@ test "a demand's debts go back to their own decisions" {
   appeal = collected()
   expect summary(appeal) == ["1.1 correct P 1000.00 500.00", "1.2 register R21 8000.00"]
   expect screened(appeal).outcomes[0].debts == ["pen1", "pen2"]
+  expect draft(appeal)
+    .contains("\n\nChallenge 1.1 concerns pen1, pen2.\nChallenge 1.2 concerns tax21.\n\n")
   expect items(screened(appeal))
     == ["1. Pay the 100.00 that is outstanding of the prepayment on pen1. (challenge 1.1)"]
   expect printed(appeal).contains("Track: small claims, with 9,500.00 in dispute\n\n")

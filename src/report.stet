@@ -32,32 +32,53 @@ pub fn defect_list(screened: Screening) -> Text {
 
 const judge_heading = "A judge will consider these:"
 
-// After its title, the draft has up to three parts, each after a blank line.
+// After its title, the draft has up to four blocks, each after a blank line.
 fn list_lines(screened: Screening) -> List<Text> {
   spec to_correct = screened.defects.filter(item => item.is_curable)
   spec to_refer = screened.defects.filter(item => not item.is_curable)
   spec sums = payments.covering_sums(screened.defects)
-  spec second_part = if to_correct.size == 0 { 1 } else { to_correct.size + 3 }
-  spec third_part = if to_refer.size == 0 { second_part } else { second_part + to_refer.size + 2 }
-  spec has_third_part = screened.defects.size > 0
+  spec explained = screened.outcomes.filter_map(outcome => explanation(outcome))
+  spec second_block = if explained.size == 0 or screened.defects.size == 0 {
+    1
+  } else {
+    explained.size + 2
+  }
+
+  spec third_block = if to_correct.size == 0 {
+    second_block
+  } else {
+    second_block + to_correct.size + 2
+  }
+
+  spec fourth_block = if to_refer.size == 0 { third_block } else { third_block + to_refer.size + 2 }
+  spec has_fourth_block = screened.defects.size > 0
     and any outcome in screened.outcomes { outcome.recommendation is :register }
 
   // Each defect has one line under its own heading, and the count leaves no room for another.
-  claim result.size == if has_third_part { third_part + 2 } else { third_part }
+  claim result.size == if has_fourth_block { fourth_block + 2 } else { fourth_block }
+  claim if screened.defects.size > 0 {
+    every at, line in explained { result[2 + at] == line }
+  }
+
   claim if to_correct.size > 0 {
-    result[2] == correction_heading(screened.correct_by)
-      and every at, item in to_correct { result[3 + at] == entry(at + 1, item, sums) }
+    result[second_block + 1] == correction_heading(screened.correct_by)
+      and every at, item in to_correct {
+        result[second_block + 2 + at] == entry(at + 1, item, sums)
+      }
   }
 
   claim if to_refer.size > 0 {
-    result[second_part + 1] == judge_heading and every at, item in to_refer {
-      result[second_part + 2 + at] == entry(to_correct.size + at + 1, item, sums)
+    result[third_block + 1] == judge_heading and every at, item in to_refer {
+      result[third_block + 2 + at] == entry(to_correct.size + at + 1, item, sums)
     }
   }
 
   if screened.defects.is_empty() { return ["No defects were found in {screened.reference}."] }
 
   var lines: List<Text> = ["List of defects in {screened.reference}"]
+  explanations = screened.outcomes.filter_map(outcome => explanation(outcome))
+  if not explanations.is_empty() { lines += [""] + explanations }
+
   covering = payments.covering_sums(screened.defects)
   curable = screened.defects.filter(item => item.is_curable)
   if not curable.is_empty() {
@@ -72,6 +93,10 @@ fn list_lines(screened: Screening) -> List<Text> {
   valid = registered_labels(screened.outcomes)
   if not valid.is_empty() { lines += ["", "None of this holds up {challenges(valid)}."] }
   lines
+}
+
+fn explanation(outcome: Outcome) -> Text? {
+  "Challenge {outcome.label} concerns {comma_list(try outcome.debts)}."
 }
 
 fn correction_heading(correct_by: Date?) -> Text {
