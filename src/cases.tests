@@ -1,7 +1,7 @@
 // Builds cases for generated tests. Each starts from a valid filing, and makes a few changes to it.
 import time { Date }
 import ./calendar { Period, Weekday }
-import ./filing { Amount, Capacity, Challenge, Filing, Notice, Paper, Payment, Record }
+import ./filing { Amount, Capacity, Challenge, Filing, History, Notice, Paper, Payment, Record }
 import ./rules { Fee, Prepayment, Requirement, Review, Route, Rules, Silence, Track }
 import ./samples { assessment, charges, day, delivered, penalty, record_of, sample_rules }
 
@@ -275,5 +275,60 @@ fn vary_filing(edit appeal: Filing, variation: Variation) {
     :cite_nothing => appeal.challenges.push(Challenge {})
     :cite_blank(spaces) => appeal.challenges.push(Challenge { notice: " ".repeat(spaces) })
     else => {}
+  }
+}
+
+pub type Entry = replaced_by(Id) | restates(Id) | review_requested(When) | emptied | removed
+
+// These give a notice's debts their own entries, and have a challenge name several debts.
+pub type Division =
+  | enter(notice: Id, debt: Id, Hundreds, Entry)
+  | dispute(challenge: Id, debt: Id, Hundreds)
+
+pub fn divided(take case: Case, divisions: [Division]) -> Case {
+  edit appeal = case.filing
+  for division in divisions {
+    match division {
+      :enter(id, debt, sum, entry) => change_notice(edit appeal.record, id, notice => {
+        notice = with_entry(notice, debt.name, money(sum), entry)
+      })
+      :dispute(id, debt, sum) =>
+        appeal.challenges[Int(id) % appeal.challenges.size].disputes[debt.name] = money(sum)
+    }
+  }
+
+  case
+}
+
+// The notice's other debts keep what it said of them.
+pub fn with_entry(notice: Notice, debt: Str, sum: Amount, entry: Entry) -> Notice {
+  var by_debt = notice.by_debt, sums = notice.charges
+  whole = History {
+    replaced_by: notice.replaced_by,
+    restates: notice.restates,
+    review_requested_on: notice.review_requested_on,
+  }
+
+  if whole != History {} {
+    for listed, _ in sums { by_debt[listed] = whole }
+  }
+
+  sums[debt] = sum
+  edit own = by_debt.get_or_insert(debt, History {})
+  match entry {
+    :replaced_by(id) => own.replaced_by.push(id.name)
+    :restates(id) => own.restates = id.name
+    :review_requested(when) => own.review_requested_on = when.date()
+    :emptied => own = History {}
+    :removed => { by_debt.swap_remove(debt) }
+  }
+
+  Notice {
+    ..notice,
+    charges: sums,
+    by_debt,
+    replaced_by: [],
+    restates: none,
+    review_requested_on: none,
   }
 }

@@ -2,11 +2,16 @@
 // only types and the wording of each defect with the library.
 import time { Date }
 import ./calendar { Period }
-import ./cases { Change, Tie, Variation, build, chain_of, model_rules, varied }
+import ./cases {
+  Change, Division, Entry, Tie, Variation, build, chain_of, divided, model_rules, varied,
+  with_entry,
+}
 import ./defects {
   Act, Dated, Defect, LeftOut, Link, Method, Missing, NamedCharge, Overdue, Owed, Subject, Wanted,
 }
-import ./filing { Amount, Challenge, Charges, Filing, Money, Name, Notice, Paper, Payment, Record }
+import ./filing {
+  Amount, Challenge, Charges, Filing, History, Money, Name, Notice, Paper, Payment, Record,
+}
 import ./labels { Label }
 import ./linking { Target }
 import ./report
@@ -16,8 +21,14 @@ import ./screening { Outcome, Recommendation, screen }
 import ./timeliness { Reading }
 import ./wording
 
-// Collects what's found about one challenge.
-data Model { rules: Rules, record: Record, found: List<Defect> = [], readings: List<Reading> = [] }
+// Collects what's found about one challenge or part. Its record has no `by_debt`.
+data Model {
+  rules: Rules,
+  record: Record,
+  debts: List<Text>,
+  found: List<Defect> = [],
+  readings: List<Reading> = [],
+}
 
 const weekdays: List<Text> = [
   "monday", "tuesday", "wednesday", "thursday", "friday", "saturday", "sunday",
@@ -49,10 +60,11 @@ fn is_for_appellant(defect: Defect) -> Bool {
   }
 }
 
-fn target_of(record: Record, cited: Str) -> Target {
+// Adds the notices on the way to `seen`.
+fn target_of(record: Record, cited: Str, edit seen: Set<Text>) -> Target {
   if not record.notices.has(cited) { return :unlinked(:unknown_notice(cited)) }
 
-  var id: Text = cited, seen = Set<Text>()
+  var id: Text = cited
   while not seen.has(id) {
     seen.add(id)
     notice = record.notices[id]
@@ -232,10 +244,11 @@ fn stops_from(record: Record, cited: Str) -> List<Stop> {
 
 data Stop { id: Text, notice: Notice, is_replaced: Bool }
 
-fn Model.need_decided(edit self, challenge: Challenge, cited: Str, decision: Str) {
+fn Model.need_decided(edit self, challenge: Challenge, asking: Notice, cited: Str, decision: Str) {
   stops = stops_from(@record, cited)
   deciding = stops.filter(stop => stop.is_replaced or stop.id == decision)
-  for charge, demanded in @record.notices[cited].charges {
+  for charge, demanded in asking.charges {
+    if not @debts.has(charge) { continue }
     decided = deciding.filter_map(stop => stop.notice.charges.get(charge)).max() else 0
     wanted = if challenge.disputes.is_empty() {
       demanded
@@ -263,18 +276,27 @@ fn left_out(
   LeftOut { notice: decision, earlier: last.id, charge }
 }
 
+fn is_unknown(
+  record: Record,
+  challenge: Challenge,
+  cited: Str,
+  decision: Str,
+  charge: Str,
+) -> Bool {
+  challenge.disputes.has(charge)
+    and [cited, decision].all(id => not record.notices[id].charges.has(charge))
+    and left_out(record, challenge, cited, decision, charge) is none
+}
+
 // Returns what the challenge disputes.
 fn Model.test_decision(edit self, challenge: Challenge, cited_id: Str, id: Str) -> Charges {
-  cited = @record.notices[cited_id]
   decision = @record.notices[id]
   for to in decision.replaced_by { @found.push(:replaced_after_filing(Link { from: id, to })) }
   @need_standing(id, decision)
 
-  var wanted = challenge.disputes
-  if wanted.is_empty() {
-    for debt, _ in if cited.charges.is_empty() { decision.charges } else { cited.charges } {
-      wanted[debt] = decision.charges.get(debt) else 0
-    }
+  var wanted: Charges = Map()
+  for debt in @debts {
+    wanted[debt] = challenge.disputes.get(debt) else (decision.charges.get(debt) else 0)
   }
 
   var disputed: Charges = Map(), is_misnamed = false
@@ -283,7 +305,7 @@ fn Model.test_decision(edit self, challenge: Challenge, cited_id: Str, id: Str) 
     if amount > 0 { disputed[charge] = amount }
     if left_out(@record, challenge, cited_id, id, charge) is some(left) {
       @found.push(:debt_left_out(left))
-    } else if not cited.charges.has(charge) and not decision.charges.has(charge) {
+    } else if is_unknown(@record, challenge, cited_id, id, charge) {
       is_misnamed = true
       @found.push(:unknown_charge(NamedCharge { notice: id, charge }))
     }
@@ -314,8 +336,126 @@ fn Model.test_decision(edit self, challenge: Challenge, cited_id: Str, id: Str) 
   disputed
 }
 
-fn expected_outcome(registry: Rules, record: Record, challenge: Challenge) -> Outcome {
-  var model = Model { rules: registry, record }
+// The record as one debt sees it: each of its entries has become the notice's own.
+fn seen_by(record: Record, debt: Str) -> Record {
+  var view = record
+  for id, notice in record.notices {
+    if notice.by_debt.is_empty() { continue }
+    own: History = notice.by_debt.get(debt) else History {}
+    view.notices[id] = Notice {
+      ..notice,
+      by_debt: Map(),
+      replaced_by: own.replaced_by,
+      restates: own.restates,
+      review_requested_on: own.review_requested_on,
+    }
+  }
+
+  view
+}
+
+// Where one debt is led, and the notices on its way.
+data Journey { debt: Text, target: Target, way: List<Text>, is_stray: Bool }
+
+fn journey_of(record: Record, challenge: Challenge, debt: Str) -> Journey {
+  view = seen_by(record, debt)
+  cited = challenge.notice else ""
+  var seen = Set<Text>()
+  target = if cited.trim() == "" {
+    Target.unlinked(:no_notice_cited)
+  } else {
+    target_of(view, cited, edit seen)
+  }
+
+  is_stray = target is :decision(id)
+    and record.notices[id].by_debt.size > 0
+    and is_unknown(view, challenge, cited, id, debt)
+  Journey { debt, target, way: seen.keys(), is_stray }
+}
+
+fn share_a_part(record: Record, a: Journey, b: Journey) -> Bool {
+  a.is_stray == b.is_stray and a.way.all(id => {
+    of_a: History = record.notices[id].by_debt.get(a.debt) else History {}
+    of_b: History = record.notices[id].by_debt.get(b.debt) else History {}
+    Set.of(of_a.replaced_by) == Set.of(of_b.replaced_by)
+      and of_a.restates == of_b.restates
+      and of_a.review_requested_on == of_b.review_requested_on
+  })
+}
+
+// Returns the notice whose debts a challenge with no `disputes` takes.
+fn listing_notice(record: Record, challenge: Challenge) -> Notice? {
+  way = journey_of(record, challenge, "no debt").way
+  cited = record.notices[try way.first()]
+  if cited.charges.size > 0 { cited } else { record.notices[way[way.size - 1]] }
+}
+
+fn is_won(record: Record, challenge: Challenge, outcome: Outcome) -> Bool {
+  if not outcome.defects.any(defect => defect is :nothing_in_dispute(_)) { return false }
+  if outcome.defects.any(defect => defect is :debt_left_out(_)) { return false }
+
+  debts: List<Text> = outcome.debts else []
+  asking = listing_notice(record, challenge) else panic("the part is linked")
+  var model = Model { rules: model_rules(), record: seen_by(record, debts.first() else ""), debts }
+  model.need_decided(challenge, asking, outcome.cited else "", outcome.decision else "")
+  model.found.is_empty()
+}
+
+fn expected_outcomes(
+  registry: Rules,
+  record: Record,
+  challenge: Challenge,
+  number: Int,
+) -> List<Outcome> {
+  var debts = challenge.disputes.keys()
+  if debts.is_empty() and listing_notice(record, challenge) is some(notice) {
+    debts = notice.charges.keys()
+  }
+
+  var groups = List<List<Journey>>()
+  for debt in debts {
+    journey = journey_of(record, challenge, debt)
+    if groups.find_where(group => share_a_part(record, group[0], journey)) is some(at) {
+      groups[at].push(journey)
+    } else {
+      groups.push([journey])
+    }
+  }
+
+  var outcomes = groups.map(group => {
+    expected_outcome(registry, record, challenge, group.map(each => each.debt), group[0])
+  })
+
+  if debts.is_empty() {
+    outcomes = [
+      expected_outcome(registry, record, challenge, [], journey_of(record, challenge, "no debt")),
+    ]
+  }
+
+  if not outcomes.all(outcome => is_won(record, challenge, outcome)) {
+    outcomes.retain(outcome => {
+      not is_won(record, challenge, outcome)
+        or outcome.defects.any(defect => defect is :lateness_disputed(_))
+    })
+  }
+
+  is_lone = outcomes.size == 1
+  for at, edit outcome in outcomes {
+    outcome.label = Label { challenge: number, part: if is_lone { none } else { at + 1 } }
+    if is_lone { outcome.debts = none }
+  }
+
+  outcomes
+}
+
+fn expected_outcome(
+  registry: Rules,
+  record: Record,
+  challenge: Challenge,
+  debts: List<Text>,
+  journey: Journey,
+) -> Outcome {
+  var model = Model { rules: registry, record: seen_by(record, journey.debt), debts }
   extra = if record.representative is none { [] } else { registry.representative_papers }
   model.need_papers(registry.filing_papers + extra, record.papers, :filing)
   model.need_papers(registry.challenge_papers, challenge.papers, :challenge)
@@ -325,12 +465,15 @@ fn expected_outcome(registry: Rules, record: Record, challenge: Challenge) -> Ou
   var decision: Text? = none, disputed: Charges = Map()
   citation = if (challenge.notice else "").trim() == "" { none } else { challenge.notice }
   if citation is some(cited) {
-    match target_of(record, cited) {
+    match journey.target {
       :unlinked(defect) => model.found.push(defect)
+      :decision(id) if journey.is_stray => for charge in debts {
+        model.found.push(:unknown_charge(NamedCharge { notice: id, charge }))
+      }
       :decision(id) => {
         decision = id
         disputed = model.test_decision(challenge, cited, id)
-        model.need_decided(challenge, cited, id)
+        model.need_decided(challenge, record.notices[cited], cited, id)
       }
     }
   } else {
@@ -341,6 +484,7 @@ fn expected_outcome(registry: Rules, record: Record, challenge: Challenge) -> Ou
   if model.found.size > 0 { recommendation = :correct }
   if not model.found.all(defect => is_for_appellant(defect)) { recommendation = :refer }
   Outcome {
+    debts,
     cited: citation,
     decision,
     readings: model.readings,
@@ -387,10 +531,14 @@ fn entries_of(draft: Str) -> List<(Text, Text)> {
   entries
 }
 
+fn number_of(outcome: Outcome) -> Text {
+  "{outcome.label.challenge}" + (outcome.label.part.map(number => ".{number}") else "")
+}
+
 fn naming(outcomes: [Outcome], is_named: fn(Outcome) -> Bool) -> Text {
   var numbers = List<Text>()
-  for at, outcome in outcomes {
-    if is_named(outcome) { numbers.push("{at + 1}") }
+  for outcome in outcomes {
+    if is_named(outcome) { numbers.push(number_of(outcome)) }
   }
 
   (if numbers.size == 1 { "challenge " } else { "challenges " }) + numbers.join(", ")
@@ -425,6 +573,16 @@ fn expect_draft(draft: Str, outcomes: [Outcome], correct_by: Date) {
   // To its reader, two defects in the same words would be one defect listed twice.
   expect Set.of(found.map(defect => wording.describe(defect))).size == found.size
 
+  explained: List<Text> = outcomes.filter_map(outcome => {
+    "Challenge {number_of(outcome)} concerns {(try outcome.debts).join(", ")}."
+  })
+
+  if found.size > 0 and explained.size > 0 {
+    expect draft.split_text("\n\n").get(1) == explained.join("\n")
+  } else {
+    expect not draft.contains("concerns")
+  }
+
   is_mixed = found.size > 0 and outcomes.any(each => each.defects.is_empty())
   expect draft.lines().filter(line => line.starts_with("None of")).join("\n")
     == if is_mixed {
@@ -438,8 +596,7 @@ fn expect_agreement(registry: Rules, appeal: Filing) {
   result = screen(registry, appeal)
   var outcomes = List<Outcome>()
   for at, challenge in appeal.challenges {
-    label = Label { challenge: at + 1 }
-    outcomes.push(Outcome { ..expected_outcome(registry, appeal.record, challenge), label })
+    outcomes += expected_outcomes(registry, appeal.record, challenge, at + 1)
   }
 
   expect result.outcomes.map(in_any_order) == outcomes.map(in_any_order)
@@ -506,6 +663,55 @@ test "the model agrees wherever along a chain a waiver is asked for" {
   }
 
   expect_agreement(registry, appeal)
+}
+
+test "the model agrees as notices are divided by debt" (
+  changes: List<Change>,
+  variations: List<Variation>,
+  divisions: List<Division>,
+) {
+  for count in 1..=divisions.size {
+    for base in [varied([], []), varied(changes, []), varied([], variations)] {
+      case = divided(base, divisions[..count])
+      expect_agreement(case.rules, case.filing)
+    }
+  }
+}
+
+// Generated divisions seldom line up, so this tries many ways to take a second debt through two
+// notices with `by_debt`. A challenge cites each notice, and a reminder that lists nothing.
+test "the model agrees on every way to lead a debt through two divided notices" {
+  var appeal = build([])
+  plain = appeal.record.notices["a"]
+  first = with_entry(plain, "a", 500, :replaced_by(:b))
+  second = with_entry(plain, "a", 500, each(Entry.replaced_by(:c), :emptied))
+  onward = each(Entry.replaced_by(:b), :restates(:b), :replaced_by(:c), :restates(:c), :removed)
+  appeal.record.notices["a"] = with_entry(first, "b", 500, onward)
+  appeal.record.notices["b"] = match each<Entry?>(
+    none,
+    :removed,
+    :replaced_by(:c),
+    :restates(:c),
+    :restates(:a),
+  ) {
+    some(entry) => with_entry(second, "b", each<Amount>(0, 300), entry)
+    none => second
+  }
+
+  appeal.record.notices["c"] = Notice { ..plain, charges: charges([("a", each<Amount>(0, 500))]) }
+  if each<Amount?>(none, 0, 300) is some(sum) { appeal.record.notices["c"].charges["b"] = sum }
+  appeal.record.notices["bare"] = Notice { ..plain, charges: Map(), restates: "a" }
+  for cited in ["a", "bare"] {
+    for named in [
+      charges([]),
+      charges([("x", 1), ("b", 400), ("a", 400)]),
+      charges([("a", 1), ("b", 0)]),
+    ] {
+      appeal.challenges.push(Challenge { ..appeal.challenges[0], notice: cited, disputes: named })
+    }
+  }
+
+  expect_agreement(model_rules(), appeal)
 }
 
 test "challenging everything twice changes neither the track nor the defects" (
