@@ -1,5 +1,7 @@
 // Does just what the printed letter says, as an appellant would, and screens the filing again.
-import ./cases { Case, Change, Hundreds, Id, Lodged, PaperName, Place, Variation, varied }
+import ./cases {
+  Case, Change, Division, Hundreds, Id, Lodged, PaperName, Place, Variation, divided, varied,
+}
 import ./filing { Money, Paper, Payment }
 import ./report
 import ./screening { screen }
@@ -44,9 +46,15 @@ fn after_paying(take case: Case, payments: Map<Text?, Int>) -> Case {
 test "the payments that the letter asks for are enough, and a cent less never is" (
   charged: List<(Id, Id, Hundreds)>,
   variations: List<Variation>,
+  divisions: List<Division>,
 ) {
   changes = charged.map(((id, debt, sum)) => Change.charge(id, debt, sum))
-  case = varied(changes, [Variation.prepay(:assessment, 20)] + variations)
+  whole = varied(changes, [Variation.prepay(:assessment, 20)] + variations)
+  expect_payments_to_fit(whole)
+  expect_payments_to_fit(divided(whole, divisions))
+}
+
+fn expect_payments_to_fit(case: Case) {
   asked = payments_asked(letter(case))
   expect payments_asked(letter(after_paying(case, asked))).is_empty()
 
@@ -82,8 +90,11 @@ fn send_paper(edit case: Case, line: Str) {
   } else if what.cut_text(" for ").1 is some(id) {
     record.notices[id].papers.push(paper)
   } else {
-    for word in line.replace(",", "").replace(")", "").words() {
-      if word.to_int() is some(number) { case.filing.challenges[number - 1].papers.push(paper) }
+    named = between(line, "(challenge", ")") else panic("a request names its challenges")
+    for word in named.replace(",", "").words() {
+      if word.cut('.').0.to_int() is some(number) {
+        case.filing.challenges[number - 1].papers.push(paper)
+      }
     }
   }
 }
@@ -91,9 +102,15 @@ fn send_paper(edit case: Case, line: Str) {
 test "whoever sends the papers as the letter asks for them is never asked for a paper again" (
   needed: List<(Place, PaperName, Bool)>,
   variations: List<Variation>,
+  divisions: List<Division>,
 ) {
   needs = needed.map(((place, name, is_signed)) => Variation.need(place, name, is_signed, true))
-  var case = varied([], needs + variations + [Variation.represent, :act_for(:a, :heir, :bob, none)])
+  whole = varied([], needs + variations + [Variation.represent, :act_for(:a, :heir, :bob, none)])
+  expect_one_list_of_papers(whole)
+  expect_one_list_of_papers(divided(whole, divisions))
+}
+
+fn expect_one_list_of_papers(take case: Case) {
   requests = paper_requests(letter(case))
   for line in requests { send_paper(edit case, line) }
   expect paper_requests(letter(case)) == []

@@ -1,9 +1,11 @@
 // Challenges that are screened in parts, under the example's rules.
 import json
+import ./cases { Change, Division, divided, varied }
 import ./filing { Amount, Filing, Name, Payment }
 import ./letters { citing, filed, items, printed, recent, replaced, screened }
 import ./report
-import ./samples { charges, day, delivered }
+import ./samples { charges, day, delivered, screen_whole }
+import ./screening { screen_challenge }
 
 fn posted(take kind: Name, on: Str, sums: [(Text, Amount)]) -> Notice {
   Notice { ..recent(kind, sums), issued_on: day(on), deliveries: [delivered(on, "post")] }
@@ -280,4 +282,24 @@ test "conflicting delivery dates go to a judge even for a year that's won" {
 
   appeal.record.notices["R21"].charges["tax21"] = 0
   expect summary(appeal) == ["1.1 refer R21", "1.2 refer R22"]
+}
+
+test "a debt keeps the decision and the sum that it would have if it were challenged alone" (
+  changes: List<Change>,
+  divisions: List<Division>,
+) {
+  for base in [changes[..0], changes] {
+    case = divided(varied(base, []), divisions)
+    record = case.filing.record
+    for challenge in case.filing.challenges {
+      outcomes = screen_challenge(case.rules, record, challenge)
+      for debt in debts_of(record, challenge) {
+        disputes = charges([(debt, challenge.disputes.get(debt) else 9000)])
+        alone = screen_whole(case.rules, record, Challenge { ..challenge, disputes })
+        holding = outcomes.filter(outcome => outcome.disputed.has(debt))
+        expect holding.map(outcome => (outcome.decision, outcome.disputed[debt]))
+          == alone.disputed.map((_, sum) => (alone.decision, sum))
+      }
+    }
+  }
 }
