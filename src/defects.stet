@@ -5,7 +5,7 @@ pub module
 import json { Json }
 import time { Date }
 import ./filing { Amount }
-import ./labels { Label }
+import ./labels { Label, are_rising }
 
 // A defect names what it concerns, so two are equal only if they are the same defect.
 pub type Defect =
@@ -99,11 +99,7 @@ proof fn needs_judge_in_either(a: [Defect], b: [Defect]) {
 pub data Listed { defect: Defect, is_curable: Bool, challenges: List<Int>, labels: List<Label> }
 
 // The defects of one challenge or part.
-pub data Found { label: Label, defects: List<Defect> }
-
-pub spec fn affected_by(all: [Found], defect: Defect) -> [Label] {
-  all.filter(found => found.defects.has(defect)).map(found => found.label)
-}
+pub data Found { label: Label, defects: [Defect] }
 
 // Merges the defects, in the order in which they first appear.
 pub fn combine(all: [Found]) -> List<Listed> {
@@ -120,13 +116,22 @@ pub fn combine(all: [Found]) -> List<Listed> {
   claim every item in result {
     item.is_curable == item.defect.is_curable()
       and item.labels.size > 0
-      and item.labels == affected_by(all, item.defect)
       and item.challenges == whole_numbers(item.labels)
+      and every label in item.labels {
+        any found in all { found.label == label and found.defects.has(item.defect) }
+      }
+  }
+
+  claim if are_rising(all.map(found => found.label)) {
+    every item in result { are_rising(item.labels) }
   }
 
   var affected = Map<Defect, List<Label>>()
   for found in all {
-    for defect in Set.of(found.defects) { affected.get_or_insert(defect, []).push(found.label) }
+    for defect in found.defects {
+      edit named = affected.get_or_insert(defect, [])
+      if named.last() != found.label { named.push(found.label) }
+    }
   }
 
   affected.map((defect, named) => Listed {
