@@ -21,6 +21,9 @@ pub fn disputed(wanted: Charges, debts: [Text], decision: Notice) -> Charges {
     cents(result, charge) == disputed_cents(wanted, debts, decision, charge)
   }
 
+  claim result.is_empty() == not disputes_something(wanted, debts, decision)
+  claim every charge, _ in result { debts.has(charge) }
+
   // Nobody can dispute more than the decision charges, and so talk their way onto another track.
   claim every charge, amount in result {
     decision.charges.get(charge) is some(charged) and 0 < amount <= charged
@@ -38,6 +41,7 @@ pub fn disputed(wanted: Charges, debts: [Text], decision: Notice) -> Charges {
     if amount > 0 { found[charge] = amount }
   }
 
+  prove if found.size > 0 { disputed_cents(wanted, debts, decision, found.keys()[0]) > 0 }
   found
 }
 
@@ -52,6 +56,7 @@ pub fn in_order_of(notice: Notice, debts: [Text]) -> List<Text> {
 pub fn check(id: Str, unknown: [Text], in_dispute: Charges) -> List<Defect> {
   claim result.is_empty() == (unknown.size == 0 and in_dispute.size > 0)
   claim any_needs_judge(result) == (unknown.size == 0 and in_dispute.size == 0)
+  claim if unknown.size > 0 { result.size > 0 and result[0] is :unknown_charge(_) }
 
   if unknown.is_empty() and in_dispute.is_empty() { return [:nothing_in_dispute(id)] }
   unknown.map(charge => Defect.unknown_charge(NamedCharge { notice: id, charge }))

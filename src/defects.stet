@@ -101,6 +101,17 @@ pub data Listed { defect: Defect, is_curable: Bool, challenges: List<Int>, label
 // The defects of one challenge or part.
 pub data Found { label: Label, defects: [Defect] }
 
+// Some are named, and each of them has the defect.
+pub spec fn are_affected(all: [Found], defect: Defect, named: [Label]) -> Bool {
+  named.size > 0 and every label in named {
+    any found in all { found.label == label and found.defects.has(defect) }
+  }
+}
+
+spec fn rises_to(named: [Label], limit: Label) -> Bool {
+  are_rising(named) and if named.last() is some(last) { last == limit or last.precedes(limit) }
+}
+
 // Merges the defects, in the order in which they first appear.
 pub fn combine(all: [Found]) -> List<Listed> {
   claim every i in 0..result.size {
@@ -115,11 +126,8 @@ pub fn combine(all: [Found]) -> List<Listed> {
 
   claim every item in result {
     item.is_curable == item.defect.is_curable()
-      and item.labels.size > 0
+      and are_affected(all, item.defect, item.labels)
       and item.challenges == whole_numbers(item.labels)
-      and every label in item.labels {
-        any found in all { found.label == label and found.defects.has(item.defect) }
-      }
   }
 
   claim if are_rising(all.map(found => found.label)) {
@@ -127,8 +135,36 @@ pub fn combine(all: [Found]) -> List<Listed> {
   }
 
   var affected = Map<Defect, List<Label>>()
-  for found in all {
-    for defect in found.defects {
+  spec is_in_order = are_rising(all.map(found => found.label))
+  for at, found in all {
+    invariant every done in all[..at] {
+      every defect in done.defects {
+        affected.get(defect) is some(named) and named.has(done.label)
+      }
+    }
+
+    invariant every key, named in affected { are_affected(all, key, named) }
+    invariant if is_in_order {
+      every _, named in affected {
+        at > 0 and named.size > 0 and rises_to(named, all[at - 1].label)
+      }
+    }
+
+    prove if is_in_order and at > 0 { all[at - 1].label.precedes(found.label) }
+    for next, defect in found.defects {
+      invariant every done in all[..at] {
+        every key in done.defects { affected.get(key) is some(named) and named.has(done.label) }
+      }
+
+      invariant every key in found.defects[..next] {
+        affected.get(key) is some(named) and named.has(found.label)
+      }
+
+      invariant every key, named in affected { are_affected(all, key, named) }
+      invariant if is_in_order {
+        every _, named in affected { named.size > 0 and rises_to(named, found.label) }
+      }
+
       edit named = affected.get_or_insert(defect, [])
       if named.last() != found.label { named.push(found.label) }
     }

@@ -1,6 +1,6 @@
 // Finds the debts that a challenge is about, and divides them into the parts that are screened.
 import ./filing { Challenge, History, Notice, Record }
-import ./linking
+import ./linking { Chain }
 
 pub spec fn is_debt_of(record: Record, challenge: Challenge, debt: Str) -> Bool {
   if challenge.disputes.size > 0 { return challenge.disputes.has(debt) }
@@ -37,12 +37,79 @@ pub fn source_of_debts(record: Record, cited_id: Str) -> read Notice? {
   record.notices.get(id)
 }
 
+pub spec fn are_apart(a: [Text], b: [Text]) -> Bool {
+  every debt in a { not b.has(debt) }
+}
+
+// Each debt has the same way to a decision as the first, or none if that has none.
+pub spec fn go_together(record: Record, cited: Str, debts: [Text]) -> Bool {
+  every debt in debts {
+    every chain: Chain {
+      chain.reaches_decision(record, cited, debt)
+        == chain.reaches_decision(record, cited, lead(debts))
+    }
+  }
+}
+
+// They also keep stray charges apart, so a mistyped one never unlinks another debt.
+pub spec fn belong_together(
+  record: Record,
+  challenge: Challenge,
+  cited: Str,
+  debts: [Text],
+) -> Bool {
+  opaque
+  go_together(record, cited, debts) and every debt in debts {
+    is_stray(record, challenge, cited, debt) == is_stray(record, challenge, cited, debts[0])
+  }
+}
+
 // Returns the debts of each part. A challenge that isn't divided has one part, even with no debts.
 pub fn split(record: Record, challenge: Challenge) -> List<List<Text>> {
-  debts = debts_of(record, challenge)
-  cited = challenge.citation() else return [debts]
-  if debts.size < 2 or not reaches_by_debt(record, cited) { return [debts] }
-  debts.group_by(debt => course_of(record, challenge, cited, debt)).values()
+  // Each of the challenge's debts is in exactly one part.
+  claim result.size > 0
+  claim every debt: Text {
+    is_debt_of(record, challenge, debt) == any debts in result { debts.has(debt) }
+  }
+
+  claim every j in 0..result.size {
+    every i in 0..j { are_apart(result[i], result[j]) }
+  }
+
+  claim if challenge.citation() is some(cited) {
+    every debts in result { belong_together(record, challenge, cited, debts) }
+  }
+
+  claim if challenge.citation() is none
+      or (challenge.citation() is some(cited) and not reaches_by_debt(record, cited)) {
+    result.size == 1 and result[0] == debts_of(record, challenge)
+  }
+
+  all = debts_of(record, challenge)
+  cited = challenge.citation() else return [all]
+  if all.size < 2 { return [all] }
+  if not reaches_by_debt(record, cited) {
+    proof undivided_debts_go_together(record, cited, all)
+    prove every debt in all { not is_stray(record, challenge, cited, debt) } by {
+      undivided_links_agree(record, cited, debt)
+    }
+
+    return [all]
+  }
+
+  groups = all.group_by(debt => course_of(record, challenge, cited, debt))
+  prove every course, debts in groups {
+    debts.size > 0 and every debt in debts {
+      course_of(record, challenge, cited, debt) returns _
+        and course_of(record, challenge, cited, debt) == course
+    }
+  }
+
+  prove every course, debts in groups { belong_together(record, challenge, cited, debts) } by {
+    one_course(record, challenge, cited, debts, course)
+  }
+
+  groups.values()
 }
 
 // Debts share a part if they have the same course.
@@ -62,26 +129,45 @@ pub fn is_stray(record: Record, challenge: Challenge, cited: Str, debt: Str) -> 
     and is_unknown(record, challenge, cited, record.notices[id], debt)
 }
 
-fn reaches_by_debt(record: Record, cited: Str) -> Bool {
+pub fn reaches_by_debt(record: Record, cited: Str) -> Bool {
   has_by_debt(record, cited)
     or (linking.link(record, cited, none) is :decision(id) and has_by_debt(record, id))
 }
 
-fn has_by_debt(record: Record, id: Str) -> Bool {
+pub fn has_by_debt(record: Record, id: Str) -> Bool {
   record.notices.get(id) is some(notice) and not notice.by_debt.is_empty()
 }
 
 // What each notice with `by_debt` on this debt's way says of it. A way that runs in a circle passes
 // a notice many times.
 fn entries_on_way(record: Record, cited: Str, debt: Str) -> List<(Text, History)> {
+  claim every id in linking.way_from(record, cited, debt) {
+    if record.notices.get(id) is some(notice) and notice.by_debt.size > 0 {
+      any entry in result { entry.0 == id }
+    }
+  }
+
+  claim every entry in result {
+    record.notices.get(entry.0) is some(notice) and says(entry.1, notice, debt)
+  }
+
   Set.of(linking.way_from(record, cited, debt)).filter_map(id => {
     notice = try record.notices.get(id)
     if notice.by_debt.is_empty() { none } else { (id, what_it_says(notice, debt)) }
   })
 }
 
+spec fn says(entry: History, notice: Notice, debt: Str) -> Bool {
+  (every later in entry.replaced_by { notice.replacements(debt).has(later) })
+    and (every later in notice.replacements(debt) { entry.replaced_by.has(later) })
+    and entry.restates == notice.original(debt)
+    and entry.review_requested_on == notice.review_request(debt)
+}
+
 // Entries that say the same come out equal.
 fn what_it_says(notice: Notice, debt: Str) -> History {
+  claim if notice.by_debt.size > 0 { says(result, notice, debt) }
+
   var entry: History = notice.by_debt.get(debt) else History {}
   entry.replaced_by.sort()
   entry.replaced_by.dedup()
@@ -115,4 +201,125 @@ pub fn is_unknown(
     and not decision.charges.has(debt)
     and not (record.notices.get(cited_id) is some(cited) and cited.charges.has(debt))
     and left_out_since(record, challenge, cited_id, decision, debt) is none
+}
+
+// The notice is replaced by the same ones, and restates the same one, for both debts.
+pub spec fn treats_alike(notice: Notice, a: Str?, b: Str?) -> Bool {
+  (every later in notice.replacements(a) { notice.replacements(b).has(later) })
+    and (every later in notice.replacements(b) { notice.replacements(a).has(later) })
+    and notice.original(a) == notice.original(b)
+}
+
+pub proof fn alike_shares_way(record: Record, cited: Str, a: Str?, b: Str?, chain: Chain) {
+  require chain.runs_from(record, cited, a)
+  require every id in chain.ids[..chain.ids.size - 1] {
+    if record.notices.get(id) is some(notice) { treats_alike(notice, a, b) }
+  }
+
+  claim chain.runs_from(record, cited, b)
+}
+
+proof fn one_course(
+  record: Record,
+  challenge: Challenge,
+  cited: Str,
+  debts: [Text],
+  course: Course,
+) {
+  require every debt in debts {
+    course_of(record, challenge, cited, debt) returns _
+      and course_of(record, challenge, cited, debt) == course
+  }
+
+  claim belong_together(record, challenge, cited, debts)
+
+  prove every debt in debts {
+    every chain: Chain {
+      chain.reaches_decision(record, cited, debt) == chain.reaches_decision(record, cited, debts[0])
+    }
+  } by {
+    same_entries_same_way(record, cited, debt, debts[0])
+    same_entries_same_way(record, cited, debts[0], debt)
+  }
+
+  prove go_together(record, cited, debts)
+}
+
+proof fn said_alike(entry: History, notice: Notice, a: Str, b: Str) {
+  require says(entry, notice, a), says(entry, notice, b)
+
+  claim treats_alike(notice, a, b)
+}
+
+proof fn same_entries_same_way(record: Record, cited: Str, a: Str, b: Str) {
+  require entries_on_way(record, cited, a) == entries_on_way(record, cited, b)
+
+  claim every chain: Chain {
+    if chain.reaches_decision(record, cited, a) { chain.reaches_decision(record, cited, b) }
+  } by {
+    prove linking.way_from(record, cited, a) == chain.ids
+    prove every id in chain.ids {
+      if record.notices.get(id) is some(notice) { treats_alike(notice, a, b) }
+    } by {
+      if record.notices.get(id) is some(notice) and notice.by_debt.size > 0 {
+        if entries_on_way(record, cited, a).first_where(entry => entry.0 == id) is some(entry) {
+          prove says(entry.1, notice, a)
+          prove says(entry.1, notice, b)
+          said_alike(entry.1, notice, a, b)
+        }
+      }
+    }
+
+    alike_shares_way(record, cited, a, b, chain)
+  }
+}
+
+// Up to the first notice with `by_debt`, every debt has the same way, and `link` stops there.
+proof fn undivided_chain(record: Record, cited: Str, debt: Str?, chain: Chain) {
+  require not reaches_by_debt(record, cited), chain.reaches_decision(record, cited, debt)
+
+  claim every id in chain.ids { not has_by_debt(record, id) }
+
+  if chain.ids.find_where(id => has_by_debt(record, id)) is some(at) {
+    start = Chain { ids: chain.ids[..at + 1] }
+    prove start.runs_from(record, cited, debt)
+    alike_shares_way(record, cited, debt, none, start)
+    prove at > 0 and linking.leads_to(record, chain.ids[at - 1], chain.ids[at], debt)
+    prove start.reaches_decision(record, cited, none)
+  }
+}
+
+proof fn undivided_debts_go_together(record: Record, cited: Str, debts: [Text]) {
+  require not reaches_by_debt(record, cited)
+
+  claim go_together(record, cited, debts)
+
+  prove every debt in debts {
+    every chain: Chain {
+      chain.reaches_decision(record, cited, debt)
+        == chain.reaches_decision(record, cited, lead(debts))
+    }
+  } by {
+    undivided_same_way(record, cited, debt, lead(debts))
+    undivided_same_way(record, cited, lead(debts), debt)
+  }
+}
+
+proof fn undivided_same_way(record: Record, cited: Str, a: Str?, b: Str?) {
+  require not reaches_by_debt(record, cited)
+
+  claim every chain: Chain {
+    if chain.reaches_decision(record, cited, a) { chain.reaches_decision(record, cited, b) }
+  } by {
+    undivided_chain(record, cited, a, chain)
+    alike_shares_way(record, cited, a, b, chain)
+  }
+}
+
+proof fn undivided_links_agree(record: Record, cited: Str, debt: Str) {
+  require not reaches_by_debt(record, cited)
+
+  claim if linking.link(record, cited, debt) is :decision(id) { not has_by_debt(record, id) }
+
+  undivided_same_way(record, cited, debt, none)
 }

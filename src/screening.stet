@@ -7,7 +7,7 @@ import time { Date }
 import ./amounts
 import ./defects { Defect, Found, LeftOut, Listed, NamedCharge, any_needs_judge }
 import ./filing { Challenge, Charges, Filing, Notice, Record }
-import ./labels { Label }
+import ./labels { Label, are_rising }
 import ./linking
 import ./papers
 import ./parts { lead }
@@ -108,6 +108,23 @@ pub fn screen(rules: Rules, filing: Filing) -> Screening {
 }
 
 pub fn screen_all(rules: Rules, filing: Filing) -> List<Outcome> {
+  // It has each challenge's own outcomes under its number, in order, and no others.
+  claim every at, challenge in filing.challenges {
+    screen_challenge(rules, filing.record, challenge) returns _
+      and every own in screen_challenge(rules, filing.record, challenge) {
+        any outcome in result { identical(outcome, own.under(at + 1)) }
+      }
+  }
+
+  claim every outcome in result {
+    filing.challenges.get(outcome.label.challenge - 1) is some(challenge)
+      and any own in screen_challenge(rules, filing.record, challenge) {
+        identical(outcome, own.under(outcome.label.challenge))
+      }
+  }
+
+  claim are_rising(result.map(outcome => outcome.label))
+
   var outcomes = List<Outcome>()
   for at, challenge in filing.challenges {
     for outcome in take screen_challenge(rules, filing.record, challenge) {
@@ -124,14 +141,18 @@ fn registered_track(rules: Rules, outcomes: [Outcome]) -> Text? {
   track.assign(rules.tracks, registered.map(outcome => outcome.disputed)).track
 }
 
-// A challenge has the same outcome whatever other challenges are filed with it.
+// A challenge has the same outcomes whatever other challenges are filed with it.
 pub proof fn others_never_matter(rules: Rules, a: Filing, in_a: Size, b: Filing, in_b: Size) {
   require identical(a.record, b.record), in_a < a.challenges.size, in_b < b.challenges.size
   require identical(a.challenges[in_a], b.challenges[in_b])
 
   claim if screen(rules, a) returns of_a {
     if screen(rules, b) returns of_b {
-      identical(of_a.outcomes[in_a].under(1), of_b.outcomes[in_b].under(1))
+      every outcome in of_a.outcomes {
+        if outcome.label.challenge == in_a + 1 {
+          any same in of_b.outcomes { identical(same, outcome.under(in_b + 1)) }
+        }
+      }
     }
   }
 }
@@ -150,6 +171,18 @@ pub proof fn a_blank_cites_nothing(rules: Rules, record: Record, challenge: Chal
 
 // Returns the outcome of each part that remains, labeled as if this were the first challenge.
 pub fn screen_challenge(rules: Rules, record: Record, challenge: Challenge) -> List<Outcome> {
+  spec kept = remaining_parts(rules, record, challenge)
+
+  claim remaining_parts(rules, record, challenge) returns _ and result.size == kept.size
+  claim every at, each in kept {
+    identical(result[at], if kept.size == 1 { each.outcome } else { each.numbered(at + 1) })
+  }
+
+  claim every at, outcome in result {
+    outcome.label.challenge == 1
+      and if result.size == 1 { outcome.label.part is none } else { outcome.label.part == at + 1 }
+  }
+
   remaining = remaining_parts(rules, record, challenge)
   is_numbered = remaining.size > 1
   var outcomes = List<Outcome>()
@@ -166,15 +199,84 @@ pub fn Part.numbered(self, number: Int) -> Outcome {
   Outcome { ..@outcome, label: Label { challenge: 1, part: number }, debts: @debts }
 }
 
-// A year that the appellant has won is dropped, unless all of them are won.
 pub fn remaining_parts(rules: Rules, record: Record, challenge: Challenge) -> List<Part> {
-  var screened = parts.split(record, challenge)
-    .map(debts => Part { debts, outcome: screen_part(rules, record, challenge, debts) })
-  if screened.any(each => not each.is_won(record, challenge)) {
-    screened.retain(each => not each.is_won(record, challenge) or each.has_conflicting_dates())
+  spec all = parts.split(record, challenge)
+
+  // Each of these is one of the challenge's parts, screened for its own debts alone.
+  claim parts.split(record, challenge) returns _ and 0 < result.size <= all.size
+  claim every each in result {
+    all.has(each.debts)
+      and screen_part(rules, record, challenge, each.debts) returns _
+      and identical(each.outcome, screen_part(rules, record, challenge, each.debts))
   }
 
-  screened
+  claim share_no_debt(result)
+
+  // A part is dropped only if nothing of it is left to dispute, and its dates don't conflict.
+  claim every debts in all {
+    (any each in result { each.debts == debts })
+      or (soundness.are_settled(record, challenge, debts)
+        and not screen_part(rules, record, challenge, debts).has_conflicting_dates())
+  }
+
+  screened = parts.split(record, challenge)
+    .map(debts => Part { debts, outcome: screen_part(rules, record, challenge, debts) })
+  prove every at, debts in all {
+    screened[at].debts == debts
+      and identical(screened[at].outcome, screen_part(rules, record, challenge, debts))
+  }
+
+  prove every each in screened {
+    if each.seems_won() { soundness.are_settled(record, challenge, each.debts) }
+  }
+
+  without_won(record, challenge, screened)
+}
+
+// A year that the appellant has won is dropped, unless all of them are won.
+fn without_won(record: Record, challenge: Challenge, take screened: List<Part>) -> List<Part> {
+  spec all = old screened
+
+  claim result.size <= all.size and (result.size > 0 or all.size == 0)
+  claim every each in result {
+    any own in all { identical(each, own) }
+  }
+
+  claim every own in all {
+    (any each in result { identical(each, own) })
+      or (own.seems_won() and not own.outcome.has_conflicting_dates())
+  }
+
+  claim if share_no_debt(all) { share_no_debt(result) }
+
+  if screened.all(each => each.is_won(record, challenge)) { return screened }
+
+  var kept = List<Part>()
+  for at, each in take screened {
+    invariant if share_no_debt(all) {
+      share_no_debt(kept) and every earlier in kept {
+        every later in at..all.size { parts.are_apart(earlier.debts, all[later].debts) }
+      }
+    }
+
+    invariant kept.size > 0 or every done in all[..at] { done.is_won(record, challenge) }
+
+    if not each.is_won(record, challenge) or each.outcome.has_conflicting_dates() {
+      kept.push(each)
+    }
+  }
+
+  kept
+}
+
+pub spec fn share_no_debt(all: [Part]) -> Bool {
+  every j in 0..all.size {
+    every i in 0..j { parts.are_apart(all[i].debts, all[j].debts) }
+  }
+}
+
+spec fn Part.seems_won(self) -> Bool {
+  @outcome.disputed.size == 0 and not @outcome.is_amount_unknown()
 }
 
 // It's known that nothing is in dispute, and no reminder still asks for any of its debts.
@@ -187,14 +289,17 @@ fn Part.is_won(self, record: Record, challenge: Challenge) -> Bool {
 }
 
 // That question always goes to a judge, so the part is never dropped.
-fn Part.has_conflicting_dates(self) -> Bool {
-  @outcome.defects.any(defect => defect is :lateness_disputed(_))
+pub fn Outcome.has_conflicting_dates(self) -> Bool {
+  @defects.any(defect => defect is :lateness_disputed(_))
 }
 
 // Screens a challenge for just these debts, which are one of its parts or all that it has.
 pub fn screen_part(rules: Rules, record: Record, challenge: Challenge, debts: [Text]) -> Outcome {
   claim result.recommendation == recommend(result.defects)
-  claim if challenge.citation() is some(cited) and linking.is_in_force(record, cited, lead(debts)) {
+  claim result.label == Label { challenge: 1 } and result.debts is none
+  claim if challenge.citation() is some(cited)
+      and linking.is_in_force(record, cited, lead(debts))
+      and not soundness.end_unknown(record, challenge, debts) {
     result.decision == cited
   }
 
@@ -202,7 +307,8 @@ pub fn screen_part(rules: Rules, record: Record, challenge: Challenge, debts: [T
   claim result.cited == challenge.citation()
   claim if result.cited is none { result.defects.has(:no_notice_cited) }
   claim if challenge.citation() is some(cited)
-      and linking.link(record, cited, lead(debts)) is :decision(id) {
+      and linking.link(record, cited, lead(debts)) is :decision(id)
+      and not soundness.end_unknown(record, challenge, debts) {
     result.decision == id
       and record.notices.get(id) is some(notice)
       and amounts.disputed(challenge.disputes, debts, notice) returns _
@@ -227,6 +333,10 @@ pub fn screen_part(rules: Rules, record: Record, challenge: Challenge, debts: [T
       and timeliness.is_disputed(rules, notice, limit) {
     result.recommendation is :refer
       and any defect in result.defects { defect is :lateness_disputed(_) }
+  }
+
+  claim if result.disputed.size == 0 and not result.is_amount_unknown() {
+    soundness.are_settled(record, challenge, debts)
   }
 
   // Every sound challenge is registered, and no other is.
@@ -267,6 +377,8 @@ pub fn screen_part(rules: Rules, record: Record, challenge: Challenge, debts: [T
   notice = record.notices[id]
   cited_notice = record.notices.get(cited) else panic("a notice that was linked is on file")
   unknown = debts.filter(debt => parts.is_unknown(record, challenge, cited, notice, debt))
+  prove unknown.is_empty()
+    == soundness.are_all_known(record, challenge, debts, cited, cited_notice, notice)
 
   // Each of this notice's debts may have its own decision, so an unknown one has none to test.
   if not notice.by_debt.is_empty() and not unknown.is_empty() {
@@ -279,20 +391,21 @@ pub fn screen_part(rules: Rules, record: Record, challenge: Challenge, debts: [T
     + amounts.check(id, unknown, disputed)
     + demand_defects(record, challenge, debts, cited, cited_notice)
     + left_out_defects(record, challenge, debts, cited, cited_notice, id, notice)
-    + prepayment_defects(rules, record, challenge, cited, notice, lead(debts), disputed)
+    + prepayment_defects(rules, record, challenge, debts, cited, notice, disputed)
 
   // These steps keep the proofs of the claims short.
   prove every defect in decision_defects(rules, record, id, notice, lead(debts)) {
     found.has(defect)
   }
 
-  spec prepayment =
-    prepayment_defects(rules, record, challenge, cited, notice, lead(debts), disputed)
-  spec is_prepaid = soundness.is_prepaid(rules, record, challenge, debts, notice)
-  prove prepayment.is_empty() == is_prepaid
-  prove any_needs_judge(prepayment)
-    == (not is_prepaid
-      and referral.asks_to_waive_prepayment(rules, record, challenge, cited, notice, lead(debts)))
+  spec demands = demand_defects(record, challenge, debts, cited, cited_notice)
+  spec omissions = left_out_defects(record, challenge, debts, cited, cited_notice, id, notice)
+  prove if demands.size > 0 { found.has(demands[0]) }
+  prove if omissions.size > 0 { found.has(omissions[0]) }
+  spec misnamed = amounts.check(id, unknown, disputed)
+  prove if misnamed.size > 0 { found.has(misnamed[0]) }
+  prove not soundness.end_unknown(record, challenge, debts)
+  spec prepayment = prepayment_defects(rules, record, challenge, debts, cited, notice, disputed)
   prove any_needs_judge(found)
     == (is_common_for_judge
       or any_needs_judge(decision_defects(rules, record, id, notice, lead(debts)))
@@ -363,6 +476,7 @@ fn demand_defects(
   cited: Notice,
 ) -> List<Defect> {
   claim result.is_empty() == soundness.is_all_decided(record, challenge, debts, id, cited)
+  claim every defect in result { defect is :undecided_demand(_) }
   claim any_needs_judge(result) == not result.is_empty()
 
   amounts.disputed(challenge.disputes, debts, cited).filter_map((charge, sum) => {
@@ -383,6 +497,7 @@ fn left_out_defects(
 ) -> List<Defect> {
   claim result.is_empty()
     == soundness.is_none_left_out(record, challenge, debts, cited_id, decision)
+  claim every defect in result { defect is :debt_left_out(_) }
   claim any_needs_judge(result) == not result.is_empty()
 
   amounts.in_order_of(cited, debts).filter_map(charge => {
@@ -395,14 +510,32 @@ fn prepayment_defects(
   rules: Rules,
   record: Record,
   challenge: Challenge,
+  debts: [Text],
   cited_id: Str,
   notice: Notice,
-  debt: Str?,
   disputed: Charges,
 ) -> List<Defect> {
+  proved require every charge: Text {
+    disputed.has(charge) == (amounts.disputed_cents(challenge.disputes, debts, notice, charge) > 0)
+  }
+
+  spec is_prepaid = soundness.is_prepaid(rules, record, challenge, debts, notice)
+
+  claim result.is_empty() == is_prepaid
+  claim any_needs_judge(result)
+    == (not is_prepaid
+      and referral.asks_to_waive_prepayment(
+        rules,
+        record,
+        challenge,
+        cited_id,
+        notice,
+        lead(debts),
+      ))
+
   kind = rules.kinds.get(notice.kind) else return []
   rule = kind.prepayment else return []
-  is_waiver_asked = asks_to_waive(rule, record, challenge, cited_id, debt)
+  is_waiver_asked = asks_to_waive(rule, record, challenge, cited_id, lead(debts))
   payments.check_prepayment(rule, record, notice, disputed, is_waiver_asked)
 }
 

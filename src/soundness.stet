@@ -130,6 +130,28 @@ pub spec fn are_all_known(
   }
 }
 
+// These debts lead to a notice with `by_debt`, but one is unknown there, so they stay unlinked.
+pub spec fn end_unknown(record: Record, challenge: Challenge, debts: [Text]) -> Bool {
+  challenge.citation() is some(cited_id)
+    and linking.link(record, cited_id, lead(debts)) is :decision(id)
+    and record.notices.get(cited_id) is some(cited)
+    and record.notices.get(id) is some(last)
+    and last.by_debt.size > 0
+    and not are_all_known(record, challenge, debts, cited_id, cited, last)
+}
+
+// The decision leaves nothing of these debts to dispute, and nothing about them in doubt.
+pub spec fn are_settled(record: Record, challenge: Challenge, debts: [Text]) -> Bool {
+  challenge.citation() is some(cited_id)
+    and linking.link(record, cited_id, lead(debts)) is :decision(id)
+    and record.notices.get(cited_id) is some(cited)
+    and record.notices.get(id) is some(decision)
+    and not amounts.disputes_something(challenge.disputes, debts, decision)
+    and are_all_known(record, challenge, debts, cited_id, cited, decision)
+    and is_all_decided(record, challenge, debts, cited_id, cited)
+    and is_none_left_out(record, challenge, debts, cited_id, decision)
+}
+
 pub spec fn is_prepaid(
   rules: Rules,
   record: Record,
