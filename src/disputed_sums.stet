@@ -1,10 +1,11 @@
-// Proves that no disputed money drops out of a registered challenge. This module has no code.
+// Proves that no disputed money drops out of a registered challenge, or with a part that's dropped.
+// This module has no code.
 import ./amounts
 import ./filing { Challenge, Record }
 import ./linking { Chain }
-import ./parts
+import ./parts { lead }
 import ./rules { Rules }
-import ./screening { screen_part }
+import ./screening { remaining_parts }
 import ./soundness
 
 // A notice that asked for this much was replaced, and one further on lists the debt at less. That
@@ -23,8 +24,9 @@ pub spec fn is_lowered(record: Record, chain: Chain, charge: Str, cents: Int) ->
   }
 }
 
-// If the cited notice asks for some money and the appellant disputes it, a registered challenge
-// still disputes it, unless a later notice has lowered or cancelled it in so many words.
+// If the cited notice asks for some money and the appellant disputes it, a part still has the debt,
+// and if it's registered it still disputes that much. That's unless a later notice has lowered
+// or cancelled it in so many words.
 pub proof fn no_disputed_sum_is_lost(
   rules: Rules,
   record: Record,
@@ -33,34 +35,109 @@ pub proof fn no_disputed_sum_is_lost(
   charge: Text,
   cents: Int,
 ) {
-  require challenge.notice is some(cited) and chain.reaches_decision(record, cited, charge)
+  require challenge.citation() is some(cited) and chain.reaches_decision(record, cited, charge)
   require 0 < cents <= amounts.cents(record.notices[chain.ids[0]].charges, charge)
   require challenge.disputes.size == 0 or cents <= amounts.cents(challenge.disputes, charge)
 
-  claim if screen_part(
-    rules,
-    record,
-    challenge,
-    parts.debts_of(record, challenge),
-  ) returns outcome {
-    if outcome.recommendation is :register {
-      cents <= amounts.cents(outcome.disputed, charge) or is_lowered(record, chain, charge, cents)
+  claim if remaining_parts(rules, record, challenge) returns kept {
+    is_lowered(record, chain, charge, cents) or any each in kept {
+      each.debts.has(charge)
+        and (each.outcome.recommendation is not :register
+          or cents <= amounts.cents(each.outcome.disputed, charge))
     }
   }
 
-  if screen_part(rules, record, challenge, parts.debts_of(record, challenge)) returns outcome {
-    if outcome.recommendation is :register and challenge.notice is some(cited_id) {
-      cited = record.notices[cited_id]
-      prove outcome.decision == chain.end()
-      demanded =
-        amounts.disputed_cents(challenge.disputes, parts.debts_of(record, challenge), cited, charge)
-      prove cents <= demanded
-      prove linking.is_decided(record, cited_id, charge, demanded)
-      prove record.notices[chain.end()].charges.has(charge)
-        or linking.last_to_charge(record, cited_id, charge) is none
-      prove every at in 0..chain.ids.size - 1 {
-        linking.leads_to(record, chain.ids[at], chain.ids[at + 1], charge)
+  if remaining_parts(rules, record, challenge) returns kept {
+    if challenge.citation() is some(cited) {
+      prove parts.is_debt_of(record, challenge, charge)
+      all = parts.split(record, challenge)
+      if all.find_where(own => own.has(charge)) is some(at) {
+        debts = all[at]
+        prove parts.belong_together(record, challenge, cited, debts)
+        prove parts.go_together(record, cited, debts)
+        prove chain.reaches_decision(record, cited, lead(debts))
+        prove linking.link(record, cited, lead(debts)) is :decision(id) and id == chain.end()
+        if kept.find_where(own => own.debts == debts) is some(found) {
+          each = kept[found]
+          if each.outcome.recommendation is :register {
+            prove soundness.is_sound(rules, record, challenge, debts)
+            kept_or_lowered(record, challenge, debts, cited, chain, charge, cents)
+            prove amounts.cents(each.outcome.disputed, charge) == amounts.disputed_cents(
+              challenge.disputes,
+              debts,
+              record.notices[chain.end()],
+              charge,
+            )
+          }
+        } else {
+          prove soundness.are_settled(record, challenge, debts)
+          kept_or_lowered(record, challenge, debts, cited, chain, charge, cents)
+        }
       }
+    }
+  }
+}
+
+proof fn kept_or_lowered(
+  record: Record,
+  challenge: Challenge,
+  debts: [Text],
+  cited_id: Str,
+  chain: Chain,
+  charge: Text,
+  cents: Int,
+) {
+  require chain.reaches_decision(record, cited_id, charge), debts.has(charge)
+  require 0 < cents <= amounts.cents(record.notices[cited_id].charges, charge)
+  require challenge.disputes.size == 0 or cents <= amounts.cents(challenge.disputes, charge)
+  require soundness.is_all_decided(record, challenge, debts, cited_id, record.notices[cited_id])
+  require soundness.is_none_left_out(
+    record,
+    challenge,
+    debts,
+    cited_id,
+    record.notices[chain.end()],
+  )
+
+  claim cents
+      <= amounts.disputed_cents(challenge.disputes, debts, record.notices[chain.end()], charge)
+    or is_lowered(record, chain, charge, cents)
+
+  demanded = amounts.disputed_cents(challenge.disputes, debts, record.notices[cited_id], charge)
+  prove cents <= demanded
+  prove linking.is_decided(record, cited_id, charge, demanded)
+  prove record.notices[chain.end()].charges.has(charge)
+    or linking.last_to_charge(record, cited_id, charge) is none
+  prove every at in 0..chain.ids.size - 1 {
+    linking.leads_to(record, chain.ids[at], chain.ids[at + 1], charge)
+  }
+}
+
+// A part is linked only to the decision that's in force for each of its debts, where that debt's
+// own way ends.
+pub proof fn each_debt_has_its_own_decision(
+  rules: Rules,
+  record: Record,
+  challenge: Challenge,
+  at: Size,
+  debt: Text,
+) {
+  claim if remaining_parts(rules, record, challenge) returns kept {
+    if kept.get(at) is some(each) and each.debts.has(debt) and each.outcome.decision is some(id) {
+      challenge.citation() is some(cited)
+        and linking.link(record, cited, debt) is :decision(own)
+        and own == id
+        and linking.is_in_force(record, id, debt)
+    }
+  }
+
+  if remaining_parts(rules, record, challenge) returns kept {
+    if kept.get(at) is some(each)
+        and each.outcome.decision is some(id)
+        and challenge.citation() is some(cited) {
+      prove parts.belong_together(record, challenge, cited, each.debts)
+      prove parts.go_together(record, cited, each.debts)
+      prove linking.link(record, cited, lead(each.debts)) is :decision(found) and found == id
     }
   }
 }

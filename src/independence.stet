@@ -1,19 +1,25 @@
-// Proves that one defective challenge never blocks a valid one, even through the record that they
-// share. This module has no code.
+// Proves that one defective challenge or part never blocks a valid one, even through the record
+// that they share. This module has no code.
 import ./amounts
 import ./filing { Challenge, Filing, Notice, Record }
 import ./linking { Chain }
-import ./parts
+import ./parts { lead }
 import ./rules { Rules }
-import ./screening { Outcome, screen, screen_part }
+import ./screening { Outcome, remaining_parts, screen, screen_all, screen_challenge, screen_part }
 import ./soundness
 import ./standing
 
-// `b` still has all that a challenge with this chain and outcome in `a` relies on. Any other
-// notice, payment or capacity may have been added, spoiled or removed.
-pub spec fn keeps_own_evidence(a: Record, b: Record, chain: Chain, outcome: Outcome) -> Bool {
+// `b` still has all that a part with this chain and outcome in `a` relies on. Any other notice,
+// entry, payment or capacity may have been added, spoiled or removed.
+pub spec fn keeps_own_evidence(
+  a: Record,
+  b: Record,
+  debts: [Text],
+  chain: Chain,
+  outcome: Outcome,
+) -> Bool {
   is_same_filing(a, b)
-    and keeps_notices(a, b, chain)
+    and keeps_notices(a, b, debts, chain)
     and (every charge, _ in outcome.disputed { a.payments.get(charge) == b.payments.get(charge) })
     and a.notices.get(chain.end()) is some(decision)
     and keeps_capacities(a, b, decision)
@@ -29,15 +35,34 @@ pub spec fn is_same_filing(a: Record, b: Record) -> Bool {
     and a.fee_payments == b.fee_payments
 }
 
-// The chain's notices are unchanged, and so is any that one of them names as its replacement.
-pub spec fn keeps_notices(a: Record, b: Record, chain: Chain) -> Bool {
+// The chain's notices are unchanged for these debts, and so is the date of any replacement that
+// one of them names.
+pub spec fn keeps_notices(a: Record, b: Record, debts: [Text], chain: Chain) -> Bool {
   every id in chain.ids {
-    a.notices.get(id) is some(notice)
-      and identical(b.notices.get(id), a.notices.get(id))
-      and every later in notice.replaced_by {
-        identical(b.notices.get(later), a.notices.get(later))
-      }
+    a.notices.get(id) is some(before)
+      and b.notices.get(id) is some(after)
+      and is_same_notice(before, after)
+      and every debt in debts { keeps_history(a, b, before, after, debt) }
   }
+}
+
+pub spec fn is_same_notice(a: Notice, b: Notice) -> Bool {
+  a.kind == b.kind
+    and a.issued_on == b.issued_on
+    and a.addressees == b.addressees
+    and identical(a.charges, b.charges)
+    and a.deliveries == b.deliveries
+    and a.is_receipt_denied == b.is_receipt_denied
+    and a.papers == b.papers
+}
+
+pub spec fn keeps_history(a: Record, b: Record, before: Notice, after: Notice, debt: Str) -> Bool {
+  before.replacements(debt) == after.replacements(debt)
+    and before.original(debt) == after.original(debt)
+    and before.review_request(debt) == after.review_request(debt)
+    and every later in before.replacements(debt) {
+      a.notices.get(later)?.issued_on == b.notices.get(later)?.issued_on
+    }
 }
 
 pub spec fn keeps_capacities(a: Record, b: Record, decision: Notice) -> Bool {
@@ -46,64 +71,143 @@ pub spec fn keeps_capacities(a: Record, b: Record, decision: Notice) -> Bool {
   }
 }
 
-// A registered challenge keeps its whole outcome in any filing that keeps its own evidence,
-// whatever the other challenges are. `linking.link` claims that it has such a `chain`.
-pub proof fn a_valid_challenge_is_never_blocked(
+// A registered part keeps its outcome, apart from its number, in any filing that keeps its own
+// evidence and screens the same debts together, whatever the other challenges and parts are.
+// `linking.link` claims that it has such a `chain`.
+pub proof fn a_valid_part_is_never_blocked(
   rules: Rules,
-  a: Filing,
-  in_a: Size,
+  a: Record,
+  debts: List<Text>,
+  chain: Chain,
   b: Filing,
   in_b: Size,
-  chain: Chain,
 ) {
-  require in_a < a.challenges.size, in_b < b.challenges.size
-  require identical(a.challenges[in_a], b.challenges[in_b])
-  require a.challenges[in_a].notice is some(cited) and chain.reaches_decision(a.record, cited, none)
+  require in_b < b.challenges.size
+  require b.challenges[in_b].citation() is some(cited)
+    and chain.reaches_decision(a, cited, lead(debts))
+  require parts.split(a, b.challenges[in_b]).has(debts),
+    parts.split(b.record, b.challenges[in_b]).has(debts)
 
-  claim if screen(rules, a) returns of_a {
+  claim if screen_part(rules, a, b.challenges[in_b], debts) returns before {
     if screen(rules, b) returns of_b {
-      if of_a.outcomes[in_a].recommendation is :register
-          and keeps_own_evidence(a.record, b.record, chain, of_a.outcomes[in_a]) {
-        identical(of_a.outcomes[in_a].under(1), of_b.outcomes[in_b].under(1))
+      if before.recommendation is :register
+          and keeps_own_evidence(a, b.record, debts, chain, before) {
+        any after in of_b.outcomes {
+          after.label.challenge == in_b + 1 and says_the_same(before, after)
+        }
       }
     }
   }
 
-  keeps_outcome(rules, a.record, b.record, a.challenges[in_a], chain)
+  challenge = b.challenges[in_b]
+  if screen_part(rules, a, challenge, debts) returns before {
+    if screen(rules, b) returns of_b {
+      if before.recommendation is :register
+          and keeps_own_evidence(a, b.record, debts, chain, before)
+          and challenge.citation() is some(cited) {
+        prove parts.belong_together(a, challenge, cited, debts)
+        prove parts.go_together(a, cited, debts)
+        keeps_outcome(rules, a, b.record, challenge, debts, chain)
+        prove screen_all(rules, b) returns _
+        prove identical(of_b.outcomes, screen_all(rules, b))
+        prove every at, each in b.challenges { screen_challenge(rules, b.record, each) returns _ }
+        prove screen_challenge(rules, b.record, b.challenges[in_b]) returns _
+        prove remaining_parts(rules, b.record, challenge) returns _
+        kept = remaining_parts(rules, b.record, challenge)
+        prove screen_part(rules, b.record, challenge, debts) returns _
+        prove identical(before, screen_part(rules, b.record, challenge, debts))
+        prove not soundness.are_settled(b.record, challenge, debts)
+        prove any each in kept { each.debts == debts }
+        if kept.find_where(each => each.debts == debts) is some(at) {
+          own = screen_challenge(rules, b.record, challenge)[at]
+          prove says_the_same(before, own)
+          prove any after in of_b.outcomes { identical(after, own.under(in_b + 1)) }
+        }
+      }
+    }
+  }
 }
 
-proof fn keeps_outcome(rules: Rules, a: Record, b: Record, challenge: Challenge, chain: Chain) {
-  require challenge.notice is some(cited) and chain.reaches_decision(a, cited, none)
+pub spec fn says_the_same(a: Outcome, b: Outcome) -> Bool {
+  identical(a, Outcome { ..b, label: a.label, debts: a.debts })
+}
 
-  claim if screen_part(rules, a, challenge, parts.debts_of(a, challenge)) returns before {
-    if screen_part(rules, b, challenge, parts.debts_of(a, challenge)) returns after {
-      if before.recommendation is :register and keeps_own_evidence(a, b, chain, before) {
+// So the lemma above covers every challenge whose way reaches no notice with `by_debt`.
+pub proof fn a_whole_challenge_stays_whole(
+  a: Record,
+  b: Record,
+  challenge: Challenge,
+  debts: List<Text>,
+  chain: Chain,
+) {
+  require challenge.citation() is some(cited) and chain.reaches_decision(a, cited, lead(debts))
+  require every id in chain.ids {
+    not parts.has_by_debt(a, id) and not parts.has_by_debt(b, id)
+  }
+
+  require debts.size > 0, is_same_filing(a, b), keeps_notices(a, b, debts, chain)
+
+  claim if parts.split(a, challenge) returns before {
+    if parts.split(b, challenge) returns after { before.size == 1 and after == before }
+  }
+
+  if challenge.citation() is some(cited) {
+    keeps_way(a, b, cited, debts, debts[0], chain)
+    parts.an_undivided_way_is_common(a, cited, debts[0], chain)
+    parts.an_undivided_way_is_common(b, cited, debts[0], chain)
+    prove linking.link(a, cited, none) is :decision(id) and id == chain.end()
+    prove linking.link(b, cited, none) is :decision(id) and id == chain.end()
+    prove not parts.reaches_by_debt(a, cited) and not parts.reaches_by_debt(b, cited)
+    prove is_same_notice(a.notices[cited], b.notices[cited])
+    prove is_same_notice(a.notices[chain.end()], b.notices[chain.end()])
+    prove parts.debts_of(a, challenge) == parts.debts_of(b, challenge)
+  }
+}
+
+proof fn keeps_outcome(
+  rules: Rules,
+  a: Record,
+  b: Record,
+  challenge: Challenge,
+  debts: [Text],
+  chain: Chain,
+) {
+  require challenge.citation() is some(cited)
+    and chain.reaches_decision(a, cited, lead(debts))
+    and parts.go_together(a, cited, debts)
+
+  claim if screen_part(rules, a, challenge, debts) returns before {
+    if screen_part(rules, b, challenge, debts) returns after {
+      if before.recommendation is :register and keeps_own_evidence(a, b, debts, chain, before) {
         identical(before, after)
       }
     }
   }
 
-  if screen_part(rules, a, challenge, parts.debts_of(a, challenge)) returns before {
+  if screen_part(rules, a, challenge, debts) returns before {
     if before.recommendation is :register
-        and keeps_own_evidence(a, b, chain, before)
-        and challenge.notice is some(cited_id) {
-      keeps_link(a, b, cited_id, chain)
+        and keeps_own_evidence(a, b, debts, chain, before)
+        and challenge.citation() is some(cited_id) {
+      prove soundness.is_sound(rules, a, challenge, debts)
+      prove debts.size > 0
+      keeps_way(a, b, cited_id, debts, debts[0], chain)
+      prove linking.link(a, cited_id, lead(debts)) is :decision(id) and id == chain.end()
+      prove linking.link(b, cited_id, lead(debts)) is :decision(id) and id == chain.end()
       prove before.decision == chain.end()
-      debts = parts.debts_of(a, challenge)
       decision = a.notices[chain.end()]
-      prove identical(b.notices.get(chain.end()), a.notices.get(chain.end()))
+      in_b = b.notices[chain.end()]
+      prove is_same_notice(decision, in_b) and keeps_history(a, b, decision, in_b, debts[0])
+      prove is_same_notice(a.notices[cited_id], b.notices[cited_id])
       prove soundness.is_filing_sound(rules, b)
-      keeps_standing(rules, a, b, decision)
-      prove soundness.is_open_to_appeal(rules, b, decision, none)
-      prove every charge, _ in decision.charges {
+      keeps_open(rules, a, b, decision, in_b, debts[0])
+      prove every charge in debts {
         if amounts.disputed_cents(challenge.disputes, debts, decision, charge) > 0 {
           before.disputed.has(charge)
         }
       }
 
-      prove soundness.is_prepaid(rules, b, challenge, debts, decision)
-      keeps_decided(a, b, cited_id, chain)
-      keeps_cancelled(a, b, cited_id, chain)
+      keeps_prepaid(rules, a, b, challenge, debts, decision, in_b)
+      keeps_debts_clear(a, b, challenge, cited_id, debts, chain)
 
       // So it's registered in `b` too, and the rest of its outcome comes from the same notices.
       prove soundness.is_sound(rules, b, challenge, debts)
@@ -111,39 +215,130 @@ proof fn keeps_outcome(rules: Rules, a: Record, b: Record, challenge: Challenge,
   }
 }
 
-proof fn keeps_link(a: Record, b: Record, cited: Str, chain: Chain) {
-  require chain.reaches_decision(a, cited, none), is_same_filing(a, b), keeps_notices(a, b, chain)
+proof fn keeps_way(a: Record, b: Record, cited: Str, debts: [Text], debt: Text, chain: Chain) {
+  require chain.reaches_decision(a, cited, debt), debts.has(debt)
+  require is_same_filing(a, b), keeps_notices(a, b, debts, chain)
 
-  claim chain.reaches_decision(b, cited, none)
-  claim linking.link(a, cited, none) == linking.link(b, cited, none)
+  claim every id in chain.ids {
+    linking.is_unreplaced(a, a.notices[id], debt) == linking.is_unreplaced(b, b.notices[id], debt)
+  }
+
+  claim chain.reaches_decision(b, cited, debt)
+
+  prove every id in chain.ids { keeps_history(a, b, a.notices[id], b.notices[id], debt) }
+  prove every id in chain.ids {
+    linking.is_unreplaced(a, a.notices[id], debt) == linking.is_unreplaced(b, b.notices[id], debt)
+  }
+
+  prove every at in 1..chain.ids.size {
+    linking.leads_to(b, chain.ids[at - 1], chain.ids[at], debt)
+  }
 }
 
-proof fn keeps_decided(a: Record, b: Record, cited: Str, chain: Chain) {
-  require chain.reaches_decision(a, cited, none), chain.reaches_decision(b, cited, none)
-  require is_same_filing(a, b), keeps_notices(a, b, chain)
+proof fn keeps_debts_clear(
+  a: Record,
+  b: Record,
+  challenge: Challenge,
+  cited: Str,
+  debts: [Text],
+  chain: Chain,
+) {
+  require chain.reaches_decision(a, cited, lead(debts)), parts.go_together(a, cited, debts)
+  require is_same_filing(a, b), keeps_notices(a, b, debts, chain)
+  require soundness.is_all_decided(a, challenge, debts, cited, a.notices[cited])
+  require soundness.is_none_left_out(a, challenge, debts, cited, a.notices[chain.end()])
 
-  claim every charge: Text {
+  claim soundness.is_all_decided(b, challenge, debts, cited, b.notices[cited])
+  claim soundness.is_none_left_out(b, challenge, debts, cited, b.notices[chain.end()])
+
+  prove is_same_notice(a.notices[cited], b.notices[cited])
+  prove is_same_notice(a.notices[chain.end()], b.notices[chain.end()])
+  prove every debt in debts {
     every cents: Int {
-      if linking.is_decided(a, cited, charge, cents) { linking.is_decided(b, cited, charge, cents) }
+      if linking.is_decided(a, cited, debt, cents) { linking.is_decided(b, cited, debt, cents) }
     }
+  } by {
+    keeps_decided(a, b, cited, debts, debt, chain, cents)
+  }
+
+  prove every debt in debts {
+    if linking.last_to_charge(a, cited, debt) is none {
+      linking.last_to_charge(b, cited, debt) is none
+    }
+  } by {
+    keeps_cancelled(a, b, cited, debts, debt, chain)
   }
 }
 
-proof fn keeps_cancelled(a: Record, b: Record, cited: Str, chain: Chain) {
-  require chain.reaches_decision(a, cited, none), chain.reaches_decision(b, cited, none)
-  require is_same_filing(a, b), keeps_notices(a, b, chain)
+proof fn keeps_decided(
+  a: Record,
+  b: Record,
+  cited: Str,
+  debts: [Text],
+  debt: Text,
+  chain: Chain,
+  cents: Int,
+) {
+  require chain.reaches_decision(a, cited, debt), debts.has(debt)
+  require is_same_filing(a, b), keeps_notices(a, b, debts, chain)
 
-  claim every charge: Text {
-    if linking.last_to_charge(a, cited, charge) is none {
-      linking.last_to_charge(b, cited, charge) is none
+  claim if linking.is_decided(a, cited, debt, cents) { linking.is_decided(b, cited, debt, cents) }
+
+  keeps_way(a, b, cited, debts, debt, chain)
+  prove every id in chain.ids { a.notices[id].original(debt) == b.notices[id].original(debt) }
+}
+
+proof fn keeps_cancelled(
+  a: Record,
+  b: Record,
+  cited: Str,
+  debts: [Text],
+  debt: Text,
+  chain: Chain,
+) {
+  require chain.reaches_decision(a, cited, debt), debts.has(debt)
+  require is_same_filing(a, b), keeps_notices(a, b, debts, chain)
+
+  claim if linking.last_to_charge(a, cited, debt) is none {
+    linking.last_to_charge(b, cited, debt) is none
+  }
+
+  keeps_way(a, b, cited, debts, debt, chain)
+  prove every id in chain.ids {
+    linking.replaced_listing(a, id, debt) == linking.replaced_listing(b, id, debt)
+  }
+}
+
+proof fn keeps_prepaid(
+  rules: Rules,
+  a: Record,
+  b: Record,
+  challenge: Challenge,
+  debts: [Text],
+  before: Notice,
+  after: Notice,
+) {
+  require is_same_filing(a, b), is_same_notice(before, after)
+  require every charge in debts {
+    if amounts.disputed_cents(challenge.disputes, debts, before, charge) > 0 {
+      a.payments.get(charge) == b.payments.get(charge)
     }
   }
 
-  prove every charge: Text {
-    every id in chain.ids {
-      linking.replaced_listing(a, id, charge) == linking.replaced_listing(b, id, charge)
-    }
+  claim if soundness.is_prepaid(rules, a, challenge, debts, before) {
+    soundness.is_prepaid(rules, b, challenge, debts, after)
   }
+}
+
+proof fn keeps_open(rules: Rules, a: Record, b: Record, before: Notice, after: Notice, debt: Str) {
+  require is_same_filing(a, b), keeps_capacities(a, b, before)
+  require is_same_notice(before, after), keeps_history(a, b, before, after, debt)
+
+  claim if soundness.is_open_to_appeal(rules, a, before, debt) {
+    soundness.is_open_to_appeal(rules, b, after, debt)
+  }
+
+  keeps_standing(rules, a, b, before)
 }
 
 proof fn keeps_standing(rules: Rules, a: Record, b: Record, decision: Notice) {

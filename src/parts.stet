@@ -204,13 +204,13 @@ pub fn is_unknown(
 }
 
 // The notice is replaced by the same ones, and restates the same one, for both debts.
-pub spec fn treats_alike(notice: Notice, a: Str?, b: Str?) -> Bool {
+spec fn treats_alike(notice: Notice, a: Str?, b: Str?) -> Bool {
   (every later in notice.replacements(a) { notice.replacements(b).has(later) })
     and (every later in notice.replacements(b) { notice.replacements(a).has(later) })
     and notice.original(a) == notice.original(b)
 }
 
-pub proof fn alike_shares_way(record: Record, cited: Str, a: Str?, b: Str?, chain: Chain) {
+proof fn alike_shares_way(record: Record, cited: Str, a: Str?, b: Str?, chain: Chain) {
   require chain.runs_from(record, cited, a)
   require every id in chain.ids[..chain.ids.size - 1] {
     if record.notices.get(id) is some(notice) { treats_alike(notice, a, b) }
@@ -272,6 +272,15 @@ proof fn same_entries_same_way(record: Record, cited: Str, a: Str, b: Str) {
 
     alike_shares_way(record, cited, a, b, chain)
   }
+}
+
+pub proof fn an_undivided_way_is_common(record: Record, cited: Str, debt: Str?, chain: Chain) {
+  require chain.reaches_decision(record, cited, debt)
+  require every id in chain.ids { not has_by_debt(record, id) }
+
+  claim chain.reaches_decision(record, cited, none)
+
+  alike_shares_way(record, cited, debt, none, chain)
 }
 
 // Up to the first notice with `by_debt`, every debt has the same way, and `link` stops there.

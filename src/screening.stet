@@ -64,7 +64,8 @@ pub fn screen(rules: Rules, filing: Filing) -> Screening {
 
   claim terminates
   claim never panics
-  claim identical(result.outcomes, screen_all(rules, filing))
+  claim screen_all(rules, filing) returns _
+    and identical(result.outcomes, screen_all(rules, filing))
 
   // The track and the list take in every challenge.
   claim result.assignment
@@ -204,6 +205,7 @@ pub fn remaining_parts(rules: Rules, record: Record, challenge: Challenge) -> Li
 
   // Each of these is one of the challenge's parts, screened for its own debts alone.
   claim parts.split(record, challenge) returns _ and 0 < result.size <= all.size
+  claim every debts in all { screen_part(rules, record, challenge, debts) returns _ }
   claim every each in result {
     all.has(each.debts)
       and screen_part(rules, record, challenge, each.debts) returns _
