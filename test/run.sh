@@ -63,6 +63,28 @@ expect_exit 0 "$PROGRAM" "$example/rules.json" overlapping.json --print defects
 expect_text out 'One payment of 2,000.00 meets every request for pen. (challenge 1)'
 expect_text out 'what became of "tax", which O20000 charged. (challenge 20000)'
 
+# One assessment of 40,000 debts, each with its own review decision. Every second one is cancelled.
+awk 'BEGIN {
+  count = 40000
+  common = "\"issued_on\":\"2026-03-02\",\"addressees\":[\"Ann\"]"
+  printf "{\"record\":{\"reference\":\"large\",\"appellant\":\"Ann\","
+  printf "\"filed_on\":\"2026-03-09\",\"screened_on\":\"2026-03-09\",\"notices\":{"
+  for (i = 1; i <= count; i++) {
+    printf "\"R%d\":{\"kind\":\"review decision\",%s,", i, common
+    printf "\"charges\":{\"tax%d\":%d}},", i, i % 2 * 100
+  }
+  printf "\"A\":{\"kind\":\"assessment\",%s,\"charges\":{", common
+  for (i = 1; i <= count; i++) printf "%s\"tax%d\":200", (i > 1 ? "," : ""), i
+  printf "},\"by_debt\":{"
+  for (i = 1; i <= count; i++) {
+    printf "%s\"tax%d\":{\"replaced_by\":[\"R%d\"]}", (i > 1 ? "," : ""), i, i
+  }
+  print "}}}},\"challenges\":[{\"notice\":\"A\"}]}"
+}' > divided.json
+expect_exit 0 "$PROGRAM" "$example/rules.json" divided.json
+expect_text out 'Track: complex, with 2,000,000.00 in dispute'
+expect_text out 'Challenge 1.20000 concerns tax39999.'
+
 expect_exit 2 "$PROGRAM" missing missing
 expect_text err 'no such file or folder'
 
