@@ -1,6 +1,6 @@
 # Tax appeal admissibility
 
-A library, with a small command, that screens each decision challenged in a tax appeal. It links the challenge to the decision that can be appealed, and tests standing, prior review, timeliness, papers and payments. It recommends **register**, **correct** or **refer** (to a judge) for each challenge, assigns the filing a track, and drafts one list of defects. It never rejects an appeal.
+A library, with a small command, that screens each decision challenged in a tax appeal. It links the challenge to the decision that can be appealed, and tests standing, prior review, timeliness, papers and payments. It recommends **register**, **correct** or **refer** (to a judge) for each challenge, or for each part of one whose debts go different ways, assigns the filing a track, and drafts one list of defects. It never rejects an appeal.
 
 ## The command
 
@@ -28,7 +28,7 @@ The first run prints [example/report.txt](example/report.txt). The exit code is 
       report.defect_list(result)
     }
 
-`result.outcomes` has each challenge's decision, deadlines, defects and recommendation, `result.assignment` has the track, and `report.defect_list(result)` is the draft for the appellant. The types are in [rules](src/rules.stet), [filing](src/filing.stet), [screening](src/screening.stet) and [defects](src/defects.stet).
+`result.outcomes` has each challenge's or part's label, decision, deadlines, defects and recommendation, `result.assignment` has the track, and `report.defect_list(result)` is the draft for the appellant. The types are in [rules](src/rules.stet), [filing](src/filing.stet), [screening](src/screening.stet) and [defects](src/defects.stet).
 
 ## The input
 
@@ -49,32 +49,54 @@ Start from the files in [example/](example). Dates are YYYY-MM-DD, amounts have 
 | In the filing | |
 |-|-|
 | `record` | `reference`, `filed_on`, `screened_on`, `appellant`, `notices` by id, `representative`?, `capacities`? (`name`, `person`, `papers`?), `papers`?, `fee_payments`?, and `payments`? by charge |
-| a notice | `kind`, `issued_on`, `addressees`, `charges`, `years`?, `deliveries`? (`source`, `method`, `on`), `is_receipt_denied`?, `review_requested_on`?, `papers`?, `replaced_by`? (its amendment or review decision) and `restates`? (the decision that a reminder repeats) |
+| a notice | `kind`, `issued_on`, `addressees`, `charges`, `years`?, `deliveries`? (`source`, `method`, `on`), `is_receipt_denied`?, `review_requested_on`?, `papers`?, `replaced_by`? (its amendment or review decision), `restates`? (the decision that a reminder repeats) and `by_debt`? |
+| a notice's `by_debt` | For any of the debts that it lists, their own `replaced_by`?, `restates`? and `review_requested_on`?. The notice then can't have those three itself, and a debt with no entry has none |
 | a notice's `charges` | Amounts by the id of the debt. **Use one id for a debt in every notice, and never for two debts**: that's how it's counted once. **Enter a debt that a replacement cancels at 0.00**, as in `{"tax21": 8000, "tax22": 0}`. If it's just left out, a challenge that disputes it goes to a judge |
 | a notice's `papers` | The papers that a kind requires count only under the decision in force. A request to waive a prepayment counts under any notice on the way to it, and among the filing's papers or the challenge's own |
 | `challenges` | One or more, each with `notice`?, `papers`? and `disputes`? (amounts by charge, or else all that the notice charges) |
 | a paper, a payment | `name`, `is_signed`? and `lodged_on`? (the day of filing); `amount` and `on` |
 
+### An assessment that's reviewed year by year
+
+Enter it once, with a debt for each year, and say in `by_debt` what became of each. Here 2021 has been reviewed, and the authority hasn't answered the request about 2022:
+
+    "notices": {
+      "A": {
+        "kind": "assessment", "issued_on": "2025-06-02", "addressees": ["Maria Keller"],
+        "charges": {"tax21": 8000, "tax22": 7000},
+        "by_debt": {"tax21": {"replaced_by": ["R21"]}, "tax22": {"review_requested_on": "2025-06-20"}}
+      },
+      "R21": {
+        "kind": "review decision", "issued_on": "2026-02-20", "addressees": ["Maria Keller"],
+        "charges": {"tax21": 8000}
+      }
+    }
+
+A challenge that cites A is then screened in two parts: 1.1 against R21, and 1.2 against A. Each review decision lists only its own year, at 0.00 if the appellant won it, and a year that's won is dropped. A demand that collects several decisions' debts is entered in the same way, with a `restates` for each debt.
+
+In the JSON, each part is one of the `outcomes`, so go by an outcome's `label`, such as "1.2" or "2", and not by its position. A numbered part also has `debts`. Each listed defect has `labels`, and the whole numbers in `challenges`.
+
 [NOTES.md](NOTES.md) has the open questions and the finer rules.
 
 ## What's proved, and what's tested
 
-Proved of the library, for all rules and filings:
+Proved of the library, for all rules and filings. What's said of a challenge holds of each part, for that part's debts:
 - **An answer.** Screening always gives one, unless memory runs out.
+- **Parts.** Each of a challenge's debts is in exactly one part, unless its part is dropped. That happens only if its decision leaves nothing of it in dispute, and it has no unknown charge, no debt that's left out, no sum that only reminders demand and no conflicting delivery dates. A part is linked only to the decision that's in force for every one of its debts, and no debt with a sound way to a decision shares a part with one that has another way, or with an unknown charge that ends at a notice with `by_debt`. A challenge that meets no `by_debt` stays whole, and no two outcomes have the same label. *That debts whose entries say the same do share a part, that different requests for review divide them, that a won part is in fact dropped, and the order of parts and debts are only tested.*
 - **Who is registered.** A challenge is registered exactly when it's sound, as [soundness](src/soundness.stet) spells out: its notice leads to a decision that nothing has replaced, even since the filing; the appellant has standing; prior review isn't needed, or the authority's silence opened the way; it's in time by all the delivery evidence, and that evidence is sound; the papers are complete; it disputes something, but no unknown charge, no sum that only reminders demand and no debt that the decision leaves out uncancelled; and the fee and prepayments are paid. That's also exactly when it has no defect.
 - **Who goes to a judge.** A challenge is referred exactly when it has something wrong that the appellant can't put right, as [referral](src/referral.stet) spells out. That includes an unpaid prepayment whose waiver was asked for with the filing, the challenge or a notice on its way, and never one that only another challenge's papers ask for. The rest are asked for a correction. *Which defects a challenge is given, and the names, dates and sums in them, are only tested,* apart from the one for conflicting dates.
-- **One challenge never blocks another.** Any outcome is the same whatever other challenges are filed on the same record. A registered challenge also keeps its whole outcome when other notices, payments and capacities are added, spoiled or removed. It relies only on the notices in its own chain and the replacements that they name, the payments on the charges that it disputes, the capacities held for its decision's addressees, and the filing's dates, appellant, representative, papers and fee. *Nothing is claimed of a defective challenge's outcome when the record changes.*
-- **The decision.** A challenge is linked exactly when its notice leads, by amendments, reviews and reminders whose dates are in order, to a decision that was in force on the day of filing. It's linked to that one, however long the chain. A blank citation cites nothing.
+- **One challenge never blocks another.** Any outcome is the same whatever other challenges are filed on the same record. A registered challenge also keeps its whole outcome, apart from its number, when other notices, payments and capacities are added, spoiled or removed. So does a registered part, even when other debts' entries change, provided that it still has the same debts. It relies only on the notices in its own chain and the replacements that they name, the payments on the charges that it disputes, the capacities held for its decision's addressees, and the filing's dates, appellant, representative, papers and fee. *Nothing is claimed of a defective challenge's outcome when the record changes, or of which debts then share a part.*
+- **The decision.** A challenge is linked exactly when its notice leads, by amendments, reviews and reminders whose dates are in order, to a decision that was in force on the day of filing. It's linked to that one, however long the chain. The exception is an unknown charge at a notice with `by_debt`, which stays unlinked. A blank citation cites nothing.
 - **Conflicting delivery dates.** If the time to appeal, or to ask for review, is met by one of the linked decision's delivery dates and missed by another, the challenge goes to a judge with that defect. A method of delivery that the rules don't know gives no date.
 - **Deadlines.** Each runs for the rules' period from the deemed day of delivery, and moves to the first day that's neither a holiday nor a closed weekday. An act is late only once that day has passed. An act that's accepted without evidence would be in time by any delivery on or after the day of issue. The last day for corrections is counted in the same way from the day of screening, whenever something is curable.
-- **Disputed money.** If the cited notice asks for a sum and the appellant disputes it, a registered challenge keeps it in dispute, unless a notice that asked for it was replaced, and a later one that's no mere reminder lists that debt at a lower sum or at 0.00. *Nothing is claimed of a sum that the cited notice doesn't ask for.*
+- **Disputed money.** If the cited notice asks for a sum and the appellant disputes it, its part isn't dropped, and if it's registered it keeps that sum in dispute, unless a notice that asked for it was replaced, and a later one that's no mere reminder lists that debt at a lower sum or at 0.00. *Nothing is claimed of a sum that the cited notice doesn't ask for.*
 - **The track.** A linked challenge disputes just the sums that [NOTES.md](NOTES.md) gives it. The total has each such charge once, at the largest sum that any challenge disputes, and the track is the lowest that fits it. The track of the registered challenges is worked out in the same way. *It takes the ids on trust: a debt with two ids counts twice.*
-- **The list.** It has every challenge's defects, each once, with just the challenges that it affects. The draft has one numbered line for each, under the heading for corrections if it's curable and the one for a judge if not, and no name can break a line in two. Where it asks for several prepayments on one debt, the one payment that's worked out for them is the largest. *The words, numbers and dates in each line and heading, including that sentence and ", signed", and which challenges the draft says aren't held up, are only tested.*
+- **The list.** It has every challenge's defects, each once, with just the challenges that it affects. The draft has a line after its title for each numbered part, and one numbered line for each defect, under the heading for corrections if it's curable and the one for a judge if not, and no name can break a line in two. Where it asks for several prepayments on one debt, the one payment that's worked out for them is the largest. *The words, numbers and dates in each line and heading, including that sentence and ", signed", and which challenges the draft says aren't held up, are only tested.*
 
 Also only tested: the rest of the printed report, the JSON, the command and use from another project.
 
-On generated rules and filings, a [plain model](src/model.tests) checks each challenge's decision, deadlines, sums, defects and recommendation, the total, both tracks and the day for corrections. It also reads the printed draft back. [The cases](src/cases.tests) have three notices, dates near 2026, and varied holidays, periods, capacities, representatives, waivers and papers. It's also tried on every way to tie four notices together, and to list a debt or ask for a waiver along them. Fixed examples cover each defect's words, the year 9999, the largest sums and a filing with 40,000 challenges.
+On generated rules and filings, a [plain model](src/model.tests) checks each challenge's decision, deadlines, sums, defects and recommendation, the total, both tracks and the day for corrections. It also reads the printed draft back. [The cases](src/cases.tests) have three notices, dates near 2026, and varied holidays, periods, capacities, representatives, waivers and papers. It's also tried on every way to tie four notices together, and to list a debt or ask for a waiver along them, and on notices that are divided by debt. [A test of parts](src/parts.tests) checks that each debt gets the decision and the sum that it would get alone. Fixed examples cover each defect's words, the year 9999, the largest sums, a filing with 40,000 challenges and an assessment with 40,000 debts.
 
 [Another test](src/corrections.tests) does just what the printed letter says, and screens again: the payments are enough, a cent less never is, and no paper or signature is asked for again.
 
-Checked as the input is read: its form, that dates are real, and that amounts and periods aren't negative.
+Checked as the input is read: its form, that dates are real, that amounts and periods aren't negative, and that `by_debt` fits its notice.
