@@ -41,7 +41,6 @@ pub fn disputed(wanted: Charges, debts: [Text], decision: Notice) -> Charges {
     if amount > 0 { found[charge] = amount }
   }
 
-  prove if found.size > 0 { disputed_cents(wanted, debts, decision, found.keys()[0]) > 0 }
   found
 }
 

@@ -49,12 +49,9 @@ pub proof fn no_disputed_sum_is_lost(
 
   if remaining_parts(rules, record, challenge) returns kept {
     if challenge.citation() is some(cited) {
-      prove parts.is_debt_of(record, challenge, charge)
       all = parts.split(record, challenge)
       if all.find_where(own => own.has(charge)) is some(at) {
         debts = all[at]
-        prove parts.belong_together(record, challenge, cited, debts)
-        prove parts.go_together(record, cited, debts)
         prove chain.reaches_decision(record, cited, lead(debts))
         prove linking.link(record, cited, lead(debts)) is :decision(id) and id == chain.end()
         if kept.find_where(own => own.debts == debts) is some(found) {
@@ -136,7 +133,6 @@ pub proof fn each_debt_has_its_own_decision(
         and each.outcome.decision is some(id)
         and challenge.citation() is some(cited) {
       prove parts.belong_together(record, challenge, cited, each.debts)
-      prove parts.go_together(record, cited, each.debts)
       prove linking.link(record, cited, lead(each.debts)) is :decision(found) and found == id
     }
   }

@@ -105,13 +105,9 @@ pub proof fn a_valid_part_is_never_blocked(
       if before.recommendation is :register
           and keeps_own_evidence(a, b.record, debts, chain, before)
           and challenge.citation() is some(cited) {
-        prove parts.belong_together(a, challenge, cited, debts)
-        prove parts.go_together(a, cited, debts)
         keeps_outcome(rules, a, b.record, challenge, debts, chain)
         prove screen_all(rules, b) returns _
         prove identical(of_b.outcomes, screen_all(rules, b))
-        prove every at, each in b.challenges { screen_challenge(rules, b.record, each) returns _ }
-        prove screen_challenge(rules, b.record, b.challenges[in_b]) returns _
         prove remaining_parts(rules, b.record, challenge) returns _
         kept = remaining_parts(rules, b.record, challenge)
         prove screen_part(rules, b.record, challenge, debts) returns _
@@ -120,7 +116,6 @@ pub proof fn a_valid_part_is_never_blocked(
         prove any each in kept { each.debts == debts }
         if kept.find_where(each => each.debts == debts) is some(at) {
           own = screen_challenge(rules, b.record, challenge)[at]
-          prove says_the_same(before, own)
           prove any after in of_b.outcomes { identical(after, own.under(in_b + 1)) }
         }
       }
@@ -157,7 +152,6 @@ pub proof fn a_whole_challenge_stays_whole(
     parts.an_undivided_way_is_common(b, cited, debts[0], chain)
     prove linking.link(a, cited, none) is :decision(id) and id == chain.end()
     prove linking.link(b, cited, none) is :decision(id) and id == chain.end()
-    prove not parts.reaches_by_debt(a, cited) and not parts.reaches_by_debt(b, cited)
     prove is_same_notice(a.notices[cited], b.notices[cited])
     prove is_same_notice(a.notices[chain.end()], b.notices[chain.end()])
     prove parts.debts_of(a, challenge) == parts.debts_of(b, challenge)
@@ -252,7 +246,6 @@ proof fn keeps_debts_clear(
   claim soundness.is_none_left_out(b, challenge, debts, cited, b.notices[chain.end()])
 
   prove is_same_notice(a.notices[cited], b.notices[cited])
-  prove is_same_notice(a.notices[chain.end()], b.notices[chain.end()])
   prove every debt in debts {
     every cents: Int {
       if linking.is_decided(a, cited, debt, cents) { linking.is_decided(b, cited, debt, cents) }

@@ -241,14 +241,6 @@ proof fn one_course(
     same_entries_same_way(record, cited, debt, debts[0])
     same_entries_same_way(record, cited, debts[0], debt)
   }
-
-  prove go_together(record, cited, debts)
-}
-
-proof fn said_alike(entry: History, notice: Notice, a: Str, b: Str) {
-  require says(entry, notice, a), says(entry, notice, b)
-
-  claim treats_alike(notice, a, b)
 }
 
 proof fn same_entries_same_way(record: Record, cited: Str, a: Str, b: Str) {
@@ -257,7 +249,6 @@ proof fn same_entries_same_way(record: Record, cited: Str, a: Str, b: Str) {
   claim every chain: Chain {
     if chain.reaches_decision(record, cited, a) { chain.reaches_decision(record, cited, b) }
   } by {
-    prove linking.way_from(record, cited, a) == chain.ids
     prove every id in chain.ids {
       if record.notices.get(id) is some(notice) { treats_alike(notice, a, b) }
     } by {
@@ -265,7 +256,6 @@ proof fn same_entries_same_way(record: Record, cited: Str, a: Str, b: Str) {
         if entries_on_way(record, cited, a).first_where(entry => entry.0 == id) is some(entry) {
           prove says(entry.1, notice, a)
           prove says(entry.1, notice, b)
-          said_alike(entry.1, notice, a, b)
         }
       }
     }
@@ -291,9 +281,7 @@ proof fn undivided_chain(record: Record, cited: Str, debt: Str?, chain: Chain) {
 
   if chain.ids.find_where(id => has_by_debt(record, id)) is some(at) {
     start = Chain { ids: chain.ids[..at + 1] }
-    prove start.runs_from(record, cited, debt)
     alike_shares_way(record, cited, debt, none, start)
-    prove at > 0 and linking.leads_to(record, chain.ids[at - 1], chain.ids[at], debt)
     prove start.reaches_decision(record, cited, none)
   }
 }
