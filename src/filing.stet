@@ -86,6 +86,23 @@ fn Notice.entry(self, debt: Str?) -> read History? {
   @by_debt.get(try debt)
 }
 
+// The claims on the screening use those methods too, so this says what they answer.
+pub proof fn a_debt_reads_its_own_entry(notice: Notice, debt: Text) {
+  claim if notice.by_debt.size == 0 {
+    notice.replacements(debt) == notice.replaced_by
+      and notice.original(debt) == notice.restates
+      and notice.review_request(debt) == notice.review_requested_on
+  } else if notice.by_debt.get(debt) is some(own) {
+    notice.replacements(debt) == own.replaced_by
+      and notice.original(debt) == own.restates
+      and notice.review_request(debt) == own.review_requested_on
+  } else {
+    notice.replacements(debt).size == 0
+      and notice.original(debt) is none
+      and notice.review_request(debt) is none
+  }
+}
+
 // One account of when a notice was sent or received. Accounts may disagree.
 pub data Delivery { source: Name, method: Name, on: Date }
 
