@@ -1,8 +1,7 @@
 # Notes
 
 ## Open questions
-- **Should a year that the appellant has won be dropped even if its delivery dates conflict?** Rule 2 sends that question to a judge, and the ticket on parts didn't name it, so the rule stands: such a part is kept and referred. If lateness is of no interest once nothing is in dispute, rule 2 needs that exception.
-- **If the cited notice lists nothing, should a sum that only a later reminder on its way demands go to a judge?** Only the cited notice's sums give that defect, in a part as in a whole challenge. If the debts are taken from a demand with `by_debt`, such a sum keeps its part from being dropped. But if that part disputes something else, it can be registered, and nobody is told of the sum.
+- **Should a valid challenge wait for the part of the fee that only a defective one adds?** Defective challenges count toward the track, so a late one for 20,000 can raise the fee of a valid one for 8,000. If that shortfall were a defect of both, it would break rule 1, which the ticket on the fee didn't name. So the rule stands: the valid one is registered, and the list asks for the whole shortfall beside the defective one (see "The fee"). If nothing should be registered until the assigned track's fee is paid, rule 1 needs that exception.
 
 ## Rules that must always hold
 1. One defective challenge never blocks a valid one in the same filing, and a defective part never blocks a valid one, even in the same challenge.
@@ -13,13 +12,14 @@
 6. Nobody loses a day of their time limit, and no limit ends on a day when the registry is closed.
 7. The appellant gets one list, with every defect on it once.
 8. A registered challenge loses disputed money only if a notice that charged it was replaced, and another lists that debt at a lower sum, or at 0.00.
-9. An appellant who does just what the letter says pays nothing twice, and gets no second list for want of a signature. Only an unlinked challenge or part may get a second list, about its decision's papers.
+9. An appellant who does just what the letter says pays nothing twice, and gets no second list for want of a signature. Only an unlinked challenge or part may get a second list, about its decision's papers. If the report says that the track may change, a second list may also ask for the rest of the fee.
 10. Each debt that a challenge disputes is in exactly one part, unless nothing of it is left to dispute, and is registered only against the decision in force for that debt.
+11. The list has at most one line about the fee, and it asks for exactly the assigned track's fee, less what has been paid.
 
 ## Other rules
 - SPEC.md names no jurisdiction, so every period, paper, fee and threshold comes from the registry's rules.
 - A file that's malformed is refused whole: an unknown field, a repeated id, an impossible date, a negative amount or no challenge. So a data-entry mistake in one challenge stops the whole screening, with a message that gives its place. A reference that leads nowhere only affects the challenges that depend on it.
-- A defect of the filing itself, such as an unsigned form or an unpaid fee, is a defect of every challenge.
+- A defect of the filing itself, such as an unsigned form or an unpaid fee, is a defect of every challenge. "The fee" has the one exception.
 - Citing a replaced notice or a reminder isn't a defect in itself. Standing, time and papers are tested against the linked decision, and a reminder doesn't restart the time.
 - Citing no notice, an unknown notice or an unknown charge is curable. A citation that's empty or only white space is the same as none.
 - A judge gets a chain of notices that's broken, circular, out of order or split, and a decision that was issued or replaced after the filing. A chain is out of order if a replacement is older than what it replaces, or a reminder is older than what it repeats.
@@ -35,11 +35,12 @@
 - A challenge's debts are those in its `disputes`, or else those that the cited notice lists. If that lists none, they're those of the first notice with `by_debt` on its way, or else the decision's. With no `disputes`, each is disputed at the linked decision's amount.
 - A disputed sum is cut to what the linked decision charges. If nothing is left, the challenge goes to a judge.
 - A challenge also goes to a judge if it disputes a sum that only reminders demand: more than any decision or replaced notice in its chain charges. That part doesn't count toward the track. So a challenge to the whole of a reminder that adds a fee goes to a judge.
+- Only the cited notice's sums give that defect. If it lists nothing, a sum that only a later reminder demands keeps its part from being dropped, but doesn't keep it from being registered.
 - A replacement cancels a debt only by listing it at 0.00. If the linked decision doesn't list one of a challenge's debts, the last replaced notice on the way that does list it settles the matter, whatever the cited notice lists: above 0.00, the debt is left out, and the challenge goes to a judge, and keeps its other defects. The sum counts toward neither the track nor a prepayment, and the report says that the track may change.
 - A debt that `disputes` names at 0.00 is never left out. A charge is unknown if neither the cited notice nor the decision lists it, and it isn't left out.
 - Every challenge that links to a decision counts toward the track, even a defective one. If the registered ones alone would give another track, the report names that one too.
 - The registry must use one id for each debt. If two challenges dispute different sums of one charge, they overlap, and the larger counts. To have two parts add up, the registry lists them as two charges.
-- The payments are a flat filing fee, which doesn't depend on the track, and any prepayments that the rules demand.
+- The payments are one fee for the whole filing, and any prepayments that the rules demand.
 - A prepayment is a percentage of the whole of each disputed charge, rounded up to a cent. Money paid on one charge doesn't count for another.
 - If decisions in force ask for different prepayments on one debt, the list has a line for each shortfall, beside its own challenges. Where the corrections have more than one, each adds that one payment of the largest meets them all. A sum that a judge is asked to waive isn't among them, and the JSON has no such sentence.
 - A shortfall is curable, unless a waiver was asked for, which needs a judge. For the fee, the request counts only among the filing's papers. For a prepayment, it also counts among the challenge's own, or those of any notice on the way from the cited one to the linked decision, both included. Another challenge's papers never count.
@@ -48,6 +49,12 @@
 - Papers and payments count until the day of screening, but a paper that isn't curable only until the day of filing.
 - A screening has no memory, so a later one registers a correction however late it came. The registry itself refers an appellant who missed the day for corrections.
 - A deadline after the year 9999 is never missed, and a total too large to state takes the top track. Neither appears in the JSON.
+
+## The fee
+- The fee is the entry in `by_track` for the track that the report assigns, even if the report says that the track may change. A track with no entry costs `amount`. An entry may be any amount, even 0.00, or less than a lower track's.
+- Where an entry gave the fee, the line about a shortfall or its waiver ends "for the standard track", and in the JSON that defect has `track`. That's so even if the entry equals `amount`.
+- A shortfall doesn't hold up the challenges and parts that have no other defect, if what has been paid covers the fee of the track that they'd have by themselves, all together. They're registered, and the line names only the others. If it doesn't cover that, the line names them all.
+- An empty `by_track` is none. The rules are refused if it has a negative amount, or names a track that they don't have.
 
 ## Parts
 - A debt's entry in a notice's `by_debt` is read as if it were the notice's own `replaced_by`, `restates` and `review_requested_on`. A debt with no entry has none of the three, and an empty `by_debt` is none.
