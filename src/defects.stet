@@ -84,6 +84,14 @@ pub fn Defect.is_curable(self) -> Bool {
   }
 }
 
+pub fn Defect.is_in_filing_papers(self) -> Bool {
+  match self {
+    :missing_paper(missing) => missing.subject is :filing
+    :unsigned_paper(wanted) => wanted.subject is :filing
+    else => false
+  }
+}
+
 pub spec fn any_needs_judge(found: [Defect]) -> Bool {
   opaque
   any defect in found { not defect.is_curable() }

@@ -5,7 +5,7 @@ import ./filing { Challenge, Filing, Notice, Record }
 import ./linking { Chain }
 import ./parts { lead }
 import ./rules { Rules }
-import ./screening { Outcome, remaining_parts, screen, screen_all, screen_challenge, screen_part }
+import ./screening { Outcome, remaining_parts, screen, screen_all, screen_part, screen_parts }
 import ./soundness
 import ./standing
 
@@ -115,7 +115,7 @@ pub proof fn a_valid_part_is_never_blocked(
         prove not soundness.are_settled(b.record, challenge, debts)
         prove any each in kept { each.debts == debts }
         if kept.find_where(each => each.debts == debts) is some(at) {
-          own = screen_challenge(rules, b.record, challenge)[at]
+          own = screen_parts(rules, b.record, challenge)[at]
           prove any after in of_b.outcomes { identical(after, own.under(in_b + 1)) }
         }
       }

@@ -1,5 +1,5 @@
 // Says which challenges need a judge, for proofs only. A challenge that's neither sound nor one of
-// these is the appellant's to correct.
+// these is the appellant's to correct. As in soundness.stet, the fee is left out.
 import ./amounts
 import ./filing { Challenge, Notice, Record }
 import ./linking
@@ -36,8 +36,6 @@ pub spec fn filing_needs_judge(rules: Rules, record: Record) -> Bool {
   papers.are_beyond_cure(record, rules.filing_papers, record.papers)
     or (record.representative is not none
       and papers.are_beyond_cure(record, rules.representative_papers, record.papers))
-    or (payments.is_waiver_lodged(record, rules.fee.waiver_paper, record.papers)
-      and not payments.is_fee_paid(rules.fee, record))
 }
 
 pub spec fn decision_needs_judge(

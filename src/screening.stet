@@ -65,7 +65,7 @@ pub fn screen(rules: Rules, filing: Filing) -> Screening {
   claim terminates
   claim never panics
   claim screen_all(rules, filing) returns _
-    and identical(result.outcomes, screen_all(rules, filing))
+    and identical(result.outcomes, charge_fee(rules, filing.record, screen_all(rules, filing)))
 
   // The track and the list take in every challenge.
   claim result.assignment
@@ -88,7 +88,7 @@ pub fn screen(rules: Rules, filing: Filing) -> Screening {
   }
 
   record = filing.record
-  outcomes = screen_all(rules, filing)
+  outcomes = charge_fee(rules, record, screen_all(rules, filing))
   listed = defects.combine(outcomes.map(outcome => outcome.found()))
   correct_by = if listed.any(item => item.is_curable) {
     rules.calendar.deadline(record.screened_on, rules.correct_within)
@@ -108,18 +108,37 @@ pub fn screen(rules: Rules, filing: Filing) -> Screening {
   }
 }
 
-pub fn screen_all(rules: Rules, filing: Filing) -> List<Outcome> {
+// Screens a challenge as if it were the only one in its filing.
+pub fn screen_challenge(rules: Rules, record: Record, challenge: Challenge) -> List<Outcome> {
+  charge_fee(rules, record, screen_parts(rules, record, challenge))
+}
+
+// Adds any shortfall in the fee to outcomes that have been screened for everything else.
+fn charge_fee(rules: Rules, record: Record, take outcomes: List<Outcome>) -> List<Outcome> {
+  shortfall = payments.check_fee(rules.fee, record) else return outcomes
+  for edit outcome in outcomes { outcome.add_shortfall(shortfall) }
+  outcomes
+}
+
+// It goes after the filing's other defects, which come first.
+fn Outcome.add_shortfall(edit self, shortfall: Defect) {
+  @defects.insert(@defects.count(defect => defect.is_in_filing_papers()), shortfall)
+  @recommendation = recommend(@defects)
+}
+
+// This and all that it calls leave out the fee, so they aren't for other projects.
+internal fn screen_all(rules: Rules, filing: Filing) -> List<Outcome> {
   // It has each challenge's own outcomes under its number, in order, and no others.
   claim every at, challenge in filing.challenges {
-    screen_challenge(rules, filing.record, challenge) returns _
-      and every own in screen_challenge(rules, filing.record, challenge) {
+    screen_parts(rules, filing.record, challenge) returns _
+      and every own in screen_parts(rules, filing.record, challenge) {
         any outcome in result { identical(outcome, own.under(at + 1)) }
       }
   }
 
   claim every outcome in result {
     filing.challenges.get(outcome.label.challenge - 1) is some(challenge)
-      and any own in screen_challenge(rules, filing.record, challenge) {
+      and any own in screen_parts(rules, filing.record, challenge) {
         identical(outcome, own.under(outcome.label.challenge))
       }
   }
@@ -128,7 +147,7 @@ pub fn screen_all(rules: Rules, filing: Filing) -> List<Outcome> {
 
   var outcomes = List<Outcome>()
   for at, challenge in filing.challenges {
-    for outcome in take screen_challenge(rules, filing.record, challenge) {
+    for outcome in take screen_parts(rules, filing.record, challenge) {
       outcomes.push(outcome.under(at + 1))
     }
   }
@@ -171,7 +190,7 @@ pub proof fn a_blank_cites_nothing(rules: Rules, record: Record, challenge: Chal
 }
 
 // Returns the outcome of each part that remains, labeled as if this were the first challenge.
-pub fn screen_challenge(rules: Rules, record: Record, challenge: Challenge) -> List<Outcome> {
+internal fn screen_parts(rules: Rules, record: Record, challenge: Challenge) -> List<Outcome> {
   spec kept = remaining_parts(rules, record, challenge)
 
   claim remaining_parts(rules, record, challenge) returns _ and result.size == kept.size
@@ -200,7 +219,7 @@ pub fn Part.numbered(self, number: Int) -> Outcome {
   Outcome { ..@outcome, label: Label { challenge: 1, part: number }, debts: @debts }
 }
 
-pub fn remaining_parts(rules: Rules, record: Record, challenge: Challenge) -> List<Part> {
+internal fn remaining_parts(rules: Rules, record: Record, challenge: Challenge) -> List<Part> {
   spec all = parts.split(record, challenge)
 
   // Each of these is one of the challenge's parts, screened for its own debts alone.
@@ -296,7 +315,12 @@ pub fn Outcome.has_conflicting_dates(self) -> Bool {
 }
 
 // Screens a challenge for just these debts, which are one of its parts or all that it has.
-pub fn screen_part(rules: Rules, record: Record, challenge: Challenge, debts: [Text]) -> Outcome {
+internal fn screen_part(
+  rules: Rules,
+  record: Record,
+  challenge: Challenge,
+  debts: [Text],
+) -> Outcome {
   claim result.recommendation == recommend(result.defects)
   claim result.label == Label { challenge: 1 } and result.debts is none
   claim if challenge.citation() is some(cited)
@@ -573,9 +597,7 @@ fn filing_defects(rules: Rules, record: Record) -> List<Defect> {
   var required = rules.filing_papers
   if record.representative is not none { required += rules.representative_papers }
 
-  var found = papers.check(record, required, record.papers, :filing)
-  if payments.check_fee(rules.fee, record) is some(defect) { found.push(defect) }
-  found
+  papers.check(record, required, record.papers, :filing)
 }
 
 // Tests prior review and timeliness.

@@ -270,6 +270,19 @@ test "the fee is asked for once, and so is a prepayment that two challenges shar
   expect result.defects.all(item => item.challenges == [1, 2])
 }
 
+test "the fee is listed after the filing's papers, and before the challenge's" {
+  var strict = sample_rules()
+  strict.fee = Fee { amount: 50 }
+  strict.filing_papers = [
+    Requirement { name: "form" },
+    Requirement { name: "id", needs_signature: true },
+  ]
+  strict.challenge_papers = [Requirement { name: "grounds" }]
+  record = Record { ..record_of([]), papers: [Paper { name: "id" }] }
+  expect screen_whole(strict, record, Challenge {}).defects
+    is [:missing_paper(_), :unsigned_paper(_), :unpaid(_), :missing_paper(_), :no_notice_cited]
+}
+
 test "white space cites nothing, even if a notice is on file under it" {
   blank: Text = each("", " \t\r\n", "\u{a0}\u{3000}")
   record = record_of([(blank, penalty())])

@@ -1,5 +1,6 @@
 // Says what a sound challenge is, for proofs only. It never looks at the defects that were found,
 // so a check that's dropped from the screening, or one that finds too much, can't agree with it.
+// The fee is left out, since it's tested for the filing as a whole.
 import ./amounts
 import ./filing { Challenge, Notice, Record }
 import ./linking
@@ -30,7 +31,6 @@ pub spec fn is_filing_sound(rules: Rules, record: Record) -> Bool {
   papers.are_complete(record, rules.filing_papers, record.papers)
     and (record.representative is none
       or papers.are_complete(record, rules.representative_papers, record.papers))
-    and payments.is_fee_paid(rules.fee, record)
 }
 
 // Nothing has replaced the decision, even since the filing.
