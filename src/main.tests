@@ -1,6 +1,6 @@
 // These tests run the real main on a simulated machine.
 import json
-import server/scenarios { CommandResult, run_command, start_command }
+import server/scenarios { CommandResult, run_command, start_command, write_file }
 import ./filing { Challenge }
 import ./samples { penalty, record_of, sample_rules }
 
@@ -86,6 +86,25 @@ test "by_debt is refused for a debt that isn't listed, or beside the notice's ow
     }
 
     expect run_with_fields(`"replaced_by":[],"by_debt":{"penalty 23":{}}`).exit_code == 0
+  })
+}
+
+fn run_with_fees(by_track: Str) -> CommandResult {
+  changed = json.encode(sample_rules()).replace(`"by_track":{}`, `"by_track":` + by_track)
+  write_file("rules", changed)
+  run_command("rules filing")
+}
+
+test "by_track is refused for a track that the rules don't have, or a negative amount"
+    with scenarios {
+  with_tool(() => {
+    unknown = refused("in the rules: fee.by_track names a track that the rules don't have")
+    expect run_with_fees(`{"express":100}`) == unknown
+    expect run_with_fees(`{"small":0,"Standard":100}`) == unknown
+    expect run_with_fees(`{"standard":-1}`)
+      == refused("in the rules, at fee.by_track.standard: must be at least 0")
+    expect run_with_fees(`{"small":0,"standard":200,"complex":0.01}`).exit_code == 0
+    expect run_with_fees(`{}`).exit_code == 0
   })
 }
 

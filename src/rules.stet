@@ -20,6 +20,8 @@ pub data Rules {
   fee: Fee = Fee { amount: 0 },
   tracks: Tracks,
 }
+  where every name, _ in fee.by_track { tracks.has(name) },
+    "fee.by_track names a track that the rules don't have"
 
 // The rules for one kind of notice.
 pub data Kind { appeal: Route, papers: List<Requirement> = [], prepayment: Prepayment? = none }
@@ -35,11 +37,20 @@ pub data Silence { after: Period, appeal_within: Period? = none }
 pub data Requirement { name: Name, needs_signature: Bool = false, is_curable: Bool = true }
 
 // An appellant who lodges the `waiver_paper` asks a judge to excuse the payment.
-pub data Fee { amount: Amount, waiver_paper: Name? = none }
+pub data Fee {
+  amount: Amount,                       // for a track with no entry
+  by_track: Map<Text, Amount> = Map(),  // by the name of the track
+  waiver_paper: Name? = none,
+}
+
 pub data Prepayment { percent: Percent, waiver_paper: Name? = none }
 pub type Percent = Int where 0 <= it <= 100
 
 pub data Tracks { limited: List<Track>, otherwise: Name }
 pub data Track { name: Name, up_to: Amount }
+
+pub fn Tracks.has(self, name: Str) -> Bool {
+  name == @otherwise or @limited.any(track => track.name == name)
+}
 
 pub Rules is Json
