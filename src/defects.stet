@@ -57,8 +57,8 @@ pub data NamedCharge { notice: Text, charge: Text }
 // The decision `notice` doesn't list a debt that the replaced notice `earlier` charged.
 pub data LeftOut { notice: Text, earlier: Text, charge: Text }
 
-// With no charge, it's the filing fee.
-pub data Owed { charge: Text?, amount: Amount }
+// With no charge, it's the filing fee. That has a `track` if an entry in `by_track` gave it.
+pub data Owed { charge: Text?, amount: Amount, track: Text? = none }
 
 pub Defect is Json
 

@@ -8,7 +8,7 @@ import ./screening { Recommendation, Screening }
 
 const rules_json: [u8] = embed "../example/rules.json"
 
-fn example_rules() -> Rules {
+pub fn example_rules() -> Rules {
   json.decode_strict<Rules>(rules_json) catch _ { panic("the example's rules can be read") }
 }
 
@@ -22,6 +22,10 @@ pub fn recent(take kind: Name, sums: [(Text, Amount)]) -> Notice {
     deliveries: [delivered("2026-02-20", "post")],
     papers: [Paper { name: "copy of the notice" }],
   }
+}
+
+pub fn posted(take kind: Name, on: Str, sums: [(Text, Amount)]) -> Notice {
+  Notice { ..recent(kind, sums), issued_on: day(on), deliveries: [delivered(on, "post")] }
 }
 
 pub fn replaced(take kind: Name, issued_on: Str, sums: [(Text, Amount)], take by: Name) -> Notice {

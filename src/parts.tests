@@ -2,14 +2,10 @@
 import json
 import ./cases { Change, Division, divided, varied }
 import ./filing { Amount, Filing, Name, Payment }
-import ./letters { citing, filed, items, printed, recent, replaced, screened }
+import ./letters { citing, filed, items, posted, printed, recent, replaced, screened }
 import ./report
 import ./samples { charges, day, delivered, screen_whole }
 import ./screening { screen_challenge }
-
-fn posted(take kind: Name, on: Str, sums: [(Text, Amount)]) -> Notice {
-  Notice { ..recent(kind, sums), issued_on: day(on), deliveries: [delivered(on, "post")] }
-}
 
 fn by(take id: Name) -> History { History { replaced_by: [id] } }
 

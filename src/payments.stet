@@ -6,8 +6,9 @@ import ./filing { Amount, Charges, Money, Name, Notice, Paper, Payment, Record }
 import ./papers
 import ./rules { Fee, Percent, Prepayment }
 
-pub spec fn is_fee_paid(fee: Fee, record: Record) -> Bool {
-  paid_by(record.fee_payments, record.screened_on) >= fee.amount.units
+pub spec fn is_fee_paid(fee: Fee, track: Str, record: Record) -> Bool {
+  paid_by(record.fee_payments, record.screened_on)
+    >= (fee.by_track.get(track)?.units else fee.amount.units)
 }
 
 // The percentage is of the whole charge, however little of it is disputed.
@@ -27,14 +28,16 @@ pub spec fn is_waiver_lodged(record: Record, waiver_paper: Name?, lodged: [Paper
   }
 }
 
-pub fn check_fee(fee: Fee, record: Record) -> Defect? {
-  claim (result is none) == is_fee_paid(fee, record)
+pub fn check_fee(fee: Fee, track: Str, record: Record) -> Defect? {
+  claim (result is none) == is_fee_paid(fee, track, record)
   claim if result is some(defect) {
     defect.is_curable() == not is_waiver_lodged(record, fee.waiver_paper, record.papers)
   }
 
-  amount = shortfall(fee.amount, record.fee_payments, record.screened_on)
-  unpaid(Owed { charge: none, amount }, asks_waiver(record, fee.waiver_paper, record.papers))
+  entry = fee.by_track.get(track)
+  amount = shortfall(entry else fee.amount, record.fee_payments, record.screened_on)
+  owed = Owed { charge: none, amount, track: if entry is none { none } else { track } }
+  unpaid(owed, asks_waiver(record, fee.waiver_paper, record.papers))
 }
 
 // Only the charges that this challenge disputes matter, so arrears on another never hold it up.

@@ -3,10 +3,11 @@ import ./samples { charges, day, penalty, record_of }
 fn paid(amount: Amount, on: Str = "2026-03-09") -> Payment { Payment { amount, on: day(on) } }
 
 fn fee_defect(take fee_payments: List<Payment>, take papers_lodged: List<Paper> = []) -> Defect? {
-  check_fee(
-    Fee { amount: 50, waiver_paper: "hardship" },
-    Record { ..record_of([]), fee_payments, papers: papers_lodged },
-  )
+  check_fee(Fee { amount: 50, waiver_paper: "hardship" }, "small", Record {
+    ..record_of([]),
+    fee_payments,
+    papers: papers_lodged,
+  })
 }
 
 test "payments add up, until the day of screening" {

@@ -65,7 +65,10 @@ pub fn screen(rules: Rules, filing: Filing) -> Screening {
   claim terminates
   claim never panics
   claim screen_all(rules, filing) returns _
-    and identical(result.outcomes, charge_fee(rules, filing.record, screen_all(rules, filing)))
+    and identical(
+      result.outcomes,
+      charge_fee(rules, filing.record, result.assignment.track, screen_all(rules, filing)),
+    )
 
   // The track and the list take in every challenge.
   claim result.assignment
@@ -88,7 +91,9 @@ pub fn screen(rules: Rules, filing: Filing) -> Screening {
   }
 
   record = filing.record
-  outcomes = charge_fee(rules, record, screen_all(rules, filing))
+  screened = screen_all(rules, filing)
+  assignment = assign_track(rules, screened)
+  outcomes = charge_fee(rules, record, assignment.track, screened)
   listed = defects.combine(outcomes.map(outcome => outcome.found()))
   correct_by = if listed.any(item => item.is_curable) {
     rules.calendar.deadline(record.screened_on, rules.correct_within)
@@ -96,7 +101,6 @@ pub fn screen(rules: Rules, filing: Filing) -> Screening {
     none
   }
 
-  assignment = track.assign(rules.tracks, outcomes.map(outcome => outcome.disputed))
   track_of_registered = registered_track(rules, outcomes)
   Screening {
     reference: record.reference,
@@ -110,12 +114,19 @@ pub fn screen(rules: Rules, filing: Filing) -> Screening {
 
 // Screens a challenge as if it were the only one in its filing.
 pub fn screen_challenge(rules: Rules, record: Record, challenge: Challenge) -> List<Outcome> {
-  charge_fee(rules, record, screen_parts(rules, record, challenge))
+  screened = screen_parts(rules, record, challenge)
+  assignment = assign_track(rules, screened)
+  charge_fee(rules, record, assignment.track, screened)
 }
 
 // Adds any shortfall in the fee to outcomes that have been screened for everything else.
-fn charge_fee(rules: Rules, record: Record, take outcomes: List<Outcome>) -> List<Outcome> {
-  shortfall = payments.check_fee(rules.fee, record) else return outcomes
+fn charge_fee(
+  rules: Rules,
+  record: Record,
+  assigned: Str,
+  take outcomes: List<Outcome>,
+) -> List<Outcome> {
+  shortfall = payments.check_fee(rules.fee, assigned, record) else return outcomes
   for edit outcome in outcomes { outcome.add_shortfall(shortfall) }
   outcomes
 }
@@ -155,10 +166,14 @@ internal fn screen_all(rules: Rules, filing: Filing) -> List<Outcome> {
   outcomes
 }
 
+fn assign_track(rules: Rules, outcomes: [Outcome]) -> Assignment {
+  track.assign(rules.tracks, outcomes.map(outcome => outcome.disputed))
+}
+
 fn registered_track(rules: Rules, outcomes: [Outcome]) -> Text? {
   registered = outcomes.filter(outcome => outcome.recommendation is :register)
   if registered.is_empty() { return none }
-  track.assign(rules.tracks, registered.map(outcome => outcome.disputed)).track
+  assign_track(rules, registered).track
 }
 
 // A challenge has the same outcomes whatever other challenges are filed with it.

@@ -83,5 +83,6 @@ fn paper(name: Str, subject: Subject) -> Text {
 
 fn debt(owed: Owed) -> Text {
   purpose = owed.charge.map(charge => "the prepayment on {charge}") else "the filing fee"
-  "the {owed.amount.text().with_commas()} that is outstanding of {purpose}"
+  reason = owed.track.map(name => " for the {name} track") else ""
+  "the {owed.amount.text().with_commas()} that is outstanding of {purpose}{reason}"
 }

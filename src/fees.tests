@@ -1,0 +1,174 @@
+// Whole filings under the example's rules, with a fee that depends on the track.
+import json
+import ./filing { Amount, Filing, History, Notice, Paper, Payment }
+import ./letters { citing, example_rules, filed, items, posted, recent }
+import ./report
+import ./rules { Fee, Rules }
+import ./samples { charges, day }
+import ./screening { Screening, screen, screen_challenge }
+
+const usual_fees: List<(Text, Amount)> = [("standard", 200), ("complex", 500)]
+
+fn charging(by_track: [(Text, Amount)]) -> Rules {
+  fee = Fee { amount: 50, by_track: charges(by_track), waiver_paper: "fee waiver application" }
+  Rules { ..example_rules(), fee }
+}
+
+fn screened(appeal: Filing) -> Screening { screen(charging(usual_fees), appeal) }
+
+// The one challenge cites R, and 50 has been paid.
+fn against_review(sum: Amount) -> Filing {
+  var appeal = filed([("R", recent("review decision", [("tax21", sum)]))], [citing("R")])
+  appeal.record.reference = "T"
+  appeal
+}
+
+fn paying(take appeal: Filing, amount: Amount, on: Str = "2026-03-13") -> Filing {
+  appeal.record.fee_payments.push(Payment { amount, on: day(on) })
+  appeal
+}
+
+fn unpaid(take appeal: Filing) -> Filing {
+  appeal.record.fee_payments = []
+  appeal
+}
+
+// Such as "standard: 1 register, 2 correct".
+fn summary(result: Screening) -> Text {
+  advice = result.outcomes.map(outcome => "{outcome.label} {outcome.recommendation.name}")
+  "{result.assignment.track}: {advice.join(", ")}"
+}
+
+const pay_standard = "Pay the 150.00 that is outstanding of the filing fee for the standard track."
+
+test "a track with no entry costs the plain amount, and isn't named" {
+  appeal = against_review(10_000)
+  expect summary(screened(appeal)) == "small claims: 1 register"
+  expect report.defect_list(screened(appeal)) == "No defects were found in T.\n"
+
+  result = screened(unpaid(appeal))
+  expect items(result) == ["1. Pay the 50.00 that is outstanding of the filing fee. (challenge 1)"]
+  expect json.encode(result.defects[0].defect) == `{"unpaid":{"amount":50.00}}`
+}
+
+test "an entry may be 0.00, and is named even if it's the plain amount" {
+  appeal = unpaid(against_review(10_000))
+  expect summary(screen(charging([("small claims", 0)]), appeal)) == "small claims: 1 register"
+  expect items(screen(charging([("small claims", 50)]), appeal)) == [
+    "1. Pay the 50.00 that is outstanding of the filing fee for the small claims track. "
+      + "(challenge 1)",
+  ]
+}
+
+test "a cent over the threshold brings the next track's fee" {
+  appeal = against_review(10_000.01)
+  result = screened(appeal)
+  expect summary(result) == "standard: 1 correct"
+  expect json.encode(result.defects[0].defect) == `{"unpaid":{"amount":150.00,"track":"standard"}}`
+  expect report.defect_list(result).lines() == [
+    "List of defects in T",
+    "",
+    "Please correct these by 2026-04-07:",
+    "  1. {pay_standard} (challenge 1)",
+  ]
+
+  expect screen_challenge(charging(usual_fees), appeal.record, appeal.challenges[0])
+    == result.outcomes
+}
+
+test "payments toward a track's fee count until the day of screening" {
+  appeal = against_review(10_000.01)
+  expect summary(screened(paying(appeal, 150))) == "standard: 1 register"
+  expect items(screened(paying(appeal, 149.99))) == [
+    "1. Pay the 0.01 that is outstanding of the filing fee for the standard track. (challenge 1)",
+  ]
+  expect screened(paying(appeal, 150, "2026-03-14")) == screened(appeal)
+}
+
+test "challenges share one fee, and a debt that two dispute counts once toward it" {
+  var appeal = against_review(6000)
+  appeal.record.notices["S"] = recent("review decision", [("tax22", 6000)])
+  appeal.challenges.push(citing("S"))
+  expect summary(screened(appeal)) == "standard: 1 correct, 2 correct"
+  expect items(screened(appeal)) == ["1. {pay_standard} (challenges 1, 2)"]
+
+  appeal.challenges[1] = citing("R")
+  expect summary(screened(appeal)) == "small claims: 1 register, 2 register"
+}
+
+// The one challenge cites A, whose years are reviewed in R and S.
+fn in_two_parts() -> Filing {
+  var appeal = against_review(8000)
+  appeal.record.notices["S"] = recent("review decision", [("tax22", 6000)])
+  appeal.record.notices["A"] = Notice {
+    ..posted("assessment", "2025-06-02", [("tax21", 8000), ("tax22", 7000)]),
+    by_debt: Map.of_pairs([
+      ("tax21", History { replaced_by: ["R"] }),
+      ("tax22", History { replaced_by: ["S"] }),
+    ]),
+  }
+
+  appeal.challenges = [citing("A")]
+  appeal
+}
+
+test "parts share one fee, and a year that's won adds nothing to it" {
+  var appeal = in_two_parts()
+  expect items(screened(appeal)) == ["1. {pay_standard} (challenges 1.1, 1.2)"]
+
+  appeal.record.notices["S"].charges["tax22"] = 0
+  expect summary(screened(appeal)) == "small claims: 1 register"
+}
+
+test "a request to waive a track's fee needs a judge, unless it has been paid" {
+  var appeal = against_review(300_000)
+  appeal.record.papers.push(Paper { name: "fee waiver application" })
+  result = screened(appeal)
+  expect summary(result) == "complex: 1 refer"
+  expect items(result) == [
+    "1. The appellant asks to be excused from paying the 450.00 that is outstanding of the filing "
+      + "fee for the complex track. (challenge 1)",
+  ]
+
+  expect json.encode(result.defects[0].defect)
+    == `{"waiver_requested":{"amount":450.00,"track":"complex"}}`
+  expect summary(screened(paying(appeal, 450))) == "complex: 1 register"
+}
+
+test "a late challenge owes its track's fee too" {
+  var appeal = against_review(20_000)
+  appeal.record.notices["R"] = posted("review decision", "2026-02-02", [("tax21", 20_000)])
+  expect summary(screened(appeal)) == "standard: 1 refer"
+  expect report.defect_list(screened(appeal)).lines() == [
+    "List of defects in T",
+    "",
+    "Please correct these by 2026-04-07:",
+    "  1. {pay_standard} (challenge 1)",
+    "",
+    "A judge will consider these:",
+    "  2. The appeal against R was lodged on 2026-03-09, after the last day, 2026-03-05. "
+      + "(challenge 1)",
+  ]
+}
+
+test "an empty by_track is none" {
+  expect summary(screen(charging([]), against_review(300_000))) == "complex: 1 register"
+}
+
+test "a track that may change has its own fee, and a later screening asks for the rest" {
+  var appeal = against_review(20_000)
+  appeal.challenges = [citing("mistyped")]
+  expect report.full(appeal.record, screened(appeal)).contains("  It may change")
+  expect screened(appeal).defects.map(item => item.defect) == [:unknown_notice("mistyped")]
+
+  appeal.challenges = [citing("R")]
+  expect items(screened(appeal)) == ["1. {pay_standard} (challenge 1)"]
+}
+
+test "a total that's too large to state has the top track's fee" {
+  var appeal = against_review(filing.Money.units(Int.max_value()))
+  appeal.record.notices["R"].charges["tax22"] = 0.01
+  expect items(screened(appeal)) == [
+    "1. Pay the 450.00 that is outstanding of the filing fee for the complex track. (challenge 1)",
+  ]
+}
