@@ -172,3 +172,46 @@ test "a total that's too large to state has the top track's fee" {
     "1. Pay the 450.00 that is outstanding of the filing fee for the complex track. (challenge 1)",
   ]
 }
+
+// Challenge 1 is valid, and its 8,000 is a small claim. Challenge 2 cites S, and is late.
+fn beside_late_one(sum: Amount) -> Filing {
+  var appeal = against_review(8000)
+  appeal.record.notices["S"] = posted("review decision", "2026-02-02", [("tax22", sum)])
+  appeal.challenges.push(citing("S"))
+  appeal
+}
+
+test "a defective challenge raises the fee, but doesn't hold up a valid one" {
+  result = screened(beside_late_one(20_000))
+  expect summary(result) == "standard: 1 register, 2 refer"
+  expect result.track_of_registered == "small claims"
+  expect items(result)[0] == "1. {pay_standard} (challenge 2)"
+  expect report.defect_list(result).ends_with("\nNone of this holds up challenge 1.\n")
+}
+
+test "a defective part doesn't hold up a valid one, even with a request for a waiver" {
+  var appeal = in_two_parts()
+  appeal.record.notices["S"].papers = []
+  expect summary(screened(appeal)) == "standard: 1.1 register, 1.2 correct"
+  expect items(screened(appeal))[0] == "1. {pay_standard} (challenge 1.2)"
+
+  appeal.record.papers.push(Paper { name: "fee waiver application" })
+  expect summary(screened(appeal)) == "standard: 1.1 register, 1.2 refer"
+}
+
+test "valid challenges are held up until the fee of their own track is paid" {
+  var appeal = beside_late_one(300_000)
+  appeal.record.notices["U"] = recent("review decision", [("tax23", 8000)])
+  appeal.challenges.push(citing("U"))
+  words = "that is outstanding of the filing fee for the complex track."
+  expect items(screened(paying(appeal, 149.99)))[0]
+    == "1. Pay the 300.01 {words} (challenges 1, 2, 3)"
+  expect items(screened(paying(appeal, 150)))[0] == "1. Pay the 300.00 {words} (challenge 2)"
+}
+
+test "the assigned track's fee is enough, even if a lower track costs more" {
+  registry = charging([("small claims", 200)])
+  expect summary(screen(registry, beside_late_one(20_000))) == "standard: 1 register, 2 refer"
+  expect items(screen(registry, unpaid(beside_late_one(20_000))))[0]
+    == "1. Pay the 50.00 that is outstanding of the filing fee. (challenges 1, 2)"
+}

@@ -127,7 +127,15 @@ fn charge_fee(
   take outcomes: List<Outcome>,
 ) -> List<Outcome> {
   shortfall = payments.check_fee(rules.fee, assigned, record) else return outcomes
-  for edit outcome in outcomes { outcome.add_shortfall(shortfall) }
+
+  // A defective challenge counts toward the track, but mustn't block valid ones by raising the fee.
+  have_valid_paid = registered_track(rules, outcomes) is some(own)
+    and payments.check_fee(rules.fee, own, record) is none
+  for edit outcome in outcomes {
+    if have_valid_paid and outcome.recommendation is :register { continue }
+    outcome.add_shortfall(shortfall)
+  }
+
   outcomes
 }
 
