@@ -161,6 +161,7 @@ pub type Variation =
   | correct_within(Length)
   | add_track(Hundreds)
   | set_fee(Hundreds)
+  | set_track_fee(Offset, Hundreds)
   | prepay(KindName, rules.Percent)
   | allow_waivers
   | need(Place, PaperName, needs_signature: Bool, is_curable: Bool)
@@ -218,6 +219,10 @@ fn vary_rules(edit registry: Rules, variation: Variation) {
       up_to: filing.Money(limit * 300),
     })
     :set_fee(sum) => registry.fee.amount = money(sum)
+    :set_track_fee(at, sum) => {
+      name = registry.tracks.limited.get(at)?.name else registry.tracks.otherwise
+      registry.fee.by_track[name] = money(sum)
+    }
     :prepay(name, percent) => if edit registry.kinds.get(name.name) is some(kind) {
       kind.prepayment = Prepayment { percent, waiver_paper: registry.fee.waiver_paper }
     }

@@ -1,6 +1,7 @@
 // Does just what the printed letter says, as an appellant would, and screens the filing again.
 import ./cases {
-  Case, Change, Division, Hundreds, Id, Lodged, PaperName, Place, Variation, divided, varied,
+  Case, Change, Division, Hundreds, Id, Lodged, Offset, PaperName, Place, Variation, divided,
+  varied,
 }
 import ./filing { Money, Paper, Payment }
 import ./report
@@ -45,11 +46,13 @@ fn after_paying(take case: Case, payments: Map<Text?, Int>) -> Case {
 
 test "the payments that the letter asks for are enough, and a cent less never is" (
   charged: List<(Id, Id, Hundreds)>,
+  fees: List<(Offset, Hundreds)>,
   variations: List<Variation>,
   divisions: List<Division>,
 ) {
   changes = charged.map(((id, debt, sum)) => Change.charge(id, debt, sum))
-  whole = varied(changes, [Variation.prepay(:assessment, 20)] + variations)
+  by_track = fees.map(((at, sum)) => Variation.set_track_fee(at, sum))
+  whole = varied(changes, [Variation.prepay(:assessment, 20)] + variations + by_track)
   expect_payments_to_fit(whole)
   expect_payments_to_fit(divided(whole, divisions))
 }

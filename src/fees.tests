@@ -1,5 +1,6 @@
 // Whole filings under the example's rules, with a fee that depends on the track.
 import json
+import ./cases { Change, Hundreds, Offset, Variation, varied }
 import ./filing { Amount, Filing, History, Notice, Paper, Payment }
 import ./letters { citing, example_rules, filed, items, posted, recent }
 import ./report
@@ -214,4 +215,22 @@ test "the assigned track's fee is enough, even if a lower track costs more" {
   expect summary(screen(registry, beside_late_one(20_000))) == "standard: 1 register, 2 refer"
   expect items(screen(registry, unpaid(beside_late_one(20_000))))[0]
     == "1. Pay the 50.00 that is outstanding of the filing fee. (challenges 1, 2)"
+}
+
+test "challenges that are registered by themselves still are when defective ones join them" (
+  changes: List<Change>,
+  fees: List<(Offset, Hundreds)>,
+) {
+  case = varied(changes, fees.map(((at, sum)) => Variation.set_track_fee(at, sum)))
+  free = Rules { ..case.rules, fee: Fee { amount: 0 } }
+  valid = case.filing.challenges.filter(challenge => {
+    screen_challenge(free, case.filing.record, challenge).all(own => own.defects.is_empty())
+  })
+
+  if valid.is_empty() { return }
+  alone = screen(case.rules, Filing { ..case.filing, challenges: valid })
+  if alone.defects.is_empty() {
+    expect screen(case.rules, case.filing).outcomes.count(outcome => outcome.defects.is_empty())
+      == valid.size
+  }
 }

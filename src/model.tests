@@ -139,12 +139,13 @@ fn Model.need_money(
   made: [Payment],
   waiver: Name?,
   lodged: [Paper],
+  track: Text? = none,
 ) {
   paid =
     made.filter(payment => payment.on <= @record.screened_on).sum(payment => payment.amount.units)
   if paid >= cents { return }
 
-  owed = Owed { charge, amount: Money.units(cents - paid) }
+  owed = Owed { charge, amount: Money.units(cents - paid), track }
   is_asked =
     waiver is some(name) and lacks(@record, [Requirement { name }], lodged, :filing).is_empty()
   @found.push(if is_asked { :waiver_requested(owed) } else { :unpaid(owed) })
@@ -459,8 +460,6 @@ fn expected_outcome(
   extra = if record.representative is none { [] } else { registry.representative_papers }
   model.need_papers(registry.filing_papers + extra, record.papers, :filing)
   model.need_papers(registry.challenge_papers, challenge.papers, :challenge)
-  fee = registry.fee
-  model.need_money(none, fee.amount.units, record.fee_payments, fee.waiver_paper, record.papers)
 
   var decision: Text? = none, disputed: Charges = Map()
   citation = if (challenge.notice else "").trim() == "" { none } else { challenge.notice }
@@ -480,9 +479,6 @@ fn expected_outcome(
     model.found.push(:no_notice_cited)
   }
 
-  var recommendation = Recommendation.register
-  if model.found.size > 0 { recommendation = :correct }
-  if not model.found.all(defect => is_for_appellant(defect)) { recommendation = :refer }
   Outcome {
     debts,
     cited: citation,
@@ -490,8 +486,15 @@ fn expected_outcome(
     readings: model.readings,
     disputed,
     defects: model.found,
-    recommendation,
+    recommendation: advice_on(model.found),
   }
+}
+
+fn advice_on(found: [Defect]) -> Recommendation {
+  var recommendation = Recommendation.register
+  if found.size > 0 { recommendation = :correct }
+  if not found.all(defect => is_for_appellant(defect)) { recommendation = :refer }
+  recommendation
 }
 
 fn expected_total(outcomes: [Outcome]) -> Money {
@@ -509,6 +512,32 @@ fn expected_track(registry: Rules, outcomes: [Outcome]) -> Text {
   }
 
   registry.tracks.otherwise
+}
+
+// What's wrong with the fee, in a filing of just these.
+fn fee_defects(registry: Rules, record: Record, outcomes: [Outcome]) -> List<Defect> {
+  fee = registry.fee
+  track = expected_track(registry, outcomes)
+  var due = fee.amount, named: Text? = none
+  for name, entry in fee.by_track {
+    if name == track {
+      due = entry
+      named = name
+    }
+  }
+
+  var model = Model { rules: registry, record, debts: [] }
+  model.need_money(none, due.units, record.fee_payments, fee.waiver_paper, record.papers, named)
+  model.found
+}
+
+fn with_fee(registry: Rules, record: Record, outcomes: [Outcome]) -> List<Outcome> {
+  valid = outcomes.filter(outcome => outcome.defects.is_empty())
+  outcomes.map(outcome => {
+    if valid.has(outcome) and fee_defects(registry, record, valid).is_empty() { return outcome }
+    found = outcome.defects + fee_defects(registry, record, outcomes)
+    Outcome { ..outcome, defects: found, recommendation: advice_on(found) }
+  })
 }
 
 // Nothing says in which order a challenge has its defects.
@@ -599,6 +628,7 @@ fn expect_agreement(registry: Rules, appeal: Filing) {
     outcomes += expected_outcomes(registry, appeal.record, challenge, at + 1)
   }
 
+  outcomes = with_fee(registry, appeal.record, outcomes)
   expect result.outcomes.map(in_any_order) == outcomes.map(in_any_order)
 
   expect result.assignment.total == expected_total(outcomes)
@@ -712,6 +742,22 @@ test "the model agrees on every way to lead a debt through two divided notices" 
   }
 
   expect_agreement(model_rules(), appeal)
+}
+
+// Generated fees seldom meet a track that a defective challenge has raised. Here the valid ones
+// dispute 0, 500, 1,000 or 1,500, and the others may bring the total up to any track.
+test "the model agrees on every mix of fees, payments and defective challenges" {
+  var case = varied([], [:allow_waivers])
+  for name in ["small", "standard", "complex"] {
+    if each<Amount?>(none, 0, 200) is some(sum) { case.rules.fee.by_track[name] = sum }
+  }
+
+  edit appeal = case.filing
+  for at in 0..each(0..=3) { appeal.challenges[2 - at].papers = [] }
+  appeal.record.notices["c"].charges["c"] = each<Amount>(500, 9000)
+  appeal.record.fee_payments[0].amount = each<Amount>(0, 50, 200)
+  if each(false, true) { appeal.record.papers.push(Paper { name: "waiver" }) }
+  expect_agreement(case.rules, appeal)
 }
 
 test "challenging everything twice changes neither the track nor the defects" (
