@@ -92,6 +92,20 @@ pub fn Defect.is_in_filing_papers(self) -> Bool {
   }
 }
 
+pub spec fn Defect.is_about_fee(self) -> Bool {
+  self is :unpaid(owed) | :waiver_requested(owed) and owed.charge is none
+}
+
+pub spec fn any_about_fee(found: [Defect]) -> Bool {
+  opaque
+  any defect in found { defect.is_about_fee() }
+}
+
+proof fn about_fee_in_either(a: [Defect], b: [Defect]) {
+  about any_about_fee(a + b)
+  claim any_about_fee(a + b) == (any_about_fee(a) or any_about_fee(b))
+}
+
 pub spec fn any_needs_judge(found: [Defect]) -> Bool {
   opaque
   any defect in found { not defect.is_curable() }

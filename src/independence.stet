@@ -4,8 +4,12 @@ import ./amounts
 import ./filing { Challenge, Filing, Notice, Record }
 import ./linking { Chain }
 import ./parts { lead }
+import ./payments
 import ./rules { Rules }
-import ./screening { Outcome, remaining_parts, screen, screen_all, screen_part, screen_parts }
+import ./screening {
+  Outcome, owes_fee, registered_track, remaining_parts, screen, screen_all, screen_part,
+  screen_parts,
+}
 import ./soundness
 import ./standing
 
@@ -72,8 +76,9 @@ pub spec fn keeps_capacities(a: Record, b: Record, decision: Notice) -> Bool {
 }
 
 // A registered part keeps its outcome, apart from its number, in any filing that keeps its own
-// evidence and screens the same debts together, whatever the other challenges and parts are.
-// `linking.link` claims that it has such a `chain`.
+// evidence and screens the same debts together, whatever the other challenges and parts are. The
+// fee has to be paid, but that of the valid ones' own track is enough. `linking.link` claims that
+// it has such a `chain`.
 pub proof fn a_valid_part_is_never_blocked(
   rules: Rules,
   a: Record,
@@ -91,7 +96,10 @@ pub proof fn a_valid_part_is_never_blocked(
   claim if screen_part(rules, a, b.challenges[in_b], debts) returns before {
     if screen(rules, b) returns of_b {
       if before.recommendation is :register
-          and keeps_own_evidence(a, b.record, debts, chain, before) {
+          and keeps_own_evidence(a, b.record, debts, chain, before)
+          and (payments.is_fee_paid(rules.fee, of_b.assignment.track, b.record)
+            or (registered_track(rules, screen_all(rules, b)) is some(valid_track)
+              and payments.is_fee_paid(rules.fee, valid_track, b.record))) {
         any after in of_b.outcomes {
           after.label.challenge == in_b + 1 and says_the_same(before, after)
         }
@@ -99,15 +107,60 @@ pub proof fn a_valid_part_is_never_blocked(
     }
   }
 
+  stays_valid(rules, a, debts, chain, b, in_b)
+  if screen_part(rules, a, b.challenges[in_b], debts) returns before {
+    if screen(rules, b) returns of_b {
+      all = screen_all(rules, b)
+      if all.find_where(own => own.label.challenge == in_b + 1 and says_the_same(before, own))
+          is some(at) {
+        prove if not owes_fee(
+          rules,
+          b.record,
+          of_b.assignment.track,
+          registered_track(rules, all),
+          all[at],
+        ) {
+          identical(of_b.outcomes[at], all[at])
+        }
+      }
+    }
+  }
+}
+
+// This is the lemma above, up to where the fee is charged.
+proof fn stays_valid(
+  rules: Rules,
+  a: Record,
+  debts: List<Text>,
+  chain: Chain,
+  b: Filing,
+  in_b: Size,
+) {
+  require in_b < b.challenges.size
+  require b.challenges[in_b].citation() is some(cited)
+    and chain.reaches_decision(a, cited, lead(debts))
+  require parts.split(a, b.challenges[in_b]).has(debts),
+    parts.split(b.record, b.challenges[in_b]).has(debts)
+
+  claim if screen_part(rules, a, b.challenges[in_b], debts) returns before {
+    if screen_all(rules, b) returns all {
+      if before.recommendation is :register
+          and keeps_own_evidence(a, b.record, debts, chain, before) {
+        any own in all {
+          own.label.challenge == in_b + 1 and says_the_same(before, own)
+        }
+      }
+    }
+  }
+
   challenge = b.challenges[in_b]
   if screen_part(rules, a, challenge, debts) returns before {
-    if screen(rules, b) returns of_b {
+    if screen_all(rules, b) returns all {
       if before.recommendation is :register
           and keeps_own_evidence(a, b.record, debts, chain, before)
           and challenge.citation() is some(cited) {
         keeps_outcome(rules, a, b.record, challenge, debts, chain)
-        prove screen_all(rules, b) returns _
-        prove identical(of_b.outcomes, screen_all(rules, b))
+        prove screen_parts(rules, b.record, challenge) returns _
         prove remaining_parts(rules, b.record, challenge) returns _
         kept = remaining_parts(rules, b.record, challenge)
         prove screen_part(rules, b.record, challenge, debts) returns _
@@ -116,7 +169,7 @@ pub proof fn a_valid_part_is_never_blocked(
         prove any each in kept { each.debts == debts }
         if kept.find_where(each => each.debts == debts) is some(at) {
           own = screen_parts(rules, b.record, challenge)[at]
-          prove any after in of_b.outcomes { identical(after, own.under(in_b + 1)) }
+          prove any after in all { identical(after, own.under(in_b + 1)) }
         }
       }
     }

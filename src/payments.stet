@@ -1,14 +1,28 @@
 // Tests the filing fee, and the share of a charge that has to be paid before it can be appealed.
 import time { Date }
 import ./amounts
-import ./defects { Defect, Listed, Owed, any_needs_judge }
+import ./defects { Defect, Listed, Owed, any_about_fee, any_needs_judge }
 import ./filing { Amount, Charges, Money, Name, Notice, Paper, Payment, Record }
 import ./papers
 import ./rules { Fee, Percent, Prepayment }
 
+// In cents. It's negative if too much has been paid.
+pub spec fn fee_outstanding(fee: Fee, track: Str, record: Record) -> Int {
+  due = if fee.by_track.has(track) { fee.by_track[track].units } else { fee.amount.units }
+  due - paid_by(record.fee_payments, record.screened_on)
+}
+
 pub spec fn is_fee_paid(fee: Fee, track: Str, record: Record) -> Bool {
-  paid_by(record.fee_payments, record.screened_on)
-    >= (fee.by_track.get(track)?.units else fee.amount.units)
+  fee_outstanding(fee, track, record) <= 0
+}
+
+// The defect has just what's outstanding, and names the track exactly if that has an entry.
+pub spec fn is_fee_shortfall(defect: Defect, fee: Fee, track: Str, record: Record) -> Bool {
+  defect is :unpaid(owed) | :waiver_requested(owed)
+    and owed.charge is none
+    and owed.amount.units == fee_outstanding(fee, track, record)
+    and (if fee.by_track.has(track) { owed.track == track } else { owed.track is none })
+    and defect.is_curable() == not is_waiver_lodged(record, fee.waiver_paper, record.papers)
 }
 
 // The percentage is of the whole charge, however little of it is disputed.
@@ -30,9 +44,7 @@ pub spec fn is_waiver_lodged(record: Record, waiver_paper: Name?, lodged: [Paper
 
 pub fn check_fee(fee: Fee, track: Str, record: Record) -> Defect? {
   claim (result is none) == is_fee_paid(fee, track, record)
-  claim if result is some(defect) {
-    defect.is_curable() == not is_waiver_lodged(record, fee.waiver_paper, record.papers)
-  }
+  claim if result is some(defect) { is_fee_shortfall(defect, fee, track, record) }
 
   entry = fee.by_track.get(track)
   amount = shortfall(entry else fee.amount, record.fee_payments, record.screened_on)
@@ -51,6 +63,7 @@ pub fn check_prepayment(
   claim result.is_empty()
     == every charge, _ in disputed { is_share_paid(rule, record, notice, charge) }
   claim any_needs_judge(result) == (result.size > 0 and is_waiver_asked)
+  claim not any_about_fee(result)
 
   disputed.keys().filter_map(charge => {
     charged = notice.charges.get(charge) else panic("only what a decision charges is disputed")

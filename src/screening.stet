@@ -5,7 +5,7 @@ pub module
 import json { Json }
 import time { Date }
 import ./amounts
-import ./defects { Defect, Found, LeftOut, Listed, NamedCharge, any_needs_judge }
+import ./defects { Defect, Found, LeftOut, Listed, NamedCharge, any_about_fee, any_needs_judge }
 import ./filing { Challenge, Charges, Filing, Notice, Record }
 import ./labels { Label, are_rising }
 import ./linking
@@ -81,6 +81,17 @@ pub fn screen(rules: Rules, filing: Filing) -> Screening {
     registered.size == 0
   }
 
+  // The list has no defect that no outcome has, and leaves out none.
+  claim every item in result.defects {
+    any outcome in result.outcomes { outcome.defects.has(item.defect) }
+  }
+
+  claim every outcome in result.outcomes {
+    every defect in outcome.defects {
+      any item in result.defects { item.defect == defect }
+    }
+  }
+
   // Whoever is asked to correct something gets the whole period for it, from the day of screening.
   claim if any outcome in result.outcomes {
     any defect in outcome.defects { defect.is_curable() }
@@ -119,30 +130,83 @@ pub fn screen_challenge(rules: Rules, record: Record, challenge: Challenge) -> L
   charge_fee(rules, record, assignment.track, screened)
 }
 
+// `valid_track` is the track of just those outcomes that have no other defect, if there are any.
+internal spec fn owes_fee(
+  rules: Rules,
+  record: Record,
+  assigned: Str,
+  valid_track: Text?,
+  outcome: Outcome,
+) -> Bool {
+  not payments.is_fee_paid(rules.fee, assigned, record)
+    and not (outcome.recommendation is :register
+      and valid_track is some(name)
+      and payments.is_fee_paid(rules.fee, name, record))
+}
+
 // Adds any shortfall in the fee to outcomes that have been screened for everything else.
-fn charge_fee(
+internal fn charge_fee(
   rules: Rules,
   record: Record,
   assigned: Str,
   take outcomes: List<Outcome>,
 ) -> List<Outcome> {
+  proved require every own in outcomes { own.awaits_fee() }
+
+  spec all = old outcomes
+
+  claim result.size == all.size
+  claim payments.is_fee_paid(rules.fee, assigned, record) or registered_track(rules, all) returns _
+  claim every outcome in result {
+    every defect in outcome.defects {
+      if defect.is_about_fee() { payments.check_fee(rules.fee, assigned, record) == defect }
+    }
+  }
+
+  claim every at, own in all { differ_only_in_fee(result[at], own) }
+  claim every at, own in all {
+    if owes_fee(rules, record, assigned, registered_track(rules, all), own) {
+      payments.check_fee(rules.fee, assigned, record) is some(defect)
+        and own.with_shortfall(defect) returns _
+        and identical(result[at], own.with_shortfall(defect))
+    } else {
+      identical(result[at], own)
+    }
+  }
+
   shortfall = payments.check_fee(rules.fee, assigned, record) else return outcomes
 
   // A defective challenge counts toward the track, but mustn't block valid ones by raising the fee.
-  have_valid_paid = registered_track(rules, outcomes) is some(own)
-    and payments.check_fee(rules.fee, own, record) is none
-  for edit outcome in outcomes {
-    if have_valid_paid and outcome.recommendation is :register { continue }
-    outcome.add_shortfall(shortfall)
+  have_valid_paid = registered_track(rules, outcomes) is some(name)
+    and payments.check_fee(rules.fee, name, record) is none
+  var charged = List<Outcome>()
+  for outcome in take outcomes {
+    is_spared = have_valid_paid and outcome.recommendation is :register
+    charged.push(if is_spared { outcome } else { outcome.with_shortfall(shortfall) })
   }
 
-  outcomes
+  charged
 }
 
 // It goes after the filing's other defects, which come first.
-fn Outcome.add_shortfall(edit self, shortfall: Defect) {
+internal fn Outcome.with_shortfall(take self, shortfall: Defect) -> Outcome {
+  claim if shortfall.is_about_fee() { differ_only_in_fee(result, old self) }
+  claim every defect: Defect {
+    result.defects.has(defect) == (defect == shortfall or (old @defects).has(defect))
+  }
+
+  claim result.recommendation == recommend(result.defects)
+
   @defects.insert(@defects.count(defect => defect.is_in_filing_papers()), shortfall)
   @recommendation = recommend(@defects)
+  self
+}
+
+// Its recommendation follows from its defects, and none of those is about the fee.
+internal spec fn Outcome.awaits_fee(self) -> Bool {
+  (@recommendation is :register) == (@defects.size == 0)
+    and (@recommendation is :refer) == any_needs_judge(@defects)
+    and not any_about_fee(@defects)
 }
 
 // This and all that it calls leave out the fee, so they aren't for other projects.
@@ -162,7 +226,9 @@ internal fn screen_all(rules: Rules, filing: Filing) -> List<Outcome> {
       }
   }
 
+  claim result.size > 0
   claim are_rising(result.map(outcome => outcome.label))
+  claim every outcome in result { outcome.awaits_fee() }
 
   var outcomes = List<Outcome>()
   for at, challenge in filing.challenges {
@@ -174,17 +240,24 @@ internal fn screen_all(rules: Rules, filing: Filing) -> List<Outcome> {
   outcomes
 }
 
-fn assign_track(rules: Rules, outcomes: [Outcome]) -> Assignment {
+internal fn assign_track(rules: Rules, outcomes: [Outcome]) -> Assignment {
   track.assign(rules.tracks, outcomes.map(outcome => outcome.disputed))
 }
 
-fn registered_track(rules: Rules, outcomes: [Outcome]) -> Text? {
+internal fn registered_track(rules: Rules, outcomes: [Outcome]) -> Text? {
   registered = outcomes.filter(outcome => outcome.recommendation is :register)
   if registered.is_empty() { return none }
   assign_track(rules, registered).track
 }
 
-// A challenge has the same outcomes whatever other challenges are filed with it.
+pub spec fn differ_only_in_fee(a: Outcome, b: Outcome) -> Bool {
+  identical(a, Outcome { ..b, defects: a.defects, recommendation: a.recommendation })
+    and a.defects.filter(defect => not defect.is_about_fee())
+      == b.defects.filter(defect => not defect.is_about_fee())
+}
+
+// A challenge has the same outcomes whatever other challenges are filed with it, apart from a fee
+// that depends on the track.
 pub proof fn others_never_matter(rules: Rules, a: Filing, in_a: Size, b: Filing, in_b: Size) {
   require identical(a.record, b.record), in_a < a.challenges.size, in_b < b.challenges.size
   require identical(a.challenges[in_a], b.challenges[in_b])
@@ -193,7 +266,38 @@ pub proof fn others_never_matter(rules: Rules, a: Filing, in_a: Size, b: Filing,
     if screen(rules, b) returns of_b {
       every outcome in of_a.outcomes {
         if outcome.label.challenge == in_a + 1 {
-          any same in of_b.outcomes { identical(same, outcome.under(in_b + 1)) }
+          any same in of_b.outcomes {
+            differ_only_in_fee(same, outcome.under(in_b + 1))
+              and (rules.fee.by_track.size > 0 or identical(same, outcome.under(in_b + 1)))
+          }
+        }
+      }
+    }
+  }
+
+  if screen(rules, a) returns of_a {
+    if screen(rules, b) returns of_b {
+      own_a = screen_all(rules, a)
+      own_b = screen_all(rules, b)
+      prove every at, outcome in of_a.outcomes {
+        if outcome.label.challenge == in_a + 1 {
+          any same in of_b.outcomes {
+            differ_only_in_fee(same, outcome.under(in_b + 1))
+              and (rules.fee.by_track.size > 0 or identical(same, outcome.under(in_b + 1)))
+          }
+        }
+      } by {
+        prove own_a[at].label == outcome.label
+        if outcome.label.challenge == in_a + 1 {
+          moved = own_a[at].under(in_b + 1)
+          prove any own in own_b { identical(own, moved) }
+          if own_b.find_where(own => identical(own, moved)) is some(found) {
+            same = of_b.outcomes[found]
+            prove differ_only_in_fee(outcome, own_a[at])
+            prove differ_only_in_fee(same, moved)
+            prove differ_only_in_fee(same, outcome.under(in_b + 1))
+            prove if rules.fee.by_track.size == 0 { identical(same, outcome.under(in_b + 1)) }
+          }
         }
       }
     }
@@ -221,6 +325,7 @@ internal fn screen_parts(rules: Rules, record: Record, challenge: Challenge) -> 
     identical(result[at], if kept.size == 1 { each.outcome } else { each.numbered(at + 1) })
   }
 
+  claim result.size > 0 and every outcome in result { outcome.awaits_fee() }
   claim every at, outcome in result {
     outcome.label.challenge == 1
       and if result.size == 1 { outcome.label.part is none } else { outcome.label.part == at + 1 }
@@ -337,7 +442,8 @@ pub fn Outcome.has_conflicting_dates(self) -> Bool {
   @defects.any(defect => defect is :lateness_disputed(_))
 }
 
-// Screens a challenge for just these debts, which are one of its parts or all that it has.
+// Screens a challenge for just these debts, which are one of its parts or all that it has. Its
+// claims leave out the fee, and fees.stet says what that adds.
 internal fn screen_part(
   rules: Rules,
   record: Record,
@@ -346,6 +452,7 @@ internal fn screen_part(
 ) -> Outcome {
   claim result.recommendation == recommend(result.defects)
   claim result.label == Label { challenge: 1 } and result.debts is none
+  claim not any_about_fee(result.defects)
   claim if challenge.citation() is some(cited)
       and linking.is_in_force(record, cited, lead(debts))
       and not soundness.end_unknown(record, challenge, debts) {
@@ -498,6 +605,7 @@ fn decision_defects(
 ) -> List<Defect> {
   claim result.is_empty() == soundness.is_open_to_appeal(rules, record, notice, debt)
   claim any_needs_judge(result) == referral.decision_needs_judge(rules, record, notice, debt)
+  claim not any_about_fee(result)
   claim if result.is_empty() {
     limit_of(rules, record, notice, debt) is some(limit)
       and timeliness.is_timely(rules, notice, limit)
@@ -526,6 +634,7 @@ fn demand_defects(
 ) -> List<Defect> {
   claim result.is_empty() == soundness.is_all_decided(record, challenge, debts, id, cited)
   claim every defect in result { defect is :undecided_demand(_) }
+  claim not any_about_fee(result)
   claim any_needs_judge(result) == not result.is_empty()
 
   amounts.disputed(challenge.disputes, debts, cited).filter_map((charge, sum) => {
@@ -547,6 +656,7 @@ fn left_out_defects(
   claim result.is_empty()
     == soundness.is_none_left_out(record, challenge, debts, cited_id, decision)
   claim every defect in result { defect is :debt_left_out(_) }
+  claim not any_about_fee(result)
   claim any_needs_judge(result) == not result.is_empty()
 
   amounts.in_order_of(cited, debts).filter_map(charge => {
@@ -571,6 +681,7 @@ fn prepayment_defects(
   spec is_prepaid = soundness.is_prepaid(rules, record, challenge, debts, notice)
 
   claim result.is_empty() == is_prepaid
+  claim not any_about_fee(result)
   claim any_needs_judge(result)
     == (not is_prepaid
       and referral.asks_to_waive_prepayment(
@@ -607,6 +718,7 @@ fn asks_to_waive(
 fn filing_defects(rules: Rules, record: Record) -> List<Defect> {
   claim result.is_empty() == soundness.is_filing_sound(rules, record)
   claim any_needs_judge(result) == referral.filing_needs_judge(rules, record)
+  claim not any_about_fee(result)
   claim every defect in result {
     if defect is :missing_paper(missing) {
       missing.needs_signature
@@ -634,6 +746,7 @@ fn route_defects(
 ) -> List<Defect> {
   claim result.is_empty() == soundness.is_route_open(rules, record, route, notice, debt)
   claim any_needs_judge(result) == referral.route_needs_judge(rules, record, route, notice, debt)
+  claim not any_about_fee(result)
   claim if timeliness.limit_for(route, notice, debt, record.filed_on) is some(limit)
       and timeliness.is_disputed(rules, notice, limit) {
     any defect in result { defect is :lateness_disputed(_) }

@@ -37,6 +37,30 @@ pub fn assign(tracks: Tracks, disputes: [Charges]) -> Assignment {
   Assignment { counted, total, track: choose(tracks, total) }
 }
 
+// So the track doesn't depend on the order of the challenges, or on any that are repeated.
+internal proof fn same_disputes_same_track(tracks: Tracks, a: [Charges], b: [Charges]) {
+  require every dispute in a {
+    any same in b { identical(same, dispute) }
+  }
+
+  require every dispute in b {
+    any same in a { identical(same, dispute) }
+  }
+
+  claim if assign(tracks, a) returns of_a {
+    if assign(tracks, b) returns of_b { of_a.track == of_b.track }
+  }
+
+  if assign(tracks, a) returns of_a {
+    if assign(tracks, b) returns of_b {
+      prove every charge: Text { of_a.counted.get(charge) == of_b.counted.get(charge) }
+      prove of_a.counted == of_b.counted
+      permutation_of_equal_maps(of_a.counted, of_b.counted)
+      prove of_a.total == of_b.total
+    }
+  }
+}
+
 fn count_once(disputes: [Charges]) -> Charges {
   claim counts_once(result, disputes)
 
