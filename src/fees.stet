@@ -65,10 +65,6 @@ proof fn somebody_owes(rules: Rules, record: Record, assigned: Str, all: [Outcom
   claim if registered_track(rules, all) returns valid_track {
     any own in all { owes_fee(rules, record, assigned, valid_track, own) }
   }
-
-  if every own in all { own.recommendation is :register } {
-    prove identical(all.filter(own => own.recommendation is :register), all)
-  }
 }
 
 // This carries what `screen_part` claims over to the outcomes that `screen` returns.
@@ -147,8 +143,6 @@ pub proof fn defective_challenges_block_none(
         the_fee_changes_nothing_else(rules, joined, at)
         valid_ones_keep_their_track(rules, alone, joined)
         is_still_valid(rules, alone, joined, at)
-        prove identical(alone.record, joined.record)
-        prove screen_all(rules, joined)[at].label == outcome.label
       }
     }
   }
@@ -199,10 +193,6 @@ proof fn is_still_valid(rules: Rules, alone: Filing, joined: Filing, at: Size) {
       }
     }
   }
-
-  if screen_all(rules, joined) returns all {
-    if all.get(at) is some(own) { is_in_both(rules, joined, alone, at) }
-  }
 }
 
 // An outcome of one filing is also one of any other that has its challenge, apart from its number.
@@ -240,14 +230,6 @@ proof fn valid_ones_keep_their_track(rules: Rules, alone: Filing, joined: Filing
           }
         } by {
           is_in_both(rules, alone, joined, at)
-        }
-
-        prove every at, own in all {
-          if own.recommendation is :register {
-            any same in first { identical(same.disputed, own.disputed) }
-          }
-        } by {
-          is_in_both(rules, joined, alone, at)
         }
 
         same_valid_same_track(rules, first, all)

@@ -54,9 +54,7 @@ internal proof fn same_disputes_same_track(tracks: Tracks, a: [Charges], b: [Cha
   if assign(tracks, a) returns of_a {
     if assign(tracks, b) returns of_b {
       prove every charge: Text { of_a.counted.get(charge) == of_b.counted.get(charge) }
-      prove of_a.counted == of_b.counted
       permutation_of_equal_maps(of_a.counted, of_b.counted)
-      prove of_a.total == of_b.total
     }
   }
 }
