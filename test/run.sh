@@ -45,6 +45,18 @@ awk 'BEGIN {
 expect_exit 0 "$PROGRAM" "$example/rules.json" large.json
 expect_text out 'Track: complex, with 2,000,000.00 in dispute'
 
+# The same filing, under a fee that depends on the track. The list asks for it once.
+sed 's/"amount": 50,/& "by_track": {"standard": 200, "complex": 500},/' \
+  "$example/rules.json" > by_track.json
+expect_exit 0 "$PROGRAM" by_track.json large.json --print defects
+expect_text out 'Pay the 500.00 that is outstanding of the filing fee for the complex track.'
+[ "$(grep -c 'filing fee' out)" = 1 ] || { echo 'expected one line about the fee'; exit 1; }
+
+# In the example, only the defective challenges raise the track, so the valid ones go ahead.
+expect_exit 0 "$PROGRAM" by_track.json "$example/filing.json"
+expect_text out '150.00 that is outstanding of the filing fee for the standard track. (challenges 3, 4)'
+expect_text out 'None of this holds up challenges 1, 2.'
+
 # 20,000 penalties on one debt. Each replaces a notice that charged another debt, and leaves it out.
 awk 'BEGIN {
   count = 20000
