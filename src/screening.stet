@@ -125,6 +125,15 @@ pub fn screen(rules: Rules, filing: Filing) -> Screening {
 
 // Screens a challenge as if it were the only one in its filing.
 pub fn screen_challenge(rules: Rules, record: Record, challenge: Challenge) -> List<Outcome> {
+  spec all = screen_parts(rules, record, challenge)
+
+  claim screen_parts(rules, record, challenge) returns _
+    and identical(result, charge_fee(rules, record, assign_track(rules, all).track, all))
+  claim every at, outcome in result {
+    outcome.label.challenge == 1
+      and if result.size == 1 { outcome.label.part is none } else { outcome.label.part == at + 1 }
+  }
+
   screened = screen_parts(rules, record, challenge)
   assignment = assign_track(rules, screened)
   charge_fee(rules, record, assignment.track, screened)
