@@ -43,7 +43,7 @@ Start from the files in [example/](example). Dates are YYYY-MM-DD, amounts have 
 | a kind's `appeal` | `{"within": period}`, `"not_allowed"`, or `{"after_review": …}` with `request_within` and `silence`? (`after`, `appeal_within`?) |
 | `capacities`? | For each capacity in which one may appeal for another, the papers that show it |
 | `filing_papers`?, `representative_papers`?, `challenge_papers`? | Each required paper has `name`, `needs_signature`? (false) and `is_curable`? (true) |
-| `fee`? | `amount` and `waiver_paper`? |
+| `fee`? | `amount`, `by_track`? (amounts by the name of a track) and `waiver_paper`? |
 | `tracks` | `limited`, each with `name` and an inclusive `up_to`, and `otherwise` |
 
 | In the filing | |
@@ -55,6 +55,16 @@ Start from the files in [example/](example). Dates are YYYY-MM-DD, amounts have 
 | a notice's `papers` | The papers that a kind requires count only under the decision in force. A request to waive a prepayment counts under any notice on the way to it, and among the filing's papers or the challenge's own |
 | `challenges` | One or more, each with `notice`?, `papers`? and `disputes`? (amounts by charge, or else all that the notice charges) |
 | a paper, a payment | `name`, `is_signed`? and `lodged_on`? (the day of filing); `amount` and `on` |
+
+### A fee that depends on the track
+
+In the rules, give any track its own fee in `by_track`. A track with no entry costs `amount`:
+
+    "fee": {"amount": 50, "by_track": {"standard": 200, "complex": 500}, "waiver_paper": "fee waiver application"}
+
+The filing owes the fee of the track that the report assigns. If that's standard, and 50 has been paid, the list says `Pay the 150.00 that is outstanding of the filing fee for the standard track.` In the JSON, that defect has `"track": "standard"`.
+
+Defective challenges count toward the track, and so can raise the fee. The list then asks for all that's outstanding, but the valid challenges are still registered if the fee of their own track has been paid.
 
 ### An assessment that's reviewed year by year
 
@@ -83,20 +93,21 @@ In the JSON, each part is one of the `outcomes`, so go by an outcome's `label`, 
 Proved of the library, for all rules and filings. What's said of a challenge holds of each part, for that part's debts:
 - **An answer.** Screening always gives one, unless memory runs out.
 - **Parts.** Each of a challenge's debts is in exactly one part, unless its part is dropped. That happens only if its decision leaves nothing of it in dispute, and it has no unknown charge, no debt that's left out, no sum that only reminders demand and no conflicting delivery dates. A part is linked only to the decision that's in force for every one of its debts, and no debt with a sound way to a decision shares a part with one that has another way, or with an unknown charge that ends at a notice with `by_debt`. A challenge that meets no `by_debt` stays whole, and no two outcomes have the same label. *That debts whose entries say the same do share a part, that different requests for review divide them, that a won part is in fact dropped, and the order of parts and debts are only tested.*
-- **Who is registered.** A challenge is registered exactly when it's sound, as [soundness](src/soundness.stet) spells out: its notice leads to a decision that nothing has replaced, even since the filing; the appellant has standing; prior review isn't needed, or the authority's silence opened the way; it's in time by all the delivery evidence, and that evidence is sound; the papers are complete; it disputes something, but no unknown charge, no sum that only reminders demand and no debt that the decision leaves out uncancelled; and the fee and prepayments are paid. That's also exactly when it has no defect.
-- **Who goes to a judge.** A challenge is referred exactly when it has something wrong that the appellant can't put right, as [referral](src/referral.stet) spells out. That includes an unpaid prepayment whose waiver was asked for with the filing, the challenge or a notice on its way, and never one that only another challenge's papers ask for. The rest are asked for a correction. *Which defects a challenge is given, and the names, dates and sums in them, are only tested,* apart from the one for conflicting dates.
-- **One challenge never blocks another.** Any outcome is the same whatever other challenges are filed on the same record. A registered challenge also keeps its whole outcome, apart from its number, when other notices, payments and capacities are added, spoiled or removed. So does a registered part, even when other debts' entries change, provided that it still has the same debts. It relies only on the notices in its own chain and the replacements that they name, the payments on the charges that it disputes, the capacities held for its decision's addressees, and the filing's dates, appellant, representative, papers and fee. *Nothing is claimed of a defective challenge's outcome when the record changes, or of which debts then share a part.*
+- **Who is registered.** A challenge is registered exactly when it's sound, as [soundness](src/soundness.stet) spells out: its notice leads to a decision that nothing has replaced, even since the filing; the appellant has standing; prior review isn't needed, or the authority's silence opened the way; it's in time by all the delivery evidence, and that evidence is sound; the papers are complete; it disputes something, but no unknown charge, no sum that only reminders demand and no debt that the decision leaves out uncancelled; its prepayments are paid; and the fee is paid, for the assigned track or else for the track of just the challenges that are otherwise sound. That's also exactly when it has no defect.
+- **Who goes to a judge.** A challenge is referred exactly when it has something wrong that the appellant can't put right, as [referral](src/referral.stet) spells out, or is held up by a fee whose waiver was asked for. That includes an unpaid prepayment whose waiver was asked for with the filing, the challenge or a notice on its way, and never one that only another challenge's papers ask for. The rest are asked for a correction. *Which defects a challenge is given, and the names, dates and sums in them, are only tested,* apart from those for conflicting dates and the fee.
+- **One challenge never blocks another.** Any outcome is the same whatever other challenges are filed on the same record, apart from a fee that has `by_track`. Even with such a fee, the challenges of a filing with no defects are still registered when challenges join them that are defective in every part, for a reason other than the fee. *Other valid challenges or parts can hold one up, by raising the fee that they share.* So long as the fee is paid, as above, a registered challenge also keeps its whole outcome, apart from its number, when other notices, payments and capacities are added, spoiled or removed. So does a registered part, even when other debts' entries change, provided that it still has the same debts. It relies only on the notices in its own chain and the replacements that they name, the payments on the charges that it disputes, the capacities held for its decision's addressees, and the filing's dates, appellant, representative, papers and fee. *Nothing is claimed of a defective challenge's outcome when the record changes, or of which debts then share a part.*
 - **The decision.** A challenge is linked exactly when its notice leads, by amendments, reviews and reminders whose dates are in order, to a decision that was in force on the day of filing. It's linked to that one, however long the chain. The exception is an unknown charge at a notice with `by_debt`, which stays unlinked. A blank citation cites nothing.
 - **Conflicting delivery dates.** If the time to appeal, or to ask for review, is met by one of the linked decision's delivery dates and missed by another, the challenge goes to a judge with that defect. A method of delivery that the rules don't know gives no date.
 - **Deadlines.** Each runs for the rules' period from the deemed day of delivery, and moves to the first day that's neither a holiday nor a closed weekday. An act is late only once that day has passed. An act that's accepted without evidence would be in time by any delivery on or after the day of issue. The last day for corrections is counted in the same way from the day of screening, whenever something is curable.
 - **Disputed money.** If the cited notice asks for a sum and the appellant disputes it, its part isn't dropped, and if it's registered it keeps that sum in dispute, unless a notice that asked for it was replaced, and a later one that's no mere reminder lists that debt at a lower sum or at 0.00. *Nothing is claimed of a sum that the cited notice doesn't ask for.*
 - **The track.** A linked challenge disputes just the sums that [NOTES.md](NOTES.md) gives it. The total has each such charge once, at the largest sum that any challenge disputes, and the track is the lowest that fits it. The track of the registered challenges is worked out in the same way. *It takes the ids on trust: a debt with two ids counts twice.*
+- **The fee.** The list has one item about the fee if some of the assigned track's fee is outstanding, and otherwise none. It's for exactly that fee, less what was paid by the day of screening, and has the track's name exactly when an entry gave the fee. It's curable unless a waiver was asked for. It's a defect of every challenge, except those with no other defect if their own track's fee is paid, and it changes nothing else in an outcome but the recommendation. *Its words, and its place among the defects, are only tested.*
 - **The list.** It has every challenge's defects, each once, with just the challenges that it affects. The draft has a line after its title for each numbered part, and one numbered line for each defect, under the heading for corrections if it's curable and the one for a judge if not, and no name can break a line in two. Where it asks for several prepayments on one debt, the one payment that's worked out for them is the largest. *The words, numbers and dates in each line and heading, including that sentence and ", signed", and which challenges the draft says aren't held up, are only tested.*
 
 Also only tested: the rest of the printed report, the JSON, the command and use from another project.
 
-On generated rules and filings, a [plain model](src/model.tests) checks each challenge's decision, deadlines, sums, defects and recommendation, the total, both tracks and the day for corrections. It also reads the printed draft back. [The cases](src/cases.tests) have three notices, dates near 2026, and varied holidays, periods, capacities, representatives, waivers and papers. It's also tried on every way to tie four notices together, and to list a debt or ask for a waiver along them, and on notices that are divided by debt. [A test of parts](src/parts.tests) checks that each debt gets the decision and the sum that it would get alone. Fixed examples cover each defect's words, the year 9999, the largest sums, a filing with 40,000 challenges and an assessment with 40,000 debts.
+On generated rules and filings, a [plain model](src/model.tests) checks each challenge's decision, deadlines, sums, defects and recommendation, the total, both tracks and the day for corrections. It also reads the printed draft back. [The cases](src/cases.tests) have three notices, dates near 2026, and varied holidays, periods, capacities, representatives, fees, waivers and papers. It's also tried on every way to tie four notices together, and to list a debt or ask for a waiver along them, on notices that are divided by debt, and on mixes of fees by track, payments and defective challenges. [A test of parts](src/parts.tests) checks that each debt gets the decision and the sum that it would get alone. Fixed examples cover each defect's words, the year 9999, the largest sums, a filing with 40,000 challenges and an assessment with 40,000 debts.
 
 [Another test](src/corrections.tests) does just what the printed letter says, and screens again: the payments are enough, a cent less never is, and no paper or signature is asked for again.
 
-Checked as the input is read: its form, that dates are real, that amounts and periods aren't negative, and that `by_debt` fits its notice.
+Checked as the input is read: its form, that dates are real, that amounts and periods aren't negative, that `by_debt` fits its notice, and that `by_track` names only the rules' tracks.
