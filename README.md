@@ -90,24 +90,40 @@ In the JSON, each part is one of the `outcomes`, so go by an outcome's `label`, 
 
 ## What's proved, and what's tested
 
-Proved of the library, for all rules and filings. What's said of a challenge holds of each part, for that part's debts:
-- **An answer.** Screening always gives one, unless memory runs out.
-- **Parts.** Each of a challenge's debts is in exactly one part, unless its part is dropped. That happens only if its decision leaves nothing of it in dispute, and it has no unknown charge, no debt that's left out, no sum that only reminders demand and no conflicting delivery dates. A part is linked only to the decision that's in force for every one of its debts, and no debt with a sound way to a decision shares a part with one that has another way, or with an unknown charge that ends at a notice with `by_debt`. A challenge that meets no `by_debt` stays whole, and no two outcomes have the same label. *That debts whose entries say the same do share a part, that different requests for review divide them, that a won part is in fact dropped, and the order of parts and debts are only tested.*
-- **Who is registered.** A challenge is registered exactly when it's sound, as [soundness](src/soundness.stet) spells out: its notice leads to a decision that nothing has replaced, even since the filing; the appellant has standing; prior review isn't needed, or the authority's silence opened the way; it's in time by all the delivery evidence, and that evidence is sound; the papers are complete; it disputes something, but no unknown charge, no sum that only reminders demand and no debt that the decision leaves out uncancelled; its prepayments are paid; and the fee is paid, for the assigned track or else for the track of just the challenges that are otherwise sound. That's also exactly when it has no defect.
-- **Who goes to a judge.** A challenge is referred exactly when it has something wrong that the appellant can't put right, as [referral](src/referral.stet) spells out, or is held up by a fee whose waiver was asked for. That includes an unpaid prepayment whose waiver was asked for with the filing, the challenge or a notice on its way, and never one that only another challenge's papers ask for. The rest are asked for a correction. *Which defects a challenge is given, and the names, dates and sums in them, are only tested,* apart from those for conflicting dates and the fee.
-- **One challenge never blocks another.** Any outcome is the same whatever other challenges are filed on the same record, apart from a fee that has `by_track`. Even with such a fee, the challenges of a filing with no defects are still registered when challenges join them that are defective in every part, for a reason other than the fee. *Other valid challenges or parts can hold one up, by raising the fee that they share.* So long as the fee is paid, as above, a registered challenge also keeps its whole outcome, apart from its number, when other notices, payments and capacities are added, spoiled or removed. So does a registered part, even when other debts' entries change, provided that it still has the same debts. It relies only on the notices in its own chain and the replacements that they name, the payments on the charges that it disputes, the capacities held for its decision's addressees, and the filing's dates, appellant, representative, papers and fee. *Nothing is claimed of a defective challenge's outcome when the record changes, or of which debts then share a part.*
-- **The decision.** A challenge is linked exactly when its notice leads, by amendments, reviews and reminders whose dates are in order, to a decision that was in force on the day of filing. It's linked to that one, however long the chain. The exception is an unknown charge at a notice with `by_debt`, which stays unlinked. A blank citation cites nothing.
-- **Conflicting delivery dates.** If the time to appeal, or to ask for review, is met by one of the linked decision's delivery dates and missed by another, the challenge goes to a judge with that defect. A method of delivery that the rules don't know gives no date.
-- **Deadlines.** Each runs for the rules' period from the deemed day of delivery, and moves to the first day that's neither a holiday nor a closed weekday. An act is late only once that day has passed. An act that's accepted without evidence would be in time by any delivery on or after the day of issue. The last day for corrections is counted in the same way from the day of screening, whenever something is curable.
-- **Disputed money.** If the cited notice asks for a sum and the appellant disputes it, its part isn't dropped, and if it's registered it keeps that sum in dispute, unless a notice that asked for it was replaced, and a later one that's no mere reminder lists that debt at a lower sum or at 0.00. *Nothing is claimed of a sum that the cited notice doesn't ask for.*
-- **The track.** A linked challenge disputes just the sums that [NOTES.md](NOTES.md) gives it. The total has each such charge once, at the largest sum that any challenge disputes, and the track is the lowest that fits it. The track of the registered challenges is worked out in the same way. *It takes the ids on trust: a debt with two ids counts twice.*
-- **The fee.** The list has one item about the fee if some of the assigned track's fee is outstanding, and otherwise none. It's for exactly that fee, less what was paid by the day of screening, and has the track's name exactly when an entry gave the fee. It's curable unless a waiver was asked for. It's a defect of every challenge, except those with no other defect if their own track's fee is paid, and it changes nothing else in an outcome but the recommendation. *Its words, and its place among the defects, are only tested.*
-- **The list.** It has every challenge's defects, each once, with just the challenges that it affects. The draft has a line after its title for each numbered part, and one numbered line for each defect, under the heading for corrections if it's curable and the one for a judge if not, and no name can break a line in two. Where it asks for several prepayments on one debt, the one payment that's worked out for them is the largest. *The words, numbers and dates in each line and heading, including that sentence and ", signed", and which challenges the draft says aren't held up, are only tested.*
+These are proved of the library, for all rules and filings. What's said of a challenge also holds of each part, for that part's debts.
 
-Also only tested: the rest of the printed report, the JSON, the command and use from another project.
+- **An answer.** Screening always gives one, unless memory runs out.
+- **The decision.** A challenge is linked exactly when its notice leads to a decision that was in force on the day of filing, by amendments, reviews and reminders whose dates are in order. It's linked to that decision, however long the chain. The exception is an unknown charge at a notice with `by_debt`, which stays unlinked. A blank citation cites nothing.
+- **Who is registered.** A challenge is registered exactly when it has no defect, and that's exactly when all of these hold, as [soundness](src/soundness.stet) spells out:
+  - Nothing has replaced its decision, even since the filing.
+  - The appellant has standing, and the papers are complete.
+  - The decision can be appealed without review, or the authority's silence opened the way.
+  - All the delivery evidence is sound, and the challenge is in time by all of it.
+  - It disputes something, but no unknown charge, no sum that only reminders demand, and no debt that the decision leaves out without cancelling it.
+  - Its prepayments are paid, and no shortfall in the fee holds it up.
+- **Who goes to a judge.** A challenge is referred exactly when it has something wrong that the appellant can't put right, as [referral](src/referral.stet) spells out, or it's held up by a fee or prepayment whose waiver was asked for. A request in another challenge's papers never counts. Every other defective challenge is asked for a correction.
+- **Conflicting delivery dates.** If the appeal or the request for review is in time by one of the linked decision's delivery dates and late by another, the challenge goes to a judge with that defect. A method of delivery that the rules don't know gives no date. *That such a part is kept even if the appellant has won it is only tested.*
+- **Deadlines.** Each runs for the rules' period from the deemed day of delivery, and moves to the first day that's neither a listed holiday nor a closed weekday. An act is late only once that day has passed. An act that's accepted without evidence would be in time by any delivery on or after the day of issue. The last day for corrections is counted in the same way from the day of screening.
+- **One challenge never blocks another.** Other challenges on the same record can change a challenge's outcome only through a fee that has `by_track`. Even with such a fee, the challenges of a filing with no defects stay registered when others join them that are defective in every part, for a reason other than the fee. *The fee is shared, so another valid challenge or part can hold one up by raising it. A defective one can raise what's asked of a challenge that isn't yet registered.*
+- **Nor does another challenge's evidence.** So long as the fee doesn't hold it up, a registered challenge keeps its outcome when other notices, payments and capacities are added, changed or removed. So does a registered part that keeps the same debts. It relies only on the filing's own details, the notices in its chain and the replacements that they name, the payments on its disputed charges, and the capacities held for its decision's addressees. *Nothing is claimed of a defective challenge when the record changes.*
+- **Parts.** Each of a challenge's debts is in exactly one part, unless that part is dropped. A part is dropped only if its decision leaves nothing of it in dispute, and it has no unknown charge, no debt that's left out and no sum that only reminders demand. A debt that leads to a decision shares a part only with debts that go the same way, and the part is linked to no other decision. A challenge that meets no `by_debt` stays whole, and no two outcomes have the same label. *A dropped part's defects go with it, even a replacement since the filing. The rest of the grouping is only tested: that an unknown charge gets its own part, that requests for review divide debts, that like debts stay together, that a won part is in fact dropped, and the order.*
+- **Disputed money.** If the cited notice asks for a sum and the appellant disputes it, that sum isn't dropped with a part, and a registered challenge keeps it in dispute. The exception is where a notice that asked for it was replaced, and the decision, or another replaced notice further along the chain, lists that debt at a lower sum or at 0.00.
+- **The track.** A linked challenge disputes just the sums that [NOTES.md](NOTES.md) gives it. The total has each charge once, at the largest sum that any challenge disputes, and the track is the lowest that fits it. The track of the registered challenges is worked out in the same way. *The ids are taken on trust: a debt with two ids counts twice.*
+- **The fee.** The list has one item about the fee if some of the assigned track's fee is outstanding, and otherwise none. It's for exactly that fee, less what was paid by the day of screening, and has the track's name exactly when `by_track` gave the fee. It's curable unless a waiver was asked for. It holds up every challenge, with one exception: those with no other defect are registered if the payments cover the fee of the track that they'd have by themselves, all together.
+- **The list.** It has every challenge's defects, each once, with just the challenges that it affects. The draft has one numbered line for each defect, under the heading for corrections if it's curable and the one for a judge if not. No name can break a line in two. Where it asks for several prepayments on one debt, the single payment that it works out is the largest of them.
+
+Two limits apply wherever these rules speak of a challenge's debts, or of a sum that only reminders demand. [REVIEWS.md](REVIEWS.md) has examples of both.
+- **A challenge covers only its own debts.** They're those in its `disputes`, or else the cited notice's ([NOTES.md](NOTES.md) covers a notice that lists none). Nothing warns of any other debt, such as one that a replacement adds. Likewise, only the cited notice's sums are compared with what was decided.
+- **A reminder that has been replaced counts as if it had decided its sums.** So if it demands more than its decision, the excess can drop out of a registered challenge, even though the new reminder still demands it.
+
+Only tested:
+- Which defects a challenge is given, apart from those for conflicting dates and the fee.
+- The order of the defects, and the names, dates and sums in any but the fee's.
+- Every word, number and date that's printed. That includes ", signed", the sentence about a single payment, the lines that say which debts a part concerns, which challenges aren't held up, and whether the track may change.
+- The JSON, the command, and use from another project.
 
 On generated rules and filings, a [plain model](src/model.tests) checks each challenge's decision, deadlines, sums, defects and recommendation, the total, both tracks and the day for corrections. It also reads the printed draft back. [The cases](src/cases.tests) have three notices, dates near 2026, and varied holidays, periods, capacities, representatives, fees, waivers and papers. It's also tried on every way to tie four notices together, and to list a debt or ask for a waiver along them, on notices that are divided by debt, and on mixes of fees by track, payments and defective challenges. [A test of parts](src/parts.tests) checks that each debt gets the decision and the sum that it would get alone. Fixed examples cover each defect's words, the year 9999, the largest sums, a filing with 40,000 challenges and an assessment with 40,000 debts.
 
-[Another test](src/corrections.tests) does just what the printed letter says, and screens again: the payments are enough, a cent less never is, and no paper or signature is asked for again.
+[Another test](src/corrections.tests) does just what the printed letter says, and screens again: the payments are enough, a cent less never is, and no paper or signature is asked for again. It doesn't correct a citation or the name of a charge, and doing that can bring a second list.
 
 Checked as the input is read: its form, that dates are real, that amounts and periods aren't negative, that `by_debt` fits its notice, and that `by_track` names only the rules' tracks.
