@@ -34,3 +34,25 @@ Each of these follows NOTES.md or a gap that README.md names, but could hurt som
 5. **Curing one challenge can hold up another that was registered.** With 50 paid, one for 8,000 is registered beside one for 6,000 that lacks its grounds, and the letter says `None of this holds up challenge 1.` If the grounds arrive without the 150, the next screening holds up both.
 6. **Three slips by the registry give a wrong letter with no warning.** A prepayment that's entered under an id that no notice lists is ignored, so the appellant is asked to pay it again. A debt of 8,000 with two ids counts twice, which now also asks for 150 more of the fee. And a deadline in a year with no `holidays` can end on one: the example's rules call an appeal of 2027-01-04 late, "after the last day, 2027-01-01".
 7. **A track that's named "fast track"** gives `the filing fee for the fast track track`.
+
+## 2027-01-07, second review
+
+**I found no new bug.** The code hasn't changed, so the two above are still open. I read it again, and tried what the first review doesn't list:
+- 60,000 challenges against a separate count of the deadlines, with ends of months, leap years, odd calendars, appeals against silence, denied receipt and conflicting deliveries. Every deadline and recommendation agreed.
+- 4,000 random filings of five linked notices, many with `by_debt`. Shuffling the fields and lists, or making every challenge twice, changed no decision, sum or recommendation. The draft's items named the same challenges as the JSON's.
+- 2,312 inputs with one field removed, null, negative or of the wrong type. Also periods in two units, huge periods, other encodings, a million opening brackets, and Unicode's line breaks and direction marks in an id.
+- The library from another project: README.md's `draft_letter`, `screen_challenge`, and reading back the JSON that it writes, with a part 5.10.
+- Five more shapes of filing with 10,000 challenges, capacities or debts. The slowest, 10,000 notices that each repeat themselves, took under 3 seconds.
+
+### For the owner to decide
+
+Each of these follows NOTES.md, but could hurt someone. The setting is that of the first review. The first four end in `No defects were found in T.`
+
+1. **A won year that a later reminder still demands is dropped.** A's `by_debt` sends tax21 to R, and its 7,000 of tax22 to S, of 2026-02-20, which lists it at 0.00. M, a reminder of 2026-03-02, restates A, and still demands the 7,000. A challenge to M is registered for tax21, and the report never mentions tax22. If the registry enters M as restating R and S, debt by debt, tax22 goes to a judge.
+2. **One debt can have two decisions in force.** A is replaced by both R, for 8,000, and S, for 7,000 of the same debt. That's a split for a judge only if a challenge cites A. Challenges that cite R and S are both registered.
+3. **A new decision that replaces the cited reminder after the filing goes unmentioned.** M restates R, for 8,000. On 2026-03-11, the review decision X replaces M, and charges 18,000. The challenge to M is registered against R.
+4. **One mistyped year registers an appeal that's eleven months late.** R was issued on 2025-03-10, and its posting is entered as 2026-03-10. That's the day after the appeal was filed with a copy of R. Should evidence that's dated after the filing go to a judge, as it does if it's dated after the screening?
+5. **A forgotten `replaced_by` opens an appeal against silence.** A review of A was requested on 2025-06-20. R, a review decision of 2025-09-01 on the same debt, is on file, but A doesn't name it. The challenge to A is registered, even beside one to R that's five months late. Should another unreplaced decision on the same debt give a warning? That would also cover 2 and 3.
+6. **The letter can ask for a large prepayment on a debt that the appellant doesn't owe.** P is a penalty of 300,000, and on 2026-03-11 P2 replaces it and lists it at 0.00. The challenge is referred, but the appellant is still told to `Pay the 30,000.00 that is outstanding of the prepayment on pen.` by 2026-04-07. The same happens if P is addressed only to someone else.
+7. **A collecting demand's own costs raise the fee.** M restates 6,000 of R and 4,000 of S through `by_debt`, and adds 25 of costs, which have no entry. The costs go to a judge, but count toward the track, so the letter asks for 150 more of the fee. The same 25 on a plain reminder of 10,000 don't count.
+8. **A reissued reminder can't cancel a fee at 0.00.** M1 restates R, and adds a fee of 25. M2 replaces M1, restates R, and lists the fee at 0.00, as README.md says to enter a cancelled debt. A challenge to M1 still goes to a judge, with `Notice R doesn't say what became of "fee", which M1 charged.` This is best decided with bug 1 above.
