@@ -1,7 +1,7 @@
 # Notes
 
 ## Open questions
-- **Should a valid challenge wait for the part of the fee that only a defective one adds?** Defective challenges count toward the track, so a late one for 20,000 can raise the fee of a valid one for 8,000. If that shortfall were a defect of both, it would break rule 1, which the ticket on the fee didn't name. So the rule stands: the valid one is registered, and the list asks for the whole shortfall beside the defective one (see "The fee"). If nothing should be registered until the assigned track's fee is paid, rule 1 needs that exception.
+None.
 
 ## Rules that must always hold
 1. One defective challenge never blocks a valid one in the same filing, and a defective part never blocks a valid one, even in the same challenge.
@@ -12,7 +12,7 @@
 6. Nobody loses a day of their time limit, and no limit ends on a day when the registry is closed.
 7. The appellant gets one list, with every defect on it once.
 8. A registered challenge loses disputed money only if a notice that charged it was replaced, and another lists that debt at a lower sum, or at 0.00.
-9. An appellant who does just what the letter says pays nothing twice, and gets no second list for want of a signature. Only an unlinked challenge or part may get a second list, about its decision's papers. If the report says that the track may change, a second list may also ask for the rest of the fee.
+9. An appellant who does just what the letter says pays nothing twice, and gets no second list for want of a signature. A second list may come in only three ways. An unlinked challenge or part may get one about its decision's papers. Correcting a citation or the name of a charge may bring one for what depends on that answer, such as a prepayment. If the report says that the track may change, one may ask for the rest of the fee.
 10. Each debt that a challenge disputes is in exactly one part, unless nothing of it is left to dispute, and is registered only against the decision in force for that debt.
 11. The list has at most one line about the fee, and it asks for exactly the assigned track's fee, less what has been paid.
 

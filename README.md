@@ -88,6 +88,11 @@ In the JSON, each part is one of the `outcomes`, so go by an outcome's `label`, 
 
 [NOTES.md](NOTES.md) has the open questions and the finer rules.
 
+## Limits
+
+- **Links, ids, dates and holidays are taken on trust.** A forgotten `replaced_by` leaves a notice in force, a debt with two ids counts twice, and a payment under the wrong id doesn't count. A mistyped date that's still possible is believed, and a deadline can end on a holiday that the rules don't list.
+- **A notice that isn't on a challenge's way is never compared with it.** The way runs from the cited notice to its decision, by `replaced_by` and `restates`. So nothing warns of a rival decision on the same debt, or of another reminder that demands more.
+
 ## What's proved, and what's tested
 
 These are proved of the library, for all rules and filings. What's said of a challenge also holds of each part, for that part's debts.
