@@ -280,6 +280,45 @@ test "conflicting delivery dates go to a judge even for a year that's won" {
   expect summary(appeal) == ["1.1 refer R21", "1.2 refer R22"]
 }
 
+// The challenge cites A. R upholds its first year, and S cancels the second.
+pub fn second_year_won() -> Filing {
+  var appeal = year_by_year()
+  appeal.record.notices.retain((id, _) => id == "A")
+  appeal.record.notices["R"] = recent("review decision", [("tax21", 8000)])
+  appeal.record.notices["S"] = recent("review decision", [("tax22", 0)])
+  set_entry(edit appeal, "A", "tax21", by("R"))
+  set_entry(edit appeal, "A", "tax22", by("S"))
+  appeal
+}
+
+test "a won year goes to a judge if its decision has been replaced since the filing" {
+  var appeal = second_year_won()
+  expect summary(appeal) == ["1 register R 8000.00"]
+  expect draft(appeal) == "No defects were found in T.\n"
+
+  listed = each<List<(Text, Amount)>>([("tax22", 7000)], [("tax22", 0)], [])
+  appeal.record.notices["S2"] = posted("review decision", "2026-03-11", listed)
+  appeal.record.notices["S"].replaced_by = ["S2"]
+  expect draft(appeal).lines() == [
+    "List of defects in T",
+    "",
+    "Challenge 1.1 concerns tax21.",
+    "Challenge 1.2 concerns tax22.",
+    "",
+    "A judge will consider these:",
+    "  1. Notice S was replaced by S2 after the appeal was filed. (challenge 1.2)",
+    "  2. Notice S charges nothing that the appellant disputes. (challenge 1.2)",
+    "",
+    "None of this holds up challenge 1.1.",
+  ]
+
+  appeal.record.notices["S"].papers = []
+  expect items(screened(appeal))[0] == "1. Supply the copy of the notice for S. (challenge 1.2)"
+
+  appeal.record.notices["R"].charges["tax21"] = 0
+  expect summary(appeal) == ["1.1 refer R", "1.2 refer S"]
+}
+
 test "a debt keeps the decision and the sum that it would have if it were challenged alone" (
   changes: List<Change>,
   divisions: List<Division>,
