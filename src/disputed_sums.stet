@@ -137,3 +137,34 @@ pub proof fn each_debt_has_its_own_decision(
     }
   }
 }
+
+// A debt whose decision has been replaced since the filing always reaches a judge, whatever either
+// notice lists.
+pub proof fn a_replaced_decision_is_never_dropped(
+  rules: Rules,
+  record: Record,
+  challenge: Challenge,
+  debt: Text,
+) {
+  require parts.is_debt_of(record, challenge, debt)
+  require challenge.citation() is some(cited) and parts.ends_replaced(record, cited, debt)
+
+  claim if remaining_parts(rules, record, challenge) returns kept {
+    any each in kept {
+      each.debts.has(debt) and each.outcome.recommendation is :refer
+    }
+  }
+
+  if remaining_parts(rules, record, challenge) returns kept {
+    if challenge.citation() is some(cited) {
+      all = parts.split(record, challenge)
+      if all.find_where(own => own.has(debt)) is some(at) {
+        debts = all[at]
+        prove parts.belong_together(record, challenge, cited, debts)
+        prove parts.ends_replaced(record, cited, debts[0])
+        prove any each in kept { each.debts == debts }
+        prove not soundness.end_unknown(record, challenge, debts)
+      }
+    }
+  }
+}

@@ -436,7 +436,9 @@ fn expected_outcomes(
   if not outcomes.all(outcome => is_won(record, challenge, outcome)) {
     outcomes.retain(outcome => {
       not is_won(record, challenge, outcome)
-        or outcome.defects.any(defect => defect is :lateness_disputed(_))
+        or outcome.defects.any(
+          defect => defect is :lateness_disputed(_) | :replaced_after_filing(_)
+        )
     })
   }
 
@@ -741,6 +743,10 @@ test "the model agrees on every way to lead a debt through two divided notices" 
     }
   }
 
+  expect_agreement(model_rules(), appeal)
+
+  appeal.record.notices["since"] = Notice { ..plain, issued_on: appeal.record.screened_on }
+  appeal.record.notices["c"].replaced_by = ["since"]
   expect_agreement(model_rules(), appeal)
 }
 

@@ -51,7 +51,15 @@ pub spec fn go_together(record: Record, cited: Str, debts: [Text]) -> Bool {
   }
 }
 
-// They also keep stray charges apart, so a mistyped one never unlinks another debt.
+// The debt leads to a decision that has been replaced since the filing.
+pub spec fn ends_replaced(record: Record, cited: Str, debt: Str?) -> Bool {
+  linking.link(record, cited, debt) is :decision(id)
+    and record.notices.get(id) is some(decision)
+    and decision.replacements(debt).size > 0
+}
+
+// They also keep stray charges apart, so a mistyped one never unlinks another debt. And if their
+// decision has been replaced for one, it has been for all.
 pub spec fn belong_together(
   record: Record,
   challenge: Challenge,
@@ -61,6 +69,7 @@ pub spec fn belong_together(
   opaque
   go_together(record, cited, debts) and every debt in debts {
     is_stray(record, challenge, cited, debt) == is_stray(record, challenge, cited, debts[0])
+      and ends_replaced(record, cited, debt) == ends_replaced(record, cited, debts[0])
   }
 }
 
@@ -90,7 +99,10 @@ pub fn split(record: Record, challenge: Challenge) -> List<List<Text>> {
   if all.size < 2 { return [all] }
   if not reaches_by_debt(record, cited) {
     proof undivided_debts_go_together(record, cited, all)
-    prove every debt in all { not is_stray(record, challenge, cited, debt) } by {
+    prove every debt in all {
+      not is_stray(record, challenge, cited, debt)
+        and ends_replaced(record, cited, debt) == ends_replaced(record, cited, none)
+    } by {
       undivided_links_agree(record, cited, debt)
     }
 
@@ -241,6 +253,13 @@ proof fn one_course(
     same_entries_same_way(record, cited, debt, debts[0])
     same_entries_same_way(record, cited, debts[0], debt)
   }
+
+  prove every debt in debts {
+    ends_replaced(record, cited, debt) == ends_replaced(record, cited, debts[0])
+  } by {
+    same_entries_same_end(record, cited, debt, debts[0])
+    same_entries_same_end(record, cited, debts[0], debt)
+  }
 }
 
 proof fn same_entries_same_way(record: Record, cited: Str, a: Str, b: Str) {
@@ -261,6 +280,25 @@ proof fn same_entries_same_way(record: Record, cited: Str, a: Str, b: Str) {
     }
 
     alike_shares_way(record, cited, a, b, chain)
+  }
+}
+
+proof fn same_entries_same_end(record: Record, cited: Str, a: Str, b: Str) {
+  require entries_on_way(record, cited, a) == entries_on_way(record, cited, b)
+
+  claim if ends_replaced(record, cited, a) { ends_replaced(record, cited, b) }
+
+  same_entries_same_way(record, cited, a, b)
+  if linking.link(record, cited, a) is :decision(id) {
+    prove linking.link(record, cited, b) is :decision(same) and same == id
+    prove linking.way_from(record, cited, a).has(id)
+    if entries_on_way(record, cited, a).first_where(entry => entry.0 == id) is some(entry) {
+      prove says(entry.1, record.notices[id], a)
+      prove says(entry.1, record.notices[id], b)
+      if record.notices[id].replacements(a).first() is some(later) {
+        prove record.notices[id].replacements(b).has(later)
+      }
+    }
   }
 }
 
@@ -317,6 +355,8 @@ proof fn undivided_links_agree(record: Record, cited: Str, debt: Str) {
   require not reaches_by_debt(record, cited)
 
   claim if linking.link(record, cited, debt) is :decision(id) { not has_by_debt(record, id) }
+  claim ends_replaced(record, cited, debt) == ends_replaced(record, cited, none)
 
   undivided_same_way(record, cited, debt, none)
+  undivided_same_way(record, cited, none, debt)
 }

@@ -377,6 +377,13 @@ internal fn remaining_parts(rules: Rules, record: Record, challenge: Challenge) 
         and not screen_part(rules, record, challenge, debts).has_conflicting_dates())
   }
 
+  // Nor is one dropped if its decision has been replaced since the filing.
+  claim every debts in all {
+    if challenge.citation() is some(cited) and parts.ends_replaced(record, cited, lead(debts)) {
+      any each in result { each.debts == debts }
+    }
+  }
+
   screened = parts.split(record, challenge)
     .map(debts => Part { debts, outcome: screen_part(rules, record, challenge, debts) })
   prove every at, debts in all {
