@@ -15,6 +15,7 @@ None.
 9. An appellant who does just what the letter says pays nothing twice, and gets no second list for want of a signature. A second list may come in only three ways. An unlinked challenge or part may get one about its decision's papers. Correcting a citation or the name of a charge may bring one for what depends on that answer, such as a prepayment. If the report says that the track may change, one may ask for the rest of the fee.
 10. Each debt that a challenge disputes is in exactly one part, unless nothing of it is left to dispute, and is registered only against the decision in force for that debt.
 11. The list has at most one line about the fee, and it asks for exactly the assigned track's fee, less what has been paid.
+12. A part is never dropped if its decision has been replaced since the filing.
 
 ## Other rules
 - SPEC.md names no jurisdiction, so every period, paper, fee and threshold comes from the registry's rules.
@@ -62,6 +63,6 @@ None.
 - A challenge whose way reaches a notice with `by_debt` is screened in parts. Each debt is followed from the cited notice, and debts share a part if their entries say the same at every notice on the way. An empty entry says the same as none, and neither order nor repetition in `replaced_by` says anything.
 - Unknown charges whose way ends at a notice with `by_debt` form their own part there. It's unlinked, so that notice isn't tested for it, and the appellant is asked which charge is disputed.
 - Every rule above that speaks of a challenge holds of each part. A part has the challenge's citation and papers, but only its own debts.
-- A part that would be referred for having nothing in dispute is dropped with all its defects, unless it has a debt that's left out, a sum that only reminders demand or conflicting delivery dates. If every part has nothing in dispute, no debt left out and no such sum, all are kept.
+- A part that would be referred for having nothing in dispute is dropped with all its defects, unless it has a debt that's left out, a sum that only reminders demand, conflicting delivery dates or a decision that has been replaced since the filing. If every part has nothing in dispute, no debt left out and no such sum, all are kept.
 - If several parts remain, they're numbered 1.1, 1.2 and so on, by where their first debts stand among the challenge's. A lone part keeps the challenge's plain number.
 - A draft that has defects says which debts each numbered part concerns, in one block after its title, and in the challenge's order.

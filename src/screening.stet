@@ -409,7 +409,7 @@ fn without_won(record: Record, challenge: Challenge, take screened: List<Part>) 
 
   claim every own in all {
     (any each in result { identical(each, own) })
-      or (own.seems_won() and not own.outcome.has_conflicting_dates())
+      or (own.seems_won() and not own.outcome.must_be_kept())
   }
 
   claim if share_no_debt(all) { share_no_debt(result) }
@@ -426,9 +426,7 @@ fn without_won(record: Record, challenge: Challenge, take screened: List<Part>) 
 
     invariant kept.size > 0 or every done in all[..at] { done.is_won(record, challenge) }
 
-    if not each.is_won(record, challenge) or each.outcome.has_conflicting_dates() {
-      kept.push(each)
-    }
+    if not each.is_won(record, challenge) or each.outcome.must_be_kept() { kept.push(each) }
   }
 
   kept
@@ -453,7 +451,11 @@ fn Part.is_won(self, record: Record, challenge: Challenge) -> Bool {
     and demand_defects(record, challenge, @debts, cited, source).is_empty()
 }
 
-// That question always goes to a judge, so the part is never dropped.
+// These questions always go to a judge, even for a part that the appellant has won.
+fn Outcome.must_be_kept(self) -> Bool {
+  @has_conflicting_dates() or @defects.any(defect => defect is :replaced_after_filing(_))
+}
+
 pub fn Outcome.has_conflicting_dates(self) -> Bool {
   @defects.any(defect => defect is :lateness_disputed(_))
 }
@@ -505,6 +507,12 @@ internal fn screen_part(
       and timeliness.is_disputed(rules, notice, limit) {
     result.recommendation is :refer
       and any defect in result.defects { defect is :lateness_disputed(_) }
+  }
+
+  claim if result.decision is some(id)
+      and record.notices.get(id) is some(notice)
+      and notice.replacements(lead(debts)).size > 0 {
+    any defect in result.defects { defect is :replaced_after_filing(_) }
   }
 
   claim if result.disputed.size == 0 and not result.is_amount_unknown() {
@@ -631,6 +639,8 @@ fn decision_defects(
       and timeliness.is_disputed(rules, notice, limit) {
     any defect in result { defect is :lateness_disputed(_) }
   }
+
+  claim if notice.replacements(debt).size > 0 { result is [:replaced_after_filing(_), ..] }
 
   found = linking.later_replacements(id, notice, debt) + standing.check(rules, record, id, notice)
   kind = rules.kinds.get(notice.kind) else return found + [:unknown_kind(notice.kind)]
