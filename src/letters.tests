@@ -162,6 +162,31 @@ test "a debt that a challenge names at 0.00 isn't left out" {
     == [`1. Notice R has no charge "tax22". Say which one you dispute. (challenge 1)`]
 }
 
+pub fn reminder(on: Str, take original: Name, sums: [(Text, Amount)]) -> Notice {
+  Notice { ..posted("reminder", on, sums), restates: original }
+}
+
+// The one challenge cites M, a reminder of A that lists nothing.
+pub fn through_bare_reminder(take appeal: Filing) -> Filing {
+  appeal.record.notices["M"] = reminder("2025-08-01", "A", [])
+  appeal.challenges = [citing("M")]
+  appeal
+}
+
+test "citing a reminder that lists no sums doesn't hide a debt that's left out" {
+  var appeal = through_bare_reminder(reviewed(first_year))
+  expect advice(appeal) == [:refer]
+  expect printed(appeal).contains("with 8,000.00 in dispute\n  It may change")
+  expect items(screened(appeal))
+    == [`1. Notice R doesn't say what became of "tax22", which A charged. (challenge 1)`]
+
+  appeal.challenges = [citing("M", first_year)]
+  expect advice(appeal) == [:register] and screened(appeal).assignment.total == 8000
+
+  appeal = through_bare_reminder(reviewed(first_year + [("tax22", 0), ("pen", 500)]))
+  expect advice(appeal) == [:register] and screened(appeal).assignment.total == 8500
+}
+
 test "a debt that's left out needs no prepayment, and hides no other defect" {
   appeal = filed(
     [

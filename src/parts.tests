@@ -2,7 +2,9 @@
 import json
 import ./cases { Change, Division, divided, varied }
 import ./filing { Amount, Filing, Name, Payment }
-import ./letters { citing, filed, items, posted, printed, recent, replaced, screened }
+import ./letters {
+  citing, filed, items, posted, printed, recent, replaced, screened, through_bare_reminder,
+}
 import ./report
 import ./samples { charges, day, delivered, screen_whole }
 import ./screening { screen_challenge }
@@ -175,6 +177,41 @@ test "if the cited notice lists nothing, the debts are those of the first notice
   var appeal = through_bare_demand(year_by_year(), "A")
   appeal.record.notices["R21"].charges["interest"] = 100
   expect summary(appeal) == both_registered
+}
+
+// B takes the place of A, which lists these debts, but B has only tax21, which R has reviewed.
+fn amended_from(listed: [(Text, Amount)]) -> Filing {
+  amended = Notice {
+    ..posted("assessment", "2025-09-01", [("tax21", 8000)]),
+    by_debt: Map.of_pairs([("tax21", by("R"))]),
+  }
+
+  through_bare_reminder(
+    filed(
+      [
+        ("A", replaced("assessment", "2025-06-02", listed, "B")),
+        ("B", amended),
+        ("R", recent("review decision", [("tax21", 8000)])),
+      ],
+      [citing("A")],
+    )
+  )
+}
+
+test "a debt that's left out before the first notice with by_debt doesn't hold up the others" {
+  appeal = amended_from([("tax21", 8000), ("tax22", 7000)])
+  expect summary(appeal) == ["1.1 register R 8000.00", "1.2 refer B"]
+  expect screened(appeal).outcomes[1].debts == ["tax22"]
+  expect items(screened(appeal))
+    .has(`3. Notice B doesn't say what became of "tax22", which A charged. (challenge 1.2)`)
+}
+
+test "debts that were left out come last, in the order first listed, and cancelled ones don't come" {
+  var appeal = amended_from([("z", 0), ("cancelled", 1), ("y", 1), ("tax21", 8000)])
+  appeal.record.notices["A"].replaced_by = ["A2"]
+  appeal.record.notices["A2"] =
+    replaced("assessment", "2025-08-15", [("x", 1), ("y", 1), ("z", 1), ("cancelled", 0)], "B")
+  expect debts_of(appeal.record, appeal.challenges[0]) == ["tax21", "z", "y", "x"]
 }
 
 test "debts share a part only if their entries say the same, however they're written" {
