@@ -110,6 +110,51 @@ proof fn kept_or_lowered(
   }
 }
 
+// A challenge that names no sums, to a notice that lists none, covers all that was charged on its
+// way. So a debt that a replaced notice charged, and that nothing has listed since, reaches a
+// judge.
+pub proof fn a_bare_citation_hides_no_debt(
+  rules: Rules,
+  record: Record,
+  challenge: Challenge,
+  chain: Chain,
+  charge: Text,
+  charged_at: Int,
+) {
+  require challenge.citation() is some(cited) and chain.reaches_decision(record, cited, charge)
+  require challenge.disputes.size == 0, record.notices[chain.ids[0]].charges.size == 0
+  require chain.lists_last(record, charge, charged_at)
+  require amounts.cents(record.notices[chain.ids[charged_at]].charges, charge) > 0
+  require not record.notices[chain.end()].charges.has(charge)
+
+  claim if remaining_parts(rules, record, challenge) returns kept {
+    any each in kept {
+      each.debts.has(charge) and each.outcome.recommendation is :refer
+    }
+  }
+
+  if remaining_parts(rules, record, challenge) returns kept {
+    if challenge.citation() is some(cited) {
+      prove linking.last_to_charge(record, cited, charge) is not none
+      prove parts.is_debt_of(record, challenge, charge)
+      all = parts.split(record, challenge)
+      if all.find_where(own => own.has(charge)) is some(at) {
+        debts = all[at]
+        prove chain.reaches_decision(record, cited, lead(debts))
+        prove linking.link(record, cited, lead(debts)) is :decision(id) and id == chain.end()
+        prove not soundness.is_none_left_out(
+          record,
+          challenge,
+          debts,
+          cited,
+          record.notices[chain.end()],
+        )
+        prove any each in kept { each.debts == debts }
+      }
+    }
+  }
+}
+
 // A part is linked only to the decision that's in force for each of its debts, where that debt's
 // own way ends.
 pub proof fn each_debt_has_its_own_decision(

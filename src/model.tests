@@ -391,6 +391,23 @@ fn listing_notice(record: Record, challenge: Challenge) -> Notice? {
   if cited.charges.size > 0 { cited } else { record.notices[way[way.size - 1]] }
 }
 
+fn left_out_on_the_way(record: Record, challenge: Challenge) -> List<Text> {
+  journey = journey_of(record, challenge, "no debt")
+  :decision(end) = journey.target else return []
+  if record.notices[journey.way[0]].charges.size > 0 { return [] }
+
+  var debts = List<Text>()
+  for id in journey.way {
+    for debt, _ in record.notices[id].charges {
+      if left_out(record, challenge, journey.way[0], end, debt) is not none {
+        debts.push_unique(debt)
+      }
+    }
+  }
+
+  debts
+}
+
 fn is_won(record: Record, challenge: Challenge, outcome: Outcome) -> Bool {
   if not outcome.defects.any(defect => defect is :nothing_in_dispute(_)) { return false }
   if outcome.defects.any(defect => defect is :debt_left_out(_)) { return false }
@@ -410,7 +427,7 @@ fn expected_outcomes(
 ) -> List<Outcome> {
   var debts = challenge.disputes.keys()
   if debts.is_empty() and listing_notice(record, challenge) is some(notice) {
-    debts = notice.charges.keys()
+    debts = notice.charges.keys() + left_out_on_the_way(record, challenge)
   }
 
   var groups = List<List<Journey>>()
@@ -680,6 +697,13 @@ test "the model agrees on every chain of four notices" {
     appeal.challenges.push(Challenge { ..appeal.challenges[0], disputes })
   }
 
+  appeal.record.notices["bare"] = Notice {
+    ..appeal.record.notices["3"],
+    charges: Map(),
+    restates: "0",
+  }
+
+  appeal.challenges.push(Challenge { ..appeal.challenges[0], notice: "bare" })
   expect_agreement(model_rules(), appeal)
 }
 
