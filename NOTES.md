@@ -33,7 +33,7 @@ None.
 - A review decision cures a late request for review, so the request's date isn't tested, even if the delivery dates conflict.
 - An appeal against silence is open from the day after the authority's time ends. It needs a request for review that was in time, under the same rules of delivery.
 - Standing belongs to an addressee, or to someone who acts for one in a capacity that the rules list. Anyone else goes to a judge. Of several capacities, the list asks for the one with the fewest different defects, and prefers one that needs no judge.
-- A challenge's debts are those in its `disputes`, or else those that the cited notice lists. If that lists none, they're those of the first notice with `by_debt` on its way, or else the decision's. With no `disputes`, each is disputed at the linked decision's amount.
+- A challenge's debts are those in its `disputes`, or else those that the cited notice lists. If that lists none, they're those of the first notice with `by_debt` on its way, or else the decision's. After them come any that were left out on the way to that notice, in the order in which the notices on the way first list them, reminders included. With no `disputes`, each is disputed at the linked decision's amount.
 - A disputed sum is cut to what the linked decision charges. If nothing is left, the challenge goes to a judge.
 - A challenge also goes to a judge if it disputes a sum that only reminders demand: more than any decision or replaced notice in its chain charges. That part doesn't count toward the track. So a challenge to the whole of a reminder that adds a fee goes to a judge.
 - Only the cited notice's sums give that defect. If it lists nothing, a sum that only a later reminder demands keeps its part from being dropped, but doesn't keep it from being registered.

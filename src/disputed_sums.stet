@@ -136,6 +136,7 @@ pub proof fn a_bare_citation_hides_no_debt(
   if remaining_parts(rules, record, challenge) returns kept {
     if challenge.citation() is some(cited) {
       prove linking.last_to_charge(record, cited, charge) is not none
+      parts.the_common_way_is_linked(record, cited, charge, chain)
       prove parts.is_debt_of(record, challenge, charge)
       all = parts.split(record, challenge)
       if all.find_where(own => own.has(charge)) is some(at) {

@@ -11,18 +11,75 @@ pub spec fn is_debt_of(record: Record, challenge: Challenge, debt: Str) -> Bool 
 
   linking.link(record, cited_id, none) is :decision(id)
     and record.notices.get(id) is some(notice)
-    and notice.charges.has(debt)
+    and (notice.charges.has(debt) or linking.last_to_charge(record, cited_id, debt) is not none)
 }
 
 // Returns the challenge's debts, in its own order.
 pub fn debts_of(record: Record, challenge: Challenge) -> List<Text> {
   claim every debt: Text { result.has(debt) == is_debt_of(record, challenge, debt) }
+  claim if challenge.disputes.size > 0 { result == challenge.disputes.keys() }
+  claim if challenge.disputes.size == 0
+      and challenge.citation() is some(id)
+      and source_of_debts(record, id) is some(notice) {
+    if record.notices[id].charges.size > 0 {
+      result == notice.charges.keys()
+    } else {
+      left_out_before(record, id, notice) returns _
+        and result == notice.charges.keys() + left_out_before(record, id, notice)
+    }
+  }
 
   if not challenge.disputes.is_empty() { return challenge.disputes.keys() }
 
   cited_id = challenge.citation() else return []
-  notice = source_of_debts(record, cited_id) else return []
-  notice.charges.keys()
+  source = source_of_debts(record, cited_id) else return []
+  if not record.notices[cited_id].charges.is_empty() { return source.charges.keys() }
+
+  source.charges.keys() + left_out_before(record, cited_id, source)
+}
+
+// The debts that were left out on the way to `source`, in the order first listed.
+pub fn left_out_before(record: Record, cited: Str, source: Notice) -> List<Text> {
+  proved require linking.link(record, cited, none) is :decision(id)
+    and identical(record.notices[id], source)
+
+  claim every debt: Text {
+    result.has(debt) == is_left_out_before(record, cited, source, debt)
+  }
+
+  claim listed_on_way(record, cited) returns _
+    and result == listed_on_way(record, cited)
+      .filter(debt => is_left_out_before(record, cited, source, debt))
+
+  prove every debt: Text {
+    if is_left_out_before(record, cited, source, debt) {
+      any id in linking.way_from(record, cited, none) {
+        record.notices.get(id) is some(notice) and notice.charges.has(debt)
+      }
+    }
+  } by {
+    an_unlisted_debt_goes_no_further(record, cited, debt)
+  }
+
+  listed_on_way(record, cited).filter(debt => is_left_out_before(record, cited, source, debt))
+}
+
+pub fn listed_on_way(record: Record, cited: Str) -> List<Text> {
+  claim every id in linking.way_from(record, cited, none) {
+    if record.notices.get(id) is some(notice) {
+      every debt, _ in notice.charges { result.has(debt) }
+    }
+  }
+
+  Set.of(linking.way_from(record, cited, none).flat_map(id => listed_by(record, id))).keys()
+}
+
+pub fn is_left_out_before(record: Record, cited: Str, source: Notice, debt: Str) -> Bool {
+  not source.charges.has(debt) and linking.last_to_charge(record, cited, debt) is not none
+}
+
+pub fn listed_by(record: Record, id: Str) -> List<Text> {
+  (record.notices.get(id) else return []).charges.keys()
 }
 
 // This is the cited notice. If that lists nothing, it's the first on the way to have `by_debt`, or
@@ -108,6 +165,21 @@ pub fn split(record: Record, challenge: Challenge) -> List<List<Text>> {
 
     return [all]
   }
+
+  by_course(record, challenge, cited, all)
+}
+
+fn by_course(record: Record, challenge: Challenge, cited: Str, all: [Text]) -> List<List<Text>> {
+  claim result.size > 0 or all.size == 0
+  claim every debt: Text {
+    all.has(debt) == any debts in result { debts.has(debt) }
+  }
+
+  claim every j in 0..result.size {
+    every i in 0..j { are_apart(result[i], result[j]) }
+  }
+
+  claim every debts in result { belong_together(record, challenge, cited, debts) }
 
   groups = all.group_by(debt => course_of(record, challenge, cited, debt))
   prove every course, debts in groups {
@@ -309,6 +381,39 @@ pub proof fn an_undivided_way_is_common(record: Record, cited: Str, debt: Str?, 
   claim chain.reaches_decision(record, cited, none)
 
   alike_shares_way(record, cited, debt, none, chain)
+}
+
+pub proof fn an_undivided_way_serves_all(record: Record, cited: Str, debt: Str?, chain: Chain) {
+  require chain.reaches_decision(record, cited, none)
+  require every id in chain.ids { not has_by_debt(record, id) }
+
+  claim chain.reaches_decision(record, cited, debt)
+
+  alike_shares_way(record, cited, none, debt, chain)
+}
+
+proof fn an_unlisted_debt_goes_no_further(record: Record, cited: Str, debt: Str) {
+  claim every chain: Chain {
+    if chain.reaches_decision(record, cited, none)
+        and not record.notices[chain.end()].charges.has(debt) {
+      chain.reaches_decision(record, cited, debt)
+    }
+  } by {
+    prove every at in 0..chain.ids.size - 1 {
+      linking.leads_to(record, chain.ids[at], chain.ids[at + 1], none)
+    }
+
+    alike_shares_way(record, cited, none, debt, chain)
+  }
+}
+
+// If any debt leads to a decision, the way that they all share isn't broken.
+pub proof fn the_common_way_is_linked(record: Record, cited: Str, debt: Str, chain: Chain) {
+  require chain.reaches_decision(record, cited, debt)
+
+  claim linking.link(record, cited, none) is :decision(_)
+
+  if not reaches_by_debt(record, cited) { undivided_same_way(record, cited, debt, none) }
 }
 
 // Up to the first notice with `by_debt`, every debt has the same way, and `link` stops there.
