@@ -1,6 +1,8 @@
 // Whole filings under the example's rules, and what the appellant reads about each.
 import json
-import ./filing { Amount, Challenge, Challenges, Filing, Name, Notice, Paper, Payment, Record }
+import ./filing {
+  Amount, Capacity, Challenge, Challenges, Filing, Name, Notice, Paper, Payment, Record,
+}
 import ./report
 import ./rules { Requirement, Rules }
 import ./samples { charges, day, delivered, record_of }
@@ -251,6 +253,48 @@ test "a request to waive the fee counts only among the filing's papers" {
 
   appeal.record.papers.push(request)
   expect advice(appeal) == [:refer, :refer, :refer, :refer]
+}
+
+// The one challenge cites P, and nothing has been prepaid.
+fn large_penalty(issued_on: Str = "2026-02-20") -> Filing {
+  filed([("P", posted("penalty", issued_on, [("pen", 300000)]))], [citing("P")])
+}
+
+const large_request: Str =
+  "Pay the 30,000.00 that is outstanding of the prepayment on pen. (challenge 1)"
+
+test "no prepayment is asked on a decision that has been replaced since the filing" {
+  var appeal = large_penalty()
+  appeal.record.notices["P"].replaced_by = ["P2"]
+  appeal.record.notices["P2"] = posted("penalty", "2026-03-11", [("pen", each<Amount>(0, 300000))])
+  if each(false, true) { appeal.record.papers.push(hardship()) }
+  expect items(screened(appeal))
+    == ["1. Notice P was replaced by P2 after the appeal was filed. (challenge 1)"]
+  expect screened(appeal).assignment.track == "complex"
+}
+
+test "no prepayment is asked on someone else's decision, except of one who acts for them" {
+  var appeal = large_penalty()
+  appeal.record.notices["P"].addressees = ["Bob"]
+  var of_heir = copy appeal
+  of_heir.record.capacities = [Capacity { name: "heir", person: "Bob" }]
+  expect items(screened(of_heir))
+    == ["1. Supply the grant of probate to act for Bob. (challenge 1)", "2. {large_request}"]
+
+  var strict = example_rules()
+  strict.capacities["heir"][0].is_curable = false
+  expect items(screening.screen(strict, of_heir))[0] == "1. {large_request}"
+
+  if each(false, true) { appeal.record.papers.push(hardship()) }
+  expect items(screened(appeal)) == [
+    "1. Notice P isn't addressed to the appellant, or to anyone they may act for. (challenge 1)",
+  ]
+  expect screened(appeal).assignment.track == "complex"
+}
+
+test "a late appeal is still asked for its prepayment" {
+  appeal = large_penalty("2026-01-05")
+  expect advice(appeal) == [:refer] and items(screened(appeal))[0] == "1. {large_request}"
 }
 
 // Each of these penalties on the debt pen has its own challenge.
