@@ -1,6 +1,6 @@
 // Works out what one challenge puts in dispute. `wanted` is its `disputes`, and `debts` are the
 // debts that are being screened.
-import ./defects { Defect, NamedCharge, any_about_fee, any_needs_judge }
+import ./defects { Defect, NamedCharge, any_about_fee, any_about_prepayment, any_needs_judge }
 import ./filing { Amount, Charges, Notice }
 
 // If the challenge names no sums, it disputes each debt in full.
@@ -55,7 +55,7 @@ pub fn in_order_of(notice: Notice, debts: [Text]) -> List<Text> {
 pub fn check(id: Str, unknown: [Text], in_dispute: Charges) -> List<Defect> {
   claim result.is_empty() == (unknown.size == 0 and in_dispute.size > 0)
   claim any_needs_judge(result) == (unknown.size == 0 and in_dispute.size == 0)
-  claim not any_about_fee(result)
+  claim not any_about_fee(result), not any_about_prepayment(result)
   claim if unknown.size > 0 { result.size > 0 and result[0] is :unknown_charge(_) }
 
   if unknown.is_empty() and in_dispute.is_empty() { return [:nothing_in_dispute(id)] }

@@ -106,6 +106,19 @@ proof fn about_fee_in_either(a: [Defect], b: [Defect]) {
   claim any_about_fee(a + b) == (any_about_fee(a) or any_about_fee(b))
 }
 
+// One of them asks for a prepayment, or puts its waiver to a judge.
+pub spec fn any_about_prepayment(found: [Defect]) -> Bool {
+  opaque
+  any defect in found {
+    defect is :unpaid(owed) | :waiver_requested(owed) and owed.charge is not none
+  }
+}
+
+proof fn about_prepayment_in_either(a: [Defect], b: [Defect]) {
+  about any_about_prepayment(a + b)
+  claim any_about_prepayment(a + b) == (any_about_prepayment(a) or any_about_prepayment(b))
+}
+
 pub spec fn any_needs_judge(found: [Defect]) -> Bool {
   opaque
   any defect in found { not defect.is_curable() }

@@ -1,12 +1,14 @@
-// Proves that no disputed money drops out of a registered challenge, or with a part that's dropped.
-// This module has no code.
+// Proves that no disputed money drops out of a registered challenge, or with a part that's dropped,
+// and that none has to be prepaid needlessly. This module has no code.
 import ./amounts
+import ./defects
 import ./filing { Challenge, Record }
 import ./linking { Chain }
 import ./parts { lead }
 import ./rules { Rules }
 import ./screening { remaining_parts }
 import ./soundness
+import ./standing
 
 // A notice that asked for this much was replaced, and one further on lists the debt at less. That
 // one is no mere reminder: it's the decision, or was itself replaced on the way there.
@@ -211,6 +213,28 @@ pub proof fn a_replaced_decision_is_never_dropped(
         prove any each in kept { each.debts == debts }
         prove not soundness.end_unknown(record, challenge, debts)
       }
+    }
+  }
+}
+
+// Nobody is asked to prepay on a decision that has been replaced, for any of the part's debts, or
+// against which they have no standing.
+pub proof fn no_needless_prepayment(rules: Rules, record: Record, challenge: Challenge, at: Size) {
+  claim if remaining_parts(rules, record, challenge) returns kept {
+    if kept.get(at) is some(each) and defects.any_about_prepayment(each.outcome.defects) {
+      challenge.citation() is some(cited)
+        and (every debt in each.debts { not parts.ends_replaced(record, cited, debt) })
+        and each.outcome.decision is some(id)
+        and not standing.is_stranger(rules, record, record.notices[id])
+    }
+  }
+
+  if remaining_parts(rules, record, challenge) returns kept {
+    if kept.get(at) is some(each)
+        and defects.any_about_prepayment(each.outcome.defects)
+        and challenge.citation() is some(cited) {
+      prove soundness.owes_prepayment(rules, record, challenge, each.debts)
+      prove parts.belong_together(record, challenge, cited, each.debts)
     }
   }
 }

@@ -58,7 +58,7 @@ pub fn link(record: Record, cited: Str, debt: Str?) -> Target {
 
   claim if is_in_force(record, cited, debt) { result is :decision(found) and found == cited }
   claim if result is :unlinked(defect) { defect.is_curable() == not record.notices.has(cited) }
-  claim if result is :unlinked(defect) { not defect.is_about_fee() }
+  claim if result is :unlinked(defect) { defect is not :unpaid(_) | :waiver_requested(_) }
 
   // It's a decision that the cited notice leads to, and one is found whenever there is one.
   claim if result is :decision(found) {

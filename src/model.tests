@@ -327,6 +327,8 @@ fn Model.test_decision(edit self, challenge: Challenge, cited_id: Str, id: Str) 
 
   @need_papers(kind.papers, decision.papers, :notice(id))
   rule = kind.prepayment else return disputed
+  if decision.replaced_by.size > 0 or @found.has(:no_standing(id)) { return disputed }
+
   on_the_way = stops_from(@record, cited_id).flat_map(stop => stop.notice.papers)
   lodged = @record.papers + challenge.papers + on_the_way
   for debt, _ in disputed {

@@ -1,6 +1,8 @@
 // Compares the papers that were lodged with those that the rules require.
 import time { Date }
-import ./defects { Defect, Missing, Subject, Wanted, any_about_fee, any_needs_judge }
+import ./defects {
+  Defect, Missing, Subject, Wanted, any_about_fee, any_about_prepayment, any_needs_judge,
+}
 import ./filing { Paper, Record }
 import ./rules { Requirement }
 
@@ -37,7 +39,7 @@ pub fn check(
 ) -> List<Defect> {
   claim result.is_empty() == are_complete(record, required, lodged)
   claim any_needs_judge(result) == are_beyond_cure(record, required, lodged)
-  claim not any_about_fee(result)
+  claim not any_about_fee(result), not any_about_prepayment(result)
   claim every defect in result {
     if defect is :missing_paper(missing) {
       missing.needs_signature == must_be_signed(required, missing.paper)

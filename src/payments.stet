@@ -1,7 +1,7 @@
 // Tests the filing fee, and the share of a charge that has to be paid before it can be appealed.
 import time { Date }
 import ./amounts
-import ./defects { Defect, Listed, Owed, any_about_fee, any_needs_judge }
+import ./defects { Defect, Listed, Owed, any_about_fee, any_about_prepayment, any_needs_judge }
 import ./filing { Amount, Charges, Money, Name, Notice, Paper, Payment, Record }
 import ./papers
 import ./rules { Fee, Percent, Prepayment }
@@ -64,6 +64,7 @@ pub fn check_prepayment(
     == every charge, _ in disputed { is_share_paid(rule, record, notice, charge) }
   claim any_needs_judge(result) == (result.size > 0 and is_waiver_asked)
   claim not any_about_fee(result)
+  claim any_about_prepayment(result) == (result.size > 0)
 
   disputed.keys().filter_map(charge => {
     charged = notice.charges.get(charge) else panic("only what a decision charges is disputed")

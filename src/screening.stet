@@ -5,7 +5,9 @@ pub module
 import json { Json }
 import time { Date }
 import ./amounts
-import ./defects { Defect, Found, LeftOut, Listed, NamedCharge, any_about_fee, any_needs_judge }
+import ./defects {
+  Defect, Found, LeftOut, Listed, NamedCharge, any_about_fee, any_about_prepayment, any_needs_judge,
+}
 import ./filing { Challenge, Charges, Filing, Notice, Record }
 import ./labels { Label, are_rising }
 import ./linking
@@ -519,6 +521,9 @@ internal fn screen_part(
     soundness.are_settled(record, challenge, debts)
   }
 
+  claim any_about_prepayment(result.defects)
+    == soundness.owes_prepayment(rules, record, challenge, debts)
+
   // Every sound challenge is registered, and no other is.
   claim (result.recommendation is :register) == soundness.is_sound(rules, record, challenge, debts)
 
@@ -629,7 +634,7 @@ fn decision_defects(
 ) -> List<Defect> {
   claim result.is_empty() == soundness.is_open_to_appeal(rules, record, notice, debt)
   claim any_needs_judge(result) == referral.decision_needs_judge(rules, record, notice, debt)
-  claim not any_about_fee(result)
+  claim not any_about_fee(result), not any_about_prepayment(result)
   claim if result.is_empty() {
     limit_of(rules, record, notice, debt) is some(limit)
       and timeliness.is_timely(rules, notice, limit)
@@ -660,7 +665,7 @@ fn demand_defects(
 ) -> List<Defect> {
   claim result.is_empty() == soundness.is_all_decided(record, challenge, debts, id, cited)
   claim every defect in result { defect is :undecided_demand(_) }
-  claim not any_about_fee(result)
+  claim not any_about_fee(result), not any_about_prepayment(result)
   claim any_needs_judge(result) == not result.is_empty()
 
   amounts.disputed(challenge.disputes, debts, cited).filter_map((charge, sum) => {
@@ -682,7 +687,7 @@ fn left_out_defects(
   claim result.is_empty()
     == soundness.is_none_left_out(record, challenge, debts, cited_id, decision)
   claim every defect in result { defect is :debt_left_out(_) }
-  claim not any_about_fee(result)
+  claim not any_about_fee(result), not any_about_prepayment(result)
   claim any_needs_judge(result) == not result.is_empty()
 
   amounts.in_order_of(cited, debts).filter_map(charge => {
@@ -708,6 +713,7 @@ fn prepayment_defects(
 
   claim result.is_empty() == is_prepaid
   claim not any_about_fee(result)
+  claim any_about_prepayment(result) == not is_prepaid
   claim any_needs_judge(result)
     == (not is_prepaid
       and referral.asks_to_waive_prepayment(
@@ -744,7 +750,7 @@ fn asks_to_waive(
 fn filing_defects(rules: Rules, record: Record) -> List<Defect> {
   claim result.is_empty() == soundness.is_filing_sound(rules, record)
   claim any_needs_judge(result) == referral.filing_needs_judge(rules, record)
-  claim not any_about_fee(result)
+  claim not any_about_fee(result), not any_about_prepayment(result)
   claim every defect in result {
     if defect is :missing_paper(missing) {
       missing.needs_signature
@@ -772,7 +778,7 @@ fn route_defects(
 ) -> List<Defect> {
   claim result.is_empty() == soundness.is_route_open(rules, record, route, notice, debt)
   claim any_needs_judge(result) == referral.route_needs_judge(rules, record, route, notice, debt)
-  claim not any_about_fee(result)
+  claim not any_about_fee(result), not any_about_prepayment(result)
   claim if timeliness.limit_for(route, notice, debt, record.filed_on) is some(limit)
       and timeliness.is_disputed(rules, notice, limit) {
     any defect in result { defect is :lateness_disputed(_) }

@@ -152,6 +152,22 @@ pub spec fn are_settled(record: Record, challenge: Challenge, debts: [Text]) -> 
     and is_none_left_out(record, challenge, debts, cited_id, decision)
 }
 
+// Nobody owes one on a decision that has been replaced, or against which they have no standing.
+pub spec fn owes_prepayment(
+  rules: Rules,
+  record: Record,
+  challenge: Challenge,
+  debts: [Text],
+) -> Bool {
+  challenge.citation() is some(cited_id)
+    and linking.link(record, cited_id, lead(debts)) is :decision(id)
+    and record.notices.get(id) is some(decision)
+    and not end_unknown(record, challenge, debts)
+    and decision.replacements(lead(debts)).size == 0
+    and not standing.is_stranger(rules, record, decision)
+    and not is_prepaid(rules, record, challenge, debts, decision)
+}
+
 pub spec fn is_prepaid(
   rules: Rules,
   record: Record,
