@@ -1,7 +1,7 @@
 # Notes
 
 ## Open questions
-None.
+- **Is a prepayment asked of someone whose capacity lacks a paper that can't be supplied later?** It is today, as it is for a late appeal. They act in a capacity that the rules list, so they aren't told that they have no standing, and only the paper goes to a judge.
 
 ## Rules that must always hold
 1. One defective challenge never blocks a valid one in the same filing, and a defective part never blocks a valid one, even in the same challenge.
@@ -16,6 +16,7 @@ None.
 10. Each debt that a challenge disputes is in exactly one part, unless nothing of it is left to dispute, and is registered only against the decision in force for that debt.
 11. The list has at most one line about the fee, and it asks for exactly the assigned track's fee, less what has been paid.
 12. A part is never dropped if its decision has been replaced since the filing.
+13. Nobody is asked to prepay on a decision that has been replaced, or against which they have no standing.
 
 ## Other rules
 - SPEC.md names no jurisdiction, so every period, paper, fee and threshold comes from the registry's rules.
@@ -43,6 +44,7 @@ None.
 - The registry must use one id for each debt. If two challenges dispute different sums of one charge, they overlap, and the larger counts. To have two parts add up, the registry lists them as two charges.
 - The payments are one fee for the whole filing, and any prepayments that the rules demand.
 - A prepayment is a percentage of the whole of each disputed charge, rounded up to a cent. Money paid on one charge doesn't count for another.
+- A challenge whose decision has been replaced since the filing, or against which the appellant has no standing, gets no item about a prepayment or its waiver. It still counts toward the track and the fee. Lacking only a capacity's papers isn't a lack of standing here.
 - If decisions in force ask for different prepayments on one debt, the list has a line for each shortfall, beside its own challenges. Where the corrections have more than one, each adds that one payment of the largest meets them all. A sum that a judge is asked to waive isn't among them, and the JSON has no such sentence.
 - A shortfall is curable, unless a waiver was asked for, which needs a judge. For the fee, the request counts only among the filing's papers. For a prepayment, it also counts among the challenge's own, or those of any notice on the way from the cited one to the linked decision, both included. Another challenge's papers never count.
 - The request for a missing paper that's curable and needs a signature ends in ", signed." In the JSON, every `missing_paper` has `needs_signature`.

@@ -114,6 +114,7 @@ These are proved of the library, for all rules and filings. What's said of a cha
 - **Parts.** Each of a challenge's debts is in exactly one part, unless that part is dropped. A part is dropped only if its decision leaves nothing of it in dispute, and it has no unknown charge, no debt that's left out and no sum that only reminders demand. A debt whose decision has been replaced since the filing is never dropped, and goes to a judge. A debt that leads to a decision shares a part only with debts that go the same way, and the part is linked to no other decision. A challenge that meets no `by_debt` stays whole, and no two outcomes have the same label. *A dropped part's defects go with it. The rest of the grouping is only tested: that an unknown charge gets its own part, that requests for review divide debts, that like debts stay together, that a won part is in fact dropped, and the order.*
 - **Disputed money.** If the cited notice asks for a sum and the appellant disputes it, that sum isn't dropped with a part, and a registered challenge keeps it in dispute. The exception is where a notice that asked for it was replaced, and the decision, or another replaced notice further along the chain, lists that debt at a lower sum or at 0.00. If there are no `disputes` and the cited notice lists nothing, every debt that's left out on its way goes to a judge.
 - **The track.** A linked challenge disputes just the sums that [NOTES.md](NOTES.md) gives it. The total has each charge once, at the largest sum that any challenge disputes, and the track is the lowest that fits it. The track of the registered challenges is worked out in the same way. *The ids are taken on trust: a debt with two ids counts twice.*
+- **Prepayments.** A challenge has no item about a prepayment or its waiver if its decision has been replaced since the filing, or is addressed neither to the appellant nor to anyone for whom they claim a capacity that the rules list. Any other linked challenge has one exactly when a prepayment is short.
 - **The fee.** The list has one item about the fee if some of the assigned track's fee is outstanding, and otherwise none. It's for exactly that fee, less what was paid by the day of screening, and has the track's name exactly when `by_track` gave the fee. It's curable unless a waiver was asked for. It holds up every challenge, with one exception: those with no other defect are registered if the payments cover the fee of the track that they'd have by themselves, all together.
 - **The list.** It has every challenge's defects, each once, with just the challenges that it affects. The draft has one numbered line for each defect, under the heading for corrections if it's curable and the one for a judge if not. No name can break a line in two. Where it asks for several prepayments on one debt, the single payment that it works out is the largest of them.
 

@@ -40,6 +40,7 @@ pub fn check(
   claim result.is_empty() == are_complete(record, required, lodged)
   claim any_needs_judge(result) == are_beyond_cure(record, required, lodged)
   claim not any_about_fee(result), not any_about_prepayment(result)
+  claim every defect in result { defect is :missing_paper(_) | :unsigned_paper(_) }
   claim every defect in result {
     if defect is :missing_paper(missing) {
       missing.needs_signature == must_be_signed(required, missing.paper)

@@ -709,13 +709,15 @@ fn prepayment_defects(
     disputed.has(charge) == (amounts.disputed_cents(challenge.disputes, debts, notice, charge) > 0)
   }
 
-  spec is_prepaid = soundness.is_prepaid(rules, record, challenge, debts, notice)
+  spec is_owed = notice.replacements(lead(debts)).size == 0
+    and not standing.is_stranger(rules, record, notice)
+    and not soundness.is_prepaid(rules, record, challenge, debts, notice)
 
-  claim result.is_empty() == is_prepaid
+  claim result.is_empty() == not is_owed
   claim not any_about_fee(result)
-  claim any_about_prepayment(result) == not is_prepaid
+  claim any_about_prepayment(result) == is_owed
   claim any_needs_judge(result)
-    == (not is_prepaid
+    == (is_owed
       and referral.asks_to_waive_prepayment(
         rules,
         record,
@@ -727,6 +729,11 @@ fn prepayment_defects(
 
   kind = rules.kinds.get(notice.kind) else return []
   rule = kind.prepayment else return []
+
+  // Either of these sends the challenge to a judge, and the appellant may not owe the debt at all.
+  if not notice.replacements(lead(debts)).is_empty() { return [] }
+  if standing.is_stranger(rules, record, notice) { return [] }
+
   is_waiver_asked = asks_to_waive(rule, record, challenge, cited_id, lead(debts))
   payments.check_prepayment(rule, record, notice, disputed, is_waiver_asked)
 }

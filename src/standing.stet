@@ -22,15 +22,16 @@ pub spec fn can_show_standing(rules: Rules, record: Record, notice: Notice) -> B
 }
 
 // No paper could give the appellant standing against this notice.
-pub spec fn is_stranger(rules: Rules, record: Record, notice: Notice) -> Bool {
-  not notice.addressees.has(record.appellant) and every claimed in record.capacities {
+pub fn is_stranger(rules: Rules, record: Record, notice: Notice) -> Bool {
+  not notice.addressees.has(record.appellant) and record.capacities.all(claimed => {
     not (notice.addressees.has(claimed.person) and rules.capacities.has(claimed.name))
-  }
+  })
 }
 
 pub fn check(rules: Rules, record: Record, id: Str, notice: Notice) -> List<Defect> {
   claim result.is_empty() == has_standing(rules, record, notice)
   claim any_needs_judge(result) == not can_show_standing(rules, record, notice)
+  claim (result is [:no_standing(_)]) == is_stranger(rules, record, notice)
 
   if notice.addressees.has(record.appellant) { return [] }
 
