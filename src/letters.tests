@@ -189,6 +189,60 @@ test "citing a reminder that lists no sums doesn't hide a debt that's left out" 
   expect advice(appeal) == [:register] and screened(appeal).assignment.total == 8500
 }
 
+// R charges 10,000 of tax21. M1, M2 and so on are reminders of it that demand these sums, and each
+// replaces the one before. The challenge cites M1.
+fn reissued(demands: [Amount?]) -> Filing {
+  decision = posted("review decision", "2026-02-10", [("tax21", 10000)])
+  var appeal = filed([("R", decision)], [citing("M1")])
+  for at, demand in demands {
+    var notice = reminder(["2026-02-20", "2026-02-25", "2026-03-02"][at], "R", [])
+    if demand is some(sum) { notice.charges["tax21"] = sum }
+    if at + 1 < demands.size { notice.replaced_by = ["M{at + 2}"] }
+    appeal.record.notices["M{at + 1}"] = notice
+  }
+
+  appeal
+}
+
+test "a sum that only reminders demand goes to a judge, even if the cited one was reissued" {
+  appeal = each(
+    reissued([10400, 10400]),
+    reissued([10400, 10000.01]),
+    reissued([10400, none]),
+    reissued([10400, 10000, 10400]),
+  )
+
+  expect advice(appeal) == [:refer] and screened(appeal).assignment.total == 10000
+  expect items(screened(appeal))
+    == [`1. Notice M1 demands more for "tax21" than the decision that it repeats. (challenge 1)`]
+}
+
+test "a reissued reminder may lower the demand, but never raises it" {
+  var modest = reissued([10400, 10400])
+  modest.challenges = [citing("M1", [("tax21", 10000)])]
+  appeal =
+    each(modest, reissued([10400, 10000]), reissued([10400, 10000, none]), reissued([10000, 10400]))
+  expect advice(appeal) == [:register] and screened(appeal).assignment.total == 10000
+}
+
+test "a reminder that's reissued after the filing doesn't lower the demand" {
+  var appeal = reissued([10400, 10000])
+  appeal.record.notices["M2"].issued_on = day("2026-03-11")
+  expect advice(appeal) == [:refer]
+}
+
+test "a debt that's left out is called an excess only above what a replaced notice listed" {
+  var appeal = reissued([10000, 10000])
+  appeal.record.notices["M1"].charges["fee"] = 25
+  appeal.record.notices["M2"].charges["fee"] = each<Amount>(0, 25)
+  expect items(screened(appeal))
+    == [`1. Notice R doesn't say what became of "fee", which M1 charged. (challenge 1)`]
+
+  appeal = through_bare_reminder(reviewed(first_year))
+  appeal.record.notices["M"].charges = charges([("tax21", 8000), ("tax22", 7400)])
+  expect screened(appeal).outcomes[0].defects is [:undecided_demand(_), :debt_left_out(_)]
+}
+
 test "a debt that's left out needs no prepayment, and hides no other defect" {
   appeal = filed(
     [

@@ -3,7 +3,8 @@ import json
 import ./cases { Change, Division, divided, varied }
 import ./filing { Amount, Filing, Name, Payment }
 import ./letters {
-  citing, filed, items, posted, printed, recent, replaced, screened, through_bare_reminder,
+  citing, filed, items, posted, printed, recent, reminder, replaced, screened,
+  through_bare_reminder,
 }
 import ./report
 import ./samples { charges, day, delivered, screen_whole }
@@ -304,6 +305,25 @@ test "a sum that only reminders demand isn't won" {
   appeal.record.notices["P"].charges = charges([("pen1", 0), ("pen2", 0)])
   if each(false, true) { appeal = through_bare_demand(appeal, "D") }
   expect summary(appeal) == ["1.1 refer P", "1.2 register R21 8000.00"]
+}
+
+test "a year that a reissued reminder still demands isn't won" {
+  var appeal = second_year_won()
+  appeal.record.notices["D"] = Notice {
+    ..posted("demand", "2026-02-25", [("tax21", 8000), ("tax22", 400)]),
+    by_debt: Map.of_pairs([
+      ("tax21", History { restates: "R" }),
+      ("tax22", History { ..by("D2"), restates: "S" }),
+    ]),
+  }
+
+  appeal.record.notices["D2"] = reminder("2026-02-27", "S", [("tax22", 400)])
+  appeal.challenges = [citing("D")]
+  if each(false, true) { appeal = through_bare_demand(appeal, "D") }
+  expect summary(appeal) == ["1.1 register R 8000.00", "1.2 refer S"]
+
+  appeal.record.notices["D2"].charges["tax22"] = 0
+  expect summary(appeal) == ["1 register R 8000.00"]
 }
 
 test "conflicting delivery dates go to a judge even for a year that's won" {
