@@ -115,7 +115,7 @@ pub fn build(changes: [Change]) -> Filing {
   Filing { record, challenges }
 }
 
-pub type Tie = replaced | reminder
+pub type Tie = replaced | reminder | replaced_reminder
 
 // Notices 0, 1 and so on, each with a challenge, and each tied to the next. All charge the debt a.
 pub fn chain_of(ties: [Tie]) -> Filing {
@@ -123,8 +123,9 @@ pub fn chain_of(ties: [Tie]) -> Filing {
   var record = Record { ..valid.record, notices: Map() }
   for at in 0..=ties.size {
     var notice = valid.record.notices["a"]
-    if ties.get(at) == :replaced { notice.replaced_by = ["{at + 1}"] }
+    if ties.get(at) is some(:replaced | :replaced_reminder) { notice.replaced_by = ["{at + 1}"] }
     if ties.get(at) == :reminder { notice.restates = "{at + 1}" }
+    if ties.get(at) == :replaced_reminder { notice.restates = "{ties.size}" }
     record.notices["{at}"] = notice
   }
 

@@ -26,6 +26,20 @@ pub spec fn is_lowered(record: Record, chain: Chain, charge: Str, cents: Int) ->
   }
 }
 
+// Reissuing a reminder takes nothing back by itself. Either the last of the cited notice's
+// replacements to list the debt asks for less, or what was replaced is a decision for this much.
+pub spec fn is_taken_back(record: Record, chain: Chain, charge: Str, cents: Int) -> Bool {
+  any at, id in chain.ids {
+    record.notices.get(id) is some(notice)
+      and notice.charges.get(charge) is some(listed)
+      and if listed.units < cents {
+        chain.relists_last(record, charge, at)
+      } else {
+        notice.original(charge) is none and not linking.is_unreplaced(record, notice, charge)
+      }
+  }
+}
+
 // If the cited notice asks for some money and the appellant disputes it, a part still has the debt,
 // and if it's registered it still disputes that much. That's unless a later notice has lowered
 // or cancelled it in so many words.
@@ -42,11 +56,12 @@ pub proof fn no_disputed_sum_is_lost(
   require challenge.disputes.size == 0 or cents <= amounts.cents(challenge.disputes, charge)
 
   claim if remaining_parts(rules, record, challenge) returns kept {
-    is_lowered(record, chain, charge, cents) or any each in kept {
-      each.debts.has(charge)
-        and (each.outcome.recommendation is not :register
-          or cents <= amounts.cents(each.outcome.disputed, charge))
-    }
+    (is_lowered(record, chain, charge, cents) and is_taken_back(record, chain, charge, cents))
+      or any each in kept {
+        each.debts.has(charge)
+          and (each.outcome.recommendation is not :register
+            or cents <= amounts.cents(each.outcome.disputed, charge))
+      }
   }
 
   if remaining_parts(rules, record, challenge) returns kept {
@@ -100,7 +115,7 @@ proof fn kept_or_lowered(
 
   claim cents
       <= amounts.disputed_cents(challenge.disputes, debts, record.notices[chain.end()], charge)
-    or is_lowered(record, chain, charge, cents)
+    or (is_lowered(record, chain, charge, cents) and is_taken_back(record, chain, charge, cents))
 
   demanded = amounts.disputed_cents(challenge.disputes, debts, record.notices[cited_id], charge)
   prove cents <= demanded

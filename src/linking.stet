@@ -217,6 +217,26 @@ pub fn last_to_charge(record: Record, cited: Str, charge: Str) -> Text? {
   none
 }
 
+pub spec fn listing(record: Record, id: Str, charge: Str) -> Amount? {
+  (try record.notices.get(id)).charges.get(charge)
+}
+
+// This notice is the first one's replacement, or that one's, and so on.
+pub spec fn Chain.replaces_first(self, record: Record, charge: Str, at: Int) -> Bool {
+  0 < at < @ids.size and every earlier in 0..at {
+    record.notices.get(@ids[earlier]) is some(notice) and not is_unreplaced(record, notice, charge)
+  }
+}
+
+// It's the last of those to list the debt.
+pub spec fn Chain.relists_last(self, record: Record, charge: Str, at: Int) -> Bool {
+  @replaces_first(record, charge, at)
+    and listing(record, @ids[at], charge) is not none
+    and every later in at + 1..@ids.size {
+      if @replaces_first(record, charge, later) { listing(record, @ids[later], charge) is none }
+    }
+}
+
 // On the way from the cited notice, this much is charged by a decision or by a replaced notice.
 pub fn is_decided(record: Record, cited: Str, charge: Str, cents: Int) -> Bool {
   claim every chain: Chain {

@@ -245,11 +245,13 @@ fn stops_from(record: Record, cited: Str) -> List<Stop> {
 
 data Stop { id: Text, notice: Notice, is_replaced: Bool }
 
-fn Model.need_decided(edit self, challenge: Challenge, asking: Notice, cited: Str, decision: Str) {
+fn Model.need_decided(edit self, challenge: Challenge, asking: Str, cited: Str, decision: Str) {
   stops = stops_from(@record, cited)
-  deciding = stops.filter(stop => stop.is_replaced or stop.id == decision)
-  for charge, demanded in asking.charges {
+  for charge, demanded in @record.notices[asking].charges {
     if not @debts.has(charge) { continue }
+    is_left_out = left_out(@record, challenge, cited, decision, charge) is not none
+    deciding =
+      stops.filter(stop => stop.notice.restates is none or (is_left_out and stop.is_replaced))
     decided = deciding.filter_map(stop => stop.notice.charges.get(charge)).max() else 0
     wanted = if challenge.disputes.is_empty() {
       demanded
@@ -257,7 +259,13 @@ fn Model.need_decided(edit self, challenge: Challenge, asking: Notice, cited: St
       challenge.disputes.get(charge) else 0
     }
 
-    if demanded > decided and wanted > decided {
+    var latest = demanded
+    for stop in stops_from(@record, asking) {
+      latest = stop.notice.charges.get(charge) else latest
+      if not stop.is_replaced { break }
+    }
+
+    if demanded > decided and wanted > decided and latest > decided {
       @found.push(:undecided_demand(NamedCharge { notice: cited, charge }))
     }
   }
@@ -387,10 +395,10 @@ fn share_a_part(record: Record, a: Journey, b: Journey) -> Bool {
 }
 
 // Returns the notice whose debts a challenge with no `disputes` takes.
-fn listing_notice(record: Record, challenge: Challenge) -> Notice? {
+fn listing_notice(record: Record, challenge: Challenge) -> Text? {
   way = journey_of(record, challenge, "no debt").way
-  cited = record.notices[try way.first()]
-  if cited.charges.size > 0 { cited } else { record.notices[way[way.size - 1]] }
+  cited = try way.first()
+  if record.notices[cited].charges.size > 0 { cited } else { way[way.size - 1] }
 }
 
 fn left_out_on_the_way(record: Record, challenge: Challenge) -> List<Text> {
@@ -428,8 +436,8 @@ fn expected_outcomes(
   number: Int,
 ) -> List<Outcome> {
   var debts = challenge.disputes.keys()
-  if debts.is_empty() and listing_notice(record, challenge) is some(notice) {
-    debts = notice.charges.keys() + left_out_on_the_way(record, challenge)
+  if debts.is_empty() and listing_notice(record, challenge) is some(id) {
+    debts = record.notices[id].charges.keys() + left_out_on_the_way(record, challenge)
   }
 
   var groups = List<List<Journey>>()
@@ -493,7 +501,7 @@ fn expected_outcome(
       :decision(id) => {
         decision = id
         disputed = model.test_decision(challenge, cited, id)
-        model.need_decided(challenge, record.notices[cited], cited, id)
+        model.need_decided(challenge, cited, cited, id)
       }
     }
   } else {
