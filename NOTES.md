@@ -2,6 +2,7 @@
 
 ## Open questions
 - **Is a prepayment asked of someone whose capacity lacks a paper that can't be supplied later?** It is today, as it is for a late appeal. They act in a capacity that the rules list, so they aren't told that they have no standing, and only the paper goes to a judge.
+- **Does a reminder that replaces a decision lower it to the sum of the decision that it repeats?** Say that A charges 10,400, and is replaced by a reminder that demands the same, but repeats R, which charges 10,000. A is a decision on the way, so a challenge to it is registered for 10,000. Rule 8 holds there only because R counts as A's replacement.
 
 ## Rules that must always hold
 1. One defective challenge never blocks a valid one in the same filing, and a defective part never blocks a valid one, even in the same challenge.
@@ -11,7 +12,7 @@
 5. A challenge is registered only against the decision that was in force on the day of filing.
 6. Nobody loses a day of their time limit, and no limit ends on a day when the registry is closed.
 7. The appellant gets one list, with every defect on it once.
-8. A registered challenge loses disputed money only if a notice that charged it was replaced, and another lists that debt at a lower sum, or at 0.00.
+8. A registered challenge loses disputed money only where a replacement lowered or cancelled it.
 9. An appellant who does just what the letter says pays nothing twice, and gets no second list for want of a signature. A second list may come in only three ways. An unlinked challenge or part may get one about its decision's papers. Correcting a citation or the name of a charge may bring one for what depends on that answer, such as a prepayment. If the report says that the track may change, one may ask for the rest of the fee.
 10. Each debt that a challenge disputes is in exactly one part, unless nothing of it is left to dispute, and is registered only against the decision in force for that debt.
 11. The list has at most one line about the fee, and it asks for exactly the assigned track's fee, less what has been paid.
@@ -36,8 +37,10 @@
 - Standing belongs to an addressee, or to someone who acts for one in a capacity that the rules list. Anyone else goes to a judge. Of several capacities, the list asks for the one with the fewest different defects, and prefers one that needs no judge.
 - A challenge's debts are those in its `disputes`, or else those that the cited notice lists. If that lists none, they're those of the first notice with `by_debt` on its way, or else the decision's. After them come any that were left out on the way to that notice, in the order in which the notices on the way first list them, reminders included. With no `disputes`, each is disputed at the linked decision's amount.
 - A disputed sum is cut to what the linked decision charges. If nothing is left, the challenge goes to a judge.
-- A challenge also goes to a judge if it disputes a sum that only reminders demand: more than any decision or replaced notice in its chain charges. That part doesn't count toward the track. So a challenge to the whole of a reminder that adds a fee goes to a judge.
-- Only the cited notice's sums give that defect. If it lists nothing, a sum that only a later reminder demands keeps its part from being dropped, but doesn't keep it from being registered.
+- A challenge also goes to a judge if it disputes a sum that only reminders demand: more than any decision on its way charges. That part doesn't count toward the track. So a challenge to the whole of a reminder that adds a fee goes to a judge.
+- A notice that `restates` another is a reminder, and decides no sum, even once it's replaced. Of the cited notice's replacement, and that one's, and so on up to the day of filing, the last to list the debt may lower the demand, but never raises it.
+- A debt that's left out gets that defect as well only if the sum is also more than any replaced notice on the way lists.
+- Only the cited notice's sums give that defect. If it lists nothing, a sum that only a later reminder demands keeps its part from being dropped, but doesn't keep it from being registered. That reminder's own replacements may lower it.
 - A replacement cancels a debt only by listing it at 0.00. If the linked decision doesn't list one of a challenge's debts, the last replaced notice on the way that does list it settles the matter, whatever the cited notice lists: above 0.00, the debt is left out, and the challenge goes to a judge, and keeps its other defects. The sum counts toward neither the track nor a prepayment, and the report says that the track may change.
 - A debt that `disputes` names at 0.00 is never left out. A charge is unknown if neither the cited notice nor the decision lists it, and it isn't left out.
 - Every challenge that links to a decision counts toward the track, even a defective one. If the registered ones alone would give another track, the report names that one too.

@@ -112,15 +112,13 @@ These are proved of the library, for all rules and filings. What's said of a cha
 - **One challenge never blocks another.** Other challenges on the same record can change a challenge's outcome only through a fee that has `by_track`. Even with such a fee, the challenges of a filing with no defects stay registered when others join them that are defective in every part, for a reason other than the fee. *The fee is shared, so another valid challenge or part can hold one up by raising it. A defective one can raise what's asked of a challenge that isn't yet registered.*
 - **Nor does another challenge's evidence.** So long as the fee doesn't hold it up, a registered challenge keeps its outcome when other notices, payments and capacities are added, changed or removed. So does a registered part that keeps the same debts. It relies only on the filing's own details, the notices in its chain and the replacements that they name, the payments on its disputed charges, and the capacities held for its decision's addressees. *Nothing is claimed of a defective challenge when the record changes.*
 - **Parts.** Each of a challenge's debts is in exactly one part, unless that part is dropped. A part is dropped only if its decision leaves nothing of it in dispute, and it has no unknown charge, no debt that's left out and no sum that only reminders demand. A debt whose decision has been replaced since the filing is never dropped, and goes to a judge. A debt that leads to a decision shares a part only with debts that go the same way, and the part is linked to no other decision. A challenge that meets no `by_debt` stays whole, and no two outcomes have the same label. *A dropped part's defects go with it. The rest of the grouping is only tested: that an unknown charge gets its own part, that requests for review divide debts, that like debts stay together, that a won part is in fact dropped, and the order.*
-- **Disputed money.** If the cited notice asks for a sum and the appellant disputes it, that sum isn't dropped with a part, and a registered challenge keeps it in dispute. The exception is where a notice that asked for it was replaced, and the decision, or another replaced notice further along the chain, lists that debt at a lower sum or at 0.00. If there are no `disputes` and the cited notice lists nothing, every debt that's left out on its way goes to a judge.
+- **Disputed money.** If the cited notice asks for a sum and the appellant disputes it, that sum isn't dropped with a part, and a registered challenge keeps it in dispute. The exception is where a notice that asked for it was replaced, and the decision, or another replaced notice further along the chain, lists that debt at a lower sum or at 0.00. Even then, either a decision that charged that much was replaced, or the last of the cited notice's replacements to list the debt asks for less. So reissuing a reminder takes nothing back by itself. If there are no `disputes` and the cited notice lists nothing, every debt that's left out on its way goes to a judge.
 - **The track.** A linked challenge disputes just the sums that [NOTES.md](NOTES.md) gives it. The total has each charge once, at the largest sum that any challenge disputes, and the track is the lowest that fits it. The track of the registered challenges is worked out in the same way. *The ids are taken on trust: a debt with two ids counts twice.*
 - **Prepayments.** A challenge has no item about a prepayment or its waiver if its decision has been replaced since the filing, or is addressed neither to the appellant nor to anyone for whom they claim a capacity that the rules list. Any other linked challenge has one exactly when a prepayment is short.
 - **The fee.** The list has one item about the fee if some of the assigned track's fee is outstanding, and otherwise none. It's for exactly that fee, less what was paid by the day of screening, and has the track's name exactly when `by_track` gave the fee. It's curable unless a waiver was asked for. It holds up every challenge, with one exception: those with no other defect are registered if the payments cover the fee of the track that they'd have by themselves, all together.
 - **The list.** It has every challenge's defects, each once, with just the challenges that it affects. The draft has one numbered line for each defect, under the heading for corrections if it's curable and the one for a judge if not. No name can break a line in two. Where it asks for several prepayments on one debt, the single payment that it works out is the largest of them.
 
-Two limits apply wherever these rules speak of a challenge's debts, or of a sum that only reminders demand. [REVIEWS.md](REVIEWS.md) has examples of both.
-- **A challenge covers only its own debts.** They're those in its `disputes`, or else the cited notice's ([NOTES.md](NOTES.md) covers a notice that lists none). Nothing warns of any other debt, such as one that a replacement adds. Likewise, only the cited notice's sums are compared with what was decided.
-- **A reminder that has been replaced counts as if it had decided its sums.** So if it demands more than its decision, the excess can drop out of a registered challenge, even though the new reminder still demands it.
+Wherever these rules speak of a challenge's debts, **it covers only its own.** They're those in its `disputes`, or else the cited notice's ([NOTES.md](NOTES.md) covers a notice that lists none). Nothing warns of any other debt, such as one that a replacement adds. Likewise, only the cited notice's sums, as its replacements have lowered them, are compared with what was decided.
 
 Only tested:
 - Which defects a challenge is given, apart from those for conflicting dates and the fee.

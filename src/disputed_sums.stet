@@ -119,7 +119,7 @@ proof fn kept_or_lowered(
 
   demanded = amounts.disputed_cents(challenge.disputes, debts, record.notices[cited_id], charge)
   prove cents <= demanded
-  prove linking.is_decided(record, cited_id, charge, demanded)
+  prove linking.is_backed(record, cited_id, cited_id, charge, demanded)
   prove record.notices[chain.end()].charges.has(charge)
     or linking.last_to_charge(record, cited_id, charge) is none
   prove every at in 0..chain.ids.size - 1 {

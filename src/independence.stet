@@ -364,6 +364,12 @@ proof fn keeps_debts_clear(
   }
 
   prove every debt in debts {
+    linking.relisted(a, cited, debt) == linking.relisted(b, cited, debt)
+  } by {
+    keeps_relisted(a, b, cited, debts, debt, chain)
+  }
+
+  prove every debt in debts {
     if linking.last_to_charge(a, cited, debt) is none {
       linking.last_to_charge(b, cited, debt) is none
     }
@@ -388,6 +394,19 @@ proof fn keeps_decided(
 
   keeps_way(a, b, cited, debts, debt, chain)
   prove every id in chain.ids { a.notices[id].original(debt) == b.notices[id].original(debt) }
+}
+
+proof fn keeps_relisted(a: Record, b: Record, cited: Str, debts: [Text], debt: Text, chain: Chain) {
+  require chain.reaches_decision(a, cited, debt), debts.has(debt)
+  require is_same_filing(a, b), keeps_notices(a, b, debts, chain)
+
+  claim linking.relisted(a, cited, debt) == linking.relisted(b, cited, debt)
+
+  keeps_way(a, b, cited, debts, debt, chain)
+  prove every id in chain.ids { linking.listing(a, id, debt) == linking.listing(b, id, debt) }
+  prove every at in 0..chain.ids.size {
+    chain.replaces_first(a, debt, at) == chain.replaces_first(b, debt, at)
+  }
 }
 
 proof fn keeps_cancelled(

@@ -237,7 +237,65 @@ pub spec fn Chain.relists_last(self, record: Record, charge: Str, at: Int) -> Bo
     }
 }
 
-// On the way from the cited notice, this much is charged by a decision or by a replaced notice.
+// Follows a notice's replacements, and returns what the last of them to list the debt asks for it.
+pub fn relisted(record: Record, first: Str, charge: Str) -> Amount? {
+  claim every chain: Chain {
+    if chain.reaches_decision(record, first, charge) {
+      if result is none {
+        every at, id in chain.ids {
+          if chain.replaces_first(record, charge, at) { listing(record, id, charge) is none }
+        }
+      } else {
+        any at, id in chain.ids {
+          chain.relists_last(record, charge, at) and result == listing(record, id, charge)
+        }
+      }
+    }
+  }
+
+  way = way_from(record, first, charge)
+  var latest: Amount? = none
+  spec var found = 0
+  for at in 1..way.size {
+    invariant every id in way[..at - 1] {
+      record.notices.get(id) is some(notice) and not is_unreplaced(record, notice, charge)
+    }
+
+    invariant 0 <= found < at and (found == 0) == (latest is none)
+    invariant found == 0 or latest == listing(record, way[found], charge)
+    invariant every later in found + 1..at { listing(record, way[later], charge) is none }
+
+    previous = record.notices.get(way[at - 1]) else break
+    if not is_replaced(record, previous, charge) { break }
+    if record.notices.get(way[at]) is some(notice) and notice.charges.get(charge) is some(listed) {
+      latest = listed
+      spec found = at
+    }
+  }
+
+  latest
+}
+
+// A decision on the way from the cited notice charges what `asking` demands, or as much of it as
+// that notice's replacements still do.
+pub fn is_backed(record: Record, cited: Str, asking: Str, charge: Str, cents: Int) -> Bool {
+  is_decided(record, cited, charge, cents)
+    or (relisted(record, asking, charge) is some(latest)
+      and (latest == 0 or is_decided(record, cited, charge, latest.units)))
+}
+
+// A notice on the way listed this much, and was then replaced.
+pub fn was_replaced_at(record: Record, cited: Str, charge: Str, sum: Amount) -> Bool {
+  way_from(record, cited, charge).any(id => {
+    record.notices.get(id) is some(notice)
+      and notice.charges.get(charge) is some(listed)
+      and sum <= listed
+      and is_replaced(record, notice, charge)
+  })
+}
+
+// A decision on the way from the cited notice charges this much. A reminder decides nothing, even
+// once it's replaced.
 pub fn is_decided(record: Record, cited: Str, charge: Str, cents: Int) -> Bool {
   claim every chain: Chain {
     if chain.reaches_decision(record, cited, charge) {
@@ -272,14 +330,13 @@ pub fn is_decided(record: Record, cited: Str, charge: Str, cents: Int) -> Bool {
 fn decides(record: Record, id: Str, charge: Str, cents: Int) -> Bool {
   claim result
     == (record.notices.get(id) is some(notice)
-      and (notice.original(charge) is none or not is_unreplaced(record, notice, charge))
+      and notice.original(charge) is none
       and notice.charges.get(charge) is some(charged)
       and cents <= charged.units)
 
   notice = record.notices.get(id) else return false
   charged = notice.charges.get(charge) else return false
-  cents <= charged.units
-    and (notice.original(charge) is none or is_replaced(record, notice, charge))
+  cents <= charged.units and notice.original(charge) is none
 }
 
 fn is_replaced(record: Record, notice: Notice, debt: Str?) -> Bool {

@@ -20,7 +20,8 @@ pub fn debts_of(record: Record, challenge: Challenge) -> List<Text> {
   claim if challenge.disputes.size > 0 { result == challenge.disputes.keys() }
   claim if challenge.disputes.size == 0
       and challenge.citation() is some(id)
-      and source_of_debts(record, id) is some(notice) {
+      and source_of_debts(record, id) is some(giving)
+      and record.notices.get(giving) is some(notice) {
     if record.notices[id].charges.size > 0 {
       result == notice.charges.keys()
     } else {
@@ -32,7 +33,8 @@ pub fn debts_of(record: Record, challenge: Challenge) -> List<Text> {
   if not challenge.disputes.is_empty() { return challenge.disputes.keys() }
 
   cited_id = challenge.citation() else return []
-  source = source_of_debts(record, cited_id) else return []
+  source_id = source_of_debts(record, cited_id) else return []
+  source = record.notices[source_id]
   if not record.notices[cited_id].charges.is_empty() { return source.charges.keys() }
 
   source.charges.keys() + left_out_before(record, cited_id, source)
@@ -84,14 +86,12 @@ pub fn listed_by(record: Record, id: Str) -> List<Text> {
 
 // This is the cited notice. If that lists nothing, it's the first on the way to have `by_debt`, or
 // else the decision.
-pub fn source_of_debts(record: Record, cited_id: Str) -> read Notice? {
-  from record
-
+pub fn source_of_debts(record: Record, cited_id: Str) -> Text? {
   cited = try record.notices.get(cited_id)
-  if not cited.charges.is_empty() { return cited }
+  if not cited.charges.is_empty() { return cited_id }
 
   :decision(id) = linking.link(record, cited_id, none) else return none
-  record.notices.get(id)
+  id
 }
 
 pub spec fn are_apart(a: [Text], b: [Text]) -> Bool {

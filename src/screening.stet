@@ -450,7 +450,8 @@ fn Part.is_won(self, record: Record, challenge: Challenge) -> Bool {
     and not @outcome.is_amount_unknown()
     and @outcome.cited is some(cited)
     and parts.source_of_debts(record, cited) is some(source)
-    and demand_defects(record, challenge, @debts, cited, source).is_empty()
+    and amounts.disputed(challenge.disputes, @debts, record.notices[source])
+      .all((charge, sum) => linking.is_backed(record, cited, source, charge, sum.units))
 }
 
 // These questions always go to a judge, even for a part that the appellant has won.
@@ -574,7 +575,7 @@ internal fn screen_part(
   found = common
     + decision_defects(rules, record, id, notice, lead(debts))
     + amounts.check(id, unknown, disputed)
-    + demand_defects(record, challenge, debts, cited, cited_notice)
+    + demand_defects(record, challenge, debts, cited, cited_notice, notice)
     + left_out_defects(record, challenge, debts, cited, cited_notice, id, notice)
     + prepayment_defects(rules, record, challenge, debts, cited, notice, disputed)
 
@@ -583,7 +584,7 @@ internal fn screen_part(
     found.has(defect)
   }
 
-  spec demands = demand_defects(record, challenge, debts, cited, cited_notice)
+  spec demands = demand_defects(record, challenge, debts, cited, cited_notice, notice)
   spec omissions = left_out_defects(record, challenge, debts, cited, cited_notice, id, notice)
   prove if demands.size > 0 { found.has(demands[0]) }
   prove if omissions.size > 0 { found.has(omissions[0]) }
@@ -595,7 +596,7 @@ internal fn screen_part(
     == (is_common_for_judge
       or any_needs_judge(decision_defects(rules, record, id, notice, lead(debts)))
       or any_needs_judge(amounts.check(id, unknown, disputed))
-      or any_needs_judge(demand_defects(record, challenge, debts, cited, cited_notice))
+      or any_needs_judge(demand_defects(record, challenge, debts, cited, cited_notice, notice))
       or any_needs_judge(
         left_out_defects(record, challenge, debts, cited, cited_notice, id, notice)
       )
@@ -662,14 +663,27 @@ fn demand_defects(
   debts: [Text],
   id: Str,
   cited: Notice,
+  decision: Notice,
 ) -> List<Defect> {
-  claim result.is_empty() == soundness.is_all_decided(record, challenge, debts, id, cited)
+  claim if soundness.is_all_decided(record, challenge, debts, id, cited) {
+    result.is_empty()
+  } else {
+    not result.is_empty() or not soundness.is_none_left_out(record, challenge, debts, id, decision)
+  }
+
   claim every defect in result { defect is :undecided_demand(_) }
   claim not any_about_fee(result), not any_about_prepayment(result)
   claim any_needs_judge(result) == not result.is_empty()
 
   amounts.disputed(challenge.disputes, debts, cited).filter_map((charge, sum) => {
-    if linking.is_decided(record, id, charge, sum.units) { return none }
+    if linking.is_backed(record, id, id, charge, sum.units) { return none }
+
+    // The judge is already asked what became of this sum.
+    if parts.left_out_since(record, challenge, id, decision, charge) is not none
+        and linking.was_replaced_at(record, id, charge, sum) {
+      return none
+    }
+
     Defect.undecided_demand(NamedCharge { notice: id, charge })
   })
 }

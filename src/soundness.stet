@@ -78,8 +78,9 @@ pub spec fn is_all_decided(
 ) -> Bool {
   every charge in debts {
     if amounts.disputed_cents(challenge.disputes, debts, cited, charge) > 0 {
-      linking.is_decided(
+      linking.is_backed(
         record,
+        id,
         id,
         charge,
         amounts.disputed_cents(challenge.disputes, debts, cited, charge),
