@@ -1,0 +1,68 @@
+// Warnings of debts that the appeal doesn't dispute, under the example's rules.
+import ./filing { Amount, Filing, History, Notice }
+import ./letters { citing, filed, printed, recent, replaced, screened }
+import ./parts { second_year_won }
+import ./report
+
+// The one challenge cites A, whose review decision adds these debts.
+fn adding(added: [(Text, Amount)]) -> Filing {
+  first_year: List<(Text, Amount)> = [("tax21", 8000)]
+  var appeal = filed(
+    [
+      ("A", replaced("assessment", "2025-06-02", first_year, "R")),
+      ("R", recent("review decision", first_year + added)),
+    ],
+    [citing("A")],
+  )
+
+  appeal.record.reference = "T"
+  appeal
+}
+
+fn draft(appeal: Filing) -> List<Text> {
+  report.defect_list(screened(appeal)).lines().map(line => Text(line))
+}
+
+const warning: Str = "Notice R also charges 5,000.00 of pen, which this appeal doesn't dispute."
+
+test "a debt that the review decision adds gets one warning, which is no defect" {
+  var appeal = adding([("pen", 5000), ("waived", 0)])
+  if each(false, true) { appeal.challenges.push(citing("A")) }
+  expect draft(appeal) == ["No defects were found in T.", "", warning]
+  expect screened(appeal).outcomes.all(outcome => outcome.recommendation is :register)
+  expect printed(appeal).contains("\nTrack: small claims, with 8,000.00 in dispute\n\n")
+}
+
+test "the warning follows a list of defects" {
+  var appeal = adding([("pen", 5000)])
+  appeal.challenges[0].papers = []
+  expect draft(appeal) == [
+    "List of defects in T",
+    "",
+    "Please correct these by 2026-04-07:",
+    "  1. Supply the statement of grounds. (challenge 1)",
+    "",
+    warning,
+  ]
+}
+
+test "there's no warning of a debt that any challenge has, or that the cited notice lists" {
+  var appeal = adding([("pen", 5000)])
+  appeal.challenges = each<filing.Challenges>(
+    [citing("A"), citing("R")],
+    [citing("A"), citing("lost", [("pen", 1)])],
+    [citing("A", [("tax21", 8000), ("pen", 0)])],
+    [citing("R", [("tax21", 8000)])],
+  )
+
+  expect not printed(appeal).contains("also charges")
+}
+
+test "a dropped part's decision gives a warning too" {
+  var appeal = second_year_won()
+  appeal.record.notices["S"].charges["pen"] = 5000
+  expect printed(appeal).contains("Challenge 1: register\n")
+  expect screened(appeal).outcomes[0].decision == "R"
+  expect draft(appeal)
+    == ["No defects were found in T.", "", warning.replace("Notice R", "Notice S")]
+}
