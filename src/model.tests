@@ -429,17 +429,18 @@ fn is_won(record: Record, challenge: Challenge, outcome: Outcome) -> Bool {
   model.found.is_empty()
 }
 
-fn expected_outcomes(
-  registry: Rules,
-  record: Record,
-  challenge: Challenge,
-  number: Int,
-) -> List<Outcome> {
+fn expected_debts(record: Record, challenge: Challenge) -> List<Text> {
   var debts = challenge.disputes.keys()
   if debts.is_empty() and listing_notice(record, challenge) is some(id) {
     debts = record.notices[id].charges.keys() + left_out_on_the_way(record, challenge)
   }
 
+  debts
+}
+
+// These include the parts that will be dropped.
+fn all_parts(registry: Rules, record: Record, challenge: Challenge) -> List<Outcome> {
+  debts = expected_debts(record, challenge)
   var groups = List<List<Journey>>()
   for debt in debts {
     journey = journey_of(record, challenge, debt)
@@ -460,6 +461,16 @@ fn expected_outcomes(
     ]
   }
 
+  outcomes
+}
+
+fn expected_outcomes(
+  registry: Rules,
+  record: Record,
+  challenge: Challenge,
+  number: Int,
+) -> List<Outcome> {
+  var outcomes = all_parts(registry, record, challenge)
   if not outcomes.all(outcome => is_won(record, challenge, outcome)) {
     outcomes.retain(outcome => {
       not is_won(record, challenge, outcome)
@@ -650,6 +661,26 @@ fn expect_draft(draft: Str, outcomes: [Outcome], correct_by: Date) {
     }
 }
 
+fn expected_warnings(registry: Rules, appeal: Filing) -> List<Text> {
+  record = appeal.record
+  var lines = List<Text>()
+  for outcome in appeal.challenges.flat_map(challenge => all_parts(registry, record, challenge)) {
+    id = outcome.decision else continue
+    cited = outcome.cited else panic("the part is linked")
+    for debt, sum in record.notices[id].charges {
+      if sum == 0 or record.notices[cited].charges.has(debt) { continue }
+      if journey_of(record, Challenge { notice: id }, debt).target != :decision(id) { continue }
+      if appeal.challenges.any(other => expected_debts(record, other).has(debt)) { continue }
+      lines.push_unique(
+        "Notice {id} also charges {sum.text().with_commas()} of {debt}, "
+          + "which this appeal doesn't dispute."
+      )
+    }
+  }
+
+  lines
+}
+
 fn expect_agreement(registry: Rules, appeal: Filing) {
   result = screen(registry, appeal)
   var outcomes = List<Outcome>()
@@ -673,6 +704,10 @@ fn expect_agreement(registry: Rules, appeal: Filing) {
   draft = report.defect_list(result)
   expect_draft(draft, outcomes, correct_by)
   expect report.full(appeal.record, result).ends_with("\n\n{draft}")
+
+  warnings = expected_warnings(registry, appeal)
+  expect draft.count("also charges") == warnings.size
+  expect warnings.is_empty() or draft.ends_with("\n\n" + warnings.join("\n") + "\n")
 }
 
 test "the unchanged filing is valid" { expect screen(model_rules(), build([])).defects.is_empty() }
@@ -781,6 +816,47 @@ test "the model agrees on every way to lead a debt through two divided notices" 
 
   appeal.record.notices["since"] = Notice { ..plain, issued_on: appeal.record.screened_on }
   appeal.record.notices["c"].replaced_by = ["since"]
+  expect_agreement(model_rules(), appeal)
+}
+
+// Notice a sends one debt to b and the other to c. Those may add x and y, and b may pass x on to c.
+test "the model agrees on every way for two decisions to add debts" {
+  var appeal = build([])
+  plain = appeal.record.notices["a"]
+  first = with_entry(plain, "a", 500, :replaced_by(:b))
+  appeal.record.notices["a"] = with_entry(first, "b", 500, :replaced_by(:c))
+  second = Notice { ..plain, charges: charges([("y", 100), ("a", each<Amount>(0, 500))]) }
+  onward = each(Entry.replaced_by(:c), :restates(:c), :replaced_by(:lost), :emptied, :removed)
+  appeal.record.notices["b"] = with_entry(second, "x", each<Amount>(0, 300), onward)
+  appeal.record.notices["c"] = Notice {
+    ..plain,
+    charges: charges([("x", 200), ("y", 400), ("b", each<Amount>(0, 500))]),
+  }
+
+  if each(false, true) {
+    appeal.record.notices["since"] = Notice { ..plain, issued_on: appeal.record.screened_on }
+    appeal.record.notices["c"].replaced_by = ["since"]
+  }
+
+  appeal.record.notices["demand"] = Notice {
+    ..plain,
+    charges: charges([("x", 200)]),
+    restates: "c",
+  }
+
+  whole = appeal.challenges[0]
+  other = Challenge {
+    ..whole,
+    notice: each("a", "b", "c", "demand"),
+    disputes: each(
+      charges([]),
+      charges([("b", 1), ("a", 1)]),
+      charges([("y", 0)]),
+      charges([("z", 1)]),
+    ),
+  }
+
+  appeal.challenges = each<filing.Challenges>([other], [whole, other], [other, whole])
   expect_agreement(model_rules(), appeal)
 }
 
