@@ -71,3 +71,7 @@
 - A part that would be referred for having nothing in dispute is dropped with all its defects, unless it has a debt that's left out, a sum that only reminders demand, conflicting delivery dates or a decision that has been replaced since the filing. If every part has nothing in dispute, no debt left out and no such sum, all are kept.
 - If several parts remain, they're numbered 1.1, 1.2 and so on, by where their first debts stand among the challenge's. A lone part keeps the challenge's plain number.
 - A draft that has defects says which debts each numbered part concerns, in one block after its title, and in the challenge's order.
+
+## Warnings
+- A debt gets a warning if a linked decision charges it above 0.00 and was in force for it on the day of filing, the cited notice doesn't list it, and it's among the debts of no challenge in the filing, even an unlinked one. A dropped part's decision counts too, and so does one that has been replaced since the filing.
+- There's one warning for each such decision and debt. They go by challenge, then by part, dropped or not, and then in the decision's order.

@@ -28,7 +28,7 @@ The first run prints [example/report.txt](example/report.txt). The exit code is 
       report.defect_list(result)
     }
 
-`result.outcomes` has each challenge's or part's label, decision, deadlines, defects and recommendation, `result.assignment` has the track, and `report.defect_list(result)` is the draft for the appellant. The types are in [rules](src/rules.stet), [filing](src/filing.stet), [screening](src/screening.stet) and [defects](src/defects.stet).
+`result.outcomes` has each challenge's or part's label, decision, deadlines, defects and recommendation, `result.assignment` has the track, `result.undisputed` has the warnings, and `report.defect_list(result)` is the draft for the appellant. The types are in [rules](src/rules.stet), [filing](src/filing.stet), [screening](src/screening.stet), [defects](src/defects.stet) and [undisputed](src/undisputed.stet).
 
 ## The input
 
@@ -86,6 +86,14 @@ A challenge that cites A is then screened in two parts: 1.1 against R21, and 1.2
 
 In the JSON, each part is one of the `outcomes`, so go by an outcome's `label`, such as "1.2" or "2", and not by its position. A numbered part also has `debts`. Each listed defect has `labels`, and the whole numbers in `challenges`.
 
+### A debt that the decision adds
+
+If a challenge cites A, and its review decision R adds a penalty that no challenge covers, the library doesn't guess that the penalty is disputed. The draft ends with a warning:
+
+    Notice R also charges 5,000.00 of pen, which this appeal doesn't dispute.
+
+A warning is no defect, and changes no recommendation, track or fee. The JSON always has the list `undisputed` at its top level, with each warning's `notice`, `charge` and `amount`.
+
 [NOTES.md](NOTES.md) has the open questions and the finer rules.
 
 ## Limits
@@ -117,16 +125,17 @@ These are proved of the library, for all rules and filings. What's said of a cha
 - **Prepayments.** A challenge has no item about a prepayment or its waiver if its decision has been replaced since the filing, or is addressed neither to the appellant nor to anyone for whom they claim a capacity that the rules list. Any other linked challenge has one exactly when a prepayment is short.
 - **The fee.** The list has one item about the fee if some of the assigned track's fee is outstanding, and otherwise none. It's for exactly that fee, less what was paid by the day of screening, and has the track's name exactly when `by_track` gave the fee. It's curable unless a waiver was asked for. It holds up every challenge, with one exception: those with no other defect are registered if the payments cover the fee of the track that they'd have by themselves, all together.
 - **The list.** It has every challenge's defects, each once, with just the challenges that it affects. The draft has one numbered line for each defect, under the heading for corrections if it's curable and the one for a judge if not. No name can break a line in two. Where it asks for several prepayments on one debt, the single payment that it works out is the largest of them.
+- **Warnings.** There's exactly one for each debt that a linked decision charges above 0.00 and is in force for, that the cited notice doesn't list, and that no challenge has. That includes a dropped part's decision. It has the decision's sum, and the draft ends with a line for each. *Their order is only tested.*
 
-Wherever these rules speak of a challenge's debts, **it covers only its own.** They're those in its `disputes`, or else the cited notice's ([NOTES.md](NOTES.md) covers a notice that lists none). Nothing warns of any other debt, such as one that a replacement adds. Likewise, only the cited notice's sums, as its replacements have lowered them, are compared with what was decided.
+Wherever these rules speak of a challenge's debts, **it covers only its own.** They're those in its `disputes`, or else the cited notice's ([NOTES.md](NOTES.md) covers a notice that lists none). A debt that its decision adds gets only a warning. If the cited notice lists sums, one that an amendment adds and the decision then leaves out isn't mentioned, unless `disputes` names it. Likewise, only the cited notice's sums, as its replacements have lowered them, are compared with what was decided.
 
 Only tested:
-- Which defects a challenge is given, apart from those for conflicting dates and the fee.
+- Which defects a challenge is given, apart from those for conflicting dates and the fee, and whether it has any about a prepayment.
 - The order of the defects, and the names, dates and sums in any but the fee's.
 - Every word, number and date that's printed. That includes ", signed", the sentence about a single payment, the lines that say which debts a part concerns, which challenges aren't held up, and whether the track may change.
 - The JSON, the command, and use from another project.
 
-On generated rules and filings, a [plain model](src/model.tests) checks each challenge's decision, deadlines, sums, defects and recommendation, the total, both tracks and the day for corrections. It also reads the printed draft back. [The cases](src/cases.tests) have three notices, dates near 2026, and varied holidays, periods, capacities, representatives, fees, waivers and papers. It's also tried on every way to tie four notices together, and to list a debt or ask for a waiver along them, on notices that are divided by debt, and on mixes of fees by track, payments and defective challenges. [A test of parts](src/parts.tests) checks that each debt gets the decision and the sum that it would get alone. Fixed examples cover each defect's words, the year 9999, the largest sums, a filing with 40,000 challenges and an assessment with 40,000 debts.
+On generated rules and filings, a [plain model](src/model.tests) checks each challenge's decision, deadlines, sums, defects and recommendation, the total, both tracks, the day for corrections and the warnings. It also reads the printed draft back. [The cases](src/cases.tests) have three notices, dates near 2026, and varied holidays, periods, capacities, representatives, fees, waivers and papers. It's also tried on every way to tie four notices together, and to list a debt or ask for a waiver along them, on notices that are divided by debt, on decisions that add debts, and on mixes of fees by track, payments and defective challenges. [A test of parts](src/parts.tests) checks that each debt gets the decision and the sum that it would get alone. Fixed examples cover each defect's words, the year 9999, the largest sums, a filing with 40,000 challenges and an assessment with 40,000 debts.
 
 [Another test](src/corrections.tests) does just what the printed letter says, and screens again: the payments are enough, a cent less never is, and no paper or signature is asked for again. It doesn't correct a citation or the name of a charge, and doing that can bring a second list.
 

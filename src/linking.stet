@@ -144,6 +144,12 @@ fn step(record: Record, id: Str, debt: Str?) -> Step {
   :follow(original)
 }
 
+pub fn ends_at(record: Record, id: Str, debt: Str) -> Bool {
+  claim result == is_in_force(record, id, debt)
+
+  step(record, id, debt) is :arrived
+}
+
 // Whether an appeal carries over to a replacement that came after it is a question of law.
 pub fn later_replacements(id: Str, in_force: Notice, debt: Str?) -> List<Defect> {
   in_force.replacements(debt)

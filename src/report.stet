@@ -10,6 +10,7 @@ import ./labels { Label }
 import ./payments
 import ./screening { Outcome, Recommendation, Screening }
 import ./timeliness { Reading }
+import ./undisputed { Undisputed }
 import ./wording
 
 // The registry's view: each challenge, and then the list of defects.
@@ -25,9 +26,26 @@ pub fn full(record: Record, result: Screening) -> Text {
 
 // The draft that goes to the appellant.
 pub fn defect_list(screened: Screening) -> Text {
-  claim if list_lines(screened) returns lines { result == page(lines) }
+  claim if list_lines(screened) returns lines {
+    if warning_lines(screened.undisputed) returns warnings {
+      result == page(lines) + page(warnings)
+    }
+  }
 
-  page(list_lines(screened))
+  page(list_lines(screened)) + page(warning_lines(screened.undisputed))
+}
+
+fn warning_lines(items: [Undisputed]) -> List<Text> {
+  claim if items.size == 0 {
+    result.size == 0
+  } else {
+    result.size == items.size + 1 and result[0] == ""
+  }
+
+  claim every at, item in items { result[at + 1] == wording.warning(item) }
+
+  if items.is_empty() { return [] }
+  [""] + items.map(item => wording.warning(item))
 }
 
 const judge_heading = "A judge will consider these:"

@@ -21,6 +21,7 @@ import ./soundness
 import ./standing
 import ./timeliness { Limit, Reading }
 import ./track { Assignment }
+import ./undisputed { Undisputed }
 
 // There is no case for rejection, since only a judge may turn an appellant away.
 pub type Recommendation = register | correct | refer
@@ -31,7 +32,8 @@ pub data Screening {
   assignment: Assignment,      // counts every challenge whose amount is known, defective or not
   track_of_registered: Text?,  // the track if only the registered ones go ahead, if there are any
   defects: List<Listed>,
-  correct_by: Date?,  // the last day for corrections, if there are any to make
+  correct_by: Date?,                  // the last day for corrections, if there are any to make
+  undisputed: List<Undisputed> = [],  // warnings, which are no defects
 }
 
 pub data Outcome {
@@ -83,6 +85,8 @@ pub fn screen(rules: Rules, filing: Filing) -> Screening {
     registered.size == 0
   }
 
+  claim undisputed.find(filing) returns _ and result.undisputed == undisputed.find(filing)
+
   // The list has no defect that no outcome has, and leaves out none.
   claim every item in result.defects {
     any outcome in result.outcomes { outcome.defects.has(item.defect) }
@@ -122,6 +126,7 @@ pub fn screen(rules: Rules, filing: Filing) -> Screening {
     track_of_registered,
     defects: listed,
     correct_by,
+    undisputed: undisputed.find(filing),
   }
 }
 

@@ -1,8 +1,10 @@
 // Warnings of debts that the appeal doesn't dispute, under the example's rules.
+import json
 import ./filing { Amount, Filing, History, Notice }
 import ./letters { citing, filed, printed, recent, replaced, screened }
 import ./parts { second_year_won }
 import ./report
+import ./screening { Screening }
 
 // The one challenge cites A, whose review decision adds these debts.
 fn adding(added: [(Text, Amount)]) -> Filing {
@@ -65,4 +67,18 @@ test "a dropped part's decision gives a warning too" {
   expect screened(appeal).outcomes[0].decision == "R"
   expect draft(appeal)
     == ["No defects were found in T.", "", warning.replace("Notice R", "Notice S")]
+}
+
+test "the JSON lists the warnings at its top level, and is still read without them" {
+  expect json.encode(screened(adding([("pen", 5000)])))
+    .ends_with(`,"undisputed":[{"notice":"R","charge":"pen","amount":5000.00}]}`)
+
+  plain = screened(adding([]))
+  encoded = json.encode(plain)
+  expect encoded.ends_with(`,"undisputed":[]}`)
+  expect json.decode<Screening>(encoded.replace(`,"undisputed":[]`, "")) == plain
+}
+
+test "a debt's id can't forge a line after its warning" {
+  expect draft(adding([("pen\nNo defects", 1)])).size == 3
 }

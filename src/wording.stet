@@ -1,6 +1,7 @@
 // Words each defect. A curable one is an instruction to the appellant, and any other a finding.
 import ./defects { Act, Defect, Overdue, Owed, Subject }
 import ./filing { Amount }
+import ./undisputed { Undisputed }
 
 pub fn describe(defect: Defect) -> Text {
   match defect {
@@ -61,6 +62,11 @@ pub fn describe(defect: Defect) -> Text {
 // Follows a request for a prepayment, if the list has several for that debt.
 pub fn one_payment(charge: Str, sum: Amount) -> Text {
   "One payment of {sum.text().with_commas()} meets every request for {charge}."
+}
+
+pub fn warning(item: Undisputed) -> Text {
+  "Notice {item.notice} also charges {item.amount.text().with_commas()} of {item.charge}, "
+    + "which this appeal doesn't dispute."
 }
 
 pub table act_name(act: Act) -> Str {
