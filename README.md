@@ -135,7 +135,7 @@ Only tested:
 - Every word, number and date that's printed. That includes ", signed", the sentence about a single payment, the lines that say which debts a part concerns, which challenges aren't held up, and whether the track may change.
 - The JSON, the command, and use from another project.
 
-On generated rules and filings, a [plain model](src/model.tests) checks each challenge's decision, deadlines, sums, defects and recommendation, the total, both tracks, the day for corrections and the warnings. It also reads the printed draft back. [The cases](src/cases.tests) have three notices, dates near 2026, and varied holidays, periods, capacities, representatives, fees, waivers and papers. It's also tried on every way to tie four notices together, and to list a debt or ask for a waiver along them, on notices that are divided by debt, on decisions that add debts, and on mixes of fees by track, payments and defective challenges. [A test of parts](src/parts.tests) checks that each debt gets the decision and the sum that it would get alone. Fixed examples cover each defect's words, the year 9999, the largest sums, a filing with 40,000 challenges and an assessment with 40,000 debts.
+On generated rules and filings, a [plain model](src/model.tests) checks each challenge's decision, deadlines, sums, defects and recommendation, the total, both tracks, the day for corrections and the warnings. It also reads the printed draft back. [The cases](src/cases.tests) have three notices, dates near 2026, and varied holidays, periods, capacities, representatives, fees, waivers and papers. It's also tried on every way to tie four notices together, and to list a debt or ask for a waiver along them, on notices that are divided by debt, on decisions that add debts, and on mixes of fees by track, payments and defective challenges. [A test of parts](src/parts.tests) checks that each debt gets the decision and the sum that it would get alone. Fixed examples cover each defect's words, the year 9999, the largest sums, a filing with 40,000 challenges, an assessment with 40,000 debts and a decision that adds 20,000.
 
 [Another test](src/corrections.tests) does just what the printed letter says, and screens again: the payments are enough, a cent less never is, and no paper or signature is asked for again. It doesn't correct a citation or the name of a charge, and doing that can bring a second list.
 

@@ -97,6 +97,25 @@ expect_exit 0 "$PROGRAM" "$example/rules.json" divided.json
 expect_text out 'Track: complex, with 2,000,000.00 in dispute'
 expect_text out 'Challenge 1.20000 concerns tax39999.'
 
+# 20,000 challenged notices that one decision replaces. It adds 20,000 debts, each warned of once.
+awk 'BEGIN {
+  count = 20000
+  common = "\"kind\":\"review decision\",\"issued_on\":\"2026-03-02\",\"addressees\":[\"Ann\"]"
+  printf "{\"record\":{\"reference\":\"large\",\"appellant\":\"Ann\","
+  printf "\"filed_on\":\"2026-03-09\",\"screened_on\":\"2026-03-09\",\"notices\":{"
+  for (i = 1; i <= count; i++) {
+    printf "\"A%d\":{%s,\"charges\":{\"tax%d\":1},\"replaced_by\":[\"R\"]},", i, common, i
+  }
+  printf "\"R\":{%s,\"charges\":{", common
+  for (i = 1; i <= count; i++) printf "%s\"tax%d\":1,\"pen%d\":5", (i > 1 ? "," : ""), i, i
+  printf "}}}},\"challenges\":["
+  for (i = 1; i <= count; i++) printf "%s{\"notice\":\"A%d\"}", (i > 1 ? "," : ""), i
+  print "]}"
+}' > added.json
+expect_exit 0 "$PROGRAM" "$example/rules.json" added.json --print defects
+expect_text out "Notice R also charges 5.00 of pen20000, which this appeal doesn't dispute."
+[ "$(grep -c 'also charges' out)" = 20000 ] || { echo 'expected 20,000 warnings'; exit 1; }
+
 expect_exit 2 "$PROGRAM" missing missing
 expect_text err 'no such file or folder'
 
