@@ -205,7 +205,6 @@ pub proof fn a_whole_challenge_stays_whole(
     parts.an_undivided_way_is_common(b, cited, debts[0], chain)
     prove linking.link(a, cited, none) is :decision(id) and id == chain.end()
     prove linking.link(b, cited, none) is :decision(id) and id == chain.end()
-    prove is_same_notice(a.notices[cited], b.notices[cited])
     prove is_same_notice(a.notices[chain.end()], b.notices[chain.end()])
     keeps_left_out(a, b, cited, debts, chain)
     keeps_debts(a, b, challenge, cited, chain.end())

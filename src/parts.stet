@@ -330,7 +330,6 @@ proof fn one_course(
     ends_replaced(record, cited, debt) == ends_replaced(record, cited, debts[0])
   } by {
     same_entries_same_end(record, cited, debt, debts[0])
-    same_entries_same_end(record, cited, debts[0], debt)
   }
 }
 
@@ -362,8 +361,6 @@ proof fn same_entries_same_end(record: Record, cited: Str, a: Str, b: Str) {
 
   same_entries_same_way(record, cited, a, b)
   if linking.link(record, cited, a) is :decision(id) {
-    prove linking.link(record, cited, b) is :decision(same) and same == id
-    prove linking.way_from(record, cited, a).has(id)
     if entries_on_way(record, cited, a).first_where(entry => entry.0 == id) is some(entry) {
       prove says(entry.1, record.notices[id], a)
       prove says(entry.1, record.notices[id], b)
@@ -398,12 +395,6 @@ proof fn an_unlisted_debt_goes_no_further(record: Record, cited: Str, debt: Str)
         and not record.notices[chain.end()].charges.has(debt) {
       chain.reaches_decision(record, cited, debt)
     }
-  } by {
-    prove every at in 0..chain.ids.size - 1 {
-      linking.leads_to(record, chain.ids[at], chain.ids[at + 1], none)
-    }
-
-    alike_shares_way(record, cited, none, debt, chain)
   }
 }
 
