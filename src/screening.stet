@@ -248,6 +248,9 @@ internal fn screen_all(rules: Rules, filing: Filing) -> List<Outcome> {
 
   var outcomes = List<Outcome>()
   for at, challenge in filing.challenges {
+    invariant are_rising(outcomes.map(done => done.label))
+    invariant every done in outcomes { done.label.challenge <= at }
+
     for outcome in take screen_parts(rules, filing.record, challenge) {
       outcomes.push(outcome.under(at + 1))
     }
