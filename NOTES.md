@@ -39,7 +39,7 @@
 - A disputed sum is cut to what the linked decision charges. If nothing is left, the challenge goes to a judge.
 - A challenge also goes to a judge if it disputes a sum that only reminders demand: more than any decision on its way charges. That part doesn't count toward the track. So a challenge to the whole of a reminder that adds a fee goes to a judge.
 - A notice that `restates` another is a reminder, and decides no sum, even once it's replaced. Of the cited notice's replacement, and that one's, and so on up to the day of filing, the last to list the debt may lower the demand, but never raises it.
-- A debt that's left out gets that defect as well only if the sum is also more than any replaced notice on the way lists.
+- A debt that's left out gets the defect for such a demand as well only if the sum is also more than any replaced notice on the way lists.
 - Only the cited notice's sums give that defect. If it lists nothing, a sum that only a later reminder demands keeps its part from being dropped, but doesn't keep it from being registered. That reminder's own replacements may lower it.
 - A replacement cancels a debt only by listing it at 0.00. If the linked decision doesn't list one of a challenge's debts, the last replaced notice on the way that does list it settles the matter, whatever the cited notice lists: above 0.00, the debt is left out, and the challenge goes to a judge, and keeps its other defects. The sum counts toward neither the track nor a prepayment, and the report says that the track may change.
 - A debt that `disputes` names at 0.00 is never left out. A charge is unknown if neither the cited notice nor the decision lists it, and it isn't left out.

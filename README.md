@@ -127,10 +127,11 @@ These are proved of the library, for all rules and filings. What's said of a cha
 - **The list.** It has every challenge's defects, each once, with just the challenges that it affects. The draft has one numbered line for each defect, under the heading for corrections if it's curable and the one for a judge if not. No name can break a line in two. Where it asks for several prepayments on one debt, the single payment that it works out is the largest of them.
 - **Warnings.** There's exactly one for each debt that a linked decision charges above 0.00 and is in force for, that the cited notice doesn't list, and that no challenge has. That includes a dropped part's decision. It has the decision's sum, and the draft ends with a line for each. *Their order is only tested.*
 
-Wherever these rules speak of a challenge's debts, **it covers only its own.** They're those in its `disputes`, or else the cited notice's ([NOTES.md](NOTES.md) covers a notice that lists none). A debt that its decision adds gets only a warning. If the cited notice lists sums, one that an amendment adds and the decision then leaves out isn't mentioned, unless `disputes` names it. Likewise, only the cited notice's sums, as its replacements have lowered them, are compared with what was decided.
+In all of these, **a challenge covers only its own debts.** They're those in its `disputes`, or else the cited notice's ([NOTES.md](NOTES.md) covers a notice that lists none). Any other debt gets at most a warning, and only if the decision charges it. So nothing is said of one that an amendment adds and the decision then leaves out. Likewise, only the cited notice's sums, as its replacements have lowered them, are compared with what was decided.
 
 Only tested:
-- Which defects a challenge is given, apart from those for conflicting dates and the fee, and whether it has any about a prepayment.
+- Which defects a challenge is given, beyond what's said above of conflicting dates, prepayments and the fee.
+- That a reissued reminder which lowers its demand to the decided sum lets the challenge be registered.
 - The order of the defects, and the names, dates and sums in any but the fee's.
 - Every word, number and date that's printed. That includes ", signed", the sentence about a single payment, the lines that say which debts a part concerns, which challenges aren't held up, and whether the track may change.
 - The JSON, the command, and use from another project.

@@ -56,8 +56,8 @@ internal fn find(filing: Filing) -> List<Undisputed> {
   challenged = challenged_debts(filing)
   links = all_links(filing)
 
-  // Many notices may lead to one large decision, so it keeps just the debts that have no warning
-  // yet.
+  // Many notices may lead to one large decision. So that it isn't read again for each of them,
+  // `unwarned` keeps just those of its debts that have no warning yet.
   var found = Set<Undisputed>(), unwarned = Map<Text, List<Undisputed>>()
   for at, link in links {
     invariant every item: Undisputed {
