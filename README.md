@@ -94,7 +94,7 @@ If a challenge cites A, and its review decision R adds a penalty that no challen
 
 A warning is no defect, and changes no recommendation, track or fee. The JSON always has the list `undisputed` at its top level, with each warning's `notice`, `charge` and `amount`.
 
-[NOTES.md](NOTES.md) has the open questions and the finer rules.
+[NOTES.md](NOTES.md) has the finer rules.
 
 ## Limits
 
