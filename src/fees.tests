@@ -200,6 +200,42 @@ test "a defective part doesn't hold up a valid one, even with a request for a wa
   expect summary(screened(appeal)) == "standard: 1.1 register, 1.2 refer"
 }
 
+test "a part that's against someone else's decision still counts toward the track and the fee" {
+  var appeal = against_review(8000)
+  appeal.record.notices["P"] = Notice {
+    ..recent("penalty", [("pen", 300_000)]),
+    addressees: ["Bob"],
+  }
+
+  appeal.record.notices["D"] = Notice {
+    ..posted("demand", "2026-03-02", [("tax21", 8000), ("pen", 300_000)]),
+    by_debt: Map.of_pairs([
+      ("tax21", History { restates: "R" }),
+      ("pen", History { restates: "P" }),
+    ]),
+  }
+
+  appeal.challenges = [citing("D")]
+  result = screened(appeal)
+  expect result.assignment.total == 308_000
+  expect report.defect_list(result).lines() == [
+    "List of defects in T",
+    "",
+    "Challenge 1.1 concerns tax21.",
+    "Challenge 1.2 concerns pen.",
+    "",
+    "Please correct these by 2026-04-07:",
+    "  1. Pay the 450.00 that is outstanding of the filing fee for the complex track. "
+      + "(challenge 1.2)",
+    "",
+    "A judge will consider these:",
+    "  2. Notice P isn't addressed to the appellant, or to anyone they may act for. "
+      + "(challenge 1.2)",
+    "",
+    "None of this holds up challenge 1.1.",
+  ]
+}
+
 test "valid challenges are held up until the fee of their own track is paid" {
   var appeal = beside_late_one(300_000)
   appeal.record.notices["U"] = recent("review decision", [("tax23", 8000)])

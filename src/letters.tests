@@ -1,7 +1,7 @@
 // Whole filings under the example's rules, and what the appellant reads about each.
 import json
 import ./filing {
-  Amount, Capacity, Challenge, Challenges, Filing, Name, Notice, Paper, Payment, Record,
+  Amount, Capacity, Challenge, Challenges, Filing, History, Name, Notice, Paper, Payment, Record,
 }
 import ./report
 import ./rules { Requirement, Rules }
@@ -231,6 +231,65 @@ test "a reminder that's reissued after the filing doesn't lower the demand" {
   expect advice(appeal) == [:refer]
 }
 
+// D collects the debts of R and S, and adds 400 to the first. The one challenge cites M, which is a
+// reminder of D that lists nothing.
+fn overdemanded() -> Filing {
+  demand = Notice {
+    ..posted("demand", "2026-03-02", [("tax21", 8400), ("tax22", 1000)]),
+    by_debt: Map.of_pairs([
+      ("tax21", History { restates: "R" }),
+      ("tax22", History { restates: "S" }),
+    ]),
+  }
+
+  filed(
+    [
+      ("R", recent("review decision", [("tax21", 8000)])),
+      ("S", recent("review decision", [("tax22", 1000)])),
+      ("D", demand),
+      ("M", reminder("2026-03-04", "D", [])),
+    ],
+    [citing("M")],
+  )
+}
+
+test "only the cited notice's own demand is a defect" {
+  var appeal = overdemanded()
+  expect advice(appeal) == [:register, :register] and screened(appeal).assignment.total == 9000
+
+  appeal.challenges = [citing("D")]
+  expect advice(appeal) == [:refer, :register]
+  expect items(screened(appeal))
+    == [`1. Notice D demands more for "tax21" than the decision that it repeats. (challenge 1.1)`]
+}
+
+test "a later reminder's demand still keeps a part from being dropped" {
+  var appeal = overdemanded()
+  appeal.record.notices["R"].charges["tax21"] = 0
+  expect advice(appeal) == [:refer, :register]
+  expect items(screened(appeal))
+    == ["1. Notice R charges nothing that the appellant disputes. (challenge 1.1)"]
+}
+
+test "if a reminder replaces a decision, the one that it repeats may lower the sum" {
+  var appeal = filed(
+    [
+      ("R", recent("review decision", [("tax21", 10000)])),
+      ("A", replaced("assessment", "2025-06-02", [("tax21", 10400)], "M")),
+      ("M", reminder("2026-03-02", "R", [("tax21", 10400)])),
+    ],
+    [citing("A")],
+  )
+
+  expect advice(appeal) == [:register] and screened(appeal).outcomes[0].decision == "R"
+  expect screened(appeal).assignment.total == 10000
+
+  appeal.challenges = [citing("M")]
+  expect advice(appeal) == [:refer]
+  expect items(screened(appeal))
+    == [`1. Notice M demands more for "tax21" than the decision that it repeats. (challenge 1)`]
+}
+
 test "a debt that's left out is called an excess only above what a replaced notice listed" {
   var appeal = reissued([10000, 10000])
   appeal.record.notices["M1"].charges["fee"] = 25
@@ -371,6 +430,23 @@ test "two requests for a prepayment on one debt say that one payment meets both"
   expect advice(appeal) == [:register, :correct]
   expect items(screened(appeal))
     == ["1. Pay the 60.00 that is outstanding of the prepayment on pen. (challenge 2)"]
+}
+
+test "a decision that has been replaced adds no request for one payment to meet" {
+  appeal = filed(
+    [
+      ("P", recent("penalty", [("pen", 1000)])),
+      ("Q", Notice { ..recent("penalty", [("pen", 1600)]), replaced_by: ["Q2"] }),
+      ("Q2", posted("penalty", "2026-03-11", [("pen", 1600)])),
+    ],
+    [citing("P"), citing("Q")],
+  )
+
+  expect screened(appeal).assignment.total == 1600
+  expect items(screened(appeal)) == [
+    "1. Pay {outstanding} (challenge 1)",
+    "2. Notice Q was replaced by Q2 after the appeal was filed. (challenge 2)",
+  ]
 }
 
 test "a sum that a judge may waive is no request for payment" {

@@ -1,7 +1,7 @@
 // Warnings of debts that the appeal doesn't dispute, under the example's rules.
 import json
 import ./filing { Amount, Filing, History, Notice }
-import ./letters { citing, filed, printed, recent, replaced, screened }
+import ./letters { citing, filed, items, posted, printed, recent, replaced, screened }
 import ./parts { second_year_won }
 import ./report
 import ./screening { Screening }
@@ -67,6 +67,39 @@ test "a dropped part's decision gives a warning too" {
   expect screened(appeal).outcomes[0].decision == "R"
   expect draft(appeal)
     == ["No defects were found in T.", "", warning.replace("Notice R", "Notice S")]
+}
+
+test "warnings go by challenge, and then in the decision's order" {
+  var appeal = adding([("pen21", 500), ("int21", 40)])
+  appeal.record.notices["A"].charges["tax21"] = 4000
+  appeal.record.notices["R"].charges["tax21"] = 4000
+  appeal.record.notices["B"] = replaced("assessment", "2025-06-02", [("tax22", 3000)], "S")
+  appeal.record.notices["S"] = recent("review decision", [("tax22", 3000), ("pen22", 300)])
+  appeal.challenges = [citing("B"), filing.Challenge { notice: "A" }]
+  expect screened(appeal).assignment.total == 7000
+  expect draft(appeal) == [
+    "List of defects in T",
+    "",
+    "Please correct these by 2026-04-07:",
+    "  1. Supply the statement of grounds. (challenge 2)",
+    "",
+    "None of this holds up challenge 1.",
+    "",
+    "Notice S also charges 300.00 of pen22, which this appeal doesn't dispute.",
+    "Notice R also charges 500.00 of pen21, which this appeal doesn't dispute.",
+    "Notice R also charges 40.00 of int21, which this appeal doesn't dispute.",
+  ]
+}
+
+test "the warning stands even if the debt has been cancelled since the filing" {
+  var appeal = adding([("pen", 5000)])
+  appeal.record.notices["R"].replaced_by = ["R2"]
+  appeal.record.notices["R2"] =
+    posted("review decision", "2026-03-11", [("tax21", 8000), ("pen", 0)])
+  expect screened(appeal).outcomes.map(outcome => outcome.recommendation) == [:refer]
+  expect items(screened(appeal))
+    == ["1. Notice R was replaced by R2 after the appeal was filed. (challenge 1)"]
+  expect draft(appeal).last() == warning
 }
 
 test "the JSON lists the warnings at its top level, and is still read without them" {
