@@ -2,6 +2,8 @@
 
 pub module
 
+part proofs/decisions, proofs/independence
+
 import json { Json }
 import time { Date }
 import ./amounts
@@ -275,66 +277,6 @@ pub spec fn differ_only_in_fee(a: Outcome, b: Outcome) -> Bool {
       == b.defects.filter(defect => not defect.is_about_fee())
 }
 
-// A challenge has the same outcomes whatever other challenges are filed with it, apart from a fee
-// that depends on the track.
-pub proof fn others_never_matter(rules: Rules, a: Filing, in_a: Size, b: Filing, in_b: Size) {
-  require identical(a.record, b.record), in_a < a.challenges.size, in_b < b.challenges.size
-  require identical(a.challenges[in_a], b.challenges[in_b])
-
-  claim if screen(rules, a) returns of_a {
-    if screen(rules, b) returns of_b {
-      every outcome in of_a.outcomes {
-        if outcome.label.challenge == in_a + 1 {
-          any same in of_b.outcomes {
-            differ_only_in_fee(same, outcome.under(in_b + 1))
-              and (rules.fee.by_track.size > 0 or identical(same, outcome.under(in_b + 1)))
-          }
-        }
-      }
-    }
-  }
-
-  if screen(rules, a) returns of_a {
-    if screen(rules, b) returns of_b {
-      own_a = screen_all(rules, a)
-      own_b = screen_all(rules, b)
-      prove every at, outcome in of_a.outcomes {
-        if outcome.label.challenge == in_a + 1 {
-          any same in of_b.outcomes {
-            differ_only_in_fee(same, outcome.under(in_b + 1))
-              and (rules.fee.by_track.size > 0 or identical(same, outcome.under(in_b + 1)))
-          }
-        }
-      } by {
-        prove own_a[at].label == outcome.label
-        if outcome.label.challenge == in_a + 1 {
-          moved = own_a[at].under(in_b + 1)
-          prove any own in own_b { identical(own, moved) }
-          if own_b.find_where(own => identical(own, moved)) is some(found) {
-            same = of_b.outcomes[found]
-            prove differ_only_in_fee(outcome, own_a[at])
-            prove differ_only_in_fee(same, moved)
-            prove differ_only_in_fee(same, outcome.under(in_b + 1))
-            prove if rules.fee.by_track.size == 0 { identical(same, outcome.under(in_b + 1)) }
-          }
-        }
-      }
-    }
-  }
-}
-
-// Empty text or white space is no citation, even if a notice is on file under it.
-pub proof fn a_blank_cites_nothing(rules: Rules, record: Record, challenge: Challenge) {
-  require challenge.notice is some(cited) and cited.is_blank()
-
-  claim if screen_challenge(rules, record, challenge) returns outcomes {
-    outcomes is [outcome]
-      and outcome.cited is none
-      and outcome.decision is none
-      and outcome.defects.has(:no_notice_cited)
-  }
-}
-
 // Returns the outcome of each part that remains, labeled as if this were the first challenge.
 internal fn screen_parts(rules: Rules, record: Record, challenge: Challenge) -> List<Outcome> {
   spec kept = remaining_parts(rules, record, challenge)
@@ -472,7 +414,7 @@ pub fn Outcome.has_conflicting_dates(self) -> Bool {
 }
 
 // Screens a challenge for just these debts, which are one of its parts or all that it has. Its
-// claims leave out the fee, and fees.stet says what that adds.
+// claims leave out the fee, and proofs/fee_requests.stet says what that adds.
 internal fn screen_part(
   rules: Rules,
   record: Record,

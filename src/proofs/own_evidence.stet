@@ -1,17 +1,13 @@
-// Proves that one defective challenge or part never blocks a valid one, even through the record
-// that they share. This module has no code.
-import ./amounts
-import ./filing { Challenge, Filing, Notice, Record }
-import ./linking { Chain }
-import ./parts { lead }
-import ./payments
-import ./rules { Rules }
-import ./screening {
-  Outcome, owes_fee, registered_track, remaining_parts, screen, screen_all, screen_part,
-  screen_parts,
-}
-import ./soundness
-import ./standing
+// Proves that a registered part relies only on its own evidence, and not on the rest of the record.
+// independence.stet builds rule 1 on this.
+import ../amounts
+import ../filing { Challenge, Notice, Record }
+import ../linking { Chain }
+import ../parts { lead }
+import ../rules { Rules }
+import ../screening { Outcome, screen_part }
+import ../soundness
+import ../standing
 
 // `b` still has all that a part with this chain and outcome in `a` relies on. Any other notice,
 // entry, payment or capacity may have been added, spoiled or removed.
@@ -75,143 +71,7 @@ pub spec fn keeps_capacities(a: Record, b: Record, decision: Notice) -> Bool {
   }
 }
 
-// A registered part keeps its outcome, apart from its number, in any filing that keeps its own
-// evidence and screens the same debts together, whatever the other challenges and parts are. The
-// fee has to be paid, but that of the valid ones' own track is enough. `linking.link` claims that
-// it has such a `chain`.
-pub proof fn a_valid_part_is_never_blocked(
-  rules: Rules,
-  a: Record,
-  debts: List<Text>,
-  chain: Chain,
-  b: Filing,
-  in_b: Size,
-) {
-  require in_b < b.challenges.size
-  require b.challenges[in_b].citation() is some(cited)
-    and chain.reaches_decision(a, cited, lead(debts))
-  require parts.split(a, b.challenges[in_b]).has(debts),
-    parts.split(b.record, b.challenges[in_b]).has(debts)
-
-  claim if screen_part(rules, a, b.challenges[in_b], debts) returns before {
-    if screen(rules, b) returns of_b {
-      if before.recommendation is :register
-          and keeps_own_evidence(a, b.record, debts, chain, before)
-          and (payments.is_fee_paid(rules.fee, of_b.assignment.track, b.record)
-            or (registered_track(rules, screen_all(rules, b)) is some(valid_track)
-              and payments.is_fee_paid(rules.fee, valid_track, b.record))) {
-        any after in of_b.outcomes {
-          after.label.challenge == in_b + 1 and says_the_same(before, after)
-        }
-      }
-    }
-  }
-
-  stays_valid(rules, a, debts, chain, b, in_b)
-  if screen_part(rules, a, b.challenges[in_b], debts) returns before {
-    if screen(rules, b) returns of_b {
-      all = screen_all(rules, b)
-      if all.find_where(own => own.label.challenge == in_b + 1 and says_the_same(before, own))
-          is some(at) {
-        prove if not owes_fee(
-          rules,
-          b.record,
-          of_b.assignment.track,
-          registered_track(rules, all),
-          all[at],
-        ) {
-          identical(of_b.outcomes[at], all[at])
-        }
-      }
-    }
-  }
-}
-
-// This is the lemma above, up to where the fee is charged.
-proof fn stays_valid(
-  rules: Rules,
-  a: Record,
-  debts: List<Text>,
-  chain: Chain,
-  b: Filing,
-  in_b: Size,
-) {
-  require in_b < b.challenges.size
-  require b.challenges[in_b].citation() is some(cited)
-    and chain.reaches_decision(a, cited, lead(debts))
-  require parts.split(a, b.challenges[in_b]).has(debts),
-    parts.split(b.record, b.challenges[in_b]).has(debts)
-
-  claim if screen_part(rules, a, b.challenges[in_b], debts) returns before {
-    if screen_all(rules, b) returns all {
-      if before.recommendation is :register
-          and keeps_own_evidence(a, b.record, debts, chain, before) {
-        any own in all {
-          own.label.challenge == in_b + 1 and says_the_same(before, own)
-        }
-      }
-    }
-  }
-
-  challenge = b.challenges[in_b]
-  if screen_part(rules, a, challenge, debts) returns before {
-    if screen_all(rules, b) returns all {
-      if before.recommendation is :register
-          and keeps_own_evidence(a, b.record, debts, chain, before)
-          and challenge.citation() is some(cited) {
-        keeps_outcome(rules, a, b.record, challenge, debts, chain)
-        prove screen_parts(rules, b.record, challenge) returns _
-        prove remaining_parts(rules, b.record, challenge) returns _
-        kept = remaining_parts(rules, b.record, challenge)
-        prove screen_part(rules, b.record, challenge, debts) returns _
-        prove identical(before, screen_part(rules, b.record, challenge, debts))
-        prove not soundness.are_settled(b.record, challenge, debts)
-        prove any each in kept { each.debts == debts }
-        if kept.find_where(each => each.debts == debts) is some(at) {
-          own = screen_parts(rules, b.record, challenge)[at]
-          prove any after in all { identical(after, own.under(in_b + 1)) }
-        }
-      }
-    }
-  }
-}
-
-pub spec fn says_the_same(a: Outcome, b: Outcome) -> Bool {
-  identical(a, Outcome { ..b, label: a.label, debts: a.debts })
-}
-
-// So the lemma above covers every challenge whose way reaches no notice with `by_debt`.
-pub proof fn a_whole_challenge_stays_whole(
-  a: Record,
-  b: Record,
-  challenge: Challenge,
-  debts: List<Text>,
-  chain: Chain,
-) {
-  require challenge.citation() is some(cited) and chain.reaches_decision(a, cited, lead(debts))
-  require every id in chain.ids {
-    not parts.has_by_debt(a, id) and not parts.has_by_debt(b, id)
-  }
-
-  require debts.size > 0, is_same_filing(a, b), keeps_notices(a, b, debts, chain)
-
-  claim if parts.split(a, challenge) returns before {
-    if parts.split(b, challenge) returns after { before.size == 1 and after == before }
-  }
-
-  if challenge.citation() is some(cited) {
-    keeps_way(a, b, cited, debts, debts[0], chain)
-    parts.an_undivided_way_is_common(a, cited, debts[0], chain)
-    parts.an_undivided_way_is_common(b, cited, debts[0], chain)
-    prove linking.link(a, cited, none) is :decision(id) and id == chain.end()
-    prove linking.link(b, cited, none) is :decision(id) and id == chain.end()
-    prove is_same_notice(a.notices[chain.end()], b.notices[chain.end()])
-    keeps_left_out(a, b, cited, debts, chain)
-    keeps_debts(a, b, challenge, cited, chain.end())
-  }
-}
-
-proof fn keeps_debts(a: Record, b: Record, challenge: Challenge, cited: Str, end: Str) {
+pub proof fn keeps_debts(a: Record, b: Record, challenge: Challenge, cited: Str, end: Str) {
   require challenge.citation() == cited
   require linking.link(a, cited, none) is :decision(id) and id == end
   require linking.link(b, cited, none) is :decision(id) and id == end
@@ -226,7 +86,7 @@ proof fn keeps_debts(a: Record, b: Record, challenge: Challenge, cited: Str, end
   }
 }
 
-proof fn keeps_left_out(a: Record, b: Record, cited: Str, debts: [Text], chain: Chain) {
+pub proof fn keeps_left_out(a: Record, b: Record, cited: Str, debts: [Text], chain: Chain) {
   require chain.reaches_decision(a, cited, none), chain.reaches_decision(b, cited, none)
   require every id in chain.ids {
     not parts.has_by_debt(a, id) and not parts.has_by_debt(b, id)
@@ -266,7 +126,7 @@ proof fn keeps_left_out(a: Record, b: Record, cited: Str, debts: [Text], chain: 
   }
 }
 
-proof fn keeps_outcome(
+pub proof fn keeps_outcome(
   rules: Rules,
   a: Record,
   b: Record,
@@ -317,7 +177,7 @@ proof fn keeps_outcome(
   }
 }
 
-proof fn keeps_way(a: Record, b: Record, cited: Str, debts: [Text], debt: Text, chain: Chain) {
+pub proof fn keeps_way(a: Record, b: Record, cited: Str, debts: [Text], debt: Text, chain: Chain) {
   require chain.reaches_decision(a, cited, debt), debts.has(debt)
   require is_same_filing(a, b), keeps_notices(a, b, debts, chain)
 

@@ -1,14 +1,11 @@
-// Proves that no disputed money drops out of a registered challenge, or with a part that's dropped,
-// and that none has to be prepaid needlessly. This module has no code.
-import ./amounts
-import ./defects
-import ./filing { Challenge, Record }
-import ./linking { Chain }
-import ./parts { lead }
-import ./rules { Rules }
-import ./screening { remaining_parts }
-import ./soundness
-import ./standing
+// Proves that no disputed money drops out of a registered challenge, or with a part that's dropped.
+import ../amounts
+import ../filing { Challenge, Record }
+import ../linking { Chain }
+import ../parts { lead }
+import ../rules { Rules }
+import ../screening { remaining_parts }
+import ../soundness
 
 // A notice that asked for this much was replaced, and one further on lists the debt at less. That
 // one is no mere reminder: it's the decision, or was itself replaced on the way there.
@@ -169,87 +166,6 @@ pub proof fn a_bare_citation_hides_no_debt(
         )
         prove any each in kept { each.debts == debts }
       }
-    }
-  }
-}
-
-// A part is linked only to the decision that's in force for each of its debts, where that debt's
-// own way ends.
-pub proof fn each_debt_has_its_own_decision(
-  rules: Rules,
-  record: Record,
-  challenge: Challenge,
-  at: Size,
-  debt: Text,
-) {
-  claim if remaining_parts(rules, record, challenge) returns kept {
-    if kept.get(at) is some(each) and each.debts.has(debt) and each.outcome.decision is some(id) {
-      challenge.citation() is some(cited)
-        and linking.link(record, cited, debt) is :decision(own)
-        and own == id
-        and linking.is_in_force(record, id, debt)
-    }
-  }
-
-  if remaining_parts(rules, record, challenge) returns kept {
-    if kept.get(at) is some(each)
-        and each.outcome.decision is some(id)
-        and challenge.citation() is some(cited) {
-      prove parts.belong_together(record, challenge, cited, each.debts)
-      prove linking.link(record, cited, lead(each.debts)) is :decision(found) and found == id
-    }
-  }
-}
-
-// A debt whose decision has been replaced since the filing always reaches a judge, whatever either
-// notice lists.
-pub proof fn a_replaced_decision_is_never_dropped(
-  rules: Rules,
-  record: Record,
-  challenge: Challenge,
-  debt: Text,
-) {
-  require parts.is_debt_of(record, challenge, debt)
-  require challenge.citation() is some(cited) and parts.ends_replaced(record, cited, debt)
-
-  claim if remaining_parts(rules, record, challenge) returns kept {
-    any each in kept {
-      each.debts.has(debt) and each.outcome.recommendation is :refer
-    }
-  }
-
-  if remaining_parts(rules, record, challenge) returns kept {
-    if challenge.citation() is some(cited) {
-      all = parts.split(record, challenge)
-      if all.find_where(own => own.has(debt)) is some(at) {
-        debts = all[at]
-        prove parts.belong_together(record, challenge, cited, debts)
-        prove parts.ends_replaced(record, cited, debts[0])
-        prove any each in kept { each.debts == debts }
-        prove not soundness.end_unknown(record, challenge, debts)
-      }
-    }
-  }
-}
-
-// Nobody is asked to prepay on a decision that has been replaced, for any of the part's debts, or
-// against which they have no standing.
-pub proof fn no_needless_prepayment(rules: Rules, record: Record, challenge: Challenge, at: Size) {
-  claim if remaining_parts(rules, record, challenge) returns kept {
-    if kept.get(at) is some(each) and defects.any_about_prepayment(each.outcome.defects) {
-      challenge.citation() is some(cited)
-        and (every debt in each.debts { not parts.ends_replaced(record, cited, debt) })
-        and each.outcome.decision is some(id)
-        and not standing.is_stranger(rules, record, record.notices[id])
-    }
-  }
-
-  if remaining_parts(rules, record, challenge) returns kept {
-    if kept.get(at) is some(each)
-        and defects.any_about_prepayment(each.outcome.defects)
-        and challenge.citation() is some(cited) {
-      prove soundness.owes_prepayment(rules, record, challenge, each.debts)
-      prove parts.belong_together(record, challenge, cited, each.debts)
     }
   }
 }
