@@ -7,7 +7,7 @@ import time { Date }
 import ./defects { Listed }
 import ./filing { Charges, Record }
 import ./labels { Label }
-import ./payments
+import ./prepayments
 import ./screening { Outcome, Recommendation, Screening }
 import ./timeliness { Reading }
 import ./undisputed { Undisputed }
@@ -54,7 +54,7 @@ const judge_heading = "A judge will consider these:"
 fn list_lines(screened: Screening) -> List<Text> {
   spec to_correct = screened.defects.filter(item => item.is_curable)
   spec to_refer = screened.defects.filter(item => not item.is_curable)
-  spec sums = payments.covering_sums(screened.defects)
+  spec sums = prepayments.covering_sums(screened.defects)
   spec explained = screened.outcomes.filter_map(outcome => explanation(outcome))
   spec second_block = if explained.size == 0 or screened.defects.size == 0 {
     1
@@ -97,7 +97,7 @@ fn list_lines(screened: Screening) -> List<Text> {
   explanations = screened.outcomes.filter_map(outcome => explanation(outcome))
   if not explanations.is_empty() { lines += [""] + explanations }
 
-  covering = payments.covering_sums(screened.defects)
+  covering = prepayments.covering_sums(screened.defects)
   curable = screened.defects.filter(item => item.is_curable)
   if not curable.is_empty() {
     lines += ["", correction_heading(screened.correct_by)] + numbered(curable, 1, covering)

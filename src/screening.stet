@@ -10,12 +10,14 @@ import ./amounts
 import ./defects {
   Defect, Found, LeftOut, Listed, NamedCharge, any_about_fee, any_about_prepayment, any_needs_judge,
 }
+import ./fees
 import ./filing { Challenge, Charges, Filing, Notice, Record }
 import ./labels { Label, are_rising }
 import ./linking
 import ./papers
 import ./parts { lead }
 import ./payments
+import ./prepayments
 import ./referral
 import ./review
 import ./rules { Prepayment, Route, Rules }
@@ -73,7 +75,7 @@ pub fn screen(rules: Rules, filing: Filing) -> Screening {
   claim screen_all(rules, filing) returns _
     and identical(
       result.outcomes,
-      charge_fee(rules, filing.record, result.assignment.track, screen_all(rules, filing)),
+      fees.apply(rules, filing.record, result.assignment.track, screen_all(rules, filing)),
     )
 
   // The track and the list take in every challenge.
@@ -112,7 +114,7 @@ pub fn screen(rules: Rules, filing: Filing) -> Screening {
   record = filing.record
   screened = screen_all(rules, filing)
   assignment = assign_track(rules, screened)
-  outcomes = charge_fee(rules, record, assignment.track, screened)
+  outcomes = fees.apply(rules, record, assignment.track, screened)
   listed = defects.combine(outcomes.map(outcome => outcome.found()))
   correct_by = if listed.any(item => item.is_curable) {
     rules.calendar.deadline(record.screened_on, rules.correct_within)
@@ -137,7 +139,7 @@ pub fn screen_challenge(rules: Rules, record: Record, challenge: Challenge) -> L
   spec all = screen_parts(rules, record, challenge)
 
   claim screen_parts(rules, record, challenge) returns _
-    and identical(result, charge_fee(rules, record, assign_track(rules, all).track, all))
+    and identical(result, fees.apply(rules, record, assign_track(rules, all).track, all))
   claim every at, outcome in result {
     outcome.label.challenge == 1
       and if result.size == 1 { outcome.label.part is none } else { outcome.label.part == at + 1 }
@@ -145,86 +147,7 @@ pub fn screen_challenge(rules: Rules, record: Record, challenge: Challenge) -> L
 
   screened = screen_parts(rules, record, challenge)
   assignment = assign_track(rules, screened)
-  charge_fee(rules, record, assignment.track, screened)
-}
-
-// `valid_track` is the track of just those outcomes that have no other defect, if there are any.
-internal spec fn owes_fee(
-  rules: Rules,
-  record: Record,
-  assigned: Str,
-  valid_track: Text?,
-  outcome: Outcome,
-) -> Bool {
-  not payments.is_fee_paid(rules.fee, assigned, record)
-    and not (outcome.recommendation is :register
-      and valid_track is some(name)
-      and payments.is_fee_paid(rules.fee, name, record))
-}
-
-// Adds any shortfall in the fee to outcomes that have been screened for everything else.
-internal fn charge_fee(
-  rules: Rules,
-  record: Record,
-  assigned: Str,
-  take outcomes: List<Outcome>,
-) -> List<Outcome> {
-  proved require every own in outcomes { own.awaits_fee() }
-
-  spec all = old outcomes
-
-  claim result.size == all.size
-  claim payments.is_fee_paid(rules.fee, assigned, record) or registered_track(rules, all) returns _
-  claim every outcome in result {
-    every defect in outcome.defects {
-      if defect.is_about_fee() { payments.check_fee(rules.fee, assigned, record) == defect }
-    }
-  }
-
-  claim every at, own in all { differ_only_in_fee(result[at], own) }
-  claim every at, own in all {
-    if owes_fee(rules, record, assigned, registered_track(rules, all), own) {
-      payments.check_fee(rules.fee, assigned, record) is some(defect)
-        and own.with_shortfall(defect) returns _
-        and identical(result[at], own.with_shortfall(defect))
-    } else {
-      identical(result[at], own)
-    }
-  }
-
-  shortfall = payments.check_fee(rules.fee, assigned, record) else return outcomes
-
-  // A defective challenge counts toward the track, but mustn't block valid ones by raising the fee.
-  have_valid_paid = registered_track(rules, outcomes) is some(name)
-    and payments.check_fee(rules.fee, name, record) is none
-  var charged = List<Outcome>()
-  for outcome in take outcomes {
-    is_spared = have_valid_paid and outcome.recommendation is :register
-    charged.push(if is_spared { outcome } else { outcome.with_shortfall(shortfall) })
-  }
-
-  charged
-}
-
-// It goes after the filing's other defects, which come first.
-internal fn Outcome.with_shortfall(take self, shortfall: Defect) -> Outcome {
-  claim if shortfall.is_about_fee() { differ_only_in_fee(result, old self) }
-  claim every defect: Defect {
-    result.defects.has(defect) == (defect == shortfall or (old @defects).has(defect))
-  }
-
-  claim result.recommendation == recommend(result.defects)
-
-  @defects.insert(@defects.count(defect => defect.is_in_filing_papers()), shortfall)
-  @recommendation = recommend(@defects)
-  self
-}
-
-// Its recommendation follows from its defects, and none of those is about the fee.
-internal spec fn Outcome.awaits_fee(self) -> Bool {
-  (@recommendation is :register) == (@defects.size == 0)
-    and (@recommendation is :refer) == any_needs_judge(@defects)
-    and not any_about_fee(@defects)
+  fees.apply(rules, record, assignment.track, screened)
 }
 
 // This and all that it calls leave out the fee, so they aren't for other projects.
@@ -246,7 +169,7 @@ internal fn screen_all(rules: Rules, filing: Filing) -> List<Outcome> {
 
   claim result.size > 0
   claim are_rising(result.map(outcome => outcome.label))
-  claim every outcome in result { outcome.awaits_fee() }
+  claim every outcome in result { fees.awaits_fee(outcome) }
 
   var outcomes = List<Outcome>()
   for at, challenge in filing.challenges {
@@ -286,7 +209,7 @@ internal fn screen_parts(rules: Rules, record: Record, challenge: Challenge) -> 
     identical(result[at], if kept.size == 1 { each.outcome } else { each.numbered(at + 1) })
   }
 
-  claim result.size > 0 and every outcome in result { outcome.awaits_fee() }
+  claim result.size > 0 and every outcome in result { fees.awaits_fee(outcome) }
   claim every at, outcome in result {
     outcome.label.challenge == 1
       and if result.size == 1 { outcome.label.part is none } else { outcome.label.part == at + 1 }
@@ -699,7 +622,7 @@ fn prepayment_defects(
   if standing.is_stranger(rules, record, notice) { return [] }
 
   is_waiver_asked = asks_to_waive(rule, record, challenge, cited_id, lead(debts))
-  payments.check_prepayment(rule, record, notice, disputed, is_waiver_asked)
+  prepayments.check_shares(rule, record, notice, disputed, is_waiver_asked)
 }
 
 fn asks_to_waive(

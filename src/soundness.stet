@@ -6,7 +6,7 @@ import ./filing { Challenge, Notice, Record }
 import ./linking
 import ./papers
 import ./parts { lead }
-import ./payments
+import ./prepayments
 import ./review
 import ./rules { Route, Rules }
 import ./standing
@@ -179,7 +179,7 @@ pub spec fn is_prepaid(
   if rules.kinds.get(decision.kind) is some(kind) and kind.prepayment is some(rule) {
     every charge in debts {
       if amounts.disputed_cents(challenge.disputes, debts, decision, charge) > 0 {
-        payments.is_share_paid(rule, record, decision, charge)
+        prepayments.is_share_paid(rule, record, decision, charge)
       }
     }
   } else {

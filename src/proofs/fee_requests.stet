@@ -1,9 +1,10 @@
 // Proves what the list asks of the fee, and whom a shortfall holds up.
+import ../fees { is_fee_paid, owes_fee }
 import ../filing { Filing, Record }
-import ../payments { is_fee_paid }
+import ../payments
 import ../rules { Rules }
 import ../screening {
-  Outcome, assign_track, differ_only_in_fee, owes_fee, registered_track, screen, screen_all,
+  Outcome, assign_track, differ_only_in_fee, registered_track, screen, screen_all,
 }
 
 // The list has one line about the fee if some of the assigned track's is outstanding, and otherwise
@@ -12,7 +13,7 @@ pub proof fn the_fee_is_asked_for_once(rules: Rules, filing: Filing) {
   claim if screen(rules, filing) returns screened {
     every item in screened.defects {
       if item.defect.is_about_fee() {
-        payments.is_fee_shortfall(item.defect, rules.fee, screened.assignment.track, filing.record)
+        fees.is_fee_shortfall(item.defect, rules.fee, screened.assignment.track, filing.record)
       }
     }
   }
@@ -35,19 +36,17 @@ pub proof fn the_fee_is_asked_for_once(rules: Rules, filing: Filing) {
     all = screen_all(rules, filing)
     prove every outcome in screened.outcomes {
       every defect in outcome.defects {
-        if defect.is_about_fee() {
-          payments.check_fee(rules.fee, assigned, filing.record) == defect
-        }
+        if defect.is_about_fee() { fees.check(rules.fee, assigned, filing.record) == defect }
       }
     }
 
     prove every item in screened.defects {
       if item.defect.is_about_fee() {
-        payments.check_fee(rules.fee, assigned, filing.record) == item.defect
+        fees.check(rules.fee, assigned, filing.record) == item.defect
       }
     }
 
-    if payments.check_fee(rules.fee, assigned, filing.record) is some(shortfall) {
+    if fees.check(rules.fee, assigned, filing.record) is some(shortfall) {
       prove identical(all.map(own => own.disputed), screened.outcomes.map(own => own.disputed))
       somebody_owes(rules, filing.record, assigned, all)
       prove any outcome in screened.outcomes { outcome.defects.has(shortfall) }

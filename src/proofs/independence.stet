@@ -9,10 +9,10 @@ import ./own_evidence {
   is_same_filing, is_same_notice, keeps_debts, keeps_left_out, keeps_notices, keeps_outcome,
   keeps_own_evidence, keeps_way,
 }
+import ../fees { is_fee_paid, owes_fee }
 import ../filing { Challenge, Filing, Record }
 import ../linking { Chain }
 import ../parts { lead }
-import ../payments { is_fee_paid }
 import ../rules { Rules }
 import ../soundness
 import ../track
@@ -145,9 +145,9 @@ internal proof fn a_valid_part_is_never_blocked(
     if screen(rules, b) returns of_b {
       if before.recommendation is :register
           and keeps_own_evidence(a, b.record, debts, chain, before)
-          and (payments.is_fee_paid(rules.fee, of_b.assignment.track, b.record)
+          and (is_fee_paid(rules.fee, of_b.assignment.track, b.record)
             or (registered_track(rules, screen_all(rules, b)) is some(valid_track)
-              and payments.is_fee_paid(rules.fee, valid_track, b.record))) {
+              and is_fee_paid(rules.fee, valid_track, b.record))) {
         any after in of_b.outcomes {
           after.label.challenge == in_b + 1 and says_the_same(before, after)
         }
