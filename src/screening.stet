@@ -2,13 +2,12 @@
 
 pub module
 
-part proofs/decisions, proofs/independence
+part outcomes, proofs/decisions, proofs/independence
 
-import json { Json }
 import time { Date }
 import ./amounts
 import ./defects {
-  Defect, Found, LeftOut, Listed, NamedCharge, any_about_fee, any_about_prepayment, any_needs_judge,
+  Defect, LeftOut, NamedCharge, any_about_fee, any_about_prepayment, any_needs_judge,
 }
 import ./fees
 import ./filing { Challenge, Charges, Filing, Notice, Record }
@@ -25,47 +24,8 @@ import ./soundness
 import ./standing
 import ./timeliness { Limit, Reading }
 import ./track { Assignment }
-import ./undisputed { Undisputed }
-
-// There is no case for rejection, since only a judge may turn an appellant away.
-pub type Recommendation = register | correct | refer
-
-pub data Screening {
-  reference: Text,
-  outcomes: List<Outcome>,     // one for each challenge or part, in the filing's order
-  assignment: Assignment,      // counts every challenge whose amount is known, defective or not
-  track_of_registered: Text?,  // the track if only the registered ones go ahead, if there are any
-  defects: List<Listed>,
-  correct_by: Date?,                  // the last day for corrections, if there are any to make
-  undisputed: List<Undisputed> = [],  // warnings, which are no defects
-}
-
-pub data Outcome {
-  label: Label = Label { challenge: 1 },
-  debts: List<Text>? = none,  // those of a numbered part, in the challenge's order
-  cited: Text?,
-  decision: Text? = none,        // the notice that can actually be appealed
-  readings: List<Reading> = [],  // the deadline that each piece of delivery evidence implies
-  disputed: Charges = Map(),
-  defects: List<Defect>,
-  recommendation: Recommendation,
-}
-
-pub Screening is Json
-
-// The outcome as it stands in a filing where its challenge has this number.
-pub fn Outcome.under(take self, number: Int) -> Outcome {
-  @label.challenge = number
-  self
-}
-
-pub fn Outcome.is_amount_unknown(self) -> Bool {
-  @decision is none or @defects.any(defect => {
-    defect is :unknown_charge(_) | :undecided_demand(_) | :debt_left_out(_)
-  })
-}
-
-fn Outcome.found(self) -> Found { Found { label: @label, defects: @defects } }
+import ./undisputed
+import ./won_parts { remaining_parts }
 
 pub fn screen(rules: Rules, filing: Filing) -> Screening {
   spec registered = result.outcomes.filter(outcome => outcome.recommendation is :register)
@@ -194,12 +154,6 @@ internal fn registered_track(rules: Rules, outcomes: [Outcome]) -> Text? {
   assign_track(rules, registered).track
 }
 
-pub spec fn differ_only_in_fee(a: Outcome, b: Outcome) -> Bool {
-  identical(a, Outcome { ..b, defects: a.defects, recommendation: a.recommendation })
-    and a.defects.filter(defect => not defect.is_about_fee())
-      == b.defects.filter(defect => not defect.is_about_fee())
-}
-
 // Returns the outcome of each part that remains, labeled as if this were the first challenge.
 internal fn screen_parts(rules: Rules, record: Record, challenge: Challenge) -> List<Outcome> {
   spec kept = remaining_parts(rules, record, challenge)
@@ -223,117 +177,6 @@ internal fn screen_parts(rules: Rules, record: Record, challenge: Challenge) -> 
   }
 
   outcomes
-}
-
-pub data Part { debts: List<Text>, outcome: Outcome }
-
-pub fn Part.numbered(self, number: Int) -> Outcome {
-  Outcome { ..@outcome, label: Label { challenge: 1, part: number }, debts: @debts }
-}
-
-internal fn remaining_parts(rules: Rules, record: Record, challenge: Challenge) -> List<Part> {
-  spec all = parts.split(record, challenge)
-
-  // Each of these is one of the challenge's parts, screened for its own debts alone.
-  claim parts.split(record, challenge) returns _ and 0 < result.size <= all.size
-  claim every debts in all { screen_part(rules, record, challenge, debts) returns _ }
-  claim every each in result {
-    all.has(each.debts)
-      and screen_part(rules, record, challenge, each.debts) returns _
-      and identical(each.outcome, screen_part(rules, record, challenge, each.debts))
-  }
-
-  claim share_no_debt(result)
-
-  // A part is dropped only if nothing of it is left to dispute, and its dates don't conflict.
-  claim every debts in all {
-    (any each in result { each.debts == debts })
-      or (soundness.are_settled(record, challenge, debts)
-        and not screen_part(rules, record, challenge, debts).has_conflicting_dates())
-  }
-
-  // Nor is one dropped if its decision has been replaced since the filing.
-  claim every debts in all {
-    if challenge.citation() is some(cited) and parts.ends_replaced(record, cited, lead(debts)) {
-      any each in result { each.debts == debts }
-    }
-  }
-
-  screened = parts.split(record, challenge)
-    .map(debts => Part { debts, outcome: screen_part(rules, record, challenge, debts) })
-  prove every at, debts in all {
-    screened[at].debts == debts
-      and identical(screened[at].outcome, screen_part(rules, record, challenge, debts))
-  }
-
-  prove every each in screened {
-    if each.seems_won() { soundness.are_settled(record, challenge, each.debts) }
-  }
-
-  without_won(record, challenge, screened)
-}
-
-// A year that the appellant has won is dropped, unless all of them are won.
-fn without_won(record: Record, challenge: Challenge, take screened: List<Part>) -> List<Part> {
-  spec all = old screened
-
-  claim result.size <= all.size and (result.size > 0 or all.size == 0)
-  claim every each in result {
-    any own in all { identical(each, own) }
-  }
-
-  claim every own in all {
-    (any each in result { identical(each, own) })
-      or (own.seems_won() and not own.outcome.must_be_kept())
-  }
-
-  claim if share_no_debt(all) { share_no_debt(result) }
-
-  if screened.all(each => each.is_won(record, challenge)) { return screened }
-
-  var kept = List<Part>()
-  for at, each in take screened {
-    invariant if share_no_debt(all) {
-      share_no_debt(kept) and every earlier in kept {
-        every later in at..all.size { parts.are_apart(earlier.debts, all[later].debts) }
-      }
-    }
-
-    invariant kept.size > 0 or every done in all[..at] { done.is_won(record, challenge) }
-
-    if not each.is_won(record, challenge) or each.outcome.must_be_kept() { kept.push(each) }
-  }
-
-  kept
-}
-
-pub spec fn share_no_debt(all: [Part]) -> Bool {
-  every j in 0..all.size {
-    every i in 0..j { parts.are_apart(all[i].debts, all[j].debts) }
-  }
-}
-
-spec fn Part.seems_won(self) -> Bool {
-  @outcome.disputed.size == 0 and not @outcome.is_amount_unknown()
-}
-
-// It's known that nothing is in dispute, and no reminder still asks for any of its debts.
-fn Part.is_won(self, record: Record, challenge: Challenge) -> Bool {
-  @outcome.disputed.is_empty()
-    and not @outcome.is_amount_unknown()
-    and @outcome.cited is some(cited)
-    and parts.source_of_debts(record, cited) is some(source)
-    and amounts.disputed(challenge.disputes, @debts, record.notices[source])
-      .all((charge, sum) => linking.is_backed(record, cited, source, charge, sum.units))
-}
-
-// These questions always go to a judge, even for a part that the appellant has won.
-fn Outcome.must_be_kept(self) -> Bool {
-  @has_conflicting_dates() or @defects.any(defect => defect is :replaced_after_filing(_))
-}
-
-pub fn Outcome.has_conflicting_dates(self) -> Bool {
-  @defects.any(defect => defect is :lateness_disputed(_))
 }
 
 // Screens a challenge for just these debts, which are one of its parts or all that it has. Its
@@ -714,18 +557,5 @@ fn barrier(
     :within(_) => none
     :after_review(required) => review.check(rules.calendar, required, id, notice, debt, filed_on)
     :not_allowed => :not_appealable(id)
-  }
-}
-
-pub fn recommend(found: [Defect]) -> Recommendation {
-  claim (result is :register) == found.is_empty()
-  claim (result is :refer) == any defect in found { not defect.is_curable() }
-
-  if found.is_empty() {
-    :register
-  } else if found.all(defect => defect.is_curable()) {
-    :correct
-  } else {
-    :refer
   }
 }

@@ -8,6 +8,7 @@ import ../linking
 import ../parts { lead }
 import ../rules { Rules }
 import ../soundness
+import ../won_parts { remaining_parts }
 
 // Empty text or white space is no citation, even if a notice is on file under it.
 pub proof fn a_blank_cites_nothing(rules: Rules, record: Record, challenge: Challenge) {

@@ -4,8 +4,8 @@ import ../filing { Challenge, Record }
 import ../linking { Chain }
 import ../parts { lead }
 import ../rules { Rules }
-import ../screening { remaining_parts }
 import ../soundness
+import ../won_parts { remaining_parts }
 
 // A notice that asked for this much was replaced, and one further on lists the debt at less. That
 // one is no mere reminder: it's the decision, or was itself replaced on the way there.

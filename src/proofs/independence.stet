@@ -16,6 +16,7 @@ import ../parts { lead }
 import ../rules { Rules }
 import ../soundness
 import ../track
+import ../won_parts { remaining_parts }
 
 // A challenge has the same outcomes whatever other challenges are filed with it, apart from a fee
 // that depends on the track.

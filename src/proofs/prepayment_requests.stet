@@ -3,9 +3,9 @@ import ../defects
 import ../filing { Challenge, Record }
 import ../parts
 import ../rules { Rules }
-import ../screening { remaining_parts }
 import ../soundness
 import ../standing
+import ../won_parts { remaining_parts }
 
 // Nobody is asked to prepay on a decision that has been replaced, for any of the part's debts, or
 // against which they have no standing.
