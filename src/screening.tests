@@ -1,5 +1,5 @@
-import ./defects { Missing, Owed }
-import ./filing { Paper, Payment }
+import ./defects { Missing, NamedCharge, Owed }
+import ./filing { Notice, Paper, Payment }
 import ./rules { Fee, Prepayment, Requirement }
 import ./samples {
   assessment, charges, day, delivered, penalty, record_of, sample_rules, screen_whole,

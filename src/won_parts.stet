@@ -1,10 +1,11 @@
 // Drops the parts of a challenge that the appellant has already won.
 import ./amounts
+import ./checks { screen_part }
 import ./filing { Challenge, Record }
 import ./linking
 import ./parts { lead }
 import ./rules { Rules }
-import ./screening { Outcome, Part, screen_part, share_no_debt }
+import ./screening { Outcome, Part, share_no_debt }
 import ./soundness
 
 // Screens each of the challenge's parts, and returns those that aren't dropped.

@@ -9,6 +9,7 @@ import ./own_evidence {
   is_same_filing, is_same_notice, keeps_debts, keeps_left_out, keeps_notices, keeps_outcome,
   keeps_own_evidence, keeps_way,
 }
+import ../checks { screen_part }
 import ../fees { is_fee_paid, owes_fee }
 import ../filing { Challenge, Filing, Record }
 import ../linking { Chain }

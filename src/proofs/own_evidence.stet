@@ -1,11 +1,12 @@
 // Proves that a registered part relies only on its own evidence, and not on the rest of the record.
 // independence.stet builds rule 1 on this.
 import ../amounts
+import ../checks { screen_part }
 import ../filing { Challenge, Notice, Record }
 import ../linking { Chain }
 import ../parts { lead }
 import ../rules { Rules }
-import ../screening { Outcome, screen_part }
+import ../screening { Outcome }
 import ../soundness
 import ../standing
 
