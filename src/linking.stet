@@ -73,6 +73,14 @@ pub fn link(record: Record, cited: Str, debt: Str?) -> Target {
     }
   }
 
+  walk(record, cited, debt, (_, _) => false) else panic("nothing stopped the walk")
+}
+
+// Follows the way, and returns what it ends in. Each notice's position and id are passed to
+// `stops_at`, and if that says to stop, the result is none.
+pub fn walk(record: Record, cited: Str, debt: Str?, stops_at: fn(Int, Str) -> Bool) -> Target? {
+  claim if result is some(:decision(found)) { is_in_force(record, found, debt) }
+
   prove every chain: Chain {
     if chain.reaches_decision(record, cited, debt) { chain.ids.size <= record.notices.size }
   } by {
@@ -80,7 +88,7 @@ pub fn link(record: Record, cited: Str, debt: Str?) -> Target {
   }
 
   // A chain with more steps than there are notices has come back to one of them.
-  var id: Text = cited
+  var id = cited
   spec var walked = Chain { ids: [id] }
   for steps in 0..record.notices.size + 1 {
     invariant walked.runs_from(record, cited, debt) and walked.end() == id
@@ -90,6 +98,7 @@ pub fn link(record: Record, cited: Str, debt: Str?) -> Target {
       }
     }
 
+    if stops_at(steps, id) { return none }
     match step(record, id, debt) {
       :follow(next) => {
         spec walked = Chain { ids: walked.ids + [next] }
@@ -103,9 +112,11 @@ pub fn link(record: Record, cited: Str, debt: Str?) -> Target {
   :unlinked(:circular_links(cited))
 }
 
-type Step = follow(Text) | arrived | stuck(Defect)
+type Step = follow(Str) | arrived | stuck(Defect)
 
 fn step(record: Record, id: Str, debt: Str?) -> Step {
+  from record
+
   claim (result is :arrived) == is_in_force(record, id, debt)
   claim if result is :stuck(defect) { defect.is_curable() == not record.notices.has(id) }
   claim if result is :follow(next) { leads_to(record, id, next, debt) }
@@ -162,24 +173,15 @@ pub fn way_from(record: Record, cited: Str, debt: Str?) -> List<Text> {
     if chain.reaches_decision(record, cited, debt) { result == chain.ids }
   }
 
-  prove every chain: Chain {
-    if chain.reaches_decision(record, cited, debt) { chain.ids.size <= record.notices.size }
-  } by {
-    chains_are_short(record, cited, debt, chain)
-  }
-
-  var ids = List<Text>(), id: Text = cited
-  for steps in 0..record.notices.size {
+  var ids = List<Text>()
+  _ = walk(record, cited, debt, (at, id) => {
     invariant every chain: Chain {
-      if chain.reaches_decision(record, cited, debt) {
-        steps < chain.ids.size and chain.ids[steps] == id and ids == chain.ids[..steps]
-      }
+      if chain.reaches_decision(record, cited, debt) { ids == chain.ids[..at] }
     }
 
     ids.push(id)
-    :follow(next) = step(record, id, debt) else return ids
-    id = next
-  }
+    false
+  })
 
   ids
 }
@@ -309,28 +311,18 @@ pub fn is_decided(record: Record, cited: Str, charge: Str, cents: Int) -> Bool {
     }
   }
 
-  prove every chain: Chain {
-    if chain.reaches_decision(record, cited, charge) { chain.ids.size <= record.notices.size }
-  } by {
-    chains_are_short(record, cited, charge, chain)
-  }
-
-  var id: Text = cited
-  for steps in 0..record.notices.size {
+  // This stops at the first such decision, since it's asked for every debt and a way may be long.
+  end = walk(record, cited, charge, (at, id) => {
     invariant every chain: Chain {
       if chain.reaches_decision(record, cited, charge) {
-        steps < chain.ids.size
-          and chain.ids[steps] == id
-          and every at in 0..steps { not decides(record, chain.ids[at], charge, cents) }
+        every passed in chain.ids[..at] { not decides(record, passed, charge, cents) }
       }
     }
 
-    if decides(record, id, charge, cents) { return true }
-    :follow(next) = step(record, id, charge) else return false
-    id = next
-  }
+    decides(record, id, charge, cents)
+  })
 
-  false
+  end is none
 }
 
 fn decides(record: Record, id: Str, charge: Str, cents: Int) -> Bool {
