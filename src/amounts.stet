@@ -1,7 +1,7 @@
 // Works out what one challenge puts in dispute. `wanted` is its `disputes`, and `debts` are the
 // debts that are being screened.
 import ./defects { Defect, NamedCharge, any_about_fee, any_about_prepayment, any_needs_judge }
-import ./filing { Amount, Charges, Notice }
+import ./filing { Amount, Charges, Notice, Record }
 
 // If the challenge names no sums, it disputes each debt in full.
 pub spec fn disputed_cents(wanted: Charges, debts: [Text], decision: Notice, charge: Str) -> Int {
@@ -11,6 +11,11 @@ pub spec fn disputed_cents(wanted: Charges, debts: [Text], decision: Notice, cha
 }
 
 pub spec fn cents(charges: Charges, charge: Str) -> Int { charges.get(charge)?.units else 0 }
+
+// What the notice lists for a debt, if it's on file.
+pub spec fn listing(record: Record, id: Str, charge: Str) -> Amount? {
+  (try record.notices.get(id)).charges.get(charge)
+}
 
 pub spec fn disputes_something(wanted: Charges, debts: [Text], decision: Notice) -> Bool {
   any charge in debts { disputed_cents(wanted, debts, decision, charge) > 0 }

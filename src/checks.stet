@@ -1,11 +1,11 @@
 // Screens one part of a challenge for everything but the fee.
 import time { Date }
 import ./amounts
-import ./defects {
-  Defect, LeftOut, NamedCharge, any_about_fee, any_about_prepayment, any_needs_judge,
-}
+import ./defects { Defect, any_about_fee, any_about_prepayment, any_needs_judge }
+import ./demands
 import ./filing { Challenge, Charges, Notice, Record }
 import ./labels { Label }
+import ./left_out
 import ./linking
 import ./papers
 import ./parts { lead }
@@ -126,8 +126,8 @@ pub fn screen_part(rules: Rules, record: Record, challenge: Challenge, debts: [T
   found = common
     + decision_defects(rules, record, id, notice, lead(debts))
     + amounts.check(id, unknown, disputed)
-    + demand_defects(record, challenge, debts, cited, cited_notice, notice)
-    + left_out_defects(record, challenge, debts, cited, cited_notice, id, notice)
+    + demands.check(record, challenge, debts, cited, cited_notice, notice)
+    + left_out.check(record, challenge, debts, cited, cited_notice, id, notice)
     + prepayment_defects(rules, record, challenge, debts, cited, notice, disputed)
 
   // These steps keep the proofs of the claims short.
@@ -135,9 +135,9 @@ pub fn screen_part(rules: Rules, record: Record, challenge: Challenge, debts: [T
     found.has(defect)
   }
 
-  spec demands = demand_defects(record, challenge, debts, cited, cited_notice, notice)
-  spec omissions = left_out_defects(record, challenge, debts, cited, cited_notice, id, notice)
-  prove if demands.size > 0 { found.has(demands[0]) }
+  spec excesses = demands.check(record, challenge, debts, cited, cited_notice, notice)
+  spec omissions = left_out.check(record, challenge, debts, cited, cited_notice, id, notice)
+  prove if excesses.size > 0 { found.has(excesses[0]) }
   prove if omissions.size > 0 { found.has(omissions[0]) }
   spec misnamed = amounts.check(id, unknown, disputed)
   prove if misnamed.size > 0 { found.has(misnamed[0]) }
@@ -147,10 +147,8 @@ pub fn screen_part(rules: Rules, record: Record, challenge: Challenge, debts: [T
     == (is_common_for_judge
       or any_needs_judge(decision_defects(rules, record, id, notice, lead(debts)))
       or any_needs_judge(amounts.check(id, unknown, disputed))
-      or any_needs_judge(demand_defects(record, challenge, debts, cited, cited_notice, notice))
-      or any_needs_judge(
-        left_out_defects(record, challenge, debts, cited, cited_notice, id, notice)
-      )
+      or any_needs_judge(demands.check(record, challenge, debts, cited, cited_notice, notice))
+      or any_needs_judge(left_out.check(record, challenge, debts, cited, cited_notice, id, notice))
       or any_needs_judge(prepayment))
 
   Outcome {
@@ -281,61 +279,6 @@ fn barrier(
     :after_review(required) => review.check(rules.calendar, required, id, notice, debt, filed_on)
     :not_allowed => :not_appealable(id)
   }
-}
-
-// A replacement may cancel a sum, but one that only reminders demand would drop out of the appeal
-// while the appellant is still being asked for it.
-fn demand_defects(
-  record: Record,
-  challenge: Challenge,
-  debts: [Text],
-  id: Str,
-  cited: Notice,
-  decision: Notice,
-) -> List<Defect> {
-  claim if soundness.is_all_decided(record, challenge, debts, id, cited) {
-    result.is_empty()
-  } else {
-    not result.is_empty() or not soundness.is_none_left_out(record, challenge, debts, id, decision)
-  }
-
-  claim every defect in result { defect is :undecided_demand(_) }
-  claim not any_about_fee(result), not any_about_prepayment(result)
-  claim any_needs_judge(result) == not result.is_empty()
-
-  amounts.disputed(challenge.disputes, debts, cited).filter_map((charge, sum) => {
-    if linking.is_backed(record, id, id, charge, sum.units) { return none }
-
-    // The judge is already asked what became of this sum.
-    if parts.left_out_since(record, challenge, id, decision, charge) is not none
-        and linking.was_replaced_at(record, id, charge, sum) {
-      return none
-    }
-
-    Defect.undecided_demand(NamedCharge { notice: id, charge })
-  })
-}
-
-// A replacement cancels a debt only by listing it at 0.00. One that it leaves out may still stand.
-fn left_out_defects(
-  record: Record,
-  challenge: Challenge,
-  debts: [Text],
-  cited_id: Str,
-  cited: Notice,
-  id: Str,
-  decision: Notice,
-) -> List<Defect> {
-  claim result.is_empty()
-    == soundness.is_none_left_out(record, challenge, debts, cited_id, decision)
-  claim every defect in result { defect is :debt_left_out(_) }
-  claim not any_about_fee(result), not any_about_prepayment(result)
-  claim any_needs_judge(result) == not result.is_empty()
-
-  amounts.in_order_of(cited, debts).filter_map(charge => {
-    earlier = try parts.left_out_since(record, challenge, cited_id, decision, charge)
-    Defect.debt_left_out(LeftOut { notice: id, earlier, charge })
-  })
 }
 
 fn prepayment_defects(

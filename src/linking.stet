@@ -186,158 +186,7 @@ pub fn way_from(record: Record, cited: Str, debt: Str?) -> List<Text> {
   ids
 }
 
-// What the notice lists for a debt, if it had been replaced by the day of filing.
-pub spec fn replaced_listing(record: Record, id: Str, charge: Str) -> Amount? {
-  notice = try record.notices.get(id)
-  if is_unreplaced(record, notice, charge) { none } else { notice.charges.get(charge) }
-}
-
-// This is the chain's last replaced notice to list the debt.
-pub spec fn Chain.lists_last(self, record: Record, charge: Str, at: Int) -> Bool {
-  0 <= at < @ids.size
-    and replaced_listing(record, @ids[at], charge) is not none
-    and every later in at + 1..@ids.size { replaced_listing(record, @ids[later], charge) is none }
-}
-
-// Returns the last replaced notice on the way to list this debt, unless it cancelled it.
-pub fn last_to_charge(record: Record, cited: Str, charge: Str) -> Text? {
-  claim every chain: Chain {
-    if chain.reaches_decision(record, cited, charge) {
-      (result is none and every id in chain.ids { replaced_listing(record, id, charge) is none })
-        or any at, id in chain.ids {
-          chain.lists_last(record, charge, at)
-            and replaced_listing(record, id, charge) is some(listed)
-            and if listed > 0 { result == id } else { result is none }
-        }
-    }
-  }
-
-  way = way_from(record, cited, charge)
-  for at, id in reverse way {
-    invariant every later in at..way.size { replaced_listing(record, way[later], charge) is none }
-
-    notice = record.notices.get(id) else continue
-    if is_replaced(record, notice, charge) and notice.charges.get(charge) is some(listed) {
-      return if listed > 0 { id } else { none }
-    }
-  }
-
-  none
-}
-
-pub spec fn listing(record: Record, id: Str, charge: Str) -> Amount? {
-  (try record.notices.get(id)).charges.get(charge)
-}
-
-// This notice is the first one's replacement, or that one's, and so on.
-pub spec fn Chain.replaces_first(self, record: Record, charge: Str, at: Int) -> Bool {
-  0 < at < @ids.size and every earlier in 0..at {
-    record.notices.get(@ids[earlier]) is some(notice) and not is_unreplaced(record, notice, charge)
-  }
-}
-
-// It's the last of those to list the debt.
-pub spec fn Chain.relists_last(self, record: Record, charge: Str, at: Int) -> Bool {
-  @replaces_first(record, charge, at)
-    and listing(record, @ids[at], charge) is not none
-    and every later in at + 1..@ids.size {
-      if @replaces_first(record, charge, later) { listing(record, @ids[later], charge) is none }
-    }
-}
-
-// Follows a notice's replacements, and returns what the last of them to list the debt asks for it.
-pub fn relisted(record: Record, first: Str, charge: Str) -> Amount? {
-  claim every chain: Chain {
-    if chain.reaches_decision(record, first, charge) {
-      if result is none {
-        every at, id in chain.ids {
-          if chain.replaces_first(record, charge, at) { listing(record, id, charge) is none }
-        }
-      } else {
-        any at, id in chain.ids {
-          chain.relists_last(record, charge, at) and result == listing(record, id, charge)
-        }
-      }
-    }
-  }
-
-  way = way_from(record, first, charge)
-  var latest: Amount? = none
-  spec var found = 0
-  for at in 1..way.size {
-    invariant every id in way[..at - 1] {
-      record.notices.get(id) is some(notice) and not is_unreplaced(record, notice, charge)
-    }
-
-    invariant 0 <= found < at and (found == 0) == (latest is none)
-    invariant found == 0 or latest == listing(record, way[found], charge)
-    invariant every later in found + 1..at { listing(record, way[later], charge) is none }
-
-    previous = record.notices.get(way[at - 1]) else break
-    if not is_replaced(record, previous, charge) { break }
-    if record.notices.get(way[at]) is some(notice) and notice.charges.get(charge) is some(listed) {
-      latest = listed
-      spec found = at
-    }
-  }
-
-  latest
-}
-
-// A decision on the way from the cited notice charges what `asking` demands, or as much of it as
-// that notice's replacements still do.
-pub fn is_backed(record: Record, cited: Str, asking: Str, charge: Str, cents: Int) -> Bool {
-  is_decided(record, cited, charge, cents)
-    or (relisted(record, asking, charge) is some(latest)
-      and (latest == 0 or is_decided(record, cited, charge, latest.units)))
-}
-
-// A notice on the way listed this much, and was then replaced.
-pub fn was_replaced_at(record: Record, cited: Str, charge: Str, sum: Amount) -> Bool {
-  way_from(record, cited, charge).any(id => {
-    record.notices.get(id) is some(notice)
-      and notice.charges.get(charge) is some(listed)
-      and sum <= listed
-      and is_replaced(record, notice, charge)
-  })
-}
-
-// A decision on the way from the cited notice charges this much. A reminder decides nothing, even
-// once it's replaced.
-pub fn is_decided(record: Record, cited: Str, charge: Str, cents: Int) -> Bool {
-  claim every chain: Chain {
-    if chain.reaches_decision(record, cited, charge) {
-      result == any id in chain.ids { decides(record, id, charge, cents) }
-    }
-  }
-
-  // This stops at the first such decision, since it's asked for every debt and a way may be long.
-  end = walk(record, cited, charge, (at, id) => {
-    invariant every chain: Chain {
-      if chain.reaches_decision(record, cited, charge) {
-        every passed in chain.ids[..at] { not decides(record, passed, charge, cents) }
-      }
-    }
-
-    decides(record, id, charge, cents)
-  })
-
-  end is none
-}
-
-fn decides(record: Record, id: Str, charge: Str, cents: Int) -> Bool {
-  claim result
-    == (record.notices.get(id) is some(notice)
-      and notice.original(charge) is none
-      and notice.charges.get(charge) is some(charged)
-      and cents <= charged.units)
-
-  notice = record.notices.get(id) else return false
-  charged = notice.charges.get(charge) else return false
-  cents <= charged.units and notice.original(charge) is none
-}
-
-fn is_replaced(record: Record, notice: Notice, debt: Str?) -> Bool {
+pub fn is_replaced(record: Record, notice: Notice, debt: Str?) -> Bool {
   claim result == not is_unreplaced(record, notice, debt)
 
   notice.replacements(debt).any(later => {

@@ -1,5 +1,6 @@
 // Finds the debts that a challenge is about, and divides them into the parts that are screened.
 import ./filing { Challenge, History, Notice, Record }
+import ./left_out
 import ./linking { Chain }
 
 pub spec fn is_debt_of(record: Record, challenge: Challenge, debt: Str) -> Bool {
@@ -11,7 +12,7 @@ pub spec fn is_debt_of(record: Record, challenge: Challenge, debt: Str) -> Bool 
 
   linking.link(record, cited_id, none) is :decision(id)
     and record.notices.get(id) is some(notice)
-    and (notice.charges.has(debt) or linking.last_to_charge(record, cited_id, debt) is not none)
+    and (notice.charges.has(debt) or left_out.last_to_charge(record, cited_id, debt) is not none)
 }
 
 // Returns the challenge's debts, in its own order.
@@ -77,7 +78,7 @@ pub fn listed_on_way(record: Record, cited: Str) -> List<Text> {
 }
 
 pub fn is_left_out_before(record: Record, cited: Str, source: Notice, debt: Str) -> Bool {
-  not source.charges.has(debt) and linking.last_to_charge(record, cited, debt) is not none
+  not source.charges.has(debt) and left_out.last_to_charge(record, cited, debt) is not none
 }
 
 pub fn listed_by(record: Record, id: Str) -> List<Text> {
@@ -261,19 +262,6 @@ fn what_it_says(notice: Notice, debt: Str) -> History {
 // A part's debts have the same way, so the first is followed for all of them.
 pub fn lead(debts: [Text]) -> Str? { try debts.first() }
 
-// If the decision leaves this debt out, returns the replaced notice that last charged it.
-pub fn left_out_since(
-  record: Record,
-  challenge: Challenge,
-  cited_id: Str,
-  decision: Notice,
-  debt: Str,
-) -> Text? {
-  if decision.charges.has(debt) { return none }
-  if challenge.disputes.get(debt) is some(sum) and sum == 0 { return none }
-  linking.last_to_charge(record, cited_id, debt)
-}
-
 pub fn is_unknown(
   record: Record,
   challenge: Challenge,
@@ -284,7 +272,7 @@ pub fn is_unknown(
   challenge.disputes.has(debt)
     and not decision.charges.has(debt)
     and not (record.notices.get(cited_id) is some(cited) and cited.charges.has(debt))
-    and left_out_since(record, challenge, cited_id, decision, debt) is none
+    and left_out.earlier_notice(record, challenge, cited_id, decision, debt) is none
 }
 
 // The notice is replaced by the same ones, and restates the same one, for both debts.

@@ -2,7 +2,9 @@
 // so a check that's dropped from the screening, or one that finds too much, can't agree with it.
 // The fee is left out, since it's tested for the filing as a whole.
 import ./amounts
+import ./demands
 import ./filing { Challenge, Notice, Record }
+import ./left_out
 import ./linking
 import ./papers
 import ./parts { lead }
@@ -78,7 +80,7 @@ pub spec fn is_all_decided(
 ) -> Bool {
   every charge in debts {
     if amounts.disputed_cents(challenge.disputes, debts, cited, charge) > 0 {
-      linking.is_backed(
+      demands.is_backed(
         record,
         id,
         id,
@@ -99,7 +101,7 @@ pub spec fn is_left_out(
   debt: Str,
 ) -> Bool {
   not decision.charges.has(debt)
-    and linking.last_to_charge(record, cited_id, debt) is not none
+    and left_out.last_to_charge(record, cited_id, debt) is not none
     and (not challenge.disputes.has(debt) or amounts.cents(challenge.disputes, debt) > 0)
 }
 

@@ -3,6 +3,7 @@
 
 pub module
 
+import ./amounts
 import ./defects { Link }
 import ./filing { Amount, Challenge, Filing, Record }
 import ./linking
@@ -25,7 +26,7 @@ internal spec fn is_linked(record: Record, challenge: Challenge, link: Link) -> 
 // Its decision charges that much and is in force for the debt, which no challenge has.
 internal spec fn is_unchallenged(filing: Filing, item: Undisputed) -> Bool {
   opaque
-  linking.listing(filing.record, item.notice, item.charge) == item.amount
+  amounts.listing(filing.record, item.notice, item.charge) == item.amount
     and item.amount > 0
     and linking.is_in_force(filing.record, item.notice, item.charge)
     and every challenge in filing.challenges {
@@ -35,7 +36,7 @@ internal spec fn is_unchallenged(filing: Filing, item: Undisputed) -> Bool {
 
 // The link leads to its decision from a notice that doesn't list the debt.
 internal spec fn is_added(record: Record, link: Link, item: Undisputed) -> Bool {
-  link.to == item.notice and linking.listing(record, link.from, item.charge) is none
+  link.to == item.notice and amounts.listing(record, link.from, item.charge) is none
 }
 
 // They come by challenge, then by part, and then in the decision's order.

@@ -1,8 +1,8 @@
 // Drops the parts of a challenge that the appellant has already won.
 import ./amounts
 import ./checks { screen_part }
+import ./demands
 import ./filing { Challenge, Record }
-import ./linking
 import ./parts { lead }
 import ./rules { Rules }
 import ./screening { Outcome, Part, share_no_debt }
@@ -96,7 +96,7 @@ fn is_won(record: Record, challenge: Challenge, each: Part) -> Bool {
     and each.outcome.cited is some(cited)
     and parts.source_of_debts(record, cited) is some(source)
     and amounts.disputed(challenge.disputes, each.debts, record.notices[source])
-      .all((charge, sum) => linking.is_backed(record, cited, source, charge, sum.units))
+      .all((charge, sum) => demands.is_backed(record, cited, source, charge, sum.units))
 }
 
 // These questions always go to a judge, even for a part that the appellant has won.

@@ -1,6 +1,8 @@
 // Proves that no disputed money drops out of a registered challenge, or with a part that's dropped.
 import ../amounts
+import ../demands
 import ../filing { Challenge, Record }
+import ../left_out
 import ../linking { Chain }
 import ../parts { lead }
 import ../rules { Rules }
@@ -30,7 +32,7 @@ pub spec fn is_taken_back(record: Record, chain: Chain, charge: Str, cents: Int)
     record.notices.get(id) is some(notice)
       and notice.charges.get(charge) is some(listed)
       and if listed.units < cents {
-        chain.relists_last(record, charge, at)
+        demands.relists_last(record, chain, charge, at)
       } else {
         notice.original(charge) is none and not linking.is_unreplaced(record, notice, charge)
       }
@@ -116,9 +118,9 @@ proof fn kept_or_lowered(
 
   demanded = amounts.disputed_cents(challenge.disputes, debts, record.notices[cited_id], charge)
   prove cents <= demanded
-  prove linking.is_backed(record, cited_id, cited_id, charge, demanded)
+  prove demands.is_backed(record, cited_id, cited_id, charge, demanded)
   prove record.notices[chain.end()].charges.has(charge)
-    or linking.last_to_charge(record, cited_id, charge) is none
+    or left_out.last_to_charge(record, cited_id, charge) is none
   prove every at in 0..chain.ids.size - 1 {
     linking.leads_to(record, chain.ids[at], chain.ids[at + 1], charge)
   }
@@ -137,7 +139,7 @@ pub proof fn a_bare_citation_hides_no_debt(
 ) {
   require challenge.citation() is some(cited) and chain.reaches_decision(record, cited, charge)
   require challenge.disputes.size == 0, record.notices[chain.ids[0]].charges.size == 0
-  require chain.lists_last(record, charge, charged_at)
+  require left_out.lists_last(record, chain, charge, charged_at)
   require amounts.cents(record.notices[chain.ids[charged_at]].charges, charge) > 0
   require not record.notices[chain.end()].charges.has(charge)
 
@@ -149,7 +151,7 @@ pub proof fn a_bare_citation_hides_no_debt(
 
   if remaining_parts(rules, record, challenge) returns kept {
     if challenge.citation() is some(cited) {
-      prove linking.last_to_charge(record, cited, charge) is not none
+      prove left_out.last_to_charge(record, cited, charge) is not none
       parts.the_common_way_is_linked(record, cited, charge, chain)
       prove parts.is_debt_of(record, challenge, charge)
       all = parts.split(record, challenge)

@@ -2,7 +2,9 @@
 // independence.stet builds rule 1 on this.
 import ../amounts
 import ../checks { screen_part }
+import ../demands
 import ../filing { Challenge, Notice, Record }
+import ../left_out
 import ../linking { Chain }
 import ../parts { lead }
 import ../rules { Rules }
@@ -110,8 +112,8 @@ pub proof fn keeps_left_out(a: Record, b: Record, cited: Str, debts: [Text], cha
   }
 
   prove every debt: Text {
-    (linking.last_to_charge(a, cited, debt) is none)
-      == (linking.last_to_charge(b, cited, debt) is none)
+    (left_out.last_to_charge(a, cited, debt) is none)
+      == (left_out.last_to_charge(b, cited, debt) is none)
   } by {
     parts.an_undivided_way_serves_all(a, cited, debt, chain)
     parts.an_undivided_way_serves_all(b, cited, debt, chain)
@@ -217,21 +219,21 @@ proof fn keeps_debts_clear(
   prove is_same_notice(a.notices[cited], b.notices[cited])
   prove every debt in debts {
     every cents: Int {
-      if linking.is_decided(a, cited, debt, cents) { linking.is_decided(b, cited, debt, cents) }
+      if demands.is_decided(a, cited, debt, cents) { demands.is_decided(b, cited, debt, cents) }
     }
   } by {
     keeps_decided(a, b, cited, debts, debt, chain, cents)
   }
 
   prove every debt in debts {
-    linking.relisted(a, cited, debt) == linking.relisted(b, cited, debt)
+    demands.relisted(a, cited, debt) == demands.relisted(b, cited, debt)
   } by {
     keeps_relisted(a, b, cited, debts, debt, chain)
   }
 
   prove every debt in debts {
-    if linking.last_to_charge(a, cited, debt) is none {
-      linking.last_to_charge(b, cited, debt) is none
+    if left_out.last_to_charge(a, cited, debt) is none {
+      left_out.last_to_charge(b, cited, debt) is none
     }
   } by {
     keeps_cancelled(a, b, cited, debts, debt, chain)
@@ -250,7 +252,7 @@ proof fn keeps_decided(
   require chain.reaches_decision(a, cited, debt), debts.has(debt)
   require is_same_filing(a, b), keeps_notices(a, b, debts, chain)
 
-  claim if linking.is_decided(a, cited, debt, cents) { linking.is_decided(b, cited, debt, cents) }
+  claim if demands.is_decided(a, cited, debt, cents) { demands.is_decided(b, cited, debt, cents) }
 
   keeps_way(a, b, cited, debts, debt, chain)
   prove every id in chain.ids { a.notices[id].original(debt) == b.notices[id].original(debt) }
@@ -260,12 +262,12 @@ proof fn keeps_relisted(a: Record, b: Record, cited: Str, debts: [Text], debt: T
   require chain.reaches_decision(a, cited, debt), debts.has(debt)
   require is_same_filing(a, b), keeps_notices(a, b, debts, chain)
 
-  claim linking.relisted(a, cited, debt) == linking.relisted(b, cited, debt)
+  claim demands.relisted(a, cited, debt) == demands.relisted(b, cited, debt)
 
   keeps_way(a, b, cited, debts, debt, chain)
-  prove every id in chain.ids { linking.listing(a, id, debt) == linking.listing(b, id, debt) }
+  prove every id in chain.ids { amounts.listing(a, id, debt) == amounts.listing(b, id, debt) }
   prove every at in 0..chain.ids.size {
-    chain.replaces_first(a, debt, at) == chain.replaces_first(b, debt, at)
+    demands.replaces_first(a, chain, debt, at) == demands.replaces_first(b, chain, debt, at)
   }
 }
 
@@ -280,13 +282,13 @@ proof fn keeps_cancelled(
   require chain.reaches_decision(a, cited, debt), debts.has(debt)
   require is_same_filing(a, b), keeps_notices(a, b, debts, chain)
 
-  claim if linking.last_to_charge(a, cited, debt) is none {
-    linking.last_to_charge(b, cited, debt) is none
+  claim if left_out.last_to_charge(a, cited, debt) is none {
+    left_out.last_to_charge(b, cited, debt) is none
   }
 
   keeps_way(a, b, cited, debts, debt, chain)
   prove every id in chain.ids {
-    linking.replaced_listing(a, id, debt) == linking.replaced_listing(b, id, debt)
+    left_out.replaced_listing(a, id, debt) == left_out.replaced_listing(b, id, debt)
   }
 }
 
