@@ -1,6 +1,7 @@
 // Screens one part of a challenge for everything but the fee.
 import time { Date }
 import ./amounts
+import ./debts { is_unknown }
 import ./defects { Defect, any_about_fee, any_about_prepayment, any_needs_judge }
 import ./demands
 import ./filing { Challenge, Charges, Notice, Record }
@@ -27,7 +28,7 @@ pub fn screen_part(rules: Rules, record: Record, challenge: Challenge, debts: [T
   claim not any_about_fee(result.defects)
   claim if challenge.citation() is some(cited)
       and linking.is_in_force(record, cited, lead(debts))
-      and not soundness.end_unknown(record, challenge, debts) {
+      and not soundness.has_stray_charge(record, challenge, debts) {
     result.decision == cited
   }
 
@@ -36,7 +37,7 @@ pub fn screen_part(rules: Rules, record: Record, challenge: Challenge, debts: [T
   claim if result.cited is none { result.defects.has(:no_notice_cited) }
   claim if challenge.citation() is some(cited)
       and linking.link(record, cited, lead(debts)) is :decision(id)
-      and not soundness.end_unknown(record, challenge, debts) {
+      and not soundness.has_stray_charge(record, challenge, debts) {
     result.decision == id
       and record.notices.get(id) is some(notice)
       and amounts.disputed(challenge.disputes, debts, notice) returns _
@@ -113,7 +114,7 @@ pub fn screen_part(rules: Rules, record: Record, challenge: Challenge, debts: [T
 
   notice = record.notices[id]
   cited_notice = record.notices.get(cited) else panic("a notice that was linked is on file")
-  unknown = debts.filter(debt => parts.is_unknown(record, challenge, cited, notice, debt))
+  unknown = debts.filter(debt => is_unknown(record, challenge, cited, notice, debt))
   prove unknown.is_empty()
     == soundness.are_all_known(record, challenge, debts, cited, cited_notice, notice)
 
@@ -141,7 +142,7 @@ pub fn screen_part(rules: Rules, record: Record, challenge: Challenge, debts: [T
   prove if omissions.size > 0 { found.has(omissions[0]) }
   spec misnamed = amounts.check(id, unknown, disputed)
   prove if misnamed.size > 0 { found.has(misnamed[0]) }
-  prove not soundness.end_unknown(record, challenge, debts)
+  prove not soundness.has_stray_charge(record, challenge, debts)
   spec prepayment = prepayment_defects(rules, record, challenge, debts, cited, notice, disputed)
   prove any_needs_judge(found)
     == (is_common_for_judge

@@ -50,6 +50,13 @@ pub spec fn Chain.reaches_decision(self, record: Record, cited: Str, debt: Str?)
   @runs_from(record, cited, debt) and is_in_force(record, @end(), debt)
 }
 
+// The debt leads to a decision that has been replaced since the filing.
+pub spec fn ends_replaced(record: Record, cited: Str, debt: Str?) -> Bool {
+  link(record, cited, debt) is :decision(id)
+    and record.notices.get(id) is some(decision)
+    and decision.replacements(debt).size > 0
+}
+
 // Follows a reminder back to its decision, and a decision on to whatever had replaced it.
 pub fn link(record: Record, cited: Str, debt: Str?) -> Target {
   claim if result is :decision(found) {
@@ -184,6 +191,16 @@ pub fn way_from(record: Record, cited: Str, debt: Str?) -> List<Text> {
   })
 
   ids
+}
+
+// The way meets a notice where its debts may part.
+pub fn reaches_by_debt(record: Record, cited: Str) -> Bool {
+  has_by_debt(record, cited)
+    or (link(record, cited, none) is :decision(id) and has_by_debt(record, id))
+}
+
+pub fn has_by_debt(record: Record, id: Str) -> Bool {
+  record.notices.get(id) is some(notice) and not notice.by_debt.is_empty()
 }
 
 pub fn is_replaced(record: Record, notice: Notice, debt: Str?) -> Bool {

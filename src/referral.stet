@@ -21,7 +21,7 @@ pub spec fn needs_judge(rules: Rules, record: Record, challenge: Challenge, debt
   cited = record.notices.get(cited_id) else return false
   :decision(id) = linking.link(record, cited_id, lead(debts)) else return true
   decision = record.notices.get(id) else return true
-  if soundness.end_unknown(record, challenge, debts) { return false }
+  if soundness.has_stray_charge(record, challenge, debts) { return false }
   decision_needs_judge(rules, record, decision, lead(debts))
     or (soundness.are_all_known(record, challenge, debts, cited_id, cited, decision)
       and not amounts.disputes_something(challenge.disputes, debts, decision))

@@ -134,7 +134,8 @@ pub spec fn are_all_known(
 }
 
 // These debts lead to a notice with `by_debt`, but one is unknown there, so they stay unlinked.
-pub spec fn end_unknown(record: Record, challenge: Challenge, debts: [Text]) -> Bool {
+// The code asks this of one charge at a time, in `debts.is_stray`.
+pub spec fn has_stray_charge(record: Record, challenge: Challenge, debts: [Text]) -> Bool {
   challenge.citation() is some(cited_id)
     and linking.link(record, cited_id, lead(debts)) is :decision(id)
     and record.notices.get(cited_id) is some(cited)
@@ -165,7 +166,7 @@ pub spec fn owes_prepayment(
   challenge.citation() is some(cited_id)
     and linking.link(record, cited_id, lead(debts)) is :decision(id)
     and record.notices.get(id) is some(decision)
-    and not end_unknown(record, challenge, debts)
+    and not has_stray_charge(record, challenge, debts)
     and decision.replacements(lead(debts)).size == 0
     and not standing.is_stranger(rules, record, decision)
     and not is_prepaid(rules, record, challenge, debts, decision)

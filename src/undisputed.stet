@@ -4,6 +4,7 @@
 pub module
 
 import ./amounts
+import ./debts { debts_of, is_debt_of, is_stray }
 import ./defects { Link }
 import ./filing { Amount, Challenge, Filing, Record }
 import ./linking
@@ -16,10 +17,10 @@ pub data Undisputed { notice: Text, charge: Text, amount: Amount }
 internal spec fn is_linked(record: Record, challenge: Challenge, link: Link) -> Bool {
   opaque
   challenge.citation() == link.from and any debt: Text {
-    parts.is_debt_of(record, challenge, debt)
+    is_debt_of(record, challenge, debt)
       and linking.link(record, link.from, debt) is :decision(id)
       and id == link.to
-      and not parts.is_stray(record, challenge, link.from, debt)
+      and not is_stray(record, challenge, link.from, debt)
   }
 }
 
@@ -30,7 +31,7 @@ internal spec fn is_unchallenged(filing: Filing, item: Undisputed) -> Bool {
     and item.amount > 0
     and linking.is_in_force(filing.record, item.notice, item.charge)
     and every challenge in filing.challenges {
-      not parts.is_debt_of(filing.record, challenge, item.charge)
+      not is_debt_of(filing.record, challenge, item.charge)
     }
 }
 
@@ -89,14 +90,14 @@ internal fn find(filing: Filing) -> List<Undisputed> {
 spec fn are_challenged(filing: Filing, debts: Set<Text>) -> Bool {
   every debt: Text {
     debts.has(debt)
-      == any challenge in filing.challenges { parts.is_debt_of(filing.record, challenge, debt) }
+      == any challenge in filing.challenges { is_debt_of(filing.record, challenge, debt) }
   }
 }
 
 fn challenged_debts(filing: Filing) -> Set<Text> {
   claim are_challenged(filing, result)
 
-  Set.of(filing.challenges.flat_map(challenge => parts.debts_of(filing.record, challenge)))
+  Set.of(filing.challenges.flat_map(challenge => debts_of(filing.record, challenge)))
 }
 
 fn unchallenged(filing: Filing, id: Str, challenged: Set<Text>) -> List<Undisputed> {
@@ -139,9 +140,7 @@ fn links_of(record: Record, challenge: Challenge) -> List<Link> {
 
 fn link_for(record: Record, challenge: Challenge, cited: Str, debt: Str) -> Link? {
   :decision(id) = linking.link(record, cited, debt) else return none
-  if parts.has_by_debt(record, id) and parts.is_stray(record, challenge, cited, debt) {
-    return none
-  }
+  if linking.has_by_debt(record, id) and is_stray(record, challenge, cited, debt) { return none }
 
   Link { from: cited, to: id }
 }

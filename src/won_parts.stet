@@ -1,8 +1,10 @@
 // Drops the parts of a challenge that the appellant has already won.
 import ./amounts
 import ./checks { screen_part }
+import ./debts { source_of_debts }
 import ./demands
 import ./filing { Challenge, Record }
+import ./linking
 import ./parts { lead }
 import ./rules { Rules }
 import ./screening { Outcome, Part, share_no_debt }
@@ -32,7 +34,7 @@ pub fn remaining_parts(rules: Rules, record: Record, challenge: Challenge) -> Li
 
   // Nor is one dropped if its decision has been replaced since the filing.
   claim every debts in all {
-    if challenge.citation() is some(cited) and parts.ends_replaced(record, cited, lead(debts)) {
+    if challenge.citation() is some(cited) and linking.ends_replaced(record, cited, lead(debts)) {
       any each in result { each.debts == debts }
     }
   }
@@ -94,7 +96,7 @@ fn is_won(record: Record, challenge: Challenge, each: Part) -> Bool {
   each.outcome.disputed.is_empty()
     and not each.outcome.is_amount_unknown()
     and each.outcome.cited is some(cited)
-    and parts.source_of_debts(record, cited) is some(source)
+    and source_of_debts(record, cited) is some(source)
     and amounts.disputed(challenge.disputes, each.debts, record.notices[source])
       .all((charge, sum) => demands.is_backed(record, cited, source, charge, sum.units))
 }

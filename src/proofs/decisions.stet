@@ -3,6 +3,7 @@
 
 part of screening
 
+import ../debts { is_debt_of }
 import ../filing { Challenge, Record }
 import ../linking
 import ../parts { lead }
@@ -58,8 +59,8 @@ internal proof fn a_replaced_decision_is_never_dropped(
   challenge: Challenge,
   debt: Text,
 ) {
-  require parts.is_debt_of(record, challenge, debt)
-  require challenge.citation() is some(cited) and parts.ends_replaced(record, cited, debt)
+  require is_debt_of(record, challenge, debt)
+  require challenge.citation() is some(cited) and linking.ends_replaced(record, cited, debt)
 
   claim if remaining_parts(rules, record, challenge) returns kept {
     any each in kept {
@@ -73,9 +74,9 @@ internal proof fn a_replaced_decision_is_never_dropped(
       if all.find_where(own => own.has(debt)) is some(at) {
         debts = all[at]
         prove parts.belong_together(record, challenge, cited, debts)
-        prove parts.ends_replaced(record, cited, debts[0])
+        prove linking.ends_replaced(record, cited, debts[0])
         prove any each in kept { each.debts == debts }
-        prove not soundness.end_unknown(record, challenge, debts)
+        prove not soundness.has_stray_charge(record, challenge, debts)
       }
     }
   }

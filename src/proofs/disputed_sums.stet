@@ -1,5 +1,7 @@
 // Proves that no disputed money drops out of a registered challenge, or with a part that's dropped.
+import ./ways
 import ../amounts
+import ../debts { is_debt_of }
 import ../demands
 import ../filing { Challenge, Record }
 import ../left_out
@@ -152,8 +154,8 @@ pub proof fn a_bare_citation_hides_no_debt(
   if remaining_parts(rules, record, challenge) returns kept {
     if challenge.citation() is some(cited) {
       prove left_out.last_to_charge(record, cited, charge) is not none
-      parts.the_common_way_is_linked(record, cited, charge, chain)
-      prove parts.is_debt_of(record, challenge, charge)
+      ways.the_common_way_is_linked(record, cited, charge, chain)
+      prove is_debt_of(record, challenge, charge)
       all = parts.split(record, challenge)
       if all.find_where(own => own.has(charge)) is some(at) {
         debts = all[at]

@@ -6,9 +6,10 @@ part of screening
 
 import ./fee_requests { the_fee_changes_nothing_else, the_fee_is_asked_for_once }
 import ./own_evidence {
-  is_same_filing, is_same_notice, keeps_debts, keeps_left_out, keeps_notices, keeps_outcome,
-  keeps_own_evidence, keeps_way,
+  is_same_filing, is_same_notice, keeps_debts, keeps_notices, keeps_outcome, keeps_own_evidence,
+  keeps_picked_up, keeps_way,
 }
+import ./ways
 import ../checks { screen_part }
 import ../fees { is_fee_paid, owes_fee }
 import ../filing { Challenge, Filing, Record }
@@ -187,7 +188,7 @@ internal proof fn a_whole_challenge_stays_whole(
 ) {
   require challenge.citation() is some(cited) and chain.reaches_decision(a, cited, lead(debts))
   require every id in chain.ids {
-    not parts.has_by_debt(a, id) and not parts.has_by_debt(b, id)
+    not linking.has_by_debt(a, id) and not linking.has_by_debt(b, id)
   }
 
   require debts.size > 0, is_same_filing(a, b), keeps_notices(a, b, debts, chain)
@@ -198,12 +199,12 @@ internal proof fn a_whole_challenge_stays_whole(
 
   if challenge.citation() is some(cited) {
     keeps_way(a, b, cited, debts, debts[0], chain)
-    parts.an_undivided_way_is_common(a, cited, debts[0], chain)
-    parts.an_undivided_way_is_common(b, cited, debts[0], chain)
+    ways.an_undivided_way_is_common(a, cited, debts[0], chain)
+    ways.an_undivided_way_is_common(b, cited, debts[0], chain)
     prove linking.link(a, cited, none) is :decision(id) and id == chain.end()
     prove linking.link(b, cited, none) is :decision(id) and id == chain.end()
     prove is_same_notice(a.notices[chain.end()], b.notices[chain.end()])
-    keeps_left_out(a, b, cited, debts, chain)
+    keeps_picked_up(a, b, cited, debts, chain)
     keeps_debts(a, b, challenge, cited, chain.end())
   }
 }

@@ -1,7 +1,9 @@
 // Proves that a registered part relies only on its own evidence, and not on the rest of the record.
 // independence.stet builds rule 1 on this.
+import ./ways
 import ../amounts
 import ../checks { screen_part }
+import ../debts { debts_of, is_picked_up, listed_by, listed_on_way, picked_up_debts }
 import ../demands
 import ../filing { Challenge, Notice, Record }
 import ../left_out
@@ -80,43 +82,43 @@ pub proof fn keeps_debts(a: Record, b: Record, challenge: Challenge, cited: Str,
   require linking.link(b, cited, none) is :decision(id) and id == end
   require is_same_notice(a.notices[cited], b.notices[cited])
   require is_same_notice(a.notices[end], b.notices[end])
-  require if parts.left_out_before(a, cited, a.notices[end]) returns before {
-    if parts.left_out_before(b, cited, b.notices[end]) returns after { after == before }
+  require if picked_up_debts(a, cited, a.notices[end]) returns before {
+    if picked_up_debts(b, cited, b.notices[end]) returns after { after == before }
   }
 
-  claim if parts.debts_of(a, challenge) returns before {
-    if parts.debts_of(b, challenge) returns after { after == before }
+  claim if debts_of(a, challenge) returns before {
+    if debts_of(b, challenge) returns after { after == before }
   }
 }
 
-pub proof fn keeps_left_out(a: Record, b: Record, cited: Str, debts: [Text], chain: Chain) {
+pub proof fn keeps_picked_up(a: Record, b: Record, cited: Str, debts: [Text], chain: Chain) {
   require chain.reaches_decision(a, cited, none), chain.reaches_decision(b, cited, none)
   require every id in chain.ids {
-    not parts.has_by_debt(a, id) and not parts.has_by_debt(b, id)
+    not linking.has_by_debt(a, id) and not linking.has_by_debt(b, id)
   }
 
   require debts.size > 0, is_same_filing(a, b), keeps_notices(a, b, debts, chain)
 
-  claim if parts.left_out_before(a, cited, a.notices[chain.end()]) returns before {
-    if parts.left_out_before(b, cited, b.notices[chain.end()]) returns after { after == before }
+  claim if picked_up_debts(a, cited, a.notices[chain.end()]) returns before {
+    if picked_up_debts(b, cited, b.notices[chain.end()]) returns after { after == before }
   }
 
   prove every id in chain.ids { identical(a.notices[id].charges, b.notices[id].charges) }
   prove linking.way_from(a, cited, none) == chain.ids
   prove linking.way_from(b, cited, none) == chain.ids
-  prove every id in chain.ids { parts.listed_by(a, id) == parts.listed_by(b, id) }
-  prove linking.way_from(a, cited, none).flat_map(id => parts.listed_by(a, id))
-    == linking.way_from(b, cited, none).flat_map(id => parts.listed_by(b, id))
-  prove if parts.listed_on_way(a, cited) returns before {
-    if parts.listed_on_way(b, cited) returns after { after == before }
+  prove every id in chain.ids { listed_by(a, id) == listed_by(b, id) }
+  prove linking.way_from(a, cited, none).flat_map(id => listed_by(a, id))
+    == linking.way_from(b, cited, none).flat_map(id => listed_by(b, id))
+  prove if listed_on_way(a, cited) returns before {
+    if listed_on_way(b, cited) returns after { after == before }
   }
 
   prove every debt: Text {
     (left_out.last_to_charge(a, cited, debt) is none)
       == (left_out.last_to_charge(b, cited, debt) is none)
   } by {
-    parts.an_undivided_way_serves_all(a, cited, debt, chain)
-    parts.an_undivided_way_serves_all(b, cited, debt, chain)
+    ways.an_undivided_way_serves_all(a, cited, debt, chain)
+    ways.an_undivided_way_serves_all(b, cited, debt, chain)
     prove every id in chain.ids { keeps_history(a, b, a.notices[id], b.notices[id], debts[0]) }
     prove every id in chain.ids { keeps_history(a, b, a.notices[id], b.notices[id], debt) }
     keeps_cancelled(a, b, cited, [debt], debt, chain)
@@ -124,8 +126,8 @@ pub proof fn keeps_left_out(a: Record, b: Record, cited: Str, debts: [Text], cha
   }
 
   prove every debt: Text {
-    parts.is_left_out_before(a, cited, a.notices[chain.end()], debt)
-      == parts.is_left_out_before(b, cited, b.notices[chain.end()], debt)
+    is_picked_up(a, cited, a.notices[chain.end()], debt)
+      == is_picked_up(b, cited, b.notices[chain.end()], debt)
   }
 }
 

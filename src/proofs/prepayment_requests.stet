@@ -1,6 +1,7 @@
 // Proves that nobody is asked for a prepayment that they may not owe.
 import ../defects
 import ../filing { Challenge, Record }
+import ../linking
 import ../parts
 import ../rules { Rules }
 import ../soundness
@@ -13,7 +14,7 @@ pub proof fn no_needless_prepayment(rules: Rules, record: Record, challenge: Cha
   claim if remaining_parts(rules, record, challenge) returns kept {
     if kept.get(at) is some(each) and defects.any_about_prepayment(each.outcome.defects) {
       challenge.citation() is some(cited)
-        and (every debt in each.debts { not parts.ends_replaced(record, cited, debt) })
+        and (every debt in each.debts { not linking.ends_replaced(record, cited, debt) })
         and each.outcome.decision is some(id)
         and not standing.is_stranger(rules, record, record.notices[id])
     }
