@@ -26,17 +26,17 @@ pub fn screen_part(rules: Rules, record: Record, challenge: Challenge, debts: [T
   claim result.recommendation == recommend(result.defects)
   claim result.label == Label { challenge: 1 } and result.debts is none
   claim not any_about_fee(result.defects)
-  claim if challenge.citation() is some(cited)
-      and linking.is_in_force(record, cited, lead(debts))
+  claim if challenge.citation() is some(cited_id)
+      and linking.is_in_force(record, cited_id, lead(debts))
       and not soundness.has_stray_charge(record, challenge, debts) {
-    result.decision == cited
+    result.decision == cited_id
   }
 
   // The decision is the one that the cited notice leads to, and gives the deadlines and the sums.
   claim result.cited == challenge.citation()
   claim if result.cited is none { result.defects.has(:no_notice_cited) }
-  claim if challenge.citation() is some(cited)
-      and linking.link(record, cited, lead(debts)) is :decision(id)
+  claim if challenge.citation() is some(cited_id)
+      and linking.link(record, cited_id, lead(debts)) is :decision(id)
       and not soundness.has_stray_charge(record, challenge, debts) {
     result.decision == id
       and record.notices.get(id) is some(notice)
@@ -106,54 +106,54 @@ pub fn screen_part(rules: Rules, record: Record, challenge: Challenge, debts: [T
   prove is_common_for_judge
     == (referral.filing_needs_judge(rules, record)
       or papers.are_beyond_cure(record, rules.challenge_papers, challenge.papers))
-  cited = challenge.citation() else return unlinked(none, common + [:no_notice_cited])
-  id = match linking.link(record, cited, lead(debts)) {
+  cited_id = challenge.citation() else return unlinked(none, common + [:no_notice_cited])
+  id = match linking.link(record, cited_id, lead(debts)) {
     :decision(id) => id
-    :unlinked(defect) => return unlinked(cited, common + [defect])
+    :unlinked(defect) => return unlinked(cited_id, common + [defect])
   }
 
   notice = record.notices[id]
-  cited_notice = record.notices.get(cited) else panic("a notice that was linked is on file")
-  unknown = debts.filter(debt => is_unknown(record, challenge, cited, notice, debt))
+  cited = record.notices.get(cited_id) else panic("a notice that was linked is on file")
+  unknown = debts.filter(debt => is_unknown(record, challenge, cited_id, notice, debt))
   prove unknown.is_empty()
-    == soundness.are_all_known(record, challenge, debts, cited, cited_notice, notice)
+    == soundness.are_all_known(record, challenge, debts, cited_id, cited, notice)
 
   // Each of this notice's debts may have its own decision, so an unknown one has none to test.
   if not notice.by_debt.is_empty() and not unknown.is_empty() {
-    return unlinked(cited, common + amounts.check(id, unknown, Map()))
+    return unlinked(cited_id, common + amounts.check(id, unknown, Map()))
   }
 
   disputed = amounts.disputed(challenge.disputes, debts, notice)
   found = common
     + decision_defects(rules, record, id, notice, lead(debts))
     + amounts.check(id, unknown, disputed)
-    + demands.check(record, challenge, debts, cited, cited_notice, notice)
-    + left_out.check(record, challenge, debts, cited, cited_notice, id, notice)
-    + prepayment_defects(rules, record, challenge, debts, cited, notice, disputed)
+    + demands.check(record, challenge, debts, cited_id, cited, notice)
+    + left_out.check(record, challenge, debts, cited_id, cited, id, notice)
+    + prepayment_defects(rules, record, challenge, debts, cited_id, notice, disputed)
 
   // These steps keep the proofs of the claims short.
   prove every defect in decision_defects(rules, record, id, notice, lead(debts)) {
     found.has(defect)
   }
 
-  spec excesses = demands.check(record, challenge, debts, cited, cited_notice, notice)
-  spec omissions = left_out.check(record, challenge, debts, cited, cited_notice, id, notice)
+  spec excesses = demands.check(record, challenge, debts, cited_id, cited, notice)
+  spec omissions = left_out.check(record, challenge, debts, cited_id, cited, id, notice)
   prove if excesses.size > 0 { found.has(excesses[0]) }
   prove if omissions.size > 0 { found.has(omissions[0]) }
   spec misnamed = amounts.check(id, unknown, disputed)
   prove if misnamed.size > 0 { found.has(misnamed[0]) }
   prove not soundness.has_stray_charge(record, challenge, debts)
-  spec prepayment = prepayment_defects(rules, record, challenge, debts, cited, notice, disputed)
+  spec prepayment = prepayment_defects(rules, record, challenge, debts, cited_id, notice, disputed)
   prove any_needs_judge(found)
     == (is_common_for_judge
       or any_needs_judge(decision_defects(rules, record, id, notice, lead(debts)))
       or any_needs_judge(amounts.check(id, unknown, disputed))
-      or any_needs_judge(demands.check(record, challenge, debts, cited, cited_notice, notice))
-      or any_needs_judge(left_out.check(record, challenge, debts, cited, cited_notice, id, notice))
+      or any_needs_judge(demands.check(record, challenge, debts, cited_id, cited, notice))
+      or any_needs_judge(left_out.check(record, challenge, debts, cited_id, cited, id, notice))
       or any_needs_judge(prepayment))
 
   Outcome {
-    cited,
+    cited: cited_id,
     decision: id,
     readings: readings(rules, record, notice, lead(debts)),
     disputed,
@@ -162,8 +162,8 @@ pub fn screen_part(rules: Rules, record: Record, challenge: Challenge, debts: [T
   }
 }
 
-fn unlinked(cited: Text?, found: List<Defect>) -> Outcome {
-  Outcome { cited, defects: found, recommendation: recommend(found) }
+fn unlinked(cited_id: Text?, found: List<Defect>) -> Outcome {
+  Outcome { cited: cited_id, defects: found, recommendation: recommend(found) }
 }
 
 fn limit_of(rules: Rules, record: Record, notice: Notice, debt: Str?) -> Limit? {

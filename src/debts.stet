@@ -54,43 +54,43 @@ pub fn source_of_debts(record: Record, cited_id: Str) -> Text? {
 
 // If the cited notice lists nothing, the challenge also picks up the debts that were left out on
 // the way to `source`. They come in the order in which they were first listed.
-pub fn picked_up_debts(record: Record, cited: Str, source: Notice) -> List<Text> {
-  proved require linking.link(record, cited, none) is :decision(id)
+pub fn picked_up_debts(record: Record, cited_id: Str, source: Notice) -> List<Text> {
+  proved require linking.link(record, cited_id, none) is :decision(id)
     and identical(record.notices[id], source)
 
   claim every debt: Text {
-    result.has(debt) == is_picked_up(record, cited, source, debt)
+    result.has(debt) == is_picked_up(record, cited_id, source, debt)
   }
 
-  claim listed_on_way(record, cited) returns _
-    and result
-      == listed_on_way(record, cited).filter(debt => is_picked_up(record, cited, source, debt))
+  claim listed_on_way(record, cited_id) returns _
+    and result == listed_on_way(record, cited_id)
+      .filter(debt => is_picked_up(record, cited_id, source, debt))
 
   prove every debt: Text {
-    if is_picked_up(record, cited, source, debt) {
-      any id in linking.way_from(record, cited, none) {
+    if is_picked_up(record, cited_id, source, debt) {
+      any id in linking.way_from(record, cited_id, none) {
         record.notices.get(id) is some(notice) and notice.charges.has(debt)
       }
     }
   } by {
-    an_unlisted_debt_goes_no_further(record, cited, debt)
+    an_unlisted_debt_goes_no_further(record, cited_id, debt)
   }
 
-  listed_on_way(record, cited).filter(debt => is_picked_up(record, cited, source, debt))
+  listed_on_way(record, cited_id).filter(debt => is_picked_up(record, cited_id, source, debt))
 }
 
-pub fn is_picked_up(record: Record, cited: Str, source: Notice, debt: Str) -> Bool {
-  not source.charges.has(debt) and left_out.last_to_charge(record, cited, debt) is not none
+pub fn is_picked_up(record: Record, cited_id: Str, source: Notice, debt: Str) -> Bool {
+  not source.charges.has(debt) and left_out.last_to_charge(record, cited_id, debt) is not none
 }
 
-pub fn listed_on_way(record: Record, cited: Str) -> List<Text> {
-  claim every id in linking.way_from(record, cited, none) {
+pub fn listed_on_way(record: Record, cited_id: Str) -> List<Text> {
+  claim every id in linking.way_from(record, cited_id, none) {
     if record.notices.get(id) is some(notice) {
       every debt, _ in notice.charges { result.has(debt) }
     }
   }
 
-  Set.of(linking.way_from(record, cited, none).flat_map(id => listed_by(record, id))).keys()
+  Set.of(linking.way_from(record, cited_id, none).flat_map(id => listed_by(record, id))).keys()
 }
 
 pub fn listed_by(record: Record, id: Str) -> List<Text> {
@@ -113,8 +113,8 @@ pub fn is_unknown(
 
 // A charge is stray if it's unknown, and its way ends at a notice with `by_debt`. Each of that
 // notice's debts may have its own decision, so there's no telling which decision is meant.
-pub fn is_stray(record: Record, challenge: Challenge, cited: Str, debt: Str) -> Bool {
-  linking.link(record, cited, debt) is :decision(id)
+pub fn is_stray(record: Record, challenge: Challenge, cited_id: Str, debt: Str) -> Bool {
+  linking.link(record, cited_id, debt) is :decision(id)
     and has_by_debt(record, id)
-    and is_unknown(record, challenge, cited, record.notices[id], debt)
+    and is_unknown(record, challenge, cited_id, record.notices[id], debt)
 }

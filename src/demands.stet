@@ -39,8 +39,8 @@ pub fn check(
 }
 
 // A notice on the way listed this much, and was then replaced.
-pub fn was_replaced_at(record: Record, cited: Str, charge: Str, sum: Amount) -> Bool {
-  way_from(record, cited, charge).any(id => {
+pub fn was_replaced_at(record: Record, cited_id: Str, charge: Str, sum: Amount) -> Bool {
+  way_from(record, cited_id, charge).any(id => {
     record.notices.get(id) is some(notice)
       and notice.charges.get(charge) is some(listed)
       and sum <= listed
@@ -50,25 +50,25 @@ pub fn was_replaced_at(record: Record, cited: Str, charge: Str, sum: Amount) -> 
 
 // A decision on the way from the cited notice charges what `asking` demands, or as much of it as
 // that notice's replacements still do.
-pub fn is_backed(record: Record, cited: Str, asking: Str, charge: Str, cents: Int) -> Bool {
-  is_decided(record, cited, charge, cents)
+pub fn is_backed(record: Record, cited_id: Str, asking: Str, charge: Str, cents: Int) -> Bool {
+  is_decided(record, cited_id, charge, cents)
     or (relisted(record, asking, charge) is some(latest)
-      and (latest == 0 or is_decided(record, cited, charge, latest.units)))
+      and (latest == 0 or is_decided(record, cited_id, charge, latest.units)))
 }
 
 // A decision on the way from the cited notice charges this much. A reminder decides nothing, even
 // once it's replaced.
-pub fn is_decided(record: Record, cited: Str, charge: Str, cents: Int) -> Bool {
+pub fn is_decided(record: Record, cited_id: Str, charge: Str, cents: Int) -> Bool {
   claim every chain: Chain {
-    if chain.reaches_decision(record, cited, charge) {
+    if chain.reaches_decision(record, cited_id, charge) {
       result == any id in chain.ids { decides(record, id, charge, cents) }
     }
   }
 
   // This stops at the first such decision, since it's asked for every debt and a way may be long.
-  end = walk(record, cited, charge, (at, id) => {
+  end = walk(record, cited_id, charge, (at, id) => {
     invariant every chain: Chain {
-      if chain.reaches_decision(record, cited, charge) {
+      if chain.reaches_decision(record, cited_id, charge) {
         every passed in chain.ids[..at] { not decides(record, passed, charge, cents) }
       }
     }

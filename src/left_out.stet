@@ -41,9 +41,9 @@ pub fn earlier_notice(
 }
 
 // Returns the last replaced notice on the way to list this debt, unless it cancelled it.
-pub fn last_to_charge(record: Record, cited: Str, charge: Str) -> Text? {
+pub fn last_to_charge(record: Record, cited_id: Str, charge: Str) -> Text? {
   claim every chain: Chain {
-    if chain.reaches_decision(record, cited, charge) {
+    if chain.reaches_decision(record, cited_id, charge) {
       (result is none and every id in chain.ids { replaced_listing(record, id, charge) is none })
         or any at, id in chain.ids {
           lists_last(record, chain, charge, at)
@@ -53,7 +53,7 @@ pub fn last_to_charge(record: Record, cited: Str, charge: Str) -> Text? {
     }
   }
 
-  way = way_from(record, cited, charge)
+  way = way_from(record, cited_id, charge)
   for at, id in reverse way {
     invariant every later in at..way.size { replaced_listing(record, way[later], charge) is none }
 

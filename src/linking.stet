@@ -40,67 +40,67 @@ pub spec data Chain { ids: List<Text> }
 pub spec fn Chain.end(self) -> Text { @ids.last() else "" }
 
 // The chain starts at `cited`, and each of its notices leads to the next.
-pub spec fn Chain.runs_from(self, record: Record, cited: Str, debt: Str?) -> Bool {
+pub spec fn Chain.runs_from(self, record: Record, cited_id: Str, debt: Str?) -> Bool {
   @ids.size > 0
-    and @ids[0] == cited
+    and @ids[0] == cited_id
     and every at in 1..@ids.size { leads_to(record, @ids[at - 1], @ids[at], debt) }
 }
 
-pub spec fn Chain.reaches_decision(self, record: Record, cited: Str, debt: Str?) -> Bool {
-  @runs_from(record, cited, debt) and is_in_force(record, @end(), debt)
+pub spec fn Chain.reaches_decision(self, record: Record, cited_id: Str, debt: Str?) -> Bool {
+  @runs_from(record, cited_id, debt) and is_in_force(record, @end(), debt)
 }
 
 // The debt leads to a decision that has been replaced since the filing.
-pub spec fn ends_replaced(record: Record, cited: Str, debt: Str?) -> Bool {
-  link(record, cited, debt) is :decision(id)
+pub spec fn ends_replaced(record: Record, cited_id: Str, debt: Str?) -> Bool {
+  link(record, cited_id, debt) is :decision(id)
     and record.notices.get(id) is some(decision)
     and decision.replacements(debt).size > 0
 }
 
 // Follows a reminder back to its decision, and a decision on to whatever had replaced it.
-pub fn link(record: Record, cited: Str, debt: Str?) -> Target {
+pub fn link(record: Record, cited_id: Str, debt: Str?) -> Target {
   claim if result is :decision(found) {
-    is_in_force(record, found, debt) and record.notices.has(cited)
+    is_in_force(record, found, debt) and record.notices.has(cited_id)
   }
 
-  claim if is_in_force(record, cited, debt) { result is :decision(found) and found == cited }
-  claim if result is :unlinked(defect) { defect.is_curable() == not record.notices.has(cited) }
+  claim if is_in_force(record, cited_id, debt) { result is :decision(found) and found == cited_id }
+  claim if result is :unlinked(defect) { defect.is_curable() == not record.notices.has(cited_id) }
   claim if result is :unlinked(defect) { defect is not :unpaid(_) | :waiver_requested(_) }
 
   // It's a decision that the cited notice leads to, and one is found whenever there is one.
   claim if result is :decision(found) {
     any chain: Chain {
-      chain.reaches_decision(record, cited, debt) and chain.end() == found
+      chain.reaches_decision(record, cited_id, debt) and chain.end() == found
     }
   }
 
   claim every chain: Chain {
-    if chain.reaches_decision(record, cited, debt) {
+    if chain.reaches_decision(record, cited_id, debt) {
       result is :decision(found) and found == chain.end()
     }
   }
 
-  walk(record, cited, debt, (_, _) => false) else panic("nothing stopped the walk")
+  walk(record, cited_id, debt, (_, _) => false) else panic("nothing stopped the walk")
 }
 
 // Follows the way, and returns what it ends in. Each notice's position and id are passed to
 // `stops_at`, and if that says to stop, the result is none.
-pub fn walk(record: Record, cited: Str, debt: Str?, stops_at: fn(Int, Str) -> Bool) -> Target? {
+pub fn walk(record: Record, cited_id: Str, debt: Str?, stops_at: fn(Int, Str) -> Bool) -> Target? {
   claim if result is some(:decision(found)) { is_in_force(record, found, debt) }
 
   prove every chain: Chain {
-    if chain.reaches_decision(record, cited, debt) { chain.ids.size <= record.notices.size }
+    if chain.reaches_decision(record, cited_id, debt) { chain.ids.size <= record.notices.size }
   } by {
-    chains_are_short(record, cited, debt, chain)
+    chains_are_short(record, cited_id, debt, chain)
   }
 
   // A chain with more steps than there are notices has come back to one of them.
-  var id = cited
+  var id = cited_id
   spec var walked = Chain { ids: [id] }
   for steps in 0..record.notices.size + 1 {
-    invariant walked.runs_from(record, cited, debt) and walked.end() == id
+    invariant walked.runs_from(record, cited_id, debt) and walked.end() == id
     invariant every chain: Chain {
-      if chain.reaches_decision(record, cited, debt) {
+      if chain.reaches_decision(record, cited_id, debt) {
         steps < chain.ids.size and chain.ids[steps] == id
       }
     }
@@ -116,7 +116,7 @@ pub fn walk(record: Record, cited: Str, debt: Str?, stops_at: fn(Int, Str) -> Bo
     }
   }
 
-  :unlinked(:circular_links(cited))
+  :unlinked(:circular_links(cited_id))
 }
 
 type Step = follow(Str) | arrived | stuck(Defect)
@@ -175,15 +175,15 @@ pub fn later_replacements(id: Str, in_force: Notice, debt: Str?) -> List<Defect>
 }
 
 // Returns the ids on the way from a linked notice to its decision, both included.
-pub fn way_from(record: Record, cited: Str, debt: Str?) -> List<Text> {
+pub fn way_from(record: Record, cited_id: Str, debt: Str?) -> List<Text> {
   claim every chain: Chain {
-    if chain.reaches_decision(record, cited, debt) { result == chain.ids }
+    if chain.reaches_decision(record, cited_id, debt) { result == chain.ids }
   }
 
   var ids = List<Text>()
-  _ = walk(record, cited, debt, (at, id) => {
+  _ = walk(record, cited_id, debt, (at, id) => {
     invariant every chain: Chain {
-      if chain.reaches_decision(record, cited, debt) { ids == chain.ids[..at] }
+      if chain.reaches_decision(record, cited_id, debt) { ids == chain.ids[..at] }
     }
 
     ids.push(id)
@@ -194,9 +194,9 @@ pub fn way_from(record: Record, cited: Str, debt: Str?) -> List<Text> {
 }
 
 // The way meets a notice where its debts may part.
-pub fn reaches_by_debt(record: Record, cited: Str) -> Bool {
-  has_by_debt(record, cited)
-    or (link(record, cited, none) is :decision(id) and has_by_debt(record, id))
+pub fn reaches_by_debt(record: Record, cited_id: Str) -> Bool {
+  has_by_debt(record, cited_id)
+    or (link(record, cited_id, none) is :decision(id) and has_by_debt(record, id))
 }
 
 pub fn has_by_debt(record: Record, id: Str) -> Bool {
@@ -212,14 +212,14 @@ pub fn is_replaced(record: Record, notice: Notice, debt: Str?) -> Bool {
 }
 
 // A chain that reaches a decision passes no notice twice, so `link` takes enough steps for it.
-proof fn chains_are_short(record: Record, cited: Str, debt: Str?, chain: Chain) {
-  require chain.reaches_decision(record, cited, debt)
+proof fn chains_are_short(record: Record, cited_id: Str, debt: Str?, chain: Chain) {
+  require chain.reaches_decision(record, cited_id, debt)
 
   claim chain.ids.size <= record.notices.size
   prove every j in 0..chain.ids.size {
     every i in 0..j { chain.ids[i] != chain.ids[j] }
   } by {
-    never_returns(record, cited, debt, chain, i, j)
+    never_returns(record, cited_id, debt, chain, i, j)
   }
 
   prove every at in 0..chain.ids.size { record.notices.has(chain.ids[at]) }
@@ -228,11 +228,11 @@ proof fn chains_are_short(record: Record, cited: Str, debt: Str?, chain: Chain) 
 }
 
 // Equal notices would lead to equal ones all the way to the end, but the last leads to none.
-proof fn never_returns(record: Record, cited: Str, debt: Str?, chain: Chain, i: Int, j: Int) {
-  require chain.reaches_decision(record, cited, debt), 0 <= i < j < chain.ids.size
+proof fn never_returns(record: Record, cited_id: Str, debt: Str?, chain: Chain, i: Int, j: Int) {
+  require chain.reaches_decision(record, cited_id, debt), 0 <= i < j < chain.ids.size
   decreases chain.ids.size - j
 
   claim chain.ids[i] != chain.ids[j]
 
-  if j + 1 < chain.ids.size { never_returns(record, cited, debt, chain, i + 1, j + 1) }
+  if j + 1 < chain.ids.size { never_returns(record, cited_id, debt, chain, i + 1, j + 1) }
 }

@@ -12,11 +12,11 @@ pub spec fn are_apart(a: [Text], b: [Text]) -> Bool {
 }
 
 // Each debt has the same way to a decision as the first, or none if that has none.
-pub spec fn go_together(record: Record, cited: Str, debts: [Text]) -> Bool {
+pub spec fn go_together(record: Record, cited_id: Str, debts: [Text]) -> Bool {
   every debt in debts {
     every chain: Chain {
-      chain.reaches_decision(record, cited, debt)
-        == chain.reaches_decision(record, cited, lead(debts))
+      chain.reaches_decision(record, cited_id, debt)
+        == chain.reaches_decision(record, cited_id, lead(debts))
     }
   }
 }
@@ -27,13 +27,13 @@ pub spec fn go_together(record: Record, cited: Str, debts: [Text]) -> Bool {
 pub spec fn belong_together(
   record: Record,
   challenge: Challenge,
-  cited: Str,
+  cited_id: Str,
   debts: [Text],
 ) -> Bool {
   opaque
-  go_together(record, cited, debts) and every debt in debts {
-    is_stray(record, challenge, cited, debt) == is_stray(record, challenge, cited, debts[0])
-      and ends_replaced(record, cited, debt) == ends_replaced(record, cited, debts[0])
+  go_together(record, cited_id, debts) and every debt in debts {
+    is_stray(record, challenge, cited_id, debt) == is_stray(record, challenge, cited_id, debts[0])
+      and ends_replaced(record, cited_id, debt) == ends_replaced(record, cited_id, debts[0])
   }
 }
 
@@ -49,27 +49,27 @@ pub fn split(record: Record, challenge: Challenge) -> List<List<Text>> {
     every i in 0..j { are_apart(result[i], result[j]) }
   }
 
-  claim if challenge.citation() is some(cited) {
-    every debts in result { belong_together(record, challenge, cited, debts) }
+  claim if challenge.citation() is some(cited_id) {
+    every debts in result { belong_together(record, challenge, cited_id, debts) }
   }
 
   claim if challenge.citation() is none
-      or (challenge.citation() is some(cited) and not reaches_by_debt(record, cited)) {
+      or (challenge.citation() is some(cited_id) and not reaches_by_debt(record, cited_id)) {
     result.size == 1 and result[0] == debts_of(record, challenge)
   }
 
   all = debts_of(record, challenge)
-  cited = challenge.citation() else return [all]
+  cited_id = challenge.citation() else return [all]
   if all.size < 2 { return [all] }
-  if not reaches_by_debt(record, cited) {
-    proof undivided_debts_belong_together(record, challenge, cited, all)
+  if not reaches_by_debt(record, cited_id) {
+    proof undivided_debts_belong_together(record, challenge, cited_id, all)
     return [all]
   }
 
-  by_course(record, challenge, cited, all)
+  by_course(record, challenge, cited_id, all)
 }
 
-fn by_course(record: Record, challenge: Challenge, cited: Str, all: [Text]) -> List<List<Text>> {
+fn by_course(record: Record, challenge: Challenge, cited_id: Str, all: [Text]) -> List<List<Text>> {
   claim result.size > 0 or all.size == 0
   claim every debt: Text {
     all.has(debt) == any debts in result { debts.has(debt) }
@@ -79,18 +79,18 @@ fn by_course(record: Record, challenge: Challenge, cited: Str, all: [Text]) -> L
     every i in 0..j { are_apart(result[i], result[j]) }
   }
 
-  claim every debts in result { belong_together(record, challenge, cited, debts) }
+  claim every debts in result { belong_together(record, challenge, cited_id, debts) }
 
-  groups = all.group_by(debt => course_of(record, challenge, cited, debt))
+  groups = all.group_by(debt => course_of(record, challenge, cited_id, debt))
   prove every course, debts in groups {
     debts.size > 0 and every debt in debts {
-      course_of(record, challenge, cited, debt) returns _
-        and course_of(record, challenge, cited, debt) == course
+      course_of(record, challenge, cited_id, debt) returns _
+        and course_of(record, challenge, cited_id, debt) == course
     }
   }
 
-  prove every course, debts in groups { belong_together(record, challenge, cited, debts) } by {
-    one_course(record, challenge, cited, debts, course)
+  prove every course, debts in groups { belong_together(record, challenge, cited_id, debts) } by {
+    one_course(record, challenge, cited_id, debts, course)
   }
 
   groups.values()
@@ -99,17 +99,17 @@ fn by_course(record: Record, challenge: Challenge, cited: Str, all: [Text]) -> L
 // Debts share a part if they have the same course.
 data Course { entries: List<(Text, History)>, is_stray: Bool }
 
-fn course_of(record: Record, challenge: Challenge, cited: Str, debt: Str) -> Course {
+fn course_of(record: Record, challenge: Challenge, cited_id: Str, debt: Str) -> Course {
   Course {
-    entries: entries_on_way(record, cited, debt),
-    is_stray: is_stray(record, challenge, cited, debt),
+    entries: entries_on_way(record, cited_id, debt),
+    is_stray: is_stray(record, challenge, cited_id, debt),
   }
 }
 
 // What each notice with `by_debt` on this debt's way says of it. A way that runs in a circle passes
 // a notice many times.
-fn entries_on_way(record: Record, cited: Str, debt: Str) -> List<(Text, History)> {
-  claim every id in linking.way_from(record, cited, debt) {
+fn entries_on_way(record: Record, cited_id: Str, debt: Str) -> List<(Text, History)> {
+  claim every id in linking.way_from(record, cited_id, debt) {
     if record.notices.get(id) is some(notice) and notice.by_debt.size > 0 {
       any entry in result { entry.0 == id }
     }
@@ -119,7 +119,7 @@ fn entries_on_way(record: Record, cited: Str, debt: Str) -> List<(Text, History)
     record.notices.get(entry.0) is some(notice) and says(entry.1, notice, debt)
   }
 
-  Set.of(linking.way_from(record, cited, debt)).filter_map(id => {
+  Set.of(linking.way_from(record, cited_id, debt)).filter_map(id => {
     notice = try record.notices.get(id)
     if notice.by_debt.is_empty() { none } else { (id, what_it_says(notice, debt)) }
   })

@@ -143,9 +143,12 @@ table advice(recommendation: Recommendation) -> Str {
 }
 
 fn details(record: Record, outcome: Outcome) -> List<Text> {
-  cited = outcome.cited else return ["Cites no notice"]
-  var lines: List<Text> = ["Cites: {label(record, cited)}"]
-  if outcome.decision is some(id) and id != cited { lines.push("Linked to: {label(record, id)}") }
+  cited_id = outcome.cited else return ["Cites no notice"]
+  var lines: List<Text> = ["Cites: {describe_notice(record, cited_id)}"]
+  if outcome.decision is some(id) and id != cited_id {
+    lines.push("Linked to: {describe_notice(record, id)}")
+  }
+
   lines + outcome.readings.map(reading_line) + dispute_lines(outcome.disputed)
 }
 
@@ -174,7 +177,7 @@ fn track_lines(result: Screening) -> List<Text> {
   lines
 }
 
-fn label(record: Record, id: Str) -> Text {
+fn describe_notice(record: Record, id: Str) -> Text {
   notice = record.notices.get(id) else return "{id} (not on file)"
   years = if notice.years.is_empty() { "" } else { " for " + comma_list(notice.years) }
   "{id} ({notice.kind}{years}, issued on {notice.issued_on})"

@@ -5,7 +5,6 @@ pub module
 
 import ./amounts
 import ./debts { debts_of, is_debt_of, is_stray }
-import ./defects { Link }
 import ./filing { Amount, Challenge, Filing, Record }
 import ./linking
 import ./parts
@@ -13,14 +12,17 @@ import ./parts
 // The decision `notice` charges `amount` of the debt `charge`.
 pub data Undisputed { notice: Text, charge: Text, amount: Amount }
 
+// The two ends of a way.
+internal data Ends { cited_id: Text, decision_id: Text }
+
 // One of the challenge's parts is linked to this decision, even if that part is dropped.
-internal spec fn is_linked(record: Record, challenge: Challenge, link: Link) -> Bool {
+internal spec fn is_linked(record: Record, challenge: Challenge, ends: Ends) -> Bool {
   opaque
-  challenge.citation() == link.from and any debt: Text {
+  challenge.citation() == ends.cited_id and any debt: Text {
     is_debt_of(record, challenge, debt)
-      and linking.link(record, link.from, debt) is :decision(id)
-      and id == link.to
-      and not is_stray(record, challenge, link.from, debt)
+      and linking.link(record, ends.cited_id, debt) is :decision(id)
+      and id == ends.decision_id
+      and not is_stray(record, challenge, ends.cited_id, debt)
   }
 }
 
@@ -35,18 +37,18 @@ internal spec fn is_unchallenged(filing: Filing, item: Undisputed) -> Bool {
     }
 }
 
-// The link leads to its decision from a notice that doesn't list the debt.
-internal spec fn is_added(record: Record, link: Link, item: Undisputed) -> Bool {
-  link.to == item.notice and amounts.listing(record, link.from, item.charge) is none
+// The way leads to its decision from a notice that doesn't list the debt.
+internal spec fn is_added(record: Record, ends: Ends, item: Undisputed) -> Bool {
+  ends.decision_id == item.notice and amounts.listing(record, ends.cited_id, item.charge) is none
 }
 
 // They come by challenge, then by part, and then in the decision's order.
 internal fn find(filing: Filing) -> List<Undisputed> {
   claim every item: Undisputed {
     result.has(item)
-      == (is_unchallenged(filing, item) and any link: Link {
-        is_added(filing.record, link, item)
-          and any challenge in filing.challenges { is_linked(filing.record, challenge, link) }
+      == (is_unchallenged(filing, item) and any ends: Ends {
+        is_added(filing.record, ends, item)
+          and any challenge in filing.challenges { is_linked(filing.record, challenge, ends) }
       })
   }
 
@@ -56,16 +58,16 @@ internal fn find(filing: Filing) -> List<Undisputed> {
 
   record = filing.record
   challenged = challenged_debts(filing)
-  links = all_links(filing)
+  ways = ends_in_filing(filing)
 
   // Many notices may lead to one large decision. So that it isn't read again for each of them,
   // `unwarned` keeps just those of its debts that have no warning yet.
   var found = Set<Undisputed>(), unwarned = Map<Text, List<Undisputed>>()
-  for at, link in links {
+  for at, ends in ways {
     invariant every item: Undisputed {
       found.has(item)
         == (is_unchallenged(filing, item)
-          and any done in links[..at] { is_added(record, done, item) })
+          and any done in ways[..at] { is_added(record, done, item) })
     }
 
     invariant every id, items in unwarned {
@@ -78,8 +80,11 @@ internal fn find(filing: Filing) -> List<Undisputed> {
       }
     }
 
-    cited = record.notices[link.from]
-    edit left = unwarned.get_or_insert_by(link.to, () => unchallenged(filing, link.to, challenged))
+    cited = record.notices[ends.cited_id]
+    edit left = unwarned.get_or_insert_by(
+      ends.decision_id,
+      () => unchallenged(filing, ends.decision_id, challenged),
+    )
     found.extend(left.filter(item => not cited.charges.has(item.charge)))
     left.retain(item => cited.charges.has(item.charge))
   }
@@ -116,31 +121,34 @@ fn unchallenged(filing: Filing, id: Str, challenged: Set<Text>) -> List<Undisput
   })
 }
 
-fn all_links(filing: Filing) -> List<Link> {
-  claim every link: Link {
-    result.has(link)
-      == any challenge in filing.challenges { is_linked(filing.record, challenge, link) }
+fn ends_in_filing(filing: Filing) -> List<Ends> {
+  claim every ends: Ends {
+    result.has(ends)
+      == any challenge in filing.challenges { is_linked(filing.record, challenge, ends) }
   }
 
-  claim every link in result {
-    filing.record.notices.has(link.from) and filing.record.notices.has(link.to)
+  claim every ends in result {
+    filing.record.notices.has(ends.cited_id) and filing.record.notices.has(ends.decision_id)
   }
 
-  Set.of(filing.challenges.flat_map(challenge => links_of(filing.record, challenge))).keys()
+  Set.of(filing.challenges.flat_map(challenge => ends_in_challenge(filing.record, challenge)))
+    .keys()
 }
 
-// From the cited notice to each part's decision.
-fn links_of(record: Record, challenge: Challenge) -> List<Link> {
-  claim every link: Link { result.has(link) == is_linked(record, challenge, link) }
+// Returns the ends of each linked part's way.
+fn ends_in_challenge(record: Record, challenge: Challenge) -> List<Ends> {
+  claim every ends: Ends { result.has(ends) == is_linked(record, challenge, ends) }
 
-  cited = challenge.citation() else return []
+  cited_id = challenge.citation() else return []
   parts.split(record, challenge)
-    .filter_map(debts => link_for(record, challenge, cited, try debts.first()))
+    .filter_map(debts => ends_for_debt(record, challenge, cited_id, try debts.first()))
 }
 
-fn link_for(record: Record, challenge: Challenge, cited: Str, debt: Str) -> Link? {
-  :decision(id) = linking.link(record, cited, debt) else return none
-  if linking.has_by_debt(record, id) and is_stray(record, challenge, cited, debt) { return none }
+fn ends_for_debt(record: Record, challenge: Challenge, cited_id: Str, debt: Str) -> Ends? {
+  :decision(decision_id) = linking.link(record, cited_id, debt) else return none
+  if linking.has_by_debt(record, decision_id) and is_stray(record, challenge, cited_id, debt) {
+    return none
+  }
 
-  Link { from: cited, to: id }
+  Ends { cited_id, decision_id }
 }

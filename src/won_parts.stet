@@ -34,7 +34,8 @@ pub fn remaining_parts(rules: Rules, record: Record, challenge: Challenge) -> Li
 
   // Nor is one dropped if its decision has been replaced since the filing.
   claim every debts in all {
-    if challenge.citation() is some(cited) and linking.ends_replaced(record, cited, lead(debts)) {
+    if challenge.citation() is some(cited_id)
+        and linking.ends_replaced(record, cited_id, lead(debts)) {
       any each in result { each.debts == debts }
     }
   }
@@ -95,10 +96,10 @@ spec fn seems_won(each: Part) -> Bool {
 fn is_won(record: Record, challenge: Challenge, each: Part) -> Bool {
   each.outcome.disputed.is_empty()
     and not each.outcome.is_amount_unknown()
-    and each.outcome.cited is some(cited)
-    and source_of_debts(record, cited) is some(source)
+    and each.outcome.cited is some(cited_id)
+    and source_of_debts(record, cited_id) is some(source)
     and amounts.disputed(challenge.disputes, each.debts, record.notices[source])
-      .all((charge, sum) => demands.is_backed(record, cited, source, charge, sum.units))
+      .all((charge, sum) => demands.is_backed(record, cited_id, source, charge, sum.units))
 }
 
 // These questions always go to a judge, even for a part that the appellant has won.

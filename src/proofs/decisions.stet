@@ -13,7 +13,7 @@ import ../won_parts { remaining_parts }
 
 // Empty text or white space is no citation, even if a notice is on file under it.
 pub proof fn a_blank_cites_nothing(rules: Rules, record: Record, challenge: Challenge) {
-  require challenge.notice is some(cited) and cited.is_blank()
+  require challenge.notice is some(cited_id) and cited_id.is_blank()
 
   claim if screen_challenge(rules, record, challenge) returns outcomes {
     outcomes is [outcome]
@@ -34,8 +34,8 @@ internal proof fn each_debt_has_its_own_decision(
 ) {
   claim if remaining_parts(rules, record, challenge) returns kept {
     if kept.get(at) is some(each) and each.debts.has(debt) and each.outcome.decision is some(id) {
-      challenge.citation() is some(cited)
-        and linking.link(record, cited, debt) is :decision(own)
+      challenge.citation() is some(cited_id)
+        and linking.link(record, cited_id, debt) is :decision(own)
         and own == id
         and linking.is_in_force(record, id, debt)
     }
@@ -44,9 +44,9 @@ internal proof fn each_debt_has_its_own_decision(
   if remaining_parts(rules, record, challenge) returns kept {
     if kept.get(at) is some(each)
         and each.outcome.decision is some(id)
-        and challenge.citation() is some(cited) {
-      prove parts.belong_together(record, challenge, cited, each.debts)
-      prove linking.link(record, cited, lead(each.debts)) is :decision(found) and found == id
+        and challenge.citation() is some(cited_id) {
+      prove parts.belong_together(record, challenge, cited_id, each.debts)
+      prove linking.link(record, cited_id, lead(each.debts)) is :decision(found) and found == id
     }
   }
 }
@@ -60,7 +60,7 @@ internal proof fn a_replaced_decision_is_never_dropped(
   debt: Text,
 ) {
   require is_debt_of(record, challenge, debt)
-  require challenge.citation() is some(cited) and linking.ends_replaced(record, cited, debt)
+  require challenge.citation() is some(cited_id) and linking.ends_replaced(record, cited_id, debt)
 
   claim if remaining_parts(rules, record, challenge) returns kept {
     any each in kept {
@@ -69,12 +69,12 @@ internal proof fn a_replaced_decision_is_never_dropped(
   }
 
   if remaining_parts(rules, record, challenge) returns kept {
-    if challenge.citation() is some(cited) {
+    if challenge.citation() is some(cited_id) {
       all = parts.split(record, challenge)
       if all.find_where(own => own.has(debt)) is some(at) {
         debts = all[at]
-        prove parts.belong_together(record, challenge, cited, debts)
-        prove linking.ends_replaced(record, cited, debts[0])
+        prove parts.belong_together(record, challenge, cited_id, debts)
+        prove linking.ends_replaced(record, cited_id, debts[0])
         prove any each in kept { each.debts == debts }
         prove not soundness.has_stray_charge(record, challenge, debts)
       }

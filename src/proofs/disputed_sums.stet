@@ -52,7 +52,8 @@ pub proof fn no_disputed_sum_is_lost(
   charge: Text,
   cents: Int,
 ) {
-  require challenge.citation() is some(cited) and chain.reaches_decision(record, cited, charge)
+  require challenge.citation() is some(cited_id)
+    and chain.reaches_decision(record, cited_id, charge)
   require 0 < cents <= amounts.cents(record.notices[chain.ids[0]].charges, charge)
   require challenge.disputes.size == 0 or cents <= amounts.cents(challenge.disputes, charge)
 
@@ -66,17 +67,17 @@ pub proof fn no_disputed_sum_is_lost(
   }
 
   if remaining_parts(rules, record, challenge) returns kept {
-    if challenge.citation() is some(cited) {
+    if challenge.citation() is some(cited_id) {
       all = parts.split(record, challenge)
       if all.find_where(own => own.has(charge)) is some(at) {
         debts = all[at]
-        prove chain.reaches_decision(record, cited, lead(debts))
-        prove linking.link(record, cited, lead(debts)) is :decision(id) and id == chain.end()
+        prove chain.reaches_decision(record, cited_id, lead(debts))
+        prove linking.link(record, cited_id, lead(debts)) is :decision(id) and id == chain.end()
         if kept.find_where(own => own.debts == debts) is some(found) {
           each = kept[found]
           if each.outcome.recommendation is :register {
             prove soundness.is_sound(rules, record, challenge, debts)
-            kept_or_lowered(record, challenge, debts, cited, chain, charge, cents)
+            kept_or_lowered(record, challenge, debts, cited_id, chain, charge, cents)
             prove amounts.cents(each.outcome.disputed, charge) == amounts.disputed_cents(
               challenge.disputes,
               debts,
@@ -86,7 +87,7 @@ pub proof fn no_disputed_sum_is_lost(
           }
         } else {
           prove soundness.are_settled(record, challenge, debts)
-          kept_or_lowered(record, challenge, debts, cited, chain, charge, cents)
+          kept_or_lowered(record, challenge, debts, cited_id, chain, charge, cents)
         }
       }
     }
@@ -139,7 +140,8 @@ pub proof fn a_bare_citation_hides_no_debt(
   charge: Text,
   charged_at: Int,
 ) {
-  require challenge.citation() is some(cited) and chain.reaches_decision(record, cited, charge)
+  require challenge.citation() is some(cited_id)
+    and chain.reaches_decision(record, cited_id, charge)
   require challenge.disputes.size == 0, record.notices[chain.ids[0]].charges.size == 0
   require left_out.lists_last(record, chain, charge, charged_at)
   require amounts.cents(record.notices[chain.ids[charged_at]].charges, charge) > 0
@@ -152,20 +154,20 @@ pub proof fn a_bare_citation_hides_no_debt(
   }
 
   if remaining_parts(rules, record, challenge) returns kept {
-    if challenge.citation() is some(cited) {
-      prove left_out.last_to_charge(record, cited, charge) is not none
-      ways.the_common_way_is_linked(record, cited, charge, chain)
+    if challenge.citation() is some(cited_id) {
+      prove left_out.last_to_charge(record, cited_id, charge) is not none
+      ways.the_common_way_is_linked(record, cited_id, charge, chain)
       prove is_debt_of(record, challenge, charge)
       all = parts.split(record, challenge)
       if all.find_where(own => own.has(charge)) is some(at) {
         debts = all[at]
-        prove chain.reaches_decision(record, cited, lead(debts))
-        prove linking.link(record, cited, lead(debts)) is :decision(id) and id == chain.end()
+        prove chain.reaches_decision(record, cited_id, lead(debts))
+        prove linking.link(record, cited_id, lead(debts)) is :decision(id) and id == chain.end()
         prove not soundness.is_none_left_out(
           record,
           challenge,
           debts,
-          cited,
+          cited_id,
           record.notices[chain.end()],
         )
         prove any each in kept { each.debts == debts }

@@ -139,8 +139,8 @@ internal proof fn a_valid_part_is_never_blocked(
   in_b: Size,
 ) {
   require in_b < b.challenges.size
-  require b.challenges[in_b].citation() is some(cited)
-    and chain.reaches_decision(a, cited, lead(debts))
+  require b.challenges[in_b].citation() is some(cited_id)
+    and chain.reaches_decision(a, cited_id, lead(debts))
   require parts.split(a, b.challenges[in_b]).has(debts),
     parts.split(b.record, b.challenges[in_b]).has(debts)
 
@@ -186,7 +186,8 @@ internal proof fn a_whole_challenge_stays_whole(
   debts: List<Text>,
   chain: Chain,
 ) {
-  require challenge.citation() is some(cited) and chain.reaches_decision(a, cited, lead(debts))
+  require challenge.citation() is some(cited_id)
+    and chain.reaches_decision(a, cited_id, lead(debts))
   require every id in chain.ids {
     not linking.has_by_debt(a, id) and not linking.has_by_debt(b, id)
   }
@@ -197,15 +198,15 @@ internal proof fn a_whole_challenge_stays_whole(
     if parts.split(b, challenge) returns after { before.size == 1 and after == before }
   }
 
-  if challenge.citation() is some(cited) {
-    keeps_way(a, b, cited, debts, debts[0], chain)
-    ways.an_undivided_way_is_common(a, cited, debts[0], chain)
-    ways.an_undivided_way_is_common(b, cited, debts[0], chain)
-    prove linking.link(a, cited, none) is :decision(id) and id == chain.end()
-    prove linking.link(b, cited, none) is :decision(id) and id == chain.end()
+  if challenge.citation() is some(cited_id) {
+    keeps_way(a, b, cited_id, debts, debts[0], chain)
+    ways.an_undivided_way_is_common(a, cited_id, debts[0], chain)
+    ways.an_undivided_way_is_common(b, cited_id, debts[0], chain)
+    prove linking.link(a, cited_id, none) is :decision(id) and id == chain.end()
+    prove linking.link(b, cited_id, none) is :decision(id) and id == chain.end()
     prove is_same_notice(a.notices[chain.end()], b.notices[chain.end()])
-    keeps_picked_up(a, b, cited, debts, chain)
-    keeps_debts(a, b, challenge, cited, chain.end())
+    keeps_picked_up(a, b, cited_id, debts, chain)
+    keeps_debts(a, b, challenge, cited_id, chain.end())
   }
 }
 
@@ -340,8 +341,8 @@ proof fn stays_valid(
   in_b: Size,
 ) {
   require in_b < b.challenges.size
-  require b.challenges[in_b].citation() is some(cited)
-    and chain.reaches_decision(a, cited, lead(debts))
+  require b.challenges[in_b].citation() is some(cited_id)
+    and chain.reaches_decision(a, cited_id, lead(debts))
   require parts.split(a, b.challenges[in_b]).has(debts),
     parts.split(b.record, b.challenges[in_b]).has(debts)
 
@@ -361,7 +362,7 @@ proof fn stays_valid(
     if screen_all(rules, b) returns all {
       if before.recommendation is :register
           and keeps_own_evidence(a, b.record, debts, chain, before)
-          and challenge.citation() is some(cited) {
+          and challenge.citation() is some(cited_id) {
         keeps_outcome(rules, a, b.record, challenge, debts, chain)
         prove screen_parts(rules, b.record, challenge) returns _
         prove remaining_parts(rules, b.record, challenge) returns _

@@ -76,14 +76,14 @@ pub spec fn keeps_capacities(a: Record, b: Record, decision: Notice) -> Bool {
   }
 }
 
-pub proof fn keeps_debts(a: Record, b: Record, challenge: Challenge, cited: Str, end: Str) {
-  require challenge.citation() == cited
-  require linking.link(a, cited, none) is :decision(id) and id == end
-  require linking.link(b, cited, none) is :decision(id) and id == end
-  require is_same_notice(a.notices[cited], b.notices[cited])
+pub proof fn keeps_debts(a: Record, b: Record, challenge: Challenge, cited_id: Str, end: Str) {
+  require challenge.citation() == cited_id
+  require linking.link(a, cited_id, none) is :decision(id) and id == end
+  require linking.link(b, cited_id, none) is :decision(id) and id == end
+  require is_same_notice(a.notices[cited_id], b.notices[cited_id])
   require is_same_notice(a.notices[end], b.notices[end])
-  require if picked_up_debts(a, cited, a.notices[end]) returns before {
-    if picked_up_debts(b, cited, b.notices[end]) returns after { after == before }
+  require if picked_up_debts(a, cited_id, a.notices[end]) returns before {
+    if picked_up_debts(b, cited_id, b.notices[end]) returns after { after == before }
   }
 
   claim if debts_of(a, challenge) returns before {
@@ -91,43 +91,43 @@ pub proof fn keeps_debts(a: Record, b: Record, challenge: Challenge, cited: Str,
   }
 }
 
-pub proof fn keeps_picked_up(a: Record, b: Record, cited: Str, debts: [Text], chain: Chain) {
-  require chain.reaches_decision(a, cited, none), chain.reaches_decision(b, cited, none)
+pub proof fn keeps_picked_up(a: Record, b: Record, cited_id: Str, debts: [Text], chain: Chain) {
+  require chain.reaches_decision(a, cited_id, none), chain.reaches_decision(b, cited_id, none)
   require every id in chain.ids {
     not linking.has_by_debt(a, id) and not linking.has_by_debt(b, id)
   }
 
   require debts.size > 0, is_same_filing(a, b), keeps_notices(a, b, debts, chain)
 
-  claim if picked_up_debts(a, cited, a.notices[chain.end()]) returns before {
-    if picked_up_debts(b, cited, b.notices[chain.end()]) returns after { after == before }
+  claim if picked_up_debts(a, cited_id, a.notices[chain.end()]) returns before {
+    if picked_up_debts(b, cited_id, b.notices[chain.end()]) returns after { after == before }
   }
 
   prove every id in chain.ids { identical(a.notices[id].charges, b.notices[id].charges) }
-  prove linking.way_from(a, cited, none) == chain.ids
-  prove linking.way_from(b, cited, none) == chain.ids
+  prove linking.way_from(a, cited_id, none) == chain.ids
+  prove linking.way_from(b, cited_id, none) == chain.ids
   prove every id in chain.ids { listed_by(a, id) == listed_by(b, id) }
-  prove linking.way_from(a, cited, none).flat_map(id => listed_by(a, id))
-    == linking.way_from(b, cited, none).flat_map(id => listed_by(b, id))
-  prove if listed_on_way(a, cited) returns before {
-    if listed_on_way(b, cited) returns after { after == before }
+  prove linking.way_from(a, cited_id, none).flat_map(id => listed_by(a, id))
+    == linking.way_from(b, cited_id, none).flat_map(id => listed_by(b, id))
+  prove if listed_on_way(a, cited_id) returns before {
+    if listed_on_way(b, cited_id) returns after { after == before }
   }
 
   prove every debt: Text {
-    (left_out.last_to_charge(a, cited, debt) is none)
-      == (left_out.last_to_charge(b, cited, debt) is none)
+    (left_out.last_to_charge(a, cited_id, debt) is none)
+      == (left_out.last_to_charge(b, cited_id, debt) is none)
   } by {
-    ways.an_undivided_way_serves_all(a, cited, debt, chain)
-    ways.an_undivided_way_serves_all(b, cited, debt, chain)
+    ways.an_undivided_way_serves_all(a, cited_id, debt, chain)
+    ways.an_undivided_way_serves_all(b, cited_id, debt, chain)
     prove every id in chain.ids { keeps_history(a, b, a.notices[id], b.notices[id], debts[0]) }
     prove every id in chain.ids { keeps_history(a, b, a.notices[id], b.notices[id], debt) }
-    keeps_cancelled(a, b, cited, [debt], debt, chain)
-    keeps_cancelled(b, a, cited, [debt], debt, chain)
+    keeps_cancelled(a, b, cited_id, [debt], debt, chain)
+    keeps_cancelled(b, a, cited_id, [debt], debt, chain)
   }
 
   prove every debt: Text {
-    is_picked_up(a, cited, a.notices[chain.end()], debt)
-      == is_picked_up(b, cited, b.notices[chain.end()], debt)
+    is_picked_up(a, cited_id, a.notices[chain.end()], debt)
+      == is_picked_up(b, cited_id, b.notices[chain.end()], debt)
   }
 }
 
@@ -182,15 +182,22 @@ pub proof fn keeps_outcome(
   }
 }
 
-pub proof fn keeps_way(a: Record, b: Record, cited: Str, debts: [Text], debt: Text, chain: Chain) {
-  require chain.reaches_decision(a, cited, debt), debts.has(debt)
+pub proof fn keeps_way(
+  a: Record,
+  b: Record,
+  cited_id: Str,
+  debts: [Text],
+  debt: Text,
+  chain: Chain,
+) {
+  require chain.reaches_decision(a, cited_id, debt), debts.has(debt)
   require is_same_filing(a, b), keeps_notices(a, b, debts, chain)
 
   claim every id in chain.ids {
     linking.is_unreplaced(a, a.notices[id], debt) == linking.is_unreplaced(b, b.notices[id], debt)
   }
 
-  claim chain.reaches_decision(b, cited, debt)
+  claim chain.reaches_decision(b, cited_id, debt)
 
   prove every id in chain.ids { keeps_history(a, b, a.notices[id], b.notices[id], debt) }
   prove every id in chain.ids {
@@ -206,67 +213,78 @@ proof fn keeps_debts_clear(
   a: Record,
   b: Record,
   challenge: Challenge,
-  cited: Str,
+  cited_id: Str,
   debts: [Text],
   chain: Chain,
 ) {
-  require chain.reaches_decision(a, cited, lead(debts)), parts.go_together(a, cited, debts)
+  require chain.reaches_decision(a, cited_id, lead(debts)), parts.go_together(a, cited_id, debts)
   require is_same_filing(a, b), keeps_notices(a, b, debts, chain)
-  require soundness.is_all_decided(a, challenge, debts, cited, a.notices[cited])
-  require soundness.is_none_left_out(a, challenge, debts, cited, a.notices[chain.end()])
+  require soundness.is_all_decided(a, challenge, debts, cited_id, a.notices[cited_id])
+  require soundness.is_none_left_out(a, challenge, debts, cited_id, a.notices[chain.end()])
 
-  claim soundness.is_all_decided(b, challenge, debts, cited, b.notices[cited])
-  claim soundness.is_none_left_out(b, challenge, debts, cited, b.notices[chain.end()])
+  claim soundness.is_all_decided(b, challenge, debts, cited_id, b.notices[cited_id])
+  claim soundness.is_none_left_out(b, challenge, debts, cited_id, b.notices[chain.end()])
 
-  prove is_same_notice(a.notices[cited], b.notices[cited])
+  prove is_same_notice(a.notices[cited_id], b.notices[cited_id])
   prove every debt in debts {
     every cents: Int {
-      if demands.is_decided(a, cited, debt, cents) { demands.is_decided(b, cited, debt, cents) }
+      if demands.is_decided(a, cited_id, debt, cents) {
+        demands.is_decided(b, cited_id, debt, cents)
+      }
     }
   } by {
-    keeps_decided(a, b, cited, debts, debt, chain, cents)
+    keeps_decided(a, b, cited_id, debts, debt, chain, cents)
   }
 
   prove every debt in debts {
-    demands.relisted(a, cited, debt) == demands.relisted(b, cited, debt)
+    demands.relisted(a, cited_id, debt) == demands.relisted(b, cited_id, debt)
   } by {
-    keeps_relisted(a, b, cited, debts, debt, chain)
+    keeps_relisted(a, b, cited_id, debts, debt, chain)
   }
 
   prove every debt in debts {
-    if left_out.last_to_charge(a, cited, debt) is none {
-      left_out.last_to_charge(b, cited, debt) is none
+    if left_out.last_to_charge(a, cited_id, debt) is none {
+      left_out.last_to_charge(b, cited_id, debt) is none
     }
   } by {
-    keeps_cancelled(a, b, cited, debts, debt, chain)
+    keeps_cancelled(a, b, cited_id, debts, debt, chain)
   }
 }
 
 proof fn keeps_decided(
   a: Record,
   b: Record,
-  cited: Str,
+  cited_id: Str,
   debts: [Text],
   debt: Text,
   chain: Chain,
   cents: Int,
 ) {
-  require chain.reaches_decision(a, cited, debt), debts.has(debt)
+  require chain.reaches_decision(a, cited_id, debt), debts.has(debt)
   require is_same_filing(a, b), keeps_notices(a, b, debts, chain)
 
-  claim if demands.is_decided(a, cited, debt, cents) { demands.is_decided(b, cited, debt, cents) }
+  claim if demands.is_decided(a, cited_id, debt, cents) {
+    demands.is_decided(b, cited_id, debt, cents)
+  }
 
-  keeps_way(a, b, cited, debts, debt, chain)
+  keeps_way(a, b, cited_id, debts, debt, chain)
   prove every id in chain.ids { a.notices[id].original(debt) == b.notices[id].original(debt) }
 }
 
-proof fn keeps_relisted(a: Record, b: Record, cited: Str, debts: [Text], debt: Text, chain: Chain) {
-  require chain.reaches_decision(a, cited, debt), debts.has(debt)
+proof fn keeps_relisted(
+  a: Record,
+  b: Record,
+  cited_id: Str,
+  debts: [Text],
+  debt: Text,
+  chain: Chain,
+) {
+  require chain.reaches_decision(a, cited_id, debt), debts.has(debt)
   require is_same_filing(a, b), keeps_notices(a, b, debts, chain)
 
-  claim demands.relisted(a, cited, debt) == demands.relisted(b, cited, debt)
+  claim demands.relisted(a, cited_id, debt) == demands.relisted(b, cited_id, debt)
 
-  keeps_way(a, b, cited, debts, debt, chain)
+  keeps_way(a, b, cited_id, debts, debt, chain)
   prove every id in chain.ids { amounts.listing(a, id, debt) == amounts.listing(b, id, debt) }
   prove every at in 0..chain.ids.size {
     demands.replaces_first(a, chain, debt, at) == demands.replaces_first(b, chain, debt, at)
@@ -276,19 +294,19 @@ proof fn keeps_relisted(a: Record, b: Record, cited: Str, debts: [Text], debt: T
 proof fn keeps_cancelled(
   a: Record,
   b: Record,
-  cited: Str,
+  cited_id: Str,
   debts: [Text],
   debt: Text,
   chain: Chain,
 ) {
-  require chain.reaches_decision(a, cited, debt), debts.has(debt)
+  require chain.reaches_decision(a, cited_id, debt), debts.has(debt)
   require is_same_filing(a, b), keeps_notices(a, b, debts, chain)
 
-  claim if left_out.last_to_charge(a, cited, debt) is none {
-    left_out.last_to_charge(b, cited, debt) is none
+  claim if left_out.last_to_charge(a, cited_id, debt) is none {
+    left_out.last_to_charge(b, cited_id, debt) is none
   }
 
-  keeps_way(a, b, cited, debts, debt, chain)
+  keeps_way(a, b, cited_id, debts, debt, chain)
   prove every id in chain.ids {
     left_out.replaced_listing(a, id, debt) == left_out.replaced_listing(b, id, debt)
   }

@@ -13,8 +13,8 @@ import ../won_parts { remaining_parts }
 pub proof fn no_needless_prepayment(rules: Rules, record: Record, challenge: Challenge, at: Size) {
   claim if remaining_parts(rules, record, challenge) returns kept {
     if kept.get(at) is some(each) and defects.any_about_prepayment(each.outcome.defects) {
-      challenge.citation() is some(cited)
-        and (every debt in each.debts { not linking.ends_replaced(record, cited, debt) })
+      challenge.citation() is some(cited_id)
+        and (every debt in each.debts { not linking.ends_replaced(record, cited_id, debt) })
         and each.outcome.decision is some(id)
         and not standing.is_stranger(rules, record, record.notices[id])
     }
@@ -23,9 +23,9 @@ pub proof fn no_needless_prepayment(rules: Rules, record: Record, challenge: Cha
   if remaining_parts(rules, record, challenge) returns kept {
     if kept.get(at) is some(each)
         and defects.any_about_prepayment(each.outcome.defects)
-        and challenge.citation() is some(cited) {
+        and challenge.citation() is some(cited_id) {
       prove soundness.owes_prepayment(rules, record, challenge, each.debts)
-      prove parts.belong_together(record, challenge, cited, each.debts)
+      prove parts.belong_together(record, challenge, cited_id, each.debts)
     }
   }
 }

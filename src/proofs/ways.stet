@@ -9,81 +9,81 @@ pub spec fn treats_alike(notice: Notice, a: Str?, b: Str?) -> Bool {
     and notice.original(a) == notice.original(b)
 }
 
-pub proof fn alike_shares_way(record: Record, cited: Str, a: Str?, b: Str?, chain: Chain) {
-  require chain.runs_from(record, cited, a)
+pub proof fn alike_shares_way(record: Record, cited_id: Str, a: Str?, b: Str?, chain: Chain) {
+  require chain.runs_from(record, cited_id, a)
   require every id in chain.ids[..chain.ids.size - 1] {
     if record.notices.get(id) is some(notice) { treats_alike(notice, a, b) }
   }
 
-  claim chain.runs_from(record, cited, b)
+  claim chain.runs_from(record, cited_id, b)
 }
 
-pub proof fn an_undivided_way_is_common(record: Record, cited: Str, debt: Str?, chain: Chain) {
-  require chain.reaches_decision(record, cited, debt)
+pub proof fn an_undivided_way_is_common(record: Record, cited_id: Str, debt: Str?, chain: Chain) {
+  require chain.reaches_decision(record, cited_id, debt)
   require every id in chain.ids { not has_by_debt(record, id) }
 
-  claim chain.reaches_decision(record, cited, none)
+  claim chain.reaches_decision(record, cited_id, none)
 
-  alike_shares_way(record, cited, debt, none, chain)
+  alike_shares_way(record, cited_id, debt, none, chain)
 }
 
-pub proof fn an_undivided_way_serves_all(record: Record, cited: Str, debt: Str?, chain: Chain) {
-  require chain.reaches_decision(record, cited, none)
+pub proof fn an_undivided_way_serves_all(record: Record, cited_id: Str, debt: Str?, chain: Chain) {
+  require chain.reaches_decision(record, cited_id, none)
   require every id in chain.ids { not has_by_debt(record, id) }
 
-  claim chain.reaches_decision(record, cited, debt)
+  claim chain.reaches_decision(record, cited_id, debt)
 
-  alike_shares_way(record, cited, none, debt, chain)
+  alike_shares_way(record, cited_id, none, debt, chain)
 }
 
-pub proof fn an_unlisted_debt_goes_no_further(record: Record, cited: Str, debt: Str) {
+pub proof fn an_unlisted_debt_goes_no_further(record: Record, cited_id: Str, debt: Str) {
   claim every chain: Chain {
-    if chain.reaches_decision(record, cited, none)
+    if chain.reaches_decision(record, cited_id, none)
         and not record.notices[chain.end()].charges.has(debt) {
-      chain.reaches_decision(record, cited, debt)
+      chain.reaches_decision(record, cited_id, debt)
     }
   }
 }
 
 // If any debt leads to a decision, the way that they all share isn't broken.
-pub proof fn the_common_way_is_linked(record: Record, cited: Str, debt: Str, chain: Chain) {
-  require chain.reaches_decision(record, cited, debt)
+pub proof fn the_common_way_is_linked(record: Record, cited_id: Str, debt: Str, chain: Chain) {
+  require chain.reaches_decision(record, cited_id, debt)
 
-  claim linking.link(record, cited, none) is :decision(_)
+  claim linking.link(record, cited_id, none) is :decision(_)
 
-  if not reaches_by_debt(record, cited) { undivided_same_way(record, cited, debt, none) }
+  if not reaches_by_debt(record, cited_id) { undivided_same_way(record, cited_id, debt, none) }
 }
 
 // Up to the first notice with `by_debt`, every debt has the same way, and `link` stops there.
-proof fn undivided_chain(record: Record, cited: Str, debt: Str?, chain: Chain) {
-  require not reaches_by_debt(record, cited), chain.reaches_decision(record, cited, debt)
+proof fn undivided_chain(record: Record, cited_id: Str, debt: Str?, chain: Chain) {
+  require not reaches_by_debt(record, cited_id), chain.reaches_decision(record, cited_id, debt)
 
   claim every id in chain.ids { not has_by_debt(record, id) }
 
   if chain.ids.find_where(id => has_by_debt(record, id)) is some(at) {
     start = Chain { ids: chain.ids[..at + 1] }
-    alike_shares_way(record, cited, debt, none, start)
-    prove start.reaches_decision(record, cited, none)
+    alike_shares_way(record, cited_id, debt, none, start)
+    prove start.reaches_decision(record, cited_id, none)
   }
 }
 
-pub proof fn undivided_same_way(record: Record, cited: Str, a: Str?, b: Str?) {
-  require not reaches_by_debt(record, cited)
+pub proof fn undivided_same_way(record: Record, cited_id: Str, a: Str?, b: Str?) {
+  require not reaches_by_debt(record, cited_id)
 
   claim every chain: Chain {
-    if chain.reaches_decision(record, cited, a) { chain.reaches_decision(record, cited, b) }
+    if chain.reaches_decision(record, cited_id, a) { chain.reaches_decision(record, cited_id, b) }
   } by {
-    undivided_chain(record, cited, a, chain)
-    alike_shares_way(record, cited, a, b, chain)
+    undivided_chain(record, cited_id, a, chain)
+    alike_shares_way(record, cited_id, a, b, chain)
   }
 }
 
-pub proof fn undivided_links_agree(record: Record, cited: Str, debt: Str) {
-  require not reaches_by_debt(record, cited)
+pub proof fn undivided_links_agree(record: Record, cited_id: Str, debt: Str) {
+  require not reaches_by_debt(record, cited_id)
 
-  claim if linking.link(record, cited, debt) is :decision(id) { not has_by_debt(record, id) }
-  claim ends_replaced(record, cited, debt) == ends_replaced(record, cited, none)
+  claim if linking.link(record, cited_id, debt) is :decision(id) { not has_by_debt(record, id) }
+  claim ends_replaced(record, cited_id, debt) == ends_replaced(record, cited_id, none)
 
-  undivided_same_way(record, cited, debt, none)
-  undivided_same_way(record, cited, none, debt)
+  undivided_same_way(record, cited_id, debt, none)
+  undivided_same_way(record, cited_id, none, debt)
 }
