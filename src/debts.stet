@@ -1,7 +1,7 @@
 // Finds the debts that a challenge is about, and the charges that it names in error.
 import ./filing { Challenge, Notice, Record }
 import ./left_out
-import ./linking { has_by_debt }
+import ./linking { all_debts, has_by_debt }
 import ./proofs/ways { an_unlisted_debt_goes_no_further }
 
 pub spec fn is_debt_of(record: Record, challenge: Challenge, debt: Str) -> Bool {
@@ -11,7 +11,7 @@ pub spec fn is_debt_of(record: Record, challenge: Challenge, debt: Str) -> Bool 
   cited = record.notices.get(cited_id) else return false
   if cited.charges.size > 0 { return cited.charges.has(debt) }
 
-  linking.link(record, cited_id, none) is :decision(id)
+  linking.link(record, cited_id, all_debts) is :decision(id)
     and record.notices.get(id) is some(notice)
     and (notice.charges.has(debt) or left_out.last_to_charge(record, cited_id, debt) is not none)
 }
@@ -48,14 +48,14 @@ pub fn source_of_debts(record: Record, cited_id: Str) -> Text? {
   cited = try record.notices.get(cited_id)
   if not cited.charges.is_empty() { return cited_id }
 
-  :decision(id) = linking.link(record, cited_id, none) else return none
+  :decision(id) = linking.link(record, cited_id, all_debts) else return none
   id
 }
 
 // If the cited notice lists nothing, the challenge also picks up the debts that were left out on
 // the way to `source`. They come in the order in which they were first listed.
 pub fn picked_up_debts(record: Record, cited_id: Str, source: Notice) -> List<Text> {
-  proved require linking.link(record, cited_id, none) is :decision(id)
+  proved require linking.link(record, cited_id, all_debts) is :decision(id)
     and identical(record.notices[id], source)
 
   claim every debt: Text {
@@ -68,7 +68,7 @@ pub fn picked_up_debts(record: Record, cited_id: Str, source: Notice) -> List<Te
 
   prove every debt: Text {
     if is_picked_up(record, cited_id, source, debt) {
-      any id in linking.way_from(record, cited_id, none) {
+      any id in linking.way_from(record, cited_id, all_debts) {
         record.notices.get(id) is some(notice) and notice.charges.has(debt)
       }
     }
@@ -84,13 +84,13 @@ pub fn is_picked_up(record: Record, cited_id: Str, source: Notice, debt: Str) ->
 }
 
 pub fn listed_on_way(record: Record, cited_id: Str) -> List<Text> {
-  claim every id in linking.way_from(record, cited_id, none) {
+  claim every id in linking.way_from(record, cited_id, all_debts) {
     if record.notices.get(id) is some(notice) {
       every debt, _ in notice.charges { result.has(debt) }
     }
   }
 
-  Set.of(linking.way_from(record, cited_id, none).flat_map(id => listed_by(record, id))).keys()
+  Set.of(linking.way_from(record, cited_id, all_debts).flat_map(id => listed_by(record, id))).keys()
 }
 
 pub fn listed_by(record: Record, id: Str) -> List<Text> {

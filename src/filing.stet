@@ -62,7 +62,8 @@ pub data History {
 }
 
 // The rules read those three fields only through these methods. A notice with `by_debt` has none of
-// its own, and so has none for a debt with no entry, or for no debt at all.
+// its own, and so has none for a debt with no entry, or for no debt at all. That's why a way
+// that's followed for `linking.all_debts` ends there.
 pub fn Notice.replacements(self, debt: Str?) -> [Name] {
   from self
 

@@ -1,9 +1,13 @@
-// Finds the decision that a challenge is really against. A way is followed for one `debt`, whose
-// entries it reads. With none, it goes no further than the first notice that has `by_debt`.
+// Finds the decision that a challenge is really against, by following the way from the notice that
+// it cites. A way is followed for one `debt`, whose entries in `by_debt` it reads.
 import ./defects { Dated, Defect, Link }
 import ./filing { Amount, Notice, Record }
 
 pub type Target = decision(Text) | unlinked(Defect)
+
+// Pass this as the `debt` to follow just the stretch of the way that all debts have in common. It
+// ends at the first notice with `by_debt`, since they may part there, or else at the decision.
+pub const all_debts: Str? = none
 
 // The notice is on file, had been issued by the day of filing, decides something itself, and hadn't
 // been replaced by that day.
@@ -196,7 +200,7 @@ pub fn way_from(record: Record, cited_id: Str, debt: Str?) -> List<Text> {
 // The way meets a notice where its debts may part.
 pub fn reaches_by_debt(record: Record, cited_id: Str) -> Bool {
   has_by_debt(record, cited_id)
-    or (link(record, cited_id, none) is :decision(id) and has_by_debt(record, id))
+    or (link(record, cited_id, all_debts) is :decision(id) and has_by_debt(record, id))
 }
 
 pub fn has_by_debt(record: Record, id: Str) -> Bool {

@@ -14,17 +14,17 @@ test "every notice in a chain links to the one in force" {
     ("reminder", Notice { ..issued("2025-03-01"), restates: "original" }),
   ])
 
-  expect link(record, each("original", "other year", "amended", "review", "reminder"), none)
+  expect link(record, each("original", "other year", "amended", "review", "reminder"), all_debts)
     == :decision("review")
 }
 
 test "a replacement that came after the filing isn't followed" {
   original = issued("2026-02-10", ["amended"])
   record = record_of([("original", original), ("amended", issued("2026-03-10"))])
-  expect link(record, "original", none) == :decision("original")
-  expect later_replacements("original", original, none)
+  expect link(record, "original", all_debts) == :decision("original")
+  expect later_replacements("original", original, all_debts)
     == [:replaced_after_filing(Link { from: "original", to: "amended" })]
-  expect link(record, "amended", none)
+  expect link(record, "amended", all_debts)
     == :unlinked(:issued_after_filing(Dated { notice: "amended", on: day("2026-03-10") }))
 }
 
@@ -40,16 +40,16 @@ test "a broken chain is reported and never guessed at" {
     ("sound too", penalty()),
   ])
 
-  expect link(record, "lost", none) == :unlinked(:unknown_notice("lost"))
-  expect link(record, "dangling", none)
+  expect link(record, "lost", all_debts) == :unlinked(:unknown_notice("lost"))
+  expect link(record, "dangling", all_debts)
     == :unlinked(:missing_link(Link { from: "dangling", to: "lost" }))
-  expect link(record, "reminder", none)
+  expect link(record, "reminder", all_debts)
     == :unlinked(:missing_link(Link { from: "reminder", to: "lost" }))
-  expect link(record, "loop 1", none) == :unlinked(:circular_links("loop 1"))
-  expect link(record, "backward", none)
+  expect link(record, "loop 1", all_debts) == :unlinked(:circular_links("loop 1"))
+  expect link(record, "backward", all_debts)
     == :unlinked(:replaced_by_earlier(Link { from: "backward", to: "sound" }))
-  expect link(record, "split", none) == :unlinked(:split_decision("split"))
-  expect link(record, "sound", none) == :decision("sound")
+  expect link(record, "split", all_debts) == :unlinked(:split_decision("split"))
+  expect link(record, "sound", all_debts) == :decision("sound")
 }
 
 test "a reminder can't be older than the decision that it repeats" {
@@ -59,8 +59,9 @@ test "a reminder can't be older than the decision that it repeats" {
     ("older", Notice { ..issued("2026-02-09"), restates: "P" }),
   ])
 
-  expect link(record, "same day", none) == :decision("P")
-  expect link(record, "older", none) == :unlinked(:restates_later(Link { from: "older", to: "P" }))
+  expect link(record, "same day", all_debts) == :decision("P")
+  expect link(record, "older", all_debts)
+    == :unlinked(:restates_later(Link { from: "older", to: "P" }))
 }
 
 test "each debt is followed by its own entries" {
@@ -87,5 +88,5 @@ test "each debt is followed by its own entries" {
   expect link(record, "first", "reviewed") == :decision("R")
   expect link(record, "first", "repeated") == :decision("O")
   expect link(record, "first", "lost") == :unlinked(:missing_link(Link { from: "A", to: "X" }))
-  expect link(record, "first", each<Str?>("other", none)) == :decision("A")
+  expect link(record, "first", each<Str?>("other", all_debts)) == :decision("A")
 }

@@ -142,5 +142,6 @@ fn what_it_says(notice: Notice, debt: Str) -> History {
   entry
 }
 
-// A part's debts have the same way, so the first is followed for all of them.
+// A part's debts have the same way, so the first is followed for all of them. A part with no debts
+// gets none, which is `linking.all_debts`.
 pub fn lead(debts: [Text]) -> Str? { try debts.first() }

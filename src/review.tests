@@ -1,9 +1,17 @@
+import ./linking { all_debts }
 import ./rules { Silence }
 import ./samples { assessment, day }
 
 fn check_on(filed: Str, silence: Silence?, requested: Str? = "2025-03-03") -> Defect? {
   notice = Notice { ..assessment(), review_requested_on: requested.map(text => day(text)) }
-  check(Calendar {}, Review { request_within: :days(30), silence }, "A", notice, none, day(filed))
+  check(
+    Calendar {},
+    Review { request_within: :days(30), silence },
+    "A",
+    notice,
+    all_debts,
+    day(filed),
+  )
 }
 
 test "an appeal can't skip the review" {

@@ -5,7 +5,7 @@ part of parts
 import ./ways { alike_shares_way, treats_alike, undivided_links_agree, undivided_same_way }
 import ../debts { is_stray }
 import ../filing { Challenge, Record }
-import ../linking { Chain, ends_replaced, reaches_by_debt }
+import ../linking { Chain, all_debts, ends_replaced, reaches_by_debt }
 
 proof fn undivided_debts_belong_together(
   record: Record,
@@ -29,7 +29,7 @@ proof fn undivided_debts_belong_together(
 
   prove every debt in debts {
     not is_stray(record, challenge, cited_id, debt)
-      and ends_replaced(record, cited_id, debt) == ends_replaced(record, cited_id, none)
+      and ends_replaced(record, cited_id, debt) == ends_replaced(record, cited_id, all_debts)
   } by {
     undivided_links_agree(record, cited_id, debt)
   }

@@ -13,7 +13,7 @@ import ./ways
 import ../checks { screen_part }
 import ../fees { is_fee_paid, owes_fee }
 import ../filing { Challenge, Filing, Record }
-import ../linking { Chain }
+import ../linking { Chain, all_debts }
 import ../parts { lead }
 import ../rules { Rules }
 import ../soundness
@@ -202,8 +202,8 @@ internal proof fn a_whole_challenge_stays_whole(
     keeps_way(a, b, cited_id, debts, debts[0], chain)
     ways.an_undivided_way_is_common(a, cited_id, debts[0], chain)
     ways.an_undivided_way_is_common(b, cited_id, debts[0], chain)
-    prove linking.link(a, cited_id, none) is :decision(id) and id == chain.end()
-    prove linking.link(b, cited_id, none) is :decision(id) and id == chain.end()
+    prove linking.link(a, cited_id, all_debts) is :decision(id) and id == chain.end()
+    prove linking.link(b, cited_id, all_debts) is :decision(id) and id == chain.end()
     prove is_same_notice(a.notices[chain.end()], b.notices[chain.end()])
     keeps_picked_up(a, b, cited_id, debts, chain)
     keeps_debts(a, b, challenge, cited_id, chain.end())

@@ -7,7 +7,7 @@ import ../debts { debts_of, is_picked_up, listed_by, listed_on_way, picked_up_de
 import ../demands
 import ../filing { Challenge, Notice, Record }
 import ../left_out
-import ../linking { Chain }
+import ../linking { Chain, all_debts }
 import ../parts { lead }
 import ../rules { Rules }
 import ../screening { Outcome }
@@ -78,8 +78,8 @@ pub spec fn keeps_capacities(a: Record, b: Record, decision: Notice) -> Bool {
 
 pub proof fn keeps_debts(a: Record, b: Record, challenge: Challenge, cited_id: Str, end: Str) {
   require challenge.citation() == cited_id
-  require linking.link(a, cited_id, none) is :decision(id) and id == end
-  require linking.link(b, cited_id, none) is :decision(id) and id == end
+  require linking.link(a, cited_id, all_debts) is :decision(id) and id == end
+  require linking.link(b, cited_id, all_debts) is :decision(id) and id == end
   require is_same_notice(a.notices[cited_id], b.notices[cited_id])
   require is_same_notice(a.notices[end], b.notices[end])
   require if picked_up_debts(a, cited_id, a.notices[end]) returns before {
@@ -92,7 +92,8 @@ pub proof fn keeps_debts(a: Record, b: Record, challenge: Challenge, cited_id: S
 }
 
 pub proof fn keeps_picked_up(a: Record, b: Record, cited_id: Str, debts: [Text], chain: Chain) {
-  require chain.reaches_decision(a, cited_id, none), chain.reaches_decision(b, cited_id, none)
+  require chain.reaches_decision(a, cited_id, all_debts),
+    chain.reaches_decision(b, cited_id, all_debts)
   require every id in chain.ids {
     not linking.has_by_debt(a, id) and not linking.has_by_debt(b, id)
   }
@@ -104,11 +105,11 @@ pub proof fn keeps_picked_up(a: Record, b: Record, cited_id: Str, debts: [Text],
   }
 
   prove every id in chain.ids { identical(a.notices[id].charges, b.notices[id].charges) }
-  prove linking.way_from(a, cited_id, none) == chain.ids
-  prove linking.way_from(b, cited_id, none) == chain.ids
+  prove linking.way_from(a, cited_id, all_debts) == chain.ids
+  prove linking.way_from(b, cited_id, all_debts) == chain.ids
   prove every id in chain.ids { listed_by(a, id) == listed_by(b, id) }
-  prove linking.way_from(a, cited_id, none).flat_map(id => listed_by(a, id))
-    == linking.way_from(b, cited_id, none).flat_map(id => listed_by(b, id))
+  prove linking.way_from(a, cited_id, all_debts).flat_map(id => listed_by(a, id))
+    == linking.way_from(b, cited_id, all_debts).flat_map(id => listed_by(b, id))
   prove if listed_on_way(a, cited_id) returns before {
     if listed_on_way(b, cited_id) returns after { after == before }
   }

@@ -1,6 +1,6 @@
 // Proves when two debts have the same way. Only a notice with `by_debt` can part them.
 import ../filing { Notice, Record }
-import ../linking { Chain, ends_replaced, has_by_debt, reaches_by_debt }
+import ../linking { Chain, all_debts, ends_replaced, has_by_debt, reaches_by_debt }
 
 // The notice is replaced by the same ones, and restates the same one, for both debts.
 pub spec fn treats_alike(notice: Notice, a: Str?, b: Str?) -> Bool {
@@ -22,23 +22,23 @@ pub proof fn an_undivided_way_is_common(record: Record, cited_id: Str, debt: Str
   require chain.reaches_decision(record, cited_id, debt)
   require every id in chain.ids { not has_by_debt(record, id) }
 
-  claim chain.reaches_decision(record, cited_id, none)
+  claim chain.reaches_decision(record, cited_id, all_debts)
 
-  alike_shares_way(record, cited_id, debt, none, chain)
+  alike_shares_way(record, cited_id, debt, all_debts, chain)
 }
 
 pub proof fn an_undivided_way_serves_all(record: Record, cited_id: Str, debt: Str?, chain: Chain) {
-  require chain.reaches_decision(record, cited_id, none)
+  require chain.reaches_decision(record, cited_id, all_debts)
   require every id in chain.ids { not has_by_debt(record, id) }
 
   claim chain.reaches_decision(record, cited_id, debt)
 
-  alike_shares_way(record, cited_id, none, debt, chain)
+  alike_shares_way(record, cited_id, all_debts, debt, chain)
 }
 
 pub proof fn an_unlisted_debt_goes_no_further(record: Record, cited_id: Str, debt: Str) {
   claim every chain: Chain {
-    if chain.reaches_decision(record, cited_id, none)
+    if chain.reaches_decision(record, cited_id, all_debts)
         and not record.notices[chain.end()].charges.has(debt) {
       chain.reaches_decision(record, cited_id, debt)
     }
@@ -49,9 +49,9 @@ pub proof fn an_unlisted_debt_goes_no_further(record: Record, cited_id: Str, deb
 pub proof fn the_common_way_is_linked(record: Record, cited_id: Str, debt: Str, chain: Chain) {
   require chain.reaches_decision(record, cited_id, debt)
 
-  claim linking.link(record, cited_id, none) is :decision(_)
+  claim linking.link(record, cited_id, all_debts) is :decision(_)
 
-  if not reaches_by_debt(record, cited_id) { undivided_same_way(record, cited_id, debt, none) }
+  if not reaches_by_debt(record, cited_id) { undivided_same_way(record, cited_id, debt, all_debts) }
 }
 
 // Up to the first notice with `by_debt`, every debt has the same way, and `link` stops there.
@@ -62,8 +62,8 @@ proof fn undivided_chain(record: Record, cited_id: Str, debt: Str?, chain: Chain
 
   if chain.ids.find_where(id => has_by_debt(record, id)) is some(at) {
     start = Chain { ids: chain.ids[..at + 1] }
-    alike_shares_way(record, cited_id, debt, none, start)
-    prove start.reaches_decision(record, cited_id, none)
+    alike_shares_way(record, cited_id, debt, all_debts, start)
+    prove start.reaches_decision(record, cited_id, all_debts)
   }
 }
 
@@ -82,8 +82,8 @@ pub proof fn undivided_links_agree(record: Record, cited_id: Str, debt: Str) {
   require not reaches_by_debt(record, cited_id)
 
   claim if linking.link(record, cited_id, debt) is :decision(id) { not has_by_debt(record, id) }
-  claim ends_replaced(record, cited_id, debt) == ends_replaced(record, cited_id, none)
+  claim ends_replaced(record, cited_id, debt) == ends_replaced(record, cited_id, all_debts)
 
-  undivided_same_way(record, cited_id, debt, none)
-  undivided_same_way(record, cited_id, none, debt)
+  undivided_same_way(record, cited_id, debt, all_debts)
+  undivided_same_way(record, cited_id, all_debts, debt)
 }
