@@ -4,17 +4,16 @@ import ./amounts
 import ./debts { is_unknown }
 import ./defects { Defect, any_about_fee, any_about_prepayment, any_needs_judge }
 import ./demands
-import ./filing { Challenge, Charges, Notice, Record }
+import ./filing { Challenge, Notice, Record }
 import ./labels { Label }
 import ./left_out
 import ./linking
 import ./papers
-import ./parts { lead }
-import ./payments
+import ./parts { LinkedPart, lead }
 import ./prepayments
 import ./referral
 import ./review
-import ./rules { Prepayment, Route, Rules }
+import ./rules { Route, Rules }
 import ./screening { Outcome, recommend }
 import ./soundness
 import ./standing
@@ -107,55 +106,56 @@ pub fn screen_part(rules: Rules, record: Record, challenge: Challenge, debts: [T
     == (referral.filing_needs_judge(rules, record)
       or papers.are_beyond_cure(record, rules.challenge_papers, challenge.papers))
   cited_id = challenge.citation() else return unlinked(none, common + [:no_notice_cited])
-  id = match linking.link(record, cited_id, lead(debts)) {
+  decision_id = match linking.link(record, cited_id, lead(debts)) {
     :decision(id) => id
     :unlinked(defect) => return unlinked(cited_id, common + [defect])
   }
 
-  notice = record.notices[id]
+  decision = record.notices[decision_id]
   cited = record.notices.get(cited_id) else panic("a notice that was linked is on file")
-  unknown = debts.filter(debt => is_unknown(record, challenge, cited_id, notice, debt))
+  unknown = debts.filter(debt => is_unknown(record, challenge, cited_id, decision, debt))
   prove unknown.is_empty()
-    == soundness.are_all_known(record, challenge, debts, cited_id, cited, notice)
+    == soundness.are_all_known(record, challenge, debts, cited_id, cited, decision)
 
   // Each of this notice's debts may have its own decision, so an unknown one has none to test.
-  if not notice.by_debt.is_empty() and not unknown.is_empty() {
-    return unlinked(cited_id, common + amounts.check(id, unknown, Map()))
+  if not decision.by_debt.is_empty() and not unknown.is_empty() {
+    return unlinked(cited_id, common + amounts.check(decision_id, unknown, Map()))
   }
 
-  disputed = amounts.disputed(challenge.disputes, debts, notice)
+  linked = LinkedPart { challenge, debts, cited_id, cited, decision_id, decision }
+  disputed = amounts.disputed(challenge.disputes, debts, decision)
   found = common
-    + decision_defects(rules, record, id, notice, lead(debts))
-    + amounts.check(id, unknown, disputed)
-    + demands.check(record, challenge, debts, cited_id, cited, notice)
-    + left_out.check(record, challenge, debts, cited_id, cited, id, notice)
-    + prepayment_defects(rules, record, challenge, debts, cited_id, notice, disputed)
+    + decision_defects(rules, record, decision_id, decision, lead(debts))
+    + amounts.check(decision_id, unknown, disputed)
+    + demands.check(record, linked)
+    + left_out.check(record, linked)
+    + prepayments.check(rules, record, linked, disputed)
 
   // These steps keep the proofs of the claims short.
-  prove every defect in decision_defects(rules, record, id, notice, lead(debts)) {
+  prove every defect in decision_defects(rules, record, decision_id, decision, lead(debts)) {
     found.has(defect)
   }
 
-  spec excesses = demands.check(record, challenge, debts, cited_id, cited, notice)
-  spec omissions = left_out.check(record, challenge, debts, cited_id, cited, id, notice)
+  spec excesses = demands.check(record, linked)
+  spec omissions = left_out.check(record, linked)
   prove if excesses.size > 0 { found.has(excesses[0]) }
   prove if omissions.size > 0 { found.has(omissions[0]) }
-  spec misnamed = amounts.check(id, unknown, disputed)
+  spec misnamed = amounts.check(decision_id, unknown, disputed)
   prove if misnamed.size > 0 { found.has(misnamed[0]) }
   prove not soundness.has_stray_charge(record, challenge, debts)
-  spec prepayment = prepayment_defects(rules, record, challenge, debts, cited_id, notice, disputed)
+  spec prepayment = prepayments.check(rules, record, linked, disputed)
   prove any_needs_judge(found)
     == (is_common_for_judge
-      or any_needs_judge(decision_defects(rules, record, id, notice, lead(debts)))
-      or any_needs_judge(amounts.check(id, unknown, disputed))
-      or any_needs_judge(demands.check(record, challenge, debts, cited_id, cited, notice))
-      or any_needs_judge(left_out.check(record, challenge, debts, cited_id, cited, id, notice))
+      or any_needs_judge(decision_defects(rules, record, decision_id, decision, lead(debts)))
+      or any_needs_judge(amounts.check(decision_id, unknown, disputed))
+      or any_needs_judge(demands.check(record, linked))
+      or any_needs_judge(left_out.check(record, linked))
       or any_needs_judge(prepayment))
 
   Outcome {
     cited: cited_id,
-    decision: id,
-    readings: readings(rules, record, notice, lead(debts)),
+    decision: decision_id,
+    readings: readings(rules, record, decision, lead(debts)),
     disputed,
     defects: found,
     recommendation: recommend(found),
@@ -280,61 +280,4 @@ fn barrier(
     :after_review(required) => review.check(rules.calendar, required, id, notice, debt, filed_on)
     :not_allowed => :not_appealable(id)
   }
-}
-
-fn prepayment_defects(
-  rules: Rules,
-  record: Record,
-  challenge: Challenge,
-  debts: [Text],
-  cited_id: Str,
-  notice: Notice,
-  disputed: Charges,
-) -> List<Defect> {
-  proved require every charge: Text {
-    disputed.has(charge) == (amounts.disputed_cents(challenge.disputes, debts, notice, charge) > 0)
-  }
-
-  spec is_owed = notice.replacements(lead(debts)).size == 0
-    and not standing.is_stranger(rules, record, notice)
-    and not soundness.is_prepaid(rules, record, challenge, debts, notice)
-
-  claim result.is_empty() == not is_owed
-  claim not any_about_fee(result)
-  claim any_about_prepayment(result) == is_owed
-  claim any_needs_judge(result)
-    == (is_owed
-      and referral.asks_to_waive_prepayment(
-        rules,
-        record,
-        challenge,
-        cited_id,
-        notice,
-        lead(debts),
-      ))
-
-  kind = rules.kinds.get(notice.kind) else return []
-  rule = kind.prepayment else return []
-
-  // Either of these sends the challenge to a judge, and the appellant may not owe the debt at all.
-  if not notice.replacements(lead(debts)).is_empty() { return [] }
-  if standing.is_stranger(rules, record, notice) { return [] }
-
-  is_waiver_asked = asks_to_waive(rule, record, challenge, cited_id, lead(debts))
-  prepayments.check_shares(rule, record, notice, disputed, is_waiver_asked)
-}
-
-fn asks_to_waive(
-  rule: Prepayment,
-  record: Record,
-  challenge: Challenge,
-  cited_id: Str,
-  debt: Str?,
-) -> Bool {
-  payments.asks_waiver(record, rule.waiver_paper, record.papers)
-    or payments.asks_waiver(record, rule.waiver_paper, challenge.papers)
-    or linking.way_from(record, cited_id, debt).any(id => {
-      record.notices.get(id) is some(notice)
-        and payments.asks_waiver(record, rule.waiver_paper, notice.papers)
-    })
 }

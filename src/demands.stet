@@ -2,39 +2,35 @@
 // appellant is still being asked for it.
 import ./amounts { listing }
 import ./defects { Defect, NamedCharge, any_about_fee, any_about_prepayment, any_needs_judge }
-import ./filing { Amount, Challenge, Notice, Record }
+import ./filing { Amount, Record }
 import ./left_out
 import ./linking { Chain, is_replaced, is_unreplaced, walk, way_from }
+import ./parts { LinkedPart }
 import ./soundness
 
-pub fn check(
-  record: Record,
-  challenge: Challenge,
-  debts: [Text],
-  id: Str,
-  cited: Notice,
-  decision: Notice,
-) -> List<Defect> {
-  claim if soundness.is_all_decided(record, challenge, debts, id, cited) {
-    result.is_empty()
-  } else {
-    not result.is_empty() or not soundness.is_none_left_out(record, challenge, debts, id, decision)
-  }
+pub fn check(record: Record, linked: LinkedPart) -> List<Defect> {
+  spec are_backed =
+    soundness.is_all_decided(record, linked.challenge, linked.debts, linked.cited_id, linked.cited)
+  spec is_none_left_out = soundness.is_none_left_out(
+    record, linked.challenge, linked.debts, linked.cited_id, linked.decision,
+  )
 
+  claim if are_backed { result.is_empty() } else { not result.is_empty() or not is_none_left_out }
   claim every defect in result { defect is :undecided_demand(_) }
   claim not any_about_fee(result), not any_about_prepayment(result)
   claim any_needs_judge(result) == not result.is_empty()
 
+  LinkedPart { challenge, debts, cited_id, cited, decision, .. } = linked
   amounts.disputed(challenge.disputes, debts, cited).filter_map((charge, sum) => {
-    if is_backed(record, id, id, charge, sum.units) { return none }
+    if is_backed(record, cited_id, cited_id, charge, sum.units) { return none }
 
     // The judge is already asked what became of this sum.
-    if left_out.earlier_notice(record, challenge, id, decision, charge) is not none
-        and was_replaced_at(record, id, charge, sum) {
+    if left_out.earlier_notice(record, challenge, cited_id, decision, charge) is not none
+        and was_replaced_at(record, cited_id, charge, sum) {
       return none
     }
 
-    Defect.undecided_demand(NamedCharge { notice: id, charge })
+    Defect.undecided_demand(NamedCharge { notice: cited_id, charge })
   })
 }
 

@@ -4,26 +4,21 @@ import ./amounts
 import ./defects { Defect, LeftOut, any_about_fee, any_about_prepayment, any_needs_judge }
 import ./filing { Amount, Challenge, Notice, Record }
 import ./linking { Chain, is_replaced, is_unreplaced, way_from }
+import ./parts { LinkedPart }
 import ./soundness
 
-pub fn check(
-  record: Record,
-  challenge: Challenge,
-  debts: [Text],
-  cited_id: Str,
-  cited: Notice,
-  id: Str,
-  decision: Notice,
-) -> List<Defect> {
-  claim result.is_empty()
-    == soundness.is_none_left_out(record, challenge, debts, cited_id, decision)
+pub fn check(record: Record, linked: LinkedPart) -> List<Defect> {
+  claim result.is_empty() == soundness.is_none_left_out(
+    record, linked.challenge, linked.debts, linked.cited_id, linked.decision,
+  )
   claim every defect in result { defect is :debt_left_out(_) }
   claim not any_about_fee(result), not any_about_prepayment(result)
   claim any_needs_judge(result) == not result.is_empty()
 
+  LinkedPart { challenge, debts, cited_id, cited, decision_id, decision } = linked
   amounts.in_order_of(cited, debts).filter_map(charge => {
     earlier = try earlier_notice(record, challenge, cited_id, decision, charge)
-    Defect.debt_left_out(LeftOut { notice: id, earlier, charge })
+    Defect.debt_left_out(LeftOut { notice: decision_id, earlier, charge })
   })
 }
 

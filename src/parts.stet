@@ -7,6 +7,20 @@ import ./debts { debts_of, is_debt_of, is_stray }
 import ./filing { Challenge, History, Notice, Record }
 import ./linking { Chain, ends_replaced, reaches_by_debt }
 
+// One part of a challenge, with the notices at both ends of its way.
+pub data LinkedPart {
+  challenge: read Challenge,
+  debts: [Text],
+  cited_id: Str,
+  cited: read Notice,
+  decision_id: Str,
+  decision: read Notice,
+}
+
+// A part's debts have the same way, so the first is followed for all of them. A part with no debts
+// gets none, which is `linking.all_debts`.
+pub fn lead(debts: [Text]) -> Str? { try debts.first() }
+
 pub spec fn are_apart(a: [Text], b: [Text]) -> Bool {
   every debt in a { not b.has(debt) }
 }
@@ -141,7 +155,3 @@ fn what_it_says(notice: Notice, debt: Str) -> History {
   entry.replaced_by.dedup()
   entry
 }
-
-// A part's debts have the same way, so the first is followed for all of them. A part with no debts
-// gets none, which is `linking.all_debts`.
-pub fn lead(debts: [Text]) -> Str? { try debts.first() }

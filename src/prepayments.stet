@@ -2,8 +2,13 @@
 import ./amounts
 import ./defects { Defect, Listed, Owed, any_about_fee, any_about_prepayment, any_needs_judge }
 import ./filing { Amount, Charges, Money, Notice, Record }
+import ./linking
+import ./parts { LinkedPart, lead }
 import ./payments { paid_by }
-import ./rules { Percent, Prepayment }
+import ./referral
+import ./rules { Percent, Prepayment, Rules }
+import ./soundness
+import ./standing
 
 // The percentage is of the whole charge, however little of it is disputed.
 pub spec fn is_share_paid(rule: Prepayment, record: Record, notice: Notice, charge: Str) -> Bool {
@@ -16,8 +21,53 @@ pub spec fn is_share_paid(rule: Prepayment, record: Record, notice: Notice, char
   paid * 100 >= amounts.cents(notice.charges, charge) * rule.percent
 }
 
+// `disputed` is what the part disputes of its decision.
+pub fn check(rules: Rules, record: Record, linked: LinkedPart, disputed: Charges) -> List<Defect> {
+  proved require every charge: Text {
+    disputed.has(charge)
+      == (amounts.disputed_cents(linked.challenge.disputes, linked.debts, linked.decision, charge)
+        > 0)
+  }
+
+  spec is_owed = linked.decision.replacements(lead(linked.debts)).size == 0
+    and not standing.is_stranger(rules, record, linked.decision)
+    and not soundness.is_prepaid(rules, record, linked.challenge, linked.debts, linked.decision)
+  spec is_for_judge = referral.asks_to_waive_prepayment(
+    rules,
+    record,
+    linked.challenge,
+    linked.cited_id,
+    linked.decision,
+    lead(linked.debts),
+  )
+
+  claim result.is_empty() == not is_owed
+  claim not any_about_fee(result)
+  claim any_about_prepayment(result) == is_owed
+  claim any_needs_judge(result) == (is_owed and is_for_judge)
+
+  decision = linked.decision
+  kind = rules.kinds.get(decision.kind) else return []
+  rule = kind.prepayment else return []
+
+  // Either of these sends the challenge to a judge, and the appellant may not owe the debt at all.
+  if not decision.replacements(lead(linked.debts)).is_empty() { return [] }
+  if standing.is_stranger(rules, record, decision) { return [] }
+
+  check_shares(rule, record, decision, disputed, asks_to_waive(rule, record, linked))
+}
+
+fn asks_to_waive(rule: Prepayment, record: Record, linked: LinkedPart) -> Bool {
+  payments.asks_waiver(record, rule.waiver_paper, record.papers)
+    or payments.asks_waiver(record, rule.waiver_paper, linked.challenge.papers)
+    or linking.way_from(record, linked.cited_id, lead(linked.debts)).any(id => {
+      record.notices.get(id) is some(notice)
+        and payments.asks_waiver(record, rule.waiver_paper, notice.papers)
+    })
+}
+
 // Only the charges that this challenge disputes matter, so arrears on another never hold it up.
-pub fn check_shares(
+fn check_shares(
   rule: Prepayment,
   record: Record,
   notice: Notice,
