@@ -1,10 +1,11 @@
 // Screens one part of a challenge for everything but the fee.
 import time { Date }
+import ./accuracy
 import ./amounts
 import ./debts { is_unknown }
 import ./defects { Defect, any_about_fee, any_about_prepayment, any_needs_judge }
 import ./demands
-import ./filing { Challenge, Notice, Record }
+import ./filing { Challenge, Charges, Notice, Record }
 import ./labels { Label }
 import ./left_out
 import ./linking
@@ -22,136 +23,47 @@ import ./timeliness { Limit, Reading }
 // Screens a challenge for just these debts, which are one of its parts or all that it has. Its
 // claims leave out the fee, and proofs/fee_requests.stet says what that adds.
 pub fn screen_part(rules: Rules, record: Record, challenge: Challenge, debts: [Text]) -> Outcome {
+  // Every sound challenge is registered, and no other is. A judge gets every challenge that the
+  // appellant can't put right, and no other.
+  claim (result.recommendation is :register) == soundness.is_sound(rules, record, challenge, debts)
+  claim (result.recommendation is :refer) == referral.needs_judge(rules, record, challenge, debts)
   claim result.recommendation == recommend(result.defects)
+
   claim result.label == Label { challenge: 1 } and result.debts is none
+  claim accuracy.reports_citation(record, challenge, debts, result)
+  claim accuracy.reports_decision(rules, record, challenge, debts, result)
+  claim accuracy.reports_conflicting_dates(rules, record, debts, result)
+  claim accuracy.reports_replacement(record, debts, result)
+  claim accuracy.registers_safely(rules, record, challenge, debts, result)
   claim not any_about_fee(result.defects)
-  claim if challenge.citation() is some(cited_id)
-      and linking.is_in_force(record, cited_id, lead(debts))
-      and not soundness.has_stray_charge(record, challenge, debts) {
-    result.decision == cited_id
-  }
-
-  // The decision is the one that the cited notice leads to, and gives the deadlines and the sums.
-  claim result.cited == challenge.citation()
-  claim if result.cited is none { result.defects.has(:no_notice_cited) }
-  claim if challenge.citation() is some(cited_id)
-      and linking.link(record, cited_id, lead(debts)) is :decision(id)
-      and not soundness.has_stray_charge(record, challenge, debts) {
-    result.decision == id
-      and record.notices.get(id) is some(notice)
-      and amounts.disputed(challenge.disputes, debts, notice) returns _
-      and identical(result.disputed, amounts.disputed(challenge.disputes, debts, notice))
-      and if rules.kinds.get(notice.kind) is some(kind)
-          and timeliness.limit_for(kind.appeal, notice, lead(debts), record.filed_on)
-            is some(limit) {
-              timeliness.readings(rules, notice, limit) returns _
-                and result.readings == timeliness.readings(rules, notice, limit)
-            } else {
-              result.readings.size == 0
-            }
-  } else {
-    result.decision is none and result.disputed.size == 0 and result.readings.size == 0
-  }
-
-  // Conflicting delivery dates go to a judge, whatever else is right or wrong.
-  claim if result.decision is some(id)
-      and record.notices.get(id) is some(notice)
-      and rules.kinds.get(notice.kind) is some(kind)
-      and timeliness.limit_for(kind.appeal, notice, lead(debts), record.filed_on) is some(limit)
-      and timeliness.is_disputed(rules, notice, limit) {
-    result.recommendation is :refer
-      and any defect in result.defects { defect is :lateness_disputed(_) }
-  }
-
-  claim if result.decision is some(id)
-      and record.notices.get(id) is some(notice)
-      and notice.replacements(lead(debts)).size > 0 {
-    any defect in result.defects { defect is :replaced_after_filing(_) }
-  }
-
+  claim any_about_prepayment(result.defects)
+    == soundness.owes_prepayment(rules, record, challenge, debts)
   claim if result.disputed.size == 0 and not result.is_amount_unknown() {
     soundness.are_settled(record, challenge, debts)
   }
 
-  claim any_about_prepayment(result.defects)
-    == soundness.owes_prepayment(rules, record, challenge, debts)
-
-  // Every sound challenge is registered, and no other is.
-  claim (result.recommendation is :register) == soundness.is_sound(rules, record, challenge, debts)
-
-  // A judge gets every challenge that the appellant can't put right, and no other.
-  claim (result.recommendation is :refer) == referral.needs_judge(rules, record, challenge, debts)
-
-  // Nothing is registered that the tribunal would have to throw out.
-  claim if result.recommendation is :register {
-    result.decision is some(id)
-      and linking.is_in_force(record, id, lead(debts))
-      and record.notices.get(id) is some(notice)
-      and rules.kinds.get(notice.kind) is some(kind)
-      and kind.appeal is not :not_allowed
-      and standing.has_standing(rules, record, notice)
-      and papers.are_complete(record, rules.filing_papers, record.papers)
-      and (record.representative is none
-        or papers.are_complete(record, rules.representative_papers, record.papers))
-      and papers.are_complete(record, rules.challenge_papers, challenge.papers)
-      and papers.are_complete(record, kind.papers, notice.papers)
-      and limit_of(rules, record, notice, lead(debts)) is some(limit)
-      and every delivery in notice.deliveries { not timeliness.shows_late(rules, delivery, limit) }
-  }
-
-  common = filing_defects(rules, record)
-    + papers.check(record, rules.challenge_papers, challenge.papers, :challenge)
-  spec is_common_for_judge = any_needs_judge(common)
-  prove is_common_for_judge
-    == (referral.filing_needs_judge(rules, record)
-      or papers.are_beyond_cure(record, rules.challenge_papers, challenge.papers))
+  common = common_defects(rules, record, challenge)
   cited_id = challenge.citation() else return unlinked(none, common + [:no_notice_cited])
   decision_id = match linking.link(record, cited_id, lead(debts)) {
     :decision(id) => id
     :unlinked(defect) => return unlinked(cited_id, common + [defect])
   }
 
+  cited = record.notices[cited_id]
   decision = record.notices[decision_id]
-  cited = record.notices.get(cited_id) else panic("a notice that was linked is on file")
-  unknown = debts.filter(debt => is_unknown(record, challenge, cited_id, decision, debt))
-  prove unknown.is_empty()
-    == soundness.are_all_known(record, challenge, debts, cited_id, cited, decision)
+  linked = LinkedPart { challenge, debts, cited_id, cited, decision_id, decision }
+  unknown = unknown_charges(record, linked)
 
-  // Each of this notice's debts may have its own decision, so an unknown one has none to test.
+  // These charges are stray, so they have no decision to test.
   if not decision.by_debt.is_empty() and not unknown.is_empty() {
     return unlinked(cited_id, common + amounts.check(decision_id, unknown, Map()))
   }
 
-  linked = LinkedPart { challenge, debts, cited_id, cited, decision_id, decision }
   disputed = amounts.disputed(challenge.disputes, debts, decision)
   found = common
     + decision_defects(rules, record, decision_id, decision, lead(debts))
-    + amounts.check(decision_id, unknown, disputed)
-    + demands.check(record, linked)
-    + left_out.check(record, linked)
+    + sum_defects(record, linked, unknown, disputed)
     + prepayments.check(rules, record, linked, disputed)
-
-  // These steps keep the proofs of the claims short.
-  prove every defect in decision_defects(rules, record, decision_id, decision, lead(debts)) {
-    found.has(defect)
-  }
-
-  spec excesses = demands.check(record, linked)
-  spec omissions = left_out.check(record, linked)
-  prove if excesses.size > 0 { found.has(excesses[0]) }
-  prove if omissions.size > 0 { found.has(omissions[0]) }
-  spec misnamed = amounts.check(decision_id, unknown, disputed)
-  prove if misnamed.size > 0 { found.has(misnamed[0]) }
-  prove not soundness.has_stray_charge(record, challenge, debts)
-  spec prepayment = prepayments.check(rules, record, linked, disputed)
-  prove any_needs_judge(found)
-    == (is_common_for_judge
-      or any_needs_judge(decision_defects(rules, record, decision_id, decision, lead(debts)))
-      or any_needs_judge(amounts.check(decision_id, unknown, disputed))
-      or any_needs_judge(demands.check(record, linked))
-      or any_needs_judge(left_out.check(record, linked))
-      or any_needs_judge(prepayment))
-
   Outcome {
     cited: cited_id,
     decision: decision_id,
@@ -173,6 +85,59 @@ fn limit_of(rules: Rules, record: Record, notice: Notice, debt: Str?) -> Limit? 
 
 fn readings(rules: Rules, record: Record, notice: Notice, debt: Str?) -> List<Reading> {
   timeliness.readings(rules, notice, limit_of(rules, record, notice, debt) else return [])
+}
+
+fn unknown_charges(record: Record, linked: LinkedPart) -> List<Text> {
+  proved require record.notices.get(linked.cited_id) is some(cited)
+    and identical(cited, linked.cited)
+
+  claim result.is_empty() == soundness.are_all_known(
+    record, linked.challenge, linked.debts, linked.cited_id, linked.cited, linked.decision,
+  )
+
+  LinkedPart { challenge, debts, cited_id, decision, .. } = linked
+  debts.filter(debt => is_unknown(record, challenge, cited_id, decision, debt))
+}
+
+// These are the defects in what the part disputes.
+fn sum_defects(
+  record: Record,
+  linked: LinkedPart,
+  unknown: [Text],
+  disputed: Charges,
+) -> List<Defect> {
+  spec is_accounted_for = soundness.is_all_decided(
+    record, linked.challenge, linked.debts, linked.cited_id, linked.cited,
+  )
+    and soundness.is_none_left_out(
+      record, linked.challenge, linked.debts, linked.cited_id, linked.decision,
+    )
+
+  claim result.is_empty() == (is_accounted_for and unknown.size == 0 and disputed.size > 0)
+  claim any_needs_judge(result)
+    == (not is_accounted_for or (unknown.size == 0 and disputed.size == 0))
+  claim not any_about_fee(result), not any_about_prepayment(result)
+  claim (is_accounted_for and unknown.size == 0) or any defect in result {
+    defect is :unknown_charge(_) | :undecided_demand(_) | :debt_left_out(_)
+  }
+
+  amounts.check(linked.decision_id, unknown, disputed)
+    + demands.check(record, linked)
+    + left_out.check(record, linked)
+}
+
+// Each part of the challenge has these defects, whether or not it's linked.
+fn common_defects(rules: Rules, record: Record, challenge: Challenge) -> List<Defect> {
+  claim result.is_empty()
+    == (soundness.is_filing_sound(rules, record)
+      and papers.are_complete(record, rules.challenge_papers, challenge.papers))
+  claim any_needs_judge(result)
+    == (referral.filing_needs_judge(rules, record)
+      or papers.are_beyond_cure(record, rules.challenge_papers, challenge.papers))
+  claim not any_about_fee(result), not any_about_prepayment(result)
+
+  filing_defects(rules, record)
+    + papers.check(record, rules.challenge_papers, challenge.papers, :challenge)
 }
 
 // These are defects of the filing itself, so every challenge has them.
