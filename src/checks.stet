@@ -106,7 +106,7 @@ fn sum_defects(
   unknown: [Text],
   disputed: Charges,
 ) -> List<Defect> {
-  spec is_accounted_for = soundness.is_all_decided(
+  spec is_accounted_for = soundness.are_demands_backed(
     record, linked.challenge, linked.debts, linked.cited_id, linked.cited,
   )
     and soundness.is_none_left_out(

@@ -1,16 +1,24 @@
 // Finds the sums that only reminders demand. Such a sum mustn't drop out of the appeal while the
 // appellant is still being asked for it.
+//
+// `check` and `allow_dropping` judge the same notice, unless the cited one lists nothing. Then the
+// challenge takes its debts from a notice further on the way, which may be a reminder that demands
+// too much. The appellant hasn't challenged that reminder, so its excess is no defect. But they're
+// still asked for the money, so the part mustn't be dropped as won.
 import ./amounts { listing }
+import ./debts { source_of_debts }
 import ./defects { Defect, NamedCharge, any_about_fee, any_about_prepayment, any_needs_judge }
-import ./filing { Amount, Record }
+import ./filing { Amount, Challenge, Record }
 import ./left_out
 import ./linking { Chain, is_replaced, is_unreplaced, walk, way_from }
 import ./parts { LinkedPart }
 import ./soundness
 
+// Returns a defect for each disputed sum of the cited notice that no decision backs.
 pub fn check(record: Record, linked: LinkedPart) -> List<Defect> {
-  spec are_backed =
-    soundness.is_all_decided(record, linked.challenge, linked.debts, linked.cited_id, linked.cited)
+  spec are_backed = soundness.are_demands_backed(
+    record, linked.challenge, linked.debts, linked.cited_id, linked.cited,
+  )
   spec is_none_left_out = soundness.is_none_left_out(
     record, linked.challenge, linked.debts, linked.cited_id, linked.decision,
   )
@@ -34,21 +42,18 @@ pub fn check(record: Record, linked: LinkedPart) -> List<Defect> {
   })
 }
 
-// A notice on the way listed this much, and was then replaced.
-pub fn was_replaced_at(record: Record, cited_id: Str, charge: Str, sum: Amount) -> Bool {
-  way_from(record, cited_id, charge).any(id => {
-    record.notices.get(id) is some(notice)
-      and notice.charges.get(charge) is some(listed)
-      and sum <= listed
-      and is_replaced(record, notice, charge)
-  })
+// A decision backs each disputed sum of the notice that the challenge takes its debts from.
+pub fn allow_dropping(record: Record, challenge: Challenge, cited_id: Str, debts: [Text]) -> Bool {
+  source_id = source_of_debts(record, cited_id) else return false
+  amounts.disputed(challenge.disputes, debts, record.notices[source_id])
+    .all((charge, sum) => is_backed(record, cited_id, source_id, charge, sum.units))
 }
 
-// A decision on the way from the cited notice charges what `asking` demands, or as much of it as
-// that notice's replacements still do.
-pub fn is_backed(record: Record, cited_id: Str, asking: Str, charge: Str, cents: Int) -> Bool {
+// The notice `asking_id` demands this much. A decision on the way from the cited notice charges it,
+// or as much of it as the asking notice's replacements still demand.
+pub fn is_backed(record: Record, cited_id: Str, asking_id: Str, charge: Str, cents: Int) -> Bool {
   is_decided(record, cited_id, charge, cents)
-    or (relisted(record, asking, charge) is some(latest)
+    or (relisted(record, asking_id, charge) is some(latest)
       and (latest == 0 or is_decided(record, cited_id, charge, latest.units)))
 }
 
@@ -87,10 +92,20 @@ fn decides(record: Record, id: Str, charge: Str, cents: Int) -> Bool {
   cents <= charged.units and notice.original(charge) is none
 }
 
+// A notice on the way listed this much, and was then replaced.
+fn was_replaced_at(record: Record, cited_id: Str, charge: Str, sum: Amount) -> Bool {
+  way_from(record, cited_id, charge).any(id => {
+    record.notices.get(id) is some(notice)
+      and notice.charges.get(charge) is some(listed)
+      and sum <= listed
+      and is_replaced(record, notice, charge)
+  })
+}
+
 // Follows a notice's replacements, and returns what the last of them to list the debt asks for it.
-pub fn relisted(record: Record, first: Str, charge: Str) -> Amount? {
+pub fn relisted(record: Record, first_id: Str, charge: Str) -> Amount? {
   claim every chain: Chain {
-    if chain.reaches_decision(record, first, charge) {
+    if chain.reaches_decision(record, first_id, charge) {
       if result is none {
         every at, id in chain.ids {
           if replaces_first(record, chain, charge, at) { listing(record, id, charge) is none }
@@ -103,7 +118,7 @@ pub fn relisted(record: Record, first: Str, charge: Str) -> Amount? {
     }
   }
 
-  way = way_from(record, first, charge)
+  way = way_from(record, first_id, charge)
   var latest: Amount? = none
   spec var found = 0
   for at in 1..way.size {

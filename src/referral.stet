@@ -25,7 +25,7 @@ pub spec fn needs_judge(rules: Rules, record: Record, challenge: Challenge, debt
   decision_needs_judge(rules, record, decision, lead(debts))
     or (soundness.are_all_known(record, challenge, debts, cited_id, cited, decision)
       and not amounts.disputes_something(challenge.disputes, debts, decision))
-    or not soundness.is_all_decided(record, challenge, debts, cited_id, cited)
+    or not soundness.are_demands_backed(record, challenge, debts, cited_id, cited)
     or not soundness.is_none_left_out(record, challenge, debts, cited_id, decision)
     or (asks_to_waive_prepayment(rules, record, challenge, cited_id, decision, lead(debts))
       and not soundness.is_prepaid(rules, record, challenge, debts, decision))

@@ -24,7 +24,7 @@ pub spec fn is_sound(rules: Rules, record: Record, challenge: Challenge, debts: 
     and is_open_to_appeal(rules, record, decision, lead(debts))
     and are_all_known(record, challenge, debts, cited_id, cited, decision)
     and amounts.disputes_something(challenge.disputes, debts, decision)
-    and is_all_decided(record, challenge, debts, cited_id, cited)
+    and are_demands_backed(record, challenge, debts, cited_id, cited)
     and is_none_left_out(record, challenge, debts, cited_id, decision)
     and is_prepaid(rules, record, challenge, debts, decision)
 }
@@ -71,7 +71,7 @@ pub spec fn is_route_open(
 }
 
 // The challenge disputes no sum that only reminders demand.
-pub spec fn is_all_decided(
+pub spec fn are_demands_backed(
   record: Record,
   challenge: Challenge,
   debts: [Text],
@@ -152,7 +152,7 @@ pub spec fn are_settled(record: Record, challenge: Challenge, debts: [Text]) -> 
     and record.notices.get(id) is some(decision)
     and not amounts.disputes_something(challenge.disputes, debts, decision)
     and are_all_known(record, challenge, debts, cited_id, cited, decision)
-    and is_all_decided(record, challenge, debts, cited_id, cited)
+    and are_demands_backed(record, challenge, debts, cited_id, cited)
     and is_none_left_out(record, challenge, debts, cited_id, decision)
 }
 

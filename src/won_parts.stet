@@ -1,7 +1,5 @@
 // Drops the parts of a challenge that the appellant has already won.
-import ./amounts
 import ./checks { screen_part }
-import ./debts { source_of_debts }
 import ./demands
 import ./filing { Challenge, Record }
 import ./linking
@@ -97,9 +95,7 @@ fn is_won(record: Record, challenge: Challenge, each: Part) -> Bool {
   each.outcome.disputed.is_empty()
     and not each.outcome.is_amount_unknown()
     and each.outcome.cited is some(cited_id)
-    and source_of_debts(record, cited_id) is some(source)
-    and amounts.disputed(challenge.disputes, each.debts, record.notices[source])
-      .all((charge, sum) => demands.is_backed(record, cited_id, source, charge, sum.units))
+    and demands.allow_dropping(record, challenge, cited_id, each.debts)
 }
 
 // These questions always go to a judge, even for a part that the appellant has won.

@@ -106,7 +106,7 @@ proof fn kept_or_lowered(
   require chain.reaches_decision(record, cited_id, charge), debts.has(charge)
   require 0 < cents <= amounts.cents(record.notices[cited_id].charges, charge)
   require challenge.disputes.size == 0 or cents <= amounts.cents(challenge.disputes, charge)
-  require soundness.is_all_decided(record, challenge, debts, cited_id, record.notices[cited_id])
+  require soundness.are_demands_backed(record, challenge, debts, cited_id, record.notices[cited_id])
   require soundness.is_none_left_out(
     record,
     challenge,

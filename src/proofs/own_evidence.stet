@@ -220,10 +220,10 @@ proof fn keeps_debts_clear(
 ) {
   require chain.reaches_decision(a, cited_id, lead(debts)), parts.go_together(a, cited_id, debts)
   require is_same_filing(a, b), keeps_notices(a, b, debts, chain)
-  require soundness.is_all_decided(a, challenge, debts, cited_id, a.notices[cited_id])
+  require soundness.are_demands_backed(a, challenge, debts, cited_id, a.notices[cited_id])
   require soundness.is_none_left_out(a, challenge, debts, cited_id, a.notices[chain.end()])
 
-  claim soundness.is_all_decided(b, challenge, debts, cited_id, b.notices[cited_id])
+  claim soundness.are_demands_backed(b, challenge, debts, cited_id, b.notices[cited_id])
   claim soundness.is_none_left_out(b, challenge, debts, cited_id, b.notices[chain.end()])
 
   prove is_same_notice(a.notices[cited_id], b.notices[cited_id])
