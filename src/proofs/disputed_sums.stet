@@ -1,4 +1,5 @@
-// Proves that no disputed money drops out of a registered challenge, or with a part that's dropped.
+// Proves rule 8: no disputed money drops out of a registered challenge, or with a part that's
+// dropped.
 import ./ways
 import ../amounts
 import ../debts { is_debt_of }
@@ -11,34 +12,37 @@ import ../rules { Rules }
 import ../soundness
 import ../won_parts { remaining_parts }
 
-// A notice that asked for this much was replaced, and one further on lists the debt at less. That
-// one is no mere reminder: it's the decision, or was itself replaced on the way there.
-pub spec fn is_lowered(record: Record, chain: Chain, charge: Str, cents: Int) -> Bool {
-  any later in 0..chain.ids.size {
-    record.notices.get(chain.ids[later]) is some(lowering)
-      and (later == chain.ids.size - 1 or not linking.is_unreplaced(record, lowering, charge))
-      and lowering.charges.get(charge) is some(listed)
-      and listed.units < cents
-      and any earlier in 0..later {
-        record.notices.get(chain.ids[earlier]) is some(charging)
-          and not linking.is_unreplaced(record, charging, charge)
-          and cents <= amounts.cents(charging.charges, charge)
-      }
+// This is rule 8's one exception. A notice that asked for this much was replaced, and further on,
+// the decision or another replaced notice lists the debt at less. Reissuing a reminder takes
+// nothing back by itself, so a replaced reminder counts only if the demand was lowered too.
+pub spec fn is_taken_back(record: Record, chain: Chain, charge: Str, cents: Int) -> Bool {
+  any at, id in chain.ids {
+    left_out.replaced_listing(record, id, charge) is some(asked)
+      and cents <= asked.units
+      and is_less_after(record, chain, at, charge, cents)
+      and (record.notices[id].original(charge) is none
+        or is_demand_lowered(record, chain, charge, cents))
   }
 }
 
-// Reissuing a reminder takes nothing back by itself. Either the last of the cited notice's
-// replacements to list the debt asks for less, or what was replaced is a decision for this much.
-pub spec fn is_taken_back(record: Record, chain: Chain, charge: Str, cents: Int) -> Bool {
-  any at, id in chain.ids {
-    record.notices.get(id) is some(notice)
-      and notice.charges.get(charge) is some(listed)
-      and if listed.units < cents {
-        demands.relists_last(record, chain, charge, at)
-      } else {
-        notice.original(charge) is none and not linking.is_unreplaced(record, notice, charge)
-      }
+// After this position, the decision or a replaced notice lists the debt at less.
+pub spec fn is_less_after(record: Record, chain: Chain, at: Int, charge: Str, cents: Int) -> Bool {
+  any later, id in chain.ids {
+    at < later
+      and lists_less(record, id, charge, cents)
+      and (later == chain.ids.size - 1 or left_out.replaced_listing(record, id, charge) is not none)
   }
+}
+
+// The last of the cited notice's replacements to list the debt asks for less.
+pub spec fn is_demand_lowered(record: Record, chain: Chain, charge: Str, cents: Int) -> Bool {
+  any at, id in chain.ids {
+    demands.relists_last(record, chain, charge, at) and lists_less(record, id, charge, cents)
+  }
+}
+
+pub spec fn lists_less(record: Record, id: Str, charge: Str, cents: Int) -> Bool {
+  amounts.listing(record, id, charge) is some(listed) and listed.units < cents
 }
 
 // If the cited notice asks for some money and the appellant disputes it, a part still has the debt,
@@ -58,12 +62,11 @@ pub proof fn no_disputed_sum_is_lost(
   require challenge.disputes.size == 0 or cents <= amounts.cents(challenge.disputes, charge)
 
   claim if remaining_parts(rules, record, challenge) returns kept {
-    (is_lowered(record, chain, charge, cents) and is_taken_back(record, chain, charge, cents))
-      or any each in kept {
-        each.debts.has(charge)
-          and (each.outcome.recommendation is not :register
-            or cents <= amounts.cents(each.outcome.disputed, charge))
-      }
+    is_taken_back(record, chain, charge, cents) or any each in kept {
+      each.debts.has(charge)
+        and (each.outcome.recommendation is not :register
+          or cents <= amounts.cents(each.outcome.disputed, charge))
+    }
   }
 
   if remaining_parts(rules, record, challenge) returns kept {
@@ -77,7 +80,7 @@ pub proof fn no_disputed_sum_is_lost(
           each = kept[found]
           if each.outcome.recommendation is :register {
             prove soundness.is_sound(rules, record, challenge, debts)
-            kept_or_lowered(record, challenge, debts, cited_id, chain, charge, cents)
+            kept_or_taken_back(record, challenge, debts, cited_id, chain, charge, cents)
             prove amounts.cents(each.outcome.disputed, charge) == amounts.disputed_cents(
               challenge.disputes,
               debts,
@@ -87,14 +90,14 @@ pub proof fn no_disputed_sum_is_lost(
           }
         } else {
           prove soundness.are_settled(record, challenge, debts)
-          kept_or_lowered(record, challenge, debts, cited_id, chain, charge, cents)
+          kept_or_taken_back(record, challenge, debts, cited_id, chain, charge, cents)
         }
       }
     }
   }
 }
 
-proof fn kept_or_lowered(
+proof fn kept_or_taken_back(
   record: Record,
   challenge: Challenge,
   debts: [Text],
@@ -117,7 +120,7 @@ proof fn kept_or_lowered(
 
   claim cents
       <= amounts.disputed_cents(challenge.disputes, debts, record.notices[chain.end()], charge)
-    or (is_lowered(record, chain, charge, cents) and is_taken_back(record, chain, charge, cents))
+    or is_taken_back(record, chain, charge, cents)
 
   demanded = amounts.disputed_cents(challenge.disputes, debts, record.notices[cited_id], charge)
   prove cents <= demanded
