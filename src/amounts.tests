@@ -1,5 +1,6 @@
 import ./filing { Challenge }
-import ./samples { charges, penalty, record_of, sample_rules, screen_whole }
+import ./results { screen_whole }
+import ./samples { charges, penalty, record_of, sample_rules }
 import ./screening { Outcome }
 
 fn charging(pairs: [(Text, Amount)]) -> Notice { Notice { ..penalty(), charges: charges(pairs) } }

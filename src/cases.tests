@@ -2,8 +2,8 @@
 import time { Date }
 import ./calendar { Period, Weekday }
 import ./filing { Amount, Capacity, Challenge, Filing, History, Notice, Paper, Payment, Record }
-import ./rules { Fee, Prepayment, Requirement, Review, Route, Rules, Silence, Track }
-import ./samples { assessment, charges, day, delivered, penalty, record_of, sample_rules }
+import ./rules { Fee, Prepayment, Requirement, Review, Rules, Silence, Track }
+import ./samples { assessment, charges, day, delivered, penalty, plus, record_of, sample_rules }
 
 pub type Id = a | b | c | lost
 pub type KindName = penalty | assessment | letter | fine
@@ -47,11 +47,10 @@ pub fn model_rules() -> Rules {
   registry
 }
 
-fn plus(date: Date, days: Int) -> Date { date.plus_days(days) else panic("it's near 2026") }
 fn When.date(self) -> Date { plus(day("2026-03-09"), @days) }
 fn money(hundreds: Hundreds) -> Amount { filing.Money(hundreds * 100) }
 
-fn citing(id: Id) -> Challenge {
+fn challenge_to(id: Id) -> Challenge {
   Challenge { notice: id.name, papers: [Paper { name: "grounds" }] }
 }
 
@@ -61,7 +60,7 @@ fn change_notice(edit record: Record, id: Id, change: fn(edit Notice)) {
 
 pub fn build(changes: [Change]) -> Filing {
   paid: List<Payment> = [Payment { amount: 50, on: day("2026-03-09") }]
-  var challenges: List<Challenge> = [citing(:a), citing(:b), citing(:c)]
+  var challenges: List<Challenge> = [challenge_to(:a), challenge_to(:b), challenge_to(:c)]
   var record = record_of([
     ("a", Notice { ..penalty(), charges: charges([("a", 500)]) }),
     (
@@ -87,9 +86,11 @@ pub fn build(changes: [Change]) -> Filing {
   record.payments = Map.of_pairs([("a", paid), ("b", paid)])
   for change in changes {
     match change {
-      :cite(id) => challenges.push(citing(id))
-      :cite_part(id, debt, sum) =>
-        challenges.push(Challenge { ..citing(id), disputes: charges([(debt.name, money(sum))]) })
+      :cite(id) => challenges.push(challenge_to(id))
+      :cite_part(id, debt, sum) => challenges.push(Challenge {
+        ..challenge_to(id),
+        disputes: charges([(debt.name, money(sum))]),
+      })
       :cite_without_grounds(id) => challenges.push(Challenge { notice: id.name })
       :issue(id, when) => change_notice(edit record, id, notice => notice.issued_on = when.date())
       :deliver(id, when, way) => change_notice(
@@ -131,7 +132,7 @@ pub fn chain_of(ties: [Tie]) -> Filing {
 
   Filing {
     record,
-    challenges: record.notices.map((id, _) => Challenge { ..citing(:a), notice: id }),
+    challenges: record.notices.map((id, _) => Challenge { ..challenge_to(:a), notice: id }),
   }
 }
 

@@ -2,26 +2,24 @@
 import json
 import ./cases { Change, Hundreds, Offset, Variation, varied }
 import ./filing { Amount, Filing, History, Notice, Paper, Payment }
-import ./letters { citing, example_rules, filed, items, posted, recent }
 import ./report
+import ./results { items }
 import ./rules { Fee, Rules }
-import ./samples { charges, day }
+import ./samples { charges, citing, day, example_rules, filed, posted, recent, year_by_year }
 import ./screening { Screening, screen, screen_challenge }
 
 const usual_fees: List<(Text, Amount)> = [("standard", 200), ("complex", 500)]
 
-fn charging(by_track: [(Text, Amount)]) -> Rules {
+fn rules_with(by_track: [(Text, Amount)]) -> Rules {
   fee = Fee { amount: 50, by_track: charges(by_track), waiver_paper: "fee waiver application" }
   Rules { ..example_rules(), fee }
 }
 
-fn screened(appeal: Filing) -> Screening { screen(charging(usual_fees), appeal) }
+fn at_usual_fees(appeal: Filing) -> Screening { screen(rules_with(usual_fees), appeal) }
 
 // The one challenge cites R, and 50 has been paid.
 fn against_review(sum: Amount) -> Filing {
-  var appeal = filed([("R", recent("review decision", [("tax21", sum)]))], [citing("R")])
-  appeal.record.reference = "T"
-  appeal
+  filed([("R", recent("review decision", [("tax21", sum)]))], [citing("R")])
 }
 
 fn paying(take appeal: Filing, amount: Amount, on: Str = "2026-03-13") -> Filing {
@@ -35,7 +33,7 @@ fn unpaid(take appeal: Filing) -> Filing {
 }
 
 // Such as "standard: 1 register, 2 correct".
-fn summary(result: Screening) -> Text {
+fn track_and_advice(result: Screening) -> Text {
   advice = result.outcomes.map(outcome => "{outcome.label} {outcome.recommendation.name}")
   "{result.assignment.track}: {advice.join(", ")}"
 }
@@ -44,18 +42,19 @@ const pay_standard = "Pay the 150.00 that is outstanding of the filing fee for t
 
 test "a track with no entry costs the plain amount, and isn't named" {
   appeal = against_review(10_000)
-  expect summary(screened(appeal)) == "small claims: 1 register"
-  expect report.defect_list(screened(appeal)) == "No defects were found in T.\n"
+  expect track_and_advice(at_usual_fees(appeal)) == "small claims: 1 register"
+  expect report.defect_list(at_usual_fees(appeal)) == "No defects were found in T.\n"
 
-  result = screened(unpaid(appeal))
+  result = at_usual_fees(unpaid(appeal))
   expect items(result) == ["1. Pay the 50.00 that is outstanding of the filing fee. (challenge 1)"]
   expect json.encode(result.defects[0].defect) == `{"unpaid":{"amount":50.00}}`
 }
 
 test "an entry may be 0.00, and is named even if it's the plain amount" {
   appeal = unpaid(against_review(10_000))
-  expect summary(screen(charging([("small claims", 0)]), appeal)) == "small claims: 1 register"
-  expect items(screen(charging([("small claims", 50)]), appeal)) == [
+  expect track_and_advice(screen(rules_with([("small claims", 0)]), appeal))
+    == "small claims: 1 register"
+  expect items(screen(rules_with([("small claims", 50)]), appeal)) == [
     "1. Pay the 50.00 that is outstanding of the filing fee for the small claims track. "
       + "(challenge 1)",
   ]
@@ -63,8 +62,8 @@ test "an entry may be 0.00, and is named even if it's the plain amount" {
 
 test "a cent over the threshold brings the next track's fee" {
   appeal = against_review(10_000.01)
-  result = screened(appeal)
-  expect summary(result) == "standard: 1 correct"
+  result = at_usual_fees(appeal)
+  expect track_and_advice(result) == "standard: 1 correct"
   expect json.encode(result.defects[0].defect) == `{"unpaid":{"amount":150.00,"track":"standard"}}`
   expect report.defect_list(result).lines() == [
     "List of defects in T",
@@ -73,59 +72,43 @@ test "a cent over the threshold brings the next track's fee" {
     "  1. {pay_standard} (challenge 1)",
   ]
 
-  expect screen_challenge(charging(usual_fees), appeal.record, appeal.challenges[0])
+  expect screen_challenge(rules_with(usual_fees), appeal.record, appeal.challenges[0])
     == result.outcomes
 }
 
 test "payments toward a track's fee count until the day of screening" {
   appeal = against_review(10_000.01)
-  expect summary(screened(paying(appeal, 150))) == "standard: 1 register"
-  expect items(screened(paying(appeal, 149.99))) == [
+  expect track_and_advice(at_usual_fees(paying(appeal, 150))) == "standard: 1 register"
+  expect items(at_usual_fees(paying(appeal, 149.99))) == [
     "1. Pay the 0.01 that is outstanding of the filing fee for the standard track. (challenge 1)",
   ]
-  expect screened(paying(appeal, 150, "2026-03-14")) == screened(appeal)
+  expect at_usual_fees(paying(appeal, 150, "2026-03-14")) == at_usual_fees(appeal)
 }
 
 test "challenges share one fee, and a debt that two dispute counts once toward it" {
   var appeal = against_review(6000)
   appeal.record.notices["S"] = recent("review decision", [("tax22", 6000)])
   appeal.challenges.push(citing("S"))
-  expect summary(screened(appeal)) == "standard: 1 correct, 2 correct"
-  expect items(screened(appeal)) == ["1. {pay_standard} (challenges 1, 2)"]
+  expect track_and_advice(at_usual_fees(appeal)) == "standard: 1 correct, 2 correct"
+  expect items(at_usual_fees(appeal)) == ["1. {pay_standard} (challenges 1, 2)"]
 
   appeal.challenges[1] = citing("R")
-  expect summary(screened(appeal)) == "small claims: 1 register, 2 register"
-}
-
-// The one challenge cites A, whose years are reviewed in R and S.
-fn in_two_parts() -> Filing {
-  var appeal = against_review(8000)
-  appeal.record.notices["S"] = recent("review decision", [("tax22", 6000)])
-  appeal.record.notices["A"] = Notice {
-    ..posted("assessment", "2025-06-02", [("tax21", 8000), ("tax22", 7000)]),
-    by_debt: Map.of_pairs([
-      ("tax21", History { replaced_by: ["R"] }),
-      ("tax22", History { replaced_by: ["S"] }),
-    ]),
-  }
-
-  appeal.challenges = [citing("A")]
-  appeal
+  expect track_and_advice(at_usual_fees(appeal)) == "small claims: 1 register, 2 register"
 }
 
 test "parts share one fee, and a year that's won adds nothing to it" {
-  var appeal = in_two_parts()
-  expect items(screened(appeal)) == ["1. {pay_standard} (challenges 1.1, 1.2)"]
+  var appeal = year_by_year()
+  expect items(at_usual_fees(appeal)) == ["1. {pay_standard} (challenges 1.1, 1.2)"]
 
   appeal.record.notices["S"].charges["tax22"] = 0
-  expect summary(screened(appeal)) == "small claims: 1 register"
+  expect track_and_advice(at_usual_fees(appeal)) == "small claims: 1 register"
 }
 
 test "a request to waive a track's fee needs a judge, unless it has been paid" {
   var appeal = against_review(300_000)
   appeal.record.papers.push(Paper { name: "fee waiver application" })
-  result = screened(appeal)
-  expect summary(result) == "complex: 1 refer"
+  result = at_usual_fees(appeal)
+  expect track_and_advice(result) == "complex: 1 refer"
   expect items(result) == [
     "1. The appellant asks to be excused from paying the 450.00 that is outstanding of the filing "
       + "fee for the complex track. (challenge 1)",
@@ -133,14 +116,14 @@ test "a request to waive a track's fee needs a judge, unless it has been paid" {
 
   expect json.encode(result.defects[0].defect)
     == `{"waiver_requested":{"amount":450.00,"track":"complex"}}`
-  expect summary(screened(paying(appeal, 450))) == "complex: 1 register"
+  expect track_and_advice(at_usual_fees(paying(appeal, 450))) == "complex: 1 register"
 }
 
 test "a late challenge owes its track's fee too" {
   var appeal = against_review(20_000)
   appeal.record.notices["R"] = posted("review decision", "2026-02-02", [("tax21", 20_000)])
-  expect summary(screened(appeal)) == "standard: 1 refer"
-  expect report.defect_list(screened(appeal)).lines() == [
+  expect track_and_advice(at_usual_fees(appeal)) == "standard: 1 refer"
+  expect report.defect_list(at_usual_fees(appeal)).lines() == [
     "List of defects in T",
     "",
     "Please correct these by 2026-04-07:",
@@ -153,23 +136,23 @@ test "a late challenge owes its track's fee too" {
 }
 
 test "an empty by_track is none" {
-  expect summary(screen(charging([]), against_review(300_000))) == "complex: 1 register"
+  expect track_and_advice(screen(rules_with([]), against_review(300_000))) == "complex: 1 register"
 }
 
 test "a track that may change has its own fee, and a later screening asks for the rest" {
   var appeal = against_review(20_000)
   appeal.challenges = [citing("mistyped")]
-  expect report.full(appeal.record, screened(appeal)).contains("  It may change")
-  expect screened(appeal).defects.map(item => item.defect) == [:unknown_notice("mistyped")]
+  expect report.full(appeal.record, at_usual_fees(appeal)).contains("  It may change")
+  expect at_usual_fees(appeal).defects.map(item => item.defect) == [:unknown_notice("mistyped")]
 
   appeal.challenges = [citing("R")]
-  expect items(screened(appeal)) == ["1. {pay_standard} (challenge 1)"]
+  expect items(at_usual_fees(appeal)) == ["1. {pay_standard} (challenge 1)"]
 }
 
 test "a total that's too large to state has the top track's fee" {
   var appeal = against_review(filing.Money.units(Int.max_value()))
   appeal.record.notices["R"].charges["tax22"] = 0.01
-  expect items(screened(appeal)) == [
+  expect items(at_usual_fees(appeal)) == [
     "1. Pay the 450.00 that is outstanding of the filing fee for the complex track. (challenge 1)",
   ]
 }
@@ -183,21 +166,21 @@ fn beside_late_one(sum: Amount) -> Filing {
 }
 
 test "a defective challenge raises the fee, but doesn't hold up a valid one" {
-  result = screened(beside_late_one(20_000))
-  expect summary(result) == "standard: 1 register, 2 refer"
+  result = at_usual_fees(beside_late_one(20_000))
+  expect track_and_advice(result) == "standard: 1 register, 2 refer"
   expect result.track_of_registered == "small claims"
   expect items(result)[0] == "1. {pay_standard} (challenge 2)"
   expect report.defect_list(result).ends_with("\nNone of this holds up challenge 1.\n")
 }
 
 test "a defective part doesn't hold up a valid one, even with a request for a waiver" {
-  var appeal = in_two_parts()
+  var appeal = year_by_year()
   appeal.record.notices["S"].papers = []
-  expect summary(screened(appeal)) == "standard: 1.1 register, 1.2 correct"
-  expect items(screened(appeal))[0] == "1. {pay_standard} (challenge 1.2)"
+  expect track_and_advice(at_usual_fees(appeal)) == "standard: 1.1 register, 1.2 correct"
+  expect items(at_usual_fees(appeal))[0] == "1. {pay_standard} (challenge 1.2)"
 
   appeal.record.papers.push(Paper { name: "fee waiver application" })
-  expect summary(screened(appeal)) == "standard: 1.1 register, 1.2 refer"
+  expect track_and_advice(at_usual_fees(appeal)) == "standard: 1.1 register, 1.2 refer"
 }
 
 test "a part that's against someone else's decision still counts toward the track and the fee" {
@@ -216,7 +199,7 @@ test "a part that's against someone else's decision still counts toward the trac
   }
 
   appeal.challenges = [citing("D")]
-  result = screened(appeal)
+  result = at_usual_fees(appeal)
   expect result.assignment.total == 308_000
   expect report.defect_list(result).lines() == [
     "List of defects in T",
@@ -241,14 +224,15 @@ test "valid challenges are held up until the fee of their own track is paid" {
   appeal.record.notices["U"] = recent("review decision", [("tax23", 8000)])
   appeal.challenges.push(citing("U"))
   words = "that is outstanding of the filing fee for the complex track."
-  expect items(screened(paying(appeal, 149.99)))[0]
+  expect items(at_usual_fees(paying(appeal, 149.99)))[0]
     == "1. Pay the 300.01 {words} (challenges 1, 2, 3)"
-  expect items(screened(paying(appeal, 150)))[0] == "1. Pay the 300.00 {words} (challenge 2)"
+  expect items(at_usual_fees(paying(appeal, 150)))[0] == "1. Pay the 300.00 {words} (challenge 2)"
 }
 
 test "the assigned track's fee is enough, even if a lower track costs more" {
-  registry = charging([("small claims", 200)])
-  expect summary(screen(registry, beside_late_one(20_000))) == "standard: 1 register, 2 refer"
+  registry = rules_with([("small claims", 200)])
+  expect track_and_advice(screen(registry, beside_late_one(20_000)))
+    == "standard: 1 register, 2 refer"
   expect items(screen(registry, unpaid(beside_late_one(20_000))))[0]
     == "1. Pay the 50.00 that is outstanding of the filing fee. (challenges 1, 2)"
 }

@@ -1,89 +1,13 @@
 // Whole filings under the example's rules, and what the appellant reads about each.
 import json
-import ./filing {
-  Amount, Capacity, Challenge, Challenges, Filing, History, Name, Notice, Paper, Payment, Record,
-}
-import ./report
+import ./filing { Amount, Capacity, Challenge, Filing, History, Notice, Paper, Payment }
+import ./results { advice, items, printed, screened }
 import ./rules { Requirement, Rules }
-import ./samples { charges, day, delivered, record_of }
-import ./screening { Recommendation, Screening }
-
-const rules_json: [u8] = embed "../example/rules.json"
-
-pub fn example_rules() -> Rules {
-  json.decode_strict<Rules>(rules_json) catch _ { panic("the example's rules can be read") }
+import ./samples {
+  both_years, charges, citing, day, example_rules, filed, first_year, posted, recent, reminder,
+  replaced, reviewed, through_bare_reminder,
 }
-
-// A decision that's in time, and has its papers.
-pub fn recent(take kind: Name, sums: [(Text, Amount)]) -> Notice {
-  Notice {
-    kind,
-    issued_on: day("2026-02-20"),
-    addressees: ["Ann"],
-    charges: charges(sums),
-    deliveries: [delivered("2026-02-20", "post")],
-    papers: [Paper { name: "copy of the notice" }],
-  }
-}
-
-pub fn posted(take kind: Name, on: Str, sums: [(Text, Amount)]) -> Notice {
-  Notice { ..recent(kind, sums), issued_on: day(on), deliveries: [delivered(on, "post")] }
-}
-
-pub fn replaced(take kind: Name, issued_on: Str, sums: [(Text, Amount)], take by: Name) -> Notice {
-  Notice {
-    kind,
-    issued_on: day(issued_on),
-    addressees: ["Ann"],
-    charges: charges(sums),
-    replaced_by: [by],
-  }
-}
-
-pub fn citing(id: Text?, disputes: [(Text, Amount)] = []) -> Challenge {
-  Challenge {
-    notice: id,
-    disputes: charges(disputes),
-    papers: [Paper { name: "statement of grounds" }],
-  }
-}
-
-// The fee is paid, and the form is signed.
-pub fn filed(notices: [(Text, Notice)], take challenges: Challenges) -> Filing {
-  record = Record {
-    ..record_of(notices),
-    screened_on: day("2026-03-13"),
-    papers: [Paper { name: "appeal form", is_signed: true }],
-    fee_payments: [Payment { amount: 50, on: day("2026-03-09") }],
-  }
-
-  Filing { record, challenges }
-}
-
-pub fn screened(appeal: Filing) -> Screening { screening.screen(example_rules(), appeal) }
-
-fn advice(appeal: Filing) -> List<Recommendation> {
-  screened(appeal).outcomes.map(outcome => outcome.recommendation)
-}
-
-pub fn items(result: Screening) -> List<Text> {
-  report.defect_list(result).lines().filter_map(line => Text(try line.strip_prefix("  ")))
-}
-
-pub fn printed(appeal: Filing) -> Text { report.full(appeal.record, screened(appeal)) }
-
-const both_years: List<(Text, Amount)> = [("tax21", 8000), ("tax22", 7000)]
-const first_year: List<(Text, Amount)> = [("tax21", 8000)]
-
-fn reviewed(listed: [(Text, Amount)]) -> Filing {
-  filed(
-    [
-      ("A", replaced("assessment", "2025-06-02", both_years, "R")),
-      ("R", recent("review decision", listed)),
-    ],
-    [citing("A", both_years), citing("A"), citing("A", first_year), citing("R")],
-  )
-}
+import ./screening { Screening }
 
 test "a disputed debt that a replacement leaves out goes to a judge" {
   appeal = reviewed(first_year)
@@ -98,7 +22,7 @@ test "a disputed debt that a replacement leaves out goes to a judge" {
 test "a replacement cancels a debt by listing it at 0.00" {
   appeal = reviewed(first_year + [("tax22", 0)])
   expect advice(appeal) == [:register, :register, :register, :register]
-  expect printed(appeal).ends_with("with 8,000.00 in dispute\n\nNo defects were found in TA-1.\n")
+  expect printed(appeal).ends_with("with 8,000.00 in dispute\n\nNo defects were found in T.\n")
 }
 
 fn amended_and_reviewed(amended: [(Text, Amount)]) -> Filing {
@@ -164,19 +88,8 @@ test "a debt that a challenge names at 0.00 isn't left out" {
     == [`1. Notice R has no charge "tax22". Say which one you dispute. (challenge 1)`]
 }
 
-pub fn reminder(on: Str, take original: Name, sums: [(Text, Amount)]) -> Notice {
-  Notice { ..posted("reminder", on, sums), restates: original }
-}
-
-// The one challenge cites M, a reminder of A that lists nothing.
-pub fn through_bare_reminder(take appeal: Filing) -> Filing {
-  appeal.record.notices["M"] = reminder("2025-08-01", "A", [])
-  appeal.challenges = [citing("M")]
-  appeal
-}
-
 test "citing a reminder that lists no sums doesn't hide a debt that's left out" {
-  var appeal = through_bare_reminder(reviewed(first_year))
+  var appeal = through_bare_reminder(reviewed(first_year), "A", "2025-08-01")
   expect advice(appeal) == [:refer]
   expect printed(appeal).contains("with 8,000.00 in dispute\n  It may change")
   expect items(screened(appeal))
@@ -185,7 +98,8 @@ test "citing a reminder that lists no sums doesn't hide a debt that's left out" 
   appeal.challenges = [citing("M", first_year)]
   expect advice(appeal) == [:register] and screened(appeal).assignment.total == 8000
 
-  appeal = through_bare_reminder(reviewed(first_year + [("tax22", 0), ("pen", 500)]))
+  cancelling = reviewed(first_year + [("tax22", 0), ("pen", 500)])
+  appeal = through_bare_reminder(cancelling, "A", "2025-08-01")
   expect advice(appeal) == [:register] and screened(appeal).assignment.total == 8500
 }
 
@@ -297,7 +211,7 @@ test "a debt that's left out is called an excess only above what a replaced noti
   expect items(screened(appeal))
     == [`1. Notice R doesn't say what became of "fee", which M1 charged. (challenge 1)`]
 
-  appeal = through_bare_reminder(reviewed(first_year))
+  appeal = through_bare_reminder(reviewed(first_year), "A", "2025-08-01")
   appeal.record.notices["M"].charges = charges([("tax21", 8000), ("tax22", 7400)])
   expect screened(appeal).outcomes[0].defects is [:undecided_demand(_), :debt_left_out(_)]
 }

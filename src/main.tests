@@ -2,7 +2,7 @@
 import json
 import server/scenarios { CommandResult, run_command, start_command, write_file }
 import ./filing { Challenge }
-import ./samples { penalty, record_of, sample_rules }
+import ./samples { example_rules, penalty, record_of, sample_rules }
 
 fn sample_filing() -> Text {
   json.encode(Filing {
@@ -39,7 +39,7 @@ test "the report is the default, and the list can be printed alone" with scenari
   with_tool(() => {
     expect run_command("rules filing").stdout.lines().has("Challenge 1: register")
     expect run_command("rules filing --print defects")
-      == CommandResult { stdout: "No defects were found in TA-1.\n" }
+      == CommandResult { stdout: "No defects were found in T.\n" }
   })
 }
 
@@ -116,11 +116,10 @@ test "a reader that goes away ends the tool with 141" with scenarios {
   })
 }
 
-const example_rules: [u8] = embed "../example/rules.json"
 const example_filing: [u8] = embed "../example/filing.json"
 
 test "the library screens the example as README.md shows" {
-  registry = json.decode_strict<Rules>(example_rules)
+  registry = example_rules()
   appeal = json.decode_strict<Filing>(example_filing)
   result = screening.screen(registry, appeal)
   expect result.outcomes.map(outcome => outcome.recommendation)
@@ -133,7 +132,7 @@ test "a damaged filing is either refused or reported in full" (position: u16, ne
   var damaged = copy example_filing
   damaged[Int(position) % damaged.size] = new_byte
   appeal = json.decode_strict<Filing>(damaged) catch json.Error(_) { return }
-  result = screening.screen(json.decode_strict<Rules>(example_rules), appeal)
+  result = screening.screen(example_rules(), appeal)
   expect report.full(appeal.record, result).lines().count(line => line.starts_with("Challenge "))
     == appeal.challenges.size
 }

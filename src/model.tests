@@ -16,7 +16,7 @@ import ./labels { Label }
 import ./linking { Target }
 import ./report
 import ./rules { Requirement, Review, Rules }
-import ./samples { charges }
+import ./samples { charges, plus }
 import ./screening { Outcome, Recommendation, screen }
 import ./timeliness { Reading }
 import ./wording
@@ -33,8 +33,6 @@ data Model {
 const weekdays: List<Text> = [
   "monday", "tuesday", "wednesday", "thursday", "friday", "saturday", "sunday",
 ]
-
-fn plus(date: Date, days: Int) -> Date { date.plus_days(days) else panic("it's near 2026") }
 
 fn last_day(registry: Rules, event: Date, period: Period) -> Date {
   var last = match period {

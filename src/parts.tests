@@ -1,36 +1,13 @@
 // Challenges that are screened in parts, under the example's rules.
 import json
 import ./cases { Change, Division, divided, varied }
-import ./filing { Amount, Filing, Name, Payment }
-import ./letters {
-  citing, filed, items, posted, printed, recent, reminder, replaced, screened,
-  through_bare_reminder,
+import ./filing { Amount, Filing, Payment }
+import ./results { draft, items, printed, screen_whole, screened }
+import ./samples {
+  by, charges, citing, day, delivered, filed, posted, recent, reminder, replaced, second_year_won,
+  through_bare_reminder, year_by_year,
 }
-import ./report
-import ./samples { charges, day, delivered, screen_whole }
 import ./screening { screen_challenge }
-
-fn by(take id: Name) -> History { History { replaced_by: [id] } }
-
-// A's two years are reviewed separately, and the one challenge cites A.
-fn year_by_year() -> Filing {
-  assessment = Notice {
-    ..posted("assessment", "2025-06-02", [("tax21", 8000), ("tax22", 7000)]),
-    by_debt: Map.of_pairs([("tax21", by("R21")), ("tax22", by("R22"))]),
-  }
-
-  var appeal = filed(
-    [
-      ("A", assessment),
-      ("R21", recent("review decision", [("tax21", 8000)])),
-      ("R22", recent("review decision", [("tax22", 6000)])),
-    ],
-    [citing("A")],
-  )
-
-  appeal.record.reference = "T"
-  appeal
-}
 
 fn set_entry(edit appeal: Filing, id: Str, debt: Str, entry: History?) {
   var by_debt = appeal.record.notices[id].by_debt
@@ -38,7 +15,7 @@ fn set_entry(edit appeal: Filing, id: Str, debt: Str, entry: History?) {
   appeal.record.notices[id] = Notice { ..appeal.record.notices[id], by_debt }
 }
 
-// Has a line for each outcome, such as "1.1 register R21 8000.00".
+// Has a line for each outcome, such as "1.1 register R 8000.00".
 fn summary(appeal: Filing) -> List<Text> {
   screened(appeal).outcomes.map(outcome => {
     sums = outcome.disputed.map((_, sum) => " {sum}").join("")
@@ -46,14 +23,12 @@ fn summary(appeal: Filing) -> List<Text> {
   })
 }
 
-fn draft(appeal: Filing) -> Text { report.defect_list(screened(appeal)) }
-
-const both_registered: List<Text> = ["1.1 register R21 8000.00", "1.2 register R22 6000.00"]
+const both_registered: List<Text> = ["1.1 register R 8000.00", "1.2 register S 6000.00"]
 
 test "each year is registered against its own review decision, and counts once" {
   var appeal = year_by_year()
-  appeal.challenges += [citing("R22"), citing("A", [("tax22", 500)])]
-  expect summary(appeal) == both_registered + ["2 register R22 6000.00", "3 register R22 500.00"]
+  appeal.challenges += [citing("S"), citing("A", [("tax22", 500)])]
+  expect summary(appeal) == both_registered + ["2 register S 6000.00", "3 register S 500.00"]
   expect printed(appeal).contains("Challenge 1.2: register\n  Cites: A (")
   expect printed(appeal).contains("\nTrack: standard, with 14,000.00 in dispute\n\n")
   expect draft(appeal) == "No defects were found in T.\n"
@@ -65,12 +40,12 @@ test "each year is registered against its own review decision, and counts once" 
 
 fn second_year_late() -> Filing {
   var appeal = year_by_year()
-  appeal.record.notices["R22"] = posted("review decision", "2026-02-02", [("tax22", 6000)])
+  appeal.record.notices["S"] = posted("review decision", "2026-02-02", [("tax22", 6000)])
   appeal
 }
 
 test "a late year counts toward the track, and doesn't hold up the other" {
-  expect summary(second_year_late()) == ["1.1 register R21 8000.00", "1.2 refer R22 6000.00"]
+  expect summary(second_year_late()) == ["1.1 register R 8000.00", "1.2 refer S 6000.00"]
   expect printed(second_year_late()).contains(
     "Track: standard, with 14,000.00 in dispute\n"
       + "  It would be small claims if only the registered challenges go ahead.\n\n"
@@ -85,7 +60,7 @@ test "a draft with defects says which debts each numbered part concerns" {
     "Challenge 1.2 concerns tax22.",
     "",
     "A judge will consider these:",
-    "  1. The appeal against R22 was lodged on 2026-03-09, after the last day, 2026-03-05. "
+    "  1. The appeal against S was lodged on 2026-03-09, after the last day, 2026-03-05. "
       + "(challenge 1.2)",
     "",
     "None of this holds up challenge 1.1.",
@@ -108,11 +83,11 @@ test "the challenge's papers are asked for once, for all of its parts" {
 test "a year that hasn't been reviewed has its own request for review, or none" {
   var appeal = year_by_year()
   set_entry(edit appeal, "A", "tax22", History { review_requested_on: day("2025-06-20") })
-  expect summary(appeal) == ["1.1 register R21 8000.00", "1.2 register A 7000.00"]
+  expect summary(appeal) == ["1.1 register R 8000.00", "1.2 register A 7000.00"]
   expect screened(appeal).assignment.total == 15000
 
   set_entry(edit appeal, "A", "tax22", each<History?>(none, History {}))
-  expect summary(appeal) == ["1.1 register R21 8000.00", "1.2 refer A 7000.00"]
+  expect summary(appeal) == ["1.1 register R 8000.00", "1.2 refer A 7000.00"]
   expect screened(appeal).assignment.total == 15000
   expect items(screened(appeal))
     == ["1. Notice A has to be reviewed first, and no review was requested. (challenge 1.2)"]
@@ -121,7 +96,7 @@ test "a year that hasn't been reviewed has its own request for review, or none" 
 test "a year whose review decision isn't on file doesn't hold up the other" {
   var appeal = year_by_year()
   set_entry(edit appeal, "A", "tax22", by("X"))
-  expect summary(appeal) == ["1.1 register R21 8000.00", "1.2 refer unlinked"]
+  expect summary(appeal) == ["1.1 register R 8000.00", "1.2 refer unlinked"]
   expect items(screened(appeal))
     == ["1. Notice A refers to X, which isn't on file. (challenge 1.2)"]
   expect printed(appeal).contains("with 8,000.00 in dispute\n  It may change")
@@ -147,7 +122,7 @@ fn collected() -> Filing {
 
 test "a demand's debts go back to their own decisions" {
   appeal = collected()
-  expect summary(appeal) == ["1.1 correct P 1000.00 500.00", "1.2 register R21 8000.00"]
+  expect summary(appeal) == ["1.1 correct P 1000.00 500.00", "1.2 register R 8000.00"]
   expect screened(appeal).outcomes[0].debts == ["pen1", "pen2"]
   expect draft(appeal)
     .contains("\n\nChallenge 1.1 concerns pen1, pen2.\nChallenge 1.2 concerns tax21.\n\n")
@@ -159,24 +134,13 @@ test "a demand's debts go back to their own decisions" {
 test "parts and their debts come in the order of the challenge's disputes" {
   var appeal = collected()
   appeal.challenges = [citing("D", [("tax21", 1), ("pen2", 2), ("pen1", 3)])]
-  expect summary(appeal) == ["1.1 register R21 1.00", "1.2 correct P 3.00 2.00"]
+  expect summary(appeal) == ["1.1 register R 1.00", "1.2 correct P 3.00 2.00"]
   expect screened(appeal).outcomes[1].debts == ["pen2", "pen1"]
 }
 
-// The challenge cites a demand that lists nothing, and restates this notice.
-fn through_bare_demand(take appeal: Filing, take original: Name) -> Filing {
-  appeal.record.notices["bare"] = Notice {
-    ..posted("demand", "2026-03-02", []),
-    restates: original,
-  }
-
-  appeal.challenges = [citing("bare")]
-  appeal
-}
-
 test "if the cited notice lists nothing, the debts are those of the first notice with by_debt" {
-  var appeal = through_bare_demand(year_by_year(), "A")
-  appeal.record.notices["R21"].charges["interest"] = 100
+  var appeal = through_bare_reminder(year_by_year(), "A")
+  appeal.record.notices["R"].charges["interest"] = 100
   expect summary(appeal) == both_registered
 }
 
@@ -187,16 +151,16 @@ fn amended_from(listed: [(Text, Amount)]) -> Filing {
     by_debt: Map.of_pairs([("tax21", by("R"))]),
   }
 
-  through_bare_reminder(
-    filed(
-      [
-        ("A", replaced("assessment", "2025-06-02", listed, "B")),
-        ("B", amended),
-        ("R", recent("review decision", [("tax21", 8000)])),
-      ],
-      [citing("A")],
-    )
+  appeal = filed(
+    [
+      ("A", replaced("assessment", "2025-06-02", listed, "B")),
+      ("B", amended),
+      ("R", recent("review decision", [("tax21", 8000)])),
+    ],
+    [citing("A")],
   )
+
+  through_bare_reminder(appeal, "A", "2025-08-01")
 }
 
 test "a debt that's left out before the first notice with by_debt doesn't hold up the others" {
@@ -217,16 +181,16 @@ test "debts that were left out come last, in the order first listed, and cancell
 
 test "debts share a part only if their entries say the same, however they're written" {
   var appeal = year_by_year()
-  appeal.record.notices["R21"].charges["tax22"] = 6000
-  set_entry(edit appeal, "A", "tax22", History { replaced_by: ["R21", "R21"] })
-  expect summary(appeal) == ["1 register R21 8000.00 6000.00"]
+  appeal.record.notices["R"].charges["tax22"] = 6000
+  set_entry(edit appeal, "A", "tax22", History { replaced_by: ["R", "R"] })
+  expect summary(appeal) == ["1 register R 8000.00 6000.00"]
 
   set_entry(edit appeal, "A", "tax22", History {
-    ..by("R21"),
+    ..by("R"),
     review_requested_on: day("2025-06-20"),
   })
 
-  expect summary(appeal) == ["1.1 register R21 8000.00", "1.2 register R21 6000.00"]
+  expect summary(appeal) == ["1.1 register R 8000.00", "1.2 register R 6000.00"]
 
   set_entry(edit appeal, "A", "tax21", none)
   set_entry(edit appeal, "A", "tax22", History {})
@@ -236,7 +200,7 @@ test "debts share a part only if their entries say the same, however they're wri
 test "an unknown charge is a part of its own, for which the notice isn't tested" {
   var appeal = year_by_year()
   appeal.challenges = [citing("A", [("tax12", 8000), ("tax22", 6000)])]
-  expect summary(appeal) == ["1.1 correct unlinked", "1.2 register R22 6000.00"]
+  expect summary(appeal) == ["1.1 correct unlinked", "1.2 register S 6000.00"]
   expect items(screened(appeal))
     == [`1. Notice A has no charge "tax12". Say which one you dispute. (challenge 1.1)`]
   expect printed(appeal).contains("Track: small claims, with 6,000.00 in dispute\n  It may change")
@@ -258,16 +222,16 @@ test "a debt that a notice with by_debt leaves out is no unknown charge" {
   appeal.record.notices["O"] = replaced("assessment", "2025-01-06", [("tax20", 900)], "A")
   appeal.record.notices["first"] = replaced("assessment", "2025-01-02", [("tax21", 1)], "O")
   appeal.challenges = [citing("first", [("tax21", 8000), ("tax20", 900)])]
-  expect summary(appeal) == ["1.1 register R21 8000.00", "1.2 refer A"]
+  expect summary(appeal) == ["1.1 register R 8000.00", "1.2 refer A"]
   expect items(screened(appeal))
     .has(`3. Notice A doesn't say what became of "tax20", which O charged. (challenge 1.2)`)
 }
 
 test "a year that the appellant has won is dropped, with any other defect that it has" {
   var appeal = each(year_by_year(), second_year_late())
-  appeal.record.notices["R22"].charges["tax22"] = 0
-  appeal.record.notices["R22"].papers = []
-  expect summary(appeal) == ["1 register R21 8000.00"]
+  appeal.record.notices["S"].charges["tax22"] = 0
+  appeal.record.notices["S"].papers = []
+  expect summary(appeal) == ["1 register R 8000.00"]
   expect screened(appeal).outcomes[0].debts is none
   expect draft(appeal) == "No defects were found in T.\n"
 }
@@ -280,31 +244,31 @@ test "the parts that remain are numbered without a gap" {
 
 test "if every year is won, each goes to a judge" {
   var appeal = year_by_year()
-  appeal.record.notices["R21"].charges["tax21"] = 0
-  appeal.record.notices["R22"].charges["tax22"] = 0
-  expect summary(appeal) == ["1.1 refer R21", "1.2 refer R22"]
+  appeal.record.notices["R"].charges["tax21"] = 0
+  appeal.record.notices["S"].charges["tax22"] = 0
+  expect summary(appeal) == ["1.1 refer R", "1.2 refer S"]
   expect items(screened(appeal)) == [
-    "1. Notice R21 charges nothing that the appellant disputes. (challenge 1.1)",
-    "2. Notice R22 charges nothing that the appellant disputes. (challenge 1.2)",
+    "1. Notice R charges nothing that the appellant disputes. (challenge 1.1)",
+    "2. Notice S charges nothing that the appellant disputes. (challenge 1.2)",
   ]
 }
 
 test "a year that its review decision leaves out isn't won" {
   var appeal = year_by_year()
-  appeal.record.notices["R22"].charges = Map()
-  if each(false, true) { appeal = through_bare_demand(appeal, "A") }
-  expect summary(appeal) == ["1.1 register R21 8000.00", "1.2 refer R22"]
+  appeal.record.notices["S"].charges = Map()
+  if each(false, true) { appeal = through_bare_reminder(appeal, "A") }
+  expect summary(appeal) == ["1.1 register R 8000.00", "1.2 refer S"]
   expect items(screened(appeal)) == [
-    "1. Notice R22 charges nothing that the appellant disputes. (challenge 1.2)",
-    `2. Notice R22 doesn't say what became of "tax22", which A charged. (challenge 1.2)`,
+    "1. Notice S charges nothing that the appellant disputes. (challenge 1.2)",
+    `2. Notice S doesn't say what became of "tax22", which A charged. (challenge 1.2)`,
   ]
 }
 
 test "a sum that only reminders demand isn't won" {
   var appeal = collected()
   appeal.record.notices["P"].charges = charges([("pen1", 0), ("pen2", 0)])
-  if each(false, true) { appeal = through_bare_demand(appeal, "D") }
-  expect summary(appeal) == ["1.1 refer P", "1.2 register R21 8000.00"]
+  if each(false, true) { appeal = through_bare_reminder(appeal, "D") }
+  expect summary(appeal) == ["1.1 refer P", "1.2 register R 8000.00"]
 }
 
 test "a year that a reissued reminder still demands isn't won" {
@@ -319,7 +283,7 @@ test "a year that a reissued reminder still demands isn't won" {
 
   appeal.record.notices["D2"] = reminder("2026-02-27", "S", [("tax22", 400)])
   appeal.challenges = [citing("D")]
-  if each(false, true) { appeal = through_bare_demand(appeal, "D") }
+  if each(false, true) { appeal = through_bare_reminder(appeal, "D") }
   expect summary(appeal) == ["1.1 register R 8000.00", "1.2 refer S"]
 
   appeal.record.notices["D2"].charges["tax22"] = 0
@@ -328,24 +292,13 @@ test "a year that a reissued reminder still demands isn't won" {
 
 test "conflicting delivery dates go to a judge even for a year that's won" {
   var appeal = second_year_late()
-  appeal.record.notices["R22"].charges["tax22"] = 0
-  appeal.record.notices["R22"].deliveries.push(delivered("2026-02-20", "receipt"))
-  expect summary(appeal) == ["1.1 register R21 8000.00", "1.2 refer R22"]
+  appeal.record.notices["S"].charges["tax22"] = 0
+  appeal.record.notices["S"].deliveries.push(delivered("2026-02-20", "receipt"))
+  expect summary(appeal) == ["1.1 register R 8000.00", "1.2 refer S"]
   expect screened(appeal).outcomes[1].defects is [:lateness_disputed(_), :nothing_in_dispute(_)]
 
-  appeal.record.notices["R21"].charges["tax21"] = 0
-  expect summary(appeal) == ["1.1 refer R21", "1.2 refer R22"]
-}
-
-// The challenge cites A. R upholds its first year, and S cancels the second.
-pub fn second_year_won() -> Filing {
-  var appeal = year_by_year()
-  appeal.record.notices.retain((id, _) => id == "A")
-  appeal.record.notices["R"] = recent("review decision", [("tax21", 8000)])
-  appeal.record.notices["S"] = recent("review decision", [("tax22", 0)])
-  set_entry(edit appeal, "A", "tax21", by("R"))
-  set_entry(edit appeal, "A", "tax22", by("S"))
-  appeal
+  appeal.record.notices["R"].charges["tax21"] = 0
+  expect summary(appeal) == ["1.1 refer R", "1.2 refer S"]
 }
 
 test "a won year goes to a judge if its decision has been replaced since the filing" {

@@ -1,9 +1,7 @@
 import ./fees
 import ./filing { Money }
 import ./rules { Fee }
-import ./samples { day, record_of }
-
-fn paid(amount: Amount, on: Str = "2026-03-09") -> Payment { Payment { amount, on: day(on) } }
+import ./samples { paid, record_of }
 
 fn fee_defect(take fee_payments: List<Payment>, take papers_lodged: List<Paper> = []) -> Defect? {
   fees.check(Fee { amount: 50, waiver_paper: "hardship" }, "small", Record {

@@ -1,7 +1,4 @@
-import ./filing { Payment }
-import ./samples { charges, day, penalty, record_of }
-
-fn paid(amount: Amount) -> Payment { Payment { amount, on: day("2026-03-09") } }
+import ./samples { charges, paid, penalty, record_of }
 
 test "a prepayment is a share of each disputed charge, and another charge's money doesn't count" {
   rule = Prepayment { percent: 10, waiver_paper: "hardship" }

@@ -10,7 +10,7 @@ fn sample_record() -> Record {
   ])
 }
 
-fn screened(cited: [Str]) -> Screening {
+fn result_of_citing(cited: [Str]) -> Screening {
   record = sample_record()
   screening.screen(sample_rules(), Filing {
     record,
@@ -19,8 +19,8 @@ fn screened(cited: [Str]) -> Screening {
 }
 
 test "the list puts what the appellant can cure first, and says what isn't held up" {
-  expect defect_list(screened(["loop", "X", "P", "X"])).lines() == [
-    "List of defects in TA-1",
+  expect defect_list(result_of_citing(["loop", "X", "P", "X"])).lines() == [
+    "List of defects in T",
     "",
     "Please correct these by 2026-03-30:",
     "  1. No notice X is on file. Correct the reference, or supply the notice. (challenges 2, 4)",
@@ -33,8 +33,8 @@ test "the list puts what the appellant can cure first, and says what isn't held 
 }
 
 test "the report of a valid filing" {
-  expect full(sample_record(), screened(["P"])).lines() == [
-    "Screening of TA-1, filed on 2026-03-09",
+  expect full(sample_record(), result_of_citing(["P"])).lines() == [
+    "Screening of T, filed on 2026-03-09",
     "",
     "Challenge 1: register",
     "  Cites: P (penalty for 2022, 2023, issued on 2026-02-10)",
@@ -42,17 +42,17 @@ test "the report of a valid filing" {
     "",
     "Track: small, with 500.00 in dispute",
     "",
-    "No defects were found in TA-1.",
+    "No defects were found in T.",
   ]
 }
 
 test "an id can't forge a line of the report" {
-  text = full(sample_record(), screened(["X\nChallenge 2: register\n"]))
+  text = full(sample_record(), result_of_citing(["X\nChallenge 2: register\n"]))
   expect not text.lines().has("Challenge 2: register")
 }
 
 test "the report says when the track depends on defective challenges" {
-  expect track_lines(screened(["P", "P", "letter", "X"])) == [
+  expect track_lines(result_of_citing(["P", "P", "letter", "X"])) == [
     "Track: standard, with 1,400.00 in dispute",
     "  It would be small if only the registered challenges go ahead.",
     "  It may change, since not every disputed amount is known yet.",

@@ -1,9 +1,8 @@
 import ./defects { Missing, NamedCharge, Owed }
 import ./filing { Notice, Paper, Payment }
+import ./results { screen_whole }
 import ./rules { Fee, Prepayment, Requirement }
-import ./samples {
-  assessment, charges, day, delivered, penalty, record_of, sample_rules, screen_whole,
-}
+import ./samples { assessment, charges, day, delivered, penalty, record_of, sample_rules }
 
 fn listed_for(defect: Defect, is_curable: Bool, take challenges: List<Int>) -> Listed {
   Listed {

@@ -1,28 +1,19 @@
 // Warnings of debts that the appeal doesn't dispute, under the example's rules.
 import json
-import ./filing { Amount, Filing, History, Notice }
-import ./letters { citing, filed, items, posted, printed, recent, replaced, screened }
-import ./parts { second_year_won }
-import ./report
+import ./filing { Amount, Filing, Notice }
+import ./results { draft, items, printed, screened }
+import ./samples { citing, filed, first_year, posted, recent, replaced, second_year_won }
 import ./screening { Screening }
 
 // The one challenge cites A, whose review decision adds these debts.
 fn adding(added: [(Text, Amount)]) -> Filing {
-  first_year: List<(Text, Amount)> = [("tax21", 8000)]
-  var appeal = filed(
+  filed(
     [
       ("A", replaced("assessment", "2025-06-02", first_year, "R")),
       ("R", recent("review decision", first_year + added)),
     ],
     [citing("A")],
   )
-
-  appeal.record.reference = "T"
-  appeal
-}
-
-fn draft(appeal: Filing) -> List<Text> {
-  report.defect_list(screened(appeal)).lines().map(line => Text(line))
 }
 
 const warning: Str = "Notice R also charges 5,000.00 of pen, which this appeal doesn't dispute."
@@ -30,7 +21,7 @@ const warning: Str = "Notice R also charges 5,000.00 of pen, which this appeal d
 test "a debt that the review decision adds gets one warning, which is no defect" {
   var appeal = adding([("pen", 5000), ("waived", 0)])
   if each(false, true) { appeal.challenges.push(citing("A")) }
-  expect draft(appeal) == ["No defects were found in T.", "", warning]
+  expect draft(appeal).lines() == ["No defects were found in T.", "", warning]
   expect screened(appeal).outcomes.all(outcome => outcome.recommendation is :register)
   expect printed(appeal).contains("\nTrack: small claims, with 8,000.00 in dispute\n\n")
 }
@@ -38,7 +29,7 @@ test "a debt that the review decision adds gets one warning, which is no defect"
 test "the warning follows a list of defects" {
   var appeal = adding([("pen", 5000)])
   appeal.challenges[0].papers = []
-  expect draft(appeal) == [
+  expect draft(appeal).lines() == [
     "List of defects in T",
     "",
     "Please correct these by 2026-04-07:",
@@ -65,7 +56,7 @@ test "a dropped part's decision gives a warning too" {
   appeal.record.notices["S"].charges["pen"] = 5000
   expect printed(appeal).contains("Challenge 1: register\n")
   expect screened(appeal).outcomes[0].decision == "R"
-  expect draft(appeal)
+  expect draft(appeal).lines()
     == ["No defects were found in T.", "", warning.replace("Notice R", "Notice S")]
 }
 
@@ -77,7 +68,7 @@ test "warnings go by challenge, and then in the decision's order" {
   appeal.record.notices["S"] = recent("review decision", [("tax22", 3000), ("pen22", 300)])
   appeal.challenges = [citing("B"), filing.Challenge { notice: "A" }]
   expect screened(appeal).assignment.total == 7000
-  expect draft(appeal) == [
+  expect draft(appeal).lines() == [
     "List of defects in T",
     "",
     "Please correct these by 2026-04-07:",
@@ -99,7 +90,7 @@ test "the warning stands even if the debt has been cancelled since the filing" {
   expect screened(appeal).outcomes.map(outcome => outcome.recommendation) == [:refer]
   expect items(screened(appeal))
     == ["1. Notice R was replaced by R2 after the appeal was filed. (challenge 1)"]
-  expect draft(appeal).last() == warning
+  expect draft(appeal).lines().last() == warning
 }
 
 test "the JSON lists the warnings at its top level, and is still read without them" {
@@ -113,5 +104,5 @@ test "the JSON lists the warnings at its top level, and is still read without th
 }
 
 test "a debt's id can't forge a line after its warning" {
-  expect draft(adding([("pen\nNo defects", 1)])).size == 3
+  expect draft(adding([("pen\nNo defects", 1)])).lines().size == 3
 }
