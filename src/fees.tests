@@ -1,11 +1,12 @@
 // Whole filings under the example's rules, with a fee that depends on the track.
 import json
 import ./cases { Change, Hundreds, Offset, Variation, varied }
-import ./filing { Amount, Filing, History, Notice, Paper, Payment }
+import ./filing { Amount, Challenge, Filing, History, Notice, Paper, Payment }
 import ./report
-import ./results { items }
-import ./rules { Fee, Rules }
-import ./samples { charges, citing, day, example_rules, filed, posted, recent, year_by_year }
+import ./results { advice, items }
+import ./samples {
+  both_years, charges, citing, day, example_rules, filed, posted, recent, reviewed, year_by_year,
+}
 import ./screening { Screening, screen, screen_challenge }
 
 const usual_fees: List<(Text, Amount)> = [("standard", 200), ("complex", 500)]
@@ -253,4 +254,16 @@ test "challenges that are registered by themselves still are when defective ones
     expect screen(case.rules, case.filing).outcomes.count(outcome => outcome.defects.is_empty())
       == valid.size
   }
+}
+
+test "a request to waive the fee counts only among the filing's papers" {
+  var appeal = reviewed(both_years)
+  request = Paper { name: "fee waiver application" }
+  appeal.record.fee_payments = []
+  appeal.record.notices["R"].papers.push(request)
+  appeal.challenges[0].papers.push(request)
+  expect advice(appeal) == [:correct, :correct, :correct, :correct]
+
+  appeal.record.papers.push(request)
+  expect advice(appeal) == [:refer, :refer, :refer, :refer]
 }

@@ -1,5 +1,6 @@
 import ./filing { History }
-import ./samples { charges, day, penalty, record_of }
+import ./results { advice, items, printed, screened }
+import ./samples { charges, citing, day, filed, penalty, recent, record_of }
 
 fn issued(on: Str, take replaced_by: List<filing.Name> = []) -> Notice {
   Notice { ..penalty(), issued_on: day(on), replaced_by }
@@ -89,4 +90,16 @@ test "each debt is followed by its own entries" {
   expect link(record, "first", "repeated") == :decision("O")
   expect link(record, "first", "lost") == :unlinked(:missing_link(Link { from: "A", to: "X" }))
   expect link(record, "first", each<Str?>("other", all_debts)) == :decision("A")
+}
+
+test "a blank citation is the same as none" {
+  appeal = filed(
+    [("R", recent("review decision", [("tax", 900)]))],
+    [citing(""), citing("  "), citing(none), citing("R")],
+  )
+
+  expect advice(appeal) == [:correct, :correct, :correct, :register]
+  expect items(screened(appeal))
+    == ["1. Identify the decision that you challenge. (challenges 1, 2, 3)"]
+  expect printed(appeal).count("ask for correction\n  Cites no notice\n") == 3
 }
