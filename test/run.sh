@@ -18,6 +18,13 @@ expect_text() {
   grep -qF -- "$2" "$1" || { echo "expected '$2' in $1, but got: $(cat "$1")"; exit 1; }
 }
 
+# Prints the opening of a filing, and runs an awk program that goes on from its first notice.
+large_filing() {
+  printf '{"record":{"reference":"large","appellant":"Ann",'
+  printf '"filed_on":"2026-03-09","screened_on":"2026-03-09","notices":{'
+  awk "$1"
+}
+
 example=$(dirname "$0")/../example
 expect_exit 0 "$PROGRAM" "$example/rules.json" "$example/filing.json"
 diff "$example/report.txt" out
@@ -30,10 +37,8 @@ expect_exit 2 "$PROGRAM" "$example/filing.json" "$example/rules.json"
 expect_text err 'in the rules'
 
 # A filing far beyond any real one: 20,000 penalties of 100.00, each challenged twice.
-awk 'BEGIN {
+large_filing 'BEGIN {
   count = 20000
-  printf "{\"record\":{\"reference\":\"large\",\"appellant\":\"Ann\","
-  printf "\"filed_on\":\"2026-03-09\",\"screened_on\":\"2026-03-09\",\"notices\":{"
   for (i = 0; i < count; i++) {
     printf "%s\"P%d\":{\"kind\":\"penalty\",\"issued_on\":\"2026-03-02\",", i ? "," : "", i
     printf "\"addressees\":[\"Ann\"],\"charges\":{\"penalty %d\":100}}", i
@@ -58,11 +63,9 @@ expect_text out '150.00 that is outstanding of the filing fee for the standard t
 expect_text out 'None of this holds up challenges 1, 2.'
 
 # 20,000 penalties on one debt. Each replaces a notice that charged another debt, and leaves it out.
-awk 'BEGIN {
+large_filing 'BEGIN {
   count = 20000
   common = "\"kind\":\"penalty\",\"issued_on\":\"2026-03-02\",\"addressees\":[\"Ann\"]"
-  printf "{\"record\":{\"reference\":\"large\",\"appellant\":\"Ann\","
-  printf "\"filed_on\":\"2026-03-09\",\"screened_on\":\"2026-03-09\",\"notices\":{"
   for (i = 1; i <= count; i++) {
     printf "%s\"P%d\":{%s,\"charges\":{\"pen\":%d}},", (i > 1 ? "," : ""), i, common, i
     printf "\"O%d\":{%s,\"charges\":{\"pen\":1,\"tax\":1},\"replaced_by\":[\"P%d\"]}", i, common, i
@@ -76,11 +79,9 @@ expect_text out 'One payment of 2,000.00 meets every request for pen. (challenge
 expect_text out 'what became of "tax", which O20000 charged. (challenge 20000)'
 
 # One assessment of 40,000 debts, each with its own review decision. Every second one is cancelled.
-awk 'BEGIN {
+large_filing 'BEGIN {
   count = 40000
   common = "\"issued_on\":\"2026-03-02\",\"addressees\":[\"Ann\"]"
-  printf "{\"record\":{\"reference\":\"large\",\"appellant\":\"Ann\","
-  printf "\"filed_on\":\"2026-03-09\",\"screened_on\":\"2026-03-09\",\"notices\":{"
   for (i = 1; i <= count; i++) {
     printf "\"R%d\":{\"kind\":\"review decision\",%s,", i, common
     printf "\"charges\":{\"tax%d\":%d}},", i, i % 2 * 100
@@ -98,11 +99,9 @@ expect_text out 'Track: complex, with 2,000,000.00 in dispute'
 expect_text out 'Challenge 1.20000 concerns tax39999.'
 
 # 20,000 challenged notices that one decision replaces. It adds 20,000 debts, each warned of once.
-awk 'BEGIN {
+large_filing 'BEGIN {
   count = 20000
   common = "\"kind\":\"review decision\",\"issued_on\":\"2026-03-02\",\"addressees\":[\"Ann\"]"
-  printf "{\"record\":{\"reference\":\"large\",\"appellant\":\"Ann\","
-  printf "\"filed_on\":\"2026-03-09\",\"screened_on\":\"2026-03-09\",\"notices\":{"
   for (i = 1; i <= count; i++) {
     printf "\"A%d\":{%s,\"charges\":{\"tax%d\":1},\"replaced_by\":[\"R\"]},", i, common, i
   }
