@@ -7,7 +7,7 @@ import ./samples { assessment, charges, day, delivered, penalty, plus, record_of
 
 pub type Id = a | b | c | lost
 pub type KindName = penalty | assessment | letter | fine
-pub type Way = hand | post | pigeon
+pub type MethodName = hand | post | pigeon
 pub type Hundreds = Int where 0 <= it <= 9
 
 // Each lies near a boundary, counted from the day of filing.
@@ -29,7 +29,7 @@ pub type Change =
   | cite_part(Id, Id, Hundreds)
   | cite_without_grounds(Id)
   | issue(Id, When)
-  | deliver(Id, When, Way)
+  | deliver(Id, When, MethodName)
   | deny(Id)
   | set_kind(Id, KindName)
   | request_review(Id, When)
@@ -93,10 +93,10 @@ pub fn build(changes: [Change]) -> Filing {
       })
       :cite_without_grounds(id) => challenges.push(Challenge { notice: id.name })
       :issue(id, when) => change_notice(edit record, id, notice => notice.issued_on = when.date())
-      :deliver(id, when, way) => change_notice(
+      :deliver(id, when, method) => change_notice(
         edit record,
         id,
-        notice => notice.deliveries.push(delivered("{when.date()}", way.name)),
+        notice => notice.deliveries.push(delivered("{when.date()}", method.name)),
       )
       :deny(id) => change_notice(edit record, id, notice => notice.is_receipt_denied = true)
       :set_kind(id, kind) => change_notice(edit record, id, notice => notice.kind = kind.name)
@@ -157,7 +157,7 @@ pub type Variation =
   | close_on(Weekday)
   | open_all_week
   | holidays(When, Offset)
-  | deem(Way, Offset)
+  | deem(MethodName, Offset)
   | appeal_within(Length)
   | need_review(KindName, Length, silence: (Length, Length?)?)
   | correct_within(Length)
@@ -205,7 +205,7 @@ fn vary_rules(edit registry: Rules, variation: Variation) {
     :holidays(when, count) => for back in 0..=count {
       registry.calendar.holidays.add(plus(when.date(), -back))
     }
-    :deem(way, days) => registry.deemed_delivery_days[way.name] = days
+    :deem(method, days) => registry.deemed_delivery_days[method.name] = days
     :appeal_within(length) => registry.kinds["penalty"].appeal = :within(length.period)
     :need_review(name, length, limits) => if edit registry.kinds.get(name.name) is some(kind) {
       silence = limits.map(((after, within)) => Silence {

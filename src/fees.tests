@@ -1,4 +1,4 @@
-// Whole filings under the example's rules, with a fee that depends on the track.
+// Whole filings under the example's rules, most of them with a fee that depends on the track.
 import json
 import ./cases { Change, Hundreds, Offset, Variation, varied }
 import ./filing { Amount, Challenge, Filing, History, Notice, Paper, Payment }

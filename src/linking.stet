@@ -1,7 +1,7 @@
 // Finds the decision that a challenge is really against, by following the way from the notice that
 // it cites. A way is followed for one `debt`, whose entries in `by_debt` it reads.
 import ./defects { Dated, Defect, Link }
-import ./filing { Amount, Notice, Record }
+import ./filing { Notice, Record }
 
 pub type Target = decision(Text) | unlinked(Defect)
 
@@ -39,11 +39,12 @@ pub spec fn leads_to(record: Record, from: Str, to: Str, debt: Str?) -> Bool {
     }
 }
 
+// The notices on a way, as the proofs see them.
 pub spec data Chain { ids: List<Text> }
 
 pub spec fn Chain.end(self) -> Text { @ids.last() else "" }
 
-// The chain starts at `cited`, and each of its notices leads to the next.
+// The chain starts at the cited notice, and each of its notices leads to the next.
 pub spec fn Chain.runs_from(self, record: Record, cited_id: Str, debt: Str?) -> Bool {
   @ids.size > 0
     and @ids[0] == cited_id
@@ -215,7 +216,7 @@ pub fn is_replaced(record: Record, notice: Notice, debt: Str?) -> Bool {
   })
 }
 
-// A chain that reaches a decision passes no notice twice, so `link` takes enough steps for it.
+// A chain that reaches a decision passes no notice twice, so `walk` takes enough steps for it.
 proof fn chains_are_short(record: Record, cited_id: Str, debt: Str?, chain: Chain) {
   require chain.reaches_decision(record, cited_id, debt)
 

@@ -140,9 +140,9 @@ pub proof fn keeps_outcome(
   debts: [Text],
   chain: Chain,
 ) {
-  require challenge.citation() is some(cited)
-    and chain.reaches_decision(a, cited, lead(debts))
-    and parts.go_together(a, cited, debts)
+  require challenge.citation() is some(cited_id)
+    and chain.reaches_decision(a, cited_id, lead(debts))
+    and parts.go_together(a, cited_id, debts)
 
   claim if screen_part(rules, a, challenge, debts) returns before {
     if screen_part(rules, b, challenge, debts) returns after {
