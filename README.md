@@ -1,17 +1,66 @@
 # Tax appeal admissibility
 
-A library, with a small command, that screens each decision challenged in a tax appeal. It links the challenge to the decision that can be appealed, and tests standing, prior review, timeliness, papers and payments. It recommends **register**, **correct** or **refer** (to a judge) for each challenge, or for each part of one whose debts go different ways, assigns the filing a track, and drafts one list of defects. It never rejects an appeal.
+This is a library, with a small command, for the registry of a tax tribunal. One filing may challenge several assessments and penalties. For each challenge, the library finds the decision that can be appealed, and tests standing, prior review, timeliness, papers and payments. It then recommends that the registry **register** the challenge, ask the appellant to **correct** it, or **refer** it to a judge. It never rejects an appeal. It also assigns the filing a case track, and drafts one list of defects for the appellant.
 
-## The command
+It makes the three promises in [SPEC.md](SPEC.md):
+
+1. One defective challenge never blocks a valid one in the same filing.
+2. When disputed delivery dates give different answers on lateness, the question goes to a judge.
+3. Each disputed amount counts once toward the track threshold.
+
+No jurisdiction is built in. Every period, paper, fee and threshold comes from the rules that the registry supplies.
+
+## Screening a filing
+
+Give the command the registry's rules and one filing, both as JSON. To try the example, run this in the project's folder:
 
     stet build
     tmp/main example/rules.json example/filing.json
+
+The [report](example/report.txt) goes through the challenges one by one. The first cites an assessment that has since been reviewed, so it's tested against the review decision:
+
+    Challenge 1: register
+      Cites: A-21 (assessment for 2021, issued on 2025-06-02)
+      Linked to: R-21 (review decision for 2021, issued on 2026-02-04)
+      Last day for the appeal, by the authority's mail log: 2026-03-09 (in time)
+      Disputes 9,000.00 of income tax 2021
+
+It ends with the track, and the draft for the appellant:
+
+    Track: standard, with 10,700.00 in dispute
+      It would be small claims if only the registered challenges go ahead.
+
+    List of defects in TA-2026-014
+
+    Please correct these by 2026-04-07:
+      1. Supply the statement of grounds. (challenges 3, 4)
+      2. Supply the grant of probate to act for Jon Keller. (challenge 4)
+      3. Supply the copy of the notice for P-23. (challenge 4)
+      4. Pay the 30.00 that is outstanding of the prepayment on penalty 2023. (challenge 4)
+
+    A judge will consider these:
+      5. The appeal against P-22 was lodged on 2026-03-09. The delivery dates conflict: by one the last day was 2026-02-27, and by another it was in time. (challenge 3)
+
+    None of this holds up challenges 1, 2.
+
+You can also print just the draft, or the whole result as JSON. A `-` reads the filing from standard input.
+
     tmp/main example/rules.json example/filing.json --print defects
     tmp/main example/rules.json - --print json < example/filing.json
 
-The first run prints [example/report.txt](example/report.txt). The exit code is 0 whatever is recommended, 2 for a wrong option or input that can't be read, and 3 if output was lost.
+The exit code is 0 whatever is recommended, 2 for a wrong option or input that can't be read, and 3 if output was lost.
 
-## The library
+## The words used here
+
+- A **notice** is anything that the tax authority has issued. A **reminder** is a notice that only restates another, and any other is a **decision**. An amendment or a review decision **replaces** an earlier notice.
+- A **debt** is one thing that's owed, such as the income tax for 2021. It has the same id in every notice.
+- A **charge** is a notice's entry for a debt, which gives the debt's id and a sum. Two notices may charge different sums for one debt.
+- A **challenge** cites one notice. Its debts are those that it names, or else those that the notice lists.
+- A **way** is the run of notices from the cited one to the decision that was in force on the day of filing. It goes from a reminder to what it restates, and from a replaced notice to its replacement. The challenge is **linked** to the decision at the end.
+- A **part** is a group of a challenge's debts that go the same way. If they go different ways, as when each year is reviewed separately, each part is screened by itself, under a label such as 1.2.
+- A **defect** is anything that keeps a challenge from being registered. It's **curable** if the appellant can put it right.
+
+## Using the library
 
 `screening.screen` takes plain values, and uses no files and no clock. To use it in another Stet project, run `stet add PATH/src tax/screening` there, where PATH is this folder. Then:
 
@@ -28,11 +77,13 @@ The first run prints [example/report.txt](example/report.txt). The exit code is 
       report.defect_list(result)
     }
 
-`result.outcomes` has each challenge's or part's label, decision, deadlines, defects and recommendation, `result.assignment` has the track, `result.undisputed` has the warnings, and `report.defect_list(result)` is the draft for the appellant. The types are in [rules](src/rules.stet), [filing](src/filing.stet), [screening](src/screening.stet), [defects](src/defects.stet) and [undisputed](src/undisputed.stet).
+`result.outcomes` has each challenge's or part's label, decision, deadlines, defects and recommendation, `result.assignment` has the track, `result.undisputed` has the warnings, and `report.defect_list(result)` is the draft for the appellant. The types are in [rules](src/rules.stet), [filing](src/filing.stet), [outcomes](src/outcomes.stet), [defects](src/defects.stet) and [undisputed](src/undisputed.stet). Import those in outcomes from `tax/screening`.
+
+`screening.screen_challenge(rules, record, challenge)` screens one challenge as if it were the only one in its filing, and returns an outcome for each of its parts. It tests the fee of the track that the challenge would have alone, which may differ from the whole filing's.
 
 ## The input
 
-Start from the files in [example/](example). Dates are YYYY-MM-DD, amounts have up to two decimals, and a period is `{"days": 30}` or `{"months": 1}`. Names and ids must match exactly. Fields marked ? may be left out.
+Start from the files in [example/](example). Dates are YYYY-MM-DD, amounts have up to two decimals, and a period is `{"days": 30}` or `{"months": 1}`. Names and ids must match exactly. Fields marked ? may be left out. A file is refused if it doesn't have this form, a date isn't real, an amount or a period is negative, `by_debt` doesn't fit its notice, or `by_track` names a track that the rules don't have.
 
 | In the rules | |
 |-|-|
@@ -99,45 +150,60 @@ A warning is no defect, and changes no recommendation, track or fee. The JSON al
 ## Limits
 
 - **Links, ids, dates and holidays are taken on trust.** A forgotten `replaced_by` leaves a notice in force, a debt with two ids counts twice, and a payment under the wrong id doesn't count. A mistyped date that's still possible is believed, and a deadline can end on a holiday that the rules don't list.
-- **A notice that isn't on a challenge's way is never compared with it.** The way runs from the cited notice to its decision, by `replaced_by` and `restates`. So nothing warns of a rival decision on the same debt, or of another reminder that demands more.
+- **A notice that isn't on a challenge's way is never compared with it.** So nothing warns of a rival decision on the same debt, or of another reminder that demands more.
 
-## What's proved, and what's tested
+## What's proved
 
-These are proved of the library, for all rules and filings. What's said of a challenge also holds of each part, for that part's debts.
+`stet prove` proves the following of the library, for all rules and filings. What's said of a challenge holds of each of its parts too.
 
-- **An answer.** Screening always gives one, unless memory runs out.
-- **The decision.** A challenge is linked exactly when its notice leads to a decision that was in force on the day of filing, by amendments, reviews and reminders whose dates are in order. It's linked to that decision, however long the chain. The exception is an unknown charge at a notice with `by_debt`, which stays unlinked. A blank citation cites nothing.
-- **Who is registered.** A challenge is registered exactly when it has no defect, and that's exactly when all of these hold, as [soundness](src/soundness.stet) spells out:
-  - Nothing has replaced its decision, even since the filing.
-  - The appellant has standing, and the papers are complete.
-  - The decision can be appealed without review, or the authority's silence opened the way.
-  - All the delivery evidence is sound, and the challenge is in time by all of it.
-  - It disputes something, but no unknown charge, no sum that only reminders demand, and no debt that the decision leaves out without cancelling it.
-  - Its prepayments are paid, and no shortfall in the fee holds it up.
-- **Who goes to a judge.** A challenge is referred exactly when it has something wrong that the appellant can't put right, as [referral](src/referral.stet) spells out, or it's held up by a fee or prepayment whose waiver was asked for. A request in another challenge's papers never counts. Every other defective challenge is asked for a correction.
-- **Conflicting delivery dates.** If the appeal or the request for review is in time by one of the linked decision's delivery dates and late by another, the challenge goes to a judge with that defect. A method of delivery that the rules don't know gives no date. *That such a part is kept even if the appellant has won it is only tested.*
-- **Deadlines.** Each runs for the rules' period from the deemed day of delivery, and moves to the first day that's neither a listed holiday nor a closed weekday. An act is late only once that day has passed. An act that's accepted without evidence would be in time by any delivery on or after the day of issue. The last day for corrections is counted in the same way from the day of screening.
-- **One challenge never blocks another.** Other challenges on the same record can change a challenge's outcome only through a fee that has `by_track`. Even with such a fee, the challenges of a filing with no defects stay registered when others join them that are defective in every part, for a reason other than the fee. *The fee is shared, so another valid challenge or part can hold one up by raising it. A defective one can raise what's asked of a challenge that isn't yet registered.*
-- **Nor does another challenge's evidence.** So long as the fee doesn't hold it up, a registered challenge keeps its outcome when other notices, payments and capacities are added, changed or removed. So does a registered part that keeps the same debts. It relies only on the filing's own details, the notices in its chain and the replacements that they name, the payments on its disputed charges, and the capacities held for its decision's addressees. *Nothing is claimed of a defective challenge when the record changes.*
-- **Parts.** Each of a challenge's debts is in exactly one part, unless that part is dropped. A part is dropped only if its decision leaves nothing of it in dispute, and it has no unknown charge, no debt that's left out and no sum that only reminders demand. A debt whose decision has been replaced since the filing is never dropped, and goes to a judge. A debt that leads to a decision shares a part only with debts that go the same way, and the part is linked to no other decision. A challenge that meets no `by_debt` stays whole, and no two outcomes have the same label. *A dropped part's defects go with it. The rest of the grouping is only tested: that an unknown charge gets its own part, that requests for review divide debts, that like debts stay together, that a won part is in fact dropped, and the order.*
-- **Disputed money.** If the cited notice asks for a sum and the appellant disputes it, that sum isn't dropped with a part, and a registered challenge keeps it in dispute. The exception is where a notice that asked for it was replaced, and the decision, or another replaced notice further along the chain, lists that debt at a lower sum or at 0.00. Even then, either a decision that charged that much was replaced, or the last of the cited notice's replacements to list the debt asks for less. So reissuing a reminder takes nothing back by itself. If there are no `disputes` and the cited notice lists nothing, every debt that's left out on its way goes to a judge.
-- **The track.** A linked challenge disputes just the sums that [NOTES.md](NOTES.md) gives it. The total has each charge once, at the largest sum that any challenge disputes, and the track is the lowest that fits it. The track of the registered challenges is worked out in the same way. *The ids are taken on trust: a debt with two ids counts twice.*
-- **Prepayments.** A challenge has no item about a prepayment or its waiver if its decision has been replaced since the filing, or is addressed neither to the appellant nor to anyone for whom they claim a capacity that the rules list. Any other linked challenge has one exactly when a prepayment is short.
-- **The fee.** The list has one item about the fee if some of the assigned track's fee is outstanding, and otherwise none. It's for exactly that fee, less what was paid by the day of screening, and has the track's name exactly when `by_track` gave the fee. It's curable unless a waiver was asked for. It holds up every challenge, with one exception: those with no other defect are registered if the payments cover the fee of the track that they'd have by themselves, all together.
-- **The list.** It has every challenge's defects, each once, with just the challenges that it affects. The draft has one numbered line for each defect, under the heading for corrections if it's curable and the one for a judge if not. No name can break a line in two. Where it asks for several prepayments on one debt, the single payment that it works out is the largest of them.
-- **Warnings.** There's exactly one for each debt that a linked decision charges above 0.00 and is in force for, that the cited notice doesn't list, and that no challenge has. That includes a dropped part's decision. It has the decision's sum, and the draft ends with a line for each. *Their order is only tested.*
+### The three promises
 
-In all of these, **a challenge covers only its own debts.** They're those in its `disputes`, or else the cited notice's ([NOTES.md](NOTES.md) covers a notice that lists none). Any other debt gets at most a warning, and only if the decision charges it. So nothing is said of one that an amendment adds and the decision then leaves out. Likewise, only the cited notice's sums, as its replacements have lowered them, are compared with what was decided.
+1. **A defective challenge never blocks a valid one.** Other challenges can change a challenge's outcome only through a fee that depends on the track. Even then, the challenges of a filing with no defects stay registered when others join them that have a defect in every part, apart from the fee. Nor does a registered challenge depend on notices, payments or capacities that concern only others, so long as it keeps its debts and the fee doesn't hold it up. The fee is shared, though, so another valid challenge can hold one up by raising it.
+2. **Conflicting delivery dates go to a judge.** If the appeal or the request for review is in time by one of the linked decision's delivery dates and late by another, the challenge is referred with that defect. A method of delivery that the rules don't know gives no date.
+3. **Each disputed amount counts once.** The total has each debt once, at the largest sum that any linked challenge disputes. That's never more than its decision charges. The track is the lowest that fits the total.
 
-Only tested:
-- Which defects a challenge is given, beyond what's said above of conflicting dates, prepayments and the fee.
-- That a reissued reminder which lowers its demand to the decided sum lets the challenge be registered.
-- The order of the defects, and the names, dates and sums in any but the fee's.
-- Every word, number and date that's printed. That includes ", signed", the sentence about a single payment, the lines that say which debts a part concerns, which challenges aren't held up, and whether the track may change.
-- The JSON, the command, and use from another project.
+### The recommendation
 
-On generated rules and filings, a [plain model](src/model.tests) checks each challenge's decision, deadlines, sums, defects and recommendation, the total, both tracks, the day for corrections and the warnings. It also reads the printed draft back. [The cases](src/cases.tests) have three notices, dates near 2026, and varied holidays, periods, capacities, representatives, fees, waivers and papers. It's also tried on every way to tie four notices together, and to list a debt or ask for a waiver along them, on notices that are divided by debt, on decisions that add debts, and on mixes of fees by track, payments and defective challenges. [A test of parts](src/parts.tests) checks that each debt gets the decision and the sum that it would get alone. Fixed examples cover each defect's words, the year 9999, the largest sums, a filing with 40,000 challenges, an assessment with 40,000 debts and a decision that adds 20,000.
+- Screening always gives an answer, unless memory runs out.
+- A challenge is linked only to the decision that its way leads to. It's linked whenever there is one, unless it names an unknown charge and that decision has `by_debt`.
+- A challenge is registered exactly when it has no defect. That means that its decision is still in force and open to appeal, the appellant has standing, it's in time on sound evidence, the papers are complete, it disputes something and none of its sums is in doubt, and no payment holds it up. [soundness.stet](src/soundness.stet) has the exact conditions.
+- A challenge is referred exactly when the appellant can't put something right, or has asked to be excused a payment that holds it up. [referral.stet](src/referral.stet) has the exact conditions.
+- A time limit runs for the rules' whole period, and never ends on a listed holiday or a closed weekday. An appeal that's accepted without evidence of delivery would be in time by any delivery from the day of issue on.
 
-[Another test](src/corrections.tests) does just what the printed letter says, and screens again: the payments are enough, a cent less never is, and no paper or signature is asked for again. It doesn't correct a citation or the name of a charge, and doing that can bring a second list.
+### Debts and sums
 
-Checked as the input is read: its form, that dates are real, that amounts and periods aren't negative, that `by_debt` fits its notice, and that `by_track` names only the rules' tracks.
+- Each of a challenge's debts is in exactly one part, unless that part is dropped. A part is dropped only if nothing of it is left in dispute or in doubt, its delivery dates don't conflict, and its decision hasn't been replaced since the filing.
+- Disputed money doesn't vanish. Say that the cited notice asks for 8,000, and the appellant disputes it all. The debt is registered for less, or dropped, only if a notice that asked for that much was replaced, and further on the way, the decision or another replaced notice lists less. Reissuing a reminder for the same sum isn't enough.
+- If neither the challenge nor its notice lists a sum, a debt that a replaced notice charged, and that the decision leaves out uncancelled, still reaches a judge.
+- There's exactly one warning for each debt that a linked decision charges above 0.00 and is in force for, that the cited notice doesn't list, and that no challenge has.
+
+Apart from the warnings, these cover only a challenge's own debts and the cited notice's sums. They say nothing of another debt that an amendment adds and the decision then leaves out.
+
+### The list of defects
+
+- The list has every defect once, with just the challenges that it affects. The draft has one numbered line for each, under the right heading, and no name can break a line in two.
+- The list has one item about the fee if any of it is outstanding, and otherwise none. That item is for exactly the assigned track's fee, less what has been paid. It holds up every challenge, unless the payments cover the fee of the track that the otherwise valid ones would have together. Those are then registered.
+- Nobody is asked to prepay on a decision that has been replaced, or that's addressed neither to them nor to anyone for whom they claim a capacity that the rules list. Any other linked challenge has an item about a prepayment exactly when one is short.
+
+## What's only tested
+
+- Which defects a challenge gets is only tested, beyond what's said above. So are their order, and the names, dates and sums in any but the fee's.
+- It's only tested that like debts stay in one part, that unknown charges and requests for review divide them, that a won part is in fact dropped, and that parts and warnings come in the right order.
+- It's only tested that a reissued reminder which lowers its demand to the decided sum lets the challenge be registered.
+- Every word, number and date that's printed is only tested, and so are the JSON, the command and use from another project.
+
+`stet test --scripts` runs the tests. [Some](src/agreement.tests) compare the library with a [slow, plain model](src/model.tests), on generated rules and small filings with dates near 2026. [Others](src/corrections.tests) pay and send just what the draft asks for, and check that none of it is asked for again. Those don't correct a citation or the name of a charge, which can bring a second list. Fixed examples cover each defect's words, the year 9999, the largest sums, and filings with 40,000 challenges or debts.
+
+## Where the code is
+
+| To find | Look in src/, at |
+|-|-|
+| The entry points, and what they return | screening.stet, outcomes.stet |
+| A challenge's way, debts and parts | linking.stet, debts.stet, parts.stet, won_parts.stet |
+| The checks of one part | checks.stet, which calls standing.stet, review.stet, timeliness.stet, papers.stet and prepayments.stet |
+| The rules about sums | amounts.stet, demands.stet, left_out.stet |
+| What concerns the whole filing | track.stet, fees.stet, defects.stet, undisputed.stet |
+| What's printed | report.stet, wording.stet |
+| What the checks are proved against | soundness.stet, referral.stet, accuracy.stet |
+| The longer proofs | proofs/, where independence.stet has the first promise |
+| What the tests share | samples.tests, results.tests, cases.tests |
