@@ -204,7 +204,6 @@ internal proof fn a_whole_challenge_stays_whole(
     ways.an_undivided_way_is_common(b, cited_id, debts[0], chain)
     prove linking.link(a, cited_id, all_debts) is :decision(id) and id == chain.end()
     prove linking.link(b, cited_id, all_debts) is :decision(id) and id == chain.end()
-    prove is_same_notice(a.notices[chain.end()], b.notices[chain.end()])
     keeps_picked_up(a, b, cited_id, debts, chain)
     keeps_debts(a, b, challenge, cited_id, chain.end())
   }

@@ -157,14 +157,11 @@ pub proof fn keeps_outcome(
         and keeps_own_evidence(a, b, debts, chain, before)
         and challenge.citation() is some(cited_id) {
       prove soundness.is_sound(rules, a, challenge, debts)
-      prove debts.size > 0
       keeps_way(a, b, cited_id, debts, debts[0], chain)
       prove linking.link(a, cited_id, lead(debts)) is :decision(id) and id == chain.end()
       prove linking.link(b, cited_id, lead(debts)) is :decision(id) and id == chain.end()
-      prove before.decision == chain.end()
       decision = a.notices[chain.end()]
       in_b = b.notices[chain.end()]
-      prove is_same_notice(decision, in_b) and keeps_history(a, b, decision, in_b, debts[0])
       prove is_same_notice(a.notices[cited_id], b.notices[cited_id])
       prove soundness.is_filing_sound(rules, b)
       keeps_open(rules, a, b, decision, in_b, debts[0])
