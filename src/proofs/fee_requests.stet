@@ -89,4 +89,12 @@ pub proof fn the_fee_changes_nothing_else(rules: Rules, filing: Filing, at: Size
             == (own.recommendation is :refer or (owes and is_waiver_asked))
       }
   }
+
+  // The fee takes no defect away, so what was referred still is.
+  if screen(rules, filing) returns screened {
+    if screen_all(rules, filing).get(at) is some(own) {
+      prove every defect in own.defects { screened.outcomes[at].defects.has(defect) }
+      prove if own.recommendation is :refer { screened.outcomes[at].recommendation is :refer }
+    }
+  }
 }
